@@ -1,0 +1,19 @@
+# Notes
+
+## Open questions for the owner
+SPEC.md doesn't settle these. Each says what the service does today.
+- **Who sets a fee?** The contractor quotes it with their claim, and the treasurer approves it before the work counts.
+- **How much is held, and for how long?** 20% for 180 days, until the treasurer sets other terms.
+- **Does a return visit restart the guarantee?** No. So a return visit made near or after its end is itself hardly guaranteed.
+- **What if a contractor neither comes back nor refuses?** After 7 days the treasurer may record a refusal for them.
+- **Can the treasurer overrule a match?** No. She can cancel a mistaken complaint's job, but can't make it a paid one, even if a different joint of the same pipe is leaking.
+- **Are a leak and seepage the same symptom?** No. Symptoms come from a fixed list, and match only when they're equal.
+
+## Rules that must always hold
+1. A complaint that matches a guaranteed repair goes first to that contractor, and they aren't paid for it.
+2. The society doesn't pay twice for one leak: neighbours who complain of the same fault share one job.
+3. If the contractor refuses, the replacement's fee comes from their held money before the society's. Nobody loses held money in any other way.
+4. Each fee equals the amounts released, held and forfeited, to the rupee.
+5. Part of each fee is held until its guarantee ends, and then what's left of it is released.
+6. Nobody is paid a fee that the treasurer didn't approve.
+7. Only the treasurer says who is on the board and what the apartments share, and only she and the contractor see that contractor's money.
