@@ -1,0 +1,26 @@
+// These tests break each rule in `State.rules` on purpose. The routes never do, so nothing else
+// would notice if a rule were weakened or removed.
+
+fn society() -> State {
+  var state = State {}
+  state.roles.put("meera", :treasurer)
+  state.roles.put("ravi", :contractor)
+  state
+}
+
+// Returns the name of the rule that the edit breaks, or none if `user_id` may make it.
+fn broken_by(user_id: Str, make_edit: fn(edit State)) -> Text? {
+  before = society()
+  var after = copy before, tx = saved_state.fake_tx(user_id, Moment.epoch())
+  make_edit(edit after)
+  saved_state.run_rules(before, after, edit tx)
+  tx.broken_rule.map(rule => "{rule.text()}")
+}
+
+test "only a treasurer changes roles, and never her own" {
+  rule = "only a treasurer changes roles, and never her own"
+  expect broken_by("meera", state => state.roles.remove("ravi")) is none
+  expect broken_by("meera", state => state.roles.remove("meera")) == rule
+  expect broken_by("ravi", state => state.roles.remove("meera")) == rule
+  expect broken_by("ravi", state => state.roles.put("ravi", :treasurer)) == rule
+}
