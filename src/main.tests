@@ -1,4 +1,4 @@
-import server/scenarios { kill, start }
+import server/scenarios { anonymous, kill, start }
 import ./scene { log_in, sign_up }
 
 with scenarios
@@ -19,5 +19,34 @@ test "a treasurer hands over to another, and nobody else gives out roles" {
     kill()
     start([])
     expect meera.client.put("/people/{dev.id}/role", resident).status() == 403
+  })
+}
+
+test "the treasurer sees who is waiting, lets them in and removes them" {
+  with_server(() => {
+    (meera, ravi) = (log_in("meera"), sign_up("ravi"))
+    first = meera.client.get("/people?limit=1")
+    second = meera.client.get("/people?limit=1&from={first.text_at("next")}")
+    expect second.text_at("items.0.name") == "ravi"
+    expect second.json_at("items.0.admitted_as") == "null"
+
+    expect meera.client.put("/people/{ravi.id}/role", `{"role":"contractor"}`).status() == 204
+    expect ravi.client.get("/me").text_at("admitted_as.role") == "contractor"
+    expect ravi.client.get("/people").text_at("error") == "not_treasurer"
+
+    expect meera.client.delete("/people/{meera.id}/role").status() == 409
+    expect meera.client.delete("/people/{ravi.id}/role").status() == 204
+    expect ravi.client.get("/people").text_at("error") == "not_admitted"
+  })
+}
+
+test "a restart doesn't bring back the password from the settings" {
+  with_server(() => {
+    change = `{"password":"meera password","new_password":"monsoon ledger"}`
+    expect log_in("meera").client.post("/me/password", change).status() == 200
+    kill()
+    start([])
+    expect anonymous().post("/login", "name=meera&password=meera+password", :form).status() == 401
+    expect anonymous().post("/login", "name=meera&password=monsoon+ledger", :form).status() == 200
   })
 }
