@@ -7,5 +7,18 @@ fn is_apartment(text: Str) -> Bool {
   1 <= text.size <= 16 and text.bytes.all(byte => byte is 'A'..='Z' | '0'..='9' | '-')
 }
 
+// The treasurer chooses it, as in "bathroom-stack-a".
+pub type FixtureId = Text
+  where is_fixture_id(it), "must be 1 to 64 small letters, digits and hyphens"
+
+fn is_fixture_id(text: Str) -> Bool {
+  1 <= text.size <= 64 and text.bytes.all(byte => byte is 'a'..='z' | '0'..='9' | '-')
+}
+
+pub type FixtureKind = pipe | wall
+pub data Fixture { kind: FixtureKind, apartments: List<Apartment> }
+
+expect is_fixture_id("bathroom-stack-1")
+expect not is_fixture_id(each("", "Stack", "a/b"))
 expect is_apartment("A-301")
 expect not is_apartment(each("", "a-301", "A 301", "12345678901234567"))

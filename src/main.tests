@@ -1,5 +1,5 @@
 import server/scenarios { anonymous, kill, start }
-import ./scene { log_in, sign_up }
+import ./scene { Society, log_in, sign_up, society }
 
 with scenarios
 
@@ -48,5 +48,20 @@ test "a restart doesn't bring back the password from the settings" {
     start([])
     expect anonymous().post("/login", "name=meera&password=meera+password", :form).status() == 401
     expect anonymous().post("/login", "name=meera&password=monsoon+ledger", :form).status() == 200
+  })
+}
+
+test "residents see the fixtures that the treasurer says they share" {
+  with_server(() => {
+    Society { meera, asha, bina, .. } = society()
+    expect asha.get("/fixtures").int_at("items.size") == 2
+    expect bina.get("/fixtures").json_at("items")
+      == `[{"id":"stack","kind":"pipe","apartments":["101","201"]}]`
+
+    wider = `{"kind":"wall","apartments":["201","101","201"]}`
+    expect bina.put("/fixtures/wall", wider).status() == 403
+    expect meera.put("/fixtures/wall", `{"kind":"wall","apartments":["a 1"]}`).status() == 400
+    expect meera.put("/fixtures/wall", wider).json_at("apartments") == `["101","201"]`
+    expect bina.get("/fixtures").int_at("items.size") == 2
   })
 }

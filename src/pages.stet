@@ -1,6 +1,7 @@
 // Lists are sent a page at a time.
 import json { Json }
 import server/http
+import server/store
 
 type PageSize = Int where 1 <= it <= 200
 
@@ -9,3 +10,7 @@ pub data Wanted is http.Query { from: Text = "", limit: PageSize = 50 }
 
 pub data Page<T: Owned> { items: List<T>, next: Text? }
 pub Page<T: Json> is Json { writes_null = true }
+
+pub fn of<T: Owned>(take page: store.Page<T>) -> Page<T> {
+  Page { items: take page.items, next: take page.next }
+}

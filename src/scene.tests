@@ -13,3 +13,34 @@ fn enter(path: Str, name: Str) -> Person {
 pub fn sign_up(name: Str) -> Person { enter("/join", name) }
 
 pub fn log_in(name: Str) -> Person { enter("/login", name) }
+
+pub fn admit(treasurer: TestClient, name: Str, role: Str) -> Person {
+  person = sign_up(name)
+  expect treasurer.put("/people/{person.id}/role", role).status() == 204
+  person
+}
+
+// Meera is the treasurer, and Ravi and Salim are contractors. Asha shares the pipe "stack" with
+// Bina, and the wall "wall" with Cyrus.
+pub data Society {
+  meera: TestClient,
+  asha: TestClient,
+  bina: TestClient,
+  cyrus: TestClient,
+  ravi: Person,
+  salim: Person,
+}
+
+pub fn society() -> Society {
+  meera = log_in("meera").client
+  expect meera.put("/fixtures/stack", `{"kind":"pipe","apartments":["101","201"]}`).status() == 200
+  expect meera.put("/fixtures/wall", `{"kind":"wall","apartments":["101","102"]}`).status() == 200
+  Society {
+    meera,
+    asha: admit(meera, "asha", `{"role":"resident","apartment":"101"}`).client,
+    bina: admit(meera, "bina", `{"role":"resident","apartment":"201"}`).client,
+    cyrus: admit(meera, "cyrus", `{"role":"resident","apartment":"102"}`).client,
+    ravi: admit(meera, "ravi", `{"role":"contractor"}`),
+    salim: admit(meera, "salim", `{"role":"contractor"}`),
+  }
+}

@@ -2,7 +2,7 @@
 import json { Json }
 import server/saved_state { Tx }
 import server/store
-import ./building { Apartment }
+import ./building { Apartment, Fixture }
 
 pub type Role = treasurer | contractor | resident(Home)
 pub data Home { apartment: Apartment }
@@ -12,6 +12,7 @@ pub Role is Json { tag = :member("role") }
 pub type State {
   // By member id. Anyone can sign up, but only those who have a role are on the board.
   pub roles: store.Table<Text, Role> = store.Table(),
+  pub fixtures: store.Table<Text, Fixture> = store.Table(),
 }
 
 pub State is store.Tables
@@ -26,7 +27,7 @@ pub State is saved_state.Stored {
   keeps_members = true
 
   fn rules(before: State, after: State, edit tx: Tx) {
-    State { roles } = after
+    State { roles, fixtures } = after
     by_treasurer = before.roles.get(tx.user_id) is some(:treasurer)
 
     appointed = roles.all_changes(before.roles, (id, _, _) => {
@@ -34,5 +35,8 @@ pub State is saved_state.Stored {
     })
 
     tx.guard_rule("only a treasurer changes roles, and never her own", appointed)
+
+    recorded = fixtures.all_changes(before.fixtures, (_, _, _) => by_treasurer)
+    tx.guard_rule("only a treasurer records fixtures", recorded)
   }
 }

@@ -1,0 +1,40 @@
+// The routes that record which apartments share each pipe and wall.
+import json { Json }
+import server/http { Request, Response, SignedIn }
+import server/verbs { Verbs }
+import ./access
+import ./building { Apartment, Fixture, FixtureId, FixtureKind }
+import ./pages { Page, Wanted }
+import ./state { database }
+
+pub fn add_routes(edit router: http.Router<Text>) {
+  router.write("PUT /fixtures/:id", record)
+  router.read("GET /fixtures", list)
+}
+
+data NewFixture is Json { kind: FixtureKind, apartments: List<Apartment> }
+data FixtureView is Json { id: Text, kind: FixtureKind, apartments: List<Apartment> }
+
+fn fixture_view(id: Str, fixture: Fixture) -> FixtureView {
+  FixtureView { id, kind: fixture.kind, apartments: fixture.apartments }
+}
+
+fn record(caller: SignedIn<Text>, request: Request, id: FixtureId, new: NewFixture) -> Response {
+  var apartments = new.apartments.sorted()
+  apartments.dedup()
+  fixture = Fixture { kind: new.kind, apartments }
+  database.write(request, caller, (state, tx) => {
+    access.require_treasurer(state, tx.user_id)
+    state.fixtures.put(id, fixture)
+    http.json_of(200, fixture_view(id, fixture))
+  })
+}
+
+fn list(caller: SignedIn<Text>, request: Request, wanted: Wanted) -> Page<FixtureView> {
+  database.read(request, state => {
+    viewer = access.viewer(state, caller.id)
+    pages.of(state.fixtures.all().page<FixtureView>(wanted.from, wanted.limit, (id, fixture) => {
+      if viewer.sees_fixture(fixture) { fixture_view(id, fixture) } else { none }
+    }))
+  })
+}
