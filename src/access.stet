@@ -1,7 +1,8 @@
 // Who may do and see what. Roles are read afresh in each read and each change, so removing one
 // takes effect at once.
 import error
-import ./building { Fixture }
+import ./building { Apartment, Fixture }
+import ./job { Job }
 import ./state { Role, State }
 
 // Someone who is on the board.
@@ -23,5 +24,33 @@ pub fn Viewer.sees_fixture(self, fixture: Fixture) -> Bool {
   match @role {
     :treasurer | :contractor => true
     :resident(home) => fixture.apartments.has(home.apartment)
+  }
+}
+
+pub fn Viewer.sees_job(self, state: State, job: Job) -> Bool {
+  @sees_fixture(state.fixtures.get(job.fault.fixture) else panic("fixtures are never removed"))
+}
+
+// A job that the viewer may not see gets 404, as if it didn't exist.
+pub fn Viewer.job(self, state: State, id: Str) -> Job {
+  job = error.found(state.jobs.get(id))
+  if not @sees_job(state, job) { fail error.not_found() }
+  job
+}
+
+pub fn Viewer.sees_complaint(self, job: Job, apartment: Str) -> Bool {
+  match @role {
+    :treasurer => true
+    :contractor => job.stage is :open
+    :resident(home) => home.apartment == apartment
+  }
+}
+
+// A resident complains for their own apartment, and the treasurer for any that she names.
+pub fn Viewer.complains_for(self, named: Apartment?) -> Apartment {
+  match @role {
+    :treasurer => error.check_field("apartment", named, "is needed")
+    :resident(home) if named is none or named == home.apartment => home.apartment
+    :resident(_) | :contractor => fail error.forbidden("you don't live there", code: "not_resident")
   }
 }

@@ -18,6 +18,13 @@ fn is_fixture_id(text: Str) -> Bool {
 pub type FixtureKind = pipe | wall
 pub data Fixture { kind: FixtureKind, apartments: List<Apartment> }
 
+pub type Symptom = leak | seepage | blockage | low_pressure | smell | noise | crack | loose_plaster
+
+// One symptom in one fixture. It's the same fault whichever apartment notices it.
+pub data Fault { fixture: Text, symptom: Symptom }
+
+pub fn Fault.key(self) -> (Text, Text) { (@fixture, @symptom.name) }
+
 expect is_fixture_id("bathroom-stack-1")
 expect not is_fixture_id(each("", "Stack", "a/b"))
 expect is_apartment("A-301")

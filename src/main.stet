@@ -9,7 +9,9 @@ import server/http
 import server/members
 import server/saved_state
 import ./accounts
+import ./complaints
 import ./fixtures
+import ./job_routes
 import ./people
 import ./state { database }
 
@@ -17,6 +19,8 @@ fn add_routes(edit router: http.Router<Text>) {
   accounts.add_routes(edit router)
   people.add_routes(edit router)
   fixtures.add_routes(edit router)
+  complaints.add_routes(edit router)
+  job_routes.add_routes(edit router)
   router.health("/healthz", () => true)
 }
 

@@ -1,5 +1,6 @@
+import tasks
 import server/scenarios { anonymous, kill, start }
-import ./scene { Society, log_in, sign_up, society }
+import ./scene { Society, complain, job_from, log_in, sign_up, society }
 
 with scenarios
 
@@ -63,5 +64,60 @@ test "residents see the fixtures that the treasurer says they share" {
     expect meera.put("/fixtures/wall", `{"kind":"wall","apartments":["a 1"]}`).status() == 400
     expect meera.put("/fixtures/wall", wider).json_at("apartments") == `["101","201"]`
     expect bina.get("/fixtures").int_at("items.size") == 2
+  })
+}
+
+test "neighbours who complain of one leak at the same time share one job" {
+  with_server(() => {
+    Society { meera, asha, bina, .. } = society()
+    neighbours = [asha, bina]
+    replies = simulate(only: [], () => tasks.map_index(2, i => complain(neighbours[i])))
+    expect replies[0].text_at("job.id") == replies[1].text_at("job.id")
+    expect replies.count(reply => reply.json_at("joined") == "true") == 1
+    expect meera.get("/jobs").int_at("items.size") == 1
+  })
+}
+
+test "a complaint comes once from an apartment that shares the fixture" {
+  with_server(() => {
+    Society { meera, asha, cyrus, ravi, .. } = society()
+    expect complain(cyrus).text_at("error") == "not_shared"
+    expect complain(asha, "roof").text_at("error") == "not_shared"
+    expect complain(ravi.client).status() == 403
+    expect complain(meera).status() == 400
+
+    for_101 = `{"fixture":"stack","symptom":"leak","description":"By phone","apartment":"101"}`
+    expect cyrus.post("/complaints", for_101).status() == 403
+    expect meera.post("/complaints", for_101).status() == 201
+    expect complain(asha).text_at("error") == "already_reported"
+  })
+}
+
+test "residents see their fixtures' jobs, and only their own complaints" {
+  with_server(() => {
+    Society { meera, asha, bina, cyrus, ravi, .. } = society()
+    id = job_from(asha)
+    _ = complain(bina)
+    expect cyrus.get("/jobs").int_at("items.size") == 0
+    expect cyrus.get("/jobs/{id}").status() == 404
+    expect cyrus.get("/jobs/{id}/complaints").status() == 404
+    seen = bina.get("/jobs/{id}/complaints")
+    expect seen.contains("Noticed by bina") and not seen.contains("asha")
+    expect ravi.client.get("/jobs/{id}/complaints").int_at("items.size") == 2
+    expect meera.get("/jobs?fixture=stack&status=open").int_at("items.size") == 1
+    expect meera.get("/jobs?fixture=wall").int_at("items.size") == 0
+  })
+}
+
+test "the treasurer cancels a job, and the next complaint opens another" {
+  with_server(() => {
+    Society { meera, asha, .. } = society()
+    id = job_from(asha)
+    reason = `{"reason":"A tap was left on"}`
+    expect asha.post("/jobs/{id}/cancel", reason).status() == 403
+    expect meera.post("/jobs/{id}/cancel", reason).text_at("status") == "canceled"
+    expect meera.post("/jobs/{id}/cancel", reason).status() == 409
+    expect meera.get("/jobs?status=open").int_at("items.size") == 0
+    expect job_from(asha) != id
   })
 }

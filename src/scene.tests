@@ -1,5 +1,6 @@
 // What the scenario tests share. They run the real server on a simulated network, disk and clock.
-import server/scenarios { TestClient, anonymous, as_user }
+import json
+import server/scenarios { Reply, TestClient, anonymous, as_user }
 
 pub const settings: List<Text> = ["TREASURER_NAME=meera", "TREASURER_PASSWORD=meera password"]
 
@@ -43,4 +44,14 @@ pub fn society() -> Society {
     ravi: admit(meera, "ravi", `{"role":"contractor"}`),
     salim: admit(meera, "salim", `{"role":"contractor"}`),
   }
+}
+
+pub fn complain(resident: TestClient, fixture: Str = "stack", symptom: Str = "leak") -> Reply {
+  body = json.object().put("fixture", fixture).put("symptom", symptom)
+  resident.post("/complaints", body.put("description", "Noticed by {resident.name}").finish())
+}
+
+// Complains, and returns the id of the job.
+pub fn job_from(resident: TestClient, fixture: Str = "stack", symptom: Str = "leak") -> Text {
+  complain(resident, fixture, symptom).text_at("job.id")
 }

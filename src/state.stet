@@ -3,16 +3,30 @@ import json { Json }
 import server/saved_state { Tx }
 import server/store
 import ./building { Apartment, Fixture }
+import ./job { Complaint, Job }
 
 pub type Role = treasurer | contractor | resident(Home)
 pub data Home { apartment: Apartment }
 pub Home is Json
 pub Role is Json { tag = :member("role") }
 
+pub data JobIndexes { unfinished: store.Index<(Text, Text)> }
+
+pub JobIndexes is store.Indexes<Text, Job> {
+  fn add_keys(edit self, _id: Text, job: Job) {
+    // The store refuses a second unfinished job for one fault.
+    if not job.is_finished() { @unfinished.add_unique(job.fault.key()) }
+  }
+}
+
 pub type State {
   // By member id. Anyone can sign up, but only those who have a role are on the board.
   pub roles: store.Table<Text, Role> = store.Table(),
   pub fixtures: store.Table<Text, Fixture> = store.Table(),
+  pub jobs: store.Table<Text, Job, store.InMemory, JobIndexes> = store.Table(),
+
+  // By job and apartment.
+  pub complaints: store.Table<(Text, Text), Complaint> = store.Table(),
 }
 
 pub State is store.Tables
@@ -27,7 +41,7 @@ pub State is saved_state.Stored {
   keeps_members = true
 
   fn rules(before: State, after: State, edit tx: Tx) {
-    State { roles, fixtures } = after
+    State { roles, fixtures, jobs, complaints: _ } = after
     by_treasurer = before.roles.get(tx.user_id) is some(:treasurer)
 
     appointed = roles.all_changes(before.roles, (id, _, _) => {
@@ -38,5 +52,8 @@ pub State is saved_state.Stored {
 
     recorded = fixtures.all_changes(before.fixtures, (_, _, _) => by_treasurer)
     tx.guard_rule("only a treasurer records fixtures", recorded)
+
+    final = jobs.all_old_rows(before.jobs, job => not job.is_finished())
+    tx.guard_rule("a finished job never changes", final)
   }
 }

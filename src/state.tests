@@ -1,10 +1,18 @@
 // These tests break each rule in `State.rules` on purpose. The routes never do, so nothing else
 // would notice if a rule were weakened or removed.
 
+import ./building { Fault }
+import ./job { Stage }
+
+fn leak_job(fixture: Str, stage: Stage) -> Job {
+  Job { fault: Fault { fixture, symptom: :leak }, opened_at: Moment.epoch(), stage }
+}
+
 fn society() -> State {
   var state = State {}
   state.roles.put("meera", :treasurer)
   state.roles.put("ravi", :contractor)
+  state.jobs.put("canceled", leak_job("stack", :canceled("A mistake")))
   state
 }
 
@@ -23,4 +31,16 @@ test "only a treasurer changes roles, and never her own" {
   expect broken_by("meera", state => state.roles.remove("meera")) == rule
   expect broken_by("ravi", state => state.roles.remove("meera")) == rule
   expect broken_by("ravi", state => state.roles.put("ravi", :treasurer)) == rule
+}
+
+test "only a treasurer records fixtures" {
+  wall = Fixture { kind: :wall, apartments: [] }
+  expect broken_by("meera", state => state.fixtures.put("wall", wall)) is none
+  expect broken_by("ravi", state => state.fixtures.put("wall", wall))
+    == "only a treasurer records fixtures"
+}
+
+test "a finished job never changes" {
+  expect broken_by("meera", state => state.jobs.put("canceled", leak_job("stack", :open)))
+    == "a finished job never changes"
 }

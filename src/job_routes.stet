@@ -1,0 +1,49 @@
+// The routes that show jobs and move them along.
+import json { Json }
+import server/http { Request, Response, SignedIn }
+import server/verbs { Verbs }
+import ./access
+import ./board
+import ./job { Remark }
+import ./job_view { JobView, Status }
+import ./pages { Page, Wanted }
+import ./state { database, State }
+
+pub fn add_routes(edit router: http.Router<Text>) {
+  router.read("GET /jobs", list)
+  router.read("GET /jobs/:id", show)
+  router.write("POST /jobs/:id/cancel", cancel)
+}
+
+data Filter is http.Query { fixture: Text?, status: Status? }
+
+fn Filter.keeps(self, job: JobView) -> Bool {
+  (@fixture is none or @fixture == job.fixture) and (@status is none or @status == job.status)
+}
+
+fn list(caller: SignedIn<Text>, request: Request, filter: Filter, wanted: Wanted) -> Page<JobView> {
+  database.read(request, state => {
+    viewer = access.viewer(state, caller.id)
+    pages.of(state.jobs.all().reversed().page<JobView>(wanted.from, wanted.limit, (id, job) => {
+      shown = job_view.of(id, job)
+      if filter.keeps(shown) and viewer.sees_job(state, job) { shown } else { none }
+    }))
+  })
+}
+
+fn reply(state: State, user_id: Str, id: Str) -> Response {
+  viewer = access.viewer(state, user_id)
+  http.json_of(200, job_view.of(id, viewer.job(state, id)))
+}
+
+fn show(caller: SignedIn<Text>, id: Str) -> Response { reply(database.state(), caller.id, id) }
+
+data Reason is Json { reason: Remark }
+
+fn cancel(caller: SignedIn<Text>, request: Request, id: Str, given: Reason) -> Response {
+  database.write(request, caller, (state, tx) => {
+    access.require_treasurer(state, tx.user_id)
+    board.cancel(edit state, id, given.reason)
+    reply(state, tx.user_id, id)
+  })
+}
