@@ -20,6 +20,22 @@ pub fn require_treasurer(state: State, id: Str) {
   }
 }
 
+pub fn require_contractor(state: State, id: Str) {
+  if viewer(state, id).role is not :contractor {
+    fail error.forbidden("only a contractor may do that", code: "not_contractor")
+  }
+}
+
+// A contractor's money and jobs are a matter for them and the treasurer.
+pub fn Viewer.speaks_for(self, contractor: Str) -> Bool { @role is :treasurer or @id == contractor }
+
+pub fn Viewer.require_party_to(self, state: State, job_id: Str) {
+  job = @job(state, job_id)
+  if @role is not :treasurer and job.contractor() != @id {
+    fail error.forbidden("this job isn't yours", code: "not_yours")
+  }
+}
+
 pub fn Viewer.sees_fixture(self, fixture: Fixture) -> Bool {
   match @role {
     :treasurer | :contractor => true
@@ -41,7 +57,7 @@ pub fn Viewer.job(self, state: State, id: Str) -> Job {
 pub fn Viewer.sees_complaint(self, job: Job, apartment: Str) -> Bool {
   match @role {
     :treasurer => true
-    :contractor => job.stage is :open
+    :contractor => job.stage is :open or job.contractor() == @id
     :resident(home) => home.apartment == apartment
   }
 }

@@ -1,7 +1,8 @@
 // What happens to complaints, jobs and fees. Callers check who is asking.
 import error
 import ./building { Fault }
-import ./job { Job, Remark }
+import ./job { Job, Quote }
+import ./money { Fee }
 import ./state { State }
 
 // Returns the id of the job that deals with a fault, and opens one as `new_id` if there's none.
@@ -11,8 +12,19 @@ pub fn job_for(edit state: State, fault: Fault, new_id: Str, now: Moment) -> Tex
   new_id
 }
 
-pub fn cancel(edit state: State, id: Str, reason: Remark) {
-  var job = error.found(state.jobs.get(id))
-  job.cancel(reason)
-  state.jobs.put(id, job)
+pub fn edit_job(edit state: State, id: Str, step: fn(edit Job) fails error.Error) {
+  if not state.jobs.update(id, job => step(edit job)) { fail error.not_found() }
+}
+
+pub fn add_claim(edit state: State, id: Str, contractor: Str, fee: Fee) {
+  quote = Quote { contractor, fee, terms: state.terms }
+  edit_job(edit state, id, job => job.add_claim(quote))
+}
+
+pub fn approve(edit state: State, id: Str, contractor: Str, fee: Fee) {
+  if state.roles.get(contractor) is not some(:contractor) {
+    fail error.conflict("that isn't one of the society's contractors", code: "unknown_contractor")
+  }
+
+  edit_job(edit state, id, job => job.approve(contractor, fee))
 }

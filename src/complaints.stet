@@ -47,7 +47,8 @@ fn complain(caller: SignedIn<Text>, request: Request, new: NewComplaint) -> Resp
       made_at: tx.now,
     })
 
-    Created(Filed { joined: id != new_id, job: job_view.of(id, viewer.job(state, id)) }).respond()
+    Created(Filed { joined: id != new_id, job: job_view.of(viewer, id, viewer.job(state, id)) })
+      .respond()
   })
 }
 

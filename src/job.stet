@@ -1,17 +1,60 @@
 // A job, and the steps that it can take.
 import error
 import ./building { Fault }
+import ./money { Fee, HoldPercent }
 
 pub type Remark = Text
   where not it.is_blank() and it.size <= 4_000, "must be 1 to 4,000 bytes, and not blank"
 
-pub type Stage = open | canceled(reason: Remark)
+pub type GuaranteeDays = Int where 1 <= it <= 36_500
+pub data Terms { hold_percent: HoldPercent, guarantee_days: GuaranteeDays }
+
+// It keeps the society's terms as they were when the contractor claimed the job.
+pub data Quote { contractor: Text, fee: Fee, terms: Terms }
+
+pub type Stage = open | claimed(Quote) | approved(Quote) | canceled(reason: Remark)
 
 pub data Job { fault: Fault, opened_at: Moment, stage: Stage }
 
 pub data Complaint { description: Remark, made_at: Moment }
 
 pub fn Job.is_finished(self) -> Bool { @stage is :canceled(_) }
+
+pub fn Job.quote(self) -> Quote? {
+  match @stage {
+    :claimed(quote) | :approved(quote) => quote
+    :open | :canceled(_) => none
+  }
+}
+
+pub fn Job.contractor(self) -> Text? { @quote()?.contractor }
+
+pub fn Job.add_claim(edit self, take quote: Quote) {
+  if @stage is not :open { fail error.conflict("this job isn't open", code: "not_open") }
+  @stage = :claimed(quote)
+}
+
+// The treasurer repeats what she's approving, since the claim may have changed since she read it.
+pub fn Job.approve(edit self, contractor: Str, fee: Fee) {
+  claim if succeeds {
+    @stage is :approved(agreed) and agreed.contractor == contractor and agreed.fee == fee
+  }
+
+  :claimed(quote) = @stage else fail error.conflict("no claim is waiting", code: "not_claimed")
+  if quote.contractor != contractor or quote.fee != fee {
+    fail error.conflict("the claim has another contractor or fee", code: "claim_differs")
+  }
+
+  @stage = :approved(quote)
+}
+
+pub fn Job.drop_claim(edit self) {
+  if @quote() is none {
+    fail error.conflict("this job has no claim", code: "not_claimed")
+  }
+
+  @stage = :open
+}
 
 pub fn Job.cancel(edit self, reason: Remark) {
   if @is_finished() {

@@ -6,12 +6,16 @@ import ./access
 import ./board
 import ./job { Remark }
 import ./job_view { JobView, Status }
+import ./money { Fee }
 import ./pages { Page, Wanted }
 import ./state { database, State }
 
 pub fn add_routes(edit router: http.Router<Text>) {
   router.read("GET /jobs", list)
   router.read("GET /jobs/:id", show)
+  router.write("POST /jobs/:id/claim", add_claim)
+  router.write("DELETE /jobs/:id/claim", drop_claim)
+  router.write("POST /jobs/:id/approve", approve)
   router.write("POST /jobs/:id/cancel", cancel)
 }
 
@@ -25,7 +29,7 @@ fn list(caller: SignedIn<Text>, request: Request, filter: Filter, wanted: Wanted
   database.read(request, state => {
     viewer = access.viewer(state, caller.id)
     pages.of(state.jobs.all().reversed().page<JobView>(wanted.from, wanted.limit, (id, job) => {
-      shown = job_view.of(id, job)
+      shown = job_view.of(viewer, id, job)
       if filter.keeps(shown) and viewer.sees_job(state, job) { shown } else { none }
     }))
   })
@@ -33,17 +37,45 @@ fn list(caller: SignedIn<Text>, request: Request, filter: Filter, wanted: Wanted
 
 fn reply(state: State, user_id: Str, id: Str) -> Response {
   viewer = access.viewer(state, user_id)
-  http.json_of(200, job_view.of(id, viewer.job(state, id)))
+  http.json_of(200, job_view.of(viewer, id, viewer.job(state, id)))
 }
 
 fn show(caller: SignedIn<Text>, id: Str) -> Response { reply(database.state(), caller.id, id) }
+
+data NewClaim is Json { fee: Fee }
+
+fn add_claim(caller: SignedIn<Text>, request: Request, id: Str, new: NewClaim) -> Response {
+  database.write(request, caller, (state, tx) => {
+    access.require_contractor(state, tx.user_id)
+    board.add_claim(edit state, id, tx.user_id, new.fee)
+    reply(state, tx.user_id, id)
+  })
+}
+
+fn drop_claim(caller: SignedIn<Text>, request: Request, id: Str) -> Response {
+  database.write(request, caller, (state, tx) => {
+    access.viewer(state, tx.user_id).require_party_to(state, id)
+    board.edit_job(edit state, id, job => job.drop_claim())
+    reply(state, tx.user_id, id)
+  })
+}
+
+data Approval is Json { contractor: Text, fee: Fee }
+
+fn approve(caller: SignedIn<Text>, request: Request, id: Str, approval: Approval) -> Response {
+  database.write(request, caller, (state, tx) => {
+    access.require_treasurer(state, tx.user_id)
+    board.approve(edit state, id, approval.contractor, approval.fee)
+    reply(state, tx.user_id, id)
+  })
+}
 
 data Reason is Json { reason: Remark }
 
 fn cancel(caller: SignedIn<Text>, request: Request, id: Str, given: Reason) -> Response {
   database.write(request, caller, (state, tx) => {
     access.require_treasurer(state, tx.user_id)
-    board.cancel(edit state, id, given.reason)
+    board.edit_job(edit state, id, job => job.cancel(given.reason))
     reply(state, tx.user_id, id)
   })
 }

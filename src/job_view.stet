@@ -1,14 +1,19 @@
-// A job, as it's sent to a client.
+// A job, as one viewer may see it.
 import json { Json }
+import ./access { Viewer }
 import ./building { Symptom }
-import ./job { Job, Stage }
+import ./job { Job, Quote, Stage }
 
-pub type Status = open | canceled
+pub type Status = open | claimed | approved | canceled
 
-pub table status_of(stage: Stage) -> Status {
+table status_of(stage: Stage) -> Status {
   :open        => :open
+  :claimed(_)  => :claimed
+  :approved(_) => :approved
   :canceled(_) => :canceled
 }
+
+pub data QuoteView { fee: Int, hold_percent: Int, guarantee_days: Int }
 
 pub data JobView is Json {
   id: Text,
@@ -16,16 +21,26 @@ pub data JobView is Json {
   symptom: Symptom,
   opened_at: Moment,
   status: Status,
+  contractor: Text?,
+  quote: QuoteView?,
   canceled_because: Text?,
 }
 
-pub fn of(id: Str, job: Job) -> JobView {
+pub fn of(viewer: Viewer, id: Str, job: Job) -> JobView {
   JobView {
     id,
     fixture: job.fault.fixture,
     symptom: job.fault.symptom,
     opened_at: job.opened_at,
     status: status_of(job.stage),
+    contractor: job.contractor(),
+    quote: quote_view(viewer, job),
     canceled_because: if job.stage is :canceled(reason) { reason } else { none },
   }
+}
+
+fn quote_view(viewer: Viewer, job: Job) -> QuoteView? {
+  Quote { contractor, fee, terms } = try job.quote()
+  if not viewer.speaks_for(contractor) { return none }
+  QuoteView { fee, hold_percent: terms.hold_percent, guarantee_days: terms.guarantee_days }
 }

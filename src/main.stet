@@ -14,11 +14,13 @@ import ./fixtures
 import ./job_routes
 import ./people
 import ./state { database }
+import ./terms
 
 fn add_routes(edit router: http.Router<Text>) {
   accounts.add_routes(edit router)
   people.add_routes(edit router)
   fixtures.add_routes(edit router)
+  terms.add_routes(edit router)
   complaints.add_routes(edit router)
   job_routes.add_routes(edit router)
   router.health("/healthz", () => true)

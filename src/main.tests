@@ -1,6 +1,6 @@
 import tasks
 import server/scenarios { anonymous, kill, start }
-import ./scene { Society, complain, job_from, log_in, sign_up, society }
+import ./scene { Society, approve, complain, job_from, log_in, quote, sign_up, society }
 
 with scenarios
 
@@ -119,5 +119,55 @@ test "the treasurer cancels a job, and the next complaint opens another" {
     expect meera.post("/jobs/{id}/cancel", reason).status() == 409
     expect meera.get("/jobs?status=open").int_at("items.size") == 0
     expect job_from(asha) != id
+  })
+}
+
+test "when two contractors claim a job at the same time, one gets it" {
+  with_server(() => {
+    Society { asha, ravi, salim, .. } = society()
+    id = job_from(asha)
+    rivals = [ravi, salim]
+    statuses = simulate(only: [], () => tasks.map_index(2, i => quote(rivals[i], id, 500).status()))
+    expect statuses.has(200) and statuses.has(409)
+  })
+}
+
+test "the treasurer approves only the claim that she saw" {
+  with_server(() => {
+    Society { meera, asha, ravi, salim, .. } = society()
+    id = job_from(asha)
+    for fee in [0, -1, 1_000_000_001] { expect quote(ravi, id, fee).status() == 400 }
+    expect quote(ravi, id, 500).text_at("status") == "claimed"
+    expect salim.client.delete("/jobs/{id}/claim").status() == 403
+    expect ravi.client.delete("/jobs/{id}/claim").text_at("status") == "open"
+    expect quote(ravi, id, 9000).status() == 200
+    expect approve(meera, id, ravi, 500).text_at("error") == "claim_differs"
+    expect approve(meera, id, salim, 9000).text_at("error") == "claim_differs"
+    expect approve(ravi.client, id, ravi, 9000).status() == 403
+
+    expect meera.delete("/people/{ravi.id}/role").status() == 204
+    expect approve(meera, id, ravi, 9000).text_at("error") == "unknown_contractor"
+    expect meera.delete("/jobs/{id}/claim").status() == 200
+    expect quote(salim, id, 700).status() == 200
+    expect approve(meera, id, salim, 700).text_at("status") == "approved"
+  })
+}
+
+test "a quote keeps its terms, and is hidden from residents and rivals" {
+  with_server(() => {
+    Society { meera, asha, ravi, salim, .. } = society()
+    id = job_from(asha)
+    _ = quote(ravi, id, 500)
+    terms = `{"hold_percent":50,"guarantee_days":365}`
+    expect ravi.client.put("/terms", terms).status() == 403
+    expect meera.put("/terms", terms).status() == 200
+    expect ravi.client.get("/terms").body == terms
+    for party in [meera, ravi.client] {
+      expect party.get("/jobs/{id}").json_at("quote")
+        == `{"fee":500,"hold_percent":20,"guarantee_days":180}`
+    }
+
+    for other in [asha, salim.client] { expect not other.get("/jobs").contains("quote") }
+    expect salim.client.get("/jobs/{id}/complaints").int_at("items.size") == 0
   })
 }

@@ -55,3 +55,12 @@ pub fn complain(resident: TestClient, fixture: Str = "stack", symptom: Str = "le
 pub fn job_from(resident: TestClient, fixture: Str = "stack", symptom: Str = "leak") -> Text {
   complain(resident, fixture, symptom).text_at("job.id")
 }
+
+pub fn quote(contractor: Person, id: Str, fee: Int) -> Reply {
+  contractor.client.post("/jobs/{id}/claim", json.object().put("fee", fee).finish())
+}
+
+pub fn approve(treasurer: TestClient, id: Str, contractor: Person, fee: Int) -> Reply {
+  body = json.object().put("contractor", contractor.id).put("fee", fee).finish()
+  treasurer.post("/jobs/{id}/approve", body)
+}

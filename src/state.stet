@@ -3,7 +3,7 @@ import json { Json }
 import server/saved_state { Tx }
 import server/store
 import ./building { Apartment, Fixture }
-import ./job { Complaint, Job }
+import ./job { Complaint, Job, Terms }
 
 pub type Role = treasurer | contractor | resident(Home)
 pub data Home { apartment: Apartment }
@@ -20,6 +20,8 @@ pub JobIndexes is store.Indexes<Text, Job> {
 }
 
 pub type State {
+  pub terms: Terms = Terms { hold_percent: 20, guarantee_days: 180 },
+
   // By member id. Anyone can sign up, but only those who have a role are on the board.
   pub roles: store.Table<Text, Role> = store.Table(),
   pub fixtures: store.Table<Text, Fixture> = store.Table(),
@@ -41,7 +43,7 @@ pub State is saved_state.Stored {
   keeps_members = true
 
   fn rules(before: State, after: State, edit tx: Tx) {
-    State { roles, fixtures, jobs, complaints: _ } = after
+    State { terms, roles, fixtures, jobs, complaints: _ } = after
     by_treasurer = before.roles.get(tx.user_id) is some(:treasurer)
 
     appointed = roles.all_changes(before.roles, (id, _, _) => {
@@ -55,5 +57,13 @@ pub State is saved_state.Stored {
 
     final = jobs.all_old_rows(before.jobs, job => not job.is_finished())
     tx.guard_rule("a finished job never changes", final)
+
+    tx.guard_rule("only a treasurer sets the terms", by_treasurer or terms == before.terms)
+
+    approved = jobs.all_changes(
+      before.jobs,
+      (_, _, job) => by_treasurer or job?.stage is not some(:approved(_)),
+    )
+    tx.guard_rule("only a treasurer approves a fee", approved)
   }
 }

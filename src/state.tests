@@ -2,7 +2,13 @@
 // would notice if a rule were weakened or removed.
 
 import ./building { Fault }
-import ./job { Stage }
+import ./job { Quote, Stage }
+
+const ravis_quote = Quote {
+  contractor: "ravi",
+  fee: 5000,
+  terms: Terms { hold_percent: 20, guarantee_days: 180 },
+}
 
 fn leak_job(fixture: Str, stage: Stage) -> Job {
   Job { fault: Fault { fixture, symptom: :leak }, opened_at: Moment.epoch(), stage }
@@ -43,4 +49,17 @@ test "only a treasurer records fixtures" {
 test "a finished job never changes" {
   expect broken_by("meera", state => state.jobs.put("canceled", leak_job("stack", :open)))
     == "a finished job never changes"
+}
+
+test "only a treasurer sets the terms" {
+  expect broken_by("meera", state => state.terms.hold_percent = 1) is none
+  expect broken_by("ravi", state => state.terms.hold_percent = 1)
+    == "only a treasurer sets the terms"
+}
+
+test "only a treasurer approves a fee" {
+  approved = leak_job("drain", :approved(ravis_quote))
+  expect broken_by("meera", state => state.jobs.put("new", approved)) is none
+  expect broken_by("ravi", state => state.jobs.put("new", approved))
+    == "only a treasurer approves a fee"
 }
