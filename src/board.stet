@@ -1,8 +1,9 @@
 // What happens to complaints, jobs and fees. Callers check who is asking.
 import error
 import ./building { Fault }
-import ./job { Job, Quote }
+import ./job { Job, Quote, Report }
 import ./money { Fee }
+import ./repair { Repair }
 import ./state { State }
 
 // Returns the id of the job that deals with a fault, and opens one as `new_id` if there's none.
@@ -27,4 +28,25 @@ pub fn approve(edit state: State, id: Str, contractor: Str, fee: Fee) {
   }
 
   edit_job(edit state, id, job => job.approve(contractor, fee))
+}
+
+pub fn finish(edit state: State, id: Str, take report: Report) {
+  var job = error.found(state.jobs.get(id))
+  :approved(quote) =
+    job.stage else fail error.conflict("this job isn't under way", code: "not_under_way")
+  state.repairs.insert(id, Repair(quote, job.fault, report.made_at))
+  job.stage = :fixed(report)
+  state.jobs.put(id, job)
+}
+
+pub fn release_if_due(edit state: State, id: Str, now: Moment) {
+  var repair = saved_repair(state, id)
+  if repair.release_due() is some(due) and due <= now {
+    repair.payment.release()
+    state.repairs.put(id, repair)
+  }
+}
+
+fn saved_repair(state: State, id: Str) -> Repair {
+  state.repairs.get(id) else panic("repairs are never removed")
 }

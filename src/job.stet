@@ -12,22 +12,30 @@ pub data Terms { hold_percent: HoldPercent, guarantee_days: GuaranteeDays }
 // It keeps the society's terms as they were when the contractor claimed the job.
 pub data Quote { contractor: Text, fee: Fee, terms: Terms }
 
-pub type Stage = open | claimed(Quote) | approved(Quote) | canceled(reason: Remark)
+pub data Report { contractor: Text, work: Remark, made_at: Moment }
+
+pub type Stage = open | claimed(Quote) | approved(Quote) | fixed(Report) | canceled(reason: Remark)
 
 pub data Job { fault: Fault, opened_at: Moment, stage: Stage }
 
 pub data Complaint { description: Remark, made_at: Moment }
 
-pub fn Job.is_finished(self) -> Bool { @stage is :canceled(_) }
+pub fn Job.is_finished(self) -> Bool { @stage is :fixed(_) | :canceled(_) }
 
 pub fn Job.quote(self) -> Quote? {
   match @stage {
     :claimed(quote) | :approved(quote) => quote
-    :open | :canceled(_) => none
+    :open | :fixed(_) | :canceled(_) => none
   }
 }
 
-pub fn Job.contractor(self) -> Text? { @quote()?.contractor }
+pub fn Job.contractor(self) -> Text? {
+  match @stage {
+    :claimed(quote) | :approved(quote) => quote.contractor
+    :fixed(report) => report.contractor
+    :open | :canceled(_) => none
+  }
+}
 
 pub fn Job.add_claim(edit self, take quote: Quote) {
   if @stage is not :open { fail error.conflict("this job isn't open", code: "not_open") }

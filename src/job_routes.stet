@@ -4,7 +4,7 @@ import server/http { Request, Response, SignedIn }
 import server/verbs { Verbs }
 import ./access
 import ./board
-import ./job { Remark }
+import ./job { Remark, Report }
 import ./job_view { JobView, Status }
 import ./money { Fee }
 import ./pages { Page, Wanted }
@@ -16,6 +16,7 @@ pub fn add_routes(edit router: http.Router<Text>) {
   router.write("POST /jobs/:id/claim", add_claim)
   router.write("DELETE /jobs/:id/claim", drop_claim)
   router.write("POST /jobs/:id/approve", approve)
+  router.write("POST /jobs/:id/report", add_report)
   router.write("POST /jobs/:id/cancel", cancel)
 }
 
@@ -66,6 +67,17 @@ fn approve(caller: SignedIn<Text>, request: Request, id: Str, approval: Approval
   database.write(request, caller, (state, tx) => {
     access.require_treasurer(state, tx.user_id)
     board.approve(edit state, id, approval.contractor, approval.fee)
+    reply(state, tx.user_id, id)
+  })
+}
+
+data NewReport is Json { work: Remark }
+
+fn add_report(caller: SignedIn<Text>, request: Request, id: Str, new: NewReport) -> Response {
+  database.write(request, caller, (state, tx) => {
+    access.require_contractor(state, tx.user_id)
+    access.viewer(state, tx.user_id).require_party_to(state, id)
+    board.finish(edit state, id, Report { contractor: tx.user_id, work: new.work, made_at: tx.now })
     reply(state, tx.user_id, id)
   })
 }

@@ -4,16 +4,18 @@ import ./access { Viewer }
 import ./building { Symptom }
 import ./job { Job, Quote, Stage }
 
-pub type Status = open | claimed | approved | canceled
+pub type Status = open | claimed | approved | fixed | canceled
 
 table status_of(stage: Stage) -> Status {
   :open        => :open
   :claimed(_)  => :claimed
   :approved(_) => :approved
+  :fixed(_)    => :fixed
   :canceled(_) => :canceled
 }
 
 pub data QuoteView { fee: Int, hold_percent: Int, guarantee_days: Int }
+pub data ReportView { work: Text, made_at: Moment }
 
 pub data JobView is Json {
   id: Text,
@@ -23,6 +25,7 @@ pub data JobView is Json {
   status: Status,
   contractor: Text?,
   quote: QuoteView?,
+  report: ReportView?,
   canceled_because: Text?,
 }
 
@@ -35,6 +38,7 @@ pub fn of(viewer: Viewer, id: Str, job: Job) -> JobView {
     status: status_of(job.stage),
     contractor: job.contractor(),
     quote: quote_view(viewer, job),
+    report: report_view(job),
     canceled_because: if job.stage is :canceled(reason) { reason } else { none },
   }
 }
@@ -43,4 +47,9 @@ fn quote_view(viewer: Viewer, job: Job) -> QuoteView? {
   Quote { contractor, fee, terms } = try job.quote()
   if not viewer.speaks_for(contractor) { return none }
   QuoteView { fee, hold_percent: terms.hold_percent, guarantee_days: terms.guarantee_days }
+}
+
+fn report_view(job: Job) -> ReportView? {
+  :fixed(report) = job.stage else return none
+  ReportView { work: report.work, made_at: report.made_at }
 }

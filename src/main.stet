@@ -12,6 +12,7 @@ import ./accounts
 import ./complaints
 import ./fixtures
 import ./job_routes
+import ./ledger
 import ./people
 import ./state { database }
 import ./terms
@@ -23,6 +24,7 @@ fn add_routes(edit router: http.Router<Text>) {
   terms.add_routes(edit router)
   complaints.add_routes(edit router)
   job_routes.add_routes(edit router)
+  ledger.add_routes(edit router)
   router.health("/healthz", () => true)
 }
 

@@ -1,6 +1,9 @@
 import tasks
-import server/scenarios { anonymous, kill, start }
-import ./scene { Society, approve, complain, job_from, log_in, quote, sign_up, society }
+import server/scenarios { anonymous, day, kill, move_clock, start }
+import ./scene {
+  Society, approve, complain, job_from, latest_fee, log_in, quote, report, sign_up, society,
+  society_after,
+}
 
 with scenarios
 
@@ -169,5 +172,34 @@ test "a quote keeps its terms, and is hidden from residents and rivals" {
 
     for other in [asha, salim.client] { expect not other.get("/jobs").contains("quote") }
     expect salim.client.get("/jobs/{id}/complaints").int_at("items.size") == 0
+  })
+}
+
+test "a report earns the approved fee, once, and only for its contractor" {
+  with_server(() => {
+    Society { meera, asha, ravi, salim, .. } = society()
+    id = job_from(asha)
+    _ = quote(ravi, id, 5000)
+    expect report(ravi, id).text_at("error") == "not_under_way"
+    _ = approve(meera, id, ravi, 5000)
+    expect report(salim, id).status() == 403
+    expect report(ravi, id).text_at("report.work") == "Resealed the joint"
+    expect report(ravi, id).status() == 409
+    expect meera.post("/jobs/{id}/cancel", `{"reason":"Too costly"}`).status() == 409
+
+    expect meera.get("/repairs").int_at("items.size") == 1
+    for other in [asha, salim.client] { expect other.get("/repairs").int_at("items.size") == 0 }
+  })
+}
+
+test "part of a fee is held until the guarantee ends, even across a restart" {
+  with_server(() => {
+    people = society()
+    people.have_fixed(job_from(people.asha), people.ravi, 5000)
+    expect latest_fee(society_after(day * 180 - 1m).ravi) == (4000, 1000, 0)
+    kill()
+    move_clock(2m)
+    start([])
+    expect latest_fee(society_after(1s).ravi) == (5000, 0, 0)
   })
 }

@@ -1,4 +1,5 @@
 // Where each rupee of a fee is. All amounts are whole rupees.
+import server/store
 
 const max_fee = 1_000_000_000
 
@@ -18,6 +19,8 @@ pub type Payment {
 }
   claim @fee == @released + @held + @forfeited
   claim @recovered <= @fee
+
+pub Payment is store.Row
 
 pub fn Payment.new(fee: Fee, hold_percent: HoldPercent, recovered: Rupees = 0) -> Payment {
   require recovered <= fee

@@ -1,6 +1,6 @@
 // What the scenario tests share. They run the real server on a simulated network, disk and clock.
 import json
-import server/scenarios { Reply, TestClient, anonymous, as_user }
+import server/scenarios { Reply, TestClient, anonymous, as_user, move_clock, wait }
 
 pub const settings: List<Text> = ["TREASURER_NAME=meera", "TREASURER_PASSWORD=meera password"]
 
@@ -63,4 +63,42 @@ pub fn quote(contractor: Person, id: Str, fee: Int) -> Reply {
 pub fn approve(treasurer: TestClient, id: Str, contractor: Person, fee: Int) -> Reply {
   body = json.object().put("contractor", contractor.id).put("fee", fee).finish()
   treasurer.post("/jobs/{id}/approve", body)
+}
+
+pub fn report(contractor: Person, id: Str) -> Reply {
+  contractor.client.post("/jobs/{id}/report", `{"work":"Resealed the joint"}`)
+}
+
+pub fn Society.hire(self, id: Str, contractor: Person, fee: Int) {
+  expect quote(contractor, id, fee).status() == 200
+  expect approve(@meera, id, contractor, fee).status() == 200
+}
+
+pub fn Society.have_fixed(self, id: Str, contractor: Person, fee: Int) {
+  @hire(id, contractor, fee)
+  expect report(contractor, id).status() == 200
+}
+
+// Lets time pass, and logs everyone in again, since a session is shorter than a guarantee.
+pub fn society_after(time: Duration) -> Society {
+  move_clock(time)
+  wait(5s)
+  Society {
+    meera: log_in("meera").client,
+    asha: log_in("asha").client,
+    bina: log_in("bina").client,
+    cyrus: log_in("cyrus").client,
+    ravi: log_in("ravi"),
+    salim: log_in("salim"),
+  }
+}
+
+// The released, held and forfeited parts of the contractor's latest fee.
+pub fn latest_fee(contractor: Person) -> (Int, Int, Int) {
+  reply = contractor.client.get("/repairs")
+  (
+    reply.int_at("items.0.money.released"),
+    reply.int_at("items.0.money.held"),
+    reply.int_at("items.0.money.forfeited"),
+  )
 }

@@ -4,6 +4,7 @@ import server/saved_state { Tx }
 import server/store
 import ./building { Apartment, Fixture }
 import ./job { Complaint, Job, Terms }
+import ./repair { Repair }
 
 pub type Role = treasurer | contractor | resident(Home)
 pub data Home { apartment: Apartment }
@@ -19,6 +20,12 @@ pub JobIndexes is store.Indexes<Text, Job> {
   }
 }
 
+pub data RepairIndexes { release: store.Due }
+
+pub RepairIndexes is store.Indexes<Text, Repair> {
+  fn add_keys(edit self, _id: Text, repair: Repair) { @release.add(repair.release_due()) }
+}
+
 pub type State {
   pub terms: Terms = Terms { hold_percent: 20, guarantee_days: 180 },
 
@@ -29,6 +36,9 @@ pub type State {
 
   // By job and apartment.
   pub complaints: store.Table<(Text, Text), Complaint> = store.Table(),
+
+  // By the id of the job that made the repair.
+  pub repairs: store.Table<Text, Repair, store.InMemory, RepairIndexes> = store.Table(),
 }
 
 pub State is store.Tables
@@ -43,7 +53,7 @@ pub State is saved_state.Stored {
   keeps_members = true
 
   fn rules(before: State, after: State, edit tx: Tx) {
-    State { terms, roles, fixtures, jobs, complaints: _ } = after
+    State { terms, roles, fixtures, jobs, complaints: _, repairs } = after
     by_treasurer = before.roles.get(tx.user_id) is some(:treasurer)
 
     appointed = roles.all_changes(before.roles, (id, _, _) => {
@@ -65,5 +75,44 @@ pub State is saved_state.Stored {
       (_, _, job) => by_treasurer or job?.stage is not some(:approved(_)),
     )
     tx.guard_rule("only a treasurer approves a fee", approved)
+
+    earned = repairs.all_changes(before.repairs, (id, earlier, later) => {
+      earlier is not none or (later is some(repair) and before.has_approved(id, repair))
+    })
+
+    kept_earned = tx.keeps_rule("a fee is paid only as it was approved", earned)
+    proved require kept_earned
+
+    standing = all_edits(before, after, (earlier, later) => {
+      later.contractor == earlier.contractor
+        and later.guarantee_ends == earlier.guarantee_ends
+        and later.payment.fee == earlier.payment.fee
+        and later.payment.released >= earlier.payment.released
+    })
+
+    kept_standing =
+      tx.keeps_rule("a fee and its guarantee stand, and released money isn't taken back", standing)
+    proved require kept_standing
+
+    in_time = all_edits(before, after, (earlier, later) => {
+      later.payment.released == earlier.payment.released or tx.now >= earlier.guarantee_ends
+    })
+
+    kept_in_time = tx.keeps_rule("held money isn't released early", in_time)
+    proved require kept_in_time
   }
+}
+
+fn State.has_approved(self, job_id: Str, repair: Repair) -> Bool {
+  @jobs.get(job_id)?.stage is some(:approved(quote))
+    and quote.contractor == repair.contractor
+    and quote.fee == repair.payment.fee
+}
+
+// Whether no repair was removed, and each one that was edited passes `rule`.
+inline fn all_edits(before: State, after: State, rule: fn(Repair, Repair) -> Bool) -> Bool {
+  after.repairs.all_changes(before.repairs, (_, old_row, new_row) => {
+    earlier = old_row else return true
+    new_row is some(later) and rule(earlier, later)
+  })
 }

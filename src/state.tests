@@ -14,18 +14,28 @@ fn leak_job(fixture: Str, stage: Stage) -> Job {
   Job { fault: Fault { fixture, symptom: :leak }, opened_at: Moment.epoch(), stage }
 }
 
+fn repair_for(quote: Quote) -> Repair {
+  Repair(quote, Fault { fixture: "stack", symptom: :leak }, Moment.epoch())
+}
+
 fn society() -> State {
   var state = State {}
   state.roles.put("meera", :treasurer)
   state.roles.put("ravi", :contractor)
   state.jobs.put("canceled", leak_job("stack", :canceled("A mistake")))
+  state.jobs.put("approved", leak_job("wall", :approved(ravis_quote)))
+  state.repairs.put("repaired", repair_for(ravis_quote))
   state
 }
 
+fn edit_repair(edit state: State, make_edit: fn(edit Repair)) {
+  expect state.repairs.update("repaired", repair => make_edit(edit repair))
+}
+
 // Returns the name of the rule that the edit breaks, or none if `user_id` may make it.
-fn broken_by(user_id: Str, make_edit: fn(edit State)) -> Text? {
+fn broken_by(user_id: Str, later_by: Duration = 0s, make_edit: fn(edit State)) -> Text? {
   before = society()
-  var after = copy before, tx = saved_state.fake_tx(user_id, Moment.epoch())
+  var after = copy before, tx = saved_state.fake_tx(user_id, Moment.epoch() + later_by)
   make_edit(edit after)
   saved_state.run_rules(before, after, edit tx)
   tx.broken_rule.map(rule => "{rule.text()}")
@@ -63,3 +73,27 @@ test "only a treasurer approves a fee" {
   expect broken_by("ravi", state => state.jobs.put("new", approved))
     == "only a treasurer approves a fee"
 }
+
+test "a fee is paid only as it was approved" {
+  expect broken_by("ravi", state => state.repairs.put("approved", repair_for(ravis_quote))) is none
+  (id, quote) = each(
+    ("canceled", ravis_quote),
+    ("approved", Quote { ..ravis_quote, fee: 5001 }),
+    ("approved", Quote { ..ravis_quote, contractor: "salim" }),
+  )
+  expect broken_by("ravi", state => state.repairs.put(id, repair_for(quote)))
+    == "a fee is paid only as it was approved"
+}
+
+test "a fee and its guarantee stand" {
+  rule = "a fee and its guarantee stand, and released money isn't taken back"
+  expect broken_by("meera", state => state.repairs.remove("repaired")) == rule
+  expect broken_by("meera", state => edit_repair(edit state, it => it.guarantee_ends += 1h)) == rule
+}
+
+test "held money isn't released early" {
+  expect broken_by("", later_by: 24h * 180, release) is none
+  expect broken_by("", later_by: 24h * 180 - 1ms, release) == "held money isn't released early"
+}
+
+fn release(edit state: State) { edit_repair(edit state, repair => repair.payment.release()) }

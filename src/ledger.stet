@@ -1,0 +1,71 @@
+// The routes that show where the money is, and the task that releases it.
+import json { Json }
+import server/http { Request, SignedIn }
+import server/jobs
+import server/saved_state { Tx }
+import server/verbs { Verbs }
+import ./access
+import ./board
+import ./building { Symptom }
+import ./money { Payment }
+import ./pages { Page, Wanted }
+import ./repair { Repair }
+import ./state { database, State }
+
+pub fn add_routes(edit router: http.Router<Text>) {
+  router.read("GET /repairs", list)
+  router.background(
+    () => jobs.when_due(database, state => state.repairs.times(it => it.release), release)
+  )
+}
+
+fn release(edit state: State, edit tx: Tx, id: Str) { board.release_if_due(edit state, id, tx.now) }
+
+data Amounts {
+  fee: Int,
+  released: Int,
+  held: Int,
+  forfeited: Int,
+  recovered: Int,
+  paid_by_society: Int,
+}
+
+fn amounts(payment: Payment) -> Amounts {
+  claim result.fee == result.released + result.held + result.forfeited
+  claim result.fee == result.recovered + result.paid_by_society
+
+  Payment { fee, released, held, forfeited, recovered } = payment
+  Amounts { fee, released, held, forfeited, recovered, paid_by_society: payment.paid_by_society() }
+}
+
+data RepairView is Json {
+  id: Text,
+  contractor: Text,
+  fixture: Text,
+  symptom: Symptom,
+  fixed_at: Moment,
+  guarantee_ends: Moment,
+  money: Amounts,
+}
+
+fn repair_view(id: Str, repair: Repair) -> RepairView {
+  RepairView {
+    id,
+    contractor: repair.contractor,
+    fixture: repair.fault.fixture,
+    symptom: repair.fault.symptom,
+    fixed_at: repair.fixed_at,
+    guarantee_ends: repair.guarantee_ends,
+    money: amounts(repair.payment),
+  }
+}
+
+fn list(caller: SignedIn<Text>, request: Request, wanted: Wanted) -> Page<RepairView> {
+  database.read(request, state => {
+    viewer = access.viewer(state, caller.id)
+    rows = state.repairs.all().reversed()
+    pages.of(rows.page<RepairView>(wanted.from, wanted.limit, (id, repair) => {
+      if viewer.speaks_for(repair.contractor) { repair_view(id, repair) } else { none }
+    }))
+  })
+}

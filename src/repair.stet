@@ -1,0 +1,30 @@
+// A finished repair that was paid for, and its guarantee.
+import ./building { Fault }
+import ./job { Quote }
+import ./money { Payment }
+
+pub data Repair {
+  contractor: Text,
+  fault: Fault,
+  fixed_at: Moment,
+  guarantee_ends: Moment,
+  payment: Payment,
+}
+
+pub fn Repair.new(quote: Quote, fault: Fault, now: Moment) -> Repair {
+  claim result.contractor == quote.contractor and result.payment.fee == quote.fee
+  claim result.payment.held > 0
+
+  Repair {
+    contractor: quote.contractor,
+    fault,
+    fixed_at: now,
+    guarantee_ends: now + 24h * quote.terms.guarantee_days,
+    payment: Payment(quote.fee, quote.terms.hold_percent),
+  }
+}
+
+// When the held money is to be released, if there is any.
+pub fn Repair.release_due(self) -> Moment? {
+  if @payment.held > 0 { @guarantee_ends } else { none }
+}
