@@ -1,7 +1,7 @@
 // What happens to complaints, jobs and fees. Callers check who is asking.
 import error
 import ./building { Fault }
-import ./job { Job, Quote, Report }
+import ./job { Job, Quote, Remark, Report }
 import ./money { Fee }
 import ./repair { Repair }
 import ./state { State }
@@ -9,7 +9,19 @@ import ./state { State }
 // Returns the id of the job that deals with a fault, and opens one as `new_id` if there's none.
 pub fn job_for(edit state: State, fault: Fault, new_id: Str, now: Moment) -> Text {
   if state.jobs.find(it => it.unfinished, fault.key()) is some((id, _)) { return id }
-  state.jobs.insert(new_id, Job { fault, opened_at: now, stage: :open })
+  (repair_id, repair) = state.guarantees(fault, now).last() else {
+    state.jobs.insert(new_id, Job { fault, opened_at: now, kind: :paid, stage: :open })
+    return new_id
+  }
+
+  state.jobs.insert(new_id, Job {
+    fault,
+    opened_at: now,
+    kind: :return_visit(repair_id),
+    stage: :sent_back(repair.contractor),
+  })
+
+  state.repairs.put(repair_id, Repair { ..repair, open_return: new_id })
   new_id
 }
 
@@ -32,10 +44,29 @@ pub fn approve(edit state: State, id: Str, contractor: Str, fee: Fee) {
 
 pub fn finish(edit state: State, id: Str, take report: Report) {
   var job = error.found(state.jobs.get(id))
-  :approved(quote) =
-    job.stage else fail error.conflict("this job isn't under way", code: "not_under_way")
-  state.repairs.insert(id, Repair(quote, job.fault, report.made_at))
+  match job.stage {
+    :approved(quote) => state.repairs.insert(id, Repair(quote, job.fault, report.made_at))
+    :sent_back(_) => {}
+    :open | :claimed(_) | :fixed(_) | :canceled(_) =>
+      fail error.conflict("this job isn't under way", code: "not_under_way")
+  }
+
   job.stage = :fixed(report)
+  close(edit state, id, job)
+}
+
+pub fn cancel(edit state: State, id: Str, reason: Remark) {
+  var job = error.found(state.jobs.get(id))
+  job.cancel(reason)
+  close(edit state, id, job)
+}
+
+// Saves a finished job, which no longer holds up the money of the repair that it came back for.
+fn close(edit state: State, id: Str, take job: Job) {
+  if job.failed_repair() is some(repair_id) {
+    state.repairs.put(repair_id, Repair { ..saved_repair(state, repair_id), open_return: none })
+  }
+
   state.jobs.put(id, job)
 }
 

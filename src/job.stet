@@ -14,24 +14,40 @@ pub data Quote { contractor: Text, fee: Fee, terms: Terms }
 
 pub data Report { contractor: Text, work: Remark, made_at: Moment }
 
-pub type Stage = open | claimed(Quote) | approved(Quote) | fixed(Report) | canceled(reason: Remark)
+pub type Stage =
+  | open
+  | claimed(Quote)
+  | approved(Quote)
+  | sent_back(contractor: Text)
+  | fixed(Report)
+  | canceled(reason: Remark)
 
-pub data Job { fault: Fault, opened_at: Moment, stage: Stage }
+pub type Kind = paid | return_visit(failed_repair: Text)
+
+pub data Job { fault: Fault, opened_at: Moment, kind: Kind, stage: Stage }
 
 pub data Complaint { description: Remark, made_at: Moment }
 
 pub fn Job.is_finished(self) -> Bool { @stage is :fixed(_) | :canceled(_) }
 
+pub fn Job.failed_repair(self) -> Text? {
+  match @kind {
+    :paid => none
+    :return_visit(id) => id
+  }
+}
+
 pub fn Job.quote(self) -> Quote? {
   match @stage {
     :claimed(quote) | :approved(quote) => quote
-    :open | :fixed(_) | :canceled(_) => none
+    :open | :sent_back(_) | :fixed(_) | :canceled(_) => none
   }
 }
 
 pub fn Job.contractor(self) -> Text? {
   match @stage {
     :claimed(quote) | :approved(quote) => quote.contractor
+    :sent_back(contractor) => contractor
     :fixed(report) => report.contractor
     :open | :canceled(_) => none
   }

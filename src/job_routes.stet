@@ -20,10 +20,12 @@ pub fn add_routes(edit router: http.Router<Text>) {
   router.write("POST /jobs/:id/cancel", cancel)
 }
 
-data Filter is http.Query { fixture: Text?, status: Status? }
+data Filter is http.Query { fixture: Text?, status: Status?, contractor: Text? }
 
 fn Filter.keeps(self, job: JobView) -> Bool {
-  (@fixture is none or @fixture == job.fixture) and (@status is none or @status == job.status)
+  (@fixture is none or @fixture == job.fixture)
+    and (@status is none or @status == job.status)
+    and (@contractor is none or @contractor == job.contractor)
 }
 
 fn list(caller: SignedIn<Text>, request: Request, filter: Filter, wanted: Wanted) -> Page<JobView> {
@@ -87,7 +89,7 @@ data Reason is Json { reason: Remark }
 fn cancel(caller: SignedIn<Text>, request: Request, id: Str, given: Reason) -> Response {
   database.write(request, caller, (state, tx) => {
     access.require_treasurer(state, tx.user_id)
-    board.edit_job(edit state, id, job => job.cancel(given.reason))
+    board.cancel(edit state, id, given.reason)
     reply(state, tx.user_id, id)
   })
 }

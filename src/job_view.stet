@@ -2,16 +2,24 @@
 import json { Json }
 import ./access { Viewer }
 import ./building { Symptom }
-import ./job { Job, Quote, Stage }
+import ./job { Job, Kind, Quote, Stage }
 
-pub type Status = open | claimed | approved | fixed | canceled
+pub type KindName = paid | return_visit
+
+table name_of(kind: Kind) -> KindName {
+  :paid            => :paid
+  :return_visit(_) => :return_visit
+}
+
+pub type Status = open | claimed | approved | sent_back | fixed | canceled
 
 table status_of(stage: Stage) -> Status {
-  :open        => :open
-  :claimed(_)  => :claimed
-  :approved(_) => :approved
-  :fixed(_)    => :fixed
-  :canceled(_) => :canceled
+  :open         => :open
+  :claimed(_)   => :claimed
+  :approved(_)  => :approved
+  :sent_back(_) => :sent_back
+  :fixed(_)     => :fixed
+  :canceled(_)  => :canceled
 }
 
 pub data QuoteView { fee: Int, hold_percent: Int, guarantee_days: Int }
@@ -22,6 +30,8 @@ pub data JobView is Json {
   fixture: Text,
   symptom: Symptom,
   opened_at: Moment,
+  kind: KindName,
+  failed_repair: Text?,
   status: Status,
   contractor: Text?,
   quote: QuoteView?,
@@ -35,6 +45,8 @@ pub fn of(viewer: Viewer, id: Str, job: Job) -> JobView {
     fixture: job.fault.fixture,
     symptom: job.fault.symptom,
     opened_at: job.opened_at,
+    kind: name_of(job.kind),
+    failed_repair: job.failed_repair(),
     status: status_of(job.stage),
     contractor: job.contractor(),
     quote: quote_view(viewer, job),

@@ -45,6 +45,7 @@ data RepairView is Json {
   symptom: Symptom,
   fixed_at: Moment,
   guarantee_ends: Moment,
+  open_return: Text?,
   money: Amounts,
 }
 
@@ -56,6 +57,7 @@ fn repair_view(id: Str, repair: Repair) -> RepairView {
     symptom: repair.fault.symptom,
     fixed_at: repair.fixed_at,
     guarantee_ends: repair.guarantee_ends,
+    open_return: repair.open_return,
     money: amounts(repair.payment),
   }
 }

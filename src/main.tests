@@ -203,3 +203,55 @@ test "part of a fee is held until the guarantee ends, even across a restart" {
     expect latest_fee(society_after(1s).ravi) == (5000, 0, 0)
   })
 }
+
+// Ravi has fixed a leak in the stack for 5,000 rupees, of which 1,000 are held for 180 days.
+fn with_repair(steps: fn(Society)) {
+  with_server(() => {
+    people = society()
+    people.have_fixed(job_from(people.asha), people.ravi, 5000)
+    steps(people)
+  })
+}
+
+test "a neighbour's complaint of the same leak goes back to its contractor, unpaid" {
+  with_repair((Society { meera, bina, ravi, salim, .. }) => {
+    books = meera.get("/repairs")
+    filed = complain(bina)
+    id = filed.text_at("job.id")
+    expect filed.text_at("job.kind") == "return_visit"
+    expect filed.text_at("job.failed_repair") == books.text_at("items.0.id")
+    expect ravi.client.get("/jobs?status=sent_back&contractor={ravi.id}").text_at("items.0.id")
+      == id
+    expect meera.get("/jobs?contractor={salim.id}").int_at("items.size") == 0
+    for contractor in [ravi, salim] { expect quote(contractor, id, 100).status() == 409 }
+    expect report(salim, id).status() == 403
+    expect report(ravi, id).text_at("status") == "fixed"
+    expect meera.get("/repairs").body == books.body
+    expect complain(bina).text_at("job.kind") == "return_visit"
+  })
+}
+
+test "another symptom, another fixture or an ended guarantee makes a paid job" {
+  with_repair(people => {
+    expect complain(people.asha, "stack", "blockage").text_at("job.kind") == "paid"
+    expect complain(people.asha, "wall", "leak").text_at("job.kind") == "paid"
+    expect complain(society_after(day * 180).asha).text_at("job.kind") == "paid"
+  })
+}
+
+test "a return visit keeps the money held past the guarantee, until it's made or canceled" {
+  is_made = each(true, false)
+  with_repair(_ => {
+    id = job_from(society_after(day * 179).bina)
+    Society { meera, ravi, .. } = society_after(day * 30)
+    expect latest_fee(ravi) == (4000, 1000, 0)
+    ended = if is_made {
+      report(ravi, id)
+    } else {
+      meera.post("/jobs/{id}/cancel", `{"reason":"It's dry"}`)
+    }
+
+    expect ended.status() == 200
+    expect latest_fee(society_after(1s).ravi) == (5000, 0, 0)
+  })
+}

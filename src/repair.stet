@@ -9,6 +9,9 @@ pub data Repair {
   fixed_at: Moment,
   guarantee_ends: Moment,
   payment: Payment,
+
+  // The unfinished job that was opened because this repair failed.
+  open_return: Text? = none,
 }
 
 pub fn Repair.new(quote: Quote, fault: Fault, now: Moment) -> Repair {
@@ -24,7 +27,12 @@ pub fn Repair.new(quote: Quote, fault: Fault, now: Moment) -> Repair {
   }
 }
 
-// When the held money is to be released, if there is any.
+pub fn Repair.covers(self, fault: Fault, at: Moment) -> Bool {
+  fault == @fault and at < @guarantee_ends
+}
+
+// When the held money is to be released. An open return keeps it held, so that a contractor can't
+// wait for the guarantee to end and then refuse.
 pub fn Repair.release_due(self) -> Moment? {
-  if @payment.held > 0 { @guarantee_ends } else { none }
+  if @payment.held > 0 and @open_return is none { @guarantee_ends } else { none }
 }

@@ -2,7 +2,7 @@
 import json { Json }
 import server/saved_state { Tx }
 import server/store
-import ./building { Apartment, Fixture }
+import ./building { Apartment, Fault, Fixture }
 import ./job { Complaint, Job, Terms }
 import ./repair { Repair }
 
@@ -20,10 +20,13 @@ pub JobIndexes is store.Indexes<Text, Job> {
   }
 }
 
-pub data RepairIndexes { release: store.Due }
+pub data RepairIndexes { fault: store.Index<(Text, Text)>, release: store.Due }
 
 pub RepairIndexes is store.Indexes<Text, Repair> {
-  fn add_keys(edit self, _id: Text, repair: Repair) { @release.add(repair.release_due()) }
+  fn add_keys(edit self, _id: Text, repair: Repair) {
+    @fault.add(repair.fault.key())
+    @release.add(repair.release_due())
+  }
 }
 
 pub type State {
@@ -44,6 +47,19 @@ pub type State {
 pub State is store.Tables
 
 pub const database = saved_state.Database<State>.new()
+
+// The repairs whose guarantees cover a fault, with their ids, from the oldest job to the newest.
+pub fn State.guarantees(self, fault: Fault, at: Moment) -> List<(Text, Repair)> {
+  claim every (id, repair) in result { @repairs.row(id) == repair and repair.covers(fault, at) }
+  claim every id: Text {
+    if @repairs.row(id) is some(repair) and repair.covers(fault, at) { result.has((id, repair)) }
+  }
+
+  @repairs
+    .all_with_key(it => it.fault, fault.key())
+    .to_list()
+    .filter(((_, repair)) => repair.covers(fault, at))
+}
 
 // The account library's role for a treasurer who is named in the server's settings. It only lets
 // her appoint herself as her account is made. From then on, `State.roles` decides.
@@ -76,6 +92,20 @@ pub State is saved_state.Stored {
     )
     tx.guard_rule("only a treasurer approves a fee", approved)
 
+    sent_back = jobs.all_changes(before.jobs, (_, earlier, later) => {
+      earlier is not none or (later is some(job) and before.honors_guarantees(job, tx.now))
+    })
+
+    kept_sent_back = tx.keeps_rule("a guaranteed fault goes first to its contractor", sent_back)
+    proved require kept_sent_back
+
+    unpaid = jobs.all_changes(before.jobs, (_, earlier, later) => {
+      earlier?.stage is not some(:sent_back(_)) or (later is some(job) and job.quote() is none)
+    })
+
+    kept_unpaid = tx.keeps_rule("a return visit has no fee", unpaid)
+    proved require kept_unpaid
+
     earned = repairs.all_changes(before.repairs, (id, earlier, later) => {
       earlier is not none or (later is some(repair) and before.has_approved(id, repair))
     })
@@ -95,12 +125,18 @@ pub State is saved_state.Stored {
     proved require kept_standing
 
     in_time = all_edits(before, after, (earlier, later) => {
-      later.payment.released == earlier.payment.released or tx.now >= earlier.guarantee_ends
+      later.payment.released == earlier.payment.released
+        or (tx.now >= earlier.guarantee_ends and earlier.open_return is none)
     })
 
     kept_in_time = tx.keeps_rule("held money isn't released early", in_time)
     proved require kept_in_time
   }
+}
+
+fn State.honors_guarantees(self, new_job: Job, now: Moment) -> Bool {
+  (_, repair) = @guarantees(new_job.fault, now).last() else return new_job.stage is :open
+  new_job.stage == :sent_back(repair.contractor)
 }
 
 fn State.has_approved(self, job_id: Str, repair: Repair) -> Bool {

@@ -11,7 +11,7 @@ const ravis_quote = Quote {
 }
 
 fn leak_job(fixture: Str, stage: Stage) -> Job {
-  Job { fault: Fault { fixture, symptom: :leak }, opened_at: Moment.epoch(), stage }
+  Job { fault: Fault { fixture, symptom: :leak }, opened_at: Moment.epoch(), kind: :paid, stage }
 }
 
 fn repair_for(quote: Quote) -> Repair {
@@ -24,6 +24,7 @@ fn society() -> State {
   state.roles.put("ravi", :contractor)
   state.jobs.put("canceled", leak_job("stack", :canceled("A mistake")))
   state.jobs.put("approved", leak_job("wall", :approved(ravis_quote)))
+  state.jobs.put("visit", leak_job("drain", :sent_back("ravi")))
   state.repairs.put("repaired", repair_for(ravis_quote))
   state
 }
@@ -68,9 +69,9 @@ test "only a treasurer sets the terms" {
 }
 
 test "only a treasurer approves a fee" {
-  approved = leak_job("drain", :approved(ravis_quote))
-  expect broken_by("meera", state => state.jobs.put("new", approved)) is none
-  expect broken_by("ravi", state => state.jobs.put("new", approved))
+  approved = leak_job("wall", :approved(Quote { ..ravis_quote, fee: 9000 }))
+  expect broken_by("meera", state => state.jobs.put("approved", approved)) is none
+  expect broken_by("ravi", state => state.jobs.put("approved", approved))
     == "only a treasurer approves a fee"
 }
 
@@ -97,3 +98,21 @@ test "held money isn't released early" {
 }
 
 fn release(edit state: State) { edit_repair(edit state, repair => repair.payment.release()) }
+
+test "a guaranteed fault goes first to its contractor, up to the guarantee's last moment" {
+  rule = "a guaranteed fault goes first to its contractor"
+  expect broken_by("asha", state => add_stack_job(edit state, :sent_back("ravi"))) is none
+  expect broken_by("asha", state => add_stack_job(edit state, :sent_back("salim"))) == rule
+  expect broken_by("asha", 24h * 180 - 1ms, state => add_stack_job(edit state, :open)) == rule
+  expect broken_by("asha", 24h * 180, state => add_stack_job(edit state, :open)) is none
+}
+
+fn add_stack_job(edit state: State, stage: Stage) {
+  state.jobs.put("new", leak_job("stack", stage))
+}
+
+test "a return visit has no fee" {
+  charged = leak_job("drain", :approved(ravis_quote))
+  expect broken_by("meera", state => state.jobs.put("visit", charged))
+    == "a return visit has no fee"
+}
