@@ -2,7 +2,7 @@
 import error
 import ./building { Fault }
 import ./job { Job, Quote, Remark, Report }
-import ./money { Fee }
+import ./money { Fee, Rupees }
 import ./repair { Repair }
 import ./state { State }
 
@@ -30,6 +30,11 @@ pub fn edit_job(edit state: State, id: Str, step: fn(edit Job) fails error.Error
 }
 
 pub fn add_claim(edit state: State, id: Str, contractor: Str, fee: Fee) {
+  wanted = error.found(state.jobs.get(id))
+  if state.is_guarantor(contractor, wanted) {
+    fail error.conflict("you can't be paid for a fault that you guaranteed", code: "own_guarantee")
+  }
+
   quote = Quote { contractor, fee, terms: state.terms }
   edit_job(edit state, id, job => job.add_claim(quote))
 }
@@ -45,7 +50,7 @@ pub fn approve(edit state: State, id: Str, contractor: Str, fee: Fee) {
 pub fn finish(edit state: State, id: Str, take report: Report) {
   var job = error.found(state.jobs.get(id))
   match job.stage {
-    :approved(quote) => state.repairs.insert(id, Repair(quote, job.fault, report.made_at))
+    :approved(quote) => pay(edit state, id, job, quote, report)
     :sent_back(_) => {}
     :open | :claimed(_) | :fixed(_) | :canceled(_) =>
       fail error.conflict("this job isn't under way", code: "not_under_way")
@@ -53,6 +58,21 @@ pub fn finish(edit state: State, id: Str, take report: Report) {
 
   job.stage = :fixed(report)
   close(edit state, id, job)
+}
+
+fn pay(edit state: State, id: Str, job: Job, quote: Quote, report: Report) {
+  var recovered: Rupees = 0
+  if job.kind is :replacement(failed_id, _) {
+    var failed = saved_repair(state, failed_id)
+    if failed.open_return != id {
+      panic("an unfinished replacement is its repair's open return")
+    }
+
+    recovered = failed.payment.forfeit_toward(quote.fee)
+    state.repairs.put(failed_id, failed)
+  }
+
+  state.repairs.insert(id, Repair(quote, job.fault, report.made_at, recovered))
 }
 
 pub fn cancel(edit state: State, id: Str, reason: Remark) {

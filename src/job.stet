@@ -22,7 +22,13 @@ pub type Stage =
   | fixed(Report)
   | canceled(reason: Remark)
 
-pub type Kind = paid | return_visit(failed_repair: Text)
+pub data Refusal { contractor: Text, recorded_by: Text, reason: Remark, made_at: Moment }
+
+// A return visit becomes a replacement when its contractor refuses.
+pub type Kind =
+  | paid
+  | return_visit(failed_repair: Text)
+  | replacement(failed_repair: Text, refusal: Refusal)
 
 pub data Job { fault: Fault, opened_at: Moment, kind: Kind, stage: Stage }
 
@@ -33,7 +39,7 @@ pub fn Job.is_finished(self) -> Bool { @stage is :fixed(_) | :canceled(_) }
 pub fn Job.failed_repair(self) -> Text? {
   match @kind {
     :paid => none
-    :return_visit(id) => id
+    :return_visit(id) | :replacement(id, _) => id
   }
 }
 
@@ -77,6 +83,24 @@ pub fn Job.drop_claim(edit self) {
     fail error.conflict("this job has no claim", code: "not_claimed")
   }
 
+  @stage = :open
+}
+
+const time_to_return = 24h * 7
+
+// The contractor can refuse at once. Anyone else has to give them time to come back first.
+pub fn Job.refuse(edit self, recorded_by: Str, reason: Remark, now: Moment) {
+  claim if succeeds {
+    (old self).contractor() == recorded_by or now >= @opened_at + 168h
+  }
+
+  (:return_visit(failed_repair), :sent_back(contractor)) =
+    (@kind, @stage) else fail error.conflict("no return visit is waiting", code: "not_sent_back")
+  if recorded_by != contractor and now < @opened_at + time_to_return {
+    fail error.conflict("the contractor still has time to come back", code: "too_soon")
+  }
+
+  @kind = :replacement(failed_repair, Refusal { contractor, recorded_by, reason, made_at: now })
   @stage = :open
 }
 

@@ -17,6 +17,7 @@ pub fn add_routes(edit router: http.Router<Text>) {
   router.write("DELETE /jobs/:id/claim", drop_claim)
   router.write("POST /jobs/:id/approve", approve)
   router.write("POST /jobs/:id/report", add_report)
+  router.write("POST /jobs/:id/refuse", refuse)
   router.write("POST /jobs/:id/cancel", cancel)
 }
 
@@ -85,6 +86,14 @@ fn add_report(caller: SignedIn<Text>, request: Request, id: Str, new: NewReport)
 }
 
 data Reason is Json { reason: Remark }
+
+fn refuse(caller: SignedIn<Text>, request: Request, id: Str, given: Reason) -> Response {
+  database.write(request, caller, (state, tx) => {
+    access.viewer(state, tx.user_id).require_party_to(state, id)
+    board.edit_job(edit state, id, job => job.refuse(tx.user_id, given.reason, tx.now))
+    reply(state, tx.user_id, id)
+  })
+}
 
 fn cancel(caller: SignedIn<Text>, request: Request, id: Str, given: Reason) -> Response {
   database.write(request, caller, (state, tx) => {

@@ -2,13 +2,14 @@
 import json { Json }
 import ./access { Viewer }
 import ./building { Symptom }
-import ./job { Job, Kind, Quote, Stage }
+import ./job { Job, Kind, Quote, Refusal, Stage }
 
-pub type KindName = paid | return_visit
+pub type KindName = paid | return_visit | replacement
 
 table name_of(kind: Kind) -> KindName {
-  :paid            => :paid
-  :return_visit(_) => :return_visit
+  :paid              => :paid
+  :return_visit(_)   => :return_visit
+  :replacement(_, _) => :replacement
 }
 
 pub type Status = open | claimed | approved | sent_back | fixed | canceled
@@ -23,6 +24,7 @@ table status_of(stage: Stage) -> Status {
 }
 
 pub data QuoteView { fee: Int, hold_percent: Int, guarantee_days: Int }
+pub data RefusalView { contractor: Text, recorded_by: Text, reason: Text, made_at: Moment }
 pub data ReportView { work: Text, made_at: Moment }
 
 pub data JobView is Json {
@@ -32,6 +34,7 @@ pub data JobView is Json {
   opened_at: Moment,
   kind: KindName,
   failed_repair: Text?,
+  refusal: RefusalView?,
   status: Status,
   contractor: Text?,
   quote: QuoteView?,
@@ -47,6 +50,7 @@ pub fn of(viewer: Viewer, id: Str, job: Job) -> JobView {
     opened_at: job.opened_at,
     kind: name_of(job.kind),
     failed_repair: job.failed_repair(),
+    refusal: refusal_view(viewer, job),
     status: status_of(job.stage),
     contractor: job.contractor(),
     quote: quote_view(viewer, job),
@@ -59,6 +63,12 @@ fn quote_view(viewer: Viewer, job: Job) -> QuoteView? {
   Quote { contractor, fee, terms } = try job.quote()
   if not viewer.speaks_for(contractor) { return none }
   QuoteView { fee, hold_percent: terms.hold_percent, guarantee_days: terms.guarantee_days }
+}
+
+fn refusal_view(viewer: Viewer, job: Job) -> RefusalView? {
+  :replacement(_, Refusal { contractor, recorded_by, reason, made_at }) = job.kind else return none
+  if not viewer.speaks_for(contractor) { return none }
+  RefusalView { contractor, recorded_by, reason, made_at }
 }
 
 fn report_view(job: Job) -> ReportView? {

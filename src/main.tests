@@ -1,7 +1,7 @@
 import tasks
 import server/scenarios { anonymous, day, kill, move_clock, start }
 import ./scene {
-  Society, approve, complain, job_from, latest_fee, log_in, quote, report, sign_up, society,
+  Society, approve, complain, job_from, latest_fee, log_in, quote, refuse, report, sign_up, society,
   society_after,
 }
 
@@ -253,5 +253,87 @@ test "a return visit keeps the money held past the guarantee, until it's made or
 
     expect ended.status() == 200
     expect latest_fee(society_after(1s).ravi) == (5000, 0, 0)
+  })
+}
+
+test "a replacement is paid from the refuser's held money, and then the society's" {
+  with_repair(people => {
+    Society { bina, ravi, salim, .. } = people
+    id = job_from(bina)
+    for other in [bina, salim.client] { expect refuse(other, id).status() == 403 }
+    expect refuse(ravi.client, id).text_at("kind") == "replacement"
+    expect not salim.client.get("/jobs/{id}").contains("Not coming")
+    expect latest_fee(ravi) == (4000, 1000, 0)
+
+    people.have_fixed(id, salim, 3000)
+    expect latest_fee(ravi) == (4000, 0, 1000)
+    expect salim.client.get("/repairs").json_at("items.0.money")
+      == `{"fee":3000,"released":2400,"held":600,"forfeited":0,"recovered":1000,"paid_by_society":2000}`
+    expect complain(bina).text_at("job.contractor") == salim.id
+  })
+}
+
+test "refusing after the guarantee has ended saves neither the held money nor the job" {
+  with_repair(_ => {
+    id = job_from(society_after(day * 179).bina)
+    expect refuse(society_after(day * 2).ravi.client, id).status() == 200
+    people = society_after(day * 30)
+    expect quote(people.ravi, id, 300).text_at("error") == "own_guarantee"
+    people.have_fixed(id, people.salim, 300)
+    expect latest_fee(society_after(1s).ravi) == (4700, 0, 300)
+  })
+}
+
+test "the treasurer records a refusal only after a week of silence" {
+  with_repair(people => {
+    id = job_from(people.bina)
+    expect refuse(society_after(day * 7 - 1m).meera, id).text_at("error") == "too_soon"
+    expect refuse(society_after(1m).meera, id).text_at("refusal.contractor") == people.ravi.id
+    expect report(people.ravi, id).status() == 403
+  })
+}
+
+test "two contractors can't take turns being paid for one leak" {
+  with_repair(people => {
+    Society { bina, ravi, salim, .. } = people
+    first = job_from(bina)
+    _ = refuse(ravi.client, first)
+    people.have_fixed(first, salim, 3000)
+    second = job_from(bina)
+    _ = refuse(salim.client, second)
+    for contractor in [ravi, salim] {
+      expect quote(contractor, second, 3000).text_at("error") == "own_guarantee"
+    }
+  })
+}
+
+test "when a replacement is reported and canceled at the same time, the money follows the winner" {
+  with_repair(people => {
+    Society { meera, bina, ravi, salim, .. } = people
+    id = job_from(bina)
+    _ = refuse(ravi.client, id)
+    people.hire(id, salim, 300)
+    statuses = simulate(only: [], () => tasks.map_index(2, i => {
+      if i == 0 { return report(salim, id).status() }
+      meera.post("/jobs/{id}/cancel", `{"reason":"It's dry"}`).status()
+    }))
+
+    expect statuses == [200, 409] or statuses == [403, 200]
+    expect latest_fee(ravi) == if statuses[0] == 200 { (4000, 700, 300) } else { (4000, 1000, 0) }
+  })
+}
+
+test "whatever fails, an acknowledged report is kept, and a retry doesn't forfeit twice" {
+  with_repair(people => {
+    Society { bina, ravi, salim, .. } = people
+    id = job_from(bina)
+    _ = refuse(ravi.client, id)
+    people.hire(id, salim, 300)
+    retrying = scene.Person { ..salim, client: salim.client.with_header("idempotency-key", "k") }
+    first = simulate(() => report(retrying, id))
+    if first.end is :status(200) { expect latest_fee(ravi) == (4000, 700, 300) }
+
+    expect report(retrying, id).status() == 200
+    expect latest_fee(ravi) == (4000, 700, 300) and latest_fee(salim) == (240, 60, 0)
   })
 }

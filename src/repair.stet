@@ -1,7 +1,7 @@
 // A finished repair that was paid for, and its guarantee.
 import ./building { Fault }
 import ./job { Quote }
-import ./money { Payment }
+import ./money { Payment, Rupees }
 
 pub data Repair {
   contractor: Text,
@@ -14,7 +14,9 @@ pub data Repair {
   open_return: Text? = none,
 }
 
-pub fn Repair.new(quote: Quote, fault: Fault, now: Moment) -> Repair {
+pub fn Repair.new(quote: Quote, fault: Fault, now: Moment, recovered: Rupees = 0) -> Repair {
+  require recovered <= quote.fee
+
   claim result.contractor == quote.contractor and result.payment.fee == quote.fee
   claim result.payment.held > 0
 
@@ -23,7 +25,7 @@ pub fn Repair.new(quote: Quote, fault: Fault, now: Moment) -> Repair {
     fault,
     fixed_at: now,
     guarantee_ends: now + 24h * quote.terms.guarantee_days,
-    payment: Payment(quote.fee, quote.terms.hold_percent),
+    payment: Payment(quote.fee, quote.terms.hold_percent, recovered),
   }
 }
 

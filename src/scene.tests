@@ -69,6 +69,10 @@ pub fn report(contractor: Person, id: Str) -> Reply {
   contractor.client.post("/jobs/{id}/report", `{"work":"Resealed the joint"}`)
 }
 
+pub fn refuse(client: TestClient, id: Str) -> Reply {
+  client.post("/jobs/{id}/refuse", `{"reason":"Not coming"}`)
+}
+
 pub fn Society.hire(self, id: Str, contractor: Person, fee: Int) {
   expect quote(contractor, id, fee).status() == 200
   expect approve(@meera, id, contractor, fee).status() == 200

@@ -61,6 +61,11 @@ pub fn State.guarantees(self, fault: Fault, at: Moment) -> List<(Text, Repair)> 
     .filter(((_, repair)) => repair.covers(fault, at))
 }
 
+// Whether the contractor's guarantee covered the job's fault when the complaint came in.
+pub fn State.is_guarantor(self, contractor: Str, job: Job) -> Bool {
+  @guarantees(job.fault, job.opened_at).any(((_, repair)) => repair.contractor == contractor)
+}
+
 // The account library's role for a treasurer who is named in the server's settings. It only lets
 // her appoint herself as her account is made. From then on, `State.roles` decides.
 pub const founder = 1
@@ -106,6 +111,15 @@ pub State is saved_state.Stored {
     kept_unpaid = tx.keeps_rule("a return visit has no fee", unpaid)
     proved require kept_unpaid
 
+    by_another = jobs.all_changes(before.jobs, (_, _, later) => {
+      job = later else return true
+      not (job.stage is :claimed(quote) and before.is_guarantor(quote.contractor, job))
+    })
+
+    kept_by_another =
+      tx.keeps_rule("nobody claims a fee for a fault that they guaranteed", by_another)
+    proved require kept_by_another
+
     earned = repairs.all_changes(before.repairs, (id, earlier, later) => {
       earlier is not none or (later is some(repair) and before.has_approved(id, repair))
     })
@@ -131,6 +145,32 @@ pub State is saved_state.Stored {
 
     kept_in_time = tx.keeps_rule("held money isn't released early", in_time)
     proved require kept_in_time
+
+    held_first = repairs.all_changes(before.repairs, (id, earlier, later) => {
+      earlier is not none
+        or (later is some(repair)
+          and repair.payment.recovered == min(repair.payment.fee, before.held_against(id)))
+    })
+
+    kept_held_first =
+      tx.keeps_rule("a replacement is paid from held money before the society's", held_first)
+    proved require kept_held_first
+
+    refused = all_edits(before, after, (earlier, later) => {
+      later.payment.forfeited == earlier.payment.forfeited
+        or (earlier.open_return is some(id)
+          and before.jobs.get(id)?.kind is some(:replacement(_, _))
+          and repairs.has(id))
+    })
+
+    kept_refused =
+      tx.keeps_rule("money is forfeited only when a refused return visit is replaced", refused)
+    proved require kept_refused
+
+    balanced = repairs.total_change(before.repairs, repair => repair.payment.forfeited)
+      == repairs.total_change(before.repairs, repair => repair.payment.recovered)
+    kept_balanced = tx.keeps_rule("every forfeited rupee goes toward a replacement's fee", balanced)
+    proved require kept_balanced
   }
 }
 
@@ -143,6 +183,12 @@ fn State.has_approved(self, job_id: Str, repair: Repair) -> Bool {
   @jobs.get(job_id)?.stage is some(:approved(quote))
     and quote.contractor == repair.contractor
     and quote.fee == repair.payment.fee
+}
+
+// The money that's held from the contractor whom a job replaces.
+fn State.held_against(self, job_id: Str) -> Int {
+  some(:replacement(failed_id, _)) = @jobs.get(job_id)?.kind else return 0
+  (@repairs.get(failed_id) else panic("repairs are never removed")).payment.held
 }
 
 // Whether no repair was removed, and each one that was edited passes `rule`.

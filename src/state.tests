@@ -2,7 +2,7 @@
 // would notice if a rule were weakened or removed.
 
 import ./building { Fault }
-import ./job { Quote, Stage }
+import ./job { Quote, Refusal, Stage }
 
 const ravis_quote = Quote {
   contractor: "ravi",
@@ -10,12 +10,14 @@ const ravis_quote = Quote {
   terms: Terms { hold_percent: 20, guarantee_days: 180 },
 }
 
+const salims_quote = Quote { ..ravis_quote, contractor: "salim", fee: 300 }
+
 fn leak_job(fixture: Str, stage: Stage) -> Job {
   Job { fault: Fault { fixture, symptom: :leak }, opened_at: Moment.epoch(), kind: :paid, stage }
 }
 
-fn repair_for(quote: Quote) -> Repair {
-  Repair(quote, Fault { fixture: "stack", symptom: :leak }, Moment.epoch())
+fn repair_for(quote: Quote, recovered: Int = 0) -> Repair {
+  Repair(quote, Fault { fixture: "stack", symptom: :leak }, Moment.epoch(), recovered)
 }
 
 fn society() -> State {
@@ -26,6 +28,21 @@ fn society() -> State {
   state.jobs.put("approved", leak_job("wall", :approved(ravis_quote)))
   state.jobs.put("visit", leak_job("drain", :sent_back("ravi")))
   state.repairs.put("repaired", repair_for(ravis_quote))
+
+  // Ravi has refused to come back to the repair "failed", and Salim is to replace him.
+  refusal = Refusal {
+    contractor: "ravi",
+    recorded_by: "ravi",
+    reason: "No",
+    made_at: Moment.epoch(),
+  }
+
+  state.repairs.put("failed", Repair { ..repair_for(ravis_quote), open_return: "replacement" })
+  state.jobs.put("replacement", Job {
+    ..leak_job("riser", :approved(salims_quote)),
+    kind: :replacement("failed", refusal),
+  })
+
   state
 }
 
@@ -115,4 +132,35 @@ test "a return visit has no fee" {
   charged = leak_job("drain", :approved(ravis_quote))
   expect broken_by("meera", state => state.jobs.put("visit", charged))
     == "a return visit has no fee"
+}
+
+test "held money isn't released while a return is open" {
+  expect broken_by("", 24h * 365, state => {
+    _ = state.repairs.update("failed", it => it.payment.release())
+  }) == "held money isn't released early"
+}
+
+test "nobody claims a fee for a fault that they guaranteed" {
+  (by_salim, by_ravi) =
+    (leak_job("stack", :claimed(salims_quote)), leak_job("stack", :claimed(ravis_quote)))
+  expect broken_by("salim", state => state.jobs.put("replacement", by_salim)) is none
+  expect broken_by("ravi", state => state.jobs.put("replacement", by_ravi))
+    == "nobody claims a fee for a fault that they guaranteed"
+}
+
+fn broken_by_replacing(from: Str, forfeited: Int, recovered: Int) -> Text? {
+  broken_by("salim", state => {
+    expect state.repairs.update(from, repair => { _ = repair.payment.forfeit_toward(forfeited) })
+    state.repairs.put("replacement", repair_for(salims_quote, recovered))
+  })
+}
+
+test "a replacement takes the right amount from the right repair" {
+  expect broken_by_replacing("failed", 300, 300) is none
+  expect broken_by_replacing("failed", 299, 299)
+    == "a replacement is paid from held money before the society's"
+  expect broken_by_replacing("repaired", 300, 300)
+    == "money is forfeited only when a refused return visit is replaced"
+  expect broken_by_replacing("failed", 301, 300)
+    == "every forfeited rupee goes toward a replacement's fee"
 }
