@@ -7,6 +7,7 @@ SPEC.md doesn't settle these. Each says what the service does today.
 - **Does a return visit restart the guarantee?** No. So a return visit made near or after its end is itself hardly guaranteed.
 - **What if a contractor neither comes back nor refuses?** After 7 days the treasurer may record a refusal for them.
 - **Can the treasurer overrule a match?** No. She can cancel a mistaken complaint's job, but can't make it a paid one, even if a different joint of the same pipe is leaking.
+- **What if the resident names the wrong fixture?** A complaint names the pipe or wall where the fault shows, and the report may name another. The guarantee then covers both. If the other one was already under guarantee or has its own job, the report is refused, and the treasurer should cancel the job and complain of the right fixture. The service can't tell if a contractor hides what they fixed.
 - **Are a leak and seepage the same symptom?** No. Symptoms come from a fixed list, and match only when they're equal.
 
 ## Rules that must always hold

@@ -43,14 +43,15 @@ pub fn Viewer.sees_fixture(self, fixture: Fixture) -> Bool {
   }
 }
 
-pub fn Viewer.sees_job(self, state: State, job: Job) -> Bool {
+pub fn Viewer.sees_job(self, state: State, id: Str, job: Job) -> Bool {
+  if @role is :resident(home) and state.complaints.has((id, home.apartment)) { return true }
   @sees_fixture(state.fixtures.get(job.fault.fixture) else panic("fixtures are never removed"))
 }
 
 // A job that the viewer may not see gets 404, as if it didn't exist.
 pub fn Viewer.job(self, state: State, id: Str) -> Job {
   job = error.found(state.jobs.get(id))
-  if not @sees_job(state, job) { fail error.not_found() }
+  if not @sees_job(state, id, job) { fail error.not_found() }
   job
 }
 

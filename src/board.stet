@@ -9,11 +9,13 @@ import ./state { State }
 // Returns the id of the job that deals with a fault, and opens one as `new_id` if there's none.
 pub fn job_for(edit state: State, fault: Fault, new_id: Str, now: Moment) -> Text {
   if state.jobs.find(it => it.unfinished, fault.key()) is some((id, _)) { return id }
-  (repair_id, repair) = state.guarantees(fault, now).last() else {
+  (repair_id, repair) = state.repair_to_blame(fault, now) else {
     state.jobs.insert(new_id, Job { fault, opened_at: now, kind: :paid, stage: :open })
     return new_id
   }
 
+  // The same failure may already have shown in the repair's other fixture.
+  if repair.open_return is some(id) { return id }
   state.jobs.insert(new_id, Job {
     fault,
     opened_at: now,
@@ -50,7 +52,10 @@ pub fn approve(edit state: State, id: Str, contractor: Str, fee: Fee) {
 pub fn finish(edit state: State, id: Str, take report: Report) {
   var job = error.found(state.jobs.get(id))
   match job.stage {
-    :approved(quote) => pay(edit state, id, job, quote, report)
+    :approved(quote) => {
+      if report.fixture != job.fault.fixture { require_not_paid_twice(state, job, report) }
+      pay(edit state, id, job, quote, report)
+    }
     :sent_back(_) => {}
     :open | :claimed(_) | :fixed(_) | :canceled(_) =>
       fail error.conflict("this job isn't under way", code: "not_under_way")
@@ -60,19 +65,30 @@ pub fn finish(edit state: State, id: Str, take report: Report) {
   close(edit state, id, job)
 }
 
+// A complaint about a wall mustn't become a second fee for the pipe behind it.
+fn require_not_paid_twice(state: State, job: Job, report: Report) {
+  fault = Fault { ..job.fault, fixture: report.fixture }
+  if state.jobs.find(it => it.unfinished, fault.key()) is not none {
+    fail error.conflict("that fixture has its own job for this symptom", code: "other_job")
+  }
+
+  blamed = state.repair_to_blame(fault, job.opened_at)
+  if (blamed is some((id, _)) and job.failed_repair() != id)
+      or state.is_guarantor(report.contractor, Job { ..job, fault }) {
+    fail error.conflict("that fixture is under guarantee for this symptom", code: "guaranteed")
+  }
+}
+
 fn pay(edit state: State, id: Str, job: Job, quote: Quote, report: Report) {
   var recovered: Rupees = 0
   if job.kind is :replacement(failed_id, _) {
-    var failed = saved_repair(state, failed_id)
-    if failed.open_return != id {
-      panic("an unfinished replacement is its repair's open return")
-    }
+    var failed = repair_waiting_for(state, failed_id, id)
 
     recovered = failed.payment.forfeit_toward(quote.fee)
     state.repairs.put(failed_id, failed)
   }
 
-  state.repairs.insert(id, Repair(quote, job.fault, report.made_at, recovered))
+  state.repairs.insert(id, Repair(quote, job.fault, report.fixture, report.made_at, recovered))
 }
 
 pub fn cancel(edit state: State, id: Str, reason: Remark) {
@@ -84,7 +100,10 @@ pub fn cancel(edit state: State, id: Str, reason: Remark) {
 // Saves a finished job, which no longer holds up the money of the repair that it came back for.
 fn close(edit state: State, id: Str, take job: Job) {
   if job.failed_repair() is some(repair_id) {
-    state.repairs.put(repair_id, Repair { ..saved_repair(state, repair_id), open_return: none })
+    state.repairs.put(repair_id, Repair {
+      ..repair_waiting_for(state, repair_id, id),
+      open_return: none,
+    })
   }
 
   state.jobs.put(id, job)
@@ -96,6 +115,15 @@ pub fn release_if_due(edit state: State, id: Str, now: Moment) {
     repair.payment.release()
     state.repairs.put(id, repair)
   }
+}
+
+fn repair_waiting_for(state: State, repair_id: Str, job_id: Str) -> Repair {
+  repair = saved_repair(state, repair_id)
+  if repair.open_return != job_id {
+    panic("an unfinished job is its failed repair's open return")
+  }
+
+  repair
 }
 
 fn saved_repair(state: State, id: Str) -> Repair {

@@ -12,7 +12,7 @@ pub data Terms { hold_percent: HoldPercent, guarantee_days: GuaranteeDays }
 // It keeps the society's terms as they were when the contractor claimed the job.
 pub data Quote { contractor: Text, fee: Fee, terms: Terms }
 
-pub data Report { contractor: Text, work: Remark, made_at: Moment }
+pub data Report { contractor: Text, fixture: Text, work: Remark, made_at: Moment }
 
 pub type Stage =
   | open

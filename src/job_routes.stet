@@ -1,9 +1,11 @@
 // The routes that show jobs and move them along.
+import error
 import json { Json }
 import server/http { Request, Response, SignedIn }
 import server/verbs { Verbs }
 import ./access
 import ./board
+import ./building { FixtureId }
 import ./job { Remark, Report }
 import ./job_view { JobView, Status }
 import ./money { Fee }
@@ -34,7 +36,7 @@ fn list(caller: SignedIn<Text>, request: Request, filter: Filter, wanted: Wanted
     viewer = access.viewer(state, caller.id)
     pages.of(state.jobs.all().reversed().page<JobView>(wanted.from, wanted.limit, (id, job) => {
       shown = job_view.of(viewer, id, job)
-      if filter.keeps(shown) and viewer.sees_job(state, job) { shown } else { none }
+      if filter.keeps(shown) and viewer.sees_job(state, id, job) { shown } else { none }
     }))
   })
 }
@@ -74,13 +76,19 @@ fn approve(caller: SignedIn<Text>, request: Request, id: Str, approval: Approval
   })
 }
 
-data NewReport is Json { work: Remark }
+data NewReport is Json { work: Remark, fixture: FixtureId? }
 
 fn add_report(caller: SignedIn<Text>, request: Request, id: Str, new: NewReport) -> Response {
   database.write(request, caller, (state, tx) => {
     access.require_contractor(state, tx.user_id)
     access.viewer(state, tx.user_id).require_party_to(state, id)
-    board.finish(edit state, id, Report { contractor: tx.user_id, work: new.work, made_at: tx.now })
+    fixture: Text = new.fixture else error.found(state.jobs.get(id)).fault.fixture
+    if not state.fixtures.has(fixture) {
+      fail error.new(422, "there's no such pipe or wall", code: "unknown_fixture")
+    }
+
+    report = Report { contractor: tx.user_id, fixture, work: new.work, made_at: tx.now }
+    board.finish(edit state, id, report)
     reply(state, tx.user_id, id)
   })
 }

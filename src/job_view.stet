@@ -25,7 +25,7 @@ table status_of(stage: Stage) -> Status {
 
 pub data QuoteView { fee: Int, hold_percent: Int, guarantee_days: Int }
 pub data RefusalView { contractor: Text, recorded_by: Text, reason: Text, made_at: Moment }
-pub data ReportView { work: Text, made_at: Moment }
+pub data ReportView { fixture: Text, work: Text, made_at: Moment }
 
 pub data JobView is Json {
   id: Text,
@@ -73,5 +73,5 @@ fn refusal_view(viewer: Viewer, job: Job) -> RefusalView? {
 
 fn report_view(job: Job) -> ReportView? {
   :fixed(report) = job.stage else return none
-  ReportView { work: report.work, made_at: report.made_at }
+  ReportView { fixture: report.fixture, work: report.work, made_at: report.made_at }
 }

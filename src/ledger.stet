@@ -43,6 +43,7 @@ data RepairView is Json {
   contractor: Text,
   fixture: Text,
   symptom: Symptom,
+  fixed_fixture: Text,
   fixed_at: Moment,
   guarantee_ends: Moment,
   open_return: Text?,
@@ -55,6 +56,7 @@ fn repair_view(id: Str, repair: Repair) -> RepairView {
     contractor: repair.contractor,
     fixture: repair.fault.fixture,
     symptom: repair.fault.symptom,
+    fixed_fixture: repair.fixed_fixture,
     fixed_at: repair.fixed_at,
     guarantee_ends: repair.guarantee_ends,
     open_return: repair.open_return,

@@ -1,8 +1,8 @@
 import tasks
 import server/scenarios { anonymous, day, kill, move_clock, start }
 import ./scene {
-  Society, approve, complain, job_from, latest_fee, log_in, quote, refuse, report, sign_up, society,
-  society_after,
+  Society, approve, complain, job_from, latest_fee, log_in, quote, refuse, report, report_fixing,
+  sign_up, society, society_after,
 }
 
 with scenarios
@@ -335,5 +335,38 @@ test "whatever fails, an acknowledged report is kept, and a retry doesn't forfei
 
     expect report(retrying, id).status() == 200
     expect latest_fee(ravi) == (4000, 700, 300) and latest_fee(salim) == (240, 60, 0)
+  })
+}
+
+test "a guarantee covers the pipe that was fixed as well as the wall that was wet" {
+  with_server(() => {
+    people = society()
+    first = job_from(people.cyrus, "wall")
+    people.hire(first, people.ravi, 5000)
+    expect report_fixing(people.ravi, first, "roof").text_at("error") == "unknown_fixture"
+    expect report_fixing(people.ravi, first, "stack").text_at("report.fixture") == "stack"
+
+    again = complain(people.bina, "stack")
+    id = again.text_at("job.id")
+    expect again.text_at("job.failed_repair") == first
+    expect job_from(people.asha, "wall") == id
+
+    // It's still the same failure after the guarantee ends, and Cyrus can follow its job.
+    cyrus = society_after(day * 200).cyrus
+    expect cyrus.get("/jobs/{id}").status() == 404
+    expect job_from(cyrus, "wall") == id
+    expect cyrus.get("/jobs/{id}").status() == 200
+  })
+}
+
+test "a complaint about the wall doesn't earn a second fee for the pipe" {
+  with_repair(people => {
+    id = job_from(people.cyrus, "wall")
+    people.hire(id, people.salim, 5000)
+    expect report_fixing(people.salim, id, "stack").text_at("error") == "guaranteed"
+    Society { bina, salim, .. } = society_after(day * 200)
+    expect report_fixing(salim, id, "stack").text_at("error") == "guaranteed"
+    _ = complain(bina, "stack")
+    expect report_fixing(salim, id, "stack").text_at("error") == "other_job"
   })
 }

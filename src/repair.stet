@@ -6,6 +6,10 @@ import ./money { Payment, Rupees }
 pub data Repair {
   contractor: Text,
   fault: Fault,
+
+  // What the contractor says they fixed, which may be the pipe behind the wall that was complained
+  // of. The guarantee covers both.
+  fixed_fixture: Text,
   fixed_at: Moment,
   guarantee_ends: Moment,
   payment: Payment,
@@ -14,7 +18,13 @@ pub data Repair {
   open_return: Text? = none,
 }
 
-pub fn Repair.new(quote: Quote, fault: Fault, now: Moment, recovered: Rupees = 0) -> Repair {
+pub fn Repair.new(
+  quote: Quote,
+  fault: Fault,
+  fixed_fixture: Str,
+  now: Moment,
+  recovered: Rupees = 0,
+) -> Repair {
   require recovered <= quote.fee
 
   claim result.contractor == quote.contractor and result.payment.fee == quote.fee
@@ -23,6 +33,7 @@ pub fn Repair.new(quote: Quote, fault: Fault, now: Moment, recovered: Rupees = 0
   Repair {
     contractor: quote.contractor,
     fault,
+    fixed_fixture,
     fixed_at: now,
     guarantee_ends: now + 24h * quote.terms.guarantee_days,
     payment: Payment(quote.fee, quote.terms.hold_percent, recovered),
@@ -30,7 +41,9 @@ pub fn Repair.new(quote: Quote, fault: Fault, now: Moment, recovered: Rupees = 0
 }
 
 pub fn Repair.covers(self, fault: Fault, at: Moment) -> Bool {
-  fault == @fault and at < @guarantee_ends
+  fault.symptom == @fault.symptom
+    and (fault.fixture == @fault.fixture or fault.fixture == @fixed_fixture)
+    and at < @guarantee_ends
 }
 
 // When the held money is to be released. An open return keeps it held, so that a contractor can't

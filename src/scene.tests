@@ -69,6 +69,11 @@ pub fn report(contractor: Person, id: Str) -> Reply {
   contractor.client.post("/jobs/{id}/report", `{"work":"Resealed the joint"}`)
 }
 
+pub fn report_fixing(contractor: Person, id: Str, fixture: Str) -> Reply {
+  body = json.object().put("work", "Traced and sealed it").put("fixture", fixture).finish()
+  contractor.client.post("/jobs/{id}/report", body)
+}
+
 pub fn refuse(client: TestClient, id: Str) -> Reply {
   client.post("/jobs/{id}/refuse", `{"reason":"Not coming"}`)
 }

@@ -25,6 +25,10 @@ pub data RepairIndexes { fault: store.Index<(Text, Text)>, release: store.Due }
 pub RepairIndexes is store.Indexes<Text, Repair> {
   fn add_keys(edit self, _id: Text, repair: Repair) {
     @fault.add(repair.fault.key())
+    if repair.fixed_fixture != repair.fault.fixture {
+      @fault.add(Fault { ..repair.fault, fixture: repair.fixed_fixture }.key())
+    }
+
     @release.add(repair.release_due())
   }
 }
@@ -59,6 +63,14 @@ pub fn State.guarantees(self, fault: Fault, at: Moment) -> List<(Text, Repair)> 
     .all_with_key(it => it.fault, fault.key())
     .to_list()
     .filter(((_, repair)) => repair.covers(fault, at))
+}
+
+// The repair that a fault counts as a failure of. That's the latest one under guarantee, or else
+// one that failed in time and hasn't been put right yet.
+pub fn State.repair_to_blame(self, fault: Fault, at: Moment) -> (Text, Repair)? {
+  if @guarantees(fault, at).last() is some(latest) { return latest }
+  earlier = @repairs.all_with_key(it => it.fault, fault.key()).to_list()
+  earlier.last_where(((_, repair)) => repair.open_return is not none)
 }
 
 // Whether the contractor's guarantee covered the job's fault when the complaint came in.
@@ -145,6 +157,15 @@ pub State is saved_state.Stored {
 
     kept_in_time = tx.keeps_rule("held money isn't released early", in_time)
     proved require kept_in_time
+
+    seen_through = all_edits(before, after, (earlier, later) => {
+      id = earlier.open_return else return true
+      later.open_return == id or (jobs.get(id) is some(job) and job.is_finished())
+    })
+
+    kept_seen_through =
+      tx.keeps_rule("a repair's return stays open until that job is finished", seen_through)
+    proved require kept_seen_through
 
     held_first = repairs.all_changes(before.repairs, (id, earlier, later) => {
       earlier is not none

@@ -17,7 +17,7 @@ fn leak_job(fixture: Str, stage: Stage) -> Job {
 }
 
 fn repair_for(quote: Quote, recovered: Int = 0) -> Repair {
-  Repair(quote, Fault { fixture: "stack", symptom: :leak }, Moment.epoch(), recovered)
+  Repair(quote, Fault { fixture: "stack", symptom: :leak }, "stack", Moment.epoch(), recovered)
 }
 
 fn society() -> State {
@@ -163,4 +163,9 @@ test "a replacement takes the right amount from the right repair" {
     == "money is forfeited only when a refused return visit is replaced"
   expect broken_by_replacing("failed", 301, 300)
     == "every forfeited rupee goes toward a replacement's fee"
+}
+
+test "a repair's return stays open until that job is finished" {
+  expect broken_by("ravi", state => state.repairs.put("failed", repair_for(ravis_quote)))
+    == "a repair's return stays open until that job is finished"
 }
