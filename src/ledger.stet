@@ -4,7 +4,7 @@ import server/http { Request, SignedIn }
 import server/jobs
 import server/saved_state { Tx }
 import server/verbs { Verbs }
-import ./access
+import ./access { Viewer }
 import ./board
 import ./building { Symptom }
 import ./money { Payment }
@@ -14,6 +14,7 @@ import ./state { database, State }
 
 pub fn add_routes(edit router: http.Router<Text>) {
   router.read("GET /repairs", list)
+  router.read("GET /totals", show_totals)
   router.background(
     () => jobs.when_due(database, state => state.repairs.times(it => it.release), release)
   )
@@ -64,12 +65,57 @@ fn repair_view(id: Str, repair: Repair) -> RepairView {
   }
 }
 
-fn list(caller: SignedIn<Text>, request: Request, wanted: Wanted) -> Page<RepairView> {
+data Filter is http.Query { fixture: Text?, contractor: Text? }
+
+fn is_shown(repair: Repair, viewer: Viewer, filter: Filter) -> Bool {
+  viewer.speaks_for(repair.contractor)
+    and (filter.contractor is none or filter.contractor == repair.contractor)
+    and (filter.fixture is none
+      or filter.fixture == repair.fault.fixture
+      or filter.fixture == repair.fixed_fixture)
+}
+
+fn list(
+  caller: SignedIn<Text>,
+  request: Request,
+  filter: Filter,
+  wanted: Wanted,
+) -> Page<RepairView> {
   database.read(request, state => {
     viewer = access.viewer(state, caller.id)
     rows = state.repairs.all().reversed()
     pages.of(rows.page<RepairView>(wanted.from, wanted.limit, (id, repair) => {
-      if viewer.speaks_for(repair.contractor) { repair_view(id, repair) } else { none }
+      if is_shown(repair, viewer, filter) { repair_view(id, repair) } else { none }
     }))
+  })
+}
+
+data Totals is Json { repairs: Int, money: Amounts }
+
+fn total(payments: [Payment]) -> Amounts {
+  claim result.fee == result.released + result.held + result.forfeited
+
+  fee = payments.sum(payment => Int(payment.fee))
+  recovered = payments.sum(payment => Int(payment.recovered))
+  Amounts {
+    fee,
+    released: payments.sum(payment => Int(payment.released)),
+    held: payments.sum(payment => Int(payment.held)),
+    forfeited: payments.sum(payment => Int(payment.forfeited)),
+    recovered,
+    paid_by_society: fee - recovered,
+  }
+}
+
+fn show_totals(caller: SignedIn<Text>, request: Request, filter: Filter) -> Totals {
+  database.read(request, state => {
+    viewer = access.viewer(state, caller.id)
+    var payments = List<Payment>()
+    for row in state.repairs.all() {
+      repair = row.value()
+      if is_shown(repair, viewer, filter) { payments.push(repair.payment) }
+    }
+
+    Totals { repairs: payments.size, money: total(payments) }
   })
 }

@@ -370,3 +370,23 @@ test "a complaint about the wall doesn't earn a second fee for the pipe" {
     expect report_fixing(salim, id, "stack").text_at("error") == "other_job"
   })
 }
+
+test "totals show what each fixture has cost, and what each contractor is owed" {
+  with_repair(people => {
+    Society { meera, asha, ravi, salim, .. } = people
+    id = job_from(asha)
+    _ = refuse(ravi.client, id)
+    people.have_fixed(id, salim, 3000)
+    people.have_fixed(job_from(asha, "wall", "crack"), salim, 500)
+
+    stack = meera.get("/totals?fixture=stack")
+    expect stack.int_at("repairs") == 2
+    expect stack.json_at("money")
+      == `{"fee":8000,"released":6400,"held":600,"forfeited":1000,"recovered":1000,"paid_by_society":7000}`
+    expect meera.get("/totals").int_at("money.fee") == 8500
+    expect meera.get("/repairs?fixture=stack&contractor={salim.id}").int_at("items.size") == 1
+    expect salim.client.get("/totals").int_at("money.held") == 700
+    expect salim.client.get("/totals?contractor={ravi.id}").int_at("money.fee") == 0
+    expect asha.get("/totals").int_at("money.fee") == 0
+  })
+}
