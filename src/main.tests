@@ -1,5 +1,9 @@
+import json
 import tasks
-import server/scenarios { anonymous, day, kill, move_clock, start }
+import server/access_test { Customer }
+import server/request_search
+import server/scenarios { TestClient, anonymous, day, kill, move_clock, start }
+import ./building { Symptom }
 import ./scene {
   Society, approve, complain, job_from, latest_fee, log_in, quote, refuse, report, report_fixing,
   sign_up, society, society_after,
@@ -389,4 +393,67 @@ test "totals show what each fixture has cost, and what each contractor is owed" 
     expect salim.client.get("/totals?contractor={ravi.id}").int_at("money.fee") == 0
     expect asha.get("/totals").int_at("money.fee") == 0
   })
+}
+
+// Adds a person in each role, and takes a leak through every step, for the two tests below to copy.
+fn set_up_wing(name: Str) -> Customer {
+  treasurer = scene.admit(log_in("meera").client, name, `{"role":"treasurer"}`).client
+  resident = scene.admit(treasurer, "{name}1", `{"role":"resident","apartment":"101"}`).client
+  first = scene.admit(treasurer, "{name}2", `{"role":"contractor"}`)
+  second = scene.admit(treasurer, "{name}3", `{"role":"contractor"}`)
+  removed = scene.admit(treasurer, "{name}4", `{"role":"treasurer"}`)
+  _ = treasurer.delete("/people/{removed.id}/role")
+  _ = treasurer.put("/terms", `{"hold_percent":20,"guarantee_days":2}`)
+  _ = treasurer.put("/fixtures/{name}", `{"kind":"pipe","apartments":["101"]}`)
+
+  var id = job_from(resident, name)
+  for contractor in [first, second] {
+    _ = quote(contractor, id, 9)
+    _ = contractor.client.delete("/jobs/{id}/claim")
+    _ = quote(contractor, id, 10)
+    _ = approve(treasurer, id, contractor, 10)
+    _ = report(contractor, id)
+    id = job_from(resident, name)
+    expect refuse(contractor.client, id).status() == 200
+  }
+
+  _ = treasurer.post("/jobs/{id}/cancel", `{"reason":"It's dry"}`)
+
+  // This leaves jobs that are open, claimed, approved and sent back.
+  for at, symptom in Symptom.all {
+    id = job_from(resident, name, symptom.name)
+    if at >= 1 { _ = quote(first, id, 10) }
+    if at >= 2 { _ = approve(treasurer, id, first, 10) }
+    if at >= 5 {
+      _ = report(first, id)
+      _ = complain(resident, name, symptom.name)
+    }
+  }
+
+  change = json.object().put("password", "{name}5 password").put("new_password", "monsoon ledger")
+  _ = sign_up("{name}5").client.post("/me/password", change.finish())
+
+  var refused: List<(TestClient, Text)> = [
+    (removed.client, "/* except /me /me/password /join /login /logout /healthz"),
+    (resident, "POST DELETE /jobs/*"),
+  ]
+  for client in [resident, first.client] {
+    for route in [
+      "/people/*", "PUT /fixtures/:id", "PUT /terms", "/jobs/:id/approve", "/jobs/:id/cancel",
+    ] {
+      refused.push((client, route))
+    }
+  }
+
+  Customer { people: [treasurer, resident, first.client, second.client], refused }
+}
+
+test "each route refuses strangers, and roles that it isn't for" {
+  set_time_limit(5m)
+  access_test.run(with_server, set_up_wing, [:shared("/*")])
+}
+
+test "no sequence of requests breaks a rule" (seed: request_search.Seed) {
+  set_time_limit(5m)
+  request_search.run(with_server, seed, set_up_wing)
 }
