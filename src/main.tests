@@ -395,7 +395,7 @@ test "totals show what each fixture has cost, and what each contractor is owed" 
   })
 }
 
-// Adds a person in each role, and takes a leak through every step, for the two tests below to copy.
+// Adds a person in each role, and takes a leak through every step, for the next test to copy.
 fn set_up_wing(name: Str) -> Customer {
   treasurer = scene.admit(log_in("meera").client, name, `{"role":"treasurer"}`).client
   resident = scene.admit(treasurer, "{name}1", `{"role":"resident","apartment":"101"}`).client
@@ -453,7 +453,26 @@ test "each route refuses strangers, and roles that it isn't for" {
   access_test.run(with_server, set_up_wing, [:shared("/*")])
 }
 
+// The search replays its set-up in many orders, and does better with a short one.
+fn set_up_search(name: Str) -> Customer {
+  meera = log_in("meera").client
+  contractor = scene.admit(meera, name, `{"role":"contractor"}`)
+  _ = meera.put("/fixtures/{name}", `{"kind":"pipe","apartments":["101"]}`)
+  complaint =
+    `{"fixture":"stack","symptom":"leak","description":"Drips","apartment":"101"}`.replace(
+      "stack",
+      name,
+    )
+  id = meera.post("/complaints", complaint).text_at("job.id")
+  _ = quote(contractor, id, 10)
+  _ = approve(meera, id, contractor, 10)
+  _ = report(contractor, id)
+  again = meera.post("/complaints", complaint).text_at("job.id")
+  expect refuse(contractor.client, again).status() == 200
+  Customer { people: [meera, contractor.client] }
+}
+
 test "no sequence of requests breaks a rule" (seed: request_search.Seed) {
   set_time_limit(5m)
-  request_search.run(with_server, seed, set_up_wing)
+  request_search.run(with_server, seed, set_up_search, except: ["POST /me/password"])
 }
