@@ -375,6 +375,20 @@ test "a complaint about the wall doesn't earn a second fee for the pipe" {
   })
 }
 
+test "a contractor can't get back to their own guaranteed pipe by way of the wall" {
+  with_repair(people => {
+    Society { asha, ravi, salim, .. } = people
+    first = job_from(asha, "stack")
+    _ = refuse(ravi.client, first)
+    people.hire(first, salim, 3000)
+    expect report_fixing(salim, first, "wall").status() == 200
+    second = job_from(asha, "wall")
+    _ = refuse(salim.client, second)
+    people.hire(second, ravi, 3000)
+    expect report_fixing(ravi, second, "stack").text_at("error") == "guaranteed"
+  })
+}
+
 test "totals show what each fixture has cost, and what each contractor is owed" {
   with_repair(people => {
     Society { meera, asha, ravi, salim, .. } = people

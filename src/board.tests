@@ -1,0 +1,198 @@
+// Compares the board with a slow model, which is written from SPEC.md and NOTES.md. The model has
+// no indexes, and works out held money from a list of what was paid and forfeited.
+import random
+import ./building { Symptom }
+import ./job { Terms }
+
+type Place = stack | wall
+type Contractor = ravi | salim | tara
+
+// A job is known by its position in `Model.jobs`, and a repair by its job's.
+data ModelJob {
+  place: Place,
+  symptom: Symptom,
+  opened: Int,
+  failed: Int?,
+  is_refused: Bool = false,
+  is_over: Bool = false,
+}
+
+data ModelRepair {
+  id: Int,
+  by: Contractor,
+  places: List<Place>,
+  symptom: Symptom,
+  ends: Int,
+  fee: Int,
+  held_at_first: Int,
+}
+
+data Forfeit { from: Int, to: Int, amount: Int }
+
+data Model {
+  today: Int = 0,
+  jobs: List<ModelJob> = [],
+  repairs: List<ModelRepair> = [],
+  forfeits: List<Forfeit> = [],
+}
+
+fn Model.repair(self, id: Int) -> ModelRepair {
+  @repairs.first_where(repair => repair.id == id) else panic("no such repair")
+}
+
+fn Model.job_at(self, place: Place, symptom: Symptom) -> Int? {
+  try @jobs.find_where(job => not job.is_over and job.place == place and job.symptom == symptom)
+}
+
+fn Model.return_for(self, id: Int) -> Int? {
+  try @jobs.find_where(job => not job.is_over and job.failed == id)
+}
+
+fn Model.repairs_at(self, place: Place, symptom: Symptom) -> List<ModelRepair> {
+  @repairs.filter(repair => repair.places.has(place) and repair.symptom == symptom)
+}
+
+fn Model.blame(self, place: Place, symptom: Symptom, day: Int) -> Int? {
+  earlier = @repairs_at(place, symptom)
+  earlier.last_where(repair => day < repair.ends)?.id
+    else earlier.last_where(repair => @return_for(repair.id) is not none)?.id
+}
+
+fn Model.has_guaranteed(self, by: Contractor, place: Place, job: ModelJob) -> Bool {
+  @repairs_at(place, job.symptom).any(repair => repair.by == by and job.opened < repair.ends)
+}
+
+fn Model.forfeited(self, id: Int) -> Int {
+  @forfeits.filter(it => it.from == id).sum(it => it.amount)
+}
+
+fn Model.held(self, id: Int) -> Int {
+  repair = @repair(id)
+  if @today >= repair.ends and @return_for(id) is none { return 0 }
+  repair.held_at_first - @forfeited(id)
+}
+
+fn Model.now(self) -> Moment { Moment.epoch() + 24h * @today }
+
+fn key(id: Int) -> Text { id.zero_pad(4) }
+
+fn complain(edit model: Model, edit state: State, place: Place, symptom: Symptom) {
+  failed = model.blame(place, symptom, model.today)
+  var joined = model.job_at(place, symptom)
+  if joined is none and failed is some(id) { joined = model.return_for(id) }
+
+  fault = Fault { fixture: place.name, symptom }
+  expect job_for(edit state, fault, key(model.jobs.size), model.now())
+    == key(joined else model.jobs.size)
+  if joined is none {
+    model.jobs.push(ModelJob { place, symptom, opened: model.today, failed })
+  }
+}
+
+data Offer { by: Contractor, fee: Int, fixed: Place }
+
+fn report_of(model: Model, by: Contractor, place: Place) -> Report {
+  Report { contractor: by.name, fixture: place.name, work: "Sealed", made_at: model.now() }
+}
+
+// Returns false if the board turns the contractor away.
+fn try_paid_work(edit state: State, id: Str, fee: Int, report: Report) -> Bool {
+  add_claim(edit state, id, report.contractor, fee) catch error.Error { status: 409, .. } {
+    return false
+  }
+
+  approve(edit state, id, report.contractor, fee)
+  finish(edit state, id, report) catch error.Error { status: 409, .. } {
+    edit_job(edit state, id, job => job.drop_claim())
+    return false
+  }
+
+  true
+}
+
+fn do_paid_work(edit model: Model, edit state: State, id: Int, offer: Offer) {
+  Offer { by, fee, fixed } = offer
+  job = model.jobs[id]
+  blamed = model.blame(fixed, job.symptom, job.opened)
+  is_second_fee = fixed != job.place
+    and (model.job_at(fixed, job.symptom) is not none
+      or (blamed is not none and blamed != job.failed))
+  is_allowed =
+    not is_second_fee and not [job.place, fixed].any(place => model.has_guaranteed(by, place, job))
+  expect try_paid_work(edit state, key(id), fee, report_of(model, by, fixed)) == is_allowed
+  if not is_allowed { return }
+
+  if job.failed is some(from) {
+    model.forfeits.push(Forfeit { from, to: id, amount: min(fee, model.held(from)) })
+  }
+
+  model.jobs[id].is_over = true
+  model.repairs.push(ModelRepair {
+    id,
+    by,
+    places: [job.place, fixed],
+    symptom: job.symptom,
+    ends: model.today + state.terms.guarantee_days,
+    fee,
+    held_at_first: fee - fee * (100 - state.terms.hold_percent) / 100,
+  })
+}
+
+fn advance_job(edit model: Model, edit state: State, edit dice: random.Rng, id: Int) {
+  job = model.jobs[id]
+  if dice.below(8) == 0 {
+    cancel(edit state, key(id), "It's dry")
+    model.jobs[id].is_over = true
+  } else if job.failed is some(failed) and not job.is_refused {
+    by = model.repair(failed).by
+    expect state.jobs.get(key(id))?.stage == some(:sent_back(by.name))
+    if dice.below(3) == 0 {
+      finish(edit state, key(id), report_of(model, by, job.place))
+      model.jobs[id].is_over = true
+    } else {
+      edit_job(edit state, key(id), it => it.refuse(by.name, "No", model.now()))
+      model.jobs[id].is_refused = true
+    }
+  } else {
+    (by, fixed) = (Contractor.all[dice.below(3)], Place.all[dice.below(2)])
+    do_paid_work(edit model, edit state, id, Offer { by, fee: 1 + dice.below(50), fixed })
+  }
+}
+
+fn take_step(edit model: Model, edit state: State, edit dice: random.Rng) {
+  (place, symptom) = (Place.all[dice.below(2)], Symptom.all[dice.below(2)])
+  match dice.below(10) {
+    0 => state.terms = Terms {
+      hold_percent: 1 + dice.below(100),
+      guarantee_days: 1 + dice.below(12),
+    }
+    1 | 2 => model.today += 1
+    3..=5 => complain(edit model, edit state, place, symptom)
+    else => if model.job_at(place, symptom) is some(id) {
+      advance_job(edit model, edit state, edit dice, id)
+    }
+  }
+}
+
+fn expect_same_money(model: Model, state: State) {
+  expect state.repairs.size() == model.repairs.size
+  for expected in model.repairs {
+    Repair { contractor, payment, .. } = saved_repair(state, key(expected.id))
+    expect contractor == expected.by.name and payment.fee == expected.fee
+    expect payment.held == model.held(expected.id)
+    expect payment.forfeited == model.forfeited(expected.id)
+    expect payment.recovered
+      == model.forfeits.filter(it => it.to == expected.id).sum(it => it.amount)
+  }
+}
+
+test "the board agrees with a plain model" (seed: u64) {
+  var model = Model {}, state = State {}, dice = random.new(seed)
+  state.terms.guarantee_days = 5
+  for contractor in Contractor.all { state.roles.put(contractor.name, :contractor) }
+  for _ in 0..120 {
+    take_step(edit model, edit state, edit dice)
+    for id in state.repairs.all().keys() { release_if_due(edit state, id, model.now()) }
+    expect_same_money(model, state)
+  }
+}
