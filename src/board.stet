@@ -8,6 +8,21 @@ import ./state { State }
 
 // Returns the id of the job that deals with a fault, and opens one as `new_id` if there's none.
 pub fn job_for(edit state: State, fault: Fault, new_id: Str, now: Moment) -> Text {
+  // The society is never asked to pay again for a fault that any repair still covers.
+  claim every id: Text {
+    if (old state).repairs.row(id) is some(earlier)
+        and earlier.covers(fault, now)
+        and (old state).jobs.row(new_id) is none {
+      state.jobs.row(new_id)?.kind is none | some(:return_visit(_))
+    }
+  }
+
+  // A new return visit stops its repair's held money from being released.
+  claim if (old state).jobs.row(new_id) is none
+      and state.jobs.row(new_id)?.kind is some(:return_visit(id)) {
+    state.repairs.row(id) is some(failed) and failed.open_return == new_id
+  }
+
   if state.jobs.find(it => it.unfinished, fault.key()) is some((id, _)) { return id }
   (repair_id, repair) = state.repair_to_blame(fault, now) else {
     state.jobs.insert(new_id, Job { fault, opened_at: now, kind: :paid, stage: :open })
@@ -83,7 +98,6 @@ fn pay(edit state: State, id: Str, job: Job, quote: Quote, report: Report) {
   var recovered: Rupees = 0
   if job.kind is :replacement(failed_id, _) {
     var failed = repair_waiting_for(state, failed_id, id)
-
     recovered = failed.payment.forfeit_toward(quote.fee)
     state.repairs.put(failed_id, failed)
   }
@@ -110,6 +124,11 @@ fn close(edit state: State, id: Str, take job: Job) {
 }
 
 pub fn release_if_due(edit state: State, id: Str, now: Moment) {
+  // The society can't keep the money for a repair that lasted.
+  claim if state.repairs.row(id) is some(after) and now >= after.guarantee_ends {
+    after.payment.held == 0 or after.open_return is not none
+  }
+
   var repair = saved_repair(state, id)
   if repair.release_due() is some(due) and due <= now {
     repair.payment.release()

@@ -43,6 +43,8 @@ pub data JobView is Json {
 }
 
 pub fn of(viewer: Viewer, id: Str, job: Job) -> JobView {
+  claim if result.quote is not none { job.contractor() is some(whose) and viewer.speaks_for(whose) }
+
   JobView {
     id,
     fixture: job.fault.fixture,

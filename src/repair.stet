@@ -46,6 +46,21 @@ pub fn Repair.covers(self, fault: Fault, at: Moment) -> Bool {
     and at < @guarantee_ends
 }
 
+// A contractor answers for what they fixed, for as many days as they agreed to, and for nothing
+// else.
+pub proof fn guarantee_is_as_agreed(
+  quote: Quote,
+  first: Fault,
+  fixed: Str,
+  fixed_at: Moment,
+  later: Fault,
+  at: Moment,
+) {
+  spec is_in_time = at < fixed_at + 24h * quote.terms.guarantee_days
+  spec is_same_fault = later == first or later == Fault { ..first, fixture: fixed }
+  claim Repair(quote, first, fixed, fixed_at).covers(later, at) == (is_in_time and is_same_fault)
+}
+
 // When the held money is to be released. An open return keeps it held, so that a contractor can't
 // wait for the guarantee to end and then refuse.
 pub fn Repair.release_due(self) -> Moment? {

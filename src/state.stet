@@ -89,6 +89,7 @@ pub State is saved_state.Stored {
     State { terms, roles, fixtures, jobs, complaints: _, repairs } = after
     by_treasurer = before.roles.get(tx.user_id) is some(:treasurer)
 
+    // Who may change what.
     appointed = roles.all_changes(before.roles, (id, _, _) => {
       if id == tx.user_id { tx.role == founder and tx.caller_id == "" } else { by_treasurer }
     })
@@ -96,19 +97,25 @@ pub State is saved_state.Stored {
     tx.guard_rule("only a treasurer changes roles, and never her own", appointed)
 
     recorded = fixtures.all_changes(before.fixtures, (_, _, _) => by_treasurer)
-    tx.guard_rule("only a treasurer records fixtures", recorded)
+    kept_recorded = tx.keeps_rule("only a treasurer records fixtures", recorded)
+    proved require kept_recorded
 
     final = jobs.all_old_rows(before.jobs, job => not job.is_finished())
-    tx.guard_rule("a finished job never changes", final)
+    kept_final = tx.keeps_rule("a finished job never changes", final)
+    proved require kept_final
 
-    tx.guard_rule("only a treasurer sets the terms", by_treasurer or terms == before.terms)
+    terms_set = by_treasurer or terms == before.terms
+    kept_terms_set = tx.keeps_rule("only a treasurer sets the terms", terms_set)
+    proved require kept_terms_set
 
     approved = jobs.all_changes(
       before.jobs,
       (_, _, job) => by_treasurer or job?.stage is not some(:approved(_)),
     )
-    tx.guard_rule("only a treasurer approves a fee", approved)
+    kept_approved = tx.keeps_rule("only a treasurer approves a fee", approved)
+    proved require kept_approved
 
+    // Where a complaint goes.
     sent_back = jobs.all_changes(before.jobs, (_, earlier, later) => {
       earlier is not none or (later is some(job) and before.honors_guarantees(job, tx.now))
     })
@@ -132,6 +139,7 @@ pub State is saved_state.Stored {
       tx.keeps_rule("nobody claims a fee for a fault that they guaranteed", by_another)
     proved require kept_by_another
 
+    // How a fee is earned, held and released.
     earned = repairs.all_changes(before.repairs, (id, earlier, later) => {
       earlier is not none or (later is some(repair) and before.has_approved(id, repair))
     })
@@ -167,6 +175,7 @@ pub State is saved_state.Stored {
       tx.keeps_rule("a repair's return stays open until that job is finished", seen_through)
     proved require kept_seen_through
 
+    // How held money is forfeited.
     held_first = repairs.all_changes(before.repairs, (id, earlier, later) => {
       earlier is not none
         or (later is some(repair)
