@@ -1,10 +1,20 @@
-// Tries the built server, with real sockets and files.
+// Tries the built server, with real sockets and files, on the largest values that it allows.
 import exec
 import json { Json }
 import settings
 import web
 
 data Joined is Json { id: Text, token: Text }
+data Job is Json { id: Text, kind: Text }
+data Filed is Json { job: Job }
+data Money is Json { fee: Int, released: Int, held: Int, forfeited: Int, paid_by_society: Int }
+data Totals is Json { money: Money }
+data Complaint is Json { description: Text }
+data Complaints is Json { items: List<Complaint> }
+data Person { id: Text, api: web.Client }
+
+const largest_fee = 1_000_000_000
+const longest_remark = "a".repeat(4_000)
 
 // Starts the server, and waits until it says that it's ready.
 fn start() -> exec.Child {
@@ -24,10 +34,79 @@ fn start() -> exec.Child {
   server
 }
 
-fn main() {
+fn enter(name: Str, is_new: Bool) -> Person {
   url = settings.url("URL") else panic("URL isn't set")
-  api = web.Client { site: web.site(url) }
+  var api = web.Client { site: web.site(url) }
+  login = json.object().put("name", name).put("password", "{name} password").finish()
+  joined = api.post_json<Joined>(if is_new { "/join" } else { "/login" }, login)
+  api.auth = web.bearer_from_secret(copy joined.token, url)
+  Person { id: joined.id, api }
+}
+
+fn Person.put(self, path: Url, body: json.Whole) {
+  _ = @api.request(path, web.Request { method: "PUT", body: :json(body) })
+}
+
+fn add_contractor(treasurer: Person, name: Str) -> Person {
+  person = enter(name, is_new: true)
+  treasurer.put("/people/{person.id}/role", `{"role":"contractor"}`)
+  person
+}
+
+fn complain(treasurer: Person, apartment: Str) -> Job {
+  body = json.object().put("fixture", "stack").put("symptom", "leak").put("apartment", apartment)
+  treasurer.api.post_json<Filed>(
+    "/complaints",
+    body.put("description", longest_remark).finish(),
+  ).job
+}
+
+fn have_fixed(treasurer: Person, contractor: Person, job: Job) {
+  approval = json.object().put("contractor", contractor.id).put("fee", largest_fee).finish()
+  quote = json.object().put("fee", largest_fee).finish()
+  report = json.object().put("work", longest_remark).finish()
+  _ = contractor.api.post_json<Job>("/jobs/{job.id}/claim", quote)
+  _ = treasurer.api.post_json<Job>("/jobs/{job.id}/approve", approval)
+  _ = contractor.api.post_json<Job>("/jobs/{job.id}/report", report)
+}
+
+fn main() {
+  var server = start()
+  meera = enter("meera", is_new: false)
+  (ravi, salim) = (add_contractor(meera, "ravi"), add_contractor(meera, "salim"))
+  apartments = List.filled_by(3_400, number => number.zero_pad(16))  // These nearly fill a body.
+  meera.put(
+    "/fixtures/stack",
+    json.object().put("kind", "pipe").put("apartments", apartments).finish(),
+  )
+  meera.put("/terms", `{"hold_percent":99,"guarantee_days":36500}`)
+
+  have_fixed(meera, ravi, complain(meera, apartments[0]))
+  visits = apartments.map(apartment => complain(meera, apartment))
+  visit = visits[0]
+  if visit.kind != "return_visit" or visits.any(other => other != visit) {
+    panic("the complaints didn't share one return visit")
+  }
+
+  _ = ravi.api.post_json<Job>("/jobs/{visit.id}/refuse", `{"reason":"Not coming"}`)
+  have_fixed(meera, salim, visit)
+
+  // It's all really on the disk.
+  _ = exec.stop(server, :kill, 0s)
   server = start()
-  _ = api.post_json<Joined>("/login", `{"name":"meera","password":"meera password"}`)
+  expected = Money {
+    fee: 2_000_000_000,
+    released: 20_000_000,
+    held: 990_000_000,
+    forfeited: 990_000_000,
+    paid_by_society: 1_010_000_000,
+  }
+
+  if meera.api.get_json<Totals>("/totals").money != expected { panic("the totals are wrong") }
+  page = meera.api.get_json<Complaints>("/jobs/{visit.id}/complaints?limit=200")
+  if page.items.count(it => it.description == longest_remark) != 200 {
+    panic("complaints are lost")
+  }
+
   if exec.stop(server, :term, 10s) is not :exited(0) { panic("the server didn't stop cleanly") }
 }
