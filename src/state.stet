@@ -124,11 +124,25 @@ pub State is saved_state.Stored {
     proved require kept_sent_back
 
     unpaid = jobs.all_changes(before.jobs, (_, earlier, later) => {
-      earlier?.stage is not some(:sent_back(_)) or (later is some(job) and job.quote() is none)
+      if earlier?.stage is not some(:sent_back(_)) or later == earlier { return true }
+      later is some(job)
+        and (job.is_finished() or (job.stage is :open and job.kind is :replacement(_, _)))
     })
 
     kept_unpaid = tx.keeps_rule("a return visit has no fee", unpaid)
     proved require kept_unpaid
+
+    same_case = jobs.all_changes(before.jobs, (_, old_row, new_row) => {
+      earlier = old_row else return true
+      new_row is some(later)
+        and later.fault == earlier.fault
+        and later.opened_at == earlier.opened_at
+        and later.failed_repair() == earlier.failed_repair()
+    })
+
+    kept_same_case =
+      tx.keeps_rule("a job keeps its fault, its date and the repair that failed", same_case)
+    proved require kept_same_case
 
     by_another = jobs.all_changes(before.jobs, (_, _, later) => {
       job = later else return true
@@ -147,10 +161,21 @@ pub State is saved_state.Stored {
     kept_earned = tx.keeps_rule("a fee is paid only as it was approved", earned)
     proved require kept_earned
 
+    guaranteed = repairs.all_changes(before.repairs, (id, earlier, later) => {
+      earlier is not none or (later is some(repair) and before.starts_guarantee(id, repair, tx.now))
+    })
+
+    kept_guaranteed =
+      tx.keeps_rule("a new repair has its agreed guarantee, and money held for it", guaranteed)
+    proved require kept_guaranteed
+
     standing = all_edits(before, after, (earlier, later) => {
       later.contractor == earlier.contractor
+        and later.fault == earlier.fault
+        and later.fixed_fixture == earlier.fixed_fixture
         and later.guarantee_ends == earlier.guarantee_ends
         and later.payment.fee == earlier.payment.fee
+        and later.payment.recovered == earlier.payment.recovered
         and later.payment.released >= earlier.payment.released
     })
 
@@ -213,6 +238,15 @@ fn State.has_approved(self, job_id: Str, repair: Repair) -> Bool {
   @jobs.get(job_id)?.stage is some(:approved(quote))
     and quote.contractor == repair.contractor
     and quote.fee == repair.payment.fee
+}
+
+fn State.starts_guarantee(self, job_id: Str, repair: Repair, now: Moment) -> Bool {
+  @jobs.get(job_id) is some(job)
+    and job.stage is :approved(quote)
+    and repair.fault == job.fault
+    and repair.guarantee_ends == now + 24h * quote.terms.guarantee_days
+    and repair.payment.held > 0
+    and repair.payment.forfeited == 0
 }
 
 // The money that's held from the contractor whom a job replaces.

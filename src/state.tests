@@ -25,7 +25,7 @@ fn society() -> State {
   state.roles.put("meera", :treasurer)
   state.roles.put("ravi", :contractor)
   state.jobs.put("canceled", leak_job("stack", :canceled("A mistake")))
-  state.jobs.put("approved", leak_job("wall", :approved(ravis_quote)))
+  state.jobs.put("approved", leak_job("stack", :approved(ravis_quote)))
   state.jobs.put("visit", leak_job("drain", :sent_back("ravi")))
   state.repairs.put("repaired", repair_for(ravis_quote))
 
@@ -39,7 +39,7 @@ fn society() -> State {
 
   state.repairs.put("failed", Repair { ..repair_for(ravis_quote), open_return: "replacement" })
   state.jobs.put("replacement", Job {
-    ..leak_job("riser", :approved(salims_quote)),
+    ..leak_job("stack", :approved(salims_quote)),
     kind: :replacement("failed", refusal),
   })
 
@@ -86,7 +86,7 @@ test "only a treasurer sets the terms" {
 }
 
 test "only a treasurer approves a fee" {
-  approved = leak_job("wall", :approved(Quote { ..ravis_quote, fee: 9000 }))
+  approved = leak_job("stack", :approved(Quote { ..ravis_quote, fee: 9000 }))
   expect broken_by("meera", state => state.jobs.put("approved", approved)) is none
   expect broken_by("ravi", state => state.jobs.put("approved", approved))
     == "only a treasurer approves a fee"
@@ -143,8 +143,8 @@ test "held money isn't released while a return is open" {
 test "nobody claims a fee for a fault that they guaranteed" {
   (by_salim, by_ravi) =
     (leak_job("stack", :claimed(salims_quote)), leak_job("stack", :claimed(ravis_quote)))
-  expect broken_by("salim", state => state.jobs.put("replacement", by_salim)) is none
-  expect broken_by("ravi", state => state.jobs.put("replacement", by_ravi))
+  expect broken_by("salim", state => state.jobs.put("approved", by_salim)) is none
+  expect broken_by("ravi", state => state.jobs.put("approved", by_ravi))
     == "nobody claims a fee for a fault that they guaranteed"
 }
 
@@ -168,4 +168,17 @@ test "a replacement takes the right amount from the right repair" {
 test "a repair's return stays open until that job is finished" {
   expect broken_by("ravi", state => state.repairs.put("failed", repair_for(ravis_quote)))
     == "a repair's return stays open until that job is finished"
+}
+
+test "a job keeps its fault, its date and the repair that failed" {
+  at_the_societys_cost = leak_job("stack", :open)
+  expect broken_by("meera", state => state.jobs.put("replacement", at_the_societys_cost))
+    == "a job keeps its fault, its date and the repair that failed"
+}
+
+test "a new repair has its agreed guarantee, and money held for it" {
+  var repair = repair_for(ravis_quote)
+  if each(true, false) { repair.payment.release() } else { repair.guarantee_ends -= 1h }
+  expect broken_by("ravi", state => state.repairs.put("approved", repair))
+    == "a new repair has its agreed guarantee, and money held for it"
 }
