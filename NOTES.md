@@ -18,3 +18,18 @@ SPEC.md doesn't settle these. Each says what the service does today.
 5. Part of each fee is held until its guarantee ends, and then what's left of it is released.
 6. Nobody is paid a fee that the treasurer didn't approve.
 7. Only the treasurer says who is on the board and what the apartments share, and only she and the contractor see that contractor's money.
+
+## Other rules
+- A guarantee starts with the report, and lasts its days of 24 hours. A complaint at the very moment that it ends isn't covered.
+- A job keeps the terms that applied when it was claimed. The held part of a fee is rounded up to a rupee.
+- An unfinished return visit or replacement keeps the money held past the guarantee's end, until it's reported or canceled.
+- Money is forfeited when the replacement is reported, and only from the repair that failed, not from the contractor's other repairs.
+- A replacement has its own held money and guarantee. Where two guarantees cover a fault, the later repair's contractor is sent back.
+- A contractor can't claim a job for a fault that any guarantee of theirs covered when the job opened.
+- An apartment complains once for each job. A second complaint gets 409.
+- Residents see their own apartment's complaints, and the jobs that they complained of or whose fixture they share. Contractors see every job, but its complaints only while it's open or theirs.
+- Nobody is notified. A contractor finds return visits by listing their `sent_back` jobs.
+- There can be several treasurers, and none can change her own role. Accounts and fixtures are never deleted, and there's no reset for a forgotten password.
+- A removed contractor loses access at once, but keeps their guarantees and held money. Their return visits wait the usual 7 days.
+- A fee is 1 to 1,000,000,000 rupees, the held share 1% to 100%, a guarantee 1 to 36,500 days, a text up to 4,000 bytes and a request's body up to 64 KiB.
+- An apartment is up to 16 capitals, digits and hyphens, and a fixture's id up to 64 small letters, digits and hyphens.
