@@ -277,6 +277,21 @@ test "a replacement is paid from the refuser's held money, and then the society'
   })
 }
 
+test "a replacement is paid from the refuser's other repairs before the society pays" {
+  with_server(() => {
+    people = society()
+    a = people.repair_pipe("a", people.ravi, 5000)
+    b = people.repair_pipe("b", people.ravi, 50_000)
+    replacement = people.refused_leak("a", people.ravi)
+    people.have_fixed(replacement, people.salim, 6000)
+    expect people.fee_sources(replacement) == (6000, 0)
+    expect people.fee_parts(replacement) == (4800, 1200, 0)
+    expect people.fee_parts(a) == (4000, 0, 1000)
+    expect people.fee_parts(b) == (40_000, 5000, 5000)
+    expect society_after(day * 180).fee_parts(b) == (45_000, 0, 5000)
+  })
+}
+
 test "refusing after the guarantee has ended saves neither the held money nor the job" {
   with_repair(_ => {
     id = job_from(society_after(day * 179).bina)

@@ -1,5 +1,5 @@
 // What the scenario tests share. They run the real server on a simulated network, disk and clock.
-import json
+import json { Json }
 import server/scenarios { Reply, TestClient, anonymous, as_user, move_clock, wait }
 
 pub const settings: List<Text> = ["TREASURER_NAME=meera", "TREASURER_PASSWORD=meera password"]
@@ -110,4 +110,42 @@ pub fn latest_fee(contractor: Person) -> (Int, Int, Int) {
     reply.int_at("items.0.money.held"),
     reply.int_at("items.0.money.forfeited"),
   )
+}
+
+// Records a pipe, has the contractor fix a leak in it, and returns the repair's id.
+pub fn Society.repair_pipe(self, pipe: Str, contractor: Person, fee: Int) -> Text {
+  expect @meera.put("/fixtures/{pipe}", `{"kind":"pipe","apartments":["101"]}`).status() == 200
+  id = job_from(@asha, pipe)
+  @have_fixed(id, contractor, fee)
+  id
+}
+
+// The pipe leaks again, and its contractor won't come back. Returns the replacement job's id.
+pub fn Society.refused_leak(self, pipe: Str, contractor: Person) -> Text {
+  id = job_from(@asha, pipe)
+  expect refuse(contractor.client, id).text_at("kind") == "replacement"
+  id
+}
+
+data Money { released: Int, held: Int, forfeited: Int, recovered: Int, paid_by_society: Int }
+data ListedRepair is Json { id: Text, money: Money }
+
+fn Society.money(self, id: Str) -> Money {
+  repairs = json.decode<List<ListedRepair>>(@meera.get("/repairs").json_at("items")) catch e {
+    panic("the repairs can't be read: {e}")
+  }
+
+  repairs.first_where(repair => repair.id == id)?.money else panic("no such repair")
+}
+
+// The released, held and forfeited parts of a repair's fee.
+pub fn Society.fee_parts(self, id: Str) -> (Int, Int, Int) {
+  Money { released, held, forfeited, .. } = @money(id)
+  (released, held, forfeited)
+}
+
+// How much of a repair's fee was recovered, and how much the society paid.
+pub fn Society.fee_sources(self, id: Str) -> (Int, Int) {
+  Money { recovered, paid_by_society, .. } = @money(id)
+  (recovered, paid_by_society)
 }
