@@ -13,17 +13,20 @@ SPEC.md doesn't settle these. Each says what the service does today.
 ## Rules that must always hold
 1. A complaint that matches a guaranteed repair goes first to that contractor, and they aren't paid for it.
 2. The society doesn't pay twice for one leak: neighbours who complain of the same fault share one job.
-3. If the contractor refuses, the replacement's fee comes from their held money before the society's. Nobody loses held money in any other way.
-4. Each fee equals the amounts released, held and forfeited, to the rupee.
-5. Part of each fee is held until its guarantee ends, and then what's left of it is released.
-6. Nobody is paid a fee that the treasurer didn't approve.
-7. Only the treasurer says who is on the board and what the apartments share, and only she and the contractor see that contractor's money.
+3. If the contractor refuses, the society pays nothing toward the replacement while it holds money of theirs that may be taken, on any of their repairs.
+4. Only the contractor who refused loses money: exactly what the replacement recovers, and never more than its fee. Nobody loses held money in any other way.
+5. Each fee equals the amounts released, held and forfeited, to the rupee.
+6. Part of each fee is held until its guarantee ends, and then what's left of it is released.
+7. Nobody is paid a fee that the treasurer didn't approve.
+8. Only the treasurer says who is on the board and what the apartments share, and only she and the contractor see that contractor's money.
 
 ## Other rules
 - A guarantee starts with the report, and lasts its days of 24 hours. A complaint at the very moment that it ends isn't covered.
 - A job keeps the terms that applied when it was claimed. The held part of a fee is rounded up to a rupee.
 - An unfinished return visit or replacement keeps the money held past the guarantee's end, until it's reported or canceled.
-- Money is forfeited when the replacement is reported, and only from the repair that failed, not from the contractor's other repairs.
+- Money is forfeited when the replacement is reported. It comes first from the failed repair, and then from the refuser's other repairs, beginning with the guarantee that ends first, and on a tie with the older job. That includes a repair with an unfinished return of its own, even past its guarantee's end.
+- Money that's released, or whose time for release has come, isn't taken. A recorded replacement is never settled again, so nothing that the refuser earns later goes toward it.
+- A repair that loses held money keeps its whole guarantee.
 - A replacement has its own held money and guarantee. Where two guarantees cover a fault, the later repair's contractor is sent back.
 - A contractor can't claim a job for a fault that any guarantee of theirs covered when the job opened.
 - An apartment complains once for each job. A second complaint gets 409.

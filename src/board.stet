@@ -129,7 +129,7 @@ pub fn release_if_due(edit state: State, id: Str, now: Moment) {
     after.payment.held == 0 or after.open_return is not none
   }
 
-  var repair = saved_repair(state, id)
+  var repair = state.repair(id)
   if repair.release_due() is some(due) and due <= now {
     repair.payment.release()
     state.repairs.put(id, repair)
@@ -137,14 +137,10 @@ pub fn release_if_due(edit state: State, id: Str, now: Moment) {
 }
 
 fn repair_waiting_for(state: State, repair_id: Str, job_id: Str) -> Repair {
-  repair = saved_repair(state, repair_id)
+  repair = state.repair(repair_id)
   if repair.open_return != job_id {
     panic("an unfinished job is its failed repair's open return")
   }
 
   repair
-}
-
-fn saved_repair(state: State, id: Str) -> Repair {
-  state.repairs.get(id) else panic("repairs are never removed")
 }

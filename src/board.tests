@@ -27,7 +27,8 @@ data ModelRepair {
   held_at_first: Int,
 }
 
-data Forfeit { from: Int, to: Int, amount: Int }
+// One rupee, which went from one repair toward the fee of another.
+data Forfeit { from: Int, to: Int }
 
 data Model {
   today: Int = 0,
@@ -62,14 +63,21 @@ fn Model.has_guaranteed(self, by: Contractor, place: Place, job: ModelJob) -> Bo
   @repairs_at(place, job.symptom).any(repair => repair.by == by and job.opened < repair.ends)
 }
 
-fn Model.forfeited(self, id: Int) -> Int {
-  @forfeits.filter(it => it.from == id).sum(it => it.amount)
-}
+fn Model.forfeited(self, id: Int) -> Int { @forfeits.count(it => it.from == id) }
 
 fn Model.held(self, id: Int) -> Int {
   repair = @repair(id)
   if @today >= repair.ends and @return_for(id) is none { return 0 }
   repair.held_at_first - @forfeited(id)
+}
+
+// Meets a replacement's fee a rupee at a time, each from the first in line that still has one.
+fn Model.recover(edit self, failed: Int, to: Int, fee: Int) {
+  for _ in 0..fee {
+    sources = @repairs.filter(it => it.by == @repair(failed).by and @held(it.id) > 0)
+    first = sources.min_by(it => (it.id != failed, it.ends, it.id)) else return
+    @forfeits.push(Forfeit { from: first.id, to })
+  }
 }
 
 fn Model.now(self) -> Moment { Moment.epoch() + 24h * @today }
@@ -122,10 +130,7 @@ fn do_paid_work(edit model: Model, edit state: State, id: Int, offer: Offer) {
   expect try_paid_work(edit state, key(id), fee, report_of(model, by, fixed)) == is_allowed
   if not is_allowed { return }
 
-  if job.failed is some(from) {
-    model.forfeits.push(Forfeit { from, to: id, amount: min(fee, model.held(from)) })
-  }
-
+  if job.failed is some(failed) { model.recover(failed, id, fee) }
   model.jobs[id].is_over = true
   model.repairs.push(ModelRepair {
     id,
@@ -177,22 +182,25 @@ fn take_step(edit model: Model, edit state: State, edit dice: random.Rng) {
 fn expect_same_money(model: Model, state: State) {
   expect state.repairs.size() == model.repairs.size
   for expected in model.repairs {
-    Repair { contractor, payment, .. } = saved_repair(state, key(expected.id))
+    Repair { contractor, payment, .. } = state.repair(key(expected.id))
     expect contractor == expected.by.name and payment.fee == expected.fee
     expect payment.held == model.held(expected.id)
     expect payment.forfeited == model.forfeited(expected.id)
-    expect payment.recovered
-      == model.forfeits.filter(it => it.to == expected.id).sum(it => it.amount)
+    expect payment.recovered == model.forfeits.count(it => it.to == expected.id)
   }
 }
 
-test "the board agrees with a plain model" (seed: u64) {
+test "the board agrees with a plain model" (seed: u64, releases_on_time: Bool) {
   var model = Model {}, state = State {}, dice = random.new(seed)
   state.terms.guarantee_days = 5
   for contractor in Contractor.all { state.roles.put(contractor.name, :contractor) }
   for _ in 0..120 {
     take_step(edit model, edit state, edit dice)
-    for id in state.repairs.all().keys() { release_if_due(edit state, id, model.now()) }
-    expect_same_money(model, state)
+    var settled = copy state
+    for id in state.repairs.all().keys() { release_if_due(edit settled, id, model.now()) }
+    expect_same_money(model, settled)
+
+    // The money comes out the same if the release is late, and steps find due money still held.
+    if releases_on_time { state = settled }
   }
 }

@@ -66,3 +66,10 @@ pub proof fn guarantee_is_as_agreed(
 pub fn Repair.release_due(self) -> Moment? {
   if @payment.held > 0 and @open_return is none { @guarantee_ends } else { none }
 }
+
+// Money whose time for release has come is the contractor's, even if the release hasn't run yet.
+pub fn Repair.is_forfeitable(self, now: Moment) -> Bool {
+  claim result == (@payment.held > 0 and (now < @guarantee_ends or @open_return is not none))
+
+  @payment.held > 0 and not (@release_due() is some(due) and due <= now)
+}

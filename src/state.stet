@@ -20,7 +20,11 @@ pub JobIndexes is store.Indexes<Text, Job> {
   }
 }
 
-pub data RepairIndexes { fault: store.Index<(Text, Text)>, release: store.Due }
+pub data RepairIndexes {
+  fault: store.Index<(Text, Text)>,
+  held_from: store.Index<Text>,
+  release: store.Due,
+}
 
 pub RepairIndexes is store.Indexes<Text, Repair> {
   fn add_keys(edit self, _id: Text, repair: Repair) {
@@ -29,6 +33,7 @@ pub RepairIndexes is store.Indexes<Text, Repair> {
       @fault.add(Fault { ..repair.fault, fixture: repair.fixed_fixture }.key())
     }
 
+    if repair.payment.held > 0 { @held_from.add(repair.contractor) }
     @release.add(repair.release_due())
   }
 }
@@ -51,6 +56,10 @@ pub type State {
 pub State is store.Tables
 
 pub const database = saved_state.Database<State>.new()
+
+pub fn State.repair(self, id: Str) -> Repair {
+  @repairs.get(id) else panic("repairs are never removed")
+}
 
 // The repairs whose guarantees cover a fault, with their ids, from the oldest job to the newest.
 pub fn State.guarantees(self, fault: Fault, at: Moment) -> List<(Text, Repair)> {
@@ -76,6 +85,26 @@ pub fn State.repair_to_blame(self, fault: Fault, at: Moment) -> (Text, Repair)? 
 // Whether the contractor's guarantee covered the job's fault when the complaint came in.
 pub fn State.is_guarantor(self, contractor: Str, job: Job) -> Bool {
   @guarantees(job.fault, job.opened_at).any(((_, repair)) => repair.contractor == contractor)
+}
+
+// The contractor's repairs whose held money may go toward a replacement, with their ids.
+pub fn State.forfeitable(self, contractor: Str, now: Moment) -> List<(Text, Repair)> {
+  claim every (id, repair) in result {
+    @repairs.row(id) == repair and repair.contractor == contractor and repair.is_forfeitable(now)
+  }
+
+  claim every id: Text {
+    if @repairs.row(id) is some(repair)
+        and repair.contractor == contractor
+        and repair.is_forfeitable(now) {
+      result.has((id, repair))
+    }
+  }
+
+  @repairs
+    .all_with_key(it => it.held_from, contractor)
+    .to_list()
+    .filter(((_, repair)) => repair.is_forfeitable(now))
 }
 
 // The account library's role for a treasurer who is named in the server's settings. It only lets
@@ -201,25 +230,46 @@ pub State is saved_state.Stored {
     proved require kept_seen_through
 
     // How held money is forfeited.
-    held_first = repairs.all_changes(before.repairs, (id, earlier, later) => {
-      earlier is not none
-        or (later is some(repair)
-          and repair.payment.recovered == min(repair.payment.fee, before.held_against(id)))
+    held_first = all_replacements(before, after, (replacement, failed_id) => {
+      replacement.payment.paid_by_society() == 0
+        or before.forfeitable(before.repair(failed_id).contractor, tx.now)
+          .all(((id, _)) => after.repair(id).payment.held == 0)
     })
 
     kept_held_first =
       tx.keeps_rule("a replacement is paid from held money before the society's", held_first)
     proved require kept_held_first
 
-    refused = all_edits(before, after, (earlier, later) => {
-      later.payment.forfeited == earlier.payment.forfeited
-        or (earlier.open_return is some(id)
-          and before.jobs.get(id)?.kind is some(:replacement(_, _))
-          and repairs.has(id))
+    failed_first = all_replacements(before, after, (replacement, failed_id) => {
+      earlier = before.repair(failed_id).payment
+      after.repair(failed_id).payment.forfeited
+        == earlier.forfeited + min(replacement.payment.fee, earlier.held)
+    })
+
+    kept_failed_first = tx.keeps_rule("the failed repair's money is taken first", failed_first)
+    proved require kept_failed_first
+
+    from_refuser = all_replacements(before, after, (_, failed_id) => {
+      refuser = before.repair(failed_id).contractor
+      all_edits(before, after, (earlier, later) => {
+        later.payment.forfeited == earlier.payment.forfeited
+          or (earlier.contractor == refuser and earlier.is_forfeitable(tx.now))
+      })
+    })
+
+    kept_from_refuser =
+      tx.keeps_rule("only the refuser loses money, and none that's due for release", from_refuser)
+    proved require kept_from_refuser
+
+    // With the next rule, this leaves no way to forfeit money without a replacement.
+    refused = repairs.all_changes(before.repairs, (id, old_row, new_row) => {
+      later = new_row else return false
+      if old_row is some(earlier) { return later.payment.forfeited >= earlier.payment.forfeited }
+      later.payment.recovered == 0 or before.jobs.get(id)?.kind is some(:replacement(_, _))
     })
 
     kept_refused =
-      tx.keeps_rule("money is forfeited only when a refused return visit is replaced", refused)
+      tx.keeps_rule("only a replacement recovers money, and a forfeit is final", refused)
     proved require kept_refused
 
     balanced = repairs.total_change(before.repairs, repair => repair.payment.forfeited)
@@ -249,10 +299,13 @@ fn State.starts_guarantee(self, job_id: Str, repair: Repair, now: Moment) -> Boo
     and repair.payment.forfeited == 0
 }
 
-// The money that's held from the contractor whom a job replaces.
-fn State.held_against(self, job_id: Str) -> Int {
-  some(:replacement(failed_id, _)) = @jobs.get(job_id)?.kind else return 0
-  (@repairs.get(failed_id) else panic("repairs are never removed")).payment.held
+// Whether each new repair that replaces a failed one passes `rule`, which also gets that one's id.
+inline fn all_replacements(before: State, after: State, rule: fn(Repair, Str) -> Bool) -> Bool {
+  after.repairs.all_changes(before.repairs, (id, old_row, new_row) => {
+    (none, some(replacement)) = (old_row, new_row) else return true
+    some(:replacement(failed_id, _)) = before.jobs.get(id)?.kind else return true
+    rule(replacement, failed_id)
+  })
 }
 
 // Whether no repair was removed, and each one that was edited passes `rule`.

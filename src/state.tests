@@ -10,7 +10,7 @@ const ravis_quote = Quote {
   terms: Terms { hold_percent: 20, guarantee_days: 180 },
 }
 
-const salims_quote = Quote { ..ravis_quote, contractor: "salim", fee: 300 }
+const salims_quote = Quote { ..ravis_quote, contractor: "salim", fee: 1500 }
 
 fn leak_job(fixture: Str, stage: Stage) -> Job {
   Job { fault: Fault { fixture, symptom: :leak }, opened_at: Moment.epoch(), kind: :paid, stage }
@@ -18,6 +18,10 @@ fn leak_job(fixture: Str, stage: Stage) -> Job {
 
 fn repair_for(quote: Quote, recovered: Int = 0) -> Repair {
   Repair(quote, Fault { fixture: "stack", symptom: :leak }, "stack", Moment.epoch(), recovered)
+}
+
+fn salims_repair() -> Repair {
+  Repair(salims_quote, Fault { fixture: "roof", symptom: :leak }, "roof", Moment.epoch())
 }
 
 fn society() -> State {
@@ -28,6 +32,8 @@ fn society() -> State {
   state.jobs.put("approved", leak_job("stack", :approved(ravis_quote)))
   state.jobs.put("visit", leak_job("drain", :sent_back("ravi")))
   state.repairs.put("repaired", repair_for(ravis_quote))
+  state.repairs.put("salim's", salims_repair())
+  forfeit(edit state, "salim's", 10)
 
   // Ravi has refused to come back to the repair "failed", and Salim is to replace him.
   refusal = Refusal {
@@ -148,21 +154,53 @@ test "nobody claims a fee for a fault that they guaranteed" {
     == "nobody claims a fee for a fault that they guaranteed"
 }
 
-fn broken_by_replacing(from: Str, forfeited: Int, recovered: Int) -> Text? {
-  broken_by("salim", state => {
-    expect state.repairs.update(from, repair => { _ = repair.payment.forfeit_toward(forfeited) })
-    state.repairs.put("replacement", repair_for(salims_quote, recovered))
+fn forfeit(edit state: State, id: Str, amount: Int) {
+  expect state.repairs.update(id, repair => { _ = repair.payment.forfeit_toward(amount) })
+}
+
+// Salim's fee is 1,500, and 1,000 of Ravi's is held on each of "failed" and "repaired".
+fn broken_by_replacing(forfeits: [(Str, Int)], recovered: Int, later_by: Duration = 0s) -> Text? {
+  broken_by("salim", later_by, state => {
+    for (id, amount) in forfeits { forfeit(edit state, id, amount) }
+    var replacement = repair_for(salims_quote, recovered)
+    replacement.guarantee_ends += later_by
+    state.repairs.put("replacement", replacement)
   })
 }
 
 test "a replacement takes the right amount from the right repair" {
-  expect broken_by_replacing("failed", 300, 300) is none
-  expect broken_by_replacing("failed", 299, 299)
+  expect broken_by_replacing([("failed", 1000), ("repaired", 500)], 1500) is none
+  expect broken_by_replacing([("failed", 1000)], 1000)
     == "a replacement is paid from held money before the society's"
-  expect broken_by_replacing("repaired", 300, 300)
-    == "money is forfeited only when a refused return visit is replaced"
-  expect broken_by_replacing("failed", 301, 300)
+  expect broken_by_replacing([("failed", 1000), ("repaired", 499)], 1499)
+    == "a replacement is paid from held money before the society's"
+  expect broken_by_replacing([("failed", 999), ("repaired", 501)], 1500)
+    == "the failed repair's money is taken first"
+  expect broken_by_replacing([("failed", 1000), ("repaired", 501)], 1500)
     == "every forfeited rupee goes toward a replacement's fee"
+}
+
+test "only the refuser loses money, and none that's due for release" {
+  rule = "only the refuser loses money, and none that's due for release"
+  expect broken_by_replacing([("failed", 1000), ("repaired", 499), ("salim's", 1)], 1500) == rule
+  expect broken_by_replacing([("failed", 1000), ("repaired", 500)], 1500, 24h * 180 - 1ms) is none
+  expect broken_by_replacing([("failed", 1000), ("repaired", 500)], 1500, 24h * 180) == rule
+}
+
+test "no money is forfeited without a replacement" {
+  expect broken_by("meera", state => forfeit(edit state, "failed", 300))
+    == "every forfeited rupee goes toward a replacement's fee"
+  expect broken_by("ravi", state => {
+    forfeit(edit state, "failed", 300)
+    state.repairs.put("approved", repair_for(ravis_quote, recovered: 300))
+  }) == "only a replacement recovers money, and a forfeit is final"
+}
+
+test "a forfeit isn't moved to another repair" {
+  expect broken_by("meera", state => {
+    forfeit(edit state, "repaired", 10)
+    state.repairs.put("salim's", salims_repair())
+  }) == "only a replacement recovers money, and a forfeit is final"
 }
 
 test "a repair's return stays open until that job is finished" {
