@@ -3,7 +3,7 @@ import error
 import ./building { Fault }
 import ./job { Job, Quote, Remark, Report }
 import ./money { Fee, Rupees }
-import ./repair { Repair }
+import ./repair { net_forfeit, Repair }
 import ./state { State }
 
 // Returns the id of the job that deals with a fault, and opens one as `new_id` if there's none.
@@ -97,12 +97,87 @@ fn require_not_paid_twice(state: State, job: Job, report: Report) {
 fn pay(edit state: State, id: Str, job: Job, quote: Quote, report: Report) {
   var recovered: Rupees = 0
   if job.kind is :replacement(failed_id, _) {
-    var failed = repair_waiting_for(state, failed_id, id)
-    recovered = failed.payment.forfeit_toward(quote.fee)
-    state.repairs.put(failed_id, failed)
+    refuser = repair_waiting_for(state, failed_id, id).contractor
+    sources = forfeit_order(state, refuser, failed_id, report.made_at)
+    recovered = recover(edit state, sources, quote.fee)
   }
 
   state.repairs.insert(id, Repair(quote, job.fault, report.fixture, report.made_at, recovered))
+}
+
+// The ids of the repairs whose held money goes toward a replacement, in the order that it's taken.
+fn forfeit_order(state: State, refuser: Str, failed_id: Str, now: Moment) -> List<Text> {
+  claim every id in result {
+    state.repairs.row(id) is some(repair)
+      and repair.contractor == refuser
+      and repair.is_forfeitable(now)
+  }
+
+  claim every id: Text {
+    if state.repairs.row(id) is some(repair)
+        and repair.contractor == refuser
+        and repair.is_forfeitable(now) {
+      result.has(id)
+    }
+  }
+
+  claim if result.has(failed_id) { result[0] == failed_id }
+
+  state.forfeitable(refuser, now)
+    .sorted_by(((id, repair)) => (id != failed_id, repair.guarantee_ends, id[..]))
+    .map(((id, _)) => id)
+}
+
+// Forfeits each repair's held money in turn until the fee is met, and returns how much that was.
+fn recover(edit state: State, sources: [Text], fee: Fee) -> Rupees {
+  claim result <= fee
+  claim only_forfeits(old state, state, sources)
+  claim result == fee or every id in sources { state.repairs.row(id)?.payment.held == 0 }
+  claim state.repairs.sum_change((old state).repairs, net_forfeit) == result
+  claim if sources.size > 0 { gave_all_it_could(old state, state, sources[0], fee) }
+
+  var recovered: Rupees = 0
+  for done, id in sources {
+    invariant recovered <= fee and only_forfeits(old state, state, sources)
+    invariant recovered == fee
+      or every i in 0..done { state.repairs.row(sources[i])?.payment.held == 0 }
+    invariant state.repairs.sum_change((old state).repairs, net_forfeit) == recovered
+    invariant if done == 0 {
+      recovered == 0 and identical(state, old state)
+    } else {
+      gave_all_it_could(old state, state, sources[0], fee)
+    }
+
+    if recovered == fee { break }
+    var repair = state.repair(id)
+    recovered += repair.payment.forfeit_toward(fee - recovered)
+    state.repairs.put(id, repair)
+  }
+
+  recovered
+}
+
+// Whether the repairs are as they were, except that some of `sources` have forfeited held money.
+spec fn only_forfeits(before: State, after: State, sources: [Text]) -> Bool {
+  every id: Text {
+    if before.repairs.row(id) is some(earlier) {
+      after.repairs.row(id) is some(later)
+        and later == Repair { ..earlier, payment: later.payment }
+        and later.payment.fee == earlier.payment.fee
+        and later.payment.recovered == earlier.payment.recovered
+        and later.payment.released == earlier.payment.released
+        and later.payment.forfeited >= earlier.payment.forfeited
+        and (later == earlier or sources.has(id))
+    } else {
+      after.repairs.row(id) is none
+    }
+  }
+}
+
+spec fn gave_all_it_could(before: State, after: State, id: Text, fee: Int) -> Bool {
+  before.repairs.row(id) is some(earlier)
+    and after.repairs.row(id) is some(later)
+    and later.payment.forfeited == earlier.payment.forfeited + min(fee, earlier.payment.held)
 }
 
 pub fn cancel(edit state: State, id: Str, reason: Remark) {

@@ -73,3 +73,6 @@ pub fn Repair.is_forfeitable(self, now: Moment) -> Bool {
 
   @payment.held > 0 and not (@release_due() is some(due) and due <= now)
 }
+
+// This adds up to 0 over all repairs, since what one forfeits, another recovers.
+pub fn net_forfeit(repair: Repair) -> Int { repair.payment.forfeited - repair.payment.recovered }

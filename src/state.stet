@@ -4,7 +4,7 @@ import server/saved_state { Tx }
 import server/store
 import ./building { Apartment, Fault, Fixture }
 import ./job { Complaint, Job, Terms }
-import ./repair { Repair }
+import ./repair { net_forfeit, Repair }
 
 pub type Role = treasurer | contractor | resident(Home)
 pub data Home { apartment: Apartment }
@@ -272,8 +272,7 @@ pub State is saved_state.Stored {
       tx.keeps_rule("only a replacement recovers money, and a forfeit is final", refused)
     proved require kept_refused
 
-    balanced = repairs.total_change(before.repairs, repair => repair.payment.forfeited)
-      == repairs.total_change(before.repairs, repair => repair.payment.recovered)
+    balanced = repairs.total_change(before.repairs, net_forfeit) == 0
     kept_balanced = tx.keeps_rule("every forfeited rupee goes toward a replacement's fee", balanced)
     proved require kept_balanced
   }
