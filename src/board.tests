@@ -204,3 +204,69 @@ test "the board agrees with a plain model" (seed: u64, releases_on_time: Bool) {
     if releases_on_time { state = settled }
   }
 }
+
+// The tests below need exact moments, which a running server's clock doesn't give.
+
+fn on_day(day: Int) -> Moment { Moment.epoch() + 24h * day }
+
+fn board_with_30_days() -> State {
+  var state = State { terms: Terms { hold_percent: 20, guarantee_days: 30 } }
+  for contractor in Contractor.all { state.roles.put(contractor.name, :contractor) }
+  state
+}
+
+fn leak(edit state: State, pipe: Str, now: Moment) -> Text {
+  job_for(edit state, Fault { fixture: pipe, symptom: :leak }, key(state.jobs.size()), now)
+}
+
+fn refuse_leak(edit state: State, pipe: Str, now: Moment) {
+  id = leak(edit state, pipe, now)
+  edit_job(edit state, id, job => job.refuse("ravi", "No", now))
+}
+
+fn fix_leak(edit state: State, pipe: Str, by: Contractor, fee: Int, now: Moment) -> Text {
+  id = leak(edit state, pipe, now)
+  report = Report { contractor: by.name, fixture: pipe, work: "Sealed", made_at: now }
+  expect try_paid_work(edit state, id, fee, report)
+  id
+}
+
+fn fee_parts(state: State, id: Str) -> (Int, Int, Int) {
+  payment = state.repair(id).payment
+  (payment.released, payment.held, payment.forfeited)
+}
+
+test "money isn't taken from the very moment that its guarantee ends" {
+  (now, recovered, parts) =
+    each((on_day(30) - 1ms, 6000, (45_000, 0, 5000)), (on_day(30), 1000, (50_000, 0, 0)))
+  var state = board_with_30_days()
+  b = fix_leak(edit state, "b", :ravi, 50_000, on_day(0))
+  _ = fix_leak(edit state, "a", :ravi, 5000, on_day(20))
+  refuse_leak(edit state, "a", on_day(25))
+  replacement = fix_leak(edit state, "a", :salim, 6000, now)
+  payment = state.repair(replacement).payment
+  expect payment.recovered == recovered and payment.paid_by_society() == 6000 - recovered
+  release_if_due(edit state, b, on_day(30))
+  expect fee_parts(state, b) == parts
+}
+
+test "money that an unfinished return holds past its guarantee is taken" {
+  var state = board_with_30_days()
+  b = fix_leak(edit state, "b", :ravi, 50_000, on_day(0))
+  _ = fix_leak(edit state, "a", :ravi, 5000, on_day(20))
+  _ = leak(edit state, "b", on_day(29))
+  refuse_leak(edit state, "a", on_day(35))
+  _ = fix_leak(edit state, "a", :salim, 6000, on_day(35))
+  expect fee_parts(state, b) == (40_000, 5000, 5000)
+}
+
+test "when guarantees end together, the older job's money goes first" {
+  var state = board_with_30_days()
+  older = leak(edit state, "c", on_day(0))
+  newer = fix_leak(edit state, "b", :ravi, 5000, on_day(1))
+  for pipe in ["c", "a"] { _ = fix_leak(edit state, pipe, :ravi, 5000, on_day(1)) }
+  refuse_leak(edit state, "a", on_day(2))
+  _ = fix_leak(edit state, "a", :salim, 2300, on_day(2))
+  expect fee_parts(state, older) == (4000, 0, 1000)
+  expect fee_parts(state, newer) == (4000, 700, 300)
+}

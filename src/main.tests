@@ -277,11 +277,18 @@ test "a replacement is paid from the refuser's held money, and then the society'
   })
 }
 
-test "a replacement is paid from the refuser's other repairs before the society pays" {
+// Ravi has fixed pipe a for 5,000 and pipe b for 50,000. `steps` gets those repairs' ids.
+fn with_two_repairs(steps: fn(Society, Str, Str)) {
   with_server(() => {
     people = society()
     a = people.repair_pipe("a", people.ravi, 5000)
     b = people.repair_pipe("b", people.ravi, 50_000)
+    steps(people, a, b)
+  })
+}
+
+test "a replacement is paid from the refuser's other repairs before the society pays" {
+  with_two_repairs((people, a, b) => {
     replacement = people.refused_leak("a", people.ravi)
     people.have_fixed(replacement, people.salim, 6000)
     expect people.fee_sources(replacement) == (6000, 0)
@@ -289,6 +296,82 @@ test "a replacement is paid from the refuser's other repairs before the society 
     expect people.fee_parts(a) == (4000, 0, 1000)
     expect people.fee_parts(b) == (40_000, 5000, 5000)
     expect society_after(day * 180).fee_parts(b) == (45_000, 0, 5000)
+  })
+}
+
+test "a costly replacement takes nobody else's money, no later earnings and no guarantee" {
+  with_two_repairs((people, _, b) => {
+    c = people.repair_pipe("c", people.add_contractor("imran"), 10_000)
+    replacement = people.refused_leak("a", people.ravi)
+    people.have_fixed(replacement, people.salim, 15_000)
+    expect people.fee_sources(replacement) == (11_000, 4000)
+    expect people.fee_parts(b) == (40_000, 0, 10_000)
+    expect people.fee_parts(c) == (8000, 2000, 0)
+
+    later = society_after(day)
+    again = complain(later.asha, "b")
+    expect again.text_at("job.kind") == "return_visit"
+    expect again.text_at("job.contractor") == later.ravi.id
+    expect later.fee_parts(later.repair_pipe("d", later.ravi, 5000)) == (4000, 1000, 0)
+    expect later.fee_sources(replacement) == (11_000, 4000)
+  })
+}
+
+test "a cheap replacement leaves the refuser's other repairs alone" {
+  with_two_repairs((people, a, b) => {
+    people.have_fixed(people.refused_leak("a", people.ravi), people.salim, 600)
+    expect people.fee_parts(a) == (4000, 400, 600)
+    expect people.fee_parts(b) == (40_000, 10_000, 0)
+  })
+}
+
+test "after the failed repair, money comes from the guarantee that ends first" {
+  with_server(() => {
+    var people = society()
+    b = people.repair_pipe("b", people.ravi, 10_000)
+    expect people.meera.put("/terms", `{"hold_percent":20,"guarantee_days":30}`).status() == 200
+    people = society_after(day)
+    c = people.repair_pipe("c", people.ravi, 10_000)
+    a = people.repair_pipe("a", people.ravi, 5000)
+    people = society_after(day)
+    people.have_fixed(people.refused_leak("a", people.ravi), people.salim, 4000)
+    expect people.fee_parts(a) == (4000, 0, 1000)
+    expect people.fee_parts(c) == (8000, 0, 2000)
+    expect people.fee_parts(b) == (8000, 1000, 1000)
+  })
+}
+
+test "money is taken from a repair that awaits its own replacement, and stays taken" {
+  with_server(() => {
+    people = society()
+    a = people.repair_pipe("a", people.ravi, 5000)
+    b = people.repair_pipe("b", people.ravi, 5000)
+    first = people.refused_leak("a", people.ravi)
+    second = people.refused_leak("b", people.ravi)
+    people.have_fixed(first, people.salim, 1500)
+    expect people.fee_sources(first) == (1500, 0)
+    expect people.fee_parts(b) == (4000, 500, 500)
+
+    people.have_fixed(second, people.add_contractor("imran"), 3000)
+    expect people.fee_sources(second) == (500, 2500)
+    for id in [a, b] { expect people.fee_parts(id) == (4000, 0, 1000) }
+    kill()
+    start([])
+    for id in [a, b] { expect people.fee_parts(id) == (4000, 0, 1000) }
+  })
+}
+
+test "two replacements that are reported at the same time don't recover the same money" {
+  with_two_repairs((people, a, b) => {
+    contractors = [people.salim, people.add_contractor("imran")]
+    jobs = ["a", "b"].map(pipe => people.refused_leak(pipe, people.ravi))
+    for i in 0..2 { people.hire(jobs[i], contractors[i], 6000) }
+    statuses =
+      simulate(only: [], () => tasks.map_index(2, i => report(contractors[i], jobs[i]).status()))
+    expect statuses == [200, 200]
+    expect jobs.map(id => people.fee_sources(id)).sorted() == [(5000, 1000), (6000, 0)]
+    expect people.fee_parts(a) == (4000, 0, 1000)
+    expect people.fee_parts(b) == (40_000, 0, 10_000)
   })
 }
 

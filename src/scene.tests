@@ -46,6 +46,10 @@ pub fn society() -> Society {
   }
 }
 
+pub fn Society.add_contractor(self, name: Str) -> Person {
+  admit(@meera, name, `{"role":"contractor"}`)
+}
+
 pub fn complain(resident: TestClient, fixture: Str = "stack", symptom: Str = "leak") -> Reply {
   body = json.object().put("fixture", fixture).put("symptom", symptom)
   resident.post("/complaints", body.put("description", "Noticed by {resident.name}").finish())
