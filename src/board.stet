@@ -122,6 +122,14 @@ fn forfeit_order(state: State, refuser: Str, failed_id: Str, now: Moment) -> Lis
   }
 
   claim if result.has(failed_id) { result[0] == failed_id }
+  claim every j in 0..result.size {
+    every i in 0..j {
+      result[i] == failed_id
+        or (state.repairs.row(result[i]) is some(first)
+          and state.repairs.row(result[j]) is some(second)
+          and (first.guarantee_ends, result[i]) <= (second.guarantee_ends, result[j]))
+    }
+  }
 
   state.forfeitable(refuser, now)
     .sorted_by(((id, repair)) => (id != failed_id, repair.guarantee_ends, id[..]))
@@ -135,10 +143,12 @@ fn recover(edit state: State, sources: [Text], fee: Fee) -> Rupees {
   claim result == fee or every id in sources { state.repairs.row(id)?.payment.held == 0 }
   claim state.repairs.sum_change((old state).repairs, net_forfeit) == result
   claim if sources.size > 0 { gave_all_it_could(old state, state, sources[0], fee) }
+  claim is_taken_in_turn(old state, state, sources)
 
   var recovered: Rupees = 0
   for done, id in sources {
-    invariant recovered <= fee and only_forfeits(old state, state, sources)
+    invariant recovered <= fee and only_forfeits(old state, state, sources[..done])
+    invariant is_taken_in_turn(old state, state, sources)
     invariant recovered == fee
       or every i in 0..done { state.repairs.row(sources[i])?.payment.held == 0 }
     invariant state.repairs.sum_change((old state).repairs, net_forfeit) == recovered
@@ -171,6 +181,13 @@ spec fn only_forfeits(before: State, after: State, sources: [Text]) -> Bool {
     } else {
       after.repairs.row(id) is none
     }
+  }
+}
+
+// Whether nothing is taken beyond any source that still has money held.
+spec fn is_taken_in_turn(before: State, after: State, sources: [Text]) -> Bool {
+  every at, id in sources {
+    after.repairs.row(id)?.payment.held == 0 or only_forfeits(before, after, sources[..at + 1])
   }
 }
 
