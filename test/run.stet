@@ -53,21 +53,41 @@ fn add_contractor(treasurer: Person, name: Str) -> Person {
   person
 }
 
-fn complain(treasurer: Person, apartment: Str) -> Job {
-  body = json.object().put("fixture", "stack").put("symptom", "leak").put("apartment", apartment)
+fn complain(treasurer: Person, apartment: Str, fixture: Str = "stack") -> Job {
+  body = json.object().put("fixture", fixture).put("symptom", "leak").put("apartment", apartment)
   treasurer.api.post_json<Filed>(
     "/complaints",
     body.put("description", longest_remark).finish(),
   ).job
 }
 
-fn have_fixed(treasurer: Person, contractor: Person, job: Job) {
-  approval = json.object().put("contractor", contractor.id).put("fee", largest_fee).finish()
-  quote = json.object().put("fee", largest_fee).finish()
+fn have_fixed(treasurer: Person, contractor: Person, job: Job, fee: Int = largest_fee) {
+  approval = json.object().put("contractor", contractor.id).put("fee", fee).finish()
+  quote = json.object().put("fee", fee).finish()
   report = json.object().put("work", longest_remark).finish()
   _ = contractor.api.post_json<Job>("/jobs/{job.id}/claim", quote)
   _ = treasurer.api.post_json<Job>("/jobs/{job.id}/approve", approval)
   _ = contractor.api.post_json<Job>("/jobs/{job.id}/report", report)
+}
+
+// The largest fee is recovered from a thousand repairs, and leaves the last one's money held.
+fn recover_from_many_repairs(treasurer: Person) {
+  (imran, sunil) = (add_contractor(treasurer, "imran"), add_contractor(treasurer, "sunil"))
+  treasurer.put("/terms", `{"hold_percent":100,"guarantee_days":36500}`)
+  fee = largest_fee / 1_000
+  for number in 0..=1_000 {
+    treasurer.put("/fixtures/pipe-{number}", `{"kind":"pipe","apartments":["101"]}`)
+    have_fixed(treasurer, imran, complain(treasurer, "101", "pipe-{number}"), fee)
+  }
+
+  visit = complain(treasurer, "101", "pipe-500")
+  _ = imran.api.post_json<Job>("/jobs/{visit.id}/refuse", `{"reason":"Not coming"}`)
+  have_fixed(treasurer, sunil, visit)
+  lost = imran.api.get_json<Totals>("/totals").money
+  earned = sunil.api.get_json<Totals>("/totals").money
+  if (lost.forfeited, lost.held, earned.paid_by_society) != (largest_fee, fee, 0) {
+    panic("the fee wasn't recovered from the refuser's repairs")
+  }
 }
 
 fn main() {
@@ -108,5 +128,6 @@ fn main() {
     panic("complaints are lost")
   }
 
+  recover_from_many_repairs(meera)
   if exec.stop(server, :term, 10s) is not :exited(0) { panic("the server didn't stop cleanly") }
 }
