@@ -18,9 +18,11 @@ pub fn add_routes(edit router: http.Router<Text>) {
   router.write("POST /jobs/:id/claim", add_claim)
   router.write("DELETE /jobs/:id/claim", drop_claim)
   router.write("POST /jobs/:id/approve", approve)
-  router.write("POST /jobs/:id/report", add_report)
   router.write("POST /jobs/:id/refuse", refuse)
   router.write("POST /jobs/:id/cancel", cancel)
+
+  // A replacement's report may edit every repair of the refuser's, all in one change.
+  router.with(http.Options { cpu: 60s }, group => group.write("POST /jobs/:id/report", add_report))
 }
 
 data Filter is http.Query { fixture: Text?, status: Status?, contractor: Text? }
