@@ -1,14 +1,7 @@
 # Notes
 
 ## Open questions for the owner
-SPEC.md doesn't settle these. Each says what the service does today.
-- **Who sets a fee?** The contractor quotes it with their claim, and the treasurer approves it before the work counts.
-- **How much is held, and for how long?** 20% for 180 days, until the treasurer sets other terms.
-- **Does a return visit restart the guarantee?** No. So a return visit made near or after its end is itself hardly guaranteed.
-- **What if a contractor neither comes back nor refuses?** After 7 days the treasurer may record a refusal for them.
-- **Can the treasurer overrule a match?** No. She can cancel a mistaken complaint's job, but can't make it a paid one, even if a different joint of the same pipe is leaking.
-- **What if the resident names the wrong fixture?** A complaint names the pipe or wall where the fault shows, and the report may name another. The guarantee then covers both. If the other one was already under guarantee or has its own job, the report is refused, and the treasurer should cancel the job and complain of the right fixture. The service can't tell if a contractor hides what they fixed.
-- **Are a leak and seepage the same symptom?** No. Symptoms come from a fixed list, and match only when they're equal.
+- **Should a replacement's contractor see its `recovered`?** Today they do, as part of their own repair. When the society pays part of their fee, that amount tells them how much could be taken from the refuser in all.
 
 ## Rules that must always hold
 1. A complaint that matches a guaranteed repair goes first to that contractor, and they aren't paid for it.
@@ -21,6 +14,13 @@ SPEC.md doesn't settle these. Each says what the service does today.
 8. Only the treasurer says who is on the board and what the apartments share, and only she and the contractor see that contractor's money.
 
 ## Other rules
+- The contractor quotes the fee with their claim, and the treasurer approves it before the work counts.
+- 20% of a fee is held for 180 days, until the treasurer sets other terms.
+- A return visit doesn't restart the guarantee.
+- If a contractor neither comes back nor refuses, the treasurer may record a refusal for them after 7 days.
+- The treasurer can't overrule a match. She can cancel a mistaken complaint's job, but can't make it a paid one, even if a different joint of the same pipe is leaking.
+- A complaint names the pipe or wall where the fault shows, and the report of a paid job or a replacement may name another. The guarantee then covers both. If the other one was already under guarantee or has its own job, the report is refused, and the treasurer should cancel the job and complain of the right fixture. The guarantee of the repair that's being replaced doesn't count against it. The service can't tell if a contractor hides what they fixed.
+- Symptoms come from a fixed list, and match only when they're equal, so a leak isn't seepage.
 - A guarantee starts with the report, and lasts its days of 24 hours. A complaint at the very moment that it ends isn't covered.
 - A job keeps the terms that applied when it was claimed. The held part of a fee is rounded up to a rupee.
 - An unfinished return visit or replacement keeps the money held past the guarantee's end, until it's reported or canceled.

@@ -7,7 +7,7 @@ The treasurer records which apartments share each *fixture*, which is a pipe or 
 |-|-|-|
 | `paid` | No guarantee covers that fixture and symptom | The society |
 | `return_visit` | An earlier repair's guarantee does, whichever apartment complained then | Nobody |
-| `replacement` | The contractor refused the return visit | That repair's held money, and then the society |
+| `replacement` | The contractor refused the return visit | That repair's held money, then what's held on the refuser's other repairs, and then the society |
 
 A contractor claims a paid job or a replacement for a fee, the treasurer approves it, and the contractor reports what they fixed. That releases most of the fee. The rest is held, and is released by itself when the guarantee ends.
 
@@ -71,7 +71,7 @@ A `?` marks an optional field.
 
 - The symptoms are `leak`, `seepage`, `blockage`, `low_pressure`, `smell`, `noise`, `crack` and `loose_plaster`.
 - A job's status is `open`, `claimed`, `approved`, `sent_back`, `fixed` or `canceled`. A repair has the id of the job that made it.
-- A repair's `fee` is `released` + `held` + `forfeited`. It's also `paid_by_society` + `recovered`, which is what came from an earlier contractor.
+- A repair's `fee` is `released` + `held` + `forfeited`. It's also `paid_by_society` + `recovered`, which is what came from the contractor who refused. That shows as `forfeited` on the repairs that it came from.
 - A list is `{"items": […], "next": …}`. Pass `next` as `from` for the next page, and a `limit` of up to 200.
 - A refusal is `{"error": code, "message": …}`. Send an `Idempotency-Key` header to retry a write safely.
 
@@ -79,8 +79,10 @@ A `?` marks an optional field.
 **Proved,** trusting the store's library:
 - Each fee equals the amounts released, held and forfeited.
 - A complaint opens no paid job while a guarantee covers its fixture and symptom. If it opens a job, that goes to the guaranteeing contractor, with no fee, and they can't claim a fee for it later.
-- A replacement's fee comes from the failed repair's held money until that runs out. Money is forfeited in no other way, and every forfeited rupee goes toward such a fee.
-- Part of every fee is held. It isn't released before the guarantee ends or while a return is open. Otherwise the release step frees all of it, though that the step runs on time is only tested.
+- The society pays nothing toward a replacement while, at its report, any repair of the refuser's still holds money that may be taken. Money whose time for release has come isn't taken.
+- The failed repair's money goes first, then that of the guarantee that ends first, and on a tie the older job's.
+- Only the contractor whose repair is replaced loses money: exactly what the replacement recovers, and never more than its fee. Money is forfeited in no other way, and a repair that loses some keeps its whole guarantee.
+- Part of every fee is held. It isn't released before the guarantee ends or while a return is open. Otherwise the release step frees all that's left, though that the step runs on time is only tested.
 - A fee is recorded only for the contractor and the amount that a treasurer approved. It never changes, and released money isn't taken back.
 - Only a treasurer changes fixtures and terms.
 
