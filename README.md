@@ -90,4 +90,4 @@ A `?` marks an optional field.
 
 **Only tested:** that valid requests are accepted; which job a complaint joins; which contractor is chosen when two guarantees overlap; the refusal of a report that names another, guaranteed fixture; who may see what, and who may complain, claim, report, refuse or cancel; lists and filters; and what survives a crash or a race. The tests compare the board with a plain model, and run the server with simultaneous callers and a failing disk.
 
-Start reading at src/board.stet. The rules on every change are in src/state.stet, the money is in src/money.stet, and src/access.stet says who may do what.
+Start reading at src/board.stet. The rules on every change are listed in src/state.stet and written in src/rules/, the money is in src/money.stet, and src/access.stet says who may do what.

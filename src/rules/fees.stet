@@ -1,0 +1,64 @@
+// How a fee is earned, held and released.
+part of state
+
+fn fees_are_as_approved(before: State, after: State) -> Bool {
+  all_new_repairs(before, after, (id, repair) => {
+    before.jobs.get(id)?.stage is some(:approved(quote))
+      and quote.contractor == repair.contractor
+      and quote.fee == repair.payment.fee
+  })
+}
+
+fn guarantees_are_as_agreed(before: State, after: State, now: Moment) -> Bool {
+  all_new_repairs(before, after, (id, repair) => {
+    before.jobs.get(id) is some(job)
+      and job.stage is :approved(quote)
+      and repair.fault == job.fault
+      and repair.guarantee_ends == now + 24h * quote.terms.guarantee_days
+      and repair.payment.held > 0
+      and repair.payment.forfeited == 0
+  })
+}
+
+fn repairs_stand(before: State, after: State) -> Bool {
+  all_edits(before, after, (_, earlier, later) => {
+    later.contractor == earlier.contractor
+      and later.fault == earlier.fault
+      and later.fixed_fixture == earlier.fixed_fixture
+      and later.guarantee_ends == earlier.guarantee_ends
+      and later.payment.fee == earlier.payment.fee
+      and later.payment.recovered == earlier.payment.recovered
+      and later.payment.released >= earlier.payment.released
+  })
+}
+
+fn releases_are_due(before: State, after: State, now: Moment) -> Bool {
+  all_edits(before, after, (_, earlier, later) => {
+    later.payment.released == earlier.payment.released
+      or (now >= earlier.guarantee_ends and earlier.open_return is none)
+  })
+}
+
+fn returns_stay_open(before: State, after: State) -> Bool {
+  all_edits(before, after, (_, earlier, later) => {
+    id = earlier.open_return else return true
+    later.open_return == id or (after.jobs.get(id) is some(job) and job.is_finished())
+  })
+}
+
+// Whether each new repair passes `rule`, which also gets its id.
+inline fn all_new_repairs(before: State, after: State, rule: fn(Str, Repair) -> Bool) -> Bool {
+  after.repairs.all_changes(before.repairs, (id, old_row, new_row) => {
+    (none, some(repair)) = (old_row, new_row) else return true
+    rule(id, repair)
+  })
+}
+
+// Whether no repair was removed, and each one that was edited passes `rule`, which also gets its
+// id.
+inline fn all_edits(before: State, after: State, rule: fn(Str, Repair, Repair) -> Bool) -> Bool {
+  after.repairs.all_changes(before.repairs, (id, old_row, new_row) => {
+    earlier = old_row else return true
+    new_row is some(later) and rule(id, earlier, later)
+  })
+}

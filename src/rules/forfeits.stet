@@ -1,0 +1,49 @@
+// How held money is forfeited.
+part of state
+
+fn held_money_goes_first(before: State, after: State, now: Moment) -> Bool {
+  all_replacements(before, after, (replacement, failed_id) => {
+    replacement.payment.paid_by_society() == 0
+      or before.forfeitable(before.repair(failed_id).contractor, now)
+        .all(((id, _)) => after.repair(id).payment.held == 0)
+  })
+}
+
+fn failed_repair_goes_first(before: State, after: State) -> Bool {
+  all_replacements(before, after, (replacement, failed_id) => {
+    earlier = before.repair(failed_id).payment
+    after.repair(failed_id).payment.forfeited
+      == earlier.forfeited + min(replacement.payment.fee, earlier.held)
+  })
+}
+
+fn only_refuser_forfeits(before: State, after: State, now: Moment) -> Bool {
+  all_replacements(before, after, (_, failed_id) => {
+    refuser = before.repair(failed_id).contractor
+    all_edits(before, after, (_, earlier, later) => {
+      later.payment.forfeited == earlier.payment.forfeited
+        or (earlier.contractor == refuser and earlier.is_forfeitable(now))
+    })
+  })
+}
+
+// With `forfeits_are_recovered`, this leaves no way to forfeit money without a replacement.
+fn only_replacements_recover(before: State, after: State) -> Bool {
+  after.repairs.all_changes(before.repairs, (id, old_row, new_row) => {
+    later = new_row else return false
+    if old_row is some(earlier) { return later.payment.forfeited >= earlier.payment.forfeited }
+    later.payment.recovered == 0 or before.jobs.get(id)?.kind is some(:replacement(_, _))
+  })
+}
+
+fn forfeits_are_recovered(before: State, after: State) -> Bool {
+  after.repairs.total_change(before.repairs, net_forfeit) == 0
+}
+
+// Whether each new repair that replaces a failed one passes `rule`, which also gets that one's id.
+inline fn all_replacements(before: State, after: State, rule: fn(Repair, Str) -> Bool) -> Bool {
+  all_new_repairs(before, after, (id, replacement) => {
+    some(:replacement(failed_id, _)) = before.jobs.get(id)?.kind else return true
+    rule(replacement, failed_id)
+  })
+}
