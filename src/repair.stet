@@ -29,6 +29,7 @@ pub fn Repair.new(
 
   claim result.contractor == quote.contractor and result.payment.fee == quote.fee
   claim result.payment.held > 0
+  claim 0 <= result.payment.held * 100 - quote.fee * quote.terms.hold_percent < 100
 
   Repair {
     contractor: quote.contractor,

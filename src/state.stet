@@ -171,6 +171,18 @@ pub State is saved_state.Stored {
     proved require kept_by_another
 
     // rules/fees.stet
+    kept_on_terms = tx.keeps_rule(
+      "a claim is for an open job, on the society's terms",
+      claims_take_the_terms(before, after),
+    )
+    proved require kept_on_terms
+
+    kept_as_claimed = tx.keeps_rule(
+      "an approval is of the claim that was waiting",
+      approvals_match_claims(before, after),
+    )
+    proved require kept_as_claimed
+
     kept_earned =
       tx.keeps_rule("a fee is paid only as it was approved", fees_are_as_approved(before, after))
     proved require kept_earned
@@ -180,6 +192,12 @@ pub State is saved_state.Stored {
       guarantees_are_as_agreed(before, after, tx.now),
     )
     proved require kept_guaranteed
+
+    kept_share_held = tx.keeps_rule(
+      "a new repair holds the agreed share of its fee",
+      holds_are_as_agreed(before, after),
+    )
+    proved require kept_share_held
 
     kept_standing = tx.keeps_rule(
       "a fee and its guarantee stand, and released money isn't taken back",

@@ -29,6 +29,8 @@ fn society() -> State {
   state.roles.put("meera", :treasurer)
   state.roles.put("ravi", :contractor)
   state.jobs.put("canceled", leak_job("stack", :canceled("A mistake")))
+  state.jobs.put("open", leak_job("stack", :open))
+  state.jobs.put("claimed", leak_job("stack", :claimed(salims_quote)))
   state.jobs.put("approved", leak_job("stack", :approved(ravis_quote)))
   state.jobs.put("visit", leak_job("drain", :sent_back("ravi")))
   state.repairs.put("repaired", repair_for(ravis_quote))
@@ -65,6 +67,14 @@ fn broken_by(user_id: Str, later_by: Duration = 0s, make_edit: fn(edit State)) -
   tx.broken_rule.map(rule => "{rule.text()}")
 }
 
+fn broken_by_step(user_id: Str, job_id: Str, stage: Stage) -> Text? {
+  broken_by(user_id, state => set_stage(edit state, job_id, stage))
+}
+
+fn set_stage(edit state: State, job_id: Str, stage: Stage) {
+  expect state.jobs.update(job_id, job => job.stage = stage)
+}
+
 test "only a treasurer changes roles, and never her own" {
   rule = "only a treasurer changes roles, and never her own"
   expect broken_by("meera", state => state.roles.remove("ravi")) is none
@@ -92,10 +102,31 @@ test "only a treasurer sets the terms" {
 }
 
 test "only a treasurer approves a fee" {
-  approved = leak_job("stack", :approved(Quote { ..ravis_quote, fee: 9000 }))
-  expect broken_by("meera", state => state.jobs.put("approved", approved)) is none
-  expect broken_by("ravi", state => state.jobs.put("approved", approved))
+  expect broken_by_step("meera", "claimed", :approved(salims_quote)) is none
+  expect broken_by_step("ravi", "claimed", :approved(salims_quote))
     == "only a treasurer approves a fee"
+}
+
+test "a claim is for an open job, on the society's terms" {
+  rule = "a claim is for an open job, on the society's terms"
+  expect broken_by_step("salim", "open", :claimed(salims_quote)) is none
+  expect broken_by_step("salim", "approved", :claimed(salims_quote)) == rule
+  expect broken_by_step("salim", "open", :claimed(on_other_terms(salims_quote))) == rule
+}
+
+fn on_other_terms(quote: Quote) -> Quote {
+  Quote { ..quote, terms: Terms { ..quote.terms, hold_percent: 1 } }
+}
+
+test "an approval is of the claim that was waiting" {
+  (id, quote) = each(
+    ("open", salims_quote),
+    ("claimed", Quote { ..salims_quote, fee: 9000 }),
+    ("claimed", on_other_terms(salims_quote)),
+    ("approved", Quote { ..ravis_quote, fee: 9000 }),
+  )
+  expect broken_by_step("meera", id, :approved(quote))
+    == "an approval is of the claim that was waiting"
 }
 
 test "a fee is paid only as it was approved" {
@@ -147,10 +178,8 @@ test "held money isn't released while a return is open" {
 }
 
 test "nobody claims a fee for a fault that they guaranteed" {
-  (by_salim, by_ravi) =
-    (leak_job("stack", :claimed(salims_quote)), leak_job("stack", :claimed(ravis_quote)))
-  expect broken_by("salim", state => state.jobs.put("approved", by_salim)) is none
-  expect broken_by("ravi", state => state.jobs.put("approved", by_ravi))
+  expect broken_by_step("salim", "open", :claimed(salims_quote)) is none
+  expect broken_by_step("ravi", "open", :claimed(ravis_quote))
     == "nobody claims a fee for a fault that they guaranteed"
 }
 
@@ -219,4 +248,11 @@ test "a new repair has its agreed guarantee, and money held for it" {
   if each(true, false) { repair.payment.release() } else { repair.guarantee_ends -= 1h }
   expect broken_by("ravi", state => state.repairs.put("approved", repair))
     == "a new repair has its agreed guarantee, and money held for it"
+}
+
+test "a new repair holds the agreed share of its fee" {
+  var quote = ravis_quote
+  quote.terms.hold_percent = each(19, 21)
+  expect broken_by("ravi", state => state.repairs.put("approved", repair_for(quote)))
+    == "a new repair holds the agreed share of its fee"
 }

@@ -1,6 +1,21 @@
 // How a fee is earned, held and released.
 part of state
 
+// With the next two, this follows a quote from its claim, through its approval, to its repair.
+fn claims_take_the_terms(before: State, after: State) -> Bool {
+  after.jobs.all_changes(before.jobs, (_, earlier, later) => {
+    some(:claimed(quote)) = later?.stage else return true
+    earlier?.stage is some(:open) and quote.terms == before.terms
+  })
+}
+
+fn approvals_match_claims(before: State, after: State) -> Bool {
+  after.jobs.all_changes(before.jobs, (_, earlier, later) => {
+    some(:approved(quote)) = later?.stage else return true
+    earlier?.stage == some(:claimed(quote))
+  })
+}
+
 fn fees_are_as_approved(before: State, after: State) -> Bool {
   all_new_repairs(before, after, (id, repair) => {
     before.jobs.get(id)?.stage is some(:approved(quote))
@@ -17,6 +32,14 @@ fn guarantees_are_as_agreed(before: State, after: State, now: Moment) -> Bool {
       and repair.guarantee_ends == now + 24h * quote.terms.guarantee_days
       and repair.payment.held > 0
       and repair.payment.forfeited == 0
+  })
+}
+
+// The held part is the quote's percentage of the fee, rounded up by less than a rupee.
+fn holds_are_as_agreed(before: State, after: State) -> Bool {
+  all_new_repairs(before, after, (id, repair) => {
+    before.jobs.get(id)?.stage is some(:approved(quote))
+      and 0 <= repair.payment.held * 100 - quote.fee * quote.terms.hold_percent < 100
   })
 }
 
