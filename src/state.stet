@@ -143,16 +143,60 @@ pub State is saved_state.Stored {
     )
     proved require kept_approved
 
+    kept_canceled =
+      tx.keeps_rule("only a treasurer cancels a job", treasurer_cancels(before, after, tx.user_id))
+    proved require kept_canceled
+
+    kept_own_claim = tx.keeps_rule(
+      "a claim is made by its contractor, and dropped by them or a treasurer",
+      claims_are_their_own(before, after, tx.user_id),
+    )
+    proved require kept_own_claim
+
+    kept_own_report = tx.keeps_rule(
+      "only a job's contractor reports it",
+      reports_are_their_own(before, after, tx.user_id),
+    )
+    proved require kept_own_report
+
+    kept_own_refusal = tx.keeps_rule(
+      "a refusal is the contractor's own, or a treasurer's after 7 days",
+      refusals_are_real(before, after, tx.user_id, tx.now),
+    )
+    proved require kept_own_refusal
+
+    kept_opened = tx.keeps_rule(
+      "a job is opened by or for an apartment that shares its fixture",
+      residents_open_jobs(before, after, tx.user_id),
+    )
+    proved require kept_opened
+
+    kept_own_complaint = tx.keeps_rule(
+      "a complaint is its resident's or a treasurer's, and never changes",
+      complaints_are_their_own(before, after, tx.user_id),
+    )
+    proved require kept_own_complaint
+
     // rules/jobs.stet
     kept_final =
       tx.keeps_rule("a finished job never changes", finished_jobs_are_final(before, after))
     proved require kept_final
+
+    kept_dated = tx.keeps_rule(
+      "a new job has the date that it was opened",
+      jobs_open_now(before, after, tx.now),
+    )
+    proved require kept_dated
 
     kept_sent_back = tx.keeps_rule(
       "a guaranteed fault goes first to its contractor",
       guarantees_are_honored(before, after, tx.now),
     )
     proved require kept_sent_back
+
+    kept_sent_once =
+      tx.keeps_rule("only a new job is sent back", only_new_jobs_are_sent_back(before, after))
+    proved require kept_sent_once
 
     kept_unpaid =
       tx.keeps_rule("a return visit has no fee", return_visits_are_unpaid(before, after))

@@ -2,7 +2,7 @@
 // would notice if a rule were weakened or removed.
 
 import ./building { Fault }
-import ./job { Quote, Refusal, Stage }
+import ./job { Kind, Quote, Refusal, Report, Stage }
 
 const ravis_quote = Quote {
   contractor: "ravi",
@@ -16,35 +16,50 @@ fn leak_job(fixture: Str, stage: Stage) -> Job {
   Job { fault: Fault { fixture, symptom: :leak }, opened_at: Moment.epoch(), kind: :paid, stage }
 }
 
-fn repair_for(quote: Quote, recovered: Int = 0) -> Repair {
-  Repair(quote, Fault { fixture: "stack", symptom: :leak }, "stack", Moment.epoch(), recovered)
+fn return_visit(fixture: Str, failed_id: Str, contractor: Str) -> Job {
+  Job { ..leak_job(fixture, :sent_back(contractor)), kind: :return_visit(failed_id) }
 }
 
-fn salims_repair() -> Repair {
-  Repair(salims_quote, Fault { fixture: "roof", symptom: :leak }, "roof", Moment.epoch())
+fn refusal_by(recorded_by: Str, contractor: Str, later_by: Duration = 0s) -> Refusal {
+  Refusal { contractor, recorded_by, reason: "No", made_at: Moment.epoch() + later_by }
 }
+
+fn repair_for(quote: Quote, recovered: Int = 0, fixture: Str = "stack") -> Repair {
+  Repair(quote, Fault { fixture, symptom: :leak }, fixture, Moment.epoch(), recovered)
+}
+
+fn salims_repair() -> Repair { repair_for(salims_quote, fixture: "roof") }
 
 fn society() -> State {
   var state = State {}
   state.roles.put("meera", :treasurer)
-  state.roles.put("ravi", :contractor)
+  for name in ["ravi", "salim"] { state.roles.put(name, :contractor) }
+  state.roles.put("asha", :resident(Home { apartment: "101" }))
+  state.roles.put("bina", :resident(Home { apartment: "201" }))
+  for pipe in ["stack", "drain", "sink"] {
+    state.fixtures.put(pipe, Fixture { kind: :pipe, apartments: ["101"] })
+  }
+
+  state.complaints.put(("open", "101"), Complaint { description: "Drips", made_at: Moment.epoch() })
   state.jobs.put("canceled", leak_job("stack", :canceled("A mistake")))
   state.jobs.put("open", leak_job("stack", :open))
   state.jobs.put("claimed", leak_job("stack", :claimed(salims_quote)))
   state.jobs.put("approved", leak_job("stack", :approved(ravis_quote)))
-  state.jobs.put("visit", leak_job("drain", :sent_back("ravi")))
   state.repairs.put("repaired", repair_for(ravis_quote))
   state.repairs.put("salim's", salims_repair())
   forfeit(edit state, "salim's", 10)
 
-  // Ravi has refused to come back to the repair "failed", and Salim is to replace him.
-  refusal = Refusal {
-    contractor: "ravi",
-    recorded_by: "ravi",
-    reason: "No",
-    made_at: Moment.epoch(),
-  }
+  // Tara has been sent back to the drain.
+  state.roles.put("tara", :contractor)
+  state.repairs.put("tara's", Repair {
+    ..repair_for(Quote { ..ravis_quote, contractor: "tara" }, fixture: "drain"),
+    open_return: "visit",
+  })
 
+  state.jobs.put("visit", return_visit("drain", "tara's", "tara"))
+
+  // Ravi has refused to come back to the repair "failed", and Salim is to replace him.
+  refusal = refusal_by("ravi", "ravi")
   state.repairs.put("failed", Repair { ..repair_for(ravis_quote), open_return: "replacement" })
   state.jobs.put("replacement", Job {
     ..leak_job("stack", :approved(salims_quote)),
@@ -155,19 +170,37 @@ fn release(edit state: State) { edit_repair(edit state, repair => repair.payment
 
 test "a guaranteed fault goes first to its contractor, up to the guarantee's last moment" {
   rule = "a guaranteed fault goes first to its contractor"
-  expect broken_by("asha", state => add_stack_job(edit state, :sent_back("ravi"))) is none
-  expect broken_by("asha", state => add_stack_job(edit state, :sent_back("salim"))) == rule
-  expect broken_by("asha", 24h * 180 - 1ms, state => add_stack_job(edit state, :open)) == rule
-  expect broken_by("asha", 24h * 180, state => add_stack_job(edit state, :open)) is none
+  expect broken_by_opening("asha", return_visit("stack", "repaired", "ravi")) is none
+  expect broken_by_opening("asha", return_visit("stack", "repaired", "salim")) == rule
+  expect broken_by_opening("asha", return_visit("stack", "salim's", "ravi")) == rule
+  expect broken_by_opening("asha", leak_job("stack", :open), 24h * 180 - 1ms) == rule
+  expect broken_by_opening("asha", leak_job("stack", :open), 24h * 180) is none
 }
 
-fn add_stack_job(edit state: State, stage: Stage) {
-  state.jobs.put("new", leak_job("stack", stage))
+fn broken_by_opening(user_id: Str, job: Job, later_by: Duration = 0s) -> Text? {
+  broken_by(user_id, later_by, state => {
+    state.jobs.put("new", Job { ..job, opened_at: job.opened_at + later_by })
+  })
+}
+
+test "no job starts out as a replacement" {
+  kind = Kind.replacement("repaired", refusal_by("ravi", "ravi"))
+  expect broken_by_opening("meera", Job { ..leak_job(each("stack", "sink"), :open), kind })
+    == "a guaranteed fault goes first to its contractor"
+}
+
+test "a new job has the date that it was opened" {
+  expect broken_by("asha", 24h * 7, state => state.jobs.put("new", leak_job("sink", :open)))
+    == "a new job has the date that it was opened"
+}
+
+test "only a new job is sent back" {
+  expect broken_by_step("meera", each("open", "visit"), :sent_back("ravi"))
+    == "only a new job is sent back"
 }
 
 test "a return visit has no fee" {
-  charged = leak_job("drain", :approved(ravis_quote))
-  expect broken_by("meera", state => state.jobs.put("visit", charged))
+  expect broken_by_step("meera", "visit", each(:approved(ravis_quote), :open))
     == "a return visit has no fee"
 }
 
@@ -238,9 +271,12 @@ test "a repair's return stays open until that job is finished" {
 }
 
 test "a job keeps its fault, its date and the repair that failed" {
-  at_the_societys_cost = leak_job("stack", :open)
-  expect broken_by("meera", state => state.jobs.put("replacement", at_the_societys_cost))
-    == "a job keeps its fault, its date and the repair that failed"
+  rule = "a job keeps its fault, its date and the repair that failed"
+  expect broken_by("meera", state => state.jobs.put("open", leak_job("sink", :open))) == rule
+  expect broken_by("meera", state => state.jobs.remove("open")) == rule
+  expect broken_by("meera", state => { _ = state.jobs.update("open", it => it.opened_at -= 1h) })
+    == rule
+  expect broken_by_refusal("tara", refusal_by("tara", "tara"), failed_id: "repaired") == rule
 }
 
 test "a new repair has its agreed guarantee, and money held for it" {
@@ -255,4 +291,81 @@ test "a new repair holds the agreed share of its fee" {
   quote.terms.hold_percent = each(19, 21)
   expect broken_by("ravi", state => state.repairs.put("approved", repair_for(quote)))
     == "a new repair holds the agreed share of its fee"
+}
+
+test "only a treasurer cancels a job" {
+  expect broken_by_step("meera", "open", :canceled("It's dry")) is none
+  expect broken_by_step(each("tara", "asha", ""), "visit", :canceled("It's dry"))
+    == "only a treasurer cancels a job"
+}
+
+test "a claim is made by its contractor, and dropped by them or a treasurer" {
+  rule = "a claim is made by its contractor, and dropped by them or a treasurer"
+  for other in ["tara", "meera"] {
+    expect broken_by_step(other, "open", :claimed(salims_quote)) == rule
+  }
+
+  expect broken_by_step("asha", "open", :claimed(Quote { ..salims_quote, contractor: "asha" }))
+    == rule
+  for party in ["salim", "meera"] { expect broken_by_step(party, "claimed", :open) is none }
+  for id in ["claimed", "approved"] { expect broken_by_step("tara", id, :open) == rule }
+}
+
+fn fixed_by(contractor: Str, fixture: Str = "stack") -> Stage {
+  :fixed(Report { contractor, fixture, work: "Sealed", made_at: Moment.epoch() })
+}
+
+test "only a job's contractor reports it" {
+  (user_id, job_id, reporter) = each(
+    ("salim", "approved", "salim"),
+    ("salim", "visit", "salim"),
+    ("salim", "claimed", "salim"),
+    ("meera", "approved", "ravi"),
+    ("ravi", "approved", "salim"),
+  )
+  expect broken_by_step(user_id, job_id, fixed_by(reporter)) == "only a job's contractor reports it"
+}
+
+fn broken_by_refusal(user_id: Str, refusal: Refusal, failed_id: Str = "tara's") -> Text? {
+  replacement = Job { ..leak_job("drain", :open), kind: :replacement(failed_id, refusal) }
+  broken_by(user_id, refusal.made_at - Moment.epoch(), state => {
+    state.jobs.put("visit", replacement)
+  })
+}
+
+test "a refusal is the contractor's own, or a treasurer's after 7 days" {
+  rule = "a refusal is the contractor's own, or a treasurer's after 7 days"
+  week = 24h * 7
+  expect broken_by_refusal("tara", refusal_by("tara", "tara")) is none
+  expect broken_by_refusal("meera", refusal_by("meera", "tara", week)) is none
+  expect broken_by_refusal("meera", refusal_by("meera", "tara", week - 1ms)) == rule
+  expect broken_by_refusal("meera", refusal_by("tara", "tara", week)) == rule
+  expect broken_by_refusal("tara", refusal_by("tara", "ravi")) == rule
+  for other in ["salim", "asha", ""] {
+    expect broken_by_refusal(other, refusal_by(other, "tara", week)) == rule
+  }
+
+  at_the_societys_cost = leak_job("stack", :open)
+  expect broken_by("meera", state => state.jobs.put("replacement", at_the_societys_cost)) == rule
+}
+
+test "a job is opened by or for an apartment that shares its fixture" {
+  job = leak_job("sink", :open)
+  expect broken_by_opening(each("asha", "meera"), job) is none
+  for other in ["bina", "salim", ""] {
+    expect broken_by_opening(other, job)
+      == "a job is opened by or for an apartment that shares its fixture"
+  }
+}
+
+test "a complaint is its resident's or a treasurer's, and never changes" {
+  rule = "a complaint is its resident's or a treasurer's, and never changes"
+  complaint = Complaint { description: "Pours", made_at: Moment.epoch() }
+  for user_id in ["bina", "meera"] {
+    expect broken_by(user_id, state => state.complaints.put(("open", "201"), complaint)) is none
+  }
+
+  expect broken_by("asha", state => state.complaints.put(("open", "201"), complaint)) == rule
+  expect broken_by("asha", state => state.complaints.put(("open", "101"), complaint)) == rule
+  expect broken_by("meera", state => state.complaints.remove(("open", "101"))) == rule
 }

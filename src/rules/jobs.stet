@@ -5,12 +5,22 @@ fn finished_jobs_are_final(before: State, after: State) -> Bool {
   after.jobs.all_old_rows(before.jobs, job => not job.is_finished())
 }
 
+// A contractor's time to come back, and which guarantees count, are both reckoned from this date.
+fn jobs_open_now(before: State, after: State, now: Moment) -> Bool {
+  all_new_jobs(before, after, (_, job) => job.opened_at == now)
+}
+
 fn guarantees_are_honored(before: State, after: State, now: Moment) -> Bool {
-  after.jobs.all_changes(before.jobs, (_, old_row, new_row) => {
-    (none, some(job)) = (old_row, new_row) else return true
-    (_, repair) = before.guarantees(job.fault, now).last() else return job.stage is :open
-    job.stage == :sent_back(repair.contractor)
+  all_new_jobs(before, after, (_, job) => {
+    (id, repair) =
+      before.guarantees(job.fault, now).last() else return job.kind is :paid and job.stage is :open
+
+    job.kind == :return_visit(id) and job.stage == :sent_back(repair.contractor)
   })
+}
+
+fn only_new_jobs_are_sent_back(before: State, after: State) -> Bool {
+  all_steps(before, after, (_, _, later) => later.stage is not :sent_back(_))
 }
 
 fn return_visits_are_unpaid(before: State, after: State) -> Bool {
@@ -35,5 +45,21 @@ fn guarantors_do_not_claim(before: State, after: State) -> Bool {
   after.jobs.all_changes(before.jobs, (_, _, later) => {
     job = later else return true
     not (job.stage is :claimed(quote) and before.is_guarantor(quote.contractor, job))
+  })
+}
+
+// Whether each new job passes `rule`, which also gets its id.
+inline fn all_new_jobs(before: State, after: State, rule: fn(Str, Job) -> Bool) -> Bool {
+  after.jobs.all_changes(before.jobs, (id, old_row, new_row) => {
+    (none, some(job)) = (old_row, new_row) else return true
+    rule(id, job)
+  })
+}
+
+// Whether each job that was edited passes `rule`, which also gets its id.
+inline fn all_steps(before: State, after: State, rule: fn(Str, Job, Job) -> Bool) -> Bool {
+  after.jobs.all_changes(before.jobs, (id, old_row, new_row) => {
+    (some(earlier), some(later)) = (old_row, new_row) else return true
+    rule(id, earlier, later)
   })
 }
