@@ -30,6 +30,19 @@ test "a treasurer hands over to another, and nobody else gives out roles" {
   })
 }
 
+test "the first treasurer can't get her role back by logging in or restarting" {
+  with_server(() => {
+    meera = log_in("meera")
+    dev = scene.admit(meera.client, "dev", `{"role":"treasurer"}`)
+    expect dev.client.delete("/people/{meera.id}/role").status() == 204
+    kill()
+    start([])
+    again = log_in("meera").client
+    expect again.put("/people/{meera.id}/role", `{"role":"treasurer"}`).status() == 403
+    expect again.get("/me").json_at("admitted_as") == "null"
+  })
+}
+
 test "the treasurer sees who is waiting, lets them in and removes them" {
   with_server(() => {
     (meera, ravi) = (log_in("meera"), sign_up("ravi"))

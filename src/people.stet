@@ -7,7 +7,7 @@ import server/saved_state { Tx }
 import server/verbs { Verbs }
 import ./access
 import ./pages { Page, Wanted }
-import ./state { database, founder, Role, State }
+import ./state { database, founder, is_founding, Role, State }
 
 pub fn add_routes(edit router: http.Router<Text>) {
   // allow(mass-assignment): the treasurer chooses the whole of a role
@@ -24,8 +24,16 @@ pub fn add_treasurer_from_settings() {
     "TREASURER_PASSWORD",
     database,
     founder,
-    (draft, member) => draft.state.roles.insert(member.id, :treasurer),
+    (draft, _) => appoint_founder(edit draft.state, draft.tx),
   )
+}
+
+fn appoint_founder(edit state: State, tx: Tx) {
+  if not is_founding(tx) {
+    panic("the account library makes this change as the founder's own")
+  }
+
+  state.roles.insert(tx.user_id, :treasurer)
 }
 
 fn set_role(caller: SignedIn<Text>, request: Request, id: Str, role: Role) -> Response {

@@ -114,6 +114,8 @@ pub fn State.forfeitable(self, contractor: Str, now: Moment) -> List<(Text, Repa
 // her appoint herself as her account is made. From then on, `State.roles` decides.
 pub const founder = 1
 
+pub fn is_founding(tx: Tx) -> Bool { tx.role == founder and tx.caller_id == "" }
+
 pub State is saved_state.Stored {
   keeps_members = true
 
@@ -122,8 +124,15 @@ pub State is saved_state.Stored {
     State { terms: _, roles: _, fixtures: _, jobs: _, complaints: _, repairs: _ } = after
 
     // rules/people.stet
-    appointed = roles_are_appointed(before, after, tx)
-    tx.guard_rule("only a treasurer changes roles, and never her own", appointed)
+    kept_appointed = tx.keeps_rule(
+      "only a treasurer changes someone else's role",
+      treasurer_gives_roles(before, after, tx.user_id),
+    )
+    proved require kept_appointed
+
+    kept_own_role =
+      tx.keeps_rule("nobody changes their own role", own_role_is_unchanged(before, after, tx))
+    proved require kept_own_role
 
     kept_recorded = tx.keeps_rule(
       "only a treasurer records fixtures",

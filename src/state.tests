@@ -91,11 +91,11 @@ fn set_stage(edit state: State, job_id: Str, stage: Stage) {
 }
 
 test "only a treasurer changes roles, and never her own" {
-  rule = "only a treasurer changes roles, and never her own"
+  (others, own) = ("only a treasurer changes someone else's role", "nobody changes their own role")
   expect broken_by("meera", state => state.roles.remove("ravi")) is none
-  expect broken_by("meera", state => state.roles.remove("meera")) == rule
-  expect broken_by("ravi", state => state.roles.remove("meera")) == rule
-  expect broken_by("ravi", state => state.roles.put("ravi", :treasurer)) == rule
+  expect broken_by("meera", state => state.roles.remove("meera")) == own
+  expect broken_by("ravi", state => state.roles.remove("meera")) == others
+  expect broken_by("ravi", state => state.roles.put("ravi", :treasurer)) == own
 }
 
 test "only a treasurer records fixtures" {

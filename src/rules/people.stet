@@ -5,11 +5,12 @@ fn State.is_treasurer(self, id: Str) -> Bool { @roles.get(id) is some(:treasurer
 
 fn State.is_contractor(self, id: Str) -> Bool { @roles.get(id) is some(:contractor) }
 
-fn roles_are_appointed(before: State, after: State, tx: Tx) -> Bool {
-  after.roles.all_changes(before.roles, (id, _, _) => {
-    if id != tx.user_id { return before.is_treasurer(tx.user_id) }
-    tx.role == founder and tx.caller_id == ""
-  })
+fn treasurer_gives_roles(before: State, after: State, user_id: Str) -> Bool {
+  after.roles.all_changes(before.roles, (id, _, _) => id == user_id or before.is_treasurer(user_id))
+}
+
+fn own_role_is_unchanged(before: State, after: State, tx: Tx) -> Bool {
+  is_founding(tx) or after.roles.get(tx.user_id) == before.roles.get(tx.user_id)
 }
 
 fn treasurer_records_fixtures(before: State, after: State, user_id: Str) -> Bool {
