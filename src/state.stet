@@ -252,6 +252,12 @@ pub State is saved_state.Stored {
     )
     proved require kept_share_held
 
+    kept_reported = tx.keeps_rule(
+      "an approved job's report and its repair come together",
+      reports_make_repairs(before, after),
+    )
+    proved require kept_reported
+
     kept_standing = tx.keeps_rule(
       "a fee and its guarantee stand, and released money isn't taken back",
       repairs_stand(before, after),
@@ -267,6 +273,18 @@ pub State is saved_state.Stored {
       returns_stay_open(before, after),
     )
     proved require kept_seen_through
+
+    kept_held_up = tx.keeps_rule(
+      "a new return visit holds up its repair's money",
+      returns_hold_money(before, after),
+    )
+    proved require kept_held_up
+
+    kept_let_go = tx.keeps_rule(
+      "only its own unfinished return holds up a repair's money",
+      only_returns_hold_money(before, after),
+    )
+    proved require kept_let_go
 
     // rules/forfeits.stet
     kept_held_first = tx.keeps_rule(

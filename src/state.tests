@@ -90,6 +90,18 @@ fn set_stage(edit state: State, job_id: Str, stage: Stage) {
   expect state.jobs.update(job_id, job => job.stage = stage)
 }
 
+fn set_open_return(edit state: State, repair_id: Str, job_id: Text?) {
+  expect state.repairs.update(repair_id, repair => repair.open_return = job_id)
+}
+
+fn report_job(edit state: State, id: Str, repair: Repair) {
+  set_stage(edit state, id, fixed_by(repair.contractor, repair.fixed_fixture))
+  state.repairs.put(id, repair)
+  if state.jobs.get(id)?.failed_repair() is some(failed_id) {
+    set_open_return(edit state, failed_id, none)
+  }
+}
+
 test "only a treasurer changes roles, and never her own" {
   (others, own) = ("only a treasurer changes someone else's role", "nobody changes their own role")
   expect broken_by("meera", state => state.roles.remove("ravi")) is none
@@ -145,7 +157,8 @@ test "an approval is of the claim that was waiting" {
 }
 
 test "a fee is paid only as it was approved" {
-  expect broken_by("ravi", state => state.repairs.put("approved", repair_for(ravis_quote))) is none
+  expect broken_by("ravi", state => report_job(edit state, "approved", repair_for(ravis_quote)))
+    is none
   (id, quote) = each(
     ("canceled", ravis_quote),
     ("approved", Quote { ..ravis_quote, fee: 5001 }),
@@ -180,6 +193,7 @@ test "a guaranteed fault goes first to its contractor, up to the guarantee's las
 fn broken_by_opening(user_id: Str, job: Job, later_by: Duration = 0s) -> Text? {
   broken_by(user_id, later_by, state => {
     state.jobs.put("new", Job { ..job, opened_at: job.opened_at + later_by })
+    if job.failed_repair() is some(failed_id) { set_open_return(edit state, failed_id, "new") }
   })
 }
 
@@ -226,7 +240,7 @@ fn broken_by_replacing(forfeits: [(Str, Int)], recovered: Int, later_by: Duratio
     for (id, amount) in forfeits { forfeit(edit state, id, amount) }
     var replacement = repair_for(salims_quote, recovered)
     replacement.guarantee_ends += later_by
-    state.repairs.put("replacement", replacement)
+    report_job(edit state, "replacement", replacement)
   })
 }
 
@@ -254,7 +268,7 @@ test "no money is forfeited without a replacement" {
     == "every forfeited rupee goes toward a replacement's fee"
   expect broken_by("ravi", state => {
     forfeit(edit state, "failed", 300)
-    state.repairs.put("approved", repair_for(ravis_quote, recovered: 300))
+    report_job(edit state, "approved", repair_for(ravis_quote, recovered: 300))
   }) == "only a replacement recovers money, and a forfeit is final"
 }
 
@@ -282,14 +296,14 @@ test "a job keeps its fault, its date and the repair that failed" {
 test "a new repair has its agreed guarantee, and money held for it" {
   var repair = repair_for(ravis_quote)
   if each(true, false) { repair.payment.release() } else { repair.guarantee_ends -= 1h }
-  expect broken_by("ravi", state => state.repairs.put("approved", repair))
+  expect broken_by("ravi", state => report_job(edit state, "approved", repair))
     == "a new repair has its agreed guarantee, and money held for it"
 }
 
 test "a new repair holds the agreed share of its fee" {
   var quote = ravis_quote
   quote.terms.hold_percent = each(19, 21)
-  expect broken_by("ravi", state => state.repairs.put("approved", repair_for(quote)))
+  expect broken_by("ravi", state => report_job(edit state, "approved", repair_for(quote)))
     == "a new repair holds the agreed share of its fee"
 }
 
@@ -368,4 +382,33 @@ test "a complaint is its resident's or a treasurer's, and never changes" {
   expect broken_by("asha", state => state.complaints.put(("open", "201"), complaint)) == rule
   expect broken_by("asha", state => state.complaints.put(("open", "101"), complaint)) == rule
   expect broken_by("meera", state => state.complaints.remove(("open", "101"))) == rule
+}
+
+test "an approved job's report and its repair come together" {
+  rule = "an approved job's report and its repair come together"
+  expect broken_by_step("ravi", "approved", fixed_by("ravi")) == rule
+  expect broken_by("ravi", state => state.repairs.put("approved", repair_for(ravis_quote))) == rule
+  expect broken_by("ravi", state => {
+    state.repairs.put("approved", repair_for(ravis_quote))
+    set_stage(edit state, "approved", fixed_by("ravi", "sink"))
+  }) == rule
+}
+
+test "a new return visit holds up its repair's money" {
+  visit = return_visit("stack", "repaired", "ravi")
+  expect broken_by("asha", state => state.jobs.put("new", visit))
+    == "a new return visit holds up its repair's money"
+}
+
+test "only its own unfinished return holds up a repair's money" {
+  rule = "only its own unfinished return holds up a repair's money"
+  expect broken_by("tara", state => {
+    set_stage(edit state, "visit", fixed_by("tara"))
+    set_open_return(edit state, "tara's", none)
+  }) is none
+
+  expect broken_by_step("tara", "visit", fixed_by("tara")) == rule
+  for id in ["visit", "canceled", "no such job"] {
+    expect broken_by("meera", state => set_open_return(edit state, "repaired", id)) == rule
+  }
 }

@@ -43,6 +43,18 @@ fn holds_are_as_agreed(before: State, after: State) -> Bool {
   })
 }
 
+// Work is never closed unpaid, and the guarantee covers the fixture that the report names.
+fn reports_make_repairs(before: State, after: State) -> Bool {
+  is_paid = all_steps(before, after, (id, earlier, later) => {
+    (:approved(_), :fixed(_)) = (earlier.stage, later.stage) else return true
+    after.repairs.has(id) and not before.repairs.has(id)
+  })
+
+  is_paid and all_new_repairs(before, after, (id, repair) => {
+    after.jobs.get(id)?.stage is some(:fixed(report)) and report.fixture == repair.fixed_fixture
+  })
+}
+
 fn repairs_stand(before: State, after: State) -> Bool {
   all_edits(before, after, (_, earlier, later) => {
     later.contractor == earlier.contractor
@@ -66,6 +78,30 @@ fn returns_stay_open(before: State, after: State) -> Bool {
   all_edits(before, after, (_, earlier, later) => {
     id = earlier.open_return else return true
     later.open_return == id or (after.jobs.get(id) is some(job) and job.is_finished())
+  })
+}
+
+// Without this, the money could be released while its contractor still owes a visit.
+fn returns_hold_money(before: State, after: State) -> Bool {
+  all_new_jobs(before, after, (id, job) => {
+    failed_id = job.failed_repair() else return true
+    after.repairs.get(failed_id) is some(failed) and failed.open_return == id
+  })
+}
+
+// Without this, the society could keep the money for ever, waiting for a job that's over.
+fn only_returns_hold_money(before: State, after: State) -> Bool {
+  is_let_go = all_steps(before, after, (id, _, job) => {
+    failed_id = job.failed_repair() else return true
+    not job.is_finished() or after.repair(failed_id).open_return != id
+  })
+
+  is_let_go and after.repairs.all_changes(before.repairs, (failed_id, earlier, later) => {
+    id = later?.open_return else return true
+    earlier?.open_return == id
+      or (after.jobs.get(id) is some(job)
+        and job.failed_repair() == failed_id
+        and not job.is_finished())
   })
 }
 
