@@ -95,6 +95,10 @@ fn require_not_paid_twice(state: State, job: Job, report: Report) {
 }
 
 fn pay(edit state: State, id: Str, job: Job, quote: Quote, report: Report) {
+  claim if job.kind is :replacement(failed_id, _) {
+    nobody_is_skipped(old state, state, failed_id, report.made_at)
+  }
+
   var recovered: Rupees = 0
   if job.kind is :replacement(failed_id, _) {
     refuser = repair_waiting_for(state, failed_id, id).contractor
@@ -103,6 +107,22 @@ fn pay(edit state: State, id: Str, job: Job, quote: Quote, report: Report) {
   }
 
   state.repairs.insert(id, Repair(quote, job.fault, report.fixture, report.made_at, recovered))
+}
+
+// Whether, apart from the failed repair, none lost money while an earlier one in line kept some.
+spec fn nobody_is_skipped(before: State, after: State, failed_id: Text, now: Moment) -> Bool {
+  every kept_id: Text {
+    every taken_id: Text {
+      if before.repairs.row(kept_id) is some(kept)
+          and kept.contractor == before.repairs.row(failed_id)?.contractor
+          and kept.is_forfeitable(now)
+          and after.repairs.row(kept_id)?.payment.held != 0
+          and before.repairs.row(taken_id) is some(taken)
+          and after.repairs.row(taken_id)?.payment.forfeited != taken.payment.forfeited {
+        taken_id == failed_id or (taken.guarantee_ends, taken_id) <= (kept.guarantee_ends, kept_id)
+      }
+    }
+  }
 }
 
 // The ids of the repairs whose held money goes toward a replacement, in the order that it's taken.

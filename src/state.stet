@@ -305,6 +305,12 @@ pub State is saved_state.Stored {
     )
     proved require kept_from_refuser
 
+    kept_in_order = tx.keeps_rule(
+      "other money is taken by the guarantee's end, and then the job's age",
+      forfeits_are_in_order(before, after, tx.now),
+    )
+    proved require kept_in_order
+
     kept_refused = tx.keeps_rule(
       "only a replacement recovers money, and a forfeit is final",
       only_replacements_recover(before, after),

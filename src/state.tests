@@ -75,7 +75,15 @@ fn edit_repair(edit state: State, make_edit: fn(edit Repair)) {
 
 // Returns the name of the rule that the edit breaks, or none if `user_id` may make it.
 fn broken_by(user_id: Str, later_by: Duration = 0s, make_edit: fn(edit State)) -> Text? {
-  before = society()
+  broken_from(society(), user_id, later_by, make_edit)
+}
+
+fn broken_from(
+  before: State,
+  user_id: Str,
+  later_by: Duration = 0s,
+  make_edit: fn(edit State),
+) -> Text? {
   var after = copy before, tx = saved_state.fake_tx(user_id, Moment.epoch() + later_by)
   make_edit(edit after)
   saved_state.run_rules(before, after, edit tx)
@@ -261,6 +269,33 @@ test "only the refuser loses money, and none that's due for release" {
   expect broken_by_replacing([("failed", 1000), ("repaired", 499), ("salim's", 1)], 1500) == rule
   expect broken_by_replacing([("failed", 1000), ("repaired", 500)], 1500, 24h * 180 - 1ms) is none
   expect broken_by_replacing([("failed", 1000), ("repaired", 500)], 1500, 24h * 180) == rule
+}
+
+test "other money is taken by the guarantee's end, and then the job's age" {
+  // The ids sort as the jobs' ages do, and "repaired" has a guarantee of the usual length.
+  (other, longer_by, first, second) = each(
+    ("younger", -1ms, "younger", "repaired"),
+    ("older", 1ms, "repaired", "older"),
+    ("older", 0s, "older", "repaired"),
+    ("younger", 0s, "repaired", "younger"),
+  )
+  var before = society(), repair = repair_for(ravis_quote, fixture: "roof")
+  repair.guarantee_ends += longer_by
+  before.repairs.put(other, repair)
+  for from_second in [0, 1, 500] {
+    broken = broken_from(before, "salim", state => {
+      forfeit(edit state, "failed", 1000)
+      if from_second < 500 { forfeit(edit state, first, 500 - from_second) }
+      if from_second > 0 { forfeit(edit state, second, from_second) }
+      report_job(edit state, "replacement", repair_for(salims_quote, 1500))
+    })
+
+    if from_second == 0 {
+      expect broken is none
+    } else {
+      expect broken == "other money is taken by the guarantee's end, and then the job's age"
+    }
+  }
 }
 
 test "no money is forfeited without a replacement" {

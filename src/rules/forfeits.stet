@@ -17,6 +17,42 @@ fn failed_repair_goes_first(before: State, after: State) -> Bool {
   })
 }
 
+// Apart from the failed repair, nothing is taken beyond the first in line that has money left.
+fn forfeits_are_in_order(before: State, after: State, now: Moment) -> Bool {
+  all_replacements(before, after, (_, failed_id) => {
+    refuser = before.repair(failed_id).contractor
+    (next_id, next) = next_in_line(before, after, refuser, now) else return true
+    all_edits(before, after, (id, earlier, later) => {
+      later.payment.forfeited == earlier.payment.forfeited
+        or id == failed_id
+        or (earlier.guarantee_ends, id) <= (next.guarantee_ends, next_id[..])
+    })
+  })
+}
+
+fn next_in_line(before: State, after: State, refuser: Str, now: Moment) -> (Text, Repair)? {
+  claim if result is some((id, repair)) {
+    before.repairs.row(id) == repair
+      and repair.contractor == refuser
+      and repair.is_forfeitable(now)
+      and after.repairs.row(id)?.payment.held != 0
+  }
+
+  claim every id: Text {
+    if before.repairs.row(id) is some(repair)
+        and repair.contractor == refuser
+        and repair.is_forfeitable(now)
+        and after.repairs.row(id)?.payment.held != 0 {
+      result is some((next_id, next))
+        and (next.guarantee_ends, next_id) <= (repair.guarantee_ends, id)
+    }
+  }
+
+  before.forfeitable(refuser, now)
+    .filter(((id, _)) => after.repairs.get(id)?.payment.held != 0)
+    .min_by(((id, repair)) => (repair.guarantee_ends, id[..]))
+}
+
 fn only_refuser_forfeits(before: State, after: State, now: Moment) -> Bool {
   all_replacements(before, after, (_, failed_id) => {
     refuser = before.repair(failed_id).contractor
