@@ -8,6 +8,16 @@ import ./state { State }
 
 // Returns the id of the job that deals with a fault, and opens one as `new_id` if there's none.
 pub fn job_for(edit state: State, fault: Fault, new_id: Str, now: Moment) -> Text {
+  // A complaint joins its fault's job, or else the return for the repair that's to blame. Only if
+  // there's neither does it open a job.
+  spec joined =
+    (old state).job_under_way(fault) else (old state).repair_to_blame(fault, now)?.1.open_return
+  claim if joined is some(id) {
+    result == id and identical(state, old state)
+  } else {
+    result == new_id and state.jobs.row(new_id) is some(job) and job.fault == fault
+  }
+
   // The society is never asked to pay again for a fault that any repair still covers.
   claim every id: Text {
     if (old state).repairs.row(id) is some(earlier)
@@ -23,7 +33,7 @@ pub fn job_for(edit state: State, fault: Fault, new_id: Str, now: Moment) -> Tex
     state.repairs.row(id) is some(failed) and failed.open_return == new_id
   }
 
-  if state.jobs.find(it => it.unfinished, fault.key()) is some((id, _)) { return id }
+  if state.job_under_way(fault) is some(id) { return id }
   (repair_id, repair) = state.repair_to_blame(fault, now) else {
     state.jobs.insert(new_id, Job { fault, opened_at: now, kind: :paid, stage: :open })
     return new_id
@@ -83,7 +93,7 @@ pub fn finish(edit state: State, id: Str, take report: Report) {
 // A complaint about a wall mustn't become a second fee for the pipe behind it.
 fn require_not_paid_twice(state: State, job: Job, report: Report) {
   fault = Fault { ..job.fault, fixture: report.fixture }
-  if state.jobs.find(it => it.unfinished, fault.key()) is not none {
+  if state.job_under_way(fault) is not none {
     fail error.conflict("that fixture has its own job for this symptom", code: "other_job")
   }
 

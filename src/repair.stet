@@ -47,6 +47,12 @@ pub fn Repair.covers(self, fault: Fault, at: Moment) -> Bool {
     and at < @guarantee_ends
 }
 
+// Whether the repair was for this fault, in either of its fixtures, and has an unfinished return.
+pub spec fn Repair.awaits_return(self, fault: Fault) -> Bool {
+  (fault == @fault or fault == Fault { ..@fault, fixture: @fixed_fixture })
+    and @open_return is not none
+}
+
 // A contractor answers for what they fixed, for as many days as they agreed to, and for nothing
 // else.
 pub proof fn guarantee_is_as_agreed(

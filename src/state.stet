@@ -71,6 +71,10 @@ pub fn State.guarantees(self, fault: Fault, at: Moment) -> List<(Text, Repair)> 
     if @repairs.row(id) is some(repair) and repair.covers(fault, at) { result.has((id, repair)) }
   }
 
+  claim every j in 0..result.size {
+    every i in 0..j { result[i].0 < result[j].0 }
+  }
+
   @repairs
     .all_with_key(it => it.fault, fault.key())
     .to_list()
@@ -80,9 +84,49 @@ pub fn State.guarantees(self, fault: Fault, at: Moment) -> List<(Text, Repair)> 
 // The repair that a fault counts as a failure of. That's the latest one under guarantee, or else
 // one that failed in time and hasn't been put right yet.
 pub fn State.repair_to_blame(self, fault: Fault, at: Moment) -> (Text, Repair)? {
+  claim if result is some((id, repair)) {
+    @repairs.row(id) == repair and (repair.covers(fault, at) or repair.awaits_return(fault))
+  }
+
+  claim every id: Text {
+    if @repairs.row(id) is some(repair) and repair.covers(fault, at) {
+      result is some((latest_id, latest)) and latest.covers(fault, at) and id <= latest_id
+    }
+  }
+
+  claim every id: Text {
+    if @repairs.row(id) is some(repair) and repair.awaits_return(fault) {
+      result is some((latest_id, latest)) and (latest.covers(fault, at) or id <= latest_id)
+    }
+  }
+
   if @guarantees(fault, at).last() is some(latest) { return latest }
   earlier = @repairs.all_with_key(it => it.fault, fault.key()).to_list()
+  prove every j in 0..earlier.size {
+    every i in 0..j { earlier[i].0 < earlier[j].0 }
+  }
+
+  prove every id: Text {
+    if @repairs.row(id) is some(repair) and repair.awaits_return(fault) {
+      earlier.has((id, repair))
+    }
+  }
+
   earlier.last_where(((_, repair)) => repair.open_return is not none)
+}
+
+// The unfinished job for a fault. The table's index allows only one.
+pub fn State.job_under_way(self, fault: Fault) -> Text? {
+  claim if result is some(id) {
+    @jobs.row(id) is some(job) and job.fault == fault and not job.is_finished()
+  }
+
+  claim every id: Text {
+    if @jobs.row(id) is some(job) and job.fault == fault and not job.is_finished() { result == id }
+  }
+
+  (id, _) = try @jobs.find(it => it.unfinished, fault.key())
+  id
 }
 
 // Whether the contractor's guarantee covered the job's fault when the complaint came in.
@@ -207,6 +251,12 @@ pub State is saved_state.Stored {
       tx.keeps_rule("only a new job is sent back", only_new_jobs_are_sent_back(before, after))
     proved require kept_sent_once
 
+    kept_one_job = tx.keeps_rule(
+      "a leak that has a job gets no second one",
+      leaks_get_one_job(before, after, tx.now),
+    )
+    proved require kept_one_job
+
     kept_unpaid =
       tx.keeps_rule("a return visit has no fee", return_visits_are_unpaid(before, after))
     proved require kept_unpaid
@@ -257,6 +307,12 @@ pub State is saved_state.Stored {
       reports_make_repairs(before, after),
     )
     proved require kept_reported
+
+    kept_paid_once = tx.keeps_rule(
+      "a report names no other fixture that's guaranteed or has its own job",
+      other_fixtures_are_not_paid_twice(before, after),
+    )
+    proved require kept_paid_once
 
     kept_standing = tx.keeps_rule(
       "a fee and its guarantee stand, and released money isn't taken back",

@@ -36,16 +36,16 @@ fn society() -> State {
   for name in ["ravi", "salim"] { state.roles.put(name, :contractor) }
   state.roles.put("asha", :resident(Home { apartment: "101" }))
   state.roles.put("bina", :resident(Home { apartment: "201" }))
-  for pipe in ["stack", "drain", "sink"] {
+  for pipe in ["stack", "drain", "roof", "sink"] {
     state.fixtures.put(pipe, Fixture { kind: :pipe, apartments: ["101"] })
   }
 
   state.complaints.put(("open", "101"), Complaint { description: "Drips", made_at: Moment.epoch() })
   state.jobs.put("canceled", leak_job("stack", :canceled("A mistake")))
-  state.jobs.put("open", leak_job("stack", :open))
-  state.jobs.put("claimed", leak_job("stack", :claimed(salims_quote)))
+  state.jobs.put("open", leak_job("pump", :open))
+  state.jobs.put("claimed", leak_job("tap", :claimed(salims_quote)))
   state.jobs.put("approved", leak_job("stack", :approved(ravis_quote)))
-  state.repairs.put("repaired", repair_for(ravis_quote))
+  state.repairs.put("repaired", repair_for(ravis_quote, fixture: "pump"))
   state.repairs.put("salim's", salims_repair())
   forfeit(edit state, "salim's", 10)
 
@@ -60,9 +60,13 @@ fn society() -> State {
 
   // Ravi has refused to come back to the repair "failed", and Salim is to replace him.
   refusal = refusal_by("ravi", "ravi")
-  state.repairs.put("failed", Repair { ..repair_for(ravis_quote), open_return: "replacement" })
+  state.repairs.put("failed", Repair {
+    ..repair_for(ravis_quote, fixture: "wall"),
+    open_return: "replacement",
+  })
+
   state.jobs.put("replacement", Job {
-    ..leak_job("stack", :approved(salims_quote)),
+    ..leak_job("wall", :approved(salims_quote)),
     kind: :replacement("failed", refusal),
   })
 
@@ -191,11 +195,11 @@ fn release(edit state: State) { edit_repair(edit state, repair => repair.payment
 
 test "a guaranteed fault goes first to its contractor, up to the guarantee's last moment" {
   rule = "a guaranteed fault goes first to its contractor"
-  expect broken_by_opening("asha", return_visit("stack", "repaired", "ravi")) is none
-  expect broken_by_opening("asha", return_visit("stack", "repaired", "salim")) == rule
-  expect broken_by_opening("asha", return_visit("stack", "salim's", "ravi")) == rule
-  expect broken_by_opening("asha", leak_job("stack", :open), 24h * 180 - 1ms) == rule
-  expect broken_by_opening("asha", leak_job("stack", :open), 24h * 180) is none
+  expect broken_by_opening("asha", return_visit("roof", "salim's", "salim")) is none
+  expect broken_by_opening("asha", return_visit("roof", "salim's", "ravi")) == rule
+  expect broken_by_opening("asha", return_visit("roof", "repaired", "salim")) == rule
+  expect broken_by_opening("asha", leak_job("roof", :open), 24h * 180 - 1ms) == rule
+  expect broken_by_opening("asha", leak_job("roof", :open), 24h * 180) is none
 }
 
 fn broken_by_opening(user_id: Str, job: Job, later_by: Duration = 0s) -> Text? {
@@ -207,7 +211,7 @@ fn broken_by_opening(user_id: Str, job: Job, later_by: Duration = 0s) -> Text? {
 
 test "no job starts out as a replacement" {
   kind = Kind.replacement("repaired", refusal_by("ravi", "ravi"))
-  expect broken_by_opening("meera", Job { ..leak_job(each("stack", "sink"), :open), kind })
+  expect broken_by_opening("meera", Job { ..leak_job(each("roof", "sink"), :open), kind })
     == "a guaranteed fault goes first to its contractor"
 }
 
@@ -246,7 +250,7 @@ fn forfeit(edit state: State, id: Str, amount: Int) {
 fn broken_by_replacing(forfeits: [(Str, Int)], recovered: Int, later_by: Duration = 0s) -> Text? {
   broken_by("salim", later_by, state => {
     for (id, amount) in forfeits { forfeit(edit state, id, amount) }
-    var replacement = repair_for(salims_quote, recovered)
+    var replacement = repair_for(salims_quote, recovered, "wall")
     replacement.guarantee_ends += later_by
     report_job(edit state, "replacement", replacement)
   })
@@ -287,7 +291,7 @@ test "other money is taken by the guarantee's end, and then the job's age" {
       forfeit(edit state, "failed", 1000)
       if from_second < 500 { forfeit(edit state, first, 500 - from_second) }
       if from_second > 0 { forfeit(edit state, second, from_second) }
-      report_job(edit state, "replacement", repair_for(salims_quote, 1500))
+      report_job(edit state, "replacement", repair_for(salims_quote, 1500, "wall"))
     })
 
     if from_second == 0 {
@@ -315,7 +319,7 @@ test "a forfeit isn't moved to another repair" {
 }
 
 test "a repair's return stays open until that job is finished" {
-  expect broken_by("ravi", state => state.repairs.put("failed", repair_for(ravis_quote)))
+  expect broken_by("ravi", state => set_open_return(edit state, "failed", none))
     == "a repair's return stays open until that job is finished"
 }
 
@@ -394,7 +398,7 @@ test "a refusal is the contractor's own, or a treasurer's after 7 days" {
     expect broken_by_refusal(other, refusal_by(other, "tara", week)) == rule
   }
 
-  at_the_societys_cost = leak_job("stack", :open)
+  at_the_societys_cost = leak_job("wall", :open)
   expect broken_by("meera", state => state.jobs.put("replacement", at_the_societys_cost)) == rule
 }
 
@@ -430,7 +434,7 @@ test "an approved job's report and its repair come together" {
 }
 
 test "a new return visit holds up its repair's money" {
-  visit = return_visit("stack", "repaired", "ravi")
+  visit = return_visit("roof", "salim's", "salim")
   expect broken_by("asha", state => state.jobs.put("new", visit))
     == "a new return visit holds up its repair's money"
 }
@@ -446,4 +450,43 @@ test "only its own unfinished return holds up a repair's money" {
   for id in ["visit", "canceled", "no such job"] {
     expect broken_by("meera", state => set_open_return(edit state, "repaired", id)) == rule
   }
+}
+
+test "a leak that has a job gets no second one" {
+  rule = "a leak that has a job gets no second one"
+  var before = society()
+  before.jobs.put("sink", leak_job("sink", :open))
+  expect broken_from(before, "asha", state => state.jobs.put("new", leak_job("sink", :open)))
+    == rule
+
+  // Tara's repair covered the sink too, and her return is open though the guarantee has ended.
+  before.jobs.remove("sink")
+  expect before.repairs.update("tara's", repair => repair.fixed_fixture = "sink")
+  paid = Job { ..leak_job("sink", :open), opened_at: Moment.epoch() + 24h * 180 }
+  expect broken_from(before, "asha", 24h * 180, state => state.jobs.put("new", paid)) == rule
+}
+
+fn broken_by_fixing(before: State, job_id: Str, quote: Quote, fixture: Str) -> Text? {
+  job = before.jobs.get(job_id) else panic("no such job")
+  repair = Repair(quote, job.fault, fixture, Moment.epoch())
+  broken_from(before, quote.contractor, state => report_job(edit state, job_id, repair))
+}
+
+test "a report names no other fixture that's guaranteed or has its own job" {
+  rule = "a report names no other fixture that's guaranteed or has its own job"
+  var before = society()
+  expect broken_by_fixing(before, "approved", ravis_quote, "sink") is none
+  expect broken_by_fixing(before, "approved", ravis_quote, "roof") == rule
+  before.jobs.put("sink", leak_job("sink", :open))
+  expect broken_by_fixing(before, "approved", ravis_quote, "sink") == rule
+}
+
+test "a replacement may name the failed repair's other fixture, unless they guaranteed it too" {
+  var before = society()
+  for id in ["failed", "repaired"] { forfeit(edit before, id, 1000) }
+  expect before.repairs.update("failed", repair => repair.fixed_fixture = "sink")
+  expect broken_by_fixing(before, "replacement", salims_quote, "sink") is none
+  before.repairs.put("earlier", repair_for(salims_quote, fixture: "sink"))
+  expect broken_by_fixing(before, "replacement", salims_quote, "sink")
+    == "a report names no other fixture that's guaranteed or has its own job"
 }

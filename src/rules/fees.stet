@@ -55,6 +55,19 @@ fn reports_make_repairs(before: State, after: State) -> Bool {
   })
 }
 
+// The rules on new jobs and claims only saw the fixture that was complained of.
+fn other_fixtures_are_not_paid_twice(before: State, after: State) -> Bool {
+  all_new_repairs(before, after, (id, repair) => {
+    if repair.fixed_fixture == repair.fault.fixture { return true }
+    job = before.jobs.get(id) else return false
+    fault = Fault { ..repair.fault, fixture: repair.fixed_fixture }
+    blamed = before.repair_to_blame(fault, job.opened_at)
+    before.job_under_way(fault) is none
+      and (blamed is none or blamed?.0 == job.failed_repair())
+      and not before.is_guarantor(repair.contractor, Job { ..job, fault })
+  })
+}
+
 fn repairs_stand(before: State, after: State) -> Bool {
   all_edits(before, after, (_, earlier, later) => {
     later.contractor == earlier.contractor

@@ -19,6 +19,15 @@ fn guarantees_are_honored(before: State, after: State, now: Moment) -> Bool {
   })
 }
 
+// A leak may already have a job for this fixture, or for the other one that its repair covered.
+fn leaks_get_one_job(before: State, after: State, now: Moment) -> Bool {
+  all_new_jobs(before, after, (_, job) => {
+    if before.job_under_way(job.fault) is not none { return false }
+    (_, blamed) = before.repair_to_blame(job.fault, now) else return true
+    blamed.open_return is none
+  })
+}
+
 fn only_new_jobs_are_sent_back(before: State, after: State) -> Bool {
   all_steps(before, after, (_, _, later) => later.stage is not :sent_back(_))
 }
