@@ -1,6 +1,6 @@
 // The stored data, and the rules that every change to it has to pass. Each rule is a function in
 // rules/.
-part rules/fees, rules/forfeits, rules/jobs, rules/people
+part rules/fees, rules/forfeits, rules/history, rules/jobs, rules/people
 
 import json { Json }
 import server/saved_state { Tx }
@@ -378,5 +378,15 @@ pub State is saved_state.Stored {
       forfeits_are_recovered(before, after),
     )
     proved require kept_balanced
+
+    // rules/history.stet
+    refuser_pays = refuser_pays_and_is_not_paid(before, after)
+    tx.guard_rule("whoever refused pays for the replacement, and isn't paid for it", refuser_pays)
+
+    // Only the tests that break a rule on purpose skip these, as package.stet makes sure.
+    if not tx.skips_proof {
+      proved require if before.is_sound() { after.is_sound() }
+      proved require if before.is_sound() { refuser_pays }
+    }
   }
 }

@@ -1,0 +1,80 @@
+// What's true of the whole board after any history of changes. The other rules each judge one step,
+// and these are the harms that no sequence of such steps may add up to.
+part of state
+
+// This never runs. It's proved of a new board, and `State.rules` proves that each change keeps it.
+spec fn State.is_sound(self) -> Bool {
+  @has_one_job_per_fault()
+    and @has_no_paid_job_under_guarantee()
+    and @blames_the_guarantor()
+    and @waits_only_for_own_returns()
+}
+
+pub proof fn new_board_is_sound() { claim State {}.is_sound() }
+
+spec fn State.has_one_job_per_fault(self) -> Bool {
+  every id: Text {
+    every other_id: Text {
+      if @jobs.row(id) is some(job)
+          and @jobs.row(other_id) is some(other)
+          and not job.is_finished()
+          and not other.is_finished()
+          and job.fault == other.fault {
+        id == other_id
+      }
+    }
+  }
+}
+
+// That includes a guarantee that began after the job was opened, by a report on another fixture.
+spec fn State.has_no_paid_job_under_guarantee(self) -> Bool {
+  every id: Text {
+    every repair_id: Text {
+      if @jobs.row(id) is some(job)
+          and job.kind is :paid
+          and not job.is_finished()
+          and @repairs.row(repair_id) is some(repair) {
+        not repair.covers(job.fault, job.opened_at)
+      }
+    }
+  }
+}
+
+// Whoever is sent back, or is on record as refusing, guaranteed that fault, and has no fee for it.
+spec fn State.blames_the_guarantor(self) -> Bool {
+  every id: Text {
+    if @jobs.row(id) is some(job) and job.failed_repair() is some(failed_id) {
+      @repairs.row(failed_id) is some(failed)
+        and failed.covers(job.fault, job.opened_at)
+        and if job.kind is :replacement(_, refusal) {
+          refusal.contractor == failed.contractor and job.contractor() != failed.contractor
+        } else {
+          job.stage == :sent_back(failed.contractor) or job.is_finished()
+        }
+    }
+  }
+}
+
+// So a failed repair has at most one unfinished job, and its money waits just as long as that does.
+spec fn State.waits_only_for_own_returns(self) -> Bool {
+  every id: Text {
+    every repair_id: Text {
+      (@repairs.row(repair_id)?.open_return == id)
+        == (@jobs.row(id) is some(job)
+          and job.failed_repair() == repair_id
+          and not job.is_finished())
+    }
+  }
+}
+
+// The code finds whose money to take from the failed repair. This goes by the refusal's record.
+fn refuser_pays_and_is_not_paid(before: State, after: State) -> Bool {
+  all_new_repairs(before, after, (id, replacement) => {
+    some(:replacement(_, refusal)) = before.jobs.get(id)?.kind else return true
+    replacement.contractor != refusal.contractor
+      and all_edits(before, after, (_, earlier, later) => {
+        later.payment.forfeited == earlier.payment.forfeited
+          or earlier.contractor == refusal.contractor
+      })
+  })
+}
