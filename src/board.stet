@@ -57,6 +57,15 @@ pub fn edit_job(edit state: State, id: Str, step: fn(edit Job) fails error.Error
 }
 
 pub fn add_claim(edit state: State, id: Str, contractor: Str, fee: Fee) {
+  // Any contractor but a guarantor can claim an open job, for the fee that they ask.
+  claim if (old state).jobs.row(id) is some(job)
+      and job.stage is :open
+      and not (old state).is_guarantor(contractor, job) {
+    succeeds
+      and state.jobs.row(id)?.stage is some(:claimed(quote))
+      and (quote.contractor == contractor and quote.fee == fee)
+  }
+
   wanted = error.found(state.jobs.get(id))
   if state.is_guarantor(contractor, wanted) {
     fail error.conflict("you can't be paid for a fault that you guaranteed", code: "own_guarantee")
@@ -67,6 +76,12 @@ pub fn add_claim(edit state: State, id: Str, contractor: Str, fee: Fee) {
 }
 
 pub fn approve(edit state: State, id: Str, contractor: Str, fee: Fee) {
+  claim succeeds
+    == ((old state).roles.row(contractor) is some(:contractor)
+      and (old state).jobs.row(id)?.stage is some(:claimed(quote))
+      and quote.contractor == contractor
+      and quote.fee == fee)
+
   if state.roles.get(contractor) is not some(:contractor) {
     fail error.conflict("that isn't one of the society's contractors", code: "unknown_contractor")
   }
@@ -75,6 +90,13 @@ pub fn approve(edit state: State, id: Str, contractor: Str, fee: Fee) {
 }
 
 pub fn finish(edit state: State, id: Str, take report: Report) {
+  // The rules on the data say when a report is refused. Otherwise it's accepted.
+  claim if (old state).jobs.row(id) is some(job)
+      and (job.stage is :sent_back(_)
+        or (job.stage is :approved(_) and may_name(old state, job, old report))) {
+    succeeds and state.jobs.row(id)?.stage == some(:fixed(old report))
+  }
+
   var job = error.found(state.jobs.get(id))
   match job.stage {
     :approved(quote) => {
@@ -88,6 +110,18 @@ pub fn finish(edit state: State, id: Str, take report: Report) {
 
   job.stage = :fixed(report)
   close(edit state, id, job)
+}
+
+spec fn may_name(state: State, job: Job, report: Report) -> Bool {
+  fault = Fault { ..job.fault, fixture: report.fixture }
+  is_free = every id: Text {
+    not (state.jobs.row(id) is some(other) and other.fault == fault and not other.is_finished())
+      and not (state.repairs.row(id) is some(repair)
+        and (repair.covers(fault, job.opened_at) or repair.awaits_return(fault))
+        and (job.failed_repair() != id or repair.contractor == report.contractor))
+  }
+
+  fault == job.fault or is_free
 }
 
 // A complaint about a wall mustn't become a second fee for the pipe behind it.
@@ -250,6 +284,9 @@ pub fn release_if_due(edit state: State, id: Str, now: Moment) {
   claim if state.repairs.row(id) is some(after) and now >= after.guarantee_ends {
     after.payment.held == 0 or after.open_return is not none
   }
+
+  // It goes to the contractor, and isn't forfeited.
+  claim state.repairs.row(id)?.payment.forfeited == (old state).repairs.row(id)?.payment.forfeited
 
   var repair = state.repair(id)
   if repair.release_due() is some(due) and due <= now {

@@ -60,12 +60,16 @@ pub fn Job.contractor(self) -> Text? {
 }
 
 pub fn Job.add_claim(edit self, take quote: Quote) {
+  claim succeeds == (old @stage is :open)
+
   if @stage is not :open { fail error.conflict("this job isn't open", code: "not_open") }
   @stage = :claimed(quote)
 }
 
 // The treasurer repeats what she's approving, since the claim may have changed since she read it.
 pub fn Job.approve(edit self, contractor: Str, fee: Fee) {
+  claim succeeds
+    == (old @stage is :claimed(waiting) and waiting.contractor == contractor and waiting.fee == fee)
   claim if succeeds {
     @stage is :approved(agreed) and agreed.contractor == contractor and agreed.fee == fee
   }
@@ -79,6 +83,8 @@ pub fn Job.approve(edit self, contractor: Str, fee: Fee) {
 }
 
 pub fn Job.drop_claim(edit self) {
+  claim if old @stage is :claimed(_) | :approved(_) { succeeds and @stage is :open } else { fails }
+
   if @quote() is none {
     fail error.conflict("this job has no claim", code: "not_claimed")
   }
@@ -94,6 +100,13 @@ pub fn Job.refuse(edit self, recorded_by: Str, reason: Remark, now: Moment) {
     (old self).contractor() == recorded_by or now >= @opened_at + 168h
   }
 
+  // A contractor can't hold a job up by keeping silent.
+  claim if old @kind is :return_visit(_)
+      and old @stage is :sent_back(whose)
+      and (whose == recorded_by or now >= @opened_at + 168h) {
+    succeeds and @kind is :replacement(_, _) and @stage is :open
+  }
+
   (:return_visit(failed_repair), :sent_back(contractor)) =
     (@kind, @stage) else fail error.conflict("no return visit is waiting", code: "not_sent_back")
   if recorded_by != contractor and now < @opened_at + time_to_return {
@@ -105,6 +118,12 @@ pub fn Job.refuse(edit self, recorded_by: Str, reason: Remark, now: Moment) {
 }
 
 pub fn Job.cancel(edit self, reason: Remark) {
+  claim if old @stage is :fixed(_) | :canceled(_) {
+    fails
+  } else {
+    succeeds and @stage is :canceled(_)
+  }
+
   if @is_finished() {
     fail error.conflict("this job is already over", code: "finished")
   }

@@ -34,6 +34,8 @@ data Amounts {
 fn amounts(payment: Payment) -> Amounts {
   claim result.fee == result.released + result.held + result.forfeited
   claim result.fee == result.recovered + result.paid_by_society
+  claim (result.released, result.held) == (payment.released, payment.held)
+  claim (result.forfeited, result.recovered) == (payment.forfeited, payment.recovered)
 
   Payment { fee, released, held, forfeited, recovered } = payment
   Amounts { fee, released, held, forfeited, recovered, paid_by_society: payment.paid_by_society() }
@@ -94,6 +96,11 @@ data Totals is Json { repairs: Int, money: Amounts }
 
 fn total(payments: [Payment]) -> Amounts {
   claim result.fee == result.released + result.held + result.forfeited
+  claim result.fee == result.recovered + result.paid_by_society
+  claim result.released == payments.sum(payment => Int(payment.released))
+  claim result.held == payments.sum(payment => Int(payment.held))
+  claim result.forfeited == payments.sum(payment => Int(payment.forfeited))
+  claim result.recovered == payments.sum(payment => Int(payment.recovered))
 
   fee = payments.sum(payment => Int(payment.fee))
   recovered = payments.sum(payment => Int(payment.recovered))

@@ -131,6 +131,12 @@ pub fn State.job_under_way(self, fault: Fault) -> Text? {
 
 // Whether the contractor's guarantee covered the job's fault when the complaint came in.
 pub fn State.is_guarantor(self, contractor: Str, job: Job) -> Bool {
+  claim result == any id: Text {
+    @repairs.row(id) is some(repair)
+      and repair.contractor == contractor
+      and repair.covers(job.fault, job.opened_at)
+  }
+
   @guarantees(job.fault, job.opened_at).any(((_, repair)) => repair.contractor == contractor)
 }
 
