@@ -3,10 +3,10 @@ import error
 import json { Json }
 import server/http { Request, Response, SignedIn }
 import server/verbs { Verbs }
-import ./access
+import ./access { Viewer }
 import ./board
 import ./building { FixtureId }
-import ./job { Remark, Report }
+import ./job { Job, Remark, Report }
 import ./job_view { JobView, Status }
 import ./money { Fee }
 import ./pages { Page, Wanted }
@@ -25,7 +25,7 @@ pub fn add_routes(edit router: http.Router<Text>) {
   router.with(http.Options { cpu: 60s }, group => group.write("POST /jobs/:id/report", add_report))
 }
 
-data Filter is http.Query { fixture: Text?, status: Status?, contractor: Text? }
+pub data Filter is http.Query { fixture: Text?, status: Status?, contractor: Text? }
 
 fn Filter.keeps(self, job: JobView) -> Bool {
   (@fixture is none or @fixture == job.fixture)
@@ -37,13 +37,17 @@ fn list(caller: SignedIn<Text>, request: Request, filter: Filter, wanted: Wanted
   database.read(request, state => {
     viewer = access.viewer(state, caller.id)
     pages.of(state.jobs.all().reversed().page<JobView>(wanted.from, wanted.limit, (id, job) => {
-      shown = job_view.of(viewer, id, job)
-      if filter.keeps(shown) and viewer.sees_job(state, id, job) { shown } else { none }
+      listed(state, viewer, filter, id, job)
     }))
   })
 }
 
-fn reply(state: State, user_id: Str, id: Str) -> Response {
+pub fn listed(state: State, viewer: Viewer, filter: Filter, id: Str, job: Job) -> JobView? {
+  shown = job_view.of(viewer, id, job)
+  if filter.keeps(shown) and viewer.sees_job(state, id, job) { shown } else { none }
+}
+
+pub fn reply(state: State, user_id: Str, id: Str) -> Response {
   viewer = access.viewer(state, user_id)
   http.json_of(200, job_view.of(viewer, id, viewer.job(state, id)))
 }

@@ -83,13 +83,24 @@ fn list(
   filter: Filter,
   wanted: Wanted,
 ) -> Page<RepairView> {
-  database.read(request, state => {
-    viewer = access.viewer(state, caller.id)
-    rows = state.repairs.all().reversed()
-    pages.of(rows.page<RepairView>(wanted.from, wanted.limit, (id, repair) => {
-      if is_shown(repair, viewer, filter) { repair_view(id, repair) } else { none }
-    }))
-  })
+  database.read(request, state => page_for(state, caller.id, filter, wanted))
+}
+
+fn page_for(state: State, user_id: Str, filter: Filter, wanted: Wanted) -> Page<RepairView> {
+  // Anyone but a treasurer is shown only their own repairs.
+  claim if succeeds and state.roles.row(user_id) is not some(:treasurer) {
+    every item in result.items {
+      state.repairs.row(item.id) is some(repair)
+        and repair.contractor == user_id
+        and item == repair_view(item.id, repair)
+    }
+  }
+
+  viewer = access.viewer(state, user_id)
+  rows = state.repairs.all().reversed()
+  pages.of(rows.page<RepairView>(wanted.from, wanted.limit, (id, repair) => {
+    if is_shown(repair, viewer, filter) { repair_view(id, repair) } else { none }
+  }))
 }
 
 data Totals is Json { repairs: Int, money: Amounts }
@@ -116,13 +127,34 @@ fn total(payments: [Payment]) -> Amounts {
 
 fn show_totals(caller: SignedIn<Text>, request: Request, filter: Filter) -> Totals {
   database.read(request, state => {
-    viewer = access.viewer(state, caller.id)
-    var payments = List<Payment>()
-    for row in state.repairs.all() {
-      repair = row.value()
-      if is_shown(repair, viewer, filter) { payments.push(repair.payment) }
-    }
-
+    payments = payments_for(state, caller.id, filter)
     Totals { repairs: payments.size, money: total(payments) }
   })
+}
+
+fn payments_for(state: State, user_id: Str, filter: Filter) -> List<Payment> {
+  // Anyone but a treasurer has only their own money added up.
+  claim if succeeds and state.roles.row(user_id) is not some(:treasurer) {
+    every payment in result { is_payment_to(state, user_id, payment) }
+  }
+
+  viewer = access.viewer(state, user_id)
+  var payments = List<Payment>()
+  for row in state.repairs.all() {
+    invariant state.roles.row(user_id) is some(:treasurer)
+      or every payment in payments { is_payment_to(state, user_id, payment) }
+
+    repair = row.value()
+    if is_shown(repair, viewer, filter) { payments.push(repair.payment) }
+  }
+
+  payments
+}
+
+spec fn is_payment_to(state: State, contractor: Str, payment: Payment) -> Bool {
+  any id: Text {
+    state.repairs.row(id) is some(repair)
+      and repair.contractor == contractor
+      and repair.payment == payment
+  }
 }

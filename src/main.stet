@@ -14,6 +14,7 @@ import ./fixtures
 import ./job_routes
 import ./ledger
 import ./people
+import ./privacy
 import ./state { database }
 import ./terms
 
