@@ -710,23 +710,34 @@ test "each route refuses strangers, and roles that it isn't for" {
   access_test.run(with_server, set_up_wing, [:shared("/*")])
 }
 
-// The search replays its set-up in many orders, and does better with a short one.
+// The search replays its set-up in many orders, and does better with a short one. It has to leave
+// no job unfinished, or the replayed complaint is refused, and so is every step after it.
 fn set_up_search(name: Str) -> Customer {
   meera = log_in("meera").client
-  contractor = scene.admit(meera, name, `{"role":"contractor"}`)
+  refuser = scene.admit(meera, "{name}1", `{"role":"contractor"}`)
+  rival = scene.admit(meera, "{name}2", `{"role":"contractor"}`)
+  _ = meera.put("/terms", `{"hold_percent":20,"guarantee_days":1}`)
   _ = meera.put("/fixtures/{name}", `{"kind":"pipe","apartments":["101"]}`)
-  complaint =
-    `{"fixture":"stack","symptom":"leak","description":"Drips","apartment":"101"}`.replace(
-      "stack",
-      name,
-    )
-  id = meera.post("/complaints", complaint).text_at("job.id")
-  _ = quote(contractor, id, 10)
-  _ = approve(meera, id, contractor, 10)
-  _ = report(contractor, id)
-  again = meera.post("/complaints", complaint).text_at("job.id")
-  expect refuse(contractor.client, again).status() == 200
-  Customer { people: [meera, contractor.client] }
+  complaint = json.object()
+    .put("fixture", name)
+    .put("symptom", "leak")
+    .put("apartment", "101")
+    .put("description", "Drips")
+    .finish()
+  for contractor in [refuser, rival] {
+    id = meera.post("/complaints", complaint).text_at("job.id")
+    if contractor.id == rival.id {
+      _ = refuse(refuser.client, id)
+      _ = quote(rival, id, 9)
+      _ = rival.client.delete("/jobs/{id}/claim")
+    }
+
+    _ = quote(contractor, id, 10)
+    _ = approve(meera, id, contractor, 10)
+    expect report(contractor, id).status() == 200
+  }
+
+  Customer { people: [meera, refuser.client, rival.client] }
 }
 
 test "no sequence of requests breaks a rule" (seed: request_search.Seed) {
