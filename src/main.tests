@@ -9,6 +9,7 @@ import ./scene {
   Person, Society, approve, complain, job_from, latest_fee, log_in, quote, refuse, report,
   report_fixing, sign_up, society, society_after,
 }
+import ./walk
 
 with scenarios
 
@@ -743,4 +744,9 @@ fn set_up_search(name: Str) -> Customer {
 test "no sequence of requests breaks a rule" (seed: request_search.Seed) {
   set_time_limit(5m)
   request_search.run(with_server, seed, set_up_search, except: ["POST /me/password"])
+}
+
+test "the server's money agrees with plain books, through a random run of jobs" (seed: u64) {
+  set_time_limit(5m)
+  with_server(() => walk.run(seed))
 }

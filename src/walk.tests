@@ -1,0 +1,157 @@
+// Takes jobs through the real routes at random, and compares the replies and the money with plain
+// books. The request search picks requests blindly, and so doesn't reach a replacement that's paid
+// from several repairs. This picks the next step of a job, and now and then has others try it.
+import json { Json }
+import random
+import server/scenarios { Reply, day, kill, move_clock, start, wait }
+import ./scene { Person, approve, complain, log_in, quote, refuse, report }
+
+const pipes: List<Text> = ["a", "b", "c", "d"]
+const contractors: List<Text> = ["ravi", "salim", "tara"]
+
+type Stage = open | claimed | approved | sent_back
+
+// `failed` is a position in `Walk.entries`.
+data Job { id: Text, opened: Int, failed: Int?, stage: Stage, by: Text = "", fee: Int = 0 }
+data Money { released: Int, held: Int, forfeited: Int, recovered: Int }
+data Entry { id: Text, by: Text, pipe: Text, ends: Int, money: Money }
+data Listed is Json { id: Text, money: Money }
+
+data Walk {
+  dice: random.Rng,
+  people: Map<Text, Person> = Map(),
+  today: Int = 0,
+  jobs: Map<Text, Job> = Map(),  // The unfinished ones, by pipe.
+  entries: List<Entry> = [],
+  has_taken_from_two: Bool = false,
+}
+
+fn Walk.person(self, name: Str) -> Person { @people.get(name) else panic("no such person") }
+
+fn Walk.log_all_in(edit self) {
+  for name in contractors + ["meera", "asha"] { @people[name] = log_in(name) }
+}
+
+// Sends a request as `name`. Sometimes everyone who has no part in it tries first.
+fn Walk.send(edit self, name: Str, request: fn(Person) -> Reply) {
+  if @dice.below(4) == 0 {
+    for other in contractors + ["asha"] {
+      if other != name { expect request(@person(other)).status() == 403 }
+    }
+  }
+
+  expect request(@person(name)).status() == 200
+}
+
+fn Walk.open_job(edit self, pipe: Str) {
+  filed = complain(@person("asha").client, pipe)
+  failed = @entries.find_last_where(entry => entry.pipe == pipe and @today < entry.ends)
+  var job = Job { id: filed.text_at("job.id"), opened: @today, failed, stage: :open }
+  if failed is some(at) { job = Job { ..job, stage: :sent_back, by: @entries[at].by } }
+  expect filed.text_at("job.status") == job.stage.name
+  @jobs[pipe] = job
+}
+
+fn Walk.pay(edit self, pipe: Str, job: Job) {
+  var recovered = 0
+  if job.failed is some(failed) {
+    refusers =
+      List.filled_by(@entries.size, at => at).filter(at => @entries[at].by == @entries[failed].by)
+    for at in refusers.sorted_by(at => (at != failed, @entries[at].ends, at)) {
+      edit money = @entries[at].money
+      amount = min(money.held, job.fee - recovered)
+      if amount > 0 and recovered > 0 { @has_taken_from_two = true }
+      money.held -= amount
+      money.forfeited += amount
+      recovered += amount
+    }
+  }
+
+  released = job.fee * 70 / 100
+  money = Money { released, held: job.fee - released, forfeited: 0, recovered }
+  @entries.push(Entry { id: job.id, by: job.by, pipe, ends: @today + 3, money })
+}
+
+// Returns the job after its next step, or none if that finished it.
+fn Walk.advance(edit self, pipe: Str, job: Job) -> Job? {
+  if @dice.below(15) == 0 {
+    @send("meera", it => it.client.post("/jobs/{job.id}/cancel", `{"reason":"It's dry"}`))
+    return none
+  }
+
+  match job.stage {
+    :open => {
+      (by, fee) = (contractors[@dice.below(contractors.size)], 1 + @dice.below(100))
+      is_barred = @entries.any(it => it.by == by and it.pipe == pipe and job.opened < it.ends)
+      expect quote(@person(by), job.id, fee).status() == if is_barred { 409 } else { 200 }
+      if is_barred { job } else { Job { ..job, stage: :claimed, by, fee } }
+    }
+    :claimed => {
+      claimant = @person(job.by)
+      @send("meera", it => approve(it.client, job.id, claimant, job.fee))
+      Job { ..job, stage: :approved }
+    }
+    :sent_back if @dice.below(4) > 0 => {
+      @send(job.by, it => refuse(it.client, job.id))
+      Job { ..job, stage: :open }
+    }
+    :sent_back | :approved => {
+      @send(job.by, it => report(it, job.id))
+      if job.stage is :approved { @pay(pipe, job) }
+      none
+    }
+  }
+}
+
+fn Walk.take_step(edit self) {
+  if @dice.below(25) == 0 {
+    is_down = @dice.below(2) == 0
+    if is_down { kill() }
+    move_clock(day)
+    if is_down { start([]) }
+    @today += 1
+    return @log_all_in()
+  }
+
+  pipe = pipes[@dice.below(pipes.size)]
+  job = @jobs.get(pipe) else return @open_job(pipe)
+  if @advance(pipe, job) is some(next) { @jobs[pipe] = next } else { _ = @jobs.swap_remove(pipe) }
+}
+
+fn Walk.release_what_is_due(edit self) {
+  for at in 0..@entries.size {
+    if @today < @entries[at].ends or @jobs.any((_, job) => job.failed == at) { continue }
+    edit money = @entries[at].money
+    money.released += money.held
+    money.held = 0
+  }
+}
+
+fn Walk.expect_same_books(self) {
+  reply = @person("meera").client.get("/repairs?limit=200")
+  listed = json.decode<List<Listed>>(reply.json_at("items")) catch e {
+    panic("the repairs can't be read: {e}")
+  }
+
+  expected = @entries.map(entry => Listed { id: entry.id, money: entry.money })
+  expect listed.sorted_by(it => it.id[..]) == expected.sorted_by(it => it.id[..])
+}
+
+pub fn run(seed: u64) {
+  meera = log_in("meera").client
+  _ = meera.put("/terms", `{"hold_percent":30,"guarantee_days":3}`)
+  _ = scene.admit(meera, "asha", `{"role":"resident","apartment":"101"}`)
+  for name in contractors { _ = scene.admit(meera, name, `{"role":"contractor"}`) }
+  for pipe in pipes {
+    _ = meera.put("/fixtures/{pipe}", `{"kind":"pipe","apartments":["101"]}`)
+  }
+
+  var walk = Walk { dice: random.new(seed) }
+  walk.log_all_in()
+  while not walk.has_taken_from_two or walk.today < 5 {
+    walk.take_step()
+    wait(5s)
+    walk.release_what_is_due()
+    walk.expect_same_books()
+  }
+}
