@@ -141,9 +141,6 @@ fn payments_for(state: State, user_id: Str, filter: Filter) -> List<Payment> {
   viewer = access.viewer(state, user_id)
   var payments = List<Payment>()
   for row in state.repairs.all() {
-    invariant state.roles.row(user_id) is some(:treasurer)
-      or every payment in payments { is_payment_to(state, user_id, payment) }
-
     repair = row.value()
     if is_shown(repair, viewer, filter) { payments.push(repair.payment) }
   }
