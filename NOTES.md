@@ -2,6 +2,7 @@
 
 ## Open questions for the owner
 - **Should a replacement's contractor see its `recovered`?** Today they do, as part of their own repair. When the society pays part of their fee, that amount tells them how much could be taken from the refuser in all.
+- **May a refuser learn their replacement's fee?** Today they do, whenever their held money more than covers it, since that's exactly what they forfeit. Rule 8 would hide a rival's fee, but hiding this would mean hiding the refuser's own money from them.
 
 ## Rules that must always hold
 1. A complaint that matches a guaranteed repair goes first to that contractor, and they aren't paid for it.
@@ -19,7 +20,7 @@
 - A return visit doesn't restart the guarantee.
 - If a contractor neither comes back nor refuses, the treasurer may record a refusal for them after 7 days.
 - The treasurer can't overrule a match. She can cancel a mistaken complaint's job, but can't make it a paid one, even if a different joint of the same pipe is leaking.
-- A complaint names the pipe or wall where the fault shows, and the report of a paid job or a replacement may name another. The guarantee then covers both. If the other one was already under guarantee or has its own job, the report is refused, and the treasurer should cancel the job and complain of the right fixture. The guarantee of the repair that's being replaced doesn't count against it. The service can't tell if a contractor hides what they fixed.
+- A complaint names the pipe or wall where the fault shows, and the report of a paid job or a replacement may name another. The guarantee then covers both. If the other one was already under guarantee or has its own job, the report is refused, and the treasurer should cancel the job and complain of the right fixture. The guarantee of the repair that's being replaced doesn't count against it, and nor does an older one on that fixture, unless it's the reporting contractor's own. The service can't tell if a contractor hides what they fixed.
 - Symptoms come from a fixed list, and match only when they're equal, so a leak isn't seepage.
 - A guarantee starts with the report, and lasts its days of 24 hours. A complaint at the very moment that it ends isn't covered.
 - A job keeps the terms that applied when it was claimed. The held part of a fee is rounded up to a rupee.

@@ -76,18 +76,47 @@ A `?` marks an optional field.
 - A refusal is `{"error": code, "message": …}`. Send an `Idempotency-Key` header to retry a write safely.
 
 ## What's proved, and what isn't
-**Proved,** trusting the store's library:
+**Proved,** for every route, trusting the store's library:
+
+*Complaints*
+- A complaint opens no paid job while a guarantee covers its fixture and symptom. If it opens a job, that goes to the guaranteeing contractor, with no fee, and they can't claim a fee for it later. Of two guarantees, the newer job's is chosen.
+- A complaint joins the unfinished job for its fixture and symptom. Failing that, it joins the unfinished return or replacement for the repair that's to blame, even if that began in the repair's other fixture, or the guarantee has since ended. Only otherwise does it open a job.
+- A report that earns a fee can't name another fixture that has its own job, that another repair is to blame for, or that its contractor guaranteed.
+
+*Money*
 - Each fee equals the amounts released, held and forfeited.
-- A complaint opens no paid job while a guarantee covers its fixture and symptom. If it opens a job, that goes to the guaranteeing contractor, with no fee, and they can't claim a fee for it later.
+- A fee is recorded only for the contractor and the amount that a treasurer approved, and always when that work is reported. It never changes, and released money isn't taken back.
+- A repair holds the percentage in its approved quote, rounded up to a rupee, and is guaranteed for the quote's days. Those are the society's terms as they were at the claim.
+- Held money isn't released before the guarantee ends or while a return is open, and only that repair's own unfinished return holds it up. Otherwise the release step frees all that's left, though that the step runs on time is only tested.
 - The society pays nothing toward a replacement while, at its report, any repair of the refuser's still holds money that may be taken. Money whose time for release has come isn't taken.
 - The failed repair's money goes first, then that of the guarantee that ends first, and on a tie the older job's.
 - Only the contractor whose repair is replaced loses money: exactly what the replacement recovers, and never more than its fee. Money is forfeited in no other way, and a repair that loses some keeps its whole guarantee.
-- Part of every fee is held. It isn't released before the guarantee ends or while a return is open. Otherwise the release step frees all that's left, though that the step runs on time is only tested.
-- A fee is recorded only for the contractor and the amount that a treasurer approved. It never changes, and released money isn't taken back.
-- Only a treasurer changes fixtures and terms.
 
-**Checked on every write:** there's at most one unfinished job for a fixture and symptom, and only a treasurer or the server's settings give out roles.
+*Who may do what*
+- A return visit becomes a replacement only by its contractor's own refusal, or by a treasurer's once 7 days have passed since it opened.
+- A contractor claims only for themselves, and only they or a treasurer drop the claim. Only a job's contractor reports it.
+- A resident complains only for their own apartment, and opens a job only on a fixture that it shares. Nobody else but a treasurer does either.
+- Only a treasurer approves, cancels, or changes fixtures, terms and other people's roles. Nobody changes their own role, except a treasurer who is named in the settings. That she can do so only as her account is made is tested.
+- The steps behind the routes accept a valid claim, approval or refusal, and a report that names the job's own fixture or a free one. That doesn't rule out a panic or a limit.
 
-**Only tested:** that valid requests are accepted; which job a complaint joins; which contractor is chosen when two guarantees overlap; the refusal of a report that names another, guaranteed fixture; who may see what, and who may complain, claim, report, refuse or cancel; lists and filters; and what survives a crash or a race. The tests compare the board with a plain model, and run the server with simultaneous callers and a failing disk.
+*Privacy*
+- A quote's fee and terms make no difference to how a resident or a rival is shown a job, to whether a filter lists it, or to the refusal to show it. What's released, held or forfeited makes no such difference for anyone.
+- Anyone but a treasurer is listed only their own repairs, and has only their own money added up. Their own amounts can still tell them of a rival's after a replacement, as the top of NOTES.md says.
+- These proofs trust each handler to pass the real caller, and don't cover paging, other replies and refusals, or timing.
 
-Start reading at src/board.stet. The rules on every change are listed in src/state.stet and written in src/rules/, the money is in src/money.stet, and src/access.stet says who may do what.
+*After any history*
+- No paid job is under way for a fault that a guarantee covered when it opened. There's at most one unfinished job for a fixture and symptom, and one for a failed repair.
+- Whoever is on record as refusing is the failed repair's contractor. They alone lose money to the replacement, and they're never paid for it.
+- These two are proved of a board that started empty under today's rules. Nothing checks rows that an earlier release saved.
+
+**Checked on every write** too: each rule in `State.rules`, and that a fixture and symptom have one unfinished job at most. A change that breaks one saves nothing.
+
+**Only tested:**
+- That no other reply to a resident or a rival depends on a contractor's money. Scenes are played twice with different fees, and every reply to them is compared.
+- Which fixtures, jobs and complaints each person sees, and that a complaint which joins a job is from an apartment that shares the fixture.
+- That each route lets the right people in and passes on what they sent, and that a valid complaint is accepted and filed under the job that was chosen for it.
+- Lists and filters, and what survives a crash or a race.
+
+The tests compare the board with a plain model and the running server with plain books, search for requests that break a rule, and run the server with simultaneous callers and a failing disk.
+
+Start reading at src/board.stet. The rules on every change are listed in src/state.stet and written in src/rules/, the money is in src/money.stet, src/access.stet says who may do what, and src/privacy.stet proves what outsiders can't learn.
