@@ -476,6 +476,29 @@ test "a guarantee covers the pipe that was fixed as well as the wall that was we
   })
 }
 
+test "a leak that a replacement was paid for earns no second fee in its other fixture" {
+  time_left = each(1h, day * 100)
+  with_server(() => {
+    var people = society()
+    first = job_from(people.cyrus, "wall")
+    people.hire(first, people.ravi, 5000)
+    expect report_fixing(people.ravi, first, "stack").status() == 200
+
+    people = society_after(day * 180 - time_left)
+    replacement = job_from(people.cyrus, "wall")
+    expect job_from(people.bina, "stack") == replacement
+    expect refuse(people.ravi.client, replacement).status() == 200
+    people.have_fixed(replacement, people.salim, 3000)
+
+    // Bina makes the very same complaint a day later. Ravi's guarantee may have ended by then.
+    Society { bina, salim, .. } = society_after(day)
+    again = complain(bina, "stack")
+    expect again.text_at("job.kind") == "return_visit"
+    expect again.text_at("job.failed_repair") == replacement
+    expect again.text_at("job.contractor") == salim.id
+  })
+}
+
 test "a complaint about the wall doesn't earn a second fee for the pipe" {
   with_repair(people => {
     id = job_from(people.cyrus, "wall")
