@@ -8,11 +8,8 @@ import ./state { State }
 
 // Returns the id of the job that deals with a fault, and opens one as `new_id` if there's none.
 pub fn job_for(edit state: State, fault: Fault, new_id: Str, now: Moment) -> Text {
-  // A complaint joins its fault's job, or else the return for the repair that's to blame. Only if
-  // there's neither does it open a job.
-  spec joined =
-    (old state).job_under_way(fault) else (old state).repair_to_blame(fault, now)?.1.open_return
-  claim if joined is some(id) {
+  // A complaint opens a job only if there's none for it to join.
+  claim if (old state).job_joined_by(fault, now) is some(id) {
     result == id and identical(state, old state)
   } else {
     result == new_id and state.jobs.row(new_id) is some(job) and job.fault == fault

@@ -4,7 +4,7 @@ import random
 import ./building { Symptom }
 import ./job { Terms }
 
-type Place = stack | wall
+type Place = stack | wall | roof
 type Contractor = ravi | salim | tara
 
 // A job is known by its position in `Model.jobs`, and a repair by its job's.
@@ -159,13 +159,13 @@ fn advance_job(edit model: Model, edit state: State, edit dice: random.Rng, id: 
       model.jobs[id].is_refused = true
     }
   } else {
-    (by, fixed) = (Contractor.all[dice.below(3)], Place.all[dice.below(2)])
+    (by, fixed) = (Contractor.all[dice.below(3)], Place.all[dice.below(3)])
     do_paid_work(edit model, edit state, id, Offer { by, fee: 1 + dice.below(50), fixed })
   }
 }
 
 fn take_step(edit model: Model, edit state: State, edit dice: random.Rng) {
-  (place, symptom) = (Place.all[dice.below(2)], Symptom.all[dice.below(2)])
+  (place, symptom) = (Place.all[dice.below(3)], Symptom.all[dice.below(2)])
   match dice.below(10) {
     0 => state.terms = Terms {
       hold_percent: 1 + dice.below(100),
@@ -203,6 +203,41 @@ test "the board agrees with a plain model" (seed: u64, releases_on_time: Bool) {
     // The money comes out the same if the release is late, and steps find due money still held.
     if releases_on_time { state = settled }
   }
+}
+
+// Where a complaint would go, if it were made now.
+fn job_if_complained(state: State, fault: Fault, now: Moment) -> (Text, Job) {
+  var trial = copy state
+  id = job_for(edit trial, fault, "trial", now)
+  (id, trial.jobs.get(id) else panic("a complaint has a job"))
+}
+
+// Plays a random history. For each fee, `check` gets the board before and after it, and each fault
+// whose complaints that job was taking. This asks the board itself, and not the model.
+fn for_each_fault_paid_for(seed: u64, check: fn(State, State, Fault, Repair) fails error.Error) {
+  var model = Model {}, state = State {}, dice = random.new(seed)
+  state.terms.guarantee_days = 5
+  for contractor in Contractor.all { state.roles.put(contractor.name, :contractor) }
+  for _ in 0..200 {
+    before = copy state
+    take_step(edit model, edit state, edit dice)
+    for (id, repair) in state.repairs.all().to_list() {
+      if before.repairs.has(id) { continue }
+      for place in Place.all {
+        fault = Fault { ..repair.fault, fixture: place.name }
+        if job_if_complained(before, fault, model.now()).0 == id {
+          check(before, state, fault, repair)
+        }
+      }
+    }
+  }
+}
+
+test "a complaint that a paid job was taking goes back to whoever was paid" (seed: u64) {
+  for_each_fault_paid_for(seed, (_, after, fault, repair) => {
+    (_, job) = job_if_complained(after, fault, repair.fixed_at)
+    expect job.stage == :sent_back(repair.contractor)
+  })
 }
 
 // The tests below need exact moments, which a running server's clock doesn't give.

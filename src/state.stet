@@ -129,6 +129,11 @@ pub fn State.job_under_way(self, fault: Fault) -> Text? {
   id
 }
 
+// A complaint joins its fault's job, or else the return for the repair that's to blame.
+pub spec fn State.job_joined_by(self, fault: Fault, at: Moment) -> Text? {
+  @job_under_way(fault) else @repair_to_blame(fault, at)?.1.open_return
+}
+
 // Whether the contractor's guarantee covered the job's fault when the complaint came in.
 pub fn State.is_guarantor(self, contractor: Str, job: Job) -> Bool {
   claim result == any id: Text {
@@ -393,6 +398,7 @@ pub State is saved_state.Stored {
     if not tx.skips_proof {
       proved require if before.is_sound() { after.is_sound() }
       proved require if before.is_sound() { refuser_pays }
+      proved require if before.is_sound() { fees_cover_every_complaint(before, after, tx.now) }
     }
   }
 }
