@@ -28,7 +28,8 @@
 - Money is forfeited when the replacement is reported. It comes first from the failed repair, and then from the refuser's other repairs, beginning with the guarantee that ends first, and on a tie with the older job. That includes a repair with an unfinished return of its own, even past its guarantee's end.
 - Money that's released, or whose time for release has come, isn't taken. A recorded replacement is never settled again, so nothing that the refuser earns later goes toward it.
 - A repair that loses held money keeps its whole guarantee.
-- A replacement has its own held money and guarantee. Where two guarantees cover a fault, the later repair's contractor is sent back.
+- A replacement has its own held money and guarantee. That also covers every fixture of the failed repair, except one that has its own unfinished job at the report. Replacements that were recorded before this rule stay as they are.
+- Where two guarantees cover a fault, the later repair's contractor is sent back.
 - A contractor can't claim a job for a fault that any guarantee of theirs covered when the job opened.
 - An apartment complains once for each job. A second complaint gets 409.
 - Residents see their own apartment's complaints, and the jobs that they complained of or whose fixture they share. Contractors see every job, but its complaints only while it's open or theirs.

@@ -71,6 +71,7 @@ A `?` marks an optional field.
 
 - The symptoms are `leak`, `seepage`, `blockage`, `low_pressure`, `smell`, `noise`, `crack` and `loose_plaster`.
 - A job's status is `open`, `claimed`, `approved`, `sent_back`, `fixed` or `canceled`. A repair has the id of the job that made it.
+- A repair's guarantee covers its `fixture`, its `fixed_fixture` and the `inherited_fixtures` that a replacement took over from the failed repair. The `fixture` filter on repairs and totals matches any of them.
 - A repair's `fee` is `released` + `held` + `forfeited`. It's also `paid_by_society` + `recovered`, which is what came from the contractor who refused. That shows as `forfeited` on the repairs that it came from.
 - A list is `{"items": […], "next": …}`. Pass `next` as `from` for the next page, and a `limit` of up to 200.
 - A refusal is `{"error": code, "message": …}`. Send an `Idempotency-Key` header to retry a write safely.
@@ -81,6 +82,7 @@ A `?` marks an optional field.
 *Complaints*
 - A complaint opens no paid job while a guarantee covers its fixture and symptom. If it opens a job, that goes to the guaranteeing contractor, with no fee, and they can't claim a fee for it later. Of two guarantees, the newer job's is chosen.
 - A complaint joins the unfinished job for its fixture and symptom. Failing that, it joins the unfinished return or replacement for the repair that's to blame, even if that began in the repair's other fixture, or the guarantee has since ended. Only otherwise does it open a job.
+- If a complaint could join a job, the repair which that job makes covers it. A guarantee covers only the job's fixture, the one in the report and, for a replacement, those of the failed repair.
 - A report that earns a fee can't name another fixture that has its own job, that another repair is to blame for, or that its contractor guaranteed.
 
 *Money*

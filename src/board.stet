@@ -8,9 +8,12 @@ import ./state { State }
 
 // Returns the id of the job that deals with a fault, and opens one as `new_id` if there's none.
 pub fn job_for(edit state: State, fault: Fault, new_id: Str, now: Moment) -> Text {
-  // A complaint opens a job only if there's none for it to join.
-  claim if (old state).job_joined_by(fault, now) is some(id) {
-    result == id and identical(state, old state)
+  // A complaint joins its fault's job, or else the return for the repair that's to blame. Only if
+  // there's neither does it open a job.
+  spec joined =
+    (old state).job_under_way(fault) else (old state).repair_to_blame(fault, now)?.1.open_return
+  claim if joined is some(id) {
+    result == id and identical(state, old state) and state.may_join(id, fault)
   } else {
     result == new_id and state.jobs.row(new_id) is some(job) and job.fault == fault
   }
@@ -36,7 +39,7 @@ pub fn job_for(edit state: State, fault: Fault, new_id: Str, now: Moment) -> Tex
     return new_id
   }
 
-  // The same failure may already have shown in the repair's other fixture.
+  // The same failure may already have shown in another of the repair's fixtures.
   if repair.open_return is some(id) { return id }
   state.jobs.insert(new_id, Job {
     fault,
@@ -140,14 +143,29 @@ fn pay(edit state: State, id: Str, job: Job, quote: Quote, report: Report) {
     nobody_is_skipped(old state, state, failed_id, report.made_at)
   }
 
-  var recovered: Rupees = 0
+  var recovered: Rupees = 0, shared_fixtures = List<Text>()
   if job.kind is :replacement(failed_id, _) {
-    refuser = repair_waiting_for(state, failed_id, id).contractor
-    sources = forfeit_order(state, refuser, failed_id, report.made_at)
+    failed = repair_waiting_for(state, failed_id, id)
+    shared_fixtures = fixtures_sharing_return(state, failed)
+    sources = forfeit_order(state, failed.contractor, failed_id, report.made_at)
     recovered = recover(edit state, sources, quote.fee)
   }
 
-  state.repairs.insert(id, Repair(quote, job.fault, report.fixture, report.made_at, recovered))
+  repair = Repair(quote, job.fault, report.fixture, report.made_at, recovered, shared_fixtures)
+  state.repairs.insert(id, repair)
+}
+
+// A complaint of any of a failed repair's fixtures joins its return, unless it has a job of its
+// own.
+fn fixtures_sharing_return(state: State, failed: Repair) -> List<Text> {
+  claim every fixture: Text {
+    result.has(fixture)
+      == (failed.has_fixture(fixture)
+        and state.job_under_way(Fault { ..failed.fault, fixture }) is none)
+  }
+
+  failed.fixtures()
+    .filter(fixture => state.job_under_way(Fault { ..failed.fault, fixture }) is none)
 }
 
 // Whether, apart from the failed repair, none lost money while an earlier one in line kept some.

@@ -130,12 +130,17 @@ fn do_paid_work(edit model: Model, edit state: State, id: Int, offer: Offer) {
   expect try_paid_work(edit state, key(id), fee, report_of(model, by, fixed)) == is_allowed
   if not is_allowed { return }
 
-  if job.failed is some(failed) { model.recover(failed, id, fee) }
+  var places: List<Place> = [job.place, fixed]
+  if job.failed is some(failed) {
+    model.recover(failed, id, fee)
+    places += model.repair(failed).places.filter(place => model.job_at(place, job.symptom) is none)
+  }
+
   model.jobs[id].is_over = true
   model.repairs.push(ModelRepair {
     id,
     by,
-    places: [job.place, fixed],
+    places,
     symptom: job.symptom,
     ends: model.today + state.terms.guarantee_days,
     fee,

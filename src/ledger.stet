@@ -47,6 +47,7 @@ data RepairView is Json {
   fixture: Text,
   symptom: Symptom,
   fixed_fixture: Text,
+  inherited_fixtures: List<Text>,
   fixed_at: Moment,
   guarantee_ends: Moment,
   open_return: Text?,
@@ -60,6 +61,7 @@ fn repair_view(id: Str, repair: Repair) -> RepairView {
     fixture: repair.fault.fixture,
     symptom: repair.fault.symptom,
     fixed_fixture: repair.fixed_fixture,
+    inherited_fixtures: repair.inherited_fixtures,
     fixed_at: repair.fixed_at,
     guarantee_ends: repair.guarantee_ends,
     open_return: repair.open_return,
@@ -72,9 +74,7 @@ data Filter is http.Query { fixture: Text?, contractor: Text? }
 fn is_shown(repair: Repair, viewer: Viewer, filter: Filter) -> Bool {
   viewer.speaks_for(repair.contractor)
     and (filter.contractor is none or filter.contractor == repair.contractor)
-    and (filter.fixture is none
-      or filter.fixture == repair.fault.fixture
-      or filter.fixture == repair.fixed_fixture)
+    and (filter.fixture is not some(fixture) or repair.has_fixture(fixture))
 }
 
 fn list(

@@ -496,6 +496,8 @@ test "a leak that a replacement was paid for earns no second fee in its other fi
     expect again.text_at("job.kind") == "return_visit"
     expect again.text_at("job.failed_repair") == replacement
     expect again.text_at("job.contractor") == salim.id
+    expect salim.client.get("/repairs?fixture=stack").json_at("items.0.inherited_fixtures")
+      == `["stack"]`
   })
 }
 

@@ -10,6 +10,9 @@ pub data Repair {
   // What the contractor says they fixed, which may be the pipe behind the wall that was complained
   // of. The guarantee covers both.
   fixed_fixture: Text,
+
+  // The rest of what a replacement's guarantee covers, which it took over from the failed repair.
+  inherited_fixtures: List<Text> = [],
   fixed_at: Moment,
   guarantee_ends: Moment,
   payment: Payment,
@@ -24,48 +27,68 @@ pub fn Repair.new(
   fixed_fixture: Str,
   now: Moment,
   recovered: Rupees = 0,
+  shared_fixtures: [Text] = [],
 ) -> Repair {
   require recovered <= quote.fee
 
   claim result.contractor == quote.contractor and result.payment.fee == quote.fee
   claim result.payment.held > 0
   claim 0 <= result.payment.held * 100 - quote.fee * quote.terms.hold_percent < 100
+  claim every fixture: Text {
+    result.inherited_fixtures.has(fixture)
+      == (shared_fixtures.has(fixture) and fixture != fault.fixture and fixture != fixed_fixture)
+  }
 
   Repair {
     contractor: quote.contractor,
     fault,
     fixed_fixture,
+    inherited_fixtures: shared_fixtures.filter(it => it != fault.fixture and it != fixed_fixture),
     fixed_at: now,
     guarantee_ends: now + 24h * quote.terms.guarantee_days,
     payment: Payment(quote.fee, quote.terms.hold_percent, recovered),
   }
 }
 
+pub fn Repair.has_fixture(self, fixture: Text) -> Bool {
+  fixture == @fault.fixture or fixture == @fixed_fixture or @inherited_fixtures.has(fixture)
+}
+
+pub fn Repair.fixtures(self) -> List<Text> {
+  claim every fixture: Text { result.has(fixture) == @has_fixture(fixture) }
+
+  if @fixed_fixture == @fault.fixture { return @inherited_fixtures + [@fixed_fixture] }
+  @inherited_fixtures + [@fault.fixture, @fixed_fixture]
+}
+
+pub fn Repair.is_for(self, fault: Fault) -> Bool {
+  fault.symptom == @fault.symptom and @has_fixture(fault.fixture)
+}
+
 pub fn Repair.covers(self, fault: Fault, at: Moment) -> Bool {
-  fault.symptom == @fault.symptom
-    and (fault.fixture == @fault.fixture or fault.fixture == @fixed_fixture)
-    and at < @guarantee_ends
+  @is_for(fault) and at < @guarantee_ends
 }
 
-// Whether the repair was for this fault, in either of its fixtures, and has an unfinished return.
 pub spec fn Repair.awaits_return(self, fault: Fault) -> Bool {
-  (fault == @fault or fault == Fault { ..@fault, fixture: @fixed_fixture })
-    and @open_return is not none
+  @is_for(fault) and @open_return is not none
 }
 
-// A contractor answers for what they fixed, for as many days as they agreed to, and for nothing
-// else.
+// A contractor answers for what their job was for and what they fixed, for as many days as they
+// agreed to, and for nothing else.
 pub proof fn guarantee_is_as_agreed(
   quote: Quote,
   first: Fault,
   fixed: Str,
+  shared: [Text],
   fixed_at: Moment,
   later: Fault,
   at: Moment,
 ) {
   spec is_in_time = at < fixed_at + 24h * quote.terms.guarantee_days
-  spec is_same_fault = later == first or later == Fault { ..first, fixture: fixed }
-  claim Repair(quote, first, fixed, fixed_at).covers(later, at) == (is_in_time and is_same_fault)
+  spec is_same_fault = later.symptom == first.symptom
+    and (later.fixture == first.fixture or later.fixture == fixed or shared.has(later.fixture))
+  claim Repair(quote, first, fixed, fixed_at, 0, shared).covers(later, at)
+    == (is_in_time and is_same_fault)
 }
 
 // When the held money is to be released. An open return keeps it held, so that a contractor can't

@@ -31,9 +31,27 @@ pub data RepairIndexes {
 
 pub RepairIndexes is store.Indexes<Text, Repair> {
   fn add_keys(edit self, _id: Text, repair: Repair) {
-    @fault.add(repair.fault.key())
-    if repair.fixed_fixture != repair.fault.fixture {
-      @fault.add(Fault { ..repair.fault, fixture: repair.fixed_fixture }.key())
+    claim every key: (Text, Text) {
+      @fault.has(key)
+        == ((old @fault).has(key)
+          or (repair.has_fixture(key.0) and key.1 == repair.fault.symptom.name))
+    }
+
+    claim every contractor: Text {
+      @held_from.has(contractor)
+        == ((old @held_from).has(contractor)
+          or (contractor == repair.contractor and repair.payment.held > 0))
+    }
+
+    fixtures = repair.fixtures()
+    for done, fixture in fixtures {
+      invariant every key: (Text, Text) {
+        @fault.has(key)
+          == ((old @fault).has(key)
+            or (fixtures[..done].has(key.0) and key.1 == repair.fault.symptom.name))
+      }
+
+      @fault.add(Fault { ..repair.fault, fixture }.key())
     }
 
     if repair.payment.held > 0 { @held_from.add(repair.contractor) }
@@ -129,9 +147,18 @@ pub fn State.job_under_way(self, fault: Fault) -> Text? {
   id
 }
 
-// A complaint joins its fault's job, or else the return for the repair that's to blame.
-pub spec fn State.job_joined_by(self, fault: Fault, at: Moment) -> Text? {
-  @job_under_way(fault) else @repair_to_blame(fault, at)?.1.open_return
+// Whether a complaint could join the job. That's the fault's own job, or if it has none, the return
+// for any repair of that fault.
+pub spec fn State.may_join(self, id: Text, fault: Fault) -> Bool {
+  has_own_job = any own_id: Text { @is_under_way_for(own_id, fault) }
+  if has_own_job { return @is_under_way_for(id, fault) }
+  any repair_id: Text {
+    @repairs.row(repair_id) is some(repair) and repair.is_for(fault) and repair.open_return == id
+  }
+}
+
+spec fn State.is_under_way_for(self, id: Text, fault: Fault) -> Bool {
+  @jobs.row(id) is some(job) and job.fault == fault and not job.is_finished()
 }
 
 // Whether the contractor's guarantee covered the job's fault when the complaint came in.
@@ -319,6 +346,12 @@ pub State is saved_state.Stored {
     )
     proved require kept_reported
 
+    kept_inherited = tx.keeps_rule(
+      "a guarantee takes over only fixtures of the repair that it replaces",
+      only_replacements_inherit(before, after),
+    )
+    proved require kept_inherited
+
     kept_paid_once = tx.keeps_rule(
       "a report names no other fixture that's guaranteed or has its own job",
       other_fixtures_are_not_paid_twice(before, after),
@@ -398,7 +431,7 @@ pub State is saved_state.Stored {
     if not tx.skips_proof {
       proved require if before.is_sound() { after.is_sound() }
       proved require if before.is_sound() { refuser_pays }
-      proved require if before.is_sound() { fees_cover_every_complaint(before, after, tx.now) }
+      proved require if before.is_sound() { fees_cover_every_complaint(before, after) }
     }
   }
 }

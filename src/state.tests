@@ -184,6 +184,9 @@ test "a fee and its guarantee stand" {
   rule = "a fee and its guarantee stand, and released money isn't taken back"
   expect broken_by("meera", state => state.repairs.remove("repaired")) == rule
   expect broken_by("meera", state => edit_repair(edit state, it => it.guarantee_ends += 1h)) == rule
+  expect broken_by("meera", state => edit_repair(edit state, it => it.inherited_fixtures = [
+    "sink",
+  ])) == rule
 }
 
 test "held money isn't released early" {
@@ -489,6 +492,23 @@ test "a replacement may name the failed repair's other fixture, unless they guar
   before.repairs.put("earlier", repair_for(salims_quote, fixture: "sink"))
   expect broken_by_fixing(before, "replacement", salims_quote, "sink")
     == "a report names no other fixture that's guaranteed or has its own job"
+}
+
+test "a guarantee takes over only fixtures of the repair that it replaces" {
+  rule = "a guarantee takes over only fixtures of the repair that it replaces"
+  var before = society()
+  for id in ["failed", "repaired"] { forfeit(edit before, id, 1000) }
+  expect before.repairs.update("failed", repair => repair.fixed_fixture = "sink")
+  expect broken_by_inheriting(before, "replacement", "sink") is none
+  expect broken_by_inheriting(before, "replacement", "roof") == rule
+  expect broken_by_inheriting(before, "approved", "sink") == rule
+}
+
+fn broken_by_inheriting(before: State, job_id: Str, fixture: Text) -> Text? {
+  job = before.jobs.get(job_id) else panic("no such job")
+  quote = job.quote() else panic("the job has no quote")
+  repair = Repair(quote, job.fault, job.fault.fixture, Moment.epoch(), shared_fixtures: [fixture])
+  broken_from(before, quote.contractor, state => report_job(edit state, job_id, repair))
 }
 
 // No history leads to such a board, where the refusal isn't by the failed repair's contractor.

@@ -55,6 +55,16 @@ fn reports_make_repairs(before: State, after: State) -> Bool {
   })
 }
 
+// `fees_cover_every_complaint` says what a guarantee has to cover, and this is the most that it
+// may.
+fn only_replacements_inherit(before: State, after: State) -> Bool {
+  all_new_repairs(before, after, (id, repair) => {
+    some(:replacement(failed_id, _)) =
+      before.jobs.get(id)?.kind else return repair.inherited_fixtures.is_empty()
+    repair.inherited_fixtures.all(fixture => before.repair(failed_id).has_fixture(fixture))
+  })
+}
+
 // The rules on new jobs and claims only saw the fixture that was complained of.
 fn other_fixtures_are_not_paid_twice(before: State, after: State) -> Bool {
   all_new_repairs(before, after, (id, repair) => {
@@ -73,6 +83,7 @@ fn repairs_stand(before: State, after: State) -> Bool {
     later.contractor == earlier.contractor
       and later.fault == earlier.fault
       and later.fixed_fixture == earlier.fixed_fixture
+      and later.inherited_fixtures == earlier.inherited_fixtures
       and later.guarantee_ends == earlier.guarantee_ends
       and later.payment.fee == earlier.payment.fee
       and later.payment.recovered == earlier.payment.recovered

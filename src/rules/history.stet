@@ -80,13 +80,13 @@ fn refuser_pays_and_is_not_paid(before: State, after: State) -> Bool {
 }
 
 // Whichever fixture a leak showed in, the fee for its job buys a guarantee against it.
-spec fn fees_cover_every_complaint(before: State, after: State, now: Moment) -> Bool {
+spec fn fees_cover_every_complaint(before: State, after: State) -> Bool {
   every id: Text {
     every fault: Fault {
       if before.repairs.row(id) is none
           and after.repairs.row(id) is some(repair)
-          and before.job_joined_by(fault, now) == id {
-        repair.covers(fault, now)
+          and before.may_join(id, fault) {
+        repair.is_for(fault)
       }
     }
   }
