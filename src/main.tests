@@ -533,6 +533,24 @@ test "a contractor can't get back to their own guaranteed pipe by way of the wal
   })
 }
 
+test "a contractor earns no fee from a job that took a complaint of their own guaranteed pipe" {
+  with_repair(people => {
+    Society { bina, cyrus, ravi, salim, .. } = people
+    first = job_from(bina, "stack")
+    _ = refuse(ravi.client, first)
+    people.hire(first, salim, 3000)
+    expect report_fixing(salim, first, "wall").status() == 200
+
+    second = job_from(cyrus, "wall")
+    expect job_from(bina, "stack") == second
+    _ = refuse(salim.client, second)
+    _ = quote(ravi, second, 4000)
+    _ = approve(people.meera, second, ravi, 4000)
+    _ = report(ravi, second)
+    expect ravi.client.get("/totals").int_at("money.fee") == 5000
+  })
+}
+
 test "totals show what each fixture has cost, and what each contractor is owed" {
   with_repair(people => {
     Society { meera, asha, ravi, salim, .. } = people
