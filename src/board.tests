@@ -217,31 +217,54 @@ fn job_if_complained(state: State, fault: Fault, now: Moment) -> (Text, Job) {
   (id, trial.jobs.get(id) else panic("a complaint has a job"))
 }
 
-// Plays a random history. For each fee, `check` gets the board before and after it, and each fault
-// whose complaints that job was taking. This asks the board itself, and not the model.
-fn for_each_fault_paid_for(seed: u64, check: fn(State, State, Fault, Repair) fails error.Error) {
+// `take_step` seldom has one leak's replacement fail while its first repair is still guaranteed.
+fn follow_one_leak(edit model: Model, edit state: State, edit dice: random.Rng) {
+  if model.jobs.find_where(job => not job.is_over) is some(id) {
+    return advance_job(edit model, edit state, edit dice, id)
+  }
+
+  places: List<Place> = model.repairs.last()?.places else [:stack]
+  complain(edit model, edit state, places[dice.below(places.size)], :leak)
+}
+
+// Plays a random history. For each fee, `check` gets the board after it, the job's id, and each
+// fault whose complaints that job was taking. This asks the board itself, and not the model.
+fn for_each_fault_paid_for(seed: u64, check: fn(State, Str, Fault) fails error.Error) {
   var model = Model {}, state = State {}, dice = random.new(seed)
   state.terms.guarantee_days = 5
   for contractor in Contractor.all { state.roles.put(contractor.name, :contractor) }
-  for _ in 0..200 {
+  for step in 0..200 {
     before = copy state
-    take_step(edit model, edit state, edit dice)
+    if step < 30 {
+      follow_one_leak(edit model, edit state, edit dice)
+    } else {
+      take_step(edit model, edit state, edit dice)
+    }
+
     for (id, repair) in state.repairs.all().to_list() {
       if before.repairs.has(id) { continue }
       for place in Place.all {
         fault = Fault { ..repair.fault, fixture: place.name }
-        if job_if_complained(before, fault, model.now()).0 == id {
-          check(before, state, fault, repair)
-        }
+        if job_if_complained(before, fault, model.now()).0 == id { check(state, id, fault) }
       }
     }
   }
 }
 
 test "a complaint that a paid job was taking goes back to whoever was paid" (seed: u64) {
-  for_each_fault_paid_for(seed, (_, after, fault, repair) => {
-    (_, job) = job_if_complained(after, fault, repair.fixed_at)
+  for_each_fault_paid_for(seed, (state, id, fault) => {
+    repair = state.repair(id)
+    (_, job) = job_if_complained(state, fault, repair.fixed_at)
     expect job.stage == :sent_back(repair.contractor)
+  })
+}
+
+test "nobody is paid for a job that was taking complaints under their own guarantee" (seed: u64) {
+  for_each_fault_paid_for(seed, (state, id, fault) => {
+    job = state.jobs.get(id) else panic("a repair has a job")
+    for (earlier_id, earlier) in state.guarantees(fault, job.opened_at) {
+      expect earlier_id == id or earlier.contractor != state.repair(id).contractor
+    }
   })
 }
 

@@ -432,6 +432,7 @@ pub State is saved_state.Stored {
       proved require if before.is_sound() { after.is_sound() }
       proved require if before.is_sound() { refuser_pays }
       proved require if before.is_sound() { fees_cover_every_complaint(before, after) }
+      proved require if before.is_sound() { claimants_guaranteed_no_complaint(before, after) }
     }
   }
 }

@@ -91,3 +91,21 @@ spec fn fees_cover_every_complaint(before: State, after: State) -> Bool {
     }
   }
 }
+
+// Whichever fixture a leak showed in first, nobody who guaranteed it in any gets to ask a fee.
+spec fn claimants_guaranteed_no_complaint(before: State, after: State) -> Bool {
+  every id: Text {
+    every fault: Fault {
+      every repair_id: Text {
+        if after.jobs.row(id) is some(job)
+            and job.stage is :claimed(quote)
+            and before.jobs.row(id) != job
+            and before.may_join(id, fault)
+            and before.repairs.row(repair_id) is some(repair)
+            and repair.contractor == quote.contractor {
+          not repair.covers(fault, job.opened_at)
+        }
+      }
+    }
+  }
+}
