@@ -30,7 +30,7 @@
 - A repair that loses held money keeps its whole guarantee.
 - A replacement has its own held money and guarantee. That also covers every fixture of the failed repair, except one that has its own unfinished job at the report. Replacements that were recorded before this rule stay as they are.
 - Where two guarantees cover a fault, the later repair's contractor is sent back.
-- A contractor can't claim a job for a fault that any guarantee of theirs covered when the job opened.
+- A contractor can't claim a job for a fault that any guarantee of theirs covered when the job opened. A replacement is for every fixture of the failed repair.
 - An apartment complains once for each job. A second complaint gets 409.
 - Residents see their own apartment's complaints, and the jobs that they complained of or whose fixture they share. Contractors see every job, but its complaints only while it's open or theirs.
 - Nobody is notified. A contractor finds return visits by listing their `sent_back` jobs.

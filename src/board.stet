@@ -133,7 +133,7 @@ fn require_not_paid_twice(state: State, job: Job, report: Report) {
 
   blamed = state.repair_to_blame(fault, job.opened_at)
   if (blamed is some((id, _)) and job.failed_repair() != id)
-      or state.is_guarantor(report.contractor, Job { ..job, fault }) {
+      or state.has_guaranteed(report.contractor, fault, job.opened_at) {
     fail error.conflict("that fixture is under guarantee for this symptom", code: "guaranteed")
   }
 }

@@ -125,8 +125,9 @@ fn do_paid_work(edit model: Model, edit state: State, id: Int, offer: Offer) {
   is_second_fee = fixed != job.place
     and (model.job_at(fixed, job.symptom) is not none
       or (blamed is not none and blamed != job.failed))
-  is_allowed =
-    not is_second_fee and not [job.place, fixed].any(place => model.has_guaranteed(by, place, job))
+  var leaking: List<Place> = [job.place, fixed]
+  if job.failed is some(failed) { leaking += model.repair(failed).places }
+  is_allowed = not is_second_fee and not leaking.any(place => model.has_guaranteed(by, place, job))
   expect try_paid_work(edit state, key(id), fee, report_of(model, by, fixed)) == is_allowed
   if not is_allowed { return }
 
@@ -332,4 +333,25 @@ test "when guarantees end together, the older job's money goes first" {
   _ = fix_leak(edit state, "a", :salim, 2300, on_day(2))
   expect fee_parts(state, older) == (4000, 0, 1000)
   expect fee_parts(state, newer) == (4000, 700, 300)
+}
+
+test "a guarantor whose claim an earlier release took still can't name their own pipe" {
+  var state = board_with_30_days()
+  _ = fix_leak(edit state, "stack", :ravi, 5000, on_day(0))
+  refuse_leak(edit state, "stack", on_day(1))
+  report = Report { contractor: "salim", fixture: "wall", work: "Sealed", made_at: on_day(1) }
+  replacement = leak(edit state, "stack", on_day(1))
+  expect try_paid_work(edit state, replacement, 3000, report)
+  id = leak(edit state, "wall", on_day(2))
+  quote = Quote { contractor: "ravi", fee: 3000, terms: state.terms }
+  edit_job(edit state, id, job => {
+    job.refuse("salim", "No", on_day(2))
+    job.stage = :approved(quote)
+  })
+
+  expect finish(edit state, id, Report {
+    ..report,
+    contractor: "ravi",
+    fixture: "stack",
+  }) fails error.Error { status: 409, .. }
 }

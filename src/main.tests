@@ -522,11 +522,9 @@ test "a contractor can't get back to their own guaranteed pipe by way of the wal
     expect report_fixing(salim, first, "wall").status() == 200
     second = job_from(asha, "wall")
     _ = refuse(salim.client, second)
-    people.hire(second, ravi, 3000)
-    expect report_fixing(ravi, second, "stack").text_at("error") == "guaranteed"
+    expect quote(ravi, second, 3000).text_at("error") == "own_guarantee"
 
     // Anyone else may name the pipe, since Salim's repair has taken over from Ravi's there.
-    expect people.meera.delete("/jobs/{second}/claim").status() == 200
     imran = people.add_contractor("imran")
     people.hire(second, imran, 3000)
     expect report_fixing(imran, second, "stack").status() == 200

@@ -161,15 +161,36 @@ spec fn State.is_under_way_for(self, id: Text, fault: Fault) -> Bool {
   @jobs.row(id) is some(job) and job.fault == fault and not job.is_finished()
 }
 
-// Whether the contractor's guarantee covered the job's fault when the complaint came in.
-pub fn State.is_guarantor(self, contractor: Str, job: Job) -> Bool {
+pub fn State.has_guaranteed(self, contractor: Str, fault: Fault, at: Moment) -> Bool {
   claim result == any id: Text {
     @repairs.row(id) is some(repair)
       and repair.contractor == contractor
-      and repair.covers(job.fault, job.opened_at)
+      and repair.covers(fault, at)
   }
 
-  @guarantees(job.fault, job.opened_at).any(((_, repair)) => repair.contractor == contractor)
+  @guarantees(fault, at).any(((_, repair)) => repair.contractor == contractor)
+}
+
+// Whether the contractor's guarantee covered any fault that the job is for, when it opened. A
+// return is for all of its failed repair's fixtures, since a complaint of any of them joins it.
+pub fn State.is_guarantor(self, contractor: Str, job: Job) -> Bool {
+  claim result == any id: Text {
+    any fault: Fault {
+      @repairs.row(id) is some(repair)
+        and repair.contractor == contractor
+        and repair.covers(fault, job.opened_at)
+        and (fault == job.fault
+          or (job.failed_repair() is some(failed_id)
+            and @repairs.row(failed_id) is some(failed)
+            and failed.is_for(fault)))
+    }
+  }
+
+  if @has_guaranteed(contractor, job.fault, job.opened_at) { return true }
+  failed_id = job.failed_repair() else return false
+  failed = @repair(failed_id)
+  failed.fixtures()
+    .any(fixture => @has_guaranteed(contractor, Fault { ..failed.fault, fixture }, job.opened_at))
 }
 
 // The contractor's repairs whose held money may go toward a replacement, with their ids.

@@ -243,6 +243,17 @@ test "nobody claims a fee for a fault that they guaranteed" {
   expect broken_by_step("salim", "open", :claimed(salims_quote)) is none
   expect broken_by_step("ravi", "open", :claimed(ravis_quote))
     == "nobody claims a fee for a fault that they guaranteed"
+
+  // The failed repair was for the drain too, which Tara has guaranteed.
+  var before = society()
+  set_stage(edit before, "replacement", :open)
+  expect before.repairs.update("failed", repair => repair.fixed_fixture = "drain")
+  taras_quote = Quote { ..salims_quote, contractor: "tara" }
+  expect broken_from(
+    before,
+    "tara",
+    state => set_stage(edit state, "replacement", :claimed(taras_quote)),
+  ) == "nobody claims a fee for a fault that they guaranteed"
 }
 
 fn forfeit(edit state: State, id: Str, amount: Int) {

@@ -74,7 +74,7 @@ fn other_fixtures_are_not_paid_twice(before: State, after: State) -> Bool {
     blamed = before.repair_to_blame(fault, job.opened_at)
     before.job_under_way(fault) is none
       and (blamed is none or blamed?.0 == job.failed_repair())
-      and not before.is_guarantor(repair.contractor, Job { ..job, fault })
+      and not before.has_guaranteed(repair.contractor, fault, job.opened_at)
   })
 }
 
