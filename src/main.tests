@@ -501,6 +501,20 @@ test "a leak that a replacement was paid for earns no second fee in its other fi
   })
 }
 
+test "neighbours share one job when the failed guarantee ends before an older one" {
+  with_repair(people => {
+    expect people.meera.put("/terms", `{"hold_percent":20,"guarantee_days":30}`).status() == 200
+    replacement = people.refused_leak("stack", people.ravi)
+    people.hire(replacement, people.salim, 3000)
+    expect report_fixing(people.salim, replacement, "wall").status() == 200
+
+    Society { bina, cyrus, .. } = society_after(day * 29)
+    id = job_from(cyrus, "wall")
+    expect job_from(bina, "stack") == id
+    expect job_from(society_after(day * 2).asha, "stack") == id
+  })
+}
+
 test "a complaint about the wall doesn't earn a second fee for the pipe" {
   with_repair(people => {
     id = job_from(people.cyrus, "wall")
