@@ -228,9 +228,9 @@ fn follow_one_leak(edit model: Model, edit state: State, edit dice: random.Rng) 
   complain(edit model, edit state, places[dice.below(places.size)], :leak)
 }
 
-// Plays a random history. For each fee, `check` gets the board after it, the job's id, and each
-// fault whose complaints that job was taking. This asks the board itself, and not the model.
-fn for_each_fault_paid_for(seed: u64, check: fn(State, Str, Fault) fails error.Error) {
+// Plays a random history. `check` gets the board before and after each step, and the time. The
+// tests that use it ask the board itself, and not the model.
+fn for_each_step(seed: u64, check: fn(State, State, Moment) fails error.Error) {
   var model = Model {}, state = State {}, dice = random.new(seed)
   state.terms.guarantee_days = 5
   for contractor in Contractor.all { state.roles.put(contractor.name, :contractor) }
@@ -242,14 +242,36 @@ fn for_each_fault_paid_for(seed: u64, check: fn(State, Str, Fault) fails error.E
       take_step(edit model, edit state, edit dice)
     }
 
-    for (id, repair) in state.repairs.all().to_list() {
+    check(before, state, model.now())
+  }
+}
+
+test "a complaint that would join a job still would, for as long as that's unfinished" (seed: u64) {
+  for_each_step(seed, (before, after, now) => {
+    for place in Place.all {
+      fault = Fault { fixture: place.name, symptom: :leak }
+      (id, _) = job_if_complained(before, fault, now)
+      if after.jobs.get(id) is some(job) and not job.is_finished() {
+        for days in [0, 1, 5, 20] {
+          expect job_if_complained(after, fault, now + 24h * days).0 == id
+        }
+      }
+    }
+  })
+}
+
+// For each fee, `check` gets the board after it, the job's id, and each fault whose complaints that
+// job was taking.
+fn for_each_fault_paid_for(seed: u64, check: fn(State, Str, Fault) fails error.Error) {
+  for_each_step(seed, (before, after, now) => {
+    for (id, repair) in after.repairs.all().to_list() {
       if before.repairs.has(id) { continue }
       for place in Place.all {
         fault = Fault { ..repair.fault, fixture: place.name }
-        if job_if_complained(before, fault, model.now()).0 == id { check(state, id, fault) }
+        if job_if_complained(before, fault, now).0 == id { check(after, id, fault) }
       }
     }
-  }
+  })
 }
 
 test "a complaint that a paid job was taking goes back to whoever was paid" (seed: u64) {

@@ -310,10 +310,8 @@ pub State is saved_state.Stored {
       tx.keeps_rule("only a new job is sent back", only_new_jobs_are_sent_back(before, after))
     proved require kept_sent_once
 
-    kept_one_job = tx.keeps_rule(
-      "a leak that has a job gets no second one",
-      leaks_get_one_job(before, after, tx.now),
-    )
+    kept_one_job =
+      tx.keeps_rule("a leak that has a job gets no second one", leaks_get_one_job(before, after))
     proved require kept_one_job
 
     kept_unpaid =

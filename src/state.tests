@@ -478,6 +478,15 @@ test "a leak that has a job gets no second one" {
   expect before.repairs.update("tara's", repair => repair.fixed_fixture = "sink")
   paid = Job { ..leak_job("sink", :open), opened_at: Moment.epoch() + 24h * 180 }
   expect broken_from(before, "asha", 24h * 180, state => state.jobs.put("new", paid)) == rule
+
+  // That's so even if another guarantee still covers the sink.
+  before.repairs.put("longer", Repair {
+    ..repair_for(ravis_quote, fixture: "sink"),
+    guarantee_ends: Moment.epoch() + 24h * 365,
+  })
+
+  visit = Job { ..return_visit("sink", "longer", "ravi"), opened_at: paid.opened_at }
+  expect broken_from(before, "asha", 24h * 180, state => state.jobs.put("new", visit)) == rule
 }
 
 fn broken_by_fixing(before: State, job_id: Str, quote: Quote, fixture: Str) -> Text? {

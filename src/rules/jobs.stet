@@ -19,12 +19,14 @@ fn guarantees_are_honored(before: State, after: State, now: Moment) -> Bool {
   })
 }
 
-// A leak may already have a job for this fixture, or for the other one that its repair covered.
-fn leaks_get_one_job(before: State, after: State, now: Moment) -> Bool {
+// A leak may already have a job for this fixture, or for another that any repair of it covered.
+fn leaks_get_one_job(before: State, after: State) -> Bool {
   all_new_jobs(before, after, (_, job) => {
-    if before.job_under_way(job.fault) is not none { return false }
-    (_, blamed) = before.repair_to_blame(job.fault, now) else return true
-    blamed.open_return is none
+    before.job_under_way(job.fault) is none
+      and before.repairs
+        .all_with_key(it => it.fault, job.fault.key())
+        .to_list()
+        .all(((_, repair)) => repair.open_return is none)
   })
 }
 
