@@ -81,7 +81,7 @@ A `?` marks an optional field.
 
 *Complaints*
 - A complaint opens no paid job while a guarantee covers its fixture and symptom. If it opens a job, that goes to the guaranteeing contractor, with no fee, and they can't claim a fee for it later. Of two guarantees, the newer job's is chosen.
-- A complaint joins the unfinished job for its fixture and symptom. Failing that, it joins the unfinished return or replacement for the repair that's to blame, even if that began in the repair's other fixture, or the guarantee has since ended. Only otherwise does it open a job.
+- A complaint joins the unfinished job for its fixture and symptom. Failing that, it joins the unfinished return or replacement for any repair of that fixture and symptom, even if that began in another of the repair's fixtures, or the guarantee has since ended. Only otherwise does it open a job.
 - If a complaint could join a job, the repair which that job makes covers it. A guarantee covers only the job's fixture, the one in the report and, for a replacement, those of the failed repair.
 - Nobody can claim a job if a guarantee of theirs, running when it opened, covers a complaint that could join it.
 - A report that earns a fee can't name another fixture that has its own job, that another repair is to blame for, or that its contractor guaranteed.

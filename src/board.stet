@@ -8,12 +8,9 @@ import ./state { State }
 
 // Returns the id of the job that deals with a fault, and opens one as `new_id` if there's none.
 pub fn job_for(edit state: State, fault: Fault, new_id: Str, now: Moment) -> Text {
-  // A complaint joins its fault's job, or else the return for the repair that's to blame. Only if
-  // there's neither does it open a job.
-  spec joined =
-    (old state).job_under_way(fault) else (old state).repair_to_blame(fault, now)?.1.open_return
-  claim if joined is some(id) {
-    result == id and identical(state, old state) and state.may_join(id, fault)
+  // A complaint opens a job only if there's none that it could join.
+  claim if any id: Text { (old state).may_join(id, fault) } {
+    identical(state, old state) and state.may_join(result, fault)
   } else {
     result == new_id and state.jobs.row(new_id) is some(job) and job.fault == fault
   }
@@ -34,13 +31,14 @@ pub fn job_for(edit state: State, fault: Fault, new_id: Str, now: Moment) -> Tex
   }
 
   if state.job_under_way(fault) is some(id) { return id }
-  (repair_id, repair) = state.repair_to_blame(fault, now) else {
+
+  // The same failure may already have shown in another of a repair's fixtures.
+  if state.awaiting_return(fault)?.1.open_return is some(id) { return id }
+  (repair_id, repair) = state.guarantees(fault, now).last() else {
     state.jobs.insert(new_id, Job { fault, opened_at: now, kind: :paid, stage: :open })
     return new_id
   }
 
-  // The same failure may already have shown in another of the repair's fixtures.
-  if repair.open_return is some(id) { return id }
   state.jobs.insert(new_id, Job {
     fault,
     opened_at: now,

@@ -87,7 +87,9 @@ fn key(id: Int) -> Text { id.zero_pad(4) }
 fn complain(edit model: Model, edit state: State, place: Place, symptom: Symptom) {
   failed = model.blame(place, symptom, model.today)
   var joined = model.job_at(place, symptom)
-  if joined is none and failed is some(id) { joined = model.return_for(id) }
+  for repair in model.repairs_at(place, symptom) {
+    joined = joined else model.return_for(repair.id)
+  }
 
   fault = Fault { fixture: place.name, symptom }
   expect job_for(edit state, fault, key(model.jobs.size), model.now())
@@ -376,4 +378,18 @@ test "a guarantor whose claim an earlier release took still can't name their own
     contractor: "ravi",
     fixture: "stack",
   }) fails error.Error { status: 409, .. }
+}
+
+test "a replacement doesn't take over a fixture that has its own job" {
+  var state = board_with_30_days()
+  first = leak(edit state, "wall", on_day(0))
+  report = Report { contractor: "ravi", fixture: "stack", work: "Sealed", made_at: on_day(0) }
+  expect try_paid_work(edit state, first, 5000, report)
+
+  // It takes a clock that's set back, or an earlier release, to have both jobs at once.
+  own_job = leak(edit state, "stack", on_day(30))
+  refuse_leak(edit state, "wall", on_day(29))
+  replacement = fix_leak(edit state, "wall", :salim, 3000, on_day(29))
+  expect state.repair(replacement).fixtures() == ["wall"]
+  expect leak(edit state, "stack", on_day(30)) == own_job
 }

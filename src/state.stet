@@ -118,7 +118,21 @@ pub fn State.repair_to_blame(self, fault: Fault, at: Moment) -> (Text, Repair)? 
     }
   }
 
-  if @guarantees(fault, at).last() is some(latest) { return latest }
+  @guarantees(fault, at).last() else @awaiting_return(fault)
+}
+
+// The latest repair of a fault that has an unfinished return, even if its guarantee has ended.
+pub fn State.awaiting_return(self, fault: Fault) -> (Text, Repair)? {
+  claim if result is some((id, repair)) {
+    @repairs.row(id) == repair and repair.awaits_return(fault)
+  }
+
+  claim every id: Text {
+    if @repairs.row(id) is some(repair) and repair.awaits_return(fault) {
+      result is some((latest_id, _)) and id <= latest_id
+    }
+  }
+
   earlier = @repairs.all_with_key(it => it.fault, fault.key()).to_list()
   prove every j in 0..earlier.size {
     every i in 0..j { earlier[i].0 < earlier[j].0 }
