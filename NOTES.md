@@ -1,12 +1,17 @@
 # Notes
 
 ## Open questions for the owner
+- **Should a replacement guarantee all of the failed repair's fixtures?** Today it does, even one that nobody complained of this time, since the board treats them as one leak. For the same reason, whoever guaranteed any of them can't claim it. The alternative is to count only fixtures that were complained of, but then a contractor's duty could grow after their quote.
+- **When a replacement fails too, should the first contractor pay?** Today only the latest refuser does. Say Ravi refuses, Salim replaces him and later refuses too, and Imran charges 4,000. Salim's 600 goes toward that and the society pays 3,400, even if it holds 7,000 of Ravi's and his guarantee still covers the pipe in Imran's report.
+- **Should the treasurer confirm what a report says was fixed?** Today she can't. Ravi can take a paid job for a wet wall, mend the pipe that he guaranteed, leave the pipe out of his report and be paid again. She could only notice that before approving him.
+- **Should a return visit's report add a fixture to the guarantee?** Today it doesn't. If Ravi comes back for the wall and reports fixing the pipe, a leak in that pipe the next day is a paid job.
+- **Should names be limited to plain letters?** Today a stranger can sign up as "ravi" spelled with a Cyrillic "а", and the treasurer's list shows two names that look alike. She's safe if she gives a role only to an id that the person has read to her from `GET /me`.
 - **Should a replacement's contractor see its `recovered`?** Today they do, as part of their own repair. When the society pays part of their fee, that amount tells them how much could be taken from the refuser in all.
 - **May a refuser learn their replacement's fee?** Today they do, whenever their held money more than covers it, since that's exactly what they forfeit. Rule 8 would hide a rival's fee, but hiding this would mean hiding the refuser's own money from them.
 
 ## Rules that must always hold
 1. A complaint that matches a guaranteed repair goes first to that contractor, and they aren't paid for it.
-2. The society doesn't pay twice for one leak: neighbours who complain of the same fault share one job.
+2. The society doesn't pay twice for one leak: neighbours who complain of the same fault share one job, and its fee buys a guarantee for all of them.
 3. If the contractor refuses, the society pays nothing toward the replacement while it holds money of theirs that may be taken, on any of their repairs.
 4. Only the contractor who refused loses money: exactly what the replacement recovers, and never more than its fee. Nobody loses held money in any other way.
 5. Each fee equals the amounts released, held and forfeited, to the rupee.
@@ -31,10 +36,13 @@
 - A replacement has its own held money and guarantee. That also covers every fixture of the failed repair, except one that has its own unfinished job at the report. Replacements that were recorded before this rule stay as they are.
 - Where two guarantees cover a fault, the later repair's contractor is sent back.
 - A contractor can't claim a job for a fault that any guarantee of theirs covered when the job opened. A replacement is for every fixture of the failed repair.
+- While a return visit or replacement is unfinished, a complaint of that symptom in any of the failed repair's fixtures joins it, even if another guarantee covers the fixture.
 - An apartment complains once for each job. A second complaint gets 409.
 - Residents see their own apartment's complaints, and the jobs that they complained of or whose fixture they share. Contractors see every job, but its complaints only while it's open or theirs.
 - Nobody is notified. A contractor finds return visits by listing their `sent_back` jobs.
 - There can be several treasurers, and none can change her own role. Accounts and fixtures are never deleted, and there's no reset for a forgotten password.
+- A start with a new `TREASURER_NAME` adds another treasurer. One that names an existing account changes nothing.
+- A contractor who becomes a resident still sees their own money, and can refuse or drop a job of theirs that they can see.
 - A removed contractor loses access at once, but keeps their guarantees and held money. Their return visits wait the usual 7 days.
 - A fee is 1 to 1,000,000,000 rupees, the held share 1% to 100%, a guarantee 1 to 36,500 days, a text up to 4,000 bytes and a request's body up to 64 KiB.
 - An apartment is up to 16 capitals, digits and hyphens, and a fixture's id up to 64 small letters, digits and hyphens.

@@ -82,9 +82,8 @@ A `?` marks an optional field.
 *Complaints*
 - A complaint opens no paid job while a guarantee covers its fixture and symptom. If it opens a job, that goes to the guaranteeing contractor, with no fee, and they can't claim a fee for it later. Of two guarantees, the newer job's is chosen.
 - A complaint joins the unfinished job for its fixture and symptom. Failing that, it joins the unfinished return or replacement for any repair of that fixture and symptom, even if that began in another of the repair's fixtures, or the guarantee has since ended. Only otherwise does it open a job.
-- If a complaint could join a job, the repair which that job makes covers it. A guarantee covers only the job's fixture, the one in the report and, for a replacement, those of the failed repair.
-- Nobody can claim a job if a guarantee of theirs, running when it opened, covers a complaint that could join it.
-- A report that earns a fee can't name another fixture that has its own job, that another repair is to blame for, or that its contractor guaranteed.
+- A guarantee covers only the job's fixture, the one in the report and, for a replacement, those of the failed repair.
+- A report that earns a fee can't name another fixture that has its own job, or that its contractor guaranteed. Nor can it name one under anyone else's guarantee, unless the latest there is the one being replaced.
 
 *Money*
 - Each fee equals the amounts released, held and forfeited.
@@ -110,7 +109,9 @@ A `?` marks an optional field.
 *After any history*
 - No paid job is under way for a fault that a guarantee covered when it opened. There's at most one unfinished job for a fixture and symptom, and one for a failed repair.
 - Whoever is on record as refusing is the failed repair's contractor. They alone lose money to the replacement, and they're never paid for it.
-- These two are proved of a board that started empty under today's rules. Nothing checks rows that an earlier release saved.
+- If a complaint could join a job when that's reported for a fee, the new guarantee covers it. That one which could join earlier still can is only tested.
+- Nobody claims a job if a complaint that could join it falls under a guarantee of theirs that was running when it opened.
+- These four are proved of a board that started empty under today's rules. Nothing checks rows that an earlier release saved.
 
 **Checked on every write** too: each rule in `State.rules`, and that a fixture and symptom have one unfinished job at most. A change that breaks one saves nothing.
 
