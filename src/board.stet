@@ -229,6 +229,8 @@ fn recover(edit state: State, sources: [Text], fee: Fee) -> Rupees {
     invariant is_taken_in_turn(old state, state, sources)
     invariant recovered == fee
       or every i in 0..done { state.repairs.row(sources[i])?.payment.held == 0 }
+
+    // What has been forfeited so far is just what has been recovered.
     invariant state.repairs.sum_change((old state).repairs, net_forfeit) == recovered
     invariant if done == 0 {
       recovered == 0 and identical(state, old state)

@@ -138,12 +138,6 @@ pub fn State.awaiting_return(self, fault: Fault) -> (Text, Repair)? {
     every i in 0..j { earlier[i].0 < earlier[j].0 }
   }
 
-  prove every id: Text {
-    if @repairs.row(id) is some(repair) and repair.awaits_return(fault) {
-      earlier.has((id, repair))
-    }
-  }
-
   earlier.last_where(((_, repair)) => repair.open_return is not none)
 }
 
