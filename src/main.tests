@@ -563,6 +563,30 @@ test "a contractor earns no fee from a job that took a complaint of their own gu
   })
 }
 
+// Ravi fixed a leak in the wall for 5,000. It's day 10, and he has been sent back to it. `steps`
+// gets the ids of the repair and the visit.
+fn with_return_visit(steps: fn(Society, Str, Str)) {
+  with_server(() => {
+    var people = society()
+    repair = job_from(people.cyrus, "wall")
+    people.have_fixed(repair, people.ravi, 5000)
+    people = society_after(day * 10)
+    steps(people, repair, job_from(people.cyrus, "wall"))
+  })
+}
+
+test "a pipe that was fixed on a return visit earns no second fee" {
+  with_return_visit((people, _, visit) => {
+    expect report_fixing(people.ravi, visit, "stack").status() == 200
+    Society { meera, bina, ravi, .. } = society_after(day)
+    id = job_from(bina, "stack")
+    _ = quote(ravi, id, 5000)
+    _ = approve(meera, id, ravi, 5000)
+    _ = report(ravi, id)
+    expect meera.get("/totals").int_at("money.paid_by_society") == 5000
+  })
+}
+
 test "totals show what each fixture has cost, and what each contractor is owed" {
   with_repair(people => {
     Society { meera, asha, ravi, salim, .. } = people
