@@ -4,7 +4,6 @@
 - **Should a replacement guarantee all of the failed repair's fixtures?** Today it does, even one that nobody complained of this time, since the board treats them as one leak. For the same reason, whoever guaranteed any of them can't claim it. The alternative is to count only fixtures that were complained of, but then a contractor's duty could grow after their quote.
 - **When a replacement fails too, should the first contractor pay?** Today only the latest refuser does. Say Ravi refuses, Salim replaces him and later refuses too, and Imran charges 4,000. Salim's 600 goes toward that and the society pays 3,400, even if it holds 7,000 of Ravi's and his guarantee still covers the pipe in Imran's report.
 - **Should the treasurer confirm what a report says was fixed?** Today she can't. Ravi can take a paid job for a wet wall, mend the pipe that he guaranteed, leave the pipe out of his report and be paid again. She could only notice that before approving him.
-- **Should a return visit's report add a fixture to the guarantee?** Today it doesn't. If Ravi comes back for the wall and reports fixing the pipe, a leak in that pipe the next day is a paid job.
 - **Should names be limited to plain letters?** Today a stranger can sign up as "ravi" spelled with a Cyrillic "а", and the treasurer's list shows two names that look alike. She's safe if she gives a role only to an id that the person has read to her from `GET /me`.
 - **Should a replacement's contractor see its `recovered`?** Today they do, as part of their own repair. When the society pays part of their fee, that amount tells them how much could be taken from the refuser in all.
 - **May a refuser learn their replacement's fee?** Today they do, whenever their held money more than covers it, since that's exactly what they forfeit. Rule 8 would hide a rival's fee, but hiding this would mean hiding the refuser's own money from them.
@@ -18,6 +17,7 @@
 6. Part of each fee is held until its guarantee ends, and then what's left of it is released.
 7. Nobody is paid a fee that the treasurer didn't approve.
 8. Only the treasurer says who is on the board and what the apartments share, and only she and the contractor see that contractor's money.
+9. A fixture that a contractor reports fixing on a return visit is under that repair's guarantee until it ends, and they earn no further fee for that fault in that time.
 
 ## Other rules
 - The contractor quotes the fee with their claim, and the treasurer approves it before the work counts.

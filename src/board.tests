@@ -160,7 +160,7 @@ fn advance_job(edit model: Model, edit state: State, edit dice: random.Rng, id: 
     by = model.repair(failed).by
     expect state.jobs.get(key(id))?.stage == some(:sent_back(by.name))
     if dice.below(3) == 0 {
-      finish(edit state, key(id), report_of(model, by, job.place))
+      finish(edit state, key(id), report_of(model, by, Place.all[dice.below(3)]))
       model.jobs[id].is_over = true
     } else {
       edit_job(edit state, key(id), it => it.refuse(by.name, "No", model.now()))
@@ -289,6 +289,27 @@ test "nobody is paid for a job that was taking complaints under their own guaran
     job = state.jobs.get(id) else panic("a repair has a job")
     for (earlier_id, earlier) in state.guarantees(fault, job.opened_at) {
       expect earlier_id == id or earlier.contractor != state.repair(id).contractor
+    }
+  })
+}
+
+// Who reported fixing which fault on a return visit, and when the failed repair's guarantee ends.
+fn fixed_on_visits(state: State) -> List<(Text, Fault, Moment)> {
+  state.jobs.all().to_list().filter_map(((_, job)) => {
+    (:return_visit(failed_id), :fixed(report)) = (job.kind, job.stage) else return none
+    fault = Fault { ..job.fault, fixture: report.fixture }
+    (report.contractor, fault, state.repair(failed_id).guarantee_ends)
+  })
+}
+
+test "what's fixed on a return visit is no paid job, and earns its fixer no fee" (seed: u64) {
+  for_each_step(seed, (before, after, now) => {
+    for (contractor, fault, ends) in fixed_on_visits(after) {
+      if now >= ends { continue }
+      expect job_if_complained(after, fault, now).1.kind is not :paid
+      for (id, repair) in after.repairs.all().to_list() {
+        expect before.repairs.has(id) or repair.contractor != contractor or not repair.is_for(fault)
+      }
     }
   })
 }

@@ -373,6 +373,12 @@ pub State is saved_state.Stored {
     )
     proved require kept_reported
 
+    kept_visit_covered = tx.keeps_rule(
+      "what's fixed on a return visit is under the failed repair's guarantee",
+      visits_are_guaranteed(before, after),
+    )
+    proved require kept_visit_covered
+
     kept_inherited = tx.keeps_rule(
       "a guarantee takes over only fixtures of the repair that it replaces",
       only_replacements_inherit(before, after),

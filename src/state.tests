@@ -456,11 +456,11 @@ test "a new return visit holds up its repair's money" {
 test "only its own unfinished return holds up a repair's money" {
   rule = "only its own unfinished return holds up a repair's money"
   expect broken_by("tara", state => {
-    set_stage(edit state, "visit", fixed_by("tara"))
+    set_stage(edit state, "visit", fixed_by("tara", "drain"))
     set_open_return(edit state, "tara's", none)
   }) is none
 
-  expect broken_by_step("tara", "visit", fixed_by("tara")) == rule
+  expect broken_by_step("tara", "visit", fixed_by("tara", "drain")) == rule
   for id in ["visit", "canceled", "no such job"] {
     expect broken_by("meera", state => set_open_return(edit state, "repaired", id)) == rule
   }
@@ -529,6 +529,17 @@ fn broken_by_inheriting(before: State, job_id: Str, fixture: Text) -> Text? {
   quote = job.quote() else panic("the job has no quote")
   repair = Repair(quote, job.fault, job.fault.fixture, Moment.epoch(), shared_fixtures: [fixture])
   broken_from(before, quote.contractor, state => report_job(edit state, job_id, repair))
+}
+
+fn report_visit(edit state: State, fixture: Str) {
+  set_stage(edit state, "visit", fixed_by("tara", fixture))
+  set_open_return(edit state, "tara's", none)
+}
+
+test "what's fixed on a return visit is under the failed repair's guarantee" {
+  expect broken_by("tara", state => report_visit(edit state, "drain")) is none
+  expect broken_by("tara", state => report_visit(edit state, "sink"))
+    == "what's fixed on a return visit is under the failed repair's guarantee"
 }
 
 // No history leads to such a board, where the refusal isn't by the failed repair's contractor.

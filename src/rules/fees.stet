@@ -55,6 +55,15 @@ fn reports_make_repairs(before: State, after: State) -> Bool {
   })
 }
 
+// A return visit makes no repair, so the one that failed has to answer for what was fixed.
+fn visits_are_guaranteed(before: State, after: State) -> Bool {
+  all_steps(before, after, (_, earlier, later) => {
+    (:return_visit(id), :sent_back(_), :fixed(report)) =
+      (earlier.kind, earlier.stage, later.stage) else return true
+    after.repair(id).has_fixture(report.fixture)
+  })
+}
+
 // `fees_cover_every_complaint` says what a guarantee has to cover, and this is the most that it
 // may.
 fn only_replacements_inherit(before: State, after: State) -> Bool {
