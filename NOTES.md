@@ -22,7 +22,8 @@
 ## Other rules
 - The contractor quotes the fee with their claim, and the treasurer approves it before the work counts.
 - 20% of a fee is held for 180 days, until the treasurer sets other terms.
-- A return visit doesn't restart the guarantee.
+- A return visit doesn't restart the guarantee. If its report names a fixture that the repair lacks, the guarantee covers that too, for the same symptom and until the same end, and no amount changes. It's then one of the repair's fixtures for every rule. Visits that were reported before this rule added nothing.
+- Such a report gets 409 `other_job` if the fixture has its own unfinished job for that symptom. Otherwise it gets 409 `guaranteed` if another repair of that fixture and symptom awaits a return, or was under guarantee at any time since the visit opened. The visit can still be reported without that fixture, or with one that the repair already has.
 - If a contractor neither comes back nor refuses, the treasurer may record a refusal for them after 7 days.
 - The treasurer can't overrule a match. She can cancel a mistaken complaint's job, but can't make it a paid one, even if a different joint of the same pipe is leaking.
 - A complaint names the pipe or wall where the fault shows, and the report of a paid job or a replacement may name another. The guarantee then covers both. If the other one was already under guarantee or has its own job, the report is refused, and the treasurer should cancel the job and complain of the right fixture. The guarantee of the repair that's being replaced doesn't count against it, and nor does an older one on that fixture, unless it's the reporting contractor's own. The service can't tell if a contractor hides what they fixed.

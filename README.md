@@ -71,7 +71,7 @@ A `?` marks an optional field.
 
 - The symptoms are `leak`, `seepage`, `blockage`, `low_pressure`, `smell`, `noise`, `crack` and `loose_plaster`.
 - A job's status is `open`, `claimed`, `approved`, `sent_back`, `fixed` or `canceled`. A repair has the id of the job that made it.
-- A repair's guarantee covers its `fixture`, its `fixed_fixture` and the `inherited_fixtures` that a replacement took over from the failed repair. The `fixture` filter on repairs and totals matches any of them.
+- A repair's guarantee covers its `fixture`, its `fixed_fixture`, the `inherited_fixtures` that a replacement took over from the failed repair, and the `added_fixtures` that its return visits' reports named, oldest first. The `fixture` filter on repairs and totals matches any of them.
 - A repair's `fee` is `released` + `held` + `forfeited`. It's also `paid_by_society` + `recovered`, which is what came from the contractor who refused. That shows as `forfeited` on the repairs that it came from.
 - A list is `{"items": […], "next": …}`. Pass `next` as `from` for the next page, and a `limit` of up to 200.
 - A refusal is `{"error": code, "message": …}`. Send an `Idempotency-Key` header to retry a write safely.

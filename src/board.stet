@@ -90,8 +90,8 @@ pub fn approve(edit state: State, id: Str, contractor: Str, fee: Fee) {
 pub fn finish(edit state: State, id: Str, take report: Report) {
   // The rules on the data say when a report is refused. Otherwise it's accepted.
   claim if (old state).jobs.row(id) is some(job)
-      and (job.stage is :sent_back(_)
-        or (job.stage is :approved(_) and may_name(old state, job, old report))) {
+      and job.stage is :sent_back(_) | :approved(_)
+      and may_name(old state, job, old report) {
     succeeds and state.jobs.row(id)?.stage == some(:fixed(old report))
   }
 
@@ -101,7 +101,9 @@ pub fn finish(edit state: State, id: Str, take report: Report) {
       if report.fixture != job.fault.fixture { require_not_paid_twice(state, job, report) }
       pay(edit state, id, job, quote, report)
     }
-    :sent_back(_) => {}
+    :sent_back(_) => if job.kind is :return_visit(failed_id) {
+      add_to_guarantee(edit state, failed_id, job, report)
+    }
     :open | :claimed(_) | :fixed(_) | :canceled(_) =>
       fail error.conflict("this job isn't under way", code: "not_under_way")
   }
@@ -119,7 +121,21 @@ spec fn may_name(state: State, job: Job, report: Report) -> Bool {
         and (job.failed_repair() != id or repair.contractor == report.contractor))
   }
 
-  fault == job.fault or is_free
+  if job.stage is :sent_back(_) and job.kind is :return_visit(failed_id) {
+    return is_free
+      or (state.repairs.row(failed_id) is some(failed) and failed.has_fixture(report.fixture))
+  }
+
+  is_free or fault == job.fault
+}
+
+// A return visit makes no repair, so the one that failed answers for what was fixed.
+fn add_to_guarantee(edit state: State, failed_id: Str, visit: Job, report: Report) {
+  var failed = state.repair(failed_id)
+  if failed.has_fixture(report.fixture) { return }
+  require_not_paid_twice(state, visit, report)
+  failed.added_fixtures.push(report.fixture)
+  state.repairs.put(failed_id, failed)
 }
 
 // A complaint about a wall mustn't become a second fee for the pipe behind it.

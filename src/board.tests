@@ -151,6 +151,31 @@ fn do_paid_work(edit model: Model, edit state: State, id: Int, offer: Offer) {
   })
 }
 
+// The code that the board should refuse a return visit's report with, if it names a new place.
+fn Model.objection(self, visit: ModelJob, fixed: Place) -> Text? {
+  if @job_at(fixed, visit.symptom) is not none { return "other_job" }
+  is_guaranteed = @repairs_at(fixed, visit.symptom)
+    .any(other => @return_for(other.id) is not none or visit.opened < other.ends)
+  if is_guaranteed { "guaranteed" } else { none }
+}
+
+fn try_report(edit state: State, id: Str, report: Report) -> Text? {
+  finish(edit state, id, report) catch e { return e.code }
+  none
+}
+
+fn come_back(edit model: Model, edit state: State, id: Int, failed: Int, fixed: Place) {
+  ModelRepair { by, places, .. } = model.repair(failed)
+  objection = if places.has(fixed) { none } else { model.objection(model.jobs[id], fixed) }
+  expect try_report(edit state, key(id), report_of(model, by, fixed)) == objection
+  if objection is not none { return }
+
+  model.jobs[id].is_over = true
+  for edit repair in model.repairs {
+    if repair.id == failed { repair.places.push_unique(fixed) }
+  }
+}
+
 fn advance_job(edit model: Model, edit state: State, edit dice: random.Rng, id: Int) {
   job = model.jobs[id]
   if dice.below(8) == 0 {
@@ -160,8 +185,7 @@ fn advance_job(edit model: Model, edit state: State, edit dice: random.Rng, id: 
     by = model.repair(failed).by
     expect state.jobs.get(key(id))?.stage == some(:sent_back(by.name))
     if dice.below(3) == 0 {
-      finish(edit state, key(id), report_of(model, by, Place.all[dice.below(3)]))
-      model.jobs[id].is_over = true
+      come_back(edit model, edit state, id, failed, Place.all[dice.below(3)])
     } else {
       edit_job(edit state, key(id), it => it.refuse(by.name, "No", model.now()))
       model.jobs[id].is_refused = true
@@ -413,4 +437,24 @@ test "a replacement doesn't take over a fixture that has its own job" {
   replacement = fix_leak(edit state, "wall", :salim, 3000, on_day(29))
   expect state.repair(replacement).fixtures() == ["wall"]
   expect leak(edit state, "stack", on_day(30)) == own_job
+}
+
+// Ravi's report of a return visit.
+fn fixing(fixture: Str, now: Moment) -> Report {
+  Report { contractor: "ravi", fixture, work: "It was the pipe", made_at: now }
+}
+
+test "a fixture that a return visit added is covered until the very moment that the guarantee ends" {
+  var state = board_with_30_days()
+  state.terms.guarantee_days = 180
+  repair = fix_leak(edit state, "wall", :ravi, 5000, on_day(0))
+  visit = leak(edit state, "wall", on_day(10))
+  finish(edit state, visit, fixing("stack", on_day(10)))
+  fault = Fault { fixture: "stack", symptom: :leak }
+  expect job_if_complained(state, fault, on_day(180) - 1ms).1.kind == :return_visit(repair)
+
+  id = leak(edit state, "stack", on_day(180))
+  expect state.jobs.get(id)?.kind is some(:paid)
+  release_if_due(edit state, repair, on_day(180))
+  expect fee_parts(state, repair) == (5000, 0, 0)
 }

@@ -48,6 +48,7 @@ data RepairView is Json {
   symptom: Symptom,
   fixed_fixture: Text,
   inherited_fixtures: List<Text>,
+  added_fixtures: List<Text>,
   fixed_at: Moment,
   guarantee_ends: Moment,
   open_return: Text?,
@@ -62,6 +63,7 @@ fn repair_view(id: Str, repair: Repair) -> RepairView {
     symptom: repair.fault.symptom,
     fixed_fixture: repair.fixed_fixture,
     inherited_fixtures: repair.inherited_fixtures,
+    added_fixtures: repair.added_fixtures,
     fixed_at: repair.fixed_at,
     guarantee_ends: repair.guarantee_ends,
     open_return: repair.open_return,

@@ -587,6 +587,103 @@ test "a pipe that was fixed on a return visit earns no second fee" {
   })
 }
 
+fn added_fixtures(contractor: Person) -> Text {
+  contractor.client.get("/repairs").json_at("items.0.added_fixtures")
+}
+
+test "a return visit's report adds its fixture to the guarantee, and changes nothing else" {
+  restarts = each(false, true)
+  with_return_visit((people, repair, visit) => {
+    ends = people.meera.get("/repairs").text_at("items.0.guarantee_ends")
+    expect added_fixtures(people.ravi) == "[]"
+    expect report_fixing(people.ravi, visit, "stack").status() == 200
+    if restarts {
+      kill()
+      start([])
+    }
+
+    Society { meera, bina, ravi, .. } = society_after(day)
+    again = complain(bina, "stack")
+    expect again.text_at("job.kind") == "return_visit"
+    expect again.text_at("job.contractor") == ravi.id
+    expect again.text_at("job.failed_repair") == repair
+    expect meera.get("/repairs").int_at("items.size") == 1
+    expect added_fixtures(ravi) == `["stack"]` and latest_fee(ravi) == (4000, 1000, 0)
+    expect meera.get("/repairs?fixture=stack").text_at("items.0.guarantee_ends") == ends
+    expect meera.get("/totals?fixture=stack").int_at("repairs") == 1
+    expect complain(bina, "stack", "seepage").text_at("job.kind") == "paid"
+  })
+}
+
+test "a replacement takes over a guarantee that a return visit added to" {
+  with_return_visit((earlier, repair, visit) => {
+    expect report_fixing(earlier.ravi, visit, "stack").status() == 200
+    people = society_after(day)
+    replacement = people.refused_leak("stack", people.ravi)
+    expect quote(people.ravi, replacement, 3000).text_at("error") == "own_guarantee"
+    people.have_fixed(replacement, people.salim, 3000)
+    expect people.fee_sources(replacement) == (1000, 2000)
+    expect people.salim.client.get("/repairs").json_at("items.0.inherited_fixtures") == `["wall"]`
+    expect added_fixtures(people.salim) == "[]"
+    expect people.fee_parts(repair) == (4000, 0, 1000)
+
+    // Ravi's guarantee covers the pipe too, but Salim's repair already has it.
+    Society { cyrus, salim, .. } = society_after(day)
+    again = complain(cyrus, "wall")
+    expect again.text_at("job.kind") == "return_visit"
+    expect again.text_at("job.contractor") == salim.id
+    expect report_fixing(salim, again.text_at("job.id"), "stack").status() == 200
+    expect added_fixtures(salim) == "[]"
+  })
+}
+
+test "a return visit can't add a fixture that has its own job, and can be reported without it" {
+  with_server(() => {
+    people = society()
+    people.have_fixed(job_from(people.cyrus, "wall"), people.ravi, 5000)
+    expect complain(society_after(day * 5).bina, "stack").text_at("job.kind") == "paid"
+    Society { meera, cyrus, ravi, .. } = society_after(day * 5)
+    visit = job_from(cyrus, "wall")
+    refused = report_fixing(ravi, visit, "stack")
+    expect refused.status() == 409 and refused.text_at("error") == "other_job"
+    expect meera.get("/jobs/{visit}").text_at("status") == "sent_back"
+    expect report(ravi, visit).status() == 200
+    expect added_fixtures(ravi) == "[]"
+  })
+}
+
+test "a return visit can't add a fixture that's under another guarantee" {
+  with_server(() => {
+    var people = society()
+    people.have_fixed(job_from(people.cyrus, "wall"), people.ravi, 5000)
+    people = society_after(day)
+    people.have_fixed(job_from(people.bina, "stack"), people.salim, 5000)
+    people = society_after(day * 9)
+    refused = report_fixing(people.ravi, job_from(people.cyrus, "wall"), "stack")
+    expect refused.status() == 409 and refused.text_at("error") == "guaranteed"
+    again = complain(society_after(day).bina, "stack")
+    expect again.text_at("job.kind") == "return_visit"
+    expect again.text_at("job.contractor") == people.salim.id
+  })
+}
+
+test "each return visit may add a fixture, and complaints of any of them share a job" {
+  with_return_visit((people, _, visit) => {
+    expect people.meera.put("/fixtures/drain", `{"kind":"pipe","apartments":["201"]}`).status()
+      == 200
+    expect report_fixing(people.ravi, visit, "stack").status() == 200
+    later = society_after(day * 10)
+    expect report_fixing(later.ravi, job_from(later.cyrus, "wall"), "drain").status() == 200
+    expect added_fixtures(later.ravi) == `["stack","drain"]`
+
+    Society { bina, cyrus, ravi, .. } = society_after(day * 10)
+    again = complain(bina, "drain")
+    expect again.text_at("job.kind") == "return_visit"
+    expect again.text_at("job.contractor") == ravi.id
+    expect job_from(cyrus, "wall") == again.text_at("job.id")
+  })
+}
+
 test "totals show what each fixture has cost, and what each contractor is owed" {
   with_repair(people => {
     Society { meera, asha, ravi, salim, .. } = people

@@ -13,6 +13,9 @@ pub data Repair {
 
   // The rest of what a replacement's guarantee covers, which it took over from the failed repair.
   inherited_fixtures: List<Text> = [],
+
+  // What the contractor has fixed besides on return visits, oldest first.
+  added_fixtures: List<Text> = [],
   fixed_at: Moment,
   guarantee_ends: Moment,
   payment: Payment,
@@ -51,14 +54,18 @@ pub fn Repair.new(
 }
 
 pub fn Repair.has_fixture(self, fixture: Text) -> Bool {
-  fixture == @fault.fixture or fixture == @fixed_fixture or @inherited_fixtures.has(fixture)
+  fixture == @fault.fixture
+    or fixture == @fixed_fixture
+    or @inherited_fixtures.has(fixture)
+    or @added_fixtures.has(fixture)
 }
 
 pub fn Repair.fixtures(self) -> List<Text> {
   claim every fixture: Text { result.has(fixture) == @has_fixture(fixture) }
 
-  if @fixed_fixture == @fault.fixture { return @inherited_fixtures + [@fixed_fixture] }
-  @inherited_fixtures + [@fault.fixture, @fixed_fixture]
+  var fixtures = @inherited_fixtures + [@fault.fixture]
+  if @fixed_fixture != @fault.fixture { fixtures.push(@fixed_fixture) }
+  fixtures + @added_fixtures
 }
 
 pub fn Repair.is_for(self, fault: Fault) -> Bool {
