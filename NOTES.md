@@ -18,6 +18,7 @@
 7. Nobody is paid a fee that the treasurer didn't approve.
 8. Only the treasurer says who is on the board and what the apartments share, and only she and the contractor see that contractor's money.
 9. A fixture that a contractor reports fixing on a return visit is under that repair's guarantee until it ends, and they earn no further fee for that fault in that time.
+10. A guarantee never loses a fixture, and gains one only by its own contractor's report of its own return visit.
 
 ## Other rules
 - The contractor quotes the fee with their claim, and the treasurer approves it before the work counts.

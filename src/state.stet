@@ -397,6 +397,12 @@ pub State is saved_state.Stored {
     )
     proved require kept_standing
 
+    kept_added = tx.keeps_rule(
+      "a guarantee loses no fixture, and gains only the one in its own return visit's report",
+      only_visits_add_fixtures(before, after),
+    )
+    proved require kept_added
+
     kept_in_time =
       tx.keeps_rule("held money isn't released early", releases_are_due(before, after, tx.now))
     proved require kept_in_time
@@ -460,10 +466,14 @@ pub State is saved_state.Stored {
     refuser_pays = refuser_pays_and_is_not_paid(before, after)
     tx.guard_rule("whoever refused pays for the replacement, and isn't paid for it", refuser_pays)
 
+    is_own_addition = only_its_contractor_adds(before, after, tx.user_id)
+    tx.guard_rule("only its own contractor adds to a guarantee", is_own_addition)
+
     // Only the tests that break a rule on purpose skip these, as package.stet makes sure.
     if not tx.skips_proof {
       proved require if before.is_sound() { after.is_sound() }
       proved require if before.is_sound() { refuser_pays }
+      proved require if before.is_sound() { is_own_addition }
       proved require if before.is_sound() { fees_cover_every_complaint(before, after) }
       proved require if before.is_sound() { claimants_guaranteed_no_complaint(before, after) }
     }

@@ -542,6 +542,43 @@ test "what's fixed on a return visit is under the failed repair's guarantee" {
     == "what's fixed on a return visit is under the failed repair's guarantee"
 }
 
+fn set_added(edit state: State, repair_id: Str, fixtures: [Text]) {
+  expect state.repairs.update(repair_id, repair => repair.added_fixtures = fixtures)
+}
+
+fn broken_by_visit(before: State, named: Str, added: [Text], repair_id: Str = "tara's") -> Text? {
+  broken_from(before, "tara", state => {
+    report_visit(edit state, named)
+    set_added(edit state, repair_id, added)
+  })
+}
+
+test "a guarantee loses no fixture, and gains only the one in its own return visit's report" {
+  rule = "a guarantee loses no fixture, and gains only the one in its own return visit's report"
+  var before = society()
+  set_added(edit before, "tara's", ["tank"])
+  expect broken_by_visit(before, "sink", ["tank", "sink"]) is none
+  expect broken_by_visit(before, "sink", ["sink"]) == rule
+  expect broken_by_visit(before, "sink", ["sink", "tank"]) == rule
+  expect broken_by_visit(before, "sink", ["tank", "sink", "roof"]) == rule
+  expect broken_by_visit(before, "drain", ["tank", "drain"]) == rule
+  expect broken_by_visit(before, "drain", ["drain"], "repaired") == rule
+
+  // These come with no report of a visit.
+  expect broken_from(before, "meera", state => set_added(edit state, "tara's", [])) == rule
+  expect broken_from(before, "tara", state => set_added(edit state, "tara's", ["tank", "sink"]))
+    == rule
+  wider = Repair { ..repair_for(ravis_quote), added_fixtures: ["sink"] }
+  expect broken_by("ravi", state => report_job(edit state, "approved", wider)) == rule
+}
+
+test "only its own contractor adds to a guarantee" {
+  // No history leads to such a board, where Tara was sent back to Ravi's repair.
+  var before = society()
+  expect before.repairs.update("tara's", repair => repair.contractor = "ravi")
+  expect broken_by_visit(before, "sink", ["sink"]) == "only its own contractor adds to a guarantee"
+}
+
 // No history leads to such a board, where the refusal isn't by the failed repair's contractor.
 fn society_refused_by(contractor: Str) -> State {
   var state = society()

@@ -100,6 +100,22 @@ fn repairs_stand(before: State, after: State) -> Bool {
   })
 }
 
+// `repairs_stand` keeps a guarantee's other fixtures as they are.
+fn only_visits_add_fixtures(before: State, after: State) -> Bool {
+  after.repairs.all_changes(before.repairs, (id, old_row, new_row) => {
+    later = new_row else return true
+    earlier = old_row else return later.added_fixtures.is_empty()
+    if later.added_fixtures == earlier.added_fixtures { return true }
+    visit_id = earlier.open_return else return false
+    before.jobs.get(visit_id) is some(visit)
+      and visit.kind == :return_visit(id)
+      and visit.stage is :sent_back(_)
+      and after.jobs.get(visit_id)?.stage is some(:fixed(report))
+      and not earlier.has_fixture(report.fixture)
+      and later.added_fixtures == earlier.added_fixtures + [report.fixture]
+  })
+}
+
 fn releases_are_due(before: State, after: State, now: Moment) -> Bool {
   all_edits(before, after, (_, earlier, later) => {
     later.payment.released == earlier.payment.released

@@ -79,6 +79,13 @@ fn refuser_pays_and_is_not_paid(before: State, after: State) -> Bool {
   })
 }
 
+// The code lets whoever was sent back report. This goes by whose guarantee it is.
+fn only_its_contractor_adds(before: State, after: State, user_id: Str) -> Bool {
+  all_edits(before, after, (_, earlier, later) => {
+    later.added_fixtures == earlier.added_fixtures or earlier.contractor == user_id
+  })
+}
+
 // Whichever fixture a leak showed in, the fee for its job buys a guarantee against it.
 spec fn fees_cover_every_complaint(before: State, after: State) -> Bool {
   every id: Text {
