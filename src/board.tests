@@ -458,3 +458,35 @@ test "a fixture that a return visit added is covered until the very moment that 
   release_if_due(edit state, repair, on_day(180))
   expect fee_parts(state, repair) == (5000, 0, 0)
 }
+
+test "a return visit can't add a fixture whose guarantee ended after the visit opened" {
+  (opened, refusal) = each<(Moment, Text?)>((on_day(30) - 1ms, "guaranteed"), (on_day(30), none))
+  by = each(Contractor.ravi, Contractor.salim)
+  var state = board_with_30_days()
+  _ = fix_leak(edit state, "stack", by, 5000, on_day(0))
+  _ = fix_leak(edit state, "wall", :ravi, 5000, on_day(20))
+  visit = leak(edit state, "wall", opened)
+  expect try_report(edit state, visit, fixing("stack", on_day(35))) == refusal
+}
+
+test "a return visit can't add a fixture of a repair that awaits a return past its guarantee" {
+  var state = board_with_30_days()
+  _ = fix_leak(edit state, "roof", :ravi, 5000, on_day(0))
+  earlier = leak(edit state, "roof", on_day(1))
+  finish(edit state, earlier, fixing("stack", on_day(1)))
+  _ = fix_leak(edit state, "wall", :ravi, 5000, on_day(20))
+  _ = leak(edit state, "roof", on_day(29))
+  visit = leak(edit state, "wall", on_day(35))
+  expect try_report(edit state, visit, fixing("stack", on_day(35))) == "guaranteed"
+  expect try_report(edit state, visit, fixing("roof", on_day(35))) == "other_job"
+}
+
+test "a return visit that's reported after the guarantee has ended doesn't prolong it" {
+  var state = board_with_30_days()
+  repair = fix_leak(edit state, "wall", :ravi, 5000, on_day(0))
+  visit = leak(edit state, "wall", on_day(29))
+  finish(edit state, visit, fixing("stack", on_day(35)))
+  expect state.repair(repair).added_fixtures == ["stack"]
+  id = leak(edit state, "stack", on_day(35))
+  expect state.jobs.get(id)?.kind is some(:paid)
+}

@@ -684,6 +684,33 @@ test "each return visit may add a fixture, and complaints of any of them share a
   })
 }
 
+test "when a visit's report and a complaint name a pipe at once, it's guaranteed or paid, not both" {
+  with_return_visit((Society { meera, bina, ravi, .. }, _, visit) => {
+    replies = simulate(only: [], () => tasks.map_index(2, i => {
+      if i == 0 { report_fixing(ravi, visit, "stack") } else { complain(bina, "stack") }
+    }))
+
+    outcome = (replies[0].status(), replies[1].text_at("job.kind"), added_fixtures(ravi))
+    expect outcome == (200, "return_visit", `["stack"]`) or outcome == (409, "paid", "[]")
+    expect meera.get("/jobs?fixture=stack").int_at("items.size") == 1
+  })
+}
+
+test "when two return visits name one pipe at the same time, one guarantee gains it" {
+  with_return_visit((people, _, visit) => {
+    _ = people.repair_pipe("drain", people.salim, 5000)
+    (contractors, visits) = ([people.ravi, people.salim], [visit, job_from(people.asha, "drain")])
+    statuses = simulate(only: [], () => tasks.map_index(2, i => {
+      report_fixing(contractors[i], visits[i], "stack").status()
+    }))
+
+    expect statuses.sorted() == [200, 409]
+    for i in 0..2 {
+      expect added_fixtures(contractors[i]) == if statuses[i] == 200 { `["stack"]` } else { "[]" }
+    }
+  })
+}
+
 test "totals show what each fixture has cost, and what each contractor is owed" {
   with_repair(people => {
     Society { meera, asha, ravi, salim, .. } = people

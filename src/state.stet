@@ -6,7 +6,7 @@ import json { Json }
 import server/saved_state { Tx }
 import server/store
 import ./building { Apartment, Fault, Fixture }
-import ./job { Complaint, Job, Terms }
+import ./job { Complaint, Job, Report, Terms }
 import ./repair { net_forfeit, Repair }
 
 pub type Role = treasurer | contractor | resident(Home)
@@ -391,6 +391,12 @@ pub State is saved_state.Stored {
     )
     proved require kept_paid_once
 
+    kept_added_free = tx.keeps_rule(
+      "a return visit adds no fixture that's guaranteed or has its own job",
+      visits_add_free_fixtures(before, after),
+    )
+    proved require kept_added_free
+
     kept_standing = tx.keeps_rule(
       "a fee and its guarantee stand, and released money isn't taken back",
       repairs_stand(before, after),
@@ -476,6 +482,7 @@ pub State is saved_state.Stored {
       proved require if before.is_sound() { is_own_addition }
       proved require if before.is_sound() { fees_cover_every_complaint(before, after) }
       proved require if before.is_sound() { claimants_guaranteed_no_complaint(before, after) }
+      proved require if before.is_sound() { added_fixtures_earn_no_fee(before, after) }
     }
   }
 }

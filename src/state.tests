@@ -572,6 +572,11 @@ test "a guarantee loses no fixture, and gains only the one in its own return vis
   expect broken_by("ravi", state => report_job(edit state, "approved", wider)) == rule
 }
 
+test "a return visit adds no fixture that's guaranteed or has its own job" {
+  rule = "a return visit adds no fixture that's guaranteed or has its own job"
+  for named in ["stack", "roof"] { expect broken_by_visit(society(), named, [named]) == rule }
+}
+
 test "only its own contractor adds to a guarantee" {
   // No history leads to such a board, where Tara was sent back to Ravi's repair.
   var before = society()

@@ -57,10 +57,8 @@ fn reports_make_repairs(before: State, after: State) -> Bool {
 
 // A return visit makes no repair, so the one that failed has to answer for what was fixed.
 fn visits_are_guaranteed(before: State, after: State) -> Bool {
-  all_steps(before, after, (_, earlier, later) => {
-    (:return_visit(id), :sent_back(_), :fixed(report)) =
-      (earlier.kind, earlier.stage, later.stage) else return true
-    after.repair(id).has_fixture(report.fixture)
+  all_visit_reports(before, after, (failed_id, _, report) => {
+    after.repair(failed_id).has_fixture(report.fixture)
   })
 }
 
@@ -84,6 +82,16 @@ fn other_fixtures_are_not_paid_twice(before: State, after: State) -> Bool {
     before.job_under_way(fault) is none
       and (blamed is none or blamed?.0 == job.failed_repair())
       and not before.has_guaranteed(repair.contractor, fault, job.opened_at)
+  })
+}
+
+// Otherwise a contractor could take over a rival's guarantee, or a fault that's being paid for.
+fn visits_add_free_fixtures(before: State, after: State) -> Bool {
+  all_visit_reports(before, after, (failed_id, visit, report) => {
+    fault = Fault { ..visit.fault, fixture: report.fixture }
+    before.repair(failed_id).has_fixture(report.fixture)
+      or (before.job_under_way(fault) is none
+        and before.repair_to_blame(fault, visit.opened_at) is none)
   })
 }
 
@@ -168,5 +176,19 @@ inline fn all_edits(before: State, after: State, rule: fn(Str, Repair, Repair) -
   after.repairs.all_changes(before.repairs, (id, old_row, new_row) => {
     earlier = old_row else return true
     new_row is some(later) and rule(id, earlier, later)
+  })
+}
+
+// Whether each new report of a return visit passes `rule`, which also gets the failed repair's id
+// and the visit.
+inline fn all_visit_reports(
+  before: State,
+  after: State,
+  rule: fn(Str, Job, Report) -> Bool,
+) -> Bool {
+  all_steps(before, after, (_, earlier, later) => {
+    (:return_visit(failed_id), :sent_back(_), :fixed(report)) =
+      (earlier.kind, earlier.stage, later.stage) else return true
+    rule(failed_id, earlier, report)
   })
 }

@@ -8,6 +8,7 @@ spec fn State.is_sound(self) -> Bool {
     and @has_no_paid_job_under_guarantee()
     and @blames_the_guarantor()
     and @waits_only_for_own_returns()
+    and @has_no_quote_for_own_addition()
 }
 
 pub proof fn new_board_is_sound() { claim State {}.is_sound() }
@@ -67,6 +68,32 @@ spec fn State.waits_only_for_own_returns(self) -> Bool {
   }
 }
 
+// That includes a quote that was made before the return visit added the fixture.
+spec fn State.has_no_quote_for_own_addition(self) -> Bool {
+  every id: Text {
+    every fault: Fault {
+      if @jobs.row(id) is some(job)
+          and job.quote() is some(quote)
+          and @has_added(quote.contractor, fault, job.opened_at) {
+        fault != job.fault
+          and not (job.failed_repair() is some(failed_id)
+            and @repairs.row(failed_id) is some(failed)
+            and failed.is_for(fault))
+      }
+    }
+  }
+}
+
+// Whether a return visit added the fault to a guarantee of the contractor's that hadn't ended.
+spec fn State.has_added(self, contractor: Text, fault: Fault, at: Moment) -> Bool {
+  any id: Text {
+    @repairs.row(id) is some(repair)
+      and repair.contractor == contractor
+      and repair.added_fixtures.has(fault.fixture)
+      and repair.covers(fault, at)
+  }
+}
+
 // The code finds whose money to take from the failed repair. This goes by the refusal's record.
 fn refuser_pays_and_is_not_paid(before: State, after: State) -> Bool {
   all_new_repairs(before, after, (id, replacement) => {
@@ -112,6 +139,21 @@ spec fn claimants_guaranteed_no_complaint(before: State, after: State) -> Bool {
             and repair.contractor == quote.contractor {
           not repair.covers(fault, job.opened_at)
         }
+      }
+    }
+  }
+}
+
+// What a contractor added to their guarantee on a return visit is in no repair that they're paid
+// for, whether it was complained of, named in the report or taken over.
+spec fn added_fixtures_earn_no_fee(before: State, after: State) -> Bool {
+  every id: Text {
+    every fault: Fault {
+      if before.repairs.row(id) is none
+          and after.repairs.row(id) is some(repair)
+          and before.jobs.row(id) is some(job)
+          and repair.is_for(fault) {
+        not before.has_added(repair.contractor, fault, job.opened_at)
       }
     }
   }
