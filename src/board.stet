@@ -15,6 +15,13 @@ pub fn job_for(edit state: State, fault: Fault, new_id: Str, now: Moment) -> Tex
     result == new_id and state.jobs.row(new_id) is some(job) and job.fault == fault
   }
 
+  // A fault with no job of its own joins the return of the latest repair that awaits one.
+  claim every id: Text {
+    if (old state).job_under_way(fault) is none and is_latest_awaiting(old state, id, fault) {
+      (old state).repairs.row(id)?.open_return == result
+    }
+  }
+
   // The society is never asked to pay again for a fault that any repair still covers.
   claim every id: Text {
     if (old state).repairs.row(id) is some(earlier)
@@ -48,6 +55,13 @@ pub fn job_for(edit state: State, fault: Fault, new_id: Str, now: Moment) -> Tex
 
   state.repairs.put(repair_id, Repair { ..repair, open_return: new_id })
   new_id
+}
+
+// Ids sort as their jobs' ages do.
+spec fn is_latest_awaiting(state: State, id: Text, fault: Fault) -> Bool {
+  state.repairs.row(id) is some(repair) and repair.awaits_return(fault) and every other_id: Text {
+    if state.repairs.row(other_id) is some(other) and other.awaits_return(fault) { other_id <= id }
+  }
 }
 
 pub fn edit_job(edit state: State, id: Str, step: fn(edit Job) fails error.Error) {

@@ -87,7 +87,7 @@ fn key(id: Int) -> Text { id.zero_pad(4) }
 fn complain(edit model: Model, edit state: State, place: Place, symptom: Symptom) {
   failed = model.blame(place, symptom, model.today)
   var joined = model.job_at(place, symptom)
-  for repair in model.repairs_at(place, symptom) {
+  for repair in reverse model.repairs_at(place, symptom) {
     joined = joined else model.return_for(repair.id)
   }
 
@@ -489,4 +489,23 @@ test "a return visit that's reported after the guarantee has ended doesn't prolo
   expect state.repair(repair).added_fixtures == ["stack"]
   id = leak(edit state, "stack", on_day(35))
   expect state.jobs.get(id)?.kind is some(:paid)
+}
+
+// Stores a repair of a wall of the contractor's own and of the stack, and returns its id.
+fn store_repair(edit state: State, by: Contractor, now: Moment) -> Text {
+  id = fix_leak(edit state, "{by}-wall", by, 5000, now)
+  expect state.repairs.update(id, repair => repair.fixed_fixture = "stack")
+  id
+}
+
+test "a complaint that could join the returns of two repairs joins the later repair's" {
+  (walls, day) = (each(["ravi-wall", "salim-wall"], ["salim-wall", "ravi-wall"]), each(3, 40))
+  var state = board_with_30_days()
+  ravis = store_repair(edit state, :ravi, on_day(0))
+  salims = store_repair(edit state, :salim, on_day(1))
+  for wall in walls { _ = leak(edit state, wall, on_day(2)) }
+  expect state.repair(ravis).open_return is not none and state.jobs.size() == 4
+
+  id = leak(edit state, "stack", on_day(day))
+  expect id == state.repair(salims).open_return and state.jobs.size() == 4
 }
