@@ -15,14 +15,17 @@ import ./state { database, State }
 pub fn add_routes(edit router: http.Router<Text>) {
   router.read("GET /jobs", list)
   router.read("GET /jobs/:id", show)
-  router.write("POST /jobs/:id/claim", add_claim)
   router.write("DELETE /jobs/:id/claim", drop_claim)
   router.write("POST /jobs/:id/approve", approve)
   router.write("POST /jobs/:id/refuse", refuse)
   router.write("POST /jobs/:id/cancel", cancel)
 
-  // A replacement's report may edit every repair of the refuser's, all in one change.
-  router.with(http.Options { cpu: 60s }, group => group.write("POST /jobs/:id/report", add_report))
+  // A replacement's claim reads the guarantees on every fixture of the failed repair, and its
+  // report may edit every repair of the refuser's, each in one change.
+  router.with(http.Options { cpu: 60s }, group => {
+    group.write("POST /jobs/:id/claim", add_claim)
+    group.write("POST /jobs/:id/report", add_report)
+  })
 }
 
 pub data Filter is http.Query { fixture: Text?, status: Status?, contractor: Text? }

@@ -11,6 +11,8 @@ data Money is Json { fee: Int, released: Int, held: Int, forfeited: Int, paid_by
 data Totals is Json { money: Money }
 data Complaint is Json { description: Text }
 data Complaints is Json { items: List<Complaint> }
+data Repair is Json { inherited_fixtures: List<Text>, added_fixtures: List<Text> }
+data Repairs is Json { items: List<Repair> }
 data Person { id: Text, api: web.Client }
 
 const largest_fee = 1_000_000_000
@@ -90,6 +92,32 @@ fn recover_from_many_repairs(treasurer: Person) {
   }
 }
 
+// A thousand return visits each add a fixture with the longest id, and a replacement takes them
+// over.
+fn add_many_fixtures(treasurer: Person, first: Person, second: Person) {
+  pipes = List.filled_by(1_000, number => number.zero_pad(64))
+  treasurer.put("/fixtures/wall", `{"kind":"wall","apartments":["101"]}`)
+  have_fixed(treasurer, first, complain(treasurer, "101", "wall"))
+  for pipe in pipes {
+    treasurer.put("/fixtures/{pipe}", `{"kind":"pipe","apartments":["101"]}`)
+    visit = complain(treasurer, "101", "wall")
+    report = json.object().put("work", longest_remark).put("fixture", pipe).finish()
+    _ = first.api.post_json<Job>("/jobs/{visit.id}/report", report)
+  }
+
+  refused = complain(treasurer, "101", "wall")
+  _ = first.api.post_json<Job>("/jobs/{refused.id}/refuse", `{"reason":"Not coming"}`)
+  have_fixed(treasurer, second, refused)
+  expected: List<Repair> = [
+    Repair { inherited_fixtures: pipes, added_fixtures: [] },
+    Repair { inherited_fixtures: [], added_fixtures: pipes },
+  ]
+
+  if treasurer.api.get_json<Repairs>("/repairs?fixture={pipes[999]}").items != expected {
+    panic("the guarantees don't cover what the return visits fixed")
+  }
+}
+
 fn main() {
   var server = start()
   meera = enter("meera", is_new: false)
@@ -129,5 +157,6 @@ fn main() {
   }
 
   recover_from_many_repairs(meera)
+  add_many_fixtures(meera, ravi, salim)
   if exec.stop(server, :term, 10s) is not :exited(0) { panic("the server didn't stop cleanly") }
 }
