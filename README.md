@@ -81,8 +81,10 @@ A `?` marks an optional field.
 
 *Complaints*
 - A complaint opens no paid job while a guarantee covers its fixture and symptom. If it opens a job, that goes to the guaranteeing contractor, with no fee, and they can't claim a fee for it later. Of two guarantees, the newer job's is chosen.
-- A complaint joins the unfinished job for its fixture and symptom. Failing that, it joins the unfinished return or replacement for any repair of that fixture and symptom, even if that began in another of the repair's fixtures, or the guarantee has since ended. Only otherwise does it open a job.
-- A guarantee covers only the job's fixture, the one in the report and, for a replacement, those of the failed repair.
+- A complaint joins the unfinished job for its fixture and symptom. Failing that, it joins the unfinished return or replacement for any repair of that fixture and symptom, even if that began in another of the repair's fixtures, or the guarantee has since ended. Of two such repairs, the newer job's is chosen. Only otherwise does it open a job.
+- A guarantee starts out covering only the job's fixture, the one in the report and, for a replacement, those of the failed repair. It never loses a fixture, and gains only those in the reports of its own return visits.
+- The fixture in a return visit's report is under the failed repair's guarantee, for the same symptom and until the same end. The report makes no repair, and changes no amount.
+- A return visit can't add a fixture that has its own job, or whose other repair awaits a return or was under guarantee at any time since the visit opened. Which of the two refusals it gets is only tested.
 - A report that earns a fee can't name another fixture that has its own job, or that its contractor guaranteed. Nor can it name one under anyone else's guarantee, unless the latest there is the one being replaced.
 
 *Money*
@@ -99,11 +101,11 @@ A `?` marks an optional field.
 - A contractor claims only for themselves, and only they or a treasurer drop the claim. Only a job's contractor reports it.
 - A resident complains only for their own apartment, and opens a job only on a fixture that it shares. Nobody else but a treasurer does either.
 - Only a treasurer approves, cancels, or changes fixtures, terms and other people's roles. Nobody changes their own role, except a treasurer who is named in the settings. That she can do so only as her account is made is tested.
-- The steps behind the routes accept a valid claim, approval or refusal, and a report that names the job's own fixture or a free one. That doesn't rule out a panic or a limit.
+- The steps behind the routes accept a valid claim, approval or refusal, and a report that names a free fixture or its own, which for a return visit is any of the failed repair's. That doesn't rule out a panic or a limit.
 
 *Privacy*
 - A quote's fee and terms make no difference to how a resident or a rival is shown a job, to whether a filter lists it, or to the refusal to show it. What's released, held or forfeited makes no such difference for anyone.
-- Anyone but a treasurer is listed only their own repairs, and has only their own money added up. Their own amounts can still tell them of a rival's after a replacement, as the top of NOTES.md says.
+- Anyone but a treasurer is listed only their own repairs, and has only their own money added up. Their own amounts can still tell them of a rival's after a replacement, as rule 8 in NOTES.md says.
 - These proofs trust each handler to pass the real caller, and don't cover paging, other replies and refusals, or timing.
 
 *After any history*
@@ -111,7 +113,9 @@ A `?` marks an optional field.
 - Whoever is on record as refusing is the failed repair's contractor. They alone lose money to the replacement, and they're never paid for it.
 - If a complaint could join a job when that's reported for a fee, the new guarantee covers it. That one which could join earlier still can is only tested.
 - Nobody claims a job if a complaint that could join it falls under a guarantee of theirs that was running when it opened.
-- These four are proved of a board that started empty under today's rules. Nothing checks rows that an earlier release saved.
+- Only a repair's own contractor adds a fixture to its guarantee.
+- No repair for that fixture and symptom then earns them a fee, if its job opened before the guarantee's end. That the same goes for a fixture which the repair already had is only tested.
+- These six are proved of a board that started empty under today's rules. Nothing checks rows that an earlier release saved.
 
 **Checked on every write** too: each rule in `State.rules`, and that a fixture and symptom have one unfinished job at most. A change that breaks one saves nothing.
 

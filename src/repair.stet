@@ -98,6 +98,15 @@ pub proof fn guarantee_is_as_agreed(
     == (is_in_time and is_same_fault)
 }
 
+// Return visits add just the fixtures that they named, for the same symptom and until the same end.
+pub proof fn additions_are_as_reported(repair: Repair, later: Fault, at: Moment) {
+  spec is_added = repair.added_fixtures.has(later.fixture)
+    and later.symptom == repair.fault.symptom
+    and at < repair.guarantee_ends
+  claim repair.covers(later, at)
+    == (is_added or Repair { ..repair, added_fixtures: [] }.covers(later, at))
+}
+
 // When the held money is to be released. An open return keeps it held, so that a contractor can't
 // wait for the guarantee to end and then refuse.
 pub fn Repair.release_due(self) -> Moment? {
