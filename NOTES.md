@@ -1,13 +1,5 @@
 # Notes
 
-## Open questions for the owner
-- **Should a replacement guarantee all of the failed repair's fixtures?** Today it does, even one that nobody complained of this time, since the board treats them as one leak. For the same reason, whoever guaranteed any of them can't claim it. The alternative is to count only fixtures that were complained of, but then a contractor's duty could grow after their quote.
-- **When a replacement fails too, should the first contractor pay?** Today only the latest refuser does. Say Ravi refuses, Salim replaces him and later refuses too, and Imran charges 4,000. Salim's 600 goes toward that and the society pays 3,400, even if it holds 7,000 of Ravi's and his guarantee still covers the pipe in Imran's report.
-- **Should the treasurer confirm what a report says was fixed?** Today she can't. Ravi can take a paid job for a wet wall, mend the pipe that he guaranteed, leave the pipe out of his report and be paid again. She could only notice that before approving him.
-- **Should names be limited to plain letters?** Today a stranger can sign up as "ravi" spelled with a Cyrillic "а", and the treasurer's list shows two names that look alike. She's safe if she gives a role only to an id that the person has read to her from `GET /me`.
-- **Should a replacement's contractor see its `recovered`?** Today they do, as part of their own repair. When the society pays part of their fee, that amount tells them how much could be taken from the refuser in all.
-- **May a refuser learn their replacement's fee?** Today they do, whenever their held money more than covers it, since that's exactly what they forfeit. Rule 8 would hide a rival's fee, but hiding this would mean hiding the refuser's own money from them.
-
 ## Rules that must always hold
 1. A complaint that matches a guaranteed repair goes first to that contractor, and they aren't paid for it.
 2. The society doesn't pay twice for one leak: neighbours who complain of the same fault share one job, and its fee buys a guarantee for all of them.
@@ -16,7 +8,7 @@
 5. Each fee equals the amounts released, held and forfeited, to the rupee.
 6. Part of each fee is held until its guarantee ends, and then what's left of it is released.
 7. Nobody is paid a fee that the treasurer didn't approve.
-8. Only the treasurer says who is on the board and what the apartments share, and only she and the contractor see that contractor's money.
+8. Only the treasurer says who is on the board and what the apartments share, and only she and the contractor see that contractor's money. There are two exceptions: a replacement's contractor sees its `recovered`, and a refuser may learn their replacement's fee from what they forfeit.
 9. A fixture that a contractor reports fixing on a return visit is under that repair's guarantee until it ends, and they earn no further fee for that fault in that time.
 10. A guarantee never loses a fixture, and gains one only by its own contractor's report of its own return visit.
 
@@ -27,7 +19,8 @@
 - Such a report gets 409 `other_job` if the fixture has its own unfinished job for that symptom. Otherwise it gets 409 `guaranteed` if another repair of that fixture and symptom awaits a return, or was under guarantee at any time since the visit opened. The visit can still be reported without that fixture, or with one that the repair already has.
 - If a contractor neither comes back nor refuses, the treasurer may record a refusal for them after 7 days.
 - The treasurer can't overrule a match. She can cancel a mistaken complaint's job, but can't make it a paid one, even if a different joint of the same pipe is leaking.
-- A complaint names the pipe or wall where the fault shows, and the report of a paid job or a replacement may name another. The guarantee then covers both. If the other one was already under guarantee or has its own job, the report is refused, and the treasurer should cancel the job and complain of the right fixture. The guarantee of the repair that's being replaced doesn't count against it, and nor does an older one on that fixture, unless it's the reporting contractor's own. The service can't tell if a contractor hides what they fixed.
+- A complaint names the pipe or wall where the fault shows, and the report of a paid job or a replacement may name another. The guarantee then covers both. If the other one was already under guarantee or has its own job, the report is refused, and the treasurer should cancel the job and complain of the right fixture. The guarantee of the repair that's being replaced doesn't count against it, and nor does an older one on that fixture, unless it's the reporting contractor's own.
+- The treasurer doesn't confirm what a report says was fixed, and the service can't tell if a contractor hides it.
 - Symptoms come from a fixed list, and match only when they're equal, so a leak isn't seepage.
 - A guarantee starts with the report, and lasts its days of 24 hours. A complaint at the very moment that it ends isn't covered.
 - A job keeps the terms that applied when it was claimed. The held part of a fee is rounded up to a rupee.
@@ -35,13 +28,15 @@
 - Money is forfeited when the replacement is reported. It comes first from the failed repair, and then from the refuser's other repairs, beginning with the guarantee that ends first, and on a tie with the older job. That includes a repair with an unfinished return of its own, even past its guarantee's end.
 - Money that's released, or whose time for release has come, isn't taken. A recorded replacement is never settled again, so nothing that the refuser earns later goes toward it.
 - A repair that loses held money keeps its whole guarantee.
-- A replacement has its own held money and guarantee. That also covers every fixture of the failed repair, except one that has its own unfinished job at the report. Replacements that were recorded before this rule stay as they are.
+- A replacement has its own held money and guarantee. That also covers every fixture of the failed repair, even one that nobody complained of this time, except one that has its own unfinished job at the report. Replacements that were recorded before this rule stay as they are.
+- When a replacement fails too, only the latest refuser pays, since it's their work that failed. The society pays the rest, even while it holds an earlier refuser's money.
 - Where two guarantees cover a fault, the later repair's contractor is sent back.
 - A contractor can't claim a job for a fault that any guarantee of theirs covered when the job opened. A replacement is for every fixture of the failed repair.
 - While a return visit or replacement is unfinished, a complaint of that symptom in any of the failed repair's fixtures joins it, even if another guarantee covers the fixture. If it could join the returns of two repairs, it joins the later repair's, which is the one whose job opened later.
 - An apartment complains once for each job. A second complaint gets 409.
 - Residents see their own apartment's complaints, and the jobs that they complained of or whose fixture they share. Contractors see every job, but its complaints only while it's open or theirs.
 - Nobody is notified. A contractor finds return visits by listing their `sent_back` jobs.
+- Names may be in any script, even if two look alike.
 - There can be several treasurers, and none can change her own role. Accounts and fixtures are never deleted, and there's no reset for a forgotten password.
 - A start with a new `TREASURER_NAME` adds another treasurer. One that names an existing account changes nothing.
 - A contractor who becomes a resident still sees their own money, and can refuse or drop a job of theirs that they can see.

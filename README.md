@@ -43,6 +43,8 @@ call $asha POST /complaints "$leak"   # The second is a return_visit, sent back 
 call $meera GET /totals               # 4000 is released, and 1000 is held.
 ```
 
+**Two names can look alike,** since they may be in any script. A stranger can sign up as "ravi" spelled with a Cyrillic letter. So the treasurer should give a role only to an id that its owner has read out to her, from their `GET /me`.
+
 ## Routes
 A `?` marks an optional field.
 
