@@ -254,8 +254,9 @@ fn recover(edit state: State, sources: [Text], fee: Fee) -> Rupees {
 
   var recovered: Rupees = 0
   for done, id in sources {
-    // Each source so far was emptied before the next was touched, unless the fee has been met.
     invariant recovered <= fee and only_forfeits(old state, state, sources[..done])
+
+    // Each source so far was emptied before the next was touched, unless the fee has been met.
     invariant is_taken_in_turn(old state, state, sources)
     invariant recovered == fee
       or every i in 0..done { state.repairs.row(sources[i])?.payment.held == 0 }
