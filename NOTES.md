@@ -1,5 +1,8 @@
 # Notes
 
+## Open questions
+- Is it all right that confirming tells a resident a little about their neighbours? If a second confirmation still gets 200, another apartment complained of that job and hasn't confirmed. It doesn't say which. The ticket's replies are kept as they are.
+
 ## Rules that must always hold
 1. A complaint that matches a guaranteed repair goes first to that contractor, and they aren't paid for it.
 2. The society doesn't pay twice for one leak: neighbours who complain of the same fault share one job, and its fee buys a guarantee for all of them.
@@ -11,13 +14,16 @@
 8. Only the treasurer says who is on the board and what the apartments share, and only she and the contractor see that contractor's money. There are two exceptions: a replacement's contractor sees its `recovered`, and a refuser may learn their replacement's fee from what they forfeit.
 9. A fixture that a contractor reports fixing on a return visit is under that repair's guarantee until it ends, and they earn no further fee for that fault in that time.
 10. A guarantee never loses a fixture, and gains one only by its own contractor's report of its own return visit.
+11. Where a repair has trials, none of its fee is released until it has passed one, or its guarantee has ended with no return unfinished.
+12. A trial passes early only if every apartment that complained of that job has confirmed, by its resident or a treasurer, and never by whoever reported it.
+13. A guarantee lasts at least as long as its repair's trial, and is lengthened only by its own return visit's report.
 
 ## Other rules
 - The contractor quotes the fee with their claim, and the treasurer approves it before the work counts.
-- 20% of a fee is held for 180 days, until the treasurer sets other terms.
-- A return visit doesn't restart the guarantee. If its report names a fixture that the repair lacks, the guarantee covers that too, for the same symptom and until the same end, and no amount changes. It's then one of the repair's fixtures for every rule. Visits that were reported before this rule added nothing.
+- 20% of a fee is held for 180 days, with no trials, until the treasurer sets other terms.
+- A return visit doesn't restart the guarantee, though its trial may lengthen it. If its report names a fixture that the repair lacks, the guarantee covers that too, for the same symptom and until the same end, and no amount changes. It's then one of the repair's fixtures for every rule. Visits that were reported before this rule added nothing.
 - Such a report gets 409 `other_job` if the fixture has its own unfinished job for that symptom. Otherwise it gets 409 `guaranteed` if another repair of that fixture and symptom awaits a return, or was under guarantee at any time since the visit opened. The visit can still be reported without that fixture, or with one that the repair already has.
-- If a contractor neither comes back nor refuses, the treasurer may record a refusal for them after 7 days.
+- If a contractor neither comes back nor refuses, the treasurer may record a refusal for them after 7 days. She needn't wait while the repair's `failed_visits` is 2 or more, but the complaint still goes to them first.
 - The treasurer can't overrule a match. She can cancel a mistaken complaint's job, but can't make it a paid one, even if a different joint of the same pipe is leaking.
 - A complaint names the pipe or wall where the fault shows, and the report of a paid job or a replacement may name another. The guarantee then covers both. If the other one was already under guarantee or has its own job, the report is refused, and the treasurer should cancel the job and complain of the right fixture. The guarantee of the repair that's being replaced doesn't count against it, and nor does an older one on that fixture, unless it's the reporting contractor's own.
 - The treasurer doesn't confirm what a report says was fixed, and the service can't tell if a contractor hides it.
@@ -40,6 +46,18 @@
 - There can be several treasurers, and none can change her own role. Accounts and fixtures are never deleted, and there's no reset for a forgotten password.
 - A start with a new `TREASURER_NAME` adds another treasurer. One that names an existing account changes nothing.
 - A contractor who becomes a resident still sees their own money, and can refuse or drop a job of theirs that they can see.
-- A removed contractor loses access at once, but keeps their guarantees and held money. Their return visits wait the usual 7 days.
-- A fee is 1 to 1,000,000,000 rupees, the held share 1% to 100%, a guarantee 1 to 36,500 days, a text up to 4,000 bytes and a request's body up to 64 KiB.
+- A removed contractor loses access at once, but keeps their guarantees and held money. Their return visits wait as long as anyone's.
+- A fee is 1 to 1,000,000,000 rupees, the held share 1% to 100%, a guarantee 1 to 36,500 days, a trial 0 to 90 days and no longer than the guarantee, a text up to 4,000 bytes and a request's body up to 64 KiB.
 - An apartment is up to 16 capitals, digits and hyphens, and a fixture's id up to 64 small letters, digits and hyphens.
+
+### Trials
+- A repair has trials if its quote's `trial_days` isn't 0. Claims and repairs from before this rule have 0. A `PUT /terms` that leaves `trial_days` out, or sends null, keeps it, and gets 400 if the guarantee would then be shorter.
+- Each accepted report begins a trial of that many days. A return visit's is for the failed repair, in place of any earlier one, even if that repair has since been replaced.
+- If a trial would outlast the guarantee, the guarantee is lengthened to the trial's end, for every rule. It's never shortened, even if the trial passes early.
+- The whole fee is held until the repair passes a trial. Then whatever is held beyond its usual percentage of the fee is released, and the rest waits for the guarantee's end.
+- A trial passes at the very moment that its time is up, or sooner once every apartment that complained of the reported job has confirmed. What it releases can't be taken from then on. Until then, it goes toward a replacement like other held money.
+- A trial fails if a return visit opens for its repair before it passes. Canceling that job, even after a refusal, leaves the trial as if the job had never opened, with its confirmations. Money that was forfeited meanwhile stays forfeited.
+- A failed trial is over once the replacement is reported, and what's still held waits for the guarantee's end.
+- `failed_visits` counts the trials that return visits began and that have failed, since the repair last passed one. A replacement doesn't reset it.
+- A confirmation is refused with 403 for a contractor or whoever reported the job, whatever their role is now, then 404 if the caller can't see the job, 422 `no_complaint` if the apartment didn't complain of it, and 409 `not_on_trial` if it began no trial or that has passed or failed. As with a complaint, a resident who names another apartment gets 403, and a treasurer who names none gets 400, both before the 404.
+- Confirming again during the trial changes nothing.
