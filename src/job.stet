@@ -7,7 +7,14 @@ pub type Remark = Text
   where not it.is_blank() and it.size <= 4_000, "must be 1 to 4,000 bytes, and not blank"
 
 pub type GuaranteeDays = Int where 1 <= it <= 36_500
-pub data Terms { hold_percent: HoldPercent, guarantee_days: GuaranteeDays }
+pub type TrialDays = Int where 0 <= it <= 90
+
+// With no `trial_days`, there are no trials.
+pub data Terms {
+  hold_percent: HoldPercent,
+  guarantee_days: GuaranteeDays,
+  trial_days: TrialDays = 0,
+} where trial_days <= guarantee_days
 
 // It keeps the society's terms as they were when the contractor claimed the job.
 pub data Quote { contractor: Text, fee: Fee, terms: Terms }

@@ -2,7 +2,7 @@
 import json { Json }
 import ./access { Viewer }
 import ./building { Symptom }
-import ./job { Job, Kind, Quote, Refusal, Stage }
+import ./job { Job, Kind, Quote, Refusal, Stage, Terms }
 
 pub type KindName = paid | return_visit | replacement
 
@@ -23,7 +23,7 @@ table status_of(stage: Stage) -> Status {
   :canceled(_)  => :canceled
 }
 
-pub data QuoteView { fee: Int, hold_percent: Int, guarantee_days: Int }
+pub data QuoteView { fee: Int, hold_percent: Int, guarantee_days: Int, trial_days: Int }
 pub data RefusalView { contractor: Text, recorded_by: Text, reason: Text, made_at: Moment }
 pub data ReportView { fixture: Text, work: Text, made_at: Moment }
 
@@ -64,7 +64,8 @@ pub fn of(viewer: Viewer, id: Str, job: Job) -> JobView {
 fn quote_view(viewer: Viewer, job: Job) -> QuoteView? {
   Quote { contractor, fee, terms } = try job.quote()
   if not viewer.speaks_for(contractor) { return none }
-  QuoteView { fee, hold_percent: terms.hold_percent, guarantee_days: terms.guarantee_days }
+  Terms { hold_percent, guarantee_days, trial_days } = terms
+  QuoteView { fee, hold_percent, guarantee_days, trial_days }
 }
 
 fn refusal_view(viewer: Viewer, job: Job) -> RefusalView? {

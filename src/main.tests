@@ -180,17 +180,42 @@ test "a quote keeps its terms, and is hidden from residents and rivals" {
     Society { meera, asha, ravi, salim, .. } = society()
     id = job_from(asha)
     _ = quote(ravi, id, 500)
-    terms = `{"hold_percent":50,"guarantee_days":365}`
+    terms = `{"hold_percent":50,"guarantee_days":365,"trial_days":14}`
     expect ravi.client.put("/terms", terms).status() == 403
     expect meera.put("/terms", terms).status() == 200
     expect ravi.client.get("/terms").body == terms
     for party in [meera, ravi.client] {
       expect party.get("/jobs/{id}").json_at("quote")
-        == `{"fee":500,"hold_percent":20,"guarantee_days":180}`
+        == `{"fee":500,"hold_percent":20,"guarantee_days":180,"trial_days":0}`
     }
 
     for other in [asha, salim.client] { expect not other.get("/jobs").contains("quote") }
     expect salim.client.get("/jobs/{id}/complaints").int_at("items.size") == 0
+  })
+}
+
+fn set_terms(treasurer: TestClient, guarantee_days: Int, trial_days: Int?) -> Reply {
+  var body = json.object().put("hold_percent", 20).put("guarantee_days", guarantee_days)
+  if trial_days is some(days) { body = body.put("trial_days", days) }
+  treasurer.put("/terms", body.finish())
+}
+
+test "a trial is 0 to 90 days, fits in the guarantee, and stays as it is if it's left out" {
+  with_server(() => {
+    Society { meera, asha, ravi, .. } = society()
+    expect meera.get("/terms").int_at("trial_days") == 0
+    for days in [90, 0, 14] {
+      expect set_terms(meera, 180, days).int_at("trial_days") == days
+    }
+
+    for days in [-1, 91] { expect set_terms(meera, 180, days).status() == 400 }
+    expect set_terms(meera, 20, 21).status() == 400
+    for days in [10, 13] { expect set_terms(meera, days, none).status() == 400 }
+    expect meera.get("/terms").int_at("guarantee_days") == 180
+
+    for days in [14, 90] { expect set_terms(meera, days, none).status() == 200 }
+    expect meera.get("/terms").body == `{"hold_percent":20,"guarantee_days":90,"trial_days":14}`
+    expect quote(ravi, job_from(asha), 500).int_at("quote.trial_days") == 14
   })
 }
 

@@ -1,9 +1,10 @@
 // The routes for the society's terms, which apply to jobs that are claimed from then on.
+import error
 import json { Json }
 import server/http { Request, Response, SignedIn }
 import server/verbs { Verbs }
 import ./access
-import ./job { GuaranteeDays, Terms }
+import ./job { GuaranteeDays, Terms, TrialDays }
 import ./money { HoldPercent }
 import ./state { database }
 
@@ -12,18 +13,39 @@ pub fn add_routes(edit router: http.Router<Text>) {
   router.write("PUT /terms", set)
 }
 
-data TermsBody is Json { hold_percent: HoldPercent, guarantee_days: GuaranteeDays }
+data TermsView is Json { hold_percent: Int, guarantee_days: Int, trial_days: Int }
 
-fn show(caller: SignedIn<Text>) -> TermsBody {
-  state = database.state()
-  _ = access.viewer(state, caller.id)
-  TermsBody { hold_percent: state.terms.hold_percent, guarantee_days: state.terms.guarantee_days }
+fn terms_view(terms: Terms) -> TermsView {
+  Terms { hold_percent, guarantee_days, trial_days } = terms
+  TermsView { hold_percent, guarantee_days, trial_days }
 }
 
-fn set(caller: SignedIn<Text>, request: Request, body: TermsBody) -> Response {
+fn show(caller: SignedIn<Text>) -> TermsView {
+  state = database.state()
+  _ = access.viewer(state, caller.id)
+  terms_view(state.terms)
+}
+
+data NewTerms is Json {
+  hold_percent: HoldPercent,
+  guarantee_days: GuaranteeDays,
+  trial_days: TrialDays?,
+}
+
+fn set(caller: SignedIn<Text>, request: Request, new: NewTerms) -> Response {
   database.write(request, caller, (state, tx) => {
     access.require_treasurer(state, tx.user_id)
-    state.terms = Terms { hold_percent: body.hold_percent, guarantee_days: body.guarantee_days }
-    http.json_of(200, body)
+    trial_days = new.trial_days else state.terms.trial_days
+    if trial_days > new.guarantee_days {
+      fail error.bad_request("trial_days can't be more than guarantee_days")
+    }
+
+    state.terms = Terms {
+      hold_percent: new.hold_percent,
+      guarantee_days: new.guarantee_days,
+      trial_days,
+    }
+
+    http.json_of(200, terms_view(state.terms))
   })
 }
