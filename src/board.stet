@@ -53,7 +53,10 @@ pub fn job_for(edit state: State, fault: Fault, new_id: Str, now: Moment) -> Tex
     stage: :sent_back(repair.contractor),
   })
 
-  state.repairs.put(repair_id, Repair { ..repair, open_return: new_id })
+  var failed = repair
+  failed.pass_trial_if_due(now)
+  failed.open_return = new_id
+  state.repairs.put(repair_id, failed)
   new_id
 }
 
@@ -122,8 +125,9 @@ pub fn finish(edit state: State, id: Str, take report: Report) {
       fail error.conflict("this job isn't under way", code: "not_under_way")
   }
 
+  now = report.made_at
   job.stage = :fixed(report)
-  close(edit state, id, job)
+  close(edit state, id, job, now)
 }
 
 spec fn may_name(state: State, job: Job, report: Report) -> Bool {
@@ -176,7 +180,7 @@ fn pay(edit state: State, id: Str, job: Job, quote: Quote, report: Report) {
     failed = repair_waiting_for(state, failed_id, id)
     shared_fixtures = fixtures_sharing_return(state, failed)
     sources = forfeit_order(state, failed.contractor, failed_id, report.made_at)
-    recovered = recover(edit state, sources, quote.fee)
+    recovered = recover(edit state, sources, quote.fee, report.made_at)
   }
 
   repair = Repair(quote, job.fault, report.fixture, report.made_at, recovered, shared_fixtures)
@@ -244,7 +248,7 @@ fn forfeit_order(state: State, refuser: Str, failed_id: Str, now: Moment) -> Lis
 }
 
 // Forfeits each repair's held money in turn until the fee is met, and returns how much that was.
-fn recover(edit state: State, sources: [Text], fee: Fee) -> Rupees {
+fn recover(edit state: State, sources: [Text], fee: Fee, now: Moment) -> Rupees {
   claim result <= fee
   claim only_forfeits(old state, state, sources)
   claim result == fee or every id in sources { state.repairs.row(id)?.payment.held == 0 }
@@ -271,6 +275,7 @@ fn recover(edit state: State, sources: [Text], fee: Fee) -> Rupees {
 
     if recovered == fee { break }
     var repair = state.repair(id)
+    repair.pass_trial_if_due(now)
     recovered += repair.payment.forfeit_toward(fee - recovered)
     state.repairs.put(id, repair)
   }
@@ -308,19 +313,20 @@ spec fn gave_all_it_could(before: State, after: State, id: Text, fee: Int) -> Bo
     and later.payment.forfeited == earlier.payment.forfeited + min(fee, earlier.payment.held)
 }
 
-pub fn cancel(edit state: State, id: Str, reason: Remark) {
+pub fn cancel(edit state: State, id: Str, reason: Remark, now: Moment) {
   var job = error.found(state.jobs.get(id))
   job.cancel(reason)
-  close(edit state, id, job)
+  close(edit state, id, job, now)
 }
 
 // Saves a finished job, which no longer holds up the money of the repair that it came back for.
-fn close(edit state: State, id: Str, take job: Job) {
+fn close(edit state: State, id: Str, take job: Job, now: Moment) {
   if job.failed_repair() is some(repair_id) {
-    state.repairs.put(repair_id, Repair {
-      ..repair_waiting_for(state, repair_id, id),
-      open_return: none,
-    })
+    var failed = repair_waiting_for(state, repair_id, id)
+    if job.stage is :fixed(_) { failed.trial = none }
+    failed.open_return = none
+    failed.pass_trial_if_due(now)
+    state.repairs.put(repair_id, failed)
   }
 
   state.jobs.put(id, job)
@@ -336,10 +342,9 @@ pub fn release_if_due(edit state: State, id: Str, now: Moment) {
   claim state.repairs.row(id)?.payment.forfeited == (old state).repairs.row(id)?.payment.forfeited
 
   var repair = state.repair(id)
-  if repair.release_due() is some(due) and due <= now {
-    repair.payment.release()
-    state.repairs.put(id, repair)
-  }
+  repair.pass_trial_if_due(now)
+  if repair.release_due() is some(due) and due <= now { repair.payment.release() }
+  state.repairs.put(id, repair)
 }
 
 fn repair_waiting_for(state: State, repair_id: Str, job_id: Str) -> Repair {

@@ -15,6 +15,7 @@ data ModelJob {
   failed: Int?,
   is_refused: Bool = false,
   is_over: Bool = false,
+  is_canceled: Bool = false,
 }
 
 data ModelRepair {
@@ -24,7 +25,18 @@ data ModelRepair {
   symptom: Symptom,
   ends: Int,
   fee: Int,
-  held_at_first: Int,
+  usual_hold: Int,
+  trial_days: Int,
+  released_early: Int,
+}
+
+// `job` is the one whose report began it, and `failed_by` lists the returns that opened meanwhile.
+data ModelTrial {
+  repair: Int,
+  job: Int,
+  ends: Int,
+  failed_by: List<Int> = [],
+  has_passed: Bool = false,
 }
 
 // One rupee, which went from one repair toward the fee of another.
@@ -35,6 +47,7 @@ data Model {
   jobs: List<ModelJob> = [],
   repairs: List<ModelRepair> = [],
   forfeits: List<Forfeit> = [],
+  trials: List<ModelTrial> = [],
 }
 
 fn Model.repair(self, id: Int) -> ModelRepair {
@@ -68,7 +81,37 @@ fn Model.forfeited(self, id: Int) -> Int { @forfeits.count(it => it.from == id) 
 fn Model.held(self, id: Int) -> Int {
   repair = @repair(id)
   if @today >= repair.ends and @return_for(id) is none { return 0 }
-  repair.held_at_first - @forfeited(id)
+  repair.fee - repair.released_early - @forfeited(id)
+}
+
+fn Model.has_failed(self, trial: ModelTrial) -> Bool {
+  trial.failed_by.any(job => not @jobs[job].is_canceled)
+}
+
+// The position of the repair's latest trial, unless that has passed or is over.
+fn Model.trial_of(self, id: Int) -> Int? {
+  at = try @trials.find_last_where(trial => trial.repair == id)
+  is_over = @trials[at].failed_by.any(job => @jobs[job].is_over and not @jobs[job].is_canceled)
+  if @trials[at].has_passed or is_over { none } else { at }
+}
+
+fn Model.begin_trial(edit self, id: Int, job: Int) {
+  days = @repair(id).trial_days
+  if days > 0 {
+    @trials.push(ModelTrial { repair: id, job, ends: @today + days })
+  }
+}
+
+fn Model.pass_trials(edit self) {
+  for at in 0..@repairs.size {
+    ModelRepair { id, fee, usual_hold, .. } = @repairs[at]
+    trial_at = @trial_of(id) else continue
+    trial = @trials[trial_at]
+    if @has_failed(trial) or @today < trial.ends { continue }
+    @trials[trial_at].has_passed = true
+    @repairs[at].released_early =
+      max(@repairs[at].released_early, fee - @forfeited(id) - usual_hold)
+  }
 }
 
 // Meets a replacement's fee a rupee at a time, each from the first in line that still has one.
@@ -95,6 +138,10 @@ fn complain(edit model: Model, edit state: State, place: Place, symptom: Symptom
   expect job_for(edit state, fault, key(model.jobs.size), model.now())
     == key(joined else model.jobs.size)
   if joined is none {
+    if failed is some(id) and model.trial_of(id) is some(at) {
+      model.trials[at].failed_by.push(model.jobs.size)
+    }
+
     model.jobs.push(ModelJob { place, symptom, opened: model.today, failed })
   }
 }
@@ -140,15 +187,21 @@ fn do_paid_work(edit model: Model, edit state: State, id: Int, offer: Offer) {
   }
 
   model.jobs[id].is_over = true
+  Terms { hold_percent, guarantee_days, trial_days } = state.terms
+  usual_release = fee * (100 - hold_percent) / 100
   model.repairs.push(ModelRepair {
     id,
     by,
     places,
     symptom: job.symptom,
-    ends: model.today + state.terms.guarantee_days,
+    ends: model.today + guarantee_days,
     fee,
-    held_at_first: fee - fee * (100 - state.terms.hold_percent) / 100,
+    usual_hold: fee - usual_release,
+    trial_days,
+    released_early: if trial_days == 0 { usual_release } else { 0 },
   })
+
+  model.begin_trial(id, id)
 }
 
 // The code that the board should refuse a return visit's report with, if it names a new place.
@@ -179,8 +232,9 @@ fn come_back(edit model: Model, edit state: State, id: Int, failed: Int, fixed: 
 fn advance_job(edit model: Model, edit state: State, edit dice: random.Rng, id: Int) {
   job = model.jobs[id]
   if dice.below(8) == 0 {
-    cancel(edit state, key(id), "It's dry")
+    cancel(edit state, key(id), "It's dry", model.now())
     model.jobs[id].is_over = true
+    model.jobs[id].is_canceled = true
   } else if job.failed is some(failed) and not job.is_refused {
     by = model.repair(failed).by
     expect state.jobs.get(key(id))?.stage == some(:sent_back(by.name))
@@ -199,9 +253,10 @@ fn advance_job(edit model: Model, edit state: State, edit dice: random.Rng, id: 
 fn take_step(edit model: Model, edit state: State, edit dice: random.Rng) {
   (place, symptom) = (Place.all[dice.below(3)], Symptom.all[dice.below(2)])
   match dice.below(10) {
-    0 => state.terms = Terms {
-      hold_percent: 1 + dice.below(100),
-      guarantee_days: 1 + dice.below(12),
+    0 => {
+      guarantee_days = 1 + dice.below(12)
+      trial_days = if dice.below(3) == 0 { 0 } else { 1 + dice.below(min(guarantee_days, 4)) }
+      state.terms = Terms { hold_percent: 1 + dice.below(100), guarantee_days, trial_days }
     }
     1 | 2 => model.today += 1
     3..=5 => complain(edit model, edit state, place, symptom)
@@ -209,12 +264,15 @@ fn take_step(edit model: Model, edit state: State, edit dice: random.Rng) {
       advance_job(edit model, edit state, edit dice, id)
     }
   }
+
+  model.pass_trials()
 }
 
 fn expect_same_money(model: Model, state: State) {
   expect state.repairs.size() == model.repairs.size
   for expected in model.repairs {
-    Repair { contractor, payment, .. } = state.repair(key(expected.id))
+    Repair { contractor, payment, trial, .. } = state.repair(key(expected.id))
+    expect trial?.ends == model.trial_of(expected.id).map(at => on_day(model.trials[at].ends))
     expect contractor == expected.by.name and payment.fee == expected.fee
     expect payment.held == model.held(expected.id)
     expect payment.forfeited == model.forfeited(expected.id)
@@ -224,7 +282,7 @@ fn expect_same_money(model: Model, state: State) {
 
 test "the board agrees with a plain model" (seed: u64, releases_on_time: Bool) {
   var model = Model {}, state = State {}, dice = random.new(seed)
-  state.terms.guarantee_days = 5
+  state.terms = Terms { hold_percent: 20, guarantee_days: 5, trial_days: dice.below(3) }
   for contractor in Contractor.all { state.roles.put(contractor.name, :contractor) }
   for _ in 0..120 {
     take_step(edit model, edit state, edit dice)
@@ -258,7 +316,7 @@ fn follow_one_leak(edit model: Model, edit state: State, edit dice: random.Rng) 
 // tests that use it ask the board itself, and not the model.
 fn for_each_step(seed: u64, check: fn(State, State, Moment) fails error.Error) {
   var model = Model {}, state = State {}, dice = random.new(seed)
-  state.terms.guarantee_days = 5
+  state.terms = Terms { hold_percent: 20, guarantee_days: 5, trial_days: dice.below(3) }
   for contractor in Contractor.all { state.roles.put(contractor.name, :contractor) }
   for step in 0..200 {
     before = copy state
@@ -508,4 +566,30 @@ test "a complaint that could join the returns of two repairs joins the later rep
 
   id = leak(edit state, "stack", on_day(day))
   expect id == state.repair(salims).open_return and state.jobs.size() == 4
+}
+
+fn board_with_trials() -> State {
+  var state = board_with_30_days()
+  state.terms = Terms { hold_percent: 20, guarantee_days: 180, trial_days: 14 }
+  state
+}
+
+test "a complaint at the very moment that a trial ends doesn't fail it" {
+  (now, parts) = each((on_day(14) - 1ms, (0, 5000, 0)), (on_day(14), (4000, 1000, 0)))
+  var state = board_with_trials()
+  repair = fix_leak(edit state, "wall", :ravi, 5000, on_day(0))
+  visit = leak(edit state, "wall", now)
+  expect state.jobs.get(visit)?.kind == some(:return_visit(repair))
+  release_if_due(edit state, repair, on_day(200))
+  expect fee_parts(state, repair) == parts
+}
+
+test "what a passed trial releases isn't taken, from that very moment" {
+  (now, parts) = each((on_day(14) - 1ms, (0, 4000, 6000)), (on_day(14), (8000, 0, 2000)))
+  var state = board_with_trials()
+  pipe = fix_leak(edit state, "pipe", :ravi, 10_000, on_day(0))
+  _ = fix_leak(edit state, "wall", :ravi, 5000, on_day(1))
+  refuse_leak(edit state, "wall", on_day(2))
+  _ = fix_leak(edit state, "wall", :salim, 11_000, now)
+  expect fee_parts(state, pipe) == parts
 }

@@ -115,7 +115,7 @@ fn refuse(caller: SignedIn<Text>, request: Request, id: Str, given: Reason) -> R
 fn cancel(caller: SignedIn<Text>, request: Request, id: Str, given: Reason) -> Response {
   database.write(request, caller, (state, tx) => {
     access.require_treasurer(state, tx.user_id)
-    board.cancel(edit state, id, given.reason)
+    board.cancel(edit state, id, given.reason, tx.now)
     reply(state, tx.user_id, id)
   })
 }

@@ -51,6 +51,7 @@ data RepairView is Json {
   added_fixtures: List<Text>,
   fixed_at: Moment,
   guarantee_ends: Moment,
+  trial_ends: Moment?,
   open_return: Text?,
   money: Amounts,
 }
@@ -66,6 +67,7 @@ fn repair_view(id: Str, repair: Repair) -> RepairView {
     added_fixtures: repair.added_fixtures,
     fixed_at: repair.fixed_at,
     guarantee_ends: repair.guarantee_ends,
+    trial_ends: repair.trial?.ends,
     open_return: repair.open_return,
     money: amounts(repair.payment),
   }

@@ -6,7 +6,7 @@ import server/scenarios { Reply, TestClient, anonymous, day, kill, move_clock, s
 import server/two_worlds
 import ./building { Symptom }
 import ./scene {
-  Person, Society, approve, complain, job_from, latest_fee, log_in, quote, refuse, report,
+  Person, Society, approve, cancel, complain, job_from, latest_fee, log_in, quote, refuse, report,
   report_fixing, sign_up, society, society_after,
 }
 import ./walk
@@ -733,6 +733,73 @@ test "when two return visits name one pipe at the same time, one guarantee gains
     for i in 0..2 {
       expect added_fixtures(contractors[i]) == if statuses[i] == 200 { `["stack"]` } else { "[]" }
     }
+  })
+}
+
+// Trials last 14 days. Asha and Cyrus complained of a leak in the wall, and Ravi has just fixed it
+// for 5,000. `steps` gets the repair's id.
+fn with_trial(steps: fn(Society, Str)) {
+  with_server(() => {
+    people = society()
+    expect set_terms(people.meera, 180, 14).status() == 200
+    repair = job_from(people.asha, "wall")
+    expect job_from(people.cyrus, "wall") == repair
+    people.have_fixed(repair, people.ravi, 5000)
+    steps(people, repair)
+  })
+}
+
+test "the whole fee is held until the trial's time is up, even across a restart" {
+  with_trial((first, repair) => {
+    expect first.fee_parts(repair) == (0, 5000, 0) and first.trial_ends(repair) == 14
+    expect society_after(day * 14 - 1m).fee_parts(repair) == (0, 5000, 0)
+    kill()
+    move_clock(1m)
+    start([])
+    people = society_after(0s)
+    expect people.fee_parts(repair) == (4000, 1000, 0) and people.trial_ends(repair) is none
+    expect society_after(day * 166).fee_parts(repair) == (5000, 0, 0)
+  })
+}
+
+test "a failed trial's money pays for the replacement, and the rest waits for the guarantee's end" {
+  with_trial((_, repair) => {
+    var people = society_after(day)
+    replacement = people.refused_leak("wall", people.ravi)
+    people = society_after(day * 19)
+    expect people.fee_parts(repair) == (0, 5000, 0) and people.trial_ends(repair) == 14
+    people.have_fixed(replacement, people.salim, 3000)
+    expect people.fee_sources(replacement) == (3000, 0)
+    expect people.fee_parts(repair) == (0, 2000, 3000) and people.trial_ends(repair) is none
+    expect people.fee_parts(replacement) == (0, 3000, 0)
+
+    expect society_after(day * 14).fee_parts(replacement) == (2400, 600, 0)
+    expect society_after(day * 146 - 5m).fee_parts(repair) == (0, 2000, 3000)
+    expect society_after(5m).fee_parts(repair) == (2000, 0, 3000)
+  })
+}
+
+test "money that's held for another repair's trial goes toward a replacement" {
+  with_trial((_, wall) => {
+    var people = society_after(day * 20)
+    pipe = people.repair_pipe("pipe", people.ravi, 10_000)
+    people = society_after(day)
+    people.have_fixed(people.refused_leak("wall", people.ravi), people.salim, 4000)
+    expect people.fee_parts(wall) == (4000, 0, 1000)
+    expect people.fee_parts(pipe) == (0, 7000, 3000)
+    expect society_after(day * 13).fee_parts(pipe) == (5000, 2000, 3000)
+  })
+}
+
+test "canceling the job that failed a trial lets it pass, even after a refusal" {
+  (is_refused, days) = (each(false, true), each(1, 20))
+  with_trial((first, repair) => {
+    id = job_from(first.asha, "wall")
+    if is_refused { expect refuse(first.ravi.client, id).status() == 200 }
+    people = society_after(day * days)
+    expect cancel(people.meera, id).status() == 200
+    expect people.fee_parts(repair) == if days < 14 { (0, 5000, 0) } else { (4000, 1000, 0) }
+    expect society_after(day * 13).fee_parts(repair) == (4000, 1000, 0)
   })
 }
 

@@ -44,6 +44,14 @@ pub fn Payment.release(edit self) {
   @held = 0
 }
 
+pub fn Payment.release_beyond(edit self, kept: Rupees) {
+  claim @held == min(old @held, kept) and @forfeited == old @forfeited
+
+  amount = max(@held - kept, 0)
+  @released += amount
+  @held -= amount
+}
+
 // Puts held money toward a replacement's fee, and returns how much that was.
 pub fn Payment.forfeit_toward(edit self, replacement_fee: Fee) -> Rupees {
   claim @forfeited == old @forfeited + result and @held == old @held - result

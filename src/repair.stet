@@ -1,7 +1,10 @@
 // A finished repair that was paid for, and its guarantee.
 import ./building { Fault }
-import ./job { Quote }
+import ./job { Quote, TrialDays }
 import ./money { Payment, Rupees }
+
+// The time after a report in which a repair has to hold.
+pub data Trial { ends: Moment }
 
 pub data Repair {
   contractor: Text,
@@ -22,7 +25,17 @@ pub data Repair {
 
   // The unfinished job that was opened because this repair failed.
   open_return: Text? = none,
-}
+
+  // A repair with no `trial_days` has no trials, and no use for the fields below.
+  trial_days: TrialDays = 0,
+
+  // The usual percentage of the fee, which passing a trial doesn't release.
+  held_after_trial: Rupees = 0,
+
+  // The latest trial, until it has passed or is over. It has failed if there's an `open_return`, so
+  // canceling that job leaves it as if the job had never opened.
+  trial: Trial? = none,
+} where trial is not some(current) or current.ends <= guarantee_ends
 
 pub fn Repair.new(
   quote: Quote,
@@ -36,12 +49,16 @@ pub fn Repair.new(
 
   claim result.contractor == quote.contractor and result.payment.fee == quote.fee
   claim result.payment.held > 0
-  claim 0 <= result.payment.held * 100 - quote.fee * quote.terms.hold_percent < 100
+  claim 0 <= result.held_after_trial * 100 - quote.fee * quote.terms.hold_percent < 100
+  claim result.payment.held
+    == if quote.terms.trial_days > 0 { quote.fee } else { result.held_after_trial }
   claim every fixture: Text {
     result.inherited_fixtures.has(fixture)
       == (shared_fixtures.has(fixture) and fixture != fault.fixture and fixture != fixed_fixture)
   }
 
+  trial_days = quote.terms.trial_days
+  usual = Payment(quote.fee, quote.terms.hold_percent, recovered)
   Repair {
     contractor: quote.contractor,
     fault,
@@ -49,7 +66,10 @@ pub fn Repair.new(
     inherited_fixtures: shared_fixtures.filter(it => it != fault.fixture and it != fixed_fixture),
     fixed_at: now,
     guarantee_ends: now + 24h * quote.terms.guarantee_days,
-    payment: Payment(quote.fee, quote.terms.hold_percent, recovered),
+    payment: if trial_days > 0 { Payment(quote.fee, 100, recovered) } else { usual },
+    trial_days,
+    held_after_trial: usual.held,
+    trial: if trial_days > 0 { Trial { ends: now + 24h * trial_days } } else { none },
   }
 }
 
@@ -107,8 +127,22 @@ pub proof fn additions_are_as_reported(repair: Repair, later: Fault, at: Moment)
     == (is_added or Repair { ..repair, added_fixtures: [] }.covers(later, at))
 }
 
-// When the held money is to be released. An open return keeps it held, so that a contractor can't
-// wait for the guarantee to end and then refuse.
+// When the trial passes by itself, unless it has failed.
+pub fn Repair.pass_due(self) -> Moment? {
+  if @open_return is none { @trial?.ends } else { none }
+}
+
+// A trial passes at the very moment that its time is up, but the step that records that may run
+// late. So call this before failing a repair's trial or taking its money.
+pub fn Repair.pass_trial_if_due(edit self, now: Moment) {
+  if @pass_due() is some(due) and due <= now {
+    @trial = none
+    @payment.release_beyond(@held_after_trial)
+  }
+}
+
+// When the last of the held money is to be released. An open return keeps it held, so that a
+// contractor can't wait for the guarantee to end and then refuse.
 pub fn Repair.release_due(self) -> Moment? {
   if @payment.held > 0 and @open_return is none { @guarantee_ends } else { none }
 }

@@ -132,24 +132,35 @@ pub fn Society.refused_leak(self, pipe: Str, contractor: Person) -> Text {
 }
 
 data Money { released: Int, held: Int, forfeited: Int, recovered: Int, paid_by_society: Int }
-data ListedRepair is Json { id: Text, money: Money }
 
-fn Society.money(self, id: Str) -> Money {
+data ListedRepair is Json { id: Text, fixed_at: Moment, trial_ends: Moment?, money: Money }
+
+fn Society.listed(self, id: Str) -> ListedRepair {
   repairs = json.decode<List<ListedRepair>>(@meera.get("/repairs").json_at("items")) catch e {
     panic("the repairs can't be read: {e}")
   }
 
-  repairs.first_where(repair => repair.id == id)?.money else panic("no such repair")
+  repairs.first_where(repair => repair.id == id) else panic("no such repair")
 }
 
 // The released, held and forfeited parts of a repair's fee.
 pub fn Society.fee_parts(self, id: Str) -> (Int, Int, Int) {
-  Money { released, held, forfeited, .. } = @money(id)
+  Money { released, held, forfeited, .. } = @listed(id).money
   (released, held, forfeited)
 }
 
 // How much of a repair's fee was recovered, and how much the society paid.
 pub fn Society.fee_sources(self, id: Str) -> (Int, Int) {
-  Money { recovered, paid_by_society, .. } = @money(id)
+  Money { recovered, paid_by_society, .. } = @listed(id).money
   (recovered, paid_by_society)
+}
+
+// The day on which a repair's trial ends, where it was fixed on day 0.
+pub fn Society.trial_ends(self, id: Str) -> Int? {
+  repair = @listed(id)
+  repair.trial_ends.map(ends => (ends - repair.fixed_at).seconds() / 86_400)
+}
+
+pub fn cancel(treasurer: TestClient, id: Str) -> Reply {
+  treasurer.post("/jobs/{id}/cancel", `{"reason":"It's dry"}`)
 }

@@ -1,13 +1,13 @@
 // The stored data, and the rules that every change to it has to pass. Each rule is a function in
 // rules/.
-part rules/fees, rules/forfeits, rules/history, rules/jobs, rules/people
+part rules/fees, rules/forfeits, rules/history, rules/jobs, rules/people, rules/trials
 
 import json { Json }
 import server/saved_state { Tx }
 import server/store
 import ./building { Apartment, Fault, Fixture }
-import ./job { Complaint, Job, Report, Terms }
-import ./repair { net_forfeit, Repair }
+import ./job { Complaint, Job, Report, Stage, Terms }
+import ./repair { net_forfeit, Repair, Trial }
 
 pub type Role = treasurer | contractor | resident(Home)
 pub data Home { apartment: Apartment }
@@ -55,7 +55,7 @@ pub RepairIndexes is store.Indexes<Text, Repair> {
     }
 
     if repair.payment.held > 0 { @held_from.add(repair.contractor) }
-    @release.add(repair.release_due())
+    @release.add(repair.pass_due() else repair.release_due())
   }
 }
 
@@ -430,6 +430,25 @@ pub State is saved_state.Stored {
       only_returns_hold_money(before, after),
     )
     proved require kept_let_go
+
+    // rules/trials.stet
+    kept_on_trial = tx.keeps_rule(
+      "a new repair is on trial for the agreed days",
+      trials_are_as_agreed(before, after, tx.now),
+    )
+    proved require kept_on_trial
+
+    kept_tried = tx.keeps_rule(
+      "a trial stands until it passes or its return is reported",
+      trials_stand(before, after, tx.now),
+    )
+    proved require kept_tried
+
+    kept_passed = tx.keeps_rule(
+      "a trial whose time is up passes before anything else happens to its repair",
+      due_trials_pass(before, after, tx.now),
+    )
+    proved require kept_passed
 
     // rules/forfeits.stet
     kept_held_first = tx.keeps_rule(

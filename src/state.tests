@@ -604,3 +604,94 @@ test "whoever refused pays for the replacement, and isn't paid for it" {
   for id in ["failed", "repaired"] { forfeit(edit before, id, 1000) }
   expect broken_by_fixing(before, "replacement", salims_quote, "wall") == rule
 }
+
+const trial_quote = Quote { ..ravis_quote, terms: Terms { ..ravis_quote.terms, trial_days: 14 } }
+
+// Ravi's approved job has trials, his repair "repaired" is on trial, and Tara's has failed one.
+fn society_on_trial() -> State {
+  var state = society()
+  set_stage(edit state, "approved", :approved(trial_quote))
+  state.repairs.put("repaired", repair_for(trial_quote, fixture: "pump"))
+  state.repairs.put("tara's", Repair {
+    ..repair_for(Quote { ..trial_quote, contractor: "tara" }, fixture: "drain"),
+    open_return: "visit",
+  })
+
+  state
+}
+
+fn broken_on_trial(user_id: Str, later_by: Duration = 0s, make_edit: fn(edit State)) -> Text? {
+  broken_from(society_on_trial(), user_id, later_by, make_edit)
+}
+
+fn broken_by_new_repair(repair: Repair) -> Text? {
+  broken_on_trial("ravi", state => report_job(edit state, "approved", repair))
+}
+
+test "a new repair is on trial for the agreed days, with its whole fee held" {
+  (rule, share) = (
+    "a new repair is on trial for the agreed days",
+    "a new repair holds the agreed share of its fee",
+  )
+  repair = repair_for(trial_quote)
+  expect broken_by_new_repair(repair) is none
+  expect broken_by_new_repair(repair_for(ravis_quote)) == share
+  expect broken_by_new_repair(Repair { ..repair, held_after_trial: 999 }) == share
+  expect broken_by_new_repair(Repair { ..repair, trial: none }) == rule
+  expect broken_by_new_repair(Repair { ..repair, trial: Trial { ends: Moment.epoch() } }) == rule
+  expect broken_by_new_repair(Repair { ..repair, trial_days: 1 }) == rule
+}
+
+test "a repair keeps the terms of its trials" {
+  rule = "a fee and its guarantee stand, and released money isn't taken back"
+  expect broken_on_trial("", state => edit_repair(edit state, it => it.trial_days = 0)) == rule
+  expect broken_on_trial("", state => edit_repair(edit state, it => it.held_after_trial = 1))
+    == rule
+}
+
+fn pass(edit state: State, id: Str, kept: Int = 1000) {
+  expect state.repairs.update(id, repair => {
+    repair.trial = none
+    repair.payment.release_beyond(kept)
+  })
+}
+
+test "a trial releases money only once it passes, and only beyond the usual share" {
+  (rule, fortnight) = ("held money isn't released early", 24h * 14)
+  expect broken_on_trial("", fortnight, state => pass(edit state, "repaired")) is none
+  expect broken_on_trial("", fortnight - 1ms, state => pass(edit state, "repaired")) == rule
+  for kept in [999, 1001] {
+    expect broken_on_trial("", fortnight, state => pass(edit state, "repaired", kept)) == rule
+  }
+
+  expect broken_on_trial("", fortnight, state => pass(edit state, "tara's")) == rule
+  expect broken_on_trial("meera", fortnight, state => {
+    set_stage(edit state, "visit", :canceled("It's dry"))
+    set_open_return(edit state, "tara's", none)
+    pass(edit state, "tara's")
+  }) is none
+}
+
+test "a trial stands until it passes or its return is reported" {
+  rule = "a trial stands until it passes or its return is reported"
+  for trial in [none, some(Trial { ends: Moment.epoch() })] {
+    expect broken_on_trial("", state => edit_repair(edit state, it => it.trial = trial)) == rule
+  }
+
+  expect broken_on_trial("", 24h * 14, state => pass(edit state, "repaired", 5000)) == rule
+  expect broken_on_trial("tara", state => report_visit(edit state, "drain")) == rule
+}
+
+test "a trial whose time is up passes before anything else happens to its repair" {
+  (later_by, broken) = each<(Duration, Text?)>(
+    (24h * 14 - 1ms, none),
+    (24h * 14, "a trial whose time is up passes before anything else happens to its repair"),
+  )
+  expect broken_on_trial("salim", later_by, state => {
+    forfeit(edit state, "failed", 1000)
+    forfeit(edit state, "repaired", 500)
+    var replacement = repair_for(salims_quote, 1500, "wall")
+    replacement.guarantee_ends += later_by
+    report_job(edit state, "replacement", replacement)
+  }) == broken
+}

@@ -35,11 +35,14 @@ fn guarantees_are_as_agreed(before: State, after: State, now: Moment) -> Bool {
   })
 }
 
-// The held part is the quote's percentage of the fee, rounded up by less than a rupee.
+// The usual part is the quote's percentage of the fee, rounded up by less than a rupee. A repair
+// that's on trial holds the rest too.
 fn holds_are_as_agreed(before: State, after: State) -> Bool {
   all_new_repairs(before, after, (id, repair) => {
     before.jobs.get(id)?.stage is some(:approved(quote))
-      and 0 <= repair.payment.held * 100 - quote.fee * quote.terms.hold_percent < 100
+      and 0 <= repair.held_after_trial * 100 - quote.fee * quote.terms.hold_percent < 100
+      and repair.payment.held
+        == if quote.terms.trial_days > 0 { quote.fee } else { repair.held_after_trial }
   })
 }
 
@@ -102,6 +105,8 @@ fn repairs_stand(before: State, after: State) -> Bool {
       and later.fixed_fixture == earlier.fixed_fixture
       and later.inherited_fixtures == earlier.inherited_fixtures
       and later.guarantee_ends == earlier.guarantee_ends
+      and later.trial_days == earlier.trial_days
+      and later.held_after_trial == earlier.held_after_trial
       and later.payment.fee == earlier.payment.fee
       and later.payment.recovered == earlier.payment.recovered
       and later.payment.released >= earlier.payment.released
@@ -128,6 +133,8 @@ fn releases_are_due(before: State, after: State, now: Moment) -> Bool {
   all_edits(before, after, (_, earlier, later) => {
     later.payment.released == earlier.payment.released
       or (now >= earlier.guarantee_ends and earlier.open_return is none)
+      or (is_passed(after, earlier, later, now)
+        and later.payment.released == released_by_passing(earlier))
   })
 }
 
