@@ -319,11 +319,15 @@ pub fn cancel(edit state: State, id: Str, reason: Remark, now: Moment) {
   close(edit state, id, job, now)
 }
 
-// Saves a finished job, which no longer holds up the money of the repair that it came back for.
+// Saves a finished job, which no longer holds up the money of the repair that it came back for. A
+// return visit's report puts that repair on trial again, and a replacement's ends its trial.
 fn close(edit state: State, id: Str, take job: Job, now: Moment) {
   if job.failed_repair() is some(repair_id) {
     var failed = repair_waiting_for(state, repair_id, id)
-    if job.stage is :fixed(_) { failed.trial = none }
+    if job.stage is :fixed(_) {
+      if job.kind is :return_visit(_) { failed.begin_trial(now) } else { failed.trial = none }
+    }
+
     failed.open_return = none
     failed.pass_trial_if_due(now)
     state.repairs.put(repair_id, failed)

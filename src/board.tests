@@ -225,8 +225,14 @@ fn come_back(edit model: Model, edit state: State, id: Int, failed: Int, fixed: 
 
   model.jobs[id].is_over = true
   for edit repair in model.repairs {
-    if repair.id == failed { repair.places.push_unique(fixed) }
+    if repair.id != failed { continue }
+    repair.places.push_unique(fixed)
+    if repair.trial_days > 0 {
+      repair.ends = max(repair.ends, model.today + repair.trial_days)
+    }
   }
+
+  model.begin_trial(failed, id)
 }
 
 fn advance_job(edit model: Model, edit state: State, edit dice: random.Rng, id: Int) {
@@ -271,7 +277,8 @@ fn take_step(edit model: Model, edit state: State, edit dice: random.Rng) {
 fn expect_same_money(model: Model, state: State) {
   expect state.repairs.size() == model.repairs.size
   for expected in model.repairs {
-    Repair { contractor, payment, trial, .. } = state.repair(key(expected.id))
+    Repair { contractor, payment, trial, guarantee_ends, .. } = state.repair(key(expected.id))
+    expect guarantee_ends == on_day(expected.ends)
     expect trial?.ends == model.trial_of(expected.id).map(at => on_day(model.trials[at].ends))
     expect contractor == expected.by.name and payment.fee == expected.fee
     expect payment.held == model.held(expected.id)
@@ -582,6 +589,33 @@ test "a complaint at the very moment that a trial ends doesn't fail it" {
   expect state.jobs.get(visit)?.kind == some(:return_visit(repair))
   release_if_due(edit state, repair, on_day(200))
   expect fee_parts(state, repair) == parts
+}
+
+test "a return visit that's reported as a trial ends begins another, within the same guarantee" {
+  var state = board_with_trials()
+  repair = fix_leak(edit state, "wall", :ravi, 5000, on_day(0))
+  visit = leak(edit state, "wall", on_day(14))
+  expect fee_parts(state, repair) == (4000, 1000, 0) and state.repair(repair).trial is none
+  finish(edit state, visit, fixing("wall", on_day(14)))
+  expect state.repair(repair).trial?.ends == on_day(28)
+  release_if_due(edit state, repair, on_day(180) - 1ms)
+  expect fee_parts(state, repair) == (4000, 1000, 0)
+  release_if_due(edit state, repair, on_day(180))
+  expect fee_parts(state, repair) == (5000, 0, 0)
+}
+
+test "a lengthened guarantee covers a fixture that its visit added, and bars its contractor's claim" {
+  var state = board_with_trials()
+  repair = fix_leak(edit state, "wall", :ravi, 5000, on_day(0))
+  visit = leak(edit state, "wall", on_day(179))
+  finish(edit state, visit, fixing("stack", on_day(185)))
+  fault = Fault { fixture: "stack", symptom: :leak }
+  expect job_if_complained(state, fault, on_day(199) - 1ms).1.kind == :return_visit(repair)
+  expect job_if_complained(state, fault, on_day(199)).1.kind is :paid
+
+  refuse_leak(edit state, "stack", on_day(190))
+  replacement = leak(edit state, "stack", on_day(190))
+  expect not try_paid_work(edit state, replacement, 3000, fixing("stack", on_day(190)))
 }
 
 test "what a passed trial releases isn't taken, from that very moment" {

@@ -757,8 +757,15 @@ test "the whole fee is held until the trial's time is up, even across a restart"
     move_clock(1m)
     start([])
     people = society_after(0s)
+    expect people.fee_parts(repair) == (4000, 1000, 0)
+    visit = complain(people.asha, "wall")
+    expect visit.text_at("job.kind") == "return_visit"
     expect people.fee_parts(repair) == (4000, 1000, 0) and people.trial_ends(repair) is none
-    expect society_after(day * 166).fee_parts(repair) == (5000, 0, 0)
+
+    expect report(people.ravi, visit.text_at("job.id")).status() == 200
+    expect people.trial_ends(repair) == 28 and people.guarantee_ends(repair) == 180
+    expect society_after(day * 166 - 5m).fee_parts(repair) == (4000, 1000, 0)
+    expect society_after(5m).fee_parts(repair) == (5000, 0, 0)
   })
 }
 
@@ -800,6 +807,48 @@ test "canceling the job that failed a trial lets it pass, even after a refusal" 
     expect cancel(people.meera, id).status() == 200
     expect people.fee_parts(repair) == if days < 14 { (0, 5000, 0) } else { (4000, 1000, 0) }
     expect society_after(day * 13).fee_parts(repair) == (4000, 1000, 0)
+  })
+}
+
+test "a late return visit's trial lengthens the guarantee" {
+  with_trial((_, repair) => {
+    visit = job_from(society_after(day * 179).asha, "wall")
+    var people = society_after(day * 6)
+    expect report(people.ravi, visit).status() == 200
+    expect people.trial_ends(repair) == 199 and people.guarantee_ends(repair) == 199
+    people = society_after(day * 5)
+    expect people.fee_parts(repair) == (4000, 1000, 0)
+
+    _ = people.revisit_wall()
+    expect people.trial_ends(repair) == 204 and people.guarantee_ends(repair) == 204
+    expect society_after(day * 14 - 1m).fee_parts(repair) == (4000, 1000, 0)
+    expect society_after(1m).fee_parts(repair) == (5000, 0, 0)
+  })
+}
+
+test "a return visit's failed trial passes once the job that failed it is canceled" {
+  with_trial((_, repair) => {
+    _ = society_after(day * 3).revisit_wall()
+    visit = job_from(society_after(day * 2).asha, "wall")
+    people = society_after(day * 15)
+    expect people.fee_parts(repair) == (0, 5000, 0) and people.trial_ends(repair) == 17
+    expect cancel(people.meera, visit).status() == 200
+    expect people.fee_parts(repair) == (4000, 1000, 0) and people.trial_ends(repair) is none
+  })
+}
+
+test "a job that was claimed before trials were set has none" {
+  with_server(() => {
+    var people = society()
+    repair = job_from(people.asha, "wall")
+    people.hire(repair, people.ravi, 5000)
+    expect set_terms(people.meera, 180, 14).status() == 200
+    expect report(people.ravi, repair).status() == 200
+    expect people.fee_parts(repair) == (4000, 1000, 0) and people.trial_ends(repair) is none
+
+    people = society_after(day * 179)
+    _ = people.revisit_wall()
+    expect people.guarantee_ends(repair) == 180 and people.trial_ends(repair) is none
   })
 }
 

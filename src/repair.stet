@@ -127,6 +127,14 @@ pub proof fn additions_are_as_reported(repair: Repair, later: Fault, at: Moment)
     == (is_added or Repair { ..repair, added_fixtures: [] }.covers(later, at))
 }
 
+// Begins a trial in place of any earlier one, and lengthens the guarantee if it has to.
+pub fn Repair.begin_trial(edit self, now: Moment) {
+  if @trial_days == 0 { return }
+  ends = now + 24h * @trial_days
+  @guarantee_ends = max(@guarantee_ends, ends)
+  @trial = Trial { ends }
+}
+
 // When the trial passes by itself, unless it has failed.
 pub fn Repair.pass_due(self) -> Moment? {
   if @open_return is none { @trial?.ends } else { none }

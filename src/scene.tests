@@ -133,7 +133,13 @@ pub fn Society.refused_leak(self, pipe: Str, contractor: Person) -> Text {
 
 data Money { released: Int, held: Int, forfeited: Int, recovered: Int, paid_by_society: Int }
 
-data ListedRepair is Json { id: Text, fixed_at: Moment, trial_ends: Moment?, money: Money }
+data ListedRepair is Json {
+  id: Text,
+  fixed_at: Moment,
+  guarantee_ends: Moment,
+  trial_ends: Moment?,
+  money: Money,
+}
 
 fn Society.listed(self, id: Str) -> ListedRepair {
   repairs = json.decode<List<ListedRepair>>(@meera.get("/repairs").json_at("items")) catch e {
@@ -155,10 +161,24 @@ pub fn Society.fee_sources(self, id: Str) -> (Int, Int) {
   (recovered, paid_by_society)
 }
 
-// The day on which a repair's trial ends, where it was fixed on day 0.
+// A repair was fixed on day 0.
+fn ListedRepair.day_of(self, moment: Moment) -> Int { (moment - @fixed_at).seconds() / 86_400 }
+
 pub fn Society.trial_ends(self, id: Str) -> Int? {
   repair = @listed(id)
-  repair.trial_ends.map(ends => (ends - repair.fixed_at).seconds() / 86_400)
+  repair.trial_ends.map(ends => repair.day_of(ends))
+}
+
+pub fn Society.guarantee_ends(self, id: Str) -> Int {
+  repair = @listed(id)
+  repair.day_of(repair.guarantee_ends)
+}
+
+// The wall leaks again, and Ravi reports the return visit at once. Returns its id.
+pub fn Society.revisit_wall(self) -> Text {
+  id = job_from(@asha, "wall")
+  expect report(@ravi, id).text_at("kind") == "return_visit"
+  id
 }
 
 pub fn cancel(treasurer: TestClient, id: Str) -> Reply {

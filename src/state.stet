@@ -444,6 +444,12 @@ pub State is saved_state.Stored {
     )
     proved require kept_tried
 
+    kept_end = tx.keeps_rule(
+      "a guarantee is lengthened only to the end of its own return visit's trial",
+      only_trials_lengthen_guarantees(before, after, tx.now),
+    )
+    proved require kept_end
+
     kept_passed = tx.keeps_rule(
       "a trial whose time is up passes before anything else happens to its repair",
       due_trials_pass(before, after, tx.now),

@@ -183,7 +183,7 @@ test "a fee is paid only as it was approved" {
 test "a fee and its guarantee stand" {
   rule = "a fee and its guarantee stand, and released money isn't taken back"
   expect broken_by("meera", state => state.repairs.remove("repaired")) == rule
-  expect broken_by("meera", state => edit_repair(edit state, it => it.guarantee_ends += 1h)) == rule
+  expect broken_by("meera", state => edit_repair(edit state, it => it.guarantee_ends -= 1h)) == rule
   expect broken_by("meera", state => edit_repair(edit state, it => it.inherited_fixtures = [
     "sink",
   ])) == rule
@@ -679,7 +679,7 @@ test "a trial stands until it passes or its return is reported" {
   }
 
   expect broken_on_trial("", 24h * 14, state => pass(edit state, "repaired", 5000)) == rule
-  expect broken_on_trial("tara", state => report_visit(edit state, "drain")) == rule
+  expect broken_on_trial("tara", 24h, state => report_visit(edit state, "drain")) == rule
 }
 
 test "a trial whose time is up passes before anything else happens to its repair" {
@@ -694,4 +694,30 @@ test "a trial whose time is up passes before anything else happens to its repair
     replacement.guarantee_ends += later_by
     report_job(edit state, "replacement", replacement)
   }) == broken
+}
+
+// Tara reports her return visit on day 179, and her repair's trial and guarantee then end so.
+fn broken_by_late_visit(before: State, trial_day: Int?, guarantee_day: Int) -> Text? {
+  broken_from(before, "tara", 24h * 179, state => {
+    report_visit(edit state, "drain")
+    expect state.repairs.update("tara's", repair => {
+      repair.guarantee_ends = Moment.epoch() + 24h * guarantee_day
+      repair.trial = trial_day.map(day => Trial { ends: Moment.epoch() + 24h * day })
+    })
+  })
+}
+
+test "a return visit begins a trial of the repair's days, if it has any" {
+  rule = "a trial stands until it passes or its return is reported"
+  expect broken_by_late_visit(society_on_trial(), 193, 193) is none
+  expect broken_by_late_visit(society_on_trial(), 180, 180) == rule
+  expect broken_by_late_visit(society_on_trial(), none, 180) == rule
+  expect broken_by_late_visit(society(), 179, 180) == rule
+}
+
+test "a guarantee is lengthened only to the end of its own return visit's trial" {
+  rule = "a guarantee is lengthened only to the end of its own return visit's trial"
+  expect broken_by_late_visit(society_on_trial(), 193, 194) == rule
+  expect broken_by_late_visit(society(), none, 193) == rule
+  expect broken_by("meera", state => edit_repair(edit state, it => it.guarantee_ends += 1h)) == rule
 }

@@ -104,7 +104,7 @@ fn repairs_stand(before: State, after: State) -> Bool {
       and later.fault == earlier.fault
       and later.fixed_fixture == earlier.fixed_fixture
       and later.inherited_fixtures == earlier.inherited_fixtures
-      and later.guarantee_ends == earlier.guarantee_ends
+      and later.guarantee_ends >= earlier.guarantee_ends
       and later.trial_days == earlier.trial_days
       and later.held_after_trial == earlier.held_after_trial
       and later.payment.fee == earlier.payment.fee

@@ -16,8 +16,20 @@ fn trials_are_as_agreed(before: State, after: State, now: Moment) -> Bool {
 
 fn trials_stand(before: State, after: State, now: Moment) -> Bool {
   all_edits(before, after, (_, earlier, later) => {
+    if is_tried_again(after, earlier) {
+      return later.trial == Trial { ends: now + 24h * earlier.trial_days }
+    }
+
     if return_stage(after, earlier) is some(:fixed(_)) { return later.trial is none }
     later.trial == earlier.trial or is_passed(after, earlier, later, now)
+  })
+}
+
+// A repair's type says that its guarantee outlasts its trial, and this is the most that it may.
+fn only_trials_lengthen_guarantees(before: State, after: State, now: Moment) -> Bool {
+  all_edits(before, after, (_, earlier, later) => {
+    later.guarantee_ends == earlier.guarantee_ends
+      or (is_tried_again(after, earlier) and later.guarantee_ends == now + 24h * earlier.trial_days)
   })
 }
 
@@ -32,6 +44,15 @@ fn due_trials_pass(before: State, after: State, now: Moment) -> Bool {
 // What the change leaves of the return that the repair was waiting for.
 fn return_stage(after: State, earlier: Repair) -> Stage? {
   after.jobs.get(try earlier.open_return)?.stage
+}
+
+// Whether the repair has trials, and the change reports the return visit that it was waiting for.
+fn is_tried_again(after: State, earlier: Repair) -> Bool {
+  id = earlier.open_return else return false
+  earlier.trial_days > 0
+    and after.jobs.get(id) is some(job)
+    and job.kind is :return_visit(_)
+    and job.stage is :fixed(_)
 }
 
 fn has_failed(after: State, earlier: Repair) -> Bool {
