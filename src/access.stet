@@ -71,3 +71,14 @@ pub fn Viewer.complains_for(self, named: Apartment?) -> Apartment {
     :resident(_) | :contractor => fail error.forbidden("you don't live there", code: "not_resident")
   }
 }
+
+// Whoever may complain for an apartment may confirm for it, unless it's their own work.
+pub fn Viewer.confirms_for(self, state: State, job_id: Str, named: Apartment?) -> Apartment {
+  if state.jobs.get(job_id)?.stage is some(:fixed(report)) and report.contractor == @id {
+    fail error.forbidden("you can't confirm your own report", code: "own_report")
+  }
+
+  apartment = @complains_for(named)
+  _ = @job(state, job_id)
+  apartment
+}

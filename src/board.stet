@@ -325,7 +325,7 @@ fn close(edit state: State, id: Str, take job: Job, now: Moment) {
   if job.failed_repair() is some(repair_id) {
     var failed = repair_waiting_for(state, repair_id, id)
     if job.stage is :fixed(_) {
-      if job.kind is :return_visit(_) { failed.begin_trial(now) } else { failed.trial = none }
+      if job.kind is :return_visit(_) { failed.begin_trial(id, now) } else { failed.trial = none }
     }
 
     failed.open_return = none
@@ -334,6 +334,31 @@ fn close(edit state: State, id: Str, take job: Job, now: Moment) {
   }
 
   state.jobs.put(id, job)
+}
+
+// Records an apartment's word that a job's fault is gone. The last one to give it passes the trial.
+pub fn confirm(edit state: State, id: Str, apartment: Str, now: Moment) {
+  var complaint = state.complaints.get((id, apartment))
+    else fail error.new(422, "that apartment didn't complain of this job", code: "no_complaint")
+  (repair_id, repair) = repair_on_trial(state, id, now)
+    else fail error.conflict("this job isn't on trial", code: "not_on_trial")
+  if complaint.confirmed_at is not none { return }
+
+  complaint.confirmed_at = now
+  state.complaints.put((id, apartment), complaint)
+  if state.is_confirmed_by_all(id) {
+    var passed = repair
+    passed.pass_trial()
+    state.repairs.put(repair_id, passed)
+  }
+}
+
+// The repair whose trial the job's report began, unless that has passed or failed.
+fn repair_on_trial(state: State, job_id: Str, now: Moment) -> (Text, Repair)? {
+  job = try state.jobs.get(job_id)
+  id: Text = if job.kind is :return_visit(failed_id) { failed_id } else { job_id }
+  repair = try state.repairs.get(id)
+  if repair.job_on_trial(id, now) == job_id { (id, repair) } else { none }
 }
 
 pub fn release_if_due(edit state: State, id: Str, now: Moment) {

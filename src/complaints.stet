@@ -1,4 +1,4 @@
-// The routes for residents' complaints.
+// The routes for residents' complaints, and for confirming that a fault is gone.
 import error
 import json { Json }
 import server/http { Created, Reply, Request, Response, SignedIn }
@@ -7,6 +7,7 @@ import ./access
 import ./board
 import ./building { Apartment, Fault, FixtureId, Symptom }
 import ./job { Complaint, Remark }
+import ./job_routes
 import ./job_view { JobView }
 import ./pages { Page, Wanted }
 import ./state { database }
@@ -14,6 +15,7 @@ import ./state { database }
 pub fn add_routes(edit router: http.Router<Text>) {
   router.write("POST /complaints", complain)
   router.read("GET /jobs/:id/complaints", list)
+  router.write("POST /jobs/:id/confirm", confirm)
 }
 
 data NewComplaint is Json {
@@ -52,7 +54,22 @@ fn complain(caller: SignedIn<Text>, request: Request, new: NewComplaint) -> Resp
   })
 }
 
-data ComplaintView is Json { apartment: Text, description: Text, made_at: Moment }
+data Confirmation is Json { apartment: Apartment? }
+
+fn confirm(caller: SignedIn<Text>, request: Request, id: Str, given: Confirmation) -> Response {
+  database.write(request, caller, (state, tx) => {
+    apartment = access.viewer(state, tx.user_id).confirms_for(state, id, given.apartment)
+    board.confirm(edit state, id, apartment, tx.now)
+    job_routes.reply(state, tx.user_id, id)
+  })
+}
+
+data ComplaintView is Json {
+  apartment: Text,
+  description: Text,
+  made_at: Moment,
+  confirmed_at: Moment?,
+}
 
 fn list(caller: SignedIn<Text>, request: Request, id: Str, wanted: Wanted) -> Page<ComplaintView> {
   database.read(request, state => {
@@ -61,7 +78,8 @@ fn list(caller: SignedIn<Text>, request: Request, id: Str, wanted: Wanted) -> Pa
     rows = state.complaints.all().under(id)
     pages.of(rows.page<ComplaintView>(wanted.from, wanted.limit, ((_, apartment), complaint) => {
       if not viewer.sees_complaint(job, apartment) { return none }
-      ComplaintView { apartment, description: complaint.description, made_at: complaint.made_at }
+      Complaint { description, made_at, confirmed_at } = complaint
+      ComplaintView { apartment, description, made_at, confirmed_at }
     }))
   })
 }

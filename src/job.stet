@@ -39,7 +39,8 @@ pub type Kind =
 
 pub data Job { fault: Fault, opened_at: Moment, kind: Kind, stage: Stage }
 
-pub data Complaint { description: Remark, made_at: Moment }
+// `confirmed_at` is when the apartment said, during the job's trial, that the fault was gone.
+pub data Complaint { description: Remark, made_at: Moment, confirmed_at: Moment? = none }
 
 pub fn Job.is_finished(self) -> Bool { @stage is :fixed(_) | :canceled(_) }
 

@@ -6,8 +6,8 @@ import server/scenarios { Reply, TestClient, anonymous, day, kill, move_clock, s
 import server/two_worlds
 import ./building { Symptom }
 import ./scene {
-  Person, Society, approve, cancel, complain, job_from, latest_fee, log_in, quote, refuse, report,
-  report_fixing, sign_up, society, society_after,
+  Person, Society, approve, cancel, complain, confirm, confirm_for, job_from, latest_fee, log_in,
+  quote, refuse, report, report_fixing, sign_up, society, society_after,
 }
 import ./walk
 
@@ -772,7 +772,9 @@ test "the whole fee is held until the trial's time is up, even across a restart"
 test "a failed trial's money pays for the replacement, and the rest waits for the guarantee's end" {
   with_trial((_, repair) => {
     var people = society_after(day)
-    replacement = people.refused_leak("wall", people.ravi)
+    replacement = job_from(people.asha, "wall")
+    expect confirm(people.asha, repair).text_at("error") == "not_on_trial"
+    expect refuse(people.ravi.client, replacement).status() == 200
     people = society_after(day * 19)
     expect people.fee_parts(repair) == (0, 5000, 0) and people.trial_ends(repair) == 14
     people.have_fixed(replacement, people.salim, 3000)
@@ -819,9 +821,16 @@ test "a late return visit's trial lengthens the guarantee" {
     people = society_after(day * 5)
     expect people.fee_parts(repair) == (4000, 1000, 0)
 
-    _ = people.revisit_wall()
+    second = people.revisit_wall()
     expect people.trial_ends(repair) == 204 and people.guarantee_ends(repair) == 204
-    expect society_after(day * 14 - 1m).fee_parts(repair) == (4000, 1000, 0)
+    people = society_after(day)
+    for earlier in [repair, visit] {
+      expect confirm(people.asha, earlier).text_at("error") == "not_on_trial"
+    }
+
+    expect confirm(people.asha, second).status() == 200
+    expect people.trial_ends(repair) is none and people.guarantee_ends(repair) == 204
+    expect society_after(day * 13 - 1m).fee_parts(repair) == (4000, 1000, 0)
     expect society_after(1m).fee_parts(repair) == (5000, 0, 0)
   })
 }
@@ -845,10 +854,95 @@ test "a job that was claimed before trials were set has none" {
     expect set_terms(people.meera, 180, 14).status() == 200
     expect report(people.ravi, repair).status() == 200
     expect people.fee_parts(repair) == (4000, 1000, 0) and people.trial_ends(repair) is none
+    expect confirm(people.asha, repair).text_at("error") == "not_on_trial"
 
     people = society_after(day * 179)
     _ = people.revisit_wall()
     expect people.guarantee_ends(repair) == 180 and people.trial_ends(repair) is none
+  })
+}
+
+test "a trial passes at once when every apartment that complained has confirmed" {
+  with_trial((_, repair) => {
+    people = society_after(day * 2)
+    Society { meera, asha, ravi, .. } = people
+    expect confirm(ravi.client, repair).status() == 403
+    stranger = confirm_for(meera, repair, "201")
+    expect stranger.status() == 422 and stranger.text_at("error") == "no_complaint"
+
+    expect not meera.get("/jobs/{repair}/complaints").contains("confirmed_at")
+    expect confirm(asha, repair).body == asha.get("/jobs/{repair}").body
+    first = asha.get("/jobs/{repair}/complaints").text_at("items.0.confirmed_at")
+    wait(1m)
+    expect confirm(asha, repair).status() == 200
+    expect asha.get("/jobs/{repair}/complaints").text_at("items.0.confirmed_at") == first
+    expect people.fee_parts(repair) == (0, 5000, 0)
+
+    kill()
+    start([])
+    expect confirm_for(meera, repair, "102").status() == 200
+    expect people.fee_parts(repair) == (4000, 1000, 0) and people.trial_ends(repair) is none
+    late = confirm(asha, repair)
+    expect late.status() == 409 and late.text_at("error") == "not_on_trial"
+  })
+}
+
+test "a confirmation's refusals come in order" {
+  with_trial((Society { meera, asha, bina, ravi, salim, .. }, repair) => {
+    for id in [repair, "nothing"] {
+      expect confirm(salim.client, id).status() == 403
+      expect confirm(bina, id).status() == 404
+    }
+
+    expect confirm(meera, repair).status() == 400
+    expect confirm_for(asha, repair, "102").status() == 403
+    unreported = job_from(asha, "stack")
+    expect confirm(bina, unreported).text_at("error") == "no_complaint"
+    expect confirm(asha, unreported).text_at("error") == "not_on_trial"
+
+    // The second of these homes doesn't share the wall.
+    for role in [
+      `{"role":"resident","apartment":"101"}`,
+      `{"role":"resident","apartment":"201"}`,
+      `{"role":"treasurer"}`,
+    ] {
+      expect meera.put("/people/{ravi.id}/role", role).status() == 204
+      for reply in [confirm(ravi.client, repair), confirm_for(ravi.client, repair, "101")] {
+        expect reply.status() == 403 and reply.text_at("error") == "own_report"
+      }
+    }
+  })
+}
+
+test "a confirmation still counts after the job that failed its trial is canceled" {
+  with_trial((people, repair) => {
+    expect confirm(people.asha, repair).status() == 200
+    expect cancel(people.meera, job_from(people.cyrus, "wall")).status() == 200
+    expect people.fee_parts(repair) == (0, 5000, 0)
+    expect confirm(people.cyrus, repair).status() == 200
+    expect people.fee_parts(repair) == (4000, 1000, 0)
+  })
+}
+
+test "when two neighbours confirm at the same time, the trial passes" {
+  with_trial((people, repair) => {
+    neighbours = [people.asha, people.cyrus]
+    statuses =
+      simulate(only: [], () => tasks.map_index(2, i => confirm(neighbours[i], repair).status()))
+    expect statuses == [200, 200] and people.fee_parts(repair) == (4000, 1000, 0)
+  })
+}
+
+test "when the last confirmation and a complaint come at once, the trial passes or fails, not both" {
+  with_trial((people, repair) => {
+    expect confirm(people.asha, repair).status() == 200
+    statuses = simulate(only: [], () => tasks.map_index(2, i => {
+      if i == 0 { return confirm(people.cyrus, repair).status() }
+      complain(people.asha, "wall").status()
+    }))
+
+    outcome = (statuses, people.fee_parts(repair))
+    expect outcome == ([200, 201], (4000, 1000, 0)) or outcome == ([409, 201], (0, 5000, 0))
   })
 }
 
@@ -896,6 +990,7 @@ fn try_every_step(client: TestClient, id: Str) {
   _ = client.delete("/jobs/{id}/claim")
   _ = client.post("/jobs/{id}/report", `{"work":"Resealed the joint"}`)
   _ = refuse(client, id)
+  _ = confirm(client, id)
 }
 
 test "residents and rivals can't tell what a contractor charges" {
@@ -943,6 +1038,25 @@ test "bystanders can't tell whether a replacement left any money to release" {
   })
 }
 
+test "a resident who confirms can't tell whether the trial has any money left to release" {
+  set_time_limit(5m)
+  in_two_worlds(worlds => {
+    people = society()
+    expect set_terms(people.meera, 180, 14).status() == 200
+    (id, outsiders) = (job_from(people.asha), [people.asha, people.bina])
+    _ = worlds.secretly_either(
+      owner: people.ravi.client,
+      outsiders,
+      () => work_for(people, people.ravi, id, 500, :fixed),
+      () => work_for(people, people.ravi, id, 50_000, :fixed),
+    )
+
+    _ = people.repair_pipe("a", people.ravi, 1000)
+    people.have_fixed(people.refused_leak("a", people.ravi), people.salim, 3000)
+    for outsider in outsiders { try_every_step(outsider, id) }
+  })
+}
+
 test "a replacement's contractor learns nothing more if the refuser's money covers the fee" {
   set_time_limit(5m)
   in_two_worlds(worlds => {
@@ -983,6 +1097,7 @@ test "a resident can't tell that a neighbour has complained" {
     Society { asha, bina, cyrus, .. } = society()
     id = job_from(asha)
     _ = worlds.secretly(owner: bina, outsiders: [asha, cyrus], () => complain(bina))
+    for outsider in [asha, cyrus] { _ = confirm(outsider, id) }
     worlds.also_get(["/jobs/{id}/complaints?limit=1"])
   })
 }
@@ -1011,7 +1126,7 @@ fn set_up_wing(name: Str) -> Customer {
   second = scene.admit(treasurer, "{name}3", `{"role":"contractor"}`)
   removed = scene.admit(treasurer, "{name}4", `{"role":"treasurer"}`)
   _ = treasurer.delete("/people/{removed.id}/role")
-  _ = treasurer.put("/terms", `{"hold_percent":20,"guarantee_days":2}`)
+  _ = treasurer.put("/terms", `{"hold_percent":20,"guarantee_days":2,"trial_days":1}`)
   _ = treasurer.put("/fixtures/{name}", `{"kind":"pipe","apartments":["101"]}`)
 
   var id = job_from(resident, name)
@@ -1021,6 +1136,7 @@ fn set_up_wing(name: Str) -> Customer {
     _ = quote(contractor, id, 10)
     _ = approve(treasurer, id, contractor, 10)
     _ = report(contractor, id)
+    _ = confirm(resident, id)
     id = job_from(resident, name)
     expect refuse(contractor.client, id).status() == 200
   }
@@ -1043,7 +1159,8 @@ fn set_up_wing(name: Str) -> Customer {
 
   var refused: List<(TestClient, Text)> = [
     (removed.client, "/* except /me /me/password /join /login /logout /healthz"),
-    (resident, "POST DELETE /jobs/*"),
+    (first.client, "/jobs/:id/confirm"),
+    (resident, "POST DELETE /jobs/* except /jobs/:id/confirm"),
   ]
   for client in [resident, first.client] {
     for route in [
@@ -1079,6 +1196,7 @@ fn set_up_search(name: Str) -> Customer {
     id = meera.post("/complaints", complaint).text_at("job.id")
     if contractor.id == rival.id {
       _ = refuse(refuser.client, id)
+      _ = set_terms(meera, 1, 1)
       _ = quote(rival, id, 9)
       _ = rival.client.delete("/jobs/{id}/claim")
     }
@@ -1086,6 +1204,7 @@ fn set_up_search(name: Str) -> Customer {
     _ = quote(contractor, id, 10)
     _ = approve(meera, id, contractor, 10)
     expect report(contractor, id).status() == 200
+    if contractor.id == rival.id { expect confirm_for(meera, id, "101").status() == 200 }
   }
 
   Customer { people: [meera, refuser.client, rival.client] }

@@ -4,7 +4,12 @@ import ./job { Quote, TrialDays }
 import ./money { Payment, Rupees }
 
 // The time after a report in which a repair has to hold.
-pub data Trial { ends: Moment }
+pub data Trial {
+  ends: Moment,
+
+  // The return visit whose report began it, or none if the repair's own job did.
+  visit: Text? = none,
+}
 
 pub data Repair {
   contractor: Text,
@@ -128,11 +133,18 @@ pub proof fn additions_are_as_reported(repair: Repair, later: Fault, at: Moment)
 }
 
 // Begins a trial in place of any earlier one, and lengthens the guarantee if it has to.
-pub fn Repair.begin_trial(edit self, now: Moment) {
+pub fn Repair.begin_trial(edit self, visit: Str, now: Moment) {
   if @trial_days == 0 { return }
   ends = now + 24h * @trial_days
   @guarantee_ends = max(@guarantee_ends, ends)
-  @trial = Trial { ends }
+  @trial = Trial { ends, visit }
+}
+
+// The id of the job whose report began a trial that has neither passed nor failed. `id` is the
+// repair's.
+pub fn Repair.job_on_trial(self, id: Str, now: Moment) -> Text? {
+  trial = try @trial
+  if @open_return is none and now < trial.ends { trial.visit else id } else { none }
 }
 
 // When the trial passes by itself, unless it has failed.
@@ -143,10 +155,12 @@ pub fn Repair.pass_due(self) -> Moment? {
 // A trial passes at the very moment that its time is up, but the step that records that may run
 // late. So call this before failing a repair's trial or taking its money.
 pub fn Repair.pass_trial_if_due(edit self, now: Moment) {
-  if @pass_due() is some(due) and due <= now {
-    @trial = none
-    @payment.release_beyond(@held_after_trial)
-  }
+  if @pass_due() is some(due) and due <= now { @pass_trial() }
+}
+
+pub fn Repair.pass_trial(edit self) {
+  @trial = none
+  @payment.release_beyond(@held_after_trial)
 }
 
 // When the last of the held money is to be released. An open return keeps it held, so that a

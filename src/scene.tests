@@ -181,6 +181,14 @@ pub fn Society.revisit_wall(self) -> Text {
   id
 }
 
+pub fn confirm(resident: TestClient, id: Str) -> Reply {
+  resident.post("/jobs/{id}/confirm", "\{}")
+}
+
+pub fn confirm_for(client: TestClient, id: Str, apartment: Str) -> Reply {
+  client.post("/jobs/{id}/confirm", json.object().put("apartment", apartment).finish())
+}
+
 pub fn cancel(treasurer: TestClient, id: Str) -> Reply {
   treasurer.post("/jobs/{id}/cancel", `{"reason":"It's dry"}`)
 }

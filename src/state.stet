@@ -221,6 +221,19 @@ pub fn State.forfeitable(self, contractor: Str, now: Moment) -> List<(Text, Repa
     .filter(((_, repair)) => repair.is_forfeitable(now))
 }
 
+pub fn State.is_confirmed_by_all(self, job_id: Str) -> Bool {
+  claim result == every apartment: Text {
+    @complaints.row((job_id, apartment)) is not some(complaint)
+      or complaint.confirmed_at is not none
+  }
+
+  for row in @complaints.all().under(job_id) {
+    if row.value().confirmed_at is none { return false }
+  }
+
+  true
+}
+
 // The account library's role for a treasurer who is named in the server's settings. It only lets
 // her appoint herself as her account is made. From then on, `State.roles` decides.
 pub const founder = 1
@@ -292,10 +305,16 @@ pub State is saved_state.Stored {
     proved require kept_opened
 
     kept_own_complaint = tx.keeps_rule(
-      "a complaint is its resident's or a treasurer's, and never changes",
+      "a complaint is its resident's or a treasurer's, and is only ever confirmed",
       complaints_are_their_own(before, after, tx.user_id),
     )
     proved require kept_own_complaint
+
+    kept_not_reporter = tx.keeps_rule(
+      "nobody confirms a job that they reported",
+      reporters_do_not_confirm(before, after, tx.user_id),
+    )
+    proved require kept_not_reporter
 
     // rules/jobs.stet
     kept_final =
@@ -455,6 +474,12 @@ pub State is saved_state.Stored {
       due_trials_pass(before, after, tx.now),
     )
     proved require kept_passed
+
+    kept_confirmed = tx.keeps_rule(
+      "a complaint is confirmed only during its job's trial",
+      confirmations_are_in_time(before, after, tx.now),
+    )
+    proved require kept_confirmed
 
     // rules/forfeits.stet
     kept_held_first = tx.keeps_rule(

@@ -425,8 +425,8 @@ test "a job is opened by or for an apartment that shares its fixture" {
   }
 }
 
-test "a complaint is its resident's or a treasurer's, and never changes" {
-  rule = "a complaint is its resident's or a treasurer's, and never changes"
+test "a complaint is its resident's or a treasurer's, and is only ever confirmed" {
+  rule = "a complaint is its resident's or a treasurer's, and is only ever confirmed"
   complaint = Complaint { description: "Pours", made_at: Moment.epoch() }
   for user_id in ["bina", "meera"] {
     expect broken_by(user_id, state => state.complaints.put(("open", "201"), complaint)) is none
@@ -607,11 +607,15 @@ test "whoever refused pays for the replacement, and isn't paid for it" {
 
 const trial_quote = Quote { ..ravis_quote, terms: Terms { ..ravis_quote.terms, trial_days: 14 } }
 
+const drips = Complaint { description: "Drips", made_at: Moment.epoch() }
+
 // Ravi's approved job has trials, his repair "repaired" is on trial, and Tara's has failed one.
 fn society_on_trial() -> State {
   var state = society()
   set_stage(edit state, "approved", :approved(trial_quote))
   state.repairs.put("repaired", repair_for(trial_quote, fixture: "pump"))
+  state.jobs.put("repaired", leak_job("pump", fixed_by("ravi", "pump")))
+  for apartment in ["101", "201"] { state.complaints.put(("repaired", apartment), drips) }
   state.repairs.put("tara's", Repair {
     ..repair_for(Quote { ..trial_quote, contractor: "tara" }, fixture: "drain"),
     open_return: "visit",
@@ -702,7 +706,8 @@ fn broken_by_late_visit(before: State, trial_day: Int?, guarantee_day: Int) -> T
     report_visit(edit state, "drain")
     expect state.repairs.update("tara's", repair => {
       repair.guarantee_ends = Moment.epoch() + 24h * guarantee_day
-      repair.trial = trial_day.map(day => Trial { ends: Moment.epoch() + 24h * day })
+      repair.trial =
+        trial_day.map(day => Trial { ends: Moment.epoch() + 24h * day, visit: "visit" })
     })
   })
 }
@@ -720,4 +725,79 @@ test "a guarantee is lengthened only to the end of its own return visit's trial"
   expect broken_by_late_visit(society_on_trial(), 193, 194) == rule
   expect broken_by_late_visit(society(), none, 193) == rule
   expect broken_by("meera", state => edit_repair(edit state, it => it.guarantee_ends += 1h)) == rule
+}
+
+fn confirm(edit state: State, apartment: Str, later_by: Duration = 0s, job_id: Str = "repaired") {
+  state.complaints.put((job_id, apartment), Complaint {
+    ..drips,
+    confirmed_at: Moment.epoch() + later_by,
+  })
+}
+
+test "a trial passes early only when every apartment has confirmed its job" {
+  rule = "held money isn't released early"
+  var before = society_on_trial()
+  expect broken_from(before, "asha", confirm_and_pass) == rule
+  confirm(edit before, "201")
+  expect broken_from(before, "asha", confirm_and_pass) is none
+
+  // These confirmations are of the first job, and the trial is a later visit's.
+  confirm(edit before, "101")
+  before.complaints.put(("later", "101"), drips)
+  edit_repair(edit before, it => it.trial = Trial { ends: it.guarantee_ends, visit: "later" })
+  expect broken_from(before, "asha", state => pass(edit state, "repaired")) == rule
+}
+
+fn confirm_and_pass(edit state: State) {
+  confirm(edit state, "101")
+  pass(edit state, "repaired")
+}
+
+test "a confirmation is its resident's or a treasurer's, comes once, and changes nothing else" {
+  rule = "a complaint is its resident's or a treasurer's, and is only ever confirmed"
+  var before = society_on_trial()
+  for user_id in ["asha", "meera"] {
+    expect broken_from(before, user_id, state => confirm(edit state, "101")) is none
+  }
+
+  for user_id in ["bina", "salim", ""] {
+    expect broken_from(before, user_id, state => confirm(edit state, "101")) == rule
+  }
+
+  expect broken_from(before, "meera", state => confirm(edit state, "301")) == rule
+  reworded = Complaint { ..drips, description: "Pours", confirmed_at: Moment.epoch() }
+  expect broken_from(before, "asha", state => state.complaints.put(("repaired", "101"), reworded))
+    == rule
+  confirm(edit before, "101")
+  expect broken_from(before, "asha", 1h, state => confirm(edit state, "101", 1h)) == rule
+  expect broken_from(before, "asha", state => state.complaints.put(("repaired", "101"), drips))
+    == rule
+}
+
+test "nobody confirms a job that they reported" {
+  var before = society_on_trial()
+  before.roles.put("ravi", each(Role.treasurer, Role.resident(Home { apartment: "101" })))
+  expect broken_from(before, "ravi", state => confirm(edit state, "101"))
+    == "nobody confirms a job that they reported"
+}
+
+test "a complaint is confirmed only during its job's trial" {
+  (rule, fortnight) = ("a complaint is confirmed only during its job's trial", 24h * 14)
+  expect broken_on_trial(
+    "asha",
+    fortnight - 1ms,
+    state => confirm(edit state, "101", fortnight - 1ms),
+  ) is none
+  expect broken_on_trial("asha", fortnight, state => confirm(edit state, "101", fortnight)) == rule
+  expect broken_on_trial("asha", 1h, state => confirm(edit state, "101")) == rule
+  expect broken_on_trial("asha", state => confirm(edit state, "101", job_id: "open")) == rule
+
+  var before = society_on_trial()
+  edit_repair(edit before, repair => match each(0..3) {
+    0 => repair.trial = none
+    1 => repair.trial = Trial { ends: repair.guarantee_ends, visit: "later" }
+    else => repair.open_return = "later"
+  })
+
+  expect broken_from(before, "asha", state => confirm(edit state, "101")) == rule
 }

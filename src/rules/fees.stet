@@ -130,10 +130,10 @@ fn only_visits_add_fixtures(before: State, after: State) -> Bool {
 }
 
 fn releases_are_due(before: State, after: State, now: Moment) -> Bool {
-  all_edits(before, after, (_, earlier, later) => {
+  all_edits(before, after, (id, earlier, later) => {
     later.payment.released == earlier.payment.released
       or (now >= earlier.guarantee_ends and earlier.open_return is none)
-      or (is_passed(after, earlier, later, now)
+      or (is_passed(after, id, earlier, later, now)
         and later.payment.released == released_by_passing(earlier))
   })
 }

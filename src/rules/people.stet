@@ -76,8 +76,17 @@ fn residents_open_jobs(before: State, after: State, user_id: Str) -> Bool {
 }
 
 fn complaints_are_their_own(before: State, after: State, user_id: Str) -> Bool {
-  after.complaints.all_changes(before.complaints, ((_, apartment), earlier, _) => {
-    earlier is none and before.may_complain_for(user_id, apartment)
+  after.complaints.all_changes(before.complaints, ((_, apartment), old_row, new_row) => {
+    later = new_row else return false
+    unconfirmed = Complaint { ..later, confirmed_at: none }
+    (old_row else later) == unconfirmed and before.may_complain_for(user_id, apartment)
+  })
+}
+
+// A contractor who has become a resident or a treasurer can't vouch for their own work.
+fn reporters_do_not_confirm(before: State, after: State, user_id: Str) -> Bool {
+  all_confirmations(before, after, (job_id, _) => {
+    not (before.jobs.get(job_id)?.stage is some(:fixed(report)) and report.contractor == user_id)
   })
 }
 

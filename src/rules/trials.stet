@@ -15,13 +15,14 @@ fn trials_are_as_agreed(before: State, after: State, now: Moment) -> Bool {
 }
 
 fn trials_stand(before: State, after: State, now: Moment) -> Bool {
-  all_edits(before, after, (_, earlier, later) => {
+  all_edits(before, after, (id, earlier, later) => {
     if is_tried_again(after, earlier) {
-      return later.trial == Trial { ends: now + 24h * earlier.trial_days }
+      return later.trial
+        == Trial { ends: now + 24h * earlier.trial_days, visit: earlier.open_return }
     }
 
     if return_stage(after, earlier) is some(:fixed(_)) { return later.trial is none }
-    later.trial == earlier.trial or is_passed(after, earlier, later, now)
+    later.trial == earlier.trial or is_passed(after, id, earlier, later, now)
   })
 }
 
@@ -35,9 +36,22 @@ fn only_trials_lengthen_guarantees(before: State, after: State, now: Moment) -> 
 
 // Otherwise a late release could let a return visit fail it, or a replacement take its money.
 fn due_trials_pass(before: State, after: State, now: Moment) -> Bool {
-  all_edits(before, after, (_, earlier, later) => {
+  all_edits(before, after, (id, earlier, later) => {
     trial = earlier.trial else return true
-    now < trial.ends or has_failed(after, earlier) or is_passed(after, earlier, later, now)
+    now < trial.ends or has_failed(after, earlier) or is_passed(after, id, earlier, later, now)
+  })
+}
+
+fn confirmations_are_in_time(before: State, after: State, now: Moment) -> Bool {
+  all_confirmations(before, after, (job_id, confirmed_at) => {
+    job = before.jobs.get(job_id) else return false
+    id: Text = if job.kind is :return_visit(failed_id) { failed_id } else { job_id }
+    before.repairs.get(id) is some(repair)
+      and repair.trial is some(trial)
+      and (trial.visit else id) == job_id
+      and repair.open_return is none
+      and confirmed_at == now
+      and now < trial.ends
   })
 }
 
@@ -60,14 +74,21 @@ fn has_failed(after: State, earlier: Repair) -> Bool {
 }
 
 // Whether the change passes a trial that may pass, and pays for it.
-fn is_passed(after: State, earlier: Repair, later: Repair, now: Moment) -> Bool {
+fn is_passed(after: State, id: Str, earlier: Repair, later: Repair, now: Moment) -> Bool {
   earlier.trial is some(trial)
     and not has_failed(after, earlier)
-    and now >= trial.ends
+    and (now >= trial.ends or after.is_confirmed_by_all(trial.visit else id))
     and later.trial is none
     and later.payment.released >= released_by_passing(earlier)
 }
 
 fn released_by_passing(repair: Repair) -> Int {
   repair.payment.released + max(repair.payment.held - repair.held_after_trial, 0)
+}
+
+// Whether each new confirmation passes `rule`, which gets its job's id and its time.
+inline fn all_confirmations(before: State, after: State, rule: fn(Str, Moment) -> Bool) -> Bool {
+  after.complaints.all_changes(before.complaints, ((job_id, _), _, later) => {
+    rule(job_id, later?.confirmed_at else return true)
+  })
 }
