@@ -313,6 +313,12 @@ spec fn gave_all_it_could(before: State, after: State, id: Text, fee: Int) -> Bo
     and later.payment.forfeited == earlier.payment.forfeited + min(fee, earlier.payment.held)
 }
 
+pub fn refuse(edit state: State, id: Str, recorded_by: Str, reason: Remark, now: Moment) {
+  failed_id = error.found(state.jobs.get(id)).failed_repair()
+  failed_visits = failed_id.map(it => state.repair(it).failed_visits()) else 0
+  edit_job(edit state, id, job => job.refuse(recorded_by, reason, now, failed_visits))
+}
+
 pub fn cancel(edit state: State, id: Str, reason: Remark, now: Moment) {
   var job = error.found(state.jobs.get(id))
   job.cancel(reason)
@@ -325,7 +331,8 @@ fn close(edit state: State, id: Str, take job: Job, now: Moment) {
   if job.failed_repair() is some(repair_id) {
     var failed = repair_waiting_for(state, repair_id, id)
     if job.stage is :fixed(_) {
-      if job.kind is :return_visit(_) { failed.begin_trial(id, now) } else { failed.trial = none }
+      failed.end_failed_trial()
+      if job.kind is :return_visit(_) { failed.begin_trial(id, now) }
     }
 
     failed.open_return = none

@@ -247,7 +247,7 @@ fn advance_job(edit model: Model, edit state: State, edit dice: random.Rng, id: 
     if dice.below(3) == 0 {
       come_back(edit model, edit state, id, failed, Place.all[dice.below(3)])
     } else {
-      edit_job(edit state, key(id), it => it.refuse(by.name, "No", model.now()))
+      refuse(edit state, key(id), by.name, "No", model.now())
       model.jobs[id].is_refused = true
     }
   } else {
@@ -419,7 +419,7 @@ fn leak(edit state: State, pipe: Str, now: Moment) -> Text {
 
 fn refuse_leak(edit state: State, pipe: Str, now: Moment) {
   id = leak(edit state, pipe, now)
-  edit_job(edit state, id, job => job.refuse("ravi", "No", now))
+  refuse(edit state, id, "ravi", "No", now)
 }
 
 fn fix_leak(edit state: State, pipe: Str, by: Contractor, fee: Int, now: Moment) -> Text {
@@ -479,7 +479,7 @@ test "a guarantor whose claim an earlier release took still can't name their own
   id = leak(edit state, "wall", on_day(2))
   quote = Quote { contractor: "ravi", fee: 3000, terms: state.terms }
   edit_job(edit state, id, job => {
-    job.refuse("salim", "No", on_day(2))
+    job.refuse("salim", "No", on_day(2), failed_visits: 0)
     job.stage = :approved(quote)
   })
 

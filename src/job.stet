@@ -101,23 +101,27 @@ pub fn Job.drop_claim(edit self) {
 }
 
 const time_to_return = 24h * 7
+const enough_tries = 2
 
-// The contractor can refuse at once. Anyone else has to give them time to come back first.
-pub fn Job.refuse(edit self, recorded_by: Str, reason: Remark, now: Moment) {
+// The contractor can refuse at once. Anyone else has to give them time to come back first,
+// unless they've had enough tries.
+pub fn Job.refuse(edit self, recorded_by: Str, reason: Remark, now: Moment, failed_visits: Int) {
   claim if succeeds {
-    (old self).contractor() == recorded_by or now >= @opened_at + 168h
+    (old self).contractor() == recorded_by or now >= @opened_at + 168h or failed_visits >= 2
   }
 
-  // A contractor can't hold a job up by keeping silent.
+  // A contractor can't hold a job up by keeping silent, or by coming back again and again.
   claim if old @kind is :return_visit(_)
       and old @stage is :sent_back(whose)
-      and (whose == recorded_by or now >= @opened_at + 168h) {
+      and (whose == recorded_by or now >= @opened_at + 168h or failed_visits >= 2) {
     succeeds and @kind is :replacement(_, _) and @stage is :open
   }
 
   (:return_visit(failed_repair), :sent_back(contractor)) =
     (@kind, @stage) else fail error.conflict("no return visit is waiting", code: "not_sent_back")
-  if recorded_by != contractor and now < @opened_at + time_to_return {
+  if recorded_by != contractor
+      and now < @opened_at + time_to_return
+      and failed_visits < enough_tries {
     fail error.conflict("the contractor still has time to come back", code: "too_soon")
   }
 

@@ -107,7 +107,7 @@ data Reason is Json { reason: Remark }
 fn refuse(caller: SignedIn<Text>, request: Request, id: Str, given: Reason) -> Response {
   database.write(request, caller, (state, tx) => {
     access.viewer(state, tx.user_id).require_party_to(state, id)
-    board.edit_job(edit state, id, job => job.refuse(tx.user_id, given.reason, tx.now))
+    board.refuse(edit state, id, tx.user_id, given.reason, tx.now)
     reply(state, tx.user_id, id)
   })
 }

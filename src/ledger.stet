@@ -52,6 +52,7 @@ data RepairView is Json {
   fixed_at: Moment,
   guarantee_ends: Moment,
   trial_ends: Moment?,
+  failed_visits: Int,
   open_return: Text?,
   money: Amounts,
 }
@@ -68,6 +69,7 @@ fn repair_view(id: Str, repair: Repair) -> RepairView {
     fixed_at: repair.fixed_at,
     guarantee_ends: repair.guarantee_ends,
     trial_ends: repair.trial?.ends,
+    failed_visits: repair.failed_visits(),
     open_return: repair.open_return,
     money: amounts(repair.payment),
   }

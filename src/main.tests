@@ -752,6 +752,7 @@ fn with_trial(steps: fn(Society, Str)) {
 test "the whole fee is held until the trial's time is up, even across a restart" {
   with_trial((first, repair) => {
     expect first.fee_parts(repair) == (0, 5000, 0) and first.trial_ends(repair) == 14
+    expect first.failed_visits(repair) == 0
     expect society_after(day * 14 - 1m).fee_parts(repair) == (0, 5000, 0)
     kill()
     move_clock(1m)
@@ -821,14 +822,18 @@ test "a late return visit's trial lengthens the guarantee" {
     people = society_after(day * 5)
     expect people.fee_parts(repair) == (4000, 1000, 0)
 
-    second = people.revisit_wall()
+    second = job_from(people.asha, "wall")
+    expect people.failed_visits(repair) == 1
+    expect report(people.ravi, second).text_at("kind") == "return_visit"
     expect people.trial_ends(repair) == 204 and people.guarantee_ends(repair) == 204
     people = society_after(day)
     for earlier in [repair, visit] {
       expect confirm(people.asha, earlier).text_at("error") == "not_on_trial"
     }
 
+    expect people.failed_visits(repair) == 1
     expect confirm(people.asha, second).status() == 200
+    expect people.failed_visits(repair) == 0
     expect people.trial_ends(repair) is none and people.guarantee_ends(repair) == 204
     expect society_after(day * 13 - 1m).fee_parts(repair) == (4000, 1000, 0)
     expect society_after(1m).fee_parts(repair) == (5000, 0, 0)
@@ -841,7 +846,9 @@ test "a return visit's failed trial passes once the job that failed it is cancel
     visit = job_from(society_after(day * 2).asha, "wall")
     people = society_after(day * 15)
     expect people.fee_parts(repair) == (0, 5000, 0) and people.trial_ends(repair) == 17
+    expect people.failed_visits(repair) == 1
     expect cancel(people.meera, visit).status() == 200
+    expect people.failed_visits(repair) == 0
     expect people.fee_parts(repair) == (4000, 1000, 0) and people.trial_ends(repair) is none
   })
 }
@@ -943,6 +950,28 @@ test "when the last confirmation and a complaint come at once, the trial passes 
 
     outcome = (statuses, people.fee_parts(repair))
     expect outcome == ([200, 201], (4000, 1000, 0)) or outcome == ([409, 201], (0, 5000, 0))
+  })
+}
+
+test "after two failed visits, the treasurer records a refusal without waiting" {
+  with_trial((_, repair) => {
+    for failed_visits in 0..2 {
+      people = society_after(day * 3)
+      visit = job_from(people.asha, "wall")
+      expect people.failed_visits(repair) == failed_visits
+      expect refuse(people.meera, visit).text_at("error") == "too_soon"
+      expect report(people.ravi, visit).status() == 200
+    }
+
+    people = society_after(day * 3)
+    last = job_from(people.asha, "wall")
+    expect people.meera.get("/jobs/{last}").text_at("contractor") == people.ravi.id
+    expect people.failed_visits(repair) == 2
+    expect refuse(people.asha, last).status() == 403
+    expect refuse(people.meera, last).status() == 200
+    people.have_fixed(last, people.salim, 5000)
+    expect people.fee_parts(repair) == (0, 0, 5000) and people.failed_visits(repair) == 2
+    expect people.meera.get("/totals").int_at("money.paid_by_society") == 5000
   })
 }
 

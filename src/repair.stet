@@ -40,6 +40,9 @@ pub data Repair {
   // The latest trial, until it has passed or is over. It has failed if there's an `open_return`, so
   // canceling that job leaves it as if the job had never opened.
   trial: Trial? = none,
+
+  // What `failed_visits` counts, apart from `trial`.
+  earlier_failed_visits: Size = 0,
 } where trial is not some(current) or current.ends <= guarantee_ends
 
 pub fn Repair.new(
@@ -132,7 +135,19 @@ pub proof fn additions_are_as_reported(repair: Repair, later: Fault, at: Moment)
     == (is_added or Repair { ..repair, added_fixtures: [] }.covers(later, at))
 }
 
-// Begins a trial in place of any earlier one, and lengthens the guarantee if it has to.
+// How many trials that return visits began have failed, since the repair last passed one.
+pub fn Repair.failed_visits(self) -> Int {
+  has_failed_visit = @trial?.visit is not none and @open_return is not none
+  @earlier_failed_visits + if has_failed_visit { 1 } else { 0 }
+}
+
+// The repair's return has been reported, so any trial that it failed can no longer pass.
+pub fn Repair.end_failed_trial(edit self) {
+  @earlier_failed_visits = @failed_visits()
+  @trial = none
+}
+
+// Begins a return visit's trial, and lengthens the guarantee if it has to.
 pub fn Repair.begin_trial(edit self, visit: Str, now: Moment) {
   if @trial_days == 0 { return }
   ends = now + 24h * @trial_days
@@ -160,6 +175,7 @@ pub fn Repair.pass_trial_if_due(edit self, now: Moment) {
 
 pub fn Repair.pass_trial(edit self) {
   @trial = none
+  @earlier_failed_visits = 0
   @payment.release_beyond(@held_after_trial)
 }
 

@@ -138,6 +138,7 @@ data ListedRepair is Json {
   fixed_at: Moment,
   guarantee_ends: Moment,
   trial_ends: Moment?,
+  failed_visits: Int,
   money: Money,
 }
 
@@ -168,6 +169,8 @@ pub fn Society.trial_ends(self, id: Str) -> Int? {
   repair = @listed(id)
   repair.trial_ends.map(ends => repair.day_of(ends))
 }
+
+pub fn Society.failed_visits(self, id: Str) -> Int { @listed(id).failed_visits }
 
 pub fn Society.guarantee_ends(self, id: Str) -> Int {
   repair = @listed(id)

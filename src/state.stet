@@ -293,7 +293,7 @@ pub State is saved_state.Stored {
     proved require kept_own_report
 
     kept_own_refusal = tx.keeps_rule(
-      "a refusal is the contractor's own, or a treasurer's after 7 days",
+      "a refusal is the contractor's own, or a treasurer's after 7 days or 2 failed visits",
       refusals_are_real(before, after, tx.user_id, tx.now),
     )
     proved require kept_own_refusal
@@ -474,6 +474,12 @@ pub State is saved_state.Stored {
       due_trials_pass(before, after, tx.now),
     )
     proved require kept_passed
+
+    kept_counted = tx.keeps_rule(
+      "failed visits are counted until the repair passes a trial",
+      failed_visits_are_counted(before, after, tx.now),
+    )
+    proved require kept_counted
 
     kept_confirmed = tx.keeps_rule(
       "a complaint is confirmed only during its job's trial",

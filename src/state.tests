@@ -400,8 +400,8 @@ fn broken_by_refusal(user_id: Str, refusal: Refusal, failed_id: Str = "tara's") 
   })
 }
 
-test "a refusal is the contractor's own, or a treasurer's after 7 days" {
-  rule = "a refusal is the contractor's own, or a treasurer's after 7 days"
+test "a refusal is the contractor's own, or a treasurer's after 7 days or 2 failed visits" {
+  rule = "a refusal is the contractor's own, or a treasurer's after 7 days or 2 failed visits"
   week = 24h * 7
   expect broken_by_refusal("tara", refusal_by("tara", "tara")) is none
   expect broken_by_refusal("meera", refusal_by("meera", "tara", week)) is none
@@ -644,6 +644,7 @@ test "a new repair is on trial for the agreed days, with its whole fee held" {
   expect broken_by_new_repair(Repair { ..repair, trial: none }) == rule
   expect broken_by_new_repair(Repair { ..repair, trial: Trial { ends: Moment.epoch() } }) == rule
   expect broken_by_new_repair(Repair { ..repair, trial_days: 1 }) == rule
+  expect broken_by_new_repair(Repair { ..repair, earlier_failed_visits: 1 }) == rule
 }
 
 test "a repair keeps the terms of its trials" {
@@ -800,4 +801,57 @@ test "a complaint is confirmed only during its job's trial" {
   })
 
   expect broken_from(before, "asha", state => confirm(edit state, "101")) == rule
+}
+
+// The trial that Tara has failed was a return visit's.
+fn society_after_visits(earlier_failed_visits: Size) -> State {
+  var state = society_on_trial()
+  expect state.repairs.update("tara's", repair => {
+    repair.trial = Trial { ends: Moment.epoch() + 24h * 14, visit: "earlier" }
+    repair.earlier_failed_visits = earlier_failed_visits
+  })
+
+  state
+}
+
+test "only a treasurer records a refusal early, and only after 2 failed visits" {
+  rule = "a refusal is the contractor's own, or a treasurer's after 7 days or 2 failed visits"
+  (user_id, earlier, broken) =
+    each<(Str, Int, Text?)>(("meera", 1, none), ("meera", 0, rule), ("asha", 1, rule))
+  kind = Kind.replacement("tara's", refusal_by(user_id, "tara"))
+  expect broken_from(society_after_visits(earlier), user_id, state => {
+    state.jobs.put("visit", Job { ..leak_job("drain", :open), kind })
+  }) == broken
+}
+
+fn set_failed_visits(edit state: State, count: Size) {
+  expect state.repairs.update("tara's", repair => repair.earlier_failed_visits = count)
+}
+
+test "failed visits are counted until the repair passes a trial" {
+  rule = "failed visits are counted until the repair passes a trial"
+  before = society_after_visits(1)
+  expect broken_from(before, "meera", state => set_failed_visits(edit state, each(0, 2))) == rule
+  for count in 0..3 {
+    broken = broken_from(before, "tara", state => {
+      report_visit(edit state, "drain")
+      expect state.repairs.update("tara's", repair => repair.begin_trial("visit", Moment.epoch()))
+      set_failed_visits(edit state, count)
+    })
+
+    expect broken == if count == 2 { none } else { some(rule) }
+  }
+
+  for (days, right_count) in [(13, 1), (14, 0)] {
+    for count in 0..3 {
+      broken = broken_from(before, "meera", 24h * days, state => {
+        set_stage(edit state, "visit", :canceled("It's dry"))
+        set_open_return(edit state, "tara's", none)
+        if days == 14 { pass(edit state, "tara's") }
+        set_failed_visits(edit state, count)
+      })
+
+      expect broken == if count == right_count { none } else { some(rule) }
+    }
+  }
 }

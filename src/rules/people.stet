@@ -56,10 +56,11 @@ fn reports_are_their_own(before: State, after: State, user_id: Str) -> Bool {
 fn refusals_are_real(before: State, after: State, user_id: Str, now: Moment) -> Bool {
   all_steps(before, after, (_, earlier, later) => {
     if later.kind == earlier.kind { return true }
-    (:return_visit(_), :sent_back(contractor), :replacement(_, refusal)) =
+    (:return_visit(failed_id), :sent_back(contractor), :replacement(_, refusal)) =
       (earlier.kind, earlier.stage, later.kind) else return false
     is_own = user_id == contractor and before.roles.has(user_id)
-    is_overdue = before.is_treasurer(user_id) and now >= earlier.opened_at + 168h
+    is_overdue = before.is_treasurer(user_id)
+      and (now >= earlier.opened_at + 168h or before.repair(failed_id).failed_visits() >= 2)
     (is_own or is_overdue)
       and later.stage is :open
       and (refusal.contractor, refusal.recorded_by) == (contractor, user_id)

@@ -6,6 +6,7 @@ fn trials_are_as_agreed(before: State, after: State, now: Moment) -> Bool {
     some(:approved(quote)) = before.jobs.get(id)?.stage else return false
     days = quote.terms.trial_days
     repair.trial_days == days
+      and repair.failed_visits() == 0
       and if days > 0 {
         repair.trial == Trial { ends: now + 24h * days }
       } else {
@@ -39,6 +40,17 @@ fn due_trials_pass(before: State, after: State, now: Moment) -> Bool {
   all_edits(before, after, (id, earlier, later) => {
     trial = earlier.trial else return true
     now < trial.ends or has_failed(after, earlier) or is_passed(after, id, earlier, later, now)
+  })
+}
+
+// The code works the count out from the trial. This goes by what has just happened.
+fn failed_visits_are_counted(before: State, after: State, now: Moment) -> Bool {
+  all_edits(before, after, (id, earlier, later) => {
+    if is_passed(after, id, earlier, later, now) { return later.failed_visits() == 0 }
+    change = later.failed_visits() - earlier.failed_visits()
+    if earlier.trial?.visit is none { return change == 0 }
+    if earlier.open_return is none and later.open_return is not none { return change == 1 }
+    change == if return_stage(after, earlier) is some(:canceled(_)) { -1 } else { 0 }
   })
 }
 
