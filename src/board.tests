@@ -2,10 +2,11 @@
 // no indexes, and works out held money from a list of what was paid and forfeited.
 import random
 import ./building { Symptom }
-import ./job { Terms }
+import ./job { Complaint, Terms }
 
 type Place = stack | wall | roof
 type Contractor = ravi | salim | tara
+type Flat = upper | lower
 
 // A job is known by its position in `Model.jobs`, and a repair by its job's.
 data ModelJob {
@@ -16,6 +17,8 @@ data ModelJob {
   is_refused: Bool = false,
   is_over: Bool = false,
   is_canceled: Bool = false,
+  complained: List<Flat> = [],
+  confirmed: List<Flat> = [],
 }
 
 data ModelRepair {
@@ -95,6 +98,16 @@ fn Model.trial_of(self, id: Int) -> Int? {
   if @trials[at].has_passed or is_over { none } else { at }
 }
 
+fn Model.failed_visits(self, id: Int) -> Int {
+  var count = 0
+  for trial in @trials.filter(it => it.repair == id) {
+    if trial.has_passed { count = 0 }
+    if trial.job != id and @has_failed(trial) { count += 1 }
+  }
+
+  count
+}
+
 fn Model.begin_trial(edit self, id: Int, job: Int) {
   days = @repair(id).trial_days
   if days > 0 {
@@ -107,7 +120,9 @@ fn Model.pass_trials(edit self) {
     ModelRepair { id, fee, usual_hold, .. } = @repairs[at]
     trial_at = @trial_of(id) else continue
     trial = @trials[trial_at]
-    if @has_failed(trial) or @today < trial.ends { continue }
+    ModelJob { complained, confirmed, .. } = @jobs[trial.job]
+    is_confirmed = complained.all(flat => confirmed.has(flat))
+    if @has_failed(trial) or (@today < trial.ends and not is_confirmed) { continue }
     @trials[trial_at].has_passed = true
     @repairs[at].released_early =
       max(@repairs[at].released_early, fee - @forfeited(id) - usual_hold)
@@ -127,7 +142,7 @@ fn Model.now(self) -> Moment { Moment.epoch() + 24h * @today }
 
 fn key(id: Int) -> Text { id.zero_pad(4) }
 
-fn complain(edit model: Model, edit state: State, place: Place, symptom: Symptom) {
+fn complain(edit model: Model, edit state: State, place: Place, symptom: Symptom, flat: Flat) {
   failed = model.blame(place, symptom, model.today)
   var joined = model.job_at(place, symptom)
   for repair in reverse model.repairs_at(place, symptom) {
@@ -143,6 +158,32 @@ fn complain(edit model: Model, edit state: State, place: Place, symptom: Symptom
     }
 
     model.jobs.push(ModelJob { place, symptom, opened: model.today, failed })
+  }
+
+  id = joined else model.jobs.size - 1
+  model.jobs[id].complained.push_unique(flat)
+  state.complaints.put((key(id), flat.name), Complaint {
+    description: "Drips",
+    made_at: model.now(),
+  })
+}
+
+fn error_code(step: fn() fails error.Error) -> Text? {
+  step() catch e { return e.code }
+  none
+}
+
+fn try_confirming(edit model: Model, edit state: State, id: Int, flat: Flat) {
+  is_on_trial =
+    model.trials.any(it => it.job == id and not it.has_passed and not model.has_failed(it))
+  code = error_code(() => confirm(edit state, key(id), flat.name, model.now()))
+  if not model.jobs[id].complained.has(flat) {
+    expect code == "no_complaint"
+  } else if not is_on_trial {
+    expect code == "not_on_trial"
+  } else {
+    expect code is none
+    model.jobs[id].confirmed.push_unique(flat)
   }
 }
 
@@ -213,8 +254,7 @@ fn Model.objection(self, visit: ModelJob, fixed: Place) -> Text? {
 }
 
 fn try_report(edit state: State, id: Str, report: Report) -> Text? {
-  finish(edit state, id, report) catch e { return e.code }
-  none
+  error_code(() => finish(edit state, id, report))
 }
 
 fn come_back(edit model: Model, edit state: State, id: Int, failed: Int, fixed: Place) {
@@ -247,7 +287,10 @@ fn advance_job(edit model: Model, edit state: State, edit dice: random.Rng, id: 
     if dice.below(3) == 0 {
       come_back(edit model, edit state, id, failed, Place.all[dice.below(3)])
     } else {
-      refuse(edit state, key(id), by.name, "No", model.now())
+      may_overrule = model.today >= job.opened + 7 or model.failed_visits(failed) >= 2
+      code = error_code(() => refuse(edit state, key(id), "meera", "No", model.now()))
+      expect code == if may_overrule { none } else { some("too_soon") }
+      if not may_overrule { refuse(edit state, key(id), by.name, "No", model.now()) }
       model.jobs[id].is_refused = true
     }
   } else {
@@ -258,14 +301,18 @@ fn advance_job(edit model: Model, edit state: State, edit dice: random.Rng, id: 
 
 fn take_step(edit model: Model, edit state: State, edit dice: random.Rng) {
   (place, symptom) = (Place.all[dice.below(3)], Symptom.all[dice.below(2)])
-  match dice.below(10) {
+  match dice.below(11) {
     0 => {
       guarantee_days = 1 + dice.below(12)
       trial_days = if dice.below(3) == 0 { 0 } else { 1 + dice.below(min(guarantee_days, 4)) }
       state.terms = Terms { hold_percent: 1 + dice.below(100), guarantee_days, trial_days }
     }
     1 | 2 => model.today += 1
-    3..=5 => complain(edit model, edit state, place, symptom)
+    3..=5 => complain(edit model, edit state, place, symptom, Flat.all[dice.below(2)])
+    6 => if model.jobs.size > 0 {
+      recent = model.jobs.size - 1 - dice.below(min(model.jobs.size, 4))
+      try_confirming(edit model, edit state, recent, Flat.all[dice.below(2)])
+    }
     else => if model.job_at(place, symptom) is some(id) {
       advance_job(edit model, edit state, edit dice, id)
     }
@@ -279,6 +326,7 @@ fn expect_same_money(model: Model, state: State) {
   for expected in model.repairs {
     Repair { contractor, payment, trial, guarantee_ends, .. } = state.repair(key(expected.id))
     expect guarantee_ends == on_day(expected.ends)
+    expect state.repair(key(expected.id)).failed_visits() == model.failed_visits(expected.id)
     expect trial?.ends == model.trial_of(expected.id).map(at => on_day(model.trials[at].ends))
     expect contractor == expected.by.name and payment.fee == expected.fee
     expect payment.held == model.held(expected.id)
@@ -287,18 +335,48 @@ fn expect_same_money(model: Model, state: State) {
   }
 }
 
+fn with_due_money_released(state: State, now: Moment) -> State {
+  var settled = copy state
+  for id in state.repairs.all().keys() { release_if_due(edit settled, id, now) }
+  settled
+}
+
 test "the board agrees with a plain model" (seed: u64, releases_on_time: Bool) {
   var model = Model {}, state = State {}, dice = random.new(seed)
   state.terms = Terms { hold_percent: 20, guarantee_days: 5, trial_days: dice.below(3) }
   for contractor in Contractor.all { state.roles.put(contractor.name, :contractor) }
   for _ in 0..120 {
     take_step(edit model, edit state, edit dice)
-    var settled = copy state
-    for id in state.repairs.all().keys() { release_if_due(edit settled, id, model.now()) }
+    settled = with_due_money_released(state, model.now())
     expect_same_money(model, settled)
 
     // The money comes out the same if the release is late, and steps find due money still held.
     if releases_on_time { state = settled }
+  }
+}
+
+// `take_step` seldom has one repair come back many times.
+test "a repair that keeps coming back agrees with the model" (seed: u64) {
+  var model = Model {}, state = State {}, dice = random.new(seed)
+  state.terms = Terms { hold_percent: 20, guarantee_days: 5, trial_days: 3 }
+  for contractor in Contractor.all { state.roles.put(contractor.name, :contractor) }
+  for _ in 0..120 {
+    waiting = model.jobs.find_where(job => not job.is_over)
+    if dice.below(4) == 0 {
+      model.today += 1
+    } else if waiting is some(id)
+        and model.jobs[id].failed is some(failed)
+        and not model.jobs[id].is_refused
+        and dice.below(3) > 0 {
+      come_back(edit model, edit state, id, failed, :stack)
+    } else if waiting is none and model.jobs.size > 0 and dice.below(4) == 0 {
+      try_confirming(edit model, edit state, model.jobs.size - 1, :upper)
+    } else {
+      follow_one_leak(edit model, edit state, edit dice)
+    }
+
+    model.pass_trials()
+    expect_same_money(model, with_due_money_released(state, model.now()))
   }
 }
 
@@ -316,7 +394,7 @@ fn follow_one_leak(edit model: Model, edit state: State, edit dice: random.Rng) 
   }
 
   places: List<Place> = model.repairs.last()?.places else [:stack]
-  complain(edit model, edit state, places[dice.below(places.size)], :leak)
+  complain(edit model, edit state, places[dice.below(places.size)], :leak, :upper)
 }
 
 // Plays a random history. `check` gets the board before and after each step, and the time. The
@@ -626,4 +704,12 @@ test "what a passed trial releases isn't taken, from that very moment" {
   refuse_leak(edit state, "wall", on_day(2))
   _ = fix_leak(edit state, "wall", :salim, 11_000, now)
   expect fee_parts(state, pipe) == parts
+}
+
+test "a trial can't be confirmed from the very moment that its time is up" {
+  (now, code) = each<(Moment, Text?)>((on_day(14) - 1ms, none), (on_day(14), "not_on_trial"))
+  var state = board_with_trials()
+  repair = fix_leak(edit state, "wall", :ravi, 5000, on_day(0))
+  state.complaints.put((repair, "101"), Complaint { description: "Drips", made_at: on_day(0) })
+  expect error_code(() => confirm(edit state, repair, "101", now)) == code
 }

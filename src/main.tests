@@ -1246,5 +1246,10 @@ test "no sequence of requests breaks a rule" (seed: request_search.Seed) {
 
 test "the server's money agrees with plain books, through a random run of jobs" (seed: u64) {
   set_time_limit(5m)
-  with_server(() => walk.run(seed))
+  with_server(() => walk.run(seed, has_trials: false))
+}
+
+test "the server's money agrees with plain books, through a random run of trials" (seed: u64) {
+  set_time_limit(5m)
+  with_server(() => walk.run(seed, has_trials: true))
 }

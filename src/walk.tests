@@ -4,7 +4,7 @@
 import json { Json }
 import random
 import server/scenarios { Reply, day, kill, move_clock, start, wait }
-import ./scene { Person, approve, complain, log_in, quote, refuse, report }
+import ./scene { Person, approve, complain, confirm, log_in, quote, refuse, report }
 
 const pipes: List<Text> = ["a", "b", "c", "d"]
 const contractors: List<Text> = ["ravi", "salim", "tara"]
@@ -14,11 +14,24 @@ type Stage = open | claimed | approved | sent_back
 // `failed` is a position in `Walk.entries`.
 data Job { id: Text, opened: Int, failed: Int?, stage: Stage, by: Text = "", fee: Int = 0 }
 data Money { released: Int, held: Int, forfeited: Int, recovered: Int }
-data Entry { id: Text, by: Text, pipe: Text, ends: Int, money: Money }
+data Trial { job: Text, ends: Int }
+
+// `usual_hold` is what a passed trial leaves held.
+data Entry {
+  id: Text,
+  by: Text,
+  pipe: Text,
+  ends: Int,
+  money: Money,
+  usual_hold: Int,
+  trial: Trial? = none,
+}
+
 data Listed is Json { id: Text, money: Money }
 
 data Walk {
   dice: random.Rng,
+  has_trials: Bool,
   people: Map<Text, Person> = Map(),
   today: Int = 0,
   jobs: Map<Text, Job> = Map(),  // The unfinished ones, by pipe.
@@ -67,9 +80,39 @@ fn Walk.pay(edit self, pipe: Str, job: Job) {
     }
   }
 
-  released = job.fee * 70 / 100
+  usual_hold = job.fee - job.fee * 70 / 100
+  released = if @has_trials { 0 } else { job.fee - usual_hold }
   money = Money { released, held: job.fee - released, forfeited: 0, recovered }
-  @entries.push(Entry { id: job.id, by: job.by, pipe, ends: @today + 3, money })
+  @entries.push(Entry { id: job.id, by: job.by, pipe, ends: @today + 3, money, usual_hold })
+}
+
+// A job has been reported, and has made the last entry unless it's a return visit.
+fn Walk.begin_trial(edit self, job: Job) {
+  if not @has_trials { return }
+  var at = @entries.size - 1
+  if job.failed is some(failed) {
+    @entries[failed].trial = none
+    if job.stage is :sent_back { at = failed }
+  }
+
+  @entries[at].trial = Trial { job: job.id, ends: @today + 2 }
+  @entries[at].ends = max(@entries[at].ends, @today + 2)
+}
+
+fn Entry.pass_trial(edit self) {
+  @trial = none
+  freed = max(@money.held - @usual_hold, 0)
+  @money.released += freed
+  @money.held -= freed
+}
+
+// Asha is the only one who complains, so her word passes a trial.
+fn Walk.try_confirming(edit self, pipe: Str) {
+  at = @entries.find_last_where(entry => entry.pipe == pipe) else return
+  trial = @entries[at].trial else return
+  has_failed = @jobs.any((_, job) => job.failed == at)
+  expect confirm(@person("asha").client, trial.job).status() == if has_failed { 409 } else { 200 }
+  if not has_failed { @entries[at].pass_trial() }
 }
 
 // Returns the job after its next step, or none if that finished it.
@@ -98,6 +141,7 @@ fn Walk.advance(edit self, pipe: Str, job: Job) -> Job? {
     :sent_back | :approved => {
       @send(job.by, it => report(it, job.id))
       if job.stage is :approved { @pay(pipe, job) }
+      @begin_trial(job)
       none
     }
   }
@@ -114,13 +158,16 @@ fn Walk.take_step(edit self) {
   }
 
   pipe = pipes[@dice.below(pipes.size)]
+  if @has_trials and @dice.below(6) == 0 { return @try_confirming(pipe) }
   job = @jobs.get(pipe) else return @open_job(pipe)
   if @advance(pipe, job) is some(next) { @jobs[pipe] = next } else { _ = @jobs.swap_remove(pipe) }
 }
 
 fn Walk.release_what_is_due(edit self) {
   for at in 0..@entries.size {
-    if @today < @entries[at].ends or @jobs.any((_, job) => job.failed == at) { continue }
+    if @jobs.any((_, job) => job.failed == at) { continue }
+    if @entries[at].trial is some(trial) and @today >= trial.ends { @entries[at].pass_trial() }
+    if @today < @entries[at].ends { continue }
     edit money = @entries[at].money
     money.released += money.held
     money.held = 0
@@ -137,16 +184,17 @@ fn Walk.expect_same_books(self) {
   expect listed.sorted_by(it => it.id[..]) == expected.sorted_by(it => it.id[..])
 }
 
-pub fn run(seed: u64) {
+pub fn run(seed: u64, has_trials: Bool) {
   meera = log_in("meera").client
-  _ = meera.put("/terms", `{"hold_percent":30,"guarantee_days":3}`)
+  terms = json.object().put("hold_percent", 30).put("guarantee_days", 3)
+  _ = meera.put("/terms", terms.put("trial_days", if has_trials { 2 } else { 0 }).finish())
   _ = scene.admit(meera, "asha", `{"role":"resident","apartment":"101"}`)
   for name in contractors { _ = scene.admit(meera, name, `{"role":"contractor"}`) }
   for pipe in pipes {
     _ = meera.put("/fixtures/{pipe}", `{"kind":"pipe","apartments":["101"]}`)
   }
 
-  var walk = Walk { dice: random.new(seed) }
+  var walk = Walk { dice: random.new(seed), has_trials }
   walk.log_all_in()
   while not walk.has_taken_from_two or walk.today < 5 {
     walk.take_step()
