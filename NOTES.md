@@ -54,6 +54,7 @@
 - A repair has trials if its quote's `trial_days` isn't 0. Claims and repairs from before this rule have 0. A `PUT /terms` that leaves `trial_days` out, or sends null, keeps it, and gets 400 if the guarantee would then be shorter.
 - Each accepted report begins a trial of that many days. A return visit's is for the failed repair, in place of any earlier one, even if that repair has since been replaced.
 - If a trial would outlast the guarantee, the guarantee is lengthened to the trial's end, for every rule. It's never shortened, even if the trial passes early.
+- A return visit's report gets 409 `other_job` if it would lengthen the guarantee over an unfinished job for one of the repair's faults, and that job is paid or has the same contractor's quote. That keeps rules 1 and 9. It takes a clock that was set back, or an earlier release's data, and the report is accepted once that job is canceled.
 - The whole fee is held until the repair passes a trial. Then whatever is held beyond its usual percentage of the fee is released, and the rest waits for the guarantee's end.
 - A trial passes at the very moment that its time is up, or sooner once every apartment that complained of the reported job has confirmed. What it releases can't be taken from then on. Until then, it goes toward a replacement like other held money.
 - A trial fails if a return visit opens for its repair before it passes. Canceling that job, even after a refusal, leaves the trial as if the job had never opened, with its confirmations. Money that was forfeited meanwhile stays forfeited.

@@ -108,7 +108,8 @@ pub fn finish(edit state: State, id: Str, take report: Report) {
   // The rules on the data say when a report is refused. Otherwise it's accepted.
   claim if (old state).jobs.row(id) is some(job)
       and job.stage is :sent_back(_) | :approved(_)
-      and may_name(old state, job, old report) {
+      and may_name(old state, job, old report)
+      and not is_overtaken(old state, job) {
     succeeds and state.jobs.row(id)?.stage == some(:fixed(old report))
   }
 
@@ -119,6 +120,7 @@ pub fn finish(edit state: State, id: Str, take report: Report) {
       pay(edit state, id, job, quote, report)
     }
     :sent_back(_) => if job.kind is :return_visit(failed_id) {
+      require_room_for_trial(state, state.repair(failed_id), report.made_at)
       add_to_guarantee(edit state, failed_id, job, report)
     }
     :open | :claimed(_) | :fixed(_) | :canceled(_) =>
@@ -147,6 +149,25 @@ spec fn may_name(state: State, job: Job, report: Report) -> Bool {
   is_free or fault == job.fault
 }
 
+// Whether it's a return visit that begins a trial, and one of the failed repair's faults has
+// another unfinished job, which opened after the guarantee had ended.
+spec fn is_overtaken(state: State, visit: Job) -> Bool {
+  :return_visit(failed_id) = visit.kind else return false
+  failed = state.repairs.row(failed_id) else return false
+  failed.trial_days > 0 and any id: Text {
+    any fault: Fault {
+      state.jobs.row(id) is some(job)
+        and not job.is_finished()
+        and job.opened_at >= failed.guarantee_ends
+        and failed.is_for(fault)
+        and (job.fault == fault
+          or (job.failed_repair() is some(other_id)
+            and state.repairs.row(other_id) is some(other)
+            and other.is_for(fault)))
+    }
+  }
+}
+
 // A return visit makes no repair, so the one that failed answers for what was fixed.
 fn add_to_guarantee(edit state: State, failed_id: Str, visit: Job, report: Report) {
   var failed = state.repair(failed_id)
@@ -154,6 +175,27 @@ fn add_to_guarantee(edit state: State, failed_id: Str, visit: Job, report: Repor
   require_not_paid_twice(state, visit, report)
   failed.added_fixtures.push(report.fixture)
   state.repairs.put(failed_id, failed)
+}
+
+// A lengthened guarantee covers the days since it ended. Complaints in those days join the return
+// visit, so it takes a clock that's set back, or an earlier release, for one to have another job.
+fn require_room_for_trial(state: State, failed: Repair, now: Moment) {
+  ends = now + 24h * failed.trial_days
+  if failed.trial_days == 0 or ends <= failed.guarantee_ends { return }
+  for job in state.jobs.all_by(it => it.unfinished).values() {
+    if failed.guarantee_ends <= job.opened_at < ends and would_pay_twice(state, job, failed) {
+      fail error.conflict("the guarantee would come to cover another job", code: "other_job")
+    }
+  }
+}
+
+// Whether the job is a paid one for a fault of the repair's, or could earn its contractor a fee for
+// one.
+fn would_pay_twice(state: State, job: Job, repair: Repair) -> Bool {
+  other_id = job.failed_repair() else return repair.is_for(job.fault)
+  other = state.repair(other_id)
+  job.quote()?.contractor == repair.contractor
+    and repair.fixtures().any(fixture => other.is_for(Fault { ..repair.fault, fixture }))
 }
 
 // A complaint about a wall mustn't become a second fee for the pipe behind it.

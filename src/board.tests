@@ -713,3 +713,36 @@ test "a trial can't be confirmed from the very moment that its time is up" {
   state.complaints.put((repair, "101"), Complaint { description: "Drips", made_at: on_day(0) })
   expect error_code(() => confirm(edit state, repair, "101", now)) == code
 }
+
+// Ravi's repair of the wall and the stack is guaranteed until day 180.
+fn repair_wall_and_stack(edit state: State) -> Text {
+  repair = leak(edit state, "wall", on_day(0))
+  expect try_paid_work(edit state, repair, 5000, fixing("stack", on_day(0)))
+  repair
+}
+
+test "a guarantee isn't lengthened over a paid job for one of its fixtures" {
+  var state = board_with_trials()
+  repair = repair_wall_and_stack(edit state)
+
+  // It takes a clock that's set back to have both jobs at once.
+  paid = leak(edit state, "stack", on_day(180))
+  visit = leak(edit state, "wall", on_day(179))
+  _ = leak(edit state, "roof", on_day(180))
+  expect try_report(edit state, visit, fixing("wall", on_day(181))) == "other_job"
+  cancel(edit state, paid, "It's Ravi's to fix", on_day(181))
+  expect try_report(edit state, visit, fixing("wall", on_day(181))) is none
+  expect state.repair(repair).guarantee_ends == on_day(195)
+}
+
+test "a guarantee isn't lengthened over a job that its own contractor has claimed" {
+  (claimant, code) = each<(Str, Text?)>(("ravi", "other_job"), ("tara", none))
+  var state = board_with_trials()
+  _ = store_repair(edit state, :ravi, on_day(0))
+  _ = store_repair(edit state, :salim, on_day(10))
+  visit = leak(edit state, "ravi-wall", on_day(179))
+  replacement = leak(edit state, "salim-wall", on_day(180))
+  refuse(edit state, replacement, "salim", "No", on_day(180))
+  add_claim(edit state, replacement, claimant, 3000)
+  expect try_report(edit state, visit, fixing("ravi-wall", on_day(181))) == code
+}
