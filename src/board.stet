@@ -149,22 +149,20 @@ spec fn may_name(state: State, job: Job, report: Report) -> Bool {
   is_free or fault == job.fault
 }
 
-// Whether it's a return visit that begins a trial, and one of the failed repair's faults has
-// another unfinished job, which opened after the guarantee had ended.
 spec fn is_overtaken(state: State, visit: Job) -> Bool {
-  :return_visit(failed_id) = visit.kind else return false
-  failed = state.repairs.row(failed_id) else return false
-  failed.trial_days > 0 and any id: Text {
-    any fault: Fault {
-      state.jobs.row(id) is some(job)
-        and not job.is_finished()
-        and job.opened_at >= failed.guarantee_ends
-        and failed.is_for(fault)
-        and (job.fault == fault
-          or (job.failed_repair() is some(other_id)
-            and state.repairs.row(other_id) is some(other)
-            and other.is_for(fault)))
-    }
+  visit.kind is :return_visit(failed_id)
+    and state.repairs.row(failed_id) is some(failed)
+    and failed.trial_days > 0
+    and has_later_job(state, failed)
+}
+
+// Whether an unfinished job for one of the repair's faults opened after its guarantee had ended.
+spec fn has_later_job(state: State, repair: Repair) -> Bool {
+  any id: Text {
+    state.jobs.row(id) is some(job)
+      and not job.is_finished()
+      and job.opened_at >= repair.guarantee_ends
+      and would_pay_twice(state, job, repair)
   }
 }
 
@@ -180,9 +178,28 @@ fn add_to_guarantee(edit state: State, failed_id: Str, visit: Job, report: Repor
 // A lengthened guarantee covers the days since it ended. Complaints in those days join the return
 // visit, so it takes a clock that's set back, or an earlier release, for one to have another job.
 fn require_room_for_trial(state: State, failed: Repair, now: Moment) {
+  claim if fails { failed.trial_days > 0 and has_later_job(state, failed) }
+  claim if succeeds and failed.trial_days > 0 {
+    every id: Text {
+      every fault: Fault {
+        if state.jobs.row(id) is some(job)
+            and not job.is_finished()
+            and failed.guarantee_ends <= job.opened_at < now + 24h * failed.trial_days
+            and failed.is_for(fault) {
+          if job.failed_repair() is some(other_id) {
+            job.quote()?.contractor != failed.contractor
+              or not (state.repairs.row(other_id) is some(other) and other.is_for(fault))
+          } else {
+            job.fault != fault
+          }
+        }
+      }
+    }
+  }
+
   ends = now + 24h * failed.trial_days
   if failed.trial_days == 0 or ends <= failed.guarantee_ends { return }
-  for job in state.jobs.all_by(it => it.unfinished).values() {
+  for (_, job) in state.jobs.all_by(it => it.unfinished).to_list() {
     if failed.guarantee_ends <= job.opened_at < ends and would_pay_twice(state, job, failed) {
       fail error.conflict("the guarantee would come to cover another job", code: "other_job")
     }
@@ -192,6 +209,17 @@ fn require_room_for_trial(state: State, failed: Repair, now: Moment) {
 // Whether the job is a paid one for a fault of the repair's, or could earn its contractor a fee for
 // one.
 fn would_pay_twice(state: State, job: Job, repair: Repair) -> Bool {
+  claim result
+    == if job.failed_repair() is some(failed_id) {
+      job.quote()?.contractor == repair.contractor and any fault: Fault {
+        repair.is_for(fault)
+          and state.repairs.row(failed_id) is some(failed)
+          and failed.is_for(fault)
+      }
+    } else {
+      repair.is_for(job.fault)
+    }
+
   other_id = job.failed_repair() else return repair.is_for(job.fault)
   other = state.repair(other_id)
   job.quote()?.contractor == repair.contractor
@@ -292,18 +320,18 @@ fn forfeit_order(state: State, refuser: Str, failed_id: Str, now: Moment) -> Lis
 // Forfeits each repair's held money in turn until the fee is met, and returns how much that was.
 fn recover(edit state: State, sources: [Text], fee: Fee, now: Moment) -> Rupees {
   claim result <= fee
-  claim only_forfeits(old state, state, sources)
+  claim only_forfeits(old state, state, sources, now)
   claim result == fee or every id in sources { state.repairs.row(id)?.payment.held == 0 }
   claim state.repairs.sum_change((old state).repairs, net_forfeit) == result
-  claim if sources.size > 0 { gave_all_it_could(old state, state, sources[0], fee) }
-  claim is_taken_in_turn(old state, state, sources)
+  claim if sources.size > 0 { gave_all_it_could(old state, state, sources[0], fee, now) }
+  claim is_taken_in_turn(old state, state, sources, now)
 
   var recovered: Rupees = 0
   for done, id in sources {
-    invariant recovered <= fee and only_forfeits(old state, state, sources[..done])
+    invariant recovered <= fee and only_forfeits(old state, state, sources[..done], now)
 
     // Each source so far was emptied before the next was touched, unless the fee has been met.
-    invariant is_taken_in_turn(old state, state, sources)
+    invariant is_taken_in_turn(old state, state, sources, now)
     invariant recovered == fee
       or every i in 0..done { state.repairs.row(sources[i])?.payment.held == 0 }
 
@@ -312,7 +340,7 @@ fn recover(edit state: State, sources: [Text], fee: Fee, now: Moment) -> Rupees 
     invariant if done == 0 {
       recovered == 0 and identical(state, old state)
     } else {
-      gave_all_it_could(old state, state, sources[0], fee)
+      gave_all_it_could(old state, state, sources[0], fee, now)
     }
 
     if recovered == fee { break }
@@ -325,34 +353,54 @@ fn recover(edit state: State, sources: [Text], fee: Fee, now: Moment) -> Rupees 
   recovered
 }
 
-// Whether the repairs are as they were, except that some of `sources` have forfeited held money.
-spec fn only_forfeits(before: State, after: State, sources: [Text]) -> Bool {
+// Whether the repairs are as they were, except that some of `sources` have passed a trial that was
+// due, and then forfeited held money.
+spec fn only_forfeits(before: State, after: State, sources: [Text], now: Moment) -> Bool {
   every id: Text {
     if before.repairs.row(id) is some(earlier) {
       after.repairs.row(id) is some(later)
-        and later == Repair { ..earlier, payment: later.payment }
+        and Repair { ..later, trial: none, earlier_failed_visits: 0 }
+          == Repair { ..earlier, trial: none, earlier_failed_visits: 0, payment: later.payment }
         and later.payment.fee == earlier.payment.fee
         and later.payment.recovered == earlier.payment.recovered
-        and later.payment.released == earlier.payment.released
         and later.payment.forfeited >= earlier.payment.forfeited
         and (later == earlier or sources.has(id))
+        and if later != earlier and is_due_to_pass(earlier, now) {
+          later.trial is none
+            and later.earlier_failed_visits == 0
+            and later.payment.released
+              == earlier.payment.released + earlier.payment.held - takeable(earlier, now)
+        } else {
+          later.trial == earlier.trial
+            and later.earlier_failed_visits == earlier.earlier_failed_visits
+            and later.payment.released == earlier.payment.released
+        }
     } else {
       after.repairs.row(id) is none
     }
   }
 }
 
+spec fn is_due_to_pass(repair: Repair, now: Moment) -> Bool {
+  repair.open_return is none and repair.trial is some(trial) and trial.ends <= now
+}
+
+spec fn takeable(repair: Repair, now: Moment) -> Int {
+  held = repair.payment.held
+  if is_due_to_pass(repair, now) { min(held, repair.held_after_trial) } else { held }
+}
+
 // Whether nothing is taken beyond any source that still has money held.
-spec fn is_taken_in_turn(before: State, after: State, sources: [Text]) -> Bool {
+spec fn is_taken_in_turn(before: State, after: State, sources: [Text], now: Moment) -> Bool {
   every at, id in sources {
-    after.repairs.row(id)?.payment.held == 0 or only_forfeits(before, after, sources[..at + 1])
+    after.repairs.row(id)?.payment.held == 0 or only_forfeits(before, after, sources[..at + 1], now)
   }
 }
 
-spec fn gave_all_it_could(before: State, after: State, id: Text, fee: Int) -> Bool {
+spec fn gave_all_it_could(before: State, after: State, id: Text, fee: Int, now: Moment) -> Bool {
   before.repairs.row(id) is some(earlier)
     and after.repairs.row(id) is some(later)
-    and later.payment.forfeited == earlier.payment.forfeited + min(fee, earlier.payment.held)
+    and later.payment.forfeited == earlier.payment.forfeited + min(fee, takeable(earlier, now))
 }
 
 pub fn refuse(edit state: State, id: Str, recorded_by: Str, reason: Remark, now: Moment) {
@@ -378,7 +426,7 @@ fn close(edit state: State, id: Str, take job: Job, now: Moment) {
     }
 
     failed.open_return = none
-    failed.pass_trial_if_due(now)
+    if job.stage is :canceled(_) { failed.pass_trial_if_due(now) }
     state.repairs.put(repair_id, failed)
   }
 

@@ -6,7 +6,7 @@ import json { Json }
 import server/saved_state { Tx }
 import server/store
 import ./building { Apartment, Fault, Fixture }
-import ./job { Complaint, Job, Report, Stage, Terms }
+import ./job { Complaint, Job, Report, Terms }
 import ./repair { net_forfeit, Repair, Trial }
 
 pub type Role = treasurer | contractor | resident(Home)
@@ -228,7 +228,10 @@ pub fn State.is_confirmed_by_all(self, job_id: Str) -> Bool {
   }
 
   for row in @complaints.all().under(job_id) {
-    if row.value().confirmed_at is none { return false }
+    if row.value().confirmed_at is none {
+      prove @complaints.row((job_id, row.key().1)) == row.value()
+      return false
+    }
   }
 
   true

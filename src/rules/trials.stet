@@ -17,12 +17,12 @@ fn trials_are_as_agreed(before: State, after: State, now: Moment) -> Bool {
 
 fn trials_stand(before: State, after: State, now: Moment) -> Bool {
   all_edits(before, after, (id, earlier, later) => {
-    if is_tried_again(after, earlier) {
+    if is_tried_again(after, earlier, later) {
       return later.trial
         == Trial { ends: now + 24h * earlier.trial_days, visit: earlier.open_return }
     }
 
-    if return_stage(after, earlier) is some(:fixed(_)) { return later.trial is none }
+    if closed_return(after, earlier, later)?.stage is some(:fixed(_)) { return later.trial is none }
     later.trial == earlier.trial or is_passed(after, id, earlier, later, now)
   })
 }
@@ -31,7 +31,8 @@ fn trials_stand(before: State, after: State, now: Moment) -> Bool {
 fn only_trials_lengthen_guarantees(before: State, after: State, now: Moment) -> Bool {
   all_edits(before, after, (_, earlier, later) => {
     later.guarantee_ends == earlier.guarantee_ends
-      or (is_tried_again(after, earlier) and later.guarantee_ends == now + 24h * earlier.trial_days)
+      or (is_tried_again(after, earlier, later)
+        and later.guarantee_ends == now + 24h * earlier.trial_days)
   })
 }
 
@@ -39,7 +40,9 @@ fn only_trials_lengthen_guarantees(before: State, after: State, now: Moment) -> 
 fn due_trials_pass(before: State, after: State, now: Moment) -> Bool {
   all_edits(before, after, (id, earlier, later) => {
     trial = earlier.trial else return true
-    now < trial.ends or has_failed(after, earlier) or is_passed(after, id, earlier, later, now)
+    now < trial.ends
+      or has_failed(after, earlier, later)
+      or is_passed(after, id, earlier, later, now)
   })
 }
 
@@ -50,7 +53,7 @@ fn failed_visits_are_counted(before: State, after: State, now: Moment) -> Bool {
     change = later.failed_visits() - earlier.failed_visits()
     if earlier.trial?.visit is none { return change == 0 }
     if earlier.open_return is none and later.open_return is not none { return change == 1 }
-    change == if return_stage(after, earlier) is some(:canceled(_)) { -1 } else { 0 }
+    change == if closed_return(after, earlier, later)?.stage is some(:canceled(_)) { -1 } else { 0 }
   })
 }
 
@@ -67,28 +70,29 @@ fn confirmations_are_in_time(before: State, after: State, now: Moment) -> Bool {
   })
 }
 
-// What the change leaves of the return that the repair was waiting for.
-fn return_stage(after: State, earlier: Repair) -> Stage? {
-  after.jobs.get(try earlier.open_return)?.stage
+// The job that the repair stops waiting for in this change.
+fn closed_return(after: State, earlier: Repair, later: Repair) -> Job? {
+  if later.open_return == earlier.open_return { return none }
+  after.jobs.get(try earlier.open_return)
 }
 
 // Whether the repair has trials, and the change reports the return visit that it was waiting for.
-fn is_tried_again(after: State, earlier: Repair) -> Bool {
-  id = earlier.open_return else return false
+fn is_tried_again(after: State, earlier: Repair, later: Repair) -> Bool {
   earlier.trial_days > 0
-    and after.jobs.get(id) is some(job)
+    and closed_return(after, earlier, later) is some(job)
     and job.kind is :return_visit(_)
     and job.stage is :fixed(_)
 }
 
-fn has_failed(after: State, earlier: Repair) -> Bool {
-  earlier.open_return is not none and return_stage(after, earlier) is not some(:canceled(_))
+fn has_failed(after: State, earlier: Repair, later: Repair) -> Bool {
+  earlier.open_return is not none
+    and closed_return(after, earlier, later)?.stage is not some(:canceled(_))
 }
 
 // Whether the change passes a trial that may pass, and pays for it.
 fn is_passed(after: State, id: Str, earlier: Repair, later: Repair, now: Moment) -> Bool {
   earlier.trial is some(trial)
-    and not has_failed(after, earlier)
+    and not has_failed(after, earlier, later)
     and (now >= trial.ends or after.is_confirmed_by_all(trial.visit else id))
     and later.trial is none
     and later.payment.released >= released_by_passing(earlier)
