@@ -404,6 +404,15 @@ spec fn gave_all_it_could(before: State, after: State, id: Text, fee: Int, now: 
 }
 
 pub fn refuse(edit state: State, id: Str, recorded_by: Str, reason: Remark, now: Moment) {
+  // Its contractor can refuse a return visit at once, and anyone else after a week or two tries.
+  claim succeeds
+    == ((old state).jobs.row(id) is some(job)
+      and job.kind is :return_visit(repair_id)
+      and job.stage is :sent_back(whose)
+      and (whose == recorded_by
+        or now >= job.opened_at + 168h
+        or ((old state).repairs.row(repair_id) is some(failed) and failed.failed_visits() >= 2)))
+
   failed_id = error.found(state.jobs.get(id)).failed_repair()
   failed_visits = failed_id.map(it => state.repair(it).failed_visits()) else 0
   edit_job(edit state, id, job => job.refuse(recorded_by, reason, now, failed_visits))
@@ -435,9 +444,30 @@ fn close(edit state: State, id: Str, take job: Job, now: Moment) {
 
 // Records an apartment's word that a job's fault is gone. The last one to give it passes the trial.
 pub fn confirm(edit state: State, id: Str, apartment: Str, now: Moment) {
+  spec repair_id = repair_tried_by(old state, id)
+  spec complaint_before = (old state).complaints.row((id, apartment))
+
+  // Any apartment that complained can confirm, until the trial has passed or failed.
+  claim succeeds
+    == (complaint_before is not none
+      and (old state).jobs.row(id) is not none
+      and (old state).repairs.row(repair_id) is some(tried)
+      and tried.trial is some(trial)
+      and (trial.visit else repair_id) == id
+      and tried.open_return is none
+      and now < trial.ends)
+
+  // The contractor doesn't wait once the last of them has, and a repeat changes nothing.
+  claim if succeeds and complaint_before?.confirmed_at is none {
+    state.complaints.row((id, apartment))?.confirmed_at == now
+      and (state.repairs.row(repair_id)?.trial is none) == state.is_confirmed_by_all(id)
+  } else {
+    identical(state, old state)
+  }
+
   var complaint = state.complaints.get((id, apartment))
     else fail error.new(422, "that apartment didn't complain of this job", code: "no_complaint")
-  (repair_id, repair) = repair_on_trial(state, id, now)
+  (tried_id, repair) = repair_on_trial(state, id, now)
     else fail error.conflict("this job isn't on trial", code: "not_on_trial")
   if complaint.confirmed_at is not none { return }
 
@@ -446,8 +476,12 @@ pub fn confirm(edit state: State, id: Str, apartment: Str, now: Moment) {
   if state.is_confirmed_by_all(id) {
     var passed = repair
     passed.pass_trial()
-    state.repairs.put(repair_id, passed)
+    state.repairs.put(tried_id, passed)
   }
+}
+
+spec fn repair_tried_by(state: State, job_id: Text) -> Text {
+  if state.jobs.row(job_id)?.kind is some(:return_visit(failed_id)) { failed_id } else { job_id }
 }
 
 // The repair whose trial the job's report began, unless that has passed or failed.
@@ -462,6 +496,13 @@ pub fn release_if_due(edit state: State, id: Str, now: Moment) {
   // The society can't keep the money for a repair that lasted.
   claim if state.repairs.row(id) is some(after) and now >= after.guarantee_ends {
     after.payment.held == 0 or after.open_return is not none
+  }
+
+  // Nor can it keep more than the usual share once a trial's time is up.
+  claim if (old state).repairs.row(id) is some(before) and is_due_to_pass(before, now) {
+    state.repairs.row(id) is some(after)
+      and after.trial is none
+      and after.payment.held <= before.held_after_trial
   }
 
   // It goes to the contractor, and isn't forfeited.

@@ -542,6 +542,7 @@ pub State is saved_state.Stored {
       proved require if before.is_sound() { fees_cover_every_complaint(before, after) }
       proved require if before.is_sound() { claimants_guaranteed_no_complaint(before, after) }
       proved require if before.is_sound() { added_fixtures_earn_no_fee(before, after) }
+      proved require if before.is_sound() { unmended_repairs_release_nothing(before, after) }
     }
   }
 }

@@ -158,3 +158,17 @@ spec fn added_fixtures_earn_no_fee(before: State, after: State) -> Bool {
     }
   }
 }
+
+// However long a contractor stalls, and whatever they report, it frees none of a failed repair's
+// money. This goes by the jobs, and not by the repair's trial or `open_return`.
+spec fn unmended_repairs_release_nothing(before: State, after: State) -> Bool {
+  every id: Text {
+    if before.jobs.row(id) is some(job)
+        and not job.is_finished()
+        and job.failed_repair() is some(failed_id)
+        and after.jobs.row(id)?.stage is not some(:canceled(_)) {
+      after.repairs.row(failed_id)?.payment.released
+        == before.repairs.row(failed_id)?.payment.released
+    }
+  }
+}
