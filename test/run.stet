@@ -75,7 +75,7 @@ fn have_fixed(treasurer: Person, contractor: Person, job: Job, fee: Int = larges
 // The largest fee is recovered from a thousand repairs, and leaves the last one's money held.
 fn recover_from_many_repairs(treasurer: Person) {
   (imran, sunil) = (add_contractor(treasurer, "imran"), add_contractor(treasurer, "sunil"))
-  treasurer.put("/terms", `{"hold_percent":100,"guarantee_days":36500}`)
+  treasurer.put("/terms", `{"hold_percent":100,"guarantee_days":36500,"trial_days":0}`)
   fee = largest_fee / 1_000
   for number in 0..=1_000 {
     treasurer.put("/fixtures/pipe-{number}", `{"kind":"pipe","apartments":["101"]}`)
@@ -118,6 +118,25 @@ fn add_many_fixtures(treasurer: Person, first: Person, second: Person) {
   }
 }
 
+// Every apartment confirms the longest trial, and only the last one releases any of the fee.
+fn confirm_for_many_apartments(treasurer: Person, apartments: [Text]) {
+  tara = add_contractor(treasurer, "tara")
+  treasurer.put("/terms", `{"hold_percent":1,"guarantee_days":90,"trial_days":90}`)
+  riser = json.object().put("kind", "pipe").put("apartments", apartments).finish()
+  treasurer.put("/fixtures/riser", riser)
+  job = apartments.map(apartment => complain(treasurer, apartment, "riser"))[0]
+  have_fixed(treasurer, tara, job)
+  for apartment in apartments {
+    if tara.api.get_json<Totals>("/totals").money.released != 0 { panic("the trial passed early") }
+    confirmation = json.object().put("apartment", apartment).finish()
+    _ = treasurer.api.post_json<Job>("/jobs/{job.id}/confirm", confirmation)
+  }
+
+  if tara.api.get_json<Totals>("/totals").money.released != 990_000_000 {
+    panic("the trial didn't pass")
+  }
+}
+
 fn main() {
   var server = start()
   meera = enter("meera", is_new: false)
@@ -156,6 +175,7 @@ fn main() {
     panic("complaints are lost")
   }
 
+  confirm_for_many_apartments(meera, apartments)
   recover_from_many_repairs(meera)
   add_many_fixtures(meera, ravi, salim)
   if exec.stop(server, :term, 10s) is not :exited(0) { panic("the server didn't stop cleanly") }
