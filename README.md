@@ -11,6 +11,8 @@ The treasurer records which apartments share each *fixture*, which is a pipe or 
 
 A contractor claims a paid job or a replacement for a fee, the treasurer approves it, and the contractor reports what they fixed. That releases most of the fee. The rest is held, and is released by itself when the guarantee ends.
 
+If the treasurer sets `trial_days`, each report puts the repair on *trial*, and nothing is released until it passes one. A trial passes when its time is up, or sooner once every apartment that complained of the job has confirmed. It fails if a return visit opens first, and then the whole fee can go toward a replacement. A return visit's report begins a new trial, and lengthens the guarantee if that would end first. Once two such trials have failed, the treasurer can record a refusal at once.
+
 ## Running it
 
     stet build
@@ -57,7 +59,7 @@ A `?` marks an optional field.
 | `PUT /people/:id/role` | Treasurer | `role`: `treasurer`, `contractor`, or `resident` with an `apartment` |
 | `DELETE /people/:id/role` | Treasurer | |
 | `PUT /fixtures/:id` | Treasurer | `kind`: `pipe` or `wall`; `apartments` |
-| `PUT /terms` | Treasurer | `hold_percent`, `guarantee_days`. They start at 20 and 180 |
+| `PUT /terms` | Treasurer | `hold_percent`, `guarantee_days`, `trial_days?`. They start at 20, 180 and 0 |
 | `GET /fixtures`, `GET /terms` | Any role | |
 | `POST /complaints` | Resident or treasurer | `fixture`, `symptom`, `description`. The treasurer adds an `apartment` |
 | `GET /jobs` | Any role | `fixture?`, `contractor?`, `status?` |
@@ -66,7 +68,8 @@ A `?` marks an optional field.
 | `DELETE /jobs/:id/claim` | Its contractor, or treasurer | |
 | `POST /jobs/:id/approve` | Treasurer | `contractor` and `fee`, as in the claim |
 | `POST /jobs/:id/report` | Its contractor | `work`, and `fixture?` if they fixed another |
-| `POST /jobs/:id/refuse` | Its contractor, or treasurer after 7 days | `reason` |
+| `POST /jobs/:id/confirm` | Resident or treasurer, but not whoever reported it | `{}`. The treasurer adds an `apartment` |
+| `POST /jobs/:id/refuse` | Its contractor, or treasurer after 7 days or 2 failed visits | `reason` |
 | `POST /jobs/:id/cancel` | Treasurer | `reason` |
 | `GET /repairs`, `GET /totals` | Treasurer, or a contractor for their own | `fixture?`, `contractor?` |
 | `GET /healthz` | Anyone | |
@@ -75,6 +78,7 @@ A `?` marks an optional field.
 - A job's status is `open`, `claimed`, `approved`, `sent_back`, `fixed` or `canceled`. A repair has the id of the job that made it.
 - A repair's guarantee covers its `fixture`, its `fixed_fixture`, the `inherited_fixtures` that a replacement took over from the failed repair, and the `added_fixtures` that its return visits' reports named, oldest first. The `fixture` filter on repairs and totals matches any of them.
 - A repair's `fee` is `released` + `held` + `forfeited`. It's also `paid_by_society` + `recovered`, which is what came from the contractor who refused. That shows as `forfeited` on the repairs that it came from.
+- A repair has `trial_ends` until its trial has passed or is over. Its `failed_visits` is how many trials that return visits began have failed since it last passed one. Confirm the job whose report began the trial, and that complaint then has a `confirmed_at`.
 - A list is `{"items": […], "next": …}`. Pass `next` as `from` for the next page, and a `limit` of up to 200.
 - A refusal is `{"error": code, "message": …}`. Send an `Idempotency-Key` header to retry a write safely.
 
@@ -92,18 +96,27 @@ A `?` marks an optional field.
 *Money*
 - Each fee equals the amounts released, held and forfeited.
 - A fee is recorded only for the contractor and the amount that a treasurer approved, and always when that work is reported. It never changes, and released money isn't taken back.
-- A repair holds the percentage in its approved quote, rounded up to a rupee, and is guaranteed for the quote's days. Those are the society's terms as they were at the claim.
-- Held money isn't released before the guarantee ends or while a return is open, and only that repair's own unfinished return holds it up. Otherwise the release step frees all that's left, though that the step runs on time is only tested.
+- A repair starts out holding the percentage in its approved quote, rounded up to a rupee, or its whole fee if the quote has `trial_days`. It's guaranteed for the quote's days. Those are the society's terms as they were at the claim.
+- Apart from what a passed trial releases, held money isn't released before the guarantee ends or while a return is open, and only that repair's own unfinished return holds it up. Otherwise the release step frees all that's left, though that the step runs on time is only tested.
 - The society pays nothing toward a replacement while, at its report, any repair of the refuser's still holds money that may be taken. Money whose time for release has come isn't taken.
 - The failed repair's money goes first, then that of the guarantee that ends first, and on a tie the older job's.
 - Only the contractor whose repair is replaced loses money: exactly what the replacement recovers, and never more than its fee. Money is forfeited in no other way, and a repair that loses some keeps its whole guarantee.
 
+*Trials*
+- A repair with `trial_days` begins a trial of that length with its report, and another with each of its return visits' reports. One with 0 has none. A replacement's report ends the failed repair's trial.
+- None of such a repair's fee is released until it passes a trial, or its guarantee ends with no return open. Passing releases just what's held beyond the usual percentage.
+- A trial passes only when its time is up, or every apartment that complained of its job has confirmed. It can't pass while a return is open, unless that job is canceled.
+- The last confirmation passes a trial at once, and so does a cancellation after its time is up. Otherwise the release step passes it. If that step is late, a return visit still can't fail the trial, and a replacement can't take what it releases.
+- A complaint is confirmed once, during its job's trial, by its apartment's resident or a treasurer, and never by whoever reported the job.
+- A guarantee is never shortened. It's lengthened only by its own return visit's report, and only to the end of that trial.
+- `failed_visits` starts at 0, and goes up by one when a return opens during a visit's trial. It goes down by one if that job is canceled, and back to 0 when a trial passes.
+
 *Who may do what*
-- A return visit becomes a replacement only by its contractor's own refusal, or by a treasurer's once 7 days have passed since it opened.
+- A return visit becomes a replacement only by its contractor's own refusal, or by a treasurer's once 7 days have passed since it opened or the repair has 2 failed visits.
 - A contractor claims only for themselves, and only they or a treasurer drop the claim. Only a job's contractor reports it.
 - A resident complains only for their own apartment, and opens a job only on a fixture that it shares. Nobody else but a treasurer does either.
 - Only a treasurer approves, cancels, or changes fixtures, terms and other people's roles. Nobody changes their own role, except a treasurer who is named in the settings. That she can do so only as her account is made is tested.
-- The steps behind the routes accept a valid claim, approval or refusal, and a report that names a free fixture or its own, which for a return visit is any of the failed repair's. That doesn't rule out a panic or a limit.
+- The steps behind the routes accept a valid claim, approval, refusal or confirmation, and a report that names a free fixture or its own, which for a return visit is any of the failed repair's. That leaves out a visit to a repair with trials if one of its faults has another job, opened after the guarantee ended, that's paid or that its contractor has claimed (see NOTES.md). It doesn't rule out a panic or a limit.
 
 *Privacy*
 - A quote's fee and terms make no difference to how a resident or a rival is shown a job, to whether a filter lists it, or to the refusal to show it. What's released, held or forfeited makes no such difference for anyone.
@@ -117,14 +130,16 @@ A `?` marks an optional field.
 - Nobody claims a job if a complaint that could join it falls under a guarantee of theirs that was running when it opened.
 - Only a repair's own contractor adds a fixture to its guarantee.
 - No repair for that fixture and symptom then earns them a fee, if its job opened before the guarantee's end. That the same goes for a fixture which the repair already had is only tested.
-- These six are proved of a board that started empty under today's rules. Nothing checks rows that an earlier release saved.
+- None of a repair's money is released while it has an unfinished return or replacement, or by that job's report.
+- These seven are proved of a board that started empty under today's rules. Nothing checks rows that an earlier release saved.
 
-**Checked on every write** too: each rule in `State.rules`, and that a fixture and symptom have one unfinished job at most. A change that breaks one saves nothing.
+**Checked on every write** too: each rule in `State.rules`, that a fixture and symptom have one unfinished job at most, and that a guarantee lasts at least as long as its trial. A change that breaks one saves nothing.
 
 **Only tested:**
 - That no other reply to a resident or a rival depends on a contractor's money. Scenes are played twice with different fees, and every reply to them is compared.
 - Which fixtures, jobs and complaints each person sees, and that a complaint which joins a job is from an apartment that shares the fixture.
 - That each route lets the right people in and passes on what they sent, and that a valid complaint is accepted and filed under the job that was chosen for it.
+- Which refusal a confirmation gets, and how `PUT /terms` reads `trial_days`.
 - Lists and filters, and what survives a crash or a race.
 
 The tests compare the board with a plain model and the running server with plain books, search for requests that break a rule, and run the server with simultaneous callers and a failing disk.
