@@ -328,6 +328,7 @@ fn recover(edit state: State, sources: [Text], fee: Fee, now: Moment) -> Rupees 
 
   var recovered: Rupees = 0
   for done, id in sources {
+    // Only the sources so far have been touched.
     invariant recovered <= fee and only_forfeits(old state, state, sources[..done], now)
 
     // Each source so far was emptied before the next was touched, unless the fee has been met.
