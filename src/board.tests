@@ -746,3 +746,16 @@ test "a guarantee isn't lengthened over a job that its own contractor has claime
   add_claim(edit state, replacement, claimant, 3000)
   expect try_report(edit state, visit, fixing("ravi-wall", on_day(181))) == code
 }
+
+test "a lengthened guarantee's money is taken by its new end" {
+  var state = board_with_trials()
+  older = fix_leak(edit state, "a", :ravi, 5000, on_day(0))
+  newer = fix_leak(edit state, "b", :ravi, 5000, on_day(1))
+  _ = fix_leak(edit state, "c", :ravi, 5000, on_day(2))
+  visit = leak(edit state, "a", on_day(167))
+  finish(edit state, visit, fixing("a", on_day(167) + 1m))
+  refuse_leak(edit state, "c", on_day(168))
+  _ = fix_leak(edit state, "c", :salim, 2300, on_day(168))
+  expect fee_parts(state, newer) == (4000, 0, 1000)
+  expect fee_parts(state, older) == (4000, 700, 300)
+}

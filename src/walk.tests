@@ -16,12 +16,14 @@ data Job { id: Text, opened: Int, failed: Int?, stage: Stage, by: Text = "", fee
 data Money { released: Int, held: Int, forfeited: Int, recovered: Int }
 data Trial { job: Text, ends: Int }
 
-// `usual_hold` is what a passed trial leaves held.
+// `usual_hold` is what a passed trial leaves held. Each step takes a few seconds, so of two
+// guarantees that end on one day, the one whose end was set first ends first.
 data Entry {
   id: Text,
   by: Text,
   pipe: Text,
   ends: Int,
+  ends_set_in_step: Int,
   money: Money,
   usual_hold: Int,
   trial: Trial? = none,
@@ -34,6 +36,7 @@ data Walk {
   has_trials: Bool,
   people: Map<Text, Person> = Map(),
   today: Int = 0,
+  steps: Int = 0,
   jobs: Map<Text, Job> = Map(),  // The unfinished ones, by pipe.
   entries: List<Entry> = [],
   has_taken_from_two: Bool = false,
@@ -70,7 +73,9 @@ fn Walk.pay(edit self, pipe: Str, job: Job) {
   if job.failed is some(failed) {
     refusers =
       List.filled_by(@entries.size, at => at).filter(at => @entries[at].by == @entries[failed].by)
-    for at in refusers.sorted_by(at => (at != failed, @entries[at].ends, at)) {
+    for at in refusers.sorted_by(
+      at => (at != failed, @entries[at].ends, @entries[at].ends_set_in_step)
+    ) {
       edit money = @entries[at].money
       amount = min(money.held, job.fee - recovered)
       if amount > 0 and recovered > 0 { @has_taken_from_two = true }
@@ -83,7 +88,15 @@ fn Walk.pay(edit self, pipe: Str, job: Job) {
   usual_hold = job.fee - job.fee * 70 / 100
   released = if @has_trials { 0 } else { job.fee - usual_hold }
   money = Money { released, held: job.fee - released, forfeited: 0, recovered }
-  @entries.push(Entry { id: job.id, by: job.by, pipe, ends: @today + 3, money, usual_hold })
+  @entries.push(Entry {
+    id: job.id,
+    by: job.by,
+    pipe,
+    ends: @today + 3,
+    ends_set_in_step: @steps,
+    money,
+    usual_hold,
+  })
 }
 
 // A job has been reported, and has made the last entry unless it's a return visit.
@@ -96,7 +109,10 @@ fn Walk.begin_trial(edit self, job: Job) {
   }
 
   @entries[at].trial = Trial { job: job.id, ends: @today + 2 }
-  @entries[at].ends = max(@entries[at].ends, @today + 2)
+  if @today + 2 >= @entries[at].ends {
+    @entries[at].ends = @today + 2
+    @entries[at].ends_set_in_step = @steps
+  }
 }
 
 fn Entry.pass_trial(edit self) {
@@ -148,6 +164,7 @@ fn Walk.advance(edit self, pipe: Str, job: Job) -> Job? {
 }
 
 fn Walk.take_step(edit self) {
+  @steps += 1
   if @dice.below(25) == 0 {
     is_down = @dice.below(2) == 0
     if is_down { kill() }
