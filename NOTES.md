@@ -1,7 +1,7 @@
 # Notes
 
 ## Open questions
-- Is it all right that confirming tells a resident a little about their neighbours? If a second confirmation still gets 200, another apartment complained of that job and hasn't confirmed. It doesn't say which. The ticket's replies are kept as they are.
+- Is a refusal right when a job is corrected to a symptom that's under guarantee, or already has a job? The ticket doesn't mention either, and a 200 would break rule 1 or 2. So it gets 409, and the treasurer still has to cancel the job and enter its complaints again. The service could instead merge the jobs or send the contractor back, but the job would then lose its id or its claim.
 
 ## Rules that must always hold
 1. A complaint that matches a guaranteed repair goes first to that contractor, and they aren't paid for it.
@@ -17,6 +17,8 @@
 11. Where a repair has trials, none of its fee is released until it has passed one, or its guarantee has ended with no return unfinished.
 12. A trial passes early only if every apartment that complained of that job has confirmed, by its resident or a treasurer, and never by whoever reported it.
 13. A guarantee lasts at least as long as its repair's trial, and is lengthened only by its own return visit's report.
+14. Only a treasurer changes a job's symptom, and never once it's reported or canceled.
+15. A correction loses no complaint, and changes no fee or amount.
 
 ## Other rules
 - The contractor quotes the fee with their claim, and the treasurer approves it before the work counts.
@@ -61,4 +63,11 @@
 - A failed trial is over once the replacement is reported, and what's still held waits for the guarantee's end.
 - `failed_visits` counts the trials that return visits began and that have failed, since the repair last passed one. A replacement doesn't reset it.
 - A confirmation is refused with 403 for a contractor or whoever reported the job, whatever their role is now, then 404 if the caller can't see the job, 422 `no_complaint` if the apartment didn't complain of it, and 409 `not_on_trial` if it began no trial or that has passed or failed. As with a complaint, a resident who names another apartment gets 403, and a treasurer who names none gets 400, both before the 404.
-- Confirming again during the trial changes nothing.
+- Confirming again during the trial changes nothing. Its 200 may tell a resident that some neighbour has yet to confirm, though not which, and that's allowed.
+
+### Corrections
+- The treasurer can correct the symptom of a paid job that's open, claimed or approved, as often as she likes. It keeps its id, fixture, `opened_at` and complaints, and any claim or approval with its fee and terms. The contractor isn't asked again.
+- From then on the job and its complaints are for the new symptom, for every rule, and its repair guarantees that alone. A complaint of the old symptom no longer joins it.
+- A job has `first_symptom`, the one that it opened with, while that differs from its `symptom`.
+- A correction is refused with 400 for a missing or unknown symptom, then 403 for anyone but a treasurer, 404 for an unknown job, and 409 `not_correctable` for a return visit, a replacement, or a job that's fixed or canceled. After those, sending the symptom that the job already has gets 200 and changes nothing.
+- Any other correction, even back to the first symptom, gets 409 `other_job` if the fixture has its own unfinished job for the new symptom. Otherwise it gets 409 `guaranteed` if a repair of that fixture and symptom awaits a return, or was under guarantee at any time since the job opened. That keeps rules 1, 2 and 9.
