@@ -13,6 +13,8 @@ A contractor claims a paid job or a replacement for a fee, the treasurer approve
 
 If the treasurer sets `trial_days`, each report puts the repair on *trial*, and nothing is released until it passes one. A trial passes when its time is up, or sooner once every apartment that complained of the job has confirmed. It fails if a return visit opens first, and then the whole fee can go toward a replacement. A return visit's report begins a new trial, and lengthens the guarantee if that would end first. Once two such trials have failed, the treasurer can record a refusal at once.
 
+**Canceling a replacement revives the failed trial, and can pay the refuser at once.** The trial goes on as if that job had never opened. If its time is already up, it passes there and then, and releases all that's held beyond the usual percentage, which can't be taken back. So the treasurer shouldn't cancel a replacement just because nobody has claimed it.
+
 ## Running it
 
     stet build
