@@ -1,6 +1,6 @@
 // What happens to complaints, jobs and fees. Callers check who is asking.
 import error
-import ./building { Fault }
+import ./building { Fault, Symptom }
 import ./job { Job, Quote, Remark, Report }
 import ./money { Fee, Rupees }
 import ./repair { net_forfeit, Repair }
@@ -102,6 +102,24 @@ pub fn approve(edit state: State, id: Str, contractor: Str, fee: Fee) {
   }
 
   edit_job(edit state, id, job => job.approve(contractor, fee))
+}
+
+// Makes it a job for another symptom, unless the society would then pay for that fault twice.
+pub fn correct(edit state: State, id: Str, symptom: Symptom) {
+  var job = error.found(state.jobs.get(id))
+  earlier = job.fault
+  job.correct(symptom)
+  if job.fault == earlier { return }
+
+  if state.job_under_way(job.fault) is not none {
+    fail error.conflict("that symptom has its own job in this fixture", code: "other_job")
+  }
+
+  if state.repair_to_blame(job.fault, job.opened_at) is not none {
+    fail error.conflict("that symptom is under guarantee in this fixture", code: "guaranteed")
+  }
+
+  state.jobs.put(id, job)
 }
 
 pub fn finish(edit state: State, id: Str, take report: Report) {

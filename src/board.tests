@@ -1,7 +1,6 @@
 // Compares the board with a slow model, which is written from SPEC.md and NOTES.md. The model has
 // no indexes, and works out held money from a list of what was paid and forfeited.
 import random
-import ./building { Symptom }
 import ./job { Complaint, Terms }
 
 type Place = stack | wall | roof

@@ -1,6 +1,6 @@
 // A job, and the steps that it can take.
 import error
-import ./building { Fault }
+import ./building { Fault, Symptom }
 import ./money { Fee, HoldPercent }
 
 pub type Remark = Text
@@ -37,7 +37,15 @@ pub type Kind =
   | return_visit(failed_repair: Text)
   | replacement(failed_repair: Text, refusal: Refusal)
 
-pub data Job { fault: Fault, opened_at: Moment, kind: Kind, stage: Stage }
+pub data Job {
+  fault: Fault,
+  opened_at: Moment,
+  kind: Kind,
+  stage: Stage,
+
+  // The symptom that the job opened with, while a correction has left it with another.
+  first_symptom: Symptom? = none,
+}
 
 // `confirmed_at` is when the apartment said, during the job's trial, that the fault was gone.
 pub data Complaint { description: Remark, made_at: Moment, confirmed_at: Moment? = none }
@@ -127,6 +135,16 @@ pub fn Job.refuse(edit self, recorded_by: Str, reason: Remark, now: Moment, fail
 
   @kind = :replacement(failed_repair, Refusal { contractor, recorded_by, reason, made_at: now })
   @stage = :open
+}
+
+pub fn Job.correct(edit self, symptom: Symptom) {
+  if not (@kind is :paid and @stage is :open | :claimed(_) | :approved(_)) {
+    fail error.conflict("only an unfinished paid job can be corrected", code: "not_correctable")
+  }
+
+  first = @first_symptom else @fault.symptom
+  @fault.symptom = symptom
+  @first_symptom = if symptom == first { none } else { first }
 }
 
 pub fn Job.cancel(edit self, reason: Remark) {

@@ -5,7 +5,7 @@ import server/http { Request, Response, SignedIn }
 import server/verbs { Verbs }
 import ./access { Viewer }
 import ./board
-import ./building { FixtureId }
+import ./building { FixtureId, Symptom }
 import ./job { Job, Remark, Report }
 import ./job_view { JobView, Status }
 import ./money { Fee }
@@ -17,6 +17,7 @@ pub fn add_routes(edit router: http.Router<Text>) {
   router.read("GET /jobs/:id", show)
   router.write("DELETE /jobs/:id/claim", drop_claim)
   router.write("POST /jobs/:id/approve", approve)
+  router.write("POST /jobs/:id/correct", correct)
   router.write("POST /jobs/:id/refuse", refuse)
   router.write("POST /jobs/:id/cancel", cancel)
 
@@ -81,6 +82,16 @@ fn approve(caller: SignedIn<Text>, request: Request, id: Str, approval: Approval
   database.write(request, caller, (state, tx) => {
     access.require_treasurer(state, tx.user_id)
     board.approve(edit state, id, approval.contractor, approval.fee)
+    reply(state, tx.user_id, id)
+  })
+}
+
+data Correction is Json { symptom: Symptom }
+
+fn correct(caller: SignedIn<Text>, request: Request, id: Str, given: Correction) -> Response {
+  database.write(request, caller, (state, tx) => {
+    access.require_treasurer(state, tx.user_id)
+    board.correct(edit state, id, given.symptom)
     reply(state, tx.user_id, id)
   })
 }

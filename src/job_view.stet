@@ -31,6 +31,7 @@ pub data JobView is Json {
   id: Text,
   fixture: Text,
   symptom: Symptom,
+  first_symptom: Symptom?,
   opened_at: Moment,
   kind: KindName,
   failed_repair: Text?,
@@ -49,6 +50,7 @@ pub fn of(viewer: Viewer, id: Str, job: Job) -> JobView {
     id,
     fixture: job.fault.fixture,
     symptom: job.fault.symptom,
+    first_symptom: job.first_symptom,
     opened_at: job.opened_at,
     kind: name_of(job.kind),
     failed_repair: job.failed_repair(),

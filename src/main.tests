@@ -6,8 +6,8 @@ import server/scenarios { Reply, TestClient, anonymous, day, kill, move_clock, s
 import server/two_worlds
 import ./building { Symptom }
 import ./scene {
-  Person, Society, approve, cancel, complain, confirm, confirm_for, job_from, latest_fee, log_in,
-  quote, refuse, report, report_fixing, sign_up, society, society_after,
+  Person, Society, approve, cancel, complain, confirm, confirm_for, correct, job_from, latest_fee,
+  log_in, quote, refuse, report, report_fixing, sign_up, society, society_after,
 }
 import ./walk
 
@@ -975,6 +975,160 @@ test "after two failed visits, the treasurer records a refusal without waiting" 
   })
 }
 
+// Asha has complained of noise in the stack. `steps` gets the job's id.
+fn with_noise(steps: fn(Society, Str)) {
+  with_server(() => {
+    people = society()
+    steps(people, job_from(people.asha, "stack", "noise"))
+  })
+}
+
+fn conflict_in(reply: Reply) -> Text {
+  expect reply.status() == 409
+  reply.text_at("error")
+}
+
+test "a corrected job keeps its id, its date and its complaints, even across a restart" {
+  with_noise((Society { meera, asha, .. }, id) => {
+    opened_at = asha.get("/jobs/{id}").text_at("opened_at")
+    complaints = asha.get("/jobs/{id}/complaints")
+    expect complaints.text_at("items.0.description") == "Noticed by asha"
+    wait(1m)
+    job = correct(meera, id, "blockage")
+    expect job.status() == 200 and job.text_at("id") == id and job.text_at("opened_at") == opened_at
+    expect job.text_at("kind") == "paid" and job.text_at("status") == "open"
+    expect job.text_at("symptom") == "blockage" and job.text_at("first_symptom") == "noise"
+
+    kill()
+    start([])
+    expect asha.get("/jobs/{id}").body == job.body
+    expect asha.get("/jobs").json_at("items") == "[{job.body}]"
+    expect asha.get("/jobs/{id}/complaints").body == complaints.body
+  })
+}
+
+test "a corrected job takes complaints of its new symptom, and not of its old one" {
+  with_noise((Society { meera, asha, bina, .. }, id) => {
+    expect correct(meera, id, "blockage").status() == 200
+    joined = complain(bina, "stack", "blockage")
+    expect joined.text_at("job.id") == id and joined.text_at("job.first_symptom") == "noise"
+    expect conflict_in(complain(asha, "stack", "blockage")) == "already_reported"
+    opened = complain(asha, "stack", "noise")
+    expect opened.text_at("job.id") != id and opened.text_at("job.kind") == "paid"
+    expect not opened.contains("first_symptom")
+  })
+}
+
+test "a corrected job keeps its approval, and its repair is for the new symptom alone" {
+  with_noise((people, id) => {
+    Society { meera, ravi, .. } = people
+    people.hire(id, ravi, 5000)
+    expect meera.put("/terms", `{"hold_percent":50,"guarantee_days":90}`).status() == 200
+    job = correct(meera, id, "blockage")
+    expect job.text_at("status") == "approved" and job.text_at("contractor") == ravi.id
+    expect job.json_at("quote")
+      == `{"fee":5000,"hold_percent":20,"guarantee_days":180,"trial_days":0}`
+    expect report(ravi, id).text_at("first_symptom") == "noise"
+    expect meera.get("/repairs").text_at("items.0.symptom") == "blockage"
+    expect people.fee_parts(id) == (4000, 1000, 0) and people.guarantee_ends(id) == 180
+
+    asha = society_after(day * 30).asha
+    again = complain(asha, "stack", "blockage")
+    expect again.text_at("job.kind") == "return_visit"
+      and again.text_at("job.contractor") == ravi.id
+    expect not again.contains("first_symptom")
+    expect complain(asha, "stack", "noise").text_at("job.kind") == "paid"
+  })
+}
+
+test "a job has its first symptom for as long as that differs from its symptom" {
+  with_noise((Society { meera, .. }, id) => {
+    uncorrected = meera.get("/jobs/{id}")
+    expect not uncorrected.contains("first_symptom")
+    expect correct(meera, id, "noise").body == uncorrected.body
+    for symptom in ["smell", "blockage", "blockage"] {
+      job = correct(meera, id, symptom)
+      expect job.text_at("symptom") == symptom and job.text_at("first_symptom") == "noise"
+    }
+
+    expect correct(meera, id, "noise").body == uncorrected.body
+  })
+}
+
+test "a correction needs a treasurer, a known symptom and a job" {
+  with_noise((Society { meera, asha, ravi, .. }, id) => {
+    expect quote(ravi, id, 5000).status() == 200
+    for other in [ravi.client, asha] {
+      for job in [id, "nothing"] { expect correct(other, job, "blockage").status() == 403 }
+    }
+
+    expect correct(meera, id, "damp").status() == 400
+    expect meera.post("/jobs/{id}/correct", "\{}").status() == 400
+    expect correct(meera, "nothing", "blockage").status() == 404
+    expect meera.get("/jobs/{id}").text_at("symptom") == "noise"
+  })
+}
+
+fn expect_not_correctable(treasurer: TestClient, id: Str) {
+  for symptom in Symptom.all {
+    expect conflict_in(correct(treasurer, id, symptom.name)) == "not_correctable"
+  }
+}
+
+test "a fixed job, a return visit, a replacement and a canceled job can't be corrected" {
+  with_noise((people, id) => {
+    Society { meera, asha, ravi, .. } = people
+    people.have_fixed(id, ravi, 5000)
+    expect_not_correctable(meera, id)
+    visit = job_from(asha, "stack", "noise")
+    expect_not_correctable(meera, visit)
+    expect refuse(ravi.client, visit).text_at("kind") == "replacement"
+    expect_not_correctable(meera, visit)
+    smell = job_from(asha, "stack", "smell")
+    expect cancel(meera, smell).status() == 200
+    expect_not_correctable(meera, smell)
+  })
+}
+
+test "a corrected job's trial waits for those who complained of its first symptom" {
+  with_noise((people, id) => {
+    Society { meera, asha, bina, ravi, .. } = people
+    expect set_terms(meera, 180, 14).status() == 200
+    expect job_from(bina, "stack", "noise") == id
+    expect quote(ravi, id, 5000).status() == 200
+    expect correct(meera, id, "blockage").text_at("status") == "claimed"
+    expect approve(meera, id, ravi, 5000).status() == 200
+    expect report(ravi, id).status() == 200
+    expect confirm(asha, id).status() == 200
+    expect people.fee_parts(id) == (0, 5000, 0)
+    expect confirm_for(meera, id, "201").status() == 200
+    expect people.fee_parts(id) == (4000, 1000, 0)
+  })
+}
+
+test "a job isn't corrected to a symptom that has its own job, even its first" {
+  with_noise((Society { meera, bina, .. }, id) => {
+    corrected = correct(meera, id, "blockage")
+    other = job_from(bina, "stack", "noise")
+    expect conflict_in(correct(meera, id, "noise")) == "other_job"
+    expect meera.get("/jobs/{id}").body == corrected.body
+    expect cancel(meera, other).status() == 200
+    expect correct(meera, id, "noise").status() == 200
+  })
+}
+
+test "a job isn't corrected to a guaranteed symptom, even once that guarantee has ended" {
+  with_repair(people => {
+    id = job_from(people.bina, "stack", "noise")
+    people.hire(id, people.ravi, 5000)
+    expect conflict_in(correct(people.meera, id, "leak")) == "guaranteed"
+    Society { meera, bina, .. } = society_after(day * 180)
+    expect conflict_in(correct(meera, id, "leak")) == "guaranteed"
+    expect meera.get("/jobs/{id}").text_at("symptom") == "noise"
+    expect correct(meera, job_from(bina, "stack", "smell"), "leak").status() == 200
+  })
+}
+
 test "totals show what each fixture has cost, and what each contractor is owed" {
   with_repair(people => {
     Society { meera, asha, ravi, salim, .. } = people
@@ -1171,6 +1325,9 @@ fn set_up_wing(name: Str) -> Customer {
   }
 
   _ = treasurer.post("/jobs/{id}/cancel", `{"reason":"It's dry"}`)
+  id = job_from(resident, name, "noise")
+  expect correct(treasurer, id, "smell").status() == 200
+  _ = cancel(treasurer, id)
 
   // This leaves jobs that are open, claimed, approved and sent back.
   for at, symptom in Symptom.all {
@@ -1194,6 +1351,7 @@ fn set_up_wing(name: Str) -> Customer {
   for client in [resident, first.client] {
     for route in [
       "/people/*", "PUT /fixtures/:id", "PUT /terms", "/jobs/:id/approve", "/jobs/:id/cancel",
+      "/jobs/:id/correct",
     ] {
       refused.push((client, route))
     }
@@ -1231,6 +1389,10 @@ fn set_up_search(name: Str) -> Customer {
     }
 
     _ = quote(contractor, id, 10)
+    if contractor.id == refuser.id {
+      for symptom in ["noise", "leak"] { expect correct(meera, id, symptom).status() == 200 }
+    }
+
     _ = approve(meera, id, contractor, 10)
     expect report(contractor, id).status() == 200
     if contractor.id == rival.id { expect confirm_for(meera, id, "101").status() == 200 }

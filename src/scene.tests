@@ -195,3 +195,7 @@ pub fn confirm_for(client: TestClient, id: Str, apartment: Str) -> Reply {
 pub fn cancel(treasurer: TestClient, id: Str) -> Reply {
   treasurer.post("/jobs/{id}/cancel", `{"reason":"It's dry"}`)
 }
+
+pub fn correct(client: TestClient, id: Str, symptom: Str) -> Reply {
+  client.post("/jobs/{id}/correct", json.object().put("symptom", symptom).finish())
+}

@@ -283,6 +283,12 @@ pub State is saved_state.Stored {
       tx.keeps_rule("only a treasurer cancels a job", treasurer_cancels(before, after, tx.user_id))
     proved require kept_canceled
 
+    kept_corrected = tx.keeps_rule(
+      "only a treasurer changes a job's symptom",
+      treasurer_corrects(before, after, tx.user_id),
+    )
+    proved require kept_corrected
+
     kept_own_claim = tx.keeps_rule(
       "a claim is made by its contractor, and dropped by them or a treasurer",
       claims_are_their_own(before, after, tx.user_id),
@@ -349,7 +355,7 @@ pub State is saved_state.Stored {
     proved require kept_unpaid
 
     kept_same_case = tx.keeps_rule(
-      "a job keeps its fault, its date and the repair that failed",
+      "a job keeps its fixture, date and failed repair, and its symptom unless it's paid",
       jobs_keep_their_cases(before, after),
     )
     proved require kept_same_case

@@ -337,13 +337,33 @@ test "a repair's return stays open until that job is finished" {
     == "a repair's return stays open until that job is finished"
 }
 
-test "a job keeps its fault, its date and the repair that failed" {
-  rule = "a job keeps its fault, its date and the repair that failed"
+test "a job keeps its fixture, date and failed repair, and its symptom unless it's paid" {
+  rule = "a job keeps its fixture, date and failed repair, and its symptom unless it's paid"
   expect broken_by("meera", state => state.jobs.put("open", leak_job("sink", :open))) == rule
   expect broken_by("meera", state => state.jobs.remove("open")) == rule
   expect broken_by("meera", state => { _ = state.jobs.update("open", it => it.opened_at -= 1h) })
     == rule
   expect broken_by_refusal("tara", refusal_by("tara", "tara"), failed_id: "repaired") == rule
+  expect broken_by("meera", state => correct_to_noise(edit state, "replacement")) == rule
+}
+
+fn correct_to_noise(edit state: State, id: Str) {
+  expect state.jobs.update(id, job => {
+    job.first_symptom = job.fault.symptom
+    job.fault.symptom = :noise
+  })
+}
+
+test "only a treasurer changes a job's symptom, and never once it's finished" {
+  for id in ["open", "claimed", "approved"] {
+    expect broken_by("meera", state => correct_to_noise(edit state, id)) is none
+  }
+
+  (other, job_id) = (each("salim", "asha", ""), each("open", "claimed"))
+  expect broken_by(other, state => correct_to_noise(edit state, job_id))
+    == "only a treasurer changes a job's symptom"
+  expect broken_by("meera", state => correct_to_noise(edit state, "canceled"))
+    == "a finished job never changes"
 }
 
 test "a new repair has its agreed guarantee, and money held for it" {

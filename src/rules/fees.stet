@@ -5,14 +5,15 @@ part of state
 fn claims_take_the_terms(before: State, after: State) -> Bool {
   after.jobs.all_changes(before.jobs, (_, earlier, later) => {
     some(:claimed(quote)) = later?.stage else return true
-    earlier?.stage is some(:open) and quote.terms == before.terms
+    earlier?.stage == later?.stage
+      or (earlier?.stage is some(:open) and quote.terms == before.terms)
   })
 }
 
 fn approvals_match_claims(before: State, after: State) -> Bool {
   after.jobs.all_changes(before.jobs, (_, earlier, later) => {
     some(:approved(quote)) = later?.stage else return true
-    earlier?.stage == some(:claimed(quote))
+    earlier?.stage == later?.stage or earlier?.stage == some(:claimed(quote))
   })
 }
 

@@ -46,7 +46,8 @@ fn jobs_keep_their_cases(before: State, after: State) -> Bool {
   after.jobs.all_changes(before.jobs, (_, old_row, new_row) => {
     earlier = old_row else return true
     new_row is some(later)
-      and later.fault == earlier.fault
+      and later.fault.fixture == earlier.fault.fixture
+      and (later.fault.symptom == earlier.fault.symptom or earlier.kind is :paid)
       and later.opened_at == earlier.opened_at
       and later.failed_repair() == earlier.failed_repair()
   })
@@ -72,5 +73,12 @@ inline fn all_steps(before: State, after: State, rule: fn(Str, Job, Job) -> Bool
   after.jobs.all_changes(before.jobs, (id, old_row, new_row) => {
     (some(earlier), some(later)) = (old_row, new_row) else return true
     rule(id, earlier, later)
+  })
+}
+
+// Whether each job whose symptom was changed passes `rule`.
+inline fn all_corrections(before: State, after: State, rule: fn(Job, Job) -> Bool) -> Bool {
+  all_steps(before, after, (_, earlier, later) => {
+    later.fault.symptom == earlier.fault.symptom or rule(earlier, later)
   })
 }

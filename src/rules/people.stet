@@ -33,9 +33,14 @@ fn treasurer_cancels(before: State, after: State, user_id: Str) -> Bool {
   })
 }
 
+fn treasurer_corrects(before: State, after: State, user_id: Str) -> Bool {
+  all_corrections(before, after, (_, _) => before.is_treasurer(user_id))
+}
+
 fn claims_are_their_own(before: State, after: State, user_id: Str) -> Bool {
   all_steps(before, after, (_, earlier, later) => match (earlier.stage, later.stage) {
-    (_, :claimed(quote)) => quote.contractor == user_id and before.is_contractor(user_id)
+    (_, :claimed(quote)) => later.stage == earlier.stage
+      or (quote.contractor == user_id and before.is_contractor(user_id))
     (:claimed(quote) | :approved(quote), :open) =>
       before.is_treasurer(user_id) or (quote.contractor == user_id and before.roles.has(user_id))
     else => true
