@@ -360,6 +360,24 @@ pub State is saved_state.Stored {
     )
     proved require kept_same_case
 
+    kept_the_rest = tx.keeps_rule(
+      "a correction changes no complaint, claim, approval or amount",
+      corrections_change_nothing_else(before, after),
+    )
+    proved require kept_the_rest
+
+    kept_corrected_free = tx.keeps_rule(
+      "a job isn't corrected to a fault that's guaranteed or has its own job",
+      corrections_are_to_free_faults(before, after),
+    )
+    proved require kept_corrected_free
+
+    kept_first_symptom = tx.keeps_rule(
+      "a job has its first symptom while that differs from its symptom",
+      first_symptoms_are_kept(before, after),
+    )
+    proved require kept_first_symptom
+
     kept_by_another = tx.keeps_rule(
       "nobody claims a fee for a fault that they guaranteed",
       guarantors_do_not_claim(before, after),

@@ -1,7 +1,7 @@
 // These tests break each rule in `State.rules` on purpose. The routes never do, so nothing else
 // would notice if a rule were weakened or removed.
 
-import ./building { Fault }
+import ./building { Fault, Symptom }
 import ./job { Kind, Quote, Refusal, Report, Stage }
 
 const ravis_quote = Quote {
@@ -364,6 +364,63 @@ test "only a treasurer changes a job's symptom, and never once it's finished" {
     == "only a treasurer changes a job's symptom"
   expect broken_by("meera", state => correct_to_noise(edit state, "canceled"))
     == "a finished job never changes"
+}
+
+test "a correction changes no complaint, claim, approval or amount" {
+  complaint = Complaint { description: "Knocks", made_at: Moment.epoch() }
+  broken = broken_by("meera", 24h * 180, state => {
+    correct_to_noise(edit state, "claimed")
+    match each(0..4) {
+      0 => set_stage(edit state, "claimed", :open)
+      1 => set_stage(edit state, "claimed", :approved(salims_quote))
+      2 => state.complaints.put(("claimed", "101"), complaint)
+      else => release(edit state)
+    }
+  })
+
+  expect broken == "a correction changes no complaint, claim, approval or amount"
+}
+
+test "a job isn't corrected to a fault that's guaranteed or has its own job" {
+  var before = society()
+  fault = Fault { fixture: "pump", symptom: :noise }
+  repair = Repair { ..repair_for(ravis_quote), fault }
+  match each(0..3) {
+    0 => before.jobs.put("noise", Job { ..leak_job("pump", :open), fault })
+    1 => before.repairs.put("noise", repair)
+    else => before.repairs.put("noise", Repair {
+      ..repair,
+      guarantee_ends: Moment.epoch(),
+      open_return: "late",
+    })
+  }
+
+  expect broken_from(before, "meera", 24h * 365, state => correct_to_noise(edit state, "open"))
+    == "a job isn't corrected to a fault that's guaranteed or has its own job"
+}
+
+fn broken_by_symptoms(before: State, symptom: Symptom, first: Symptom?) -> Text? {
+  broken_from(before, "meera", state => {
+    expect state.jobs.update("approved", job => {
+      job.fault.symptom = symptom
+      job.first_symptom = first
+    })
+  })
+}
+
+test "a job has its first symptom while that differs from its symptom" {
+  rule = "a job has its first symptom while that differs from its symptom"
+  expect broken_by_opening("asha", Job { ..leak_job("sink", :open), first_symptom: :noise }) == rule
+
+  var before = society()
+  correct_to_noise(edit before, "approved")
+  expect broken_by_symptoms(before, :smell, :leak) is none
+  expect broken_by_symptoms(before, :leak, none) is none
+  expect broken_by_symptoms(before, :smell, :noise) == rule
+  expect broken_by_symptoms(before, :leak, :leak) == rule
+  for symptom in [Symptom.smell, Symptom.noise] {
+    expect broken_by_symptoms(before, symptom, none) == rule
+  }
 }
 
 test "a new repair has its agreed guarantee, and money held for it" {

@@ -53,6 +53,32 @@ fn jobs_keep_their_cases(before: State, after: State) -> Bool {
   })
 }
 
+fn corrections_change_nothing_else(before: State, after: State) -> Bool {
+  all_corrections(before, after, (earlier, later) => {
+    later.stage == earlier.stage
+      and after.complaints.all_changes(before.complaints, (_, _, _) => false)
+      and after.repairs.all_changes(before.repairs, (_, _, _) => false)
+  })
+}
+
+// The rules on new jobs only saw the symptom that was complained of.
+fn corrections_are_to_free_faults(before: State, after: State) -> Bool {
+  all_corrections(before, after, (_, job) => {
+    before.job_under_way(job.fault) is none
+      and before.repair_to_blame(job.fault, job.opened_at) is none
+  })
+}
+
+fn first_symptoms_are_kept(before: State, after: State) -> Bool {
+  all_new_jobs(before, after, (_, job) => job.first_symptom is none)
+    and all_steps(before, after, (_, earlier, later) => {
+      if later.fault == earlier.fault { return later.first_symptom == earlier.first_symptom }
+      later.first_symptom != later.fault.symptom
+        and (later.first_symptom else later.fault.symptom)
+          == (earlier.first_symptom else earlier.fault.symptom)
+    })
+}
+
 fn guarantors_do_not_claim(before: State, after: State) -> Bool {
   after.jobs.all_changes(before.jobs, (_, _, later) => {
     job = later else return true
