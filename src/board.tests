@@ -11,6 +11,7 @@ type Flat = upper | lower
 data ModelJob {
   place: Place,
   symptom: Symptom,
+  opened_with: Symptom,
   opened: Int,
   failed: Int?,
   is_refused: Bool = false,
@@ -156,7 +157,7 @@ fn complain(edit model: Model, edit state: State, place: Place, symptom: Symptom
       model.trials[at].failed_by.push(model.jobs.size)
     }
 
-    model.jobs.push(ModelJob { place, symptom, opened: model.today, failed })
+    model.jobs.push(ModelJob { place, symptom, opened_with: symptom, opened: model.today, failed })
   }
 
   id = joined else model.jobs.size - 1
@@ -244,11 +245,12 @@ fn do_paid_work(edit model: Model, edit state: State, id: Int, offer: Offer) {
   model.begin_trial(id, id)
 }
 
-// The code that the board should refuse a return visit's report with, if it names a new place.
-fn Model.objection(self, visit: ModelJob, fixed: Place) -> Text? {
-  if @job_at(fixed, visit.symptom) is not none { return "other_job" }
-  is_guaranteed = @repairs_at(fixed, visit.symptom)
-    .any(other => @return_for(other.id) is not none or visit.opened < other.ends)
+// The code that the board should refuse with, if a return visit's report names a new place, or a
+// correction a new symptom.
+fn Model.objection(self, job: ModelJob, place: Place) -> Text? {
+  if @job_at(place, job.symptom) is not none { return "other_job" }
+  is_guaranteed = @repairs_at(place, job.symptom)
+    .any(other => @return_for(other.id) is not none or job.opened < other.ends)
   if is_guaranteed { "guaranteed" } else { none }
 }
 
@@ -272,6 +274,25 @@ fn come_back(edit model: Model, edit state: State, id: Int, failed: Int, fixed: 
   }
 
   model.begin_trial(failed, id)
+}
+
+fn try_correcting(edit model: Model, edit state: State, id: Int, symptom: Symptom) {
+  job = model.jobs[id]
+  code = error_code(() => correct(edit state, key(id), symptom))
+  if job.is_over or job.failed is not none {
+    expect code == "not_correctable"
+  } else if symptom == job.symptom {
+    expect code is none
+  } else {
+    expect code == model.objection(ModelJob { ..job, symptom }, job.place)
+  }
+
+  if code is none { model.jobs[id].symptom = symptom }
+  current = model.jobs[id].symptom
+  stored = state.jobs.get(key(id)) else panic("no such job")
+  expect stored.fault.symptom == current
+  expect stored.first_symptom
+    == if current == job.opened_with { none } else { some(job.opened_with) }
 }
 
 fn advance_job(edit model: Model, edit state: State, edit dice: random.Rng, id: Int) {
@@ -300,7 +321,7 @@ fn advance_job(edit model: Model, edit state: State, edit dice: random.Rng, id: 
 
 fn take_step(edit model: Model, edit state: State, edit dice: random.Rng) {
   (place, symptom) = (Place.all[dice.below(3)], Symptom.all[dice.below(2)])
-  match dice.below(11) {
+  match dice.below(12) {
     0 => {
       guarantee_days = 1 + dice.below(12)
       trial_days = if dice.below(3) == 0 { 0 } else { 1 + dice.below(min(guarantee_days, 4)) }
@@ -311,6 +332,10 @@ fn take_step(edit model: Model, edit state: State, edit dice: random.Rng) {
     6 => if model.jobs.size > 0 {
       recent = model.jobs.size - 1 - dice.below(min(model.jobs.size, 4))
       try_confirming(edit model, edit state, recent, Flat.all[dice.below(2)])
+    }
+    7 => if model.jobs.size > 0 {
+      id = model.job_at(place, symptom) else model.jobs.size - 1
+      try_correcting(edit model, edit state, id, Symptom.all[dice.below(2)])
     }
     else => if model.job_at(place, symptom) is some(id) {
       advance_job(edit model, edit state, edit dice, id)
@@ -414,12 +439,14 @@ fn for_each_step(seed: u64, check: fn(State, State, Moment) fails error.Error) {
   }
 }
 
-test "a complaint that would join a job still would, for as long as that's unfinished" (seed: u64) {
+test "a complaint that would join a job still would, until that's finished or corrected" (
+  seed: u64,
+) {
   for_each_step(seed, (before, after, now) => {
     for place in Place.all {
       fault = Fault { fixture: place.name, symptom: :leak }
-      (id, _) = job_if_complained(before, fault, now)
-      if after.jobs.get(id) is some(job) and not job.is_finished() {
+      (id, joined) = job_if_complained(before, fault, now)
+      if after.jobs.get(id) is some(job) and not job.is_finished() and job.fault == joined.fault {
         for days in [0, 1, 5, 20] {
           expect job_if_complained(after, fault, now + 24h * days).0 == id
         }
@@ -757,4 +784,35 @@ test "a lengthened guarantee's money is taken by its new end" {
   _ = fix_leak(edit state, "c", :salim, 2300, on_day(168))
   expect fee_parts(state, newer) == (4000, 0, 1000)
   expect fee_parts(state, older) == (4000, 700, 300)
+}
+
+fn noise(edit state: State, pipe: Str, now: Moment) -> Text {
+  job_for(edit state, Fault { fixture: pipe, symptom: :noise }, key(state.jobs.size()), now)
+}
+
+test "a job can be corrected to a symptom whose guarantee ended at the very moment that it opened" {
+  (opened, code) = each<(Moment, Text?)>((on_day(180) - 1ms, "guaranteed"), (on_day(180), none))
+  var state = board_with_trials()
+  _ = repair_wall_and_stack(edit state)
+  id = noise(edit state, each("wall", "stack"), opened)
+  expect error_code(() => correct(edit state, id, :leak)) == code
+}
+
+test "a job isn't corrected to a symptom that was repaired after it opened" {
+  var state = board_with_30_days()
+  id = noise(edit state, "stack", on_day(0))
+  _ = fix_leak(edit state, "stack", :ravi, 5000, on_day(5))
+  expect error_code(() => correct(edit state, id, :leak)) == "guaranteed"
+}
+
+test "a job isn't corrected to a symptom whose repair awaits a return past its guarantee" {
+  var state = board_with_trials()
+  _ = repair_wall_and_stack(edit state)
+  visit = leak(edit state, "wall", on_day(179))
+  (in_wall, in_stack) =
+    (noise(edit state, "wall", on_day(185)), noise(edit state, "stack", on_day(185)))
+  expect error_code(() => correct(edit state, in_wall, :leak)) == "other_job"
+  expect error_code(() => correct(edit state, in_stack, :leak)) == "guaranteed"
+  cancel(edit state, visit, "It's dry", on_day(185))
+  expect error_code(() => correct(edit state, in_stack, :leak)) is none
 }

@@ -1129,6 +1129,34 @@ test "a job isn't corrected to a guaranteed symptom, even once that guarantee ha
   })
 }
 
+test "when a correction and a complaint name one symptom at once, it gets one job" {
+  with_noise((Society { meera, bina, .. }, id) => {
+    replies = simulate(only: [], () => tasks.map_index(2, i => {
+      if i == 0 { correct(meera, id, "blockage") } else { complain(bina, "stack", "blockage") }
+    }))
+
+    symptom = meera.get("/jobs/{id}").text_at("symptom")
+    outcome = (replies[0].status(), symptom, replies[1].text_at("job.id") == id)
+    expect outcome == (200, "blockage", true) or outcome == (409, "noise", false)
+  })
+}
+
+test "when a job is corrected and reported at once, its repair has the job's symptom" {
+  with_noise((people, id) => {
+    Society { meera, ravi, .. } = people
+    people.hire(id, ravi, 5000)
+    statuses = simulate(only: [], () => tasks.map_index(2, i => {
+      if i == 0 { correct(meera, id, "blockage").status() } else { report(ravi, id).status() }
+    }))
+
+    symptom = meera.get("/jobs/{id}").text_at("symptom")
+    expect (statuses, symptom) == ([200, 200], "blockage")
+      or (statuses, symptom) == ([409, 200], "noise")
+    expect meera.get("/repairs").text_at("items.0.symptom") == symptom
+    expect people.fee_parts(id) == (4000, 1000, 0)
+  })
+}
+
 test "totals show what each fixture has cost, and what each contractor is owed" {
   with_repair(people => {
     Society { meera, asha, ravi, salim, .. } = people
