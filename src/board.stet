@@ -106,6 +106,28 @@ pub fn approve(edit state: State, id: Str, contractor: Str, fee: Fee) {
 
 // Makes it a job for another symptom, unless the society would then pay for that fault twice.
 pub fn correct(edit state: State, id: Str, symptom: Symptom) {
+  spec job_before = (old state).jobs.row(id)
+
+  // Any unfinished paid job can be corrected, to its own symptom or a free one.
+  claim succeeds
+    == (job_before is some(job)
+      and job.kind is :paid
+      and job.stage is :open | :claimed(_) | :approved(_)
+      and (symptom == job.fault.symptom
+        or is_free_since(old state, Fault { ..job.fault, symptom }, job.opened_at)))
+
+  claim if succeeds { state.jobs.row(id)?.fault.symptom == symptom }
+  claim if fails or job_before?.fault.symptom == symptom { identical(state, old state) }
+
+  // No other job loses a complaint to it, which would have neighbours' one fault worked on twice.
+  claim every other_id: Text {
+    every fault: Fault {
+      if other_id != id and (old state).may_join(other_id, fault) {
+        state.may_join(other_id, fault)
+      }
+    }
+  }
+
   var job = error.found(state.jobs.get(id))
   earlier = job.fault
   job.correct(symptom)
@@ -120,6 +142,14 @@ pub fn correct(edit state: State, id: Str, symptom: Symptom) {
   }
 
   state.jobs.put(id, job)
+}
+
+spec fn is_free_since(state: State, fault: Fault, since: Moment) -> Bool {
+  every id: Text {
+    not (state.jobs.row(id) is some(job) and job.fault == fault and not job.is_finished())
+      and not (state.repairs.row(id) is some(repair)
+        and (repair.covers(fault, since) or repair.awaits_return(fault)))
+  }
 }
 
 pub fn finish(edit state: State, id: Str, take report: Report) {
