@@ -118,13 +118,15 @@ fn add_many_fixtures(treasurer: Person, first: Person, second: Person) {
   }
 }
 
-// Every apartment confirms the longest trial, and only the last one releases any of the fee.
+// A job that every apartment complained of is corrected. They all confirm the longest trial, and
+// only the last one releases any of the fee.
 fn confirm_for_many_apartments(treasurer: Person, apartments: [Text]) {
   tara = add_contractor(treasurer, "tara")
   treasurer.put("/terms", `{"hold_percent":1,"guarantee_days":90,"trial_days":90}`)
   riser = json.object().put("kind", "pipe").put("apartments", apartments).finish()
   treasurer.put("/fixtures/riser", riser)
   job = apartments.map(apartment => complain(treasurer, apartment, "riser"))[0]
+  _ = treasurer.api.post_json<Job>("/jobs/{job.id}/correct", `{"symptom":"blockage"}`)
   have_fixed(treasurer, tara, job)
   for apartment in apartments {
     if tara.api.get_json<Totals>("/totals").money.released != 0 { panic("the trial passed early") }
