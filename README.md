@@ -11,6 +11,8 @@ The treasurer records which apartments share each *fixture*, which is a pipe or 
 
 A contractor claims a paid job or a replacement for a fee, the treasurer approves it, and the contractor reports what they fixed. That releases most of the fee. The rest is held, and is released by itself when the guarantee ends.
 
+If the residents picked the wrong symptom, the treasurer can *correct* a paid job until it's reported or canceled. It keeps its complaints and any claim or approval, and is for the new symptom from then on. A correction is refused if that fault has its own job, awaits a return, or has been under guarantee since the job opened, because the society would pay for it twice. She should then cancel the job and enter its complaints again with the right symptom.
+
 If the treasurer sets `trial_days`, each report puts the repair on *trial*, and nothing is released until it passes one. A trial passes when its time is up, or sooner once every apartment that complained of the job has confirmed. It fails if a return visit opens first, and then the whole fee can go toward a replacement. A return visit's report begins a new trial, and lengthens the guarantee if that would end first. Once two such trials have failed, the treasurer can record a refusal at once.
 
 **Canceling a replacement revives the failed trial, and can pay the refuser at once.** The trial goes on as if that job had never opened. If its time is already up, it passes there and then, and releases all that's held beyond the usual percentage, which can't be taken back. So the treasurer shouldn't cancel a replacement just because nobody has claimed it.
@@ -69,6 +71,7 @@ A `?` marks an optional field.
 | `POST /jobs/:id/claim` | Contractor | `fee` |
 | `DELETE /jobs/:id/claim` | Its contractor, or treasurer | |
 | `POST /jobs/:id/approve` | Treasurer | `contractor` and `fee`, as in the claim |
+| `POST /jobs/:id/correct` | Treasurer | `symptom` |
 | `POST /jobs/:id/report` | Its contractor | `work`, and `fixture?` if they fixed another |
 | `POST /jobs/:id/confirm` | Resident or treasurer, but not whoever reported it | `{}`. The treasurer adds an `apartment` |
 | `POST /jobs/:id/refuse` | Its contractor, or treasurer after 7 days or 2 failed visits | `reason` |
@@ -78,6 +81,7 @@ A `?` marks an optional field.
 
 - The symptoms are `leak`, `seepage`, `blockage`, `low_pressure`, `smell`, `noise`, `crack` and `loose_plaster`.
 - A job's status is `open`, `claimed`, `approved`, `sent_back`, `fixed` or `canceled`. A repair has the id of the job that made it.
+- A corrected job has `first_symptom`, the one that it opened with, while that differs from its `symptom`.
 - A repair's guarantee covers its `fixture`, its `fixed_fixture`, the `inherited_fixtures` that a replacement took over from the failed repair, and the `added_fixtures` that its return visits' reports named, oldest first. The `fixture` filter on repairs and totals matches any of them.
 - A repair's `fee` is `released` + `held` + `forfeited`. It's also `paid_by_society` + `recovered`, which is what came from the contractor who refused. That shows as `forfeited` on the repairs that it came from.
 - A repair has `trial_ends` until its trial has passed or is over. Its `failed_visits` is how many trials that return visits began have failed since it last passed one. Confirm the job whose report began the trial, and that complaint then has a `confirmed_at`.
@@ -94,6 +98,12 @@ A `?` marks an optional field.
 - The fixture in a return visit's report is under the failed repair's guarantee, for the same symptom and until the same end. The report makes no repair, and changes no amount.
 - A return visit can't add a fixture that has its own job, or whose other repair awaits a return or was under guarantee at any time since the visit opened. Which of the two refusals it gets is only tested.
 - A report that earns a fee can't name another fixture that has its own job, or that its contractor guaranteed. Nor can it name one under anyone else's guarantee, unless the latest there is the one being replaced.
+
+*Corrections*
+- Only a treasurer changes a job's symptom, only on a paid job, and never once it's reported or canceled.
+- A correction changes no complaint, no repair's amounts, and nothing of the job's fixture, `opened_at`, claim or approval. A repair is for the symptom that its job had at the report.
+- A job isn't corrected to a fault that has its own job, or whose repair awaits a return or was under guarantee at any time since the job opened. The step behind the route accepts any other correction of an open, claimed or approved paid job, and changes nothing if the job already has that symptom.
+- A job stores the symptom that it opened with, for just as long as that differs from its own. That replies show it is only tested.
 
 *Money*
 - Each fee equals the amounts released, held and forfeited.
@@ -128,7 +138,7 @@ A `?` marks an optional field.
 *After any history*
 - No paid job is under way for a fault that a guarantee covered when it opened. There's at most one unfinished job for a fixture and symptom, and one for a failed repair.
 - Whoever is on record as refusing is the failed repair's contractor. They alone lose money to the replacement, and they're never paid for it.
-- If a complaint could join a job when that's reported for a fee, the new guarantee covers it. That one which could join earlier still can is only tested.
+- If a complaint could join a job when that's reported for a fee, the new guarantee covers it. That one which could join earlier still can, unless the job has been corrected, is only tested.
 - Nobody claims a job if a complaint that could join it falls under a guarantee of theirs that was running when it opened.
 - Only a repair's own contractor adds a fixture to its guarantee.
 - No repair for that fixture and symptom then earns them a fee, if its job opened before the guarantee's end. That the same goes for a fixture which the repair already had is only tested.
@@ -141,7 +151,7 @@ A `?` marks an optional field.
 - That no other reply to a resident or a rival depends on a contractor's money. Scenes are played twice with different fees, and every reply to them is compared.
 - Which fixtures, jobs and complaints each person sees, and that a complaint which joins a job is from an apartment that shares the fixture.
 - That each route lets the right people in and passes on what they sent, and that a valid complaint is accepted and filed under the job that was chosen for it.
-- Which refusal a confirmation gets, and how `PUT /terms` reads `trial_days`.
+- Which refusal a confirmation or a correction gets, and how `PUT /terms` reads `trial_days`.
 - Lists and filters, and what survives a crash or a race.
 
 The tests compare the board with a plain model and the running server with plain books, search for requests that break a rule, and run the server with simultaneous callers and a failing disk.
