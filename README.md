@@ -11,7 +11,7 @@ The treasurer records which apartments share each *fixture*, which is a pipe or 
 
 A contractor claims a paid job or a replacement for a fee, the treasurer approves it, and the contractor reports what they fixed. That releases most of the fee. The rest is held, and is released by itself when the guarantee ends.
 
-If the residents picked the wrong symptom, the treasurer can *correct* a paid job until it's reported or canceled. It keeps its complaints and any claim or approval, and is for the new symptom from then on. A correction is refused if that fault has its own job, awaits a return, or has been under guarantee since the job opened, because the society would pay for it twice. She should then cancel the job and enter its complaints again with the right symptom.
+If the residents picked the wrong symptom, the treasurer can *correct* a paid job until it's reported or canceled. It keeps its complaints and any claim or approval, and is for the new symptom from then on. A correction is refused if that fault has its own job, awaits a return, or has been under guarantee since the job opened, because the society would pay for it twice. She should then cancel the job and enter its complaints again with the right symptom. She shouldn't wait, since an approved job can still be reported and paid for. The new complaints count from when they're entered, so they can open a paid job if the guarantee has ended by then.
 
 If the treasurer sets `trial_days`, each report puts the repair on *trial*, and nothing is released until it passes one. A trial passes when its time is up, or sooner once every apartment that complained of the job has confirmed. It fails if a return visit opens first, and then the whole fee can go toward a replacement. A return visit's report begins a new trial, and lengthens the guarantee if that would end first. Once two such trials have failed, the treasurer can record a refusal at once.
 
@@ -89,36 +89,46 @@ A `?` marks an optional field.
 - A refusal is `{"error": code, "message": …}`. Send an `Idempotency-Key` header to retry a write safely.
 
 ## What's proved, and what isn't
-**Proved,** for every route, trusting the store's library:
+Here a *fault* is one symptom in one fixture, and a repair's *return* is its unfinished return visit or replacement.
+
+The proofs trust the store's library, and share these limits:
+- **They go by what people enter.** The society can still pay twice for a leak that's given another symptom, or whose fixture is left out of a report.
+- **They go by the server's clock.** Money that a fast clock releases stays released.
+- **What must never happen is proved for every route,** apart from privacy. That a request is accepted, which job a complaint joins, and that money is released when it's due are proved of the code that does each. That the routes and the timer call that code, and on time, is only tested.
+
+**Proved:**
 
 *Complaints*
-- A complaint opens no paid job while a guarantee covers its fixture and symptom. If it opens a job, that goes to the guaranteeing contractor, with no fee, and they can't claim a fee for it later. Of two guarantees, the newer job's is chosen.
-- A complaint joins the unfinished job for its fixture and symptom. Failing that, it joins the unfinished return or replacement for any repair of that fixture and symptom, even if that began in another of the repair's fixtures, or the guarantee has since ended. Of two such repairs, the newer job's is chosen. Only otherwise does it open a job.
+- A complaint opens no paid job while a guarantee covers its fault. If it opens a job, that goes to the guaranteeing contractor, with no fee, and they can't claim a fee for it later.
+- A complaint joins the unfinished job for its fault. Failing that, it joins the return of any repair of that fault, even if the return began in another fixture, or the guarantee has since ended. Only otherwise does it open a job.
+- If two repairs cover the fault, or two have a return, the one whose job opened later is chosen.
+
+*What a guarantee covers*
 - A guarantee starts out covering only the job's fixture, the one in the report and, for a replacement, those of the failed repair. It never loses a fixture, and gains only those in the reports of its own return visits.
 - The fixture in a return visit's report is under the failed repair's guarantee, for the same symptom and until the same end. The report makes no repair, and changes no amount.
-- A return visit can't add a fixture that has its own job, or whose other repair awaits a return or was under guarantee at any time since the visit opened. Which of the two refusals it gets is only tested.
-- A report that earns a fee can't name another fixture that has its own job, or that its contractor guaranteed. Nor can it name one under anyone else's guarantee, unless the latest there is the one being replaced.
+- A return visit can't add a fixture if the fault there has its own job, awaits another repair's return, or has been under guarantee since the visit opened.
+- A report that earns a fee can't name another fixture if the fault there has its own job. Nor can it name one that has been under guarantee since this job opened, unless the latest guarantee there is the one being replaced, and none is the reporter's own.
 
 *Corrections*
 - Only a treasurer changes a job's symptom, only on a paid job, and never once it's reported or canceled.
 - A correction changes no complaint, no repair's amounts, and nothing of the job's fixture, `opened_at`, claim or approval. A repair is for the symptom that its job had at the report.
-- A job isn't corrected to a fault that has its own job, or whose repair awaits a return or was under guarantee at any time since the job opened. The step behind the route accepts any other correction of an open, claimed or approved paid job, and changes nothing if the job already has that symptom.
-- A job stores the symptom that it opened with, for just as long as that differs from its own. That replies show it is only tested.
+- A job isn't corrected to a fault that has its own job, awaits a return, or has been under guarantee since the job opened. Any other correction of an open, claimed or approved paid job is accepted. Sending the symptom that it already has changes nothing.
+- A job stores the symptom that it opened with, for just as long as that differs from its own.
 
 *Money*
 - Each fee equals the amounts released, held and forfeited.
 - A fee is recorded only for the contractor and the amount that a treasurer approved, and always when that work is reported. It never changes, and released money isn't taken back.
-- A repair starts out holding the percentage in its approved quote, rounded up to a rupee, or its whole fee if the quote has `trial_days`. It's guaranteed for the quote's days. Those are the society's terms as they were at the claim.
-- Apart from what a passed trial releases, held money isn't released before the guarantee ends or while a return is open, and only that repair's own unfinished return holds it up. Otherwise the release step frees all that's left, though that the step runs on time is only tested.
-- The society pays nothing toward a replacement while, at its report, any repair of the refuser's still holds money that may be taken. Money whose time for release has come isn't taken.
+- A repair keeps the society's terms as they were at the claim. It's guaranteed for those days, and starts out holding that percentage, rounded up to a rupee, or its whole fee if it has trials.
+- Apart from what a passed trial releases, money stays held until the guarantee has ended and the repair has no return. Then all that's left is released, and no other job holds it up.
+- The society pays nothing toward a replacement while, at its report, it still holds money of the refuser's on any repair. The exception is money whose time for release has come, which isn't taken.
 - The failed repair's money goes first, then that of the guarantee that ends first, and on a tie the older job's.
 - Only the contractor whose repair is replaced loses money: exactly what the replacement recovers, and never more than its fee. Money is forfeited in no other way, and a repair that loses some keeps its whole guarantee.
 
 *Trials*
 - A repair with `trial_days` begins a trial of that length with its report, and another with each of its return visits' reports. One with 0 has none. A replacement's report ends the failed repair's trial.
-- None of such a repair's fee is released until it passes a trial, or its guarantee ends with no return open. Passing releases just what's held beyond the usual percentage.
-- A trial passes only when its time is up, or every apartment that complained of its job has confirmed. It can't pass while a return is open, unless that job is canceled.
-- The last confirmation passes a trial at once, and so does a cancellation after its time is up. Otherwise the release step passes it. If that step is late, a return visit still can't fail the trial, and a replacement can't take what it releases.
+- None of such a repair's fee is released until it passes a trial, or its guarantee has ended and it has no return. Passing releases just what's held beyond the usual percentage.
+- A trial passes only when its time is up, or every apartment that complained of its job has confirmed. It can't pass while the repair has a return.
+- A trial passes at once with the last confirmation, or if its return is canceled after its time is up. Otherwise the timer passes it. If the timer is late, a new return visit still can't fail the trial, and a replacement can't take what it releases.
 - A complaint is confirmed once, during its job's trial, by its apartment's resident or a treasurer, and never by whoever reported the job.
 - A guarantee is never shortened. It's lengthened only by its own return visit's report, and only to the end of that trial.
 - `failed_visits` starts at 0, and goes up by one when a return opens during a visit's trial. It goes down by one if that job is canceled, and back to 0 when a trial passes.
@@ -127,31 +137,34 @@ A `?` marks an optional field.
 - A return visit becomes a replacement only by its contractor's own refusal, or by a treasurer's once 7 days have passed since it opened or the repair has 2 failed visits.
 - A contractor claims only for themselves, and only they or a treasurer drop the claim. Only a job's contractor reports it.
 - A resident complains only for their own apartment, and opens a job only on a fixture that it shares. Nobody else but a treasurer does either.
-- Only a treasurer approves, cancels, or changes fixtures, terms and other people's roles. Nobody changes their own role, except a treasurer who is named in the settings. That she can do so only as her account is made is tested.
-- The steps behind the routes accept a valid claim, approval, refusal or confirmation, and a report that names a free fixture or its own, which for a return visit is any of the failed repair's. That leaves out a visit to a repair with trials if one of its faults has another job, opened after the guarantee ended, that's paid or that its contractor has claimed (see NOTES.md). It doesn't rule out a panic or a limit.
+- Only a treasurer approves, cancels, or changes fixtures, terms and other people's roles. Nobody changes their own role, except a treasurer who is named in the settings. That she can do so only as her account is made is only tested.
+
+*What's accepted,* unless the server panics or reaches a limit
+- A valid claim, approval, refusal or confirmation is accepted.
+- The report of an approved job or a return visit is accepted if it names the job's own fixture or, on a return visit, any of the failed repair's. So is one that names a fixture where the fault has no job, no return, and no guarantee since this job opened.
+- That leaves out one rare case, in which a return visit's trial would lengthen the guarantee over another job. NOTES.md describes it under Trials.
 
 *Privacy*
 - A quote's fee and terms make no difference to how a resident or a rival is shown a job, to whether a filter lists it, or to the refusal to show it. What's released, held or forfeited makes no such difference for anyone.
 - Anyone but a treasurer is listed only their own repairs, and has only their own money added up. Their own amounts can still tell them of a rival's after a replacement, as rule 8 in NOTES.md says.
-- These proofs trust each handler to pass the real caller, and don't cover paging, other replies and refusals, or timing.
+- These proofs trust each route to pass the real caller, and don't cover paging, other replies and refusals, or timing.
 
-*After any history*
-- No paid job is under way for a fault that a guarantee covered when it opened. There's at most one unfinished job for a fixture and symptom, and one for a failed repair.
+*On a board that started empty under today's rules.* Data from an earlier release may break these, and nothing checks it as it's opened.
+- No paid job is under way for a fault that a guarantee covered when it opened. A fault has at most one unfinished job, and a repair at most one return.
 - Whoever is on record as refusing is the failed repair's contractor. They alone lose money to the replacement, and they're never paid for it.
-- If a complaint could join a job when that's reported for a fee, the new guarantee covers it. That one which could join earlier still can, unless the job has been corrected, is only tested.
-- Nobody claims a job if a complaint that could join it falls under a guarantee of theirs that was running when it opened.
-- Only a repair's own contractor adds a fixture to its guarantee.
-- No repair for that fixture and symptom then earns them a fee, if its job opened before the guarantee's end. That the same goes for a fixture which the repair already had is only tested.
-- None of a repair's money is released while it has an unfinished return or replacement, or by that job's report.
-- These seven are proved of a board that started empty under today's rules. Nothing checks rows that an earlier release saved.
+- A new guarantee covers every fault whose complaints could join its job at the time of the report. That it covers the complaints which joined earlier, under any corrected symptom, is only tested.
+- A contractor can't claim a job if, when it opened, they guaranteed any fault whose complaints could join it.
+- Only a repair's own contractor adds a fixture to its guarantee. They then earn no fee for that fault from any job that opened before the guarantee's end. For a fixture that the repair already had, that's only tested.
+- None of a repair's money is released while it has a return, or by that job's report.
 
-**Checked on every write** too: each rule in `State.rules`, that a fixture and symptom have one unfinished job at most, and that a guarantee lasts at least as long as its trial. A change that breaks one saves nothing.
+**Checked on every write** too: the named rules in `State.rules`, that a fault has one unfinished job at most, and that a guarantee lasts at least as long as its trial. A change that breaks one saves nothing. Most of the rules for a board that started empty aren't checked in this way.
 
 **Only tested:**
 - That no other reply to a resident or a rival depends on a contractor's money. Scenes are played twice with different fees, and every reply to them is compared.
 - Which fixtures, jobs and complaints each person sees, and that a complaint which joins a job is from an apartment that shares the fixture.
 - That each route lets the right people in and passes on what they sent, and that a valid complaint is accepted and filed under the job that was chosen for it.
-- Which refusal a confirmation or a correction gets, and how `PUT /terms` reads `trial_days`.
+- Which error a refused request gets, and how `PUT /terms` reads `trial_days`.
+- That replies show what's stored, such as `first_symptom` and a guarantee's end, and that totals count each of the right repairs once.
 - Lists and filters, and what survives a crash or a race.
 
 The tests compare the board with a plain model and the running server with plain books, search for requests that break a rule, and run the server with simultaneous callers and a failing disk.
