@@ -1117,15 +1117,78 @@ test "a job isn't corrected to a symptom that has its own job, even its first" {
   })
 }
 
-test "a job isn't corrected to a guaranteed symptom, even once that guarantee has ended" {
-  with_repair(people => {
-    id = job_from(people.bina, "stack", "noise")
+test "a job that's corrected to a guaranteed symptom goes back unpaid, even once that has ended" {
+  with_repair(first => {
+    repair = first.meera.get("/repairs").text_at("items.0.id")
+    var people = society_after(day * 179)
+    id = job_from(people.asha, "stack", "seepage")
     people.hire(id, people.ravi, 5000)
-    expect conflict_in(correct(people.meera, id, "leak")) == "guaranteed"
+    opened_at = people.meera.get("/jobs/{id}").text_at("opened_at")
+    complaints = people.meera.get("/jobs/{id}/complaints")
+
+    people = society_after(day * 2)
+    job = correct(people.meera, id, "leak")
+    expect job.status() == 200 and job.text_at("id") == id and job.text_at("opened_at") == opened_at
+    expect job.text_at("kind") == "return_visit" and job.text_at("status") == "sent_back"
+    expect job.text_at("contractor") == people.ravi.id and job.text_at("failed_repair") == repair
+    expect job.text_at("first_symptom") == "seepage" and not job.contains("quote")
+    expect people.meera.get("/jobs/{id}/complaints").body == complaints.body
+    expect people.fee_parts(repair) == (5000, 0, 0)
+
+    kill()
+    start([])
+    expect job_from(people.bina) == id
+    expect conflict_in(refuse(society_after(day * 7 - 1m).meera, id)) == "too_soon"
+    people = society_after(1m)
+    expect refuse(people.meera, id).status() == 200
+    expect conflict_in(quote(people.ravi, id, 3000)) == "own_guarantee"
+    people.have_fixed(id, people.salim, 3000)
+    expect people.fee_sources(id) == (0, 3000)
+  })
+}
+
+test "a job that opened after a guarantee had ended stays paid when it's corrected" {
+  with_repair(_ => {
     Society { meera, bina, .. } = society_after(day * 180)
-    expect conflict_in(correct(meera, id, "leak")) == "guaranteed"
-    expect meera.get("/jobs/{id}").text_at("symptom") == "noise"
-    expect correct(meera, job_from(bina, "stack", "smell"), "leak").status() == 200
+    expect correct(meera, job_from(bina, "stack", "smell"), "leak").text_at("kind") == "paid"
+  })
+}
+
+test "a correction that sends a contractor back fails their trial" {
+  with_trial((_, repair) => {
+    var people = society_after(day * 5)
+    id = job_from(people.asha, "wall", "seepage")
+    expect quote(people.salim, id, 2000).status() == 200
+    people = society_after(day)
+    job = correct(people.meera, id, "leak")
+    expect job.status() == 200 and job.text_at("status") == "sent_back"
+    expect job.text_at("contractor") == people.ravi.id
+    expect_not_correctable(people.meera, id)
+
+    people = society_after(day * 14)
+    expect people.fee_parts(repair) == (0, 5000, 0)
+    expect refuse(people.ravi.client, id).status() == 200
+    people.have_fixed(id, people.salim, 5000)
+    expect people.fee_parts(repair) == (0, 0, 5000)
+    expect people.meera.get("/totals").int_at("money.paid_by_society") == 5000
+  })
+}
+
+test "the treasurer is told to cancel a job whose fault has been taken up since it opened" {
+  with_repair(_ => {
+    id = job_from(society_after(day * 10).asha, "stack", "seepage")
+    var people = society_after(day)
+    visit = job_from(people.bina)
+    waiting = correct(people.meera, id, "leak")
+    expect report(society_after(day).ravi, visit).status() == 200
+    people = society_after(day)
+    mended = correct(people.meera, id, "leak")
+    expect conflict_in(waiting) == "other_job" and conflict_in(mended) == "guaranteed"
+    for reply in [waiting, mended] { expect reply.text_at("message").contains("cancel") }
+
+    job = people.meera.get("/jobs/{id}")
+    expect job.text_at("kind") == "paid" and job.text_at("status") == "open"
+    expect job.text_at("symptom") == "seepage"
   })
 }
 
