@@ -14,6 +14,7 @@ data ModelJob {
   opened_with: Symptom,
   opened: Int,
   failed: Int?,
+  sent_back: Int? = none,  // The day of the correction that made it a return visit.
   is_refused: Bool = false,
   is_over: Bool = false,
   is_canceled: Bool = false,
@@ -27,10 +28,11 @@ data ModelRepair {
   places: List<Place>,
   symptom: Symptom,
   ends: Int,
+  last_report: Int,  // Its own, or a return visit's.
   fee: Int,
   usual_hold: Int,
   trial_days: Int,
-  released_early: Int,
+  released: Int,  // Leaves out what `held` finds to be due.
 }
 
 // `job` is the one whose report began it, and `failed_by` lists the returns that opened meanwhile.
@@ -84,7 +86,7 @@ fn Model.forfeited(self, id: Int) -> Int { @forfeits.count(it => it.from == id) 
 fn Model.held(self, id: Int) -> Int {
   repair = @repair(id)
   if @today >= repair.ends and @return_for(id) is none { return 0 }
-  repair.fee - repair.released_early - @forfeited(id)
+  repair.fee - repair.released - @forfeited(id)
 }
 
 fn Model.has_failed(self, trial: ModelTrial) -> Bool {
@@ -124,8 +126,7 @@ fn Model.pass_trials(edit self) {
     is_confirmed = complained.all(flat => confirmed.has(flat))
     if @has_failed(trial) or (@today < trial.ends and not is_confirmed) { continue }
     @trials[trial_at].has_passed = true
-    @repairs[at].released_early =
-      max(@repairs[at].released_early, fee - @forfeited(id) - usual_hold)
+    @repairs[at].released = max(@repairs[at].released, fee - @forfeited(id) - usual_hold)
   }
 }
 
@@ -236,17 +237,17 @@ fn do_paid_work(edit model: Model, edit state: State, id: Int, offer: Offer) {
     places,
     symptom: job.symptom,
     ends: model.today + guarantee_days,
+    last_report: model.today,
     fee,
     usual_hold: fee - usual_release,
     trial_days,
-    released_early: if trial_days == 0 { usual_release } else { 0 },
+    released: if trial_days == 0 { usual_release } else { 0 },
   })
 
   model.begin_trial(id, id)
 }
 
-// The code that the board should refuse with, if a return visit's report names a new place, or a
-// correction a new symptom.
+// The code that the board should refuse with, if a return visit's report names a new place.
 fn Model.objection(self, job: ModelJob, place: Place) -> Text? {
   if @job_at(place, job.symptom) is not none { return "other_job" }
   is_guaranteed = @repairs_at(place, job.symptom)
@@ -268,12 +269,32 @@ fn come_back(edit model: Model, edit state: State, id: Int, failed: Int, fixed: 
   for edit repair in model.repairs {
     if repair.id != failed { continue }
     repair.places.push_unique(fixed)
+    repair.last_report = model.today
     if repair.trial_days > 0 {
       repair.ends = max(repair.ends, model.today + repair.trial_days)
     }
   }
 
   model.begin_trial(failed, id)
+}
+
+fn Model.objection_to_correcting(self, job: ModelJob) -> Text? {
+  objection = @objection(job, job.place)
+  is_taken_up = @repairs_at(job.place, job.symptom)
+    .any(repair => @return_for(repair.id) is not none or job.opened < repair.last_report)
+  if objection == "guaranteed" and not is_taken_up { none } else { objection }
+}
+
+fn Model.send_back(edit self, id: Int, failed: Int) {
+  for at in 0..@repairs.size {
+    if @repairs[at].id == failed and @today >= @repairs[at].ends {
+      @repairs[at].released = @repairs[at].fee - @forfeited(failed)
+    }
+  }
+
+  if @trial_of(failed) is some(at) { @trials[at].failed_by.push(id) }
+  @jobs[id].failed = failed
+  @jobs[id].sent_back = @today
 }
 
 fn try_correcting(edit model: Model, edit state: State, id: Int, symptom: Symptom) {
@@ -284,13 +305,17 @@ fn try_correcting(edit model: Model, edit state: State, id: Int, symptom: Sympto
   } else if symptom == job.symptom {
     expect code is none
   } else {
-    expect code == model.objection(ModelJob { ..job, symptom }, job.place)
+    expect code == model.objection_to_correcting(ModelJob { ..job, symptom })
+    if code is none and model.blame(job.place, symptom, job.opened) is some(failed) {
+      model.send_back(id, failed)
+    }
   }
 
   if code is none { model.jobs[id].symptom = symptom }
   current = model.jobs[id].symptom
   stored = state.jobs.get(key(id)) else panic("no such job")
   expect stored.fault.symptom == current
+  expect stored.failed_repair() == model.jobs[id].failed.map(failed => key(failed))
   expect stored.first_symptom
     == if current == job.opened_with { none } else { some(job.opened_with) }
 }
@@ -307,7 +332,8 @@ fn advance_job(edit model: Model, edit state: State, edit dice: random.Rng, id: 
     if dice.below(3) == 0 {
       come_back(edit model, edit state, id, failed, Place.all[dice.below(3)])
     } else {
-      may_overrule = model.today >= job.opened + 7 or model.failed_visits(failed) >= 2
+      may_overrule =
+        model.today >= (job.sent_back else job.opened) + 7 or model.failed_visits(failed) >= 2
       code = error_code(() => refuse(edit state, key(id), "meera", "No", model.now()))
       expect code == if may_overrule { none } else { some("too_soon") }
       if not may_overrule { refuse(edit state, key(id), by.name, "No", model.now()) }
@@ -451,6 +477,23 @@ test "a complaint that would join a job still would, until that's finished or co
           expect job_if_complained(after, fault, now + 24h * days).0 == id
         }
       }
+    }
+  })
+}
+
+test "a misnamed complaint that's corrected goes where the right name would have sent it" (
+  seed: u64,
+) {
+  for_each_step(seed, (_, state, now) => {
+    for place in Place.all {
+      (id, rightly_named) =
+        job_if_complained(state, Fault { fixture: place.name, symptom: :leak }, now)
+      if state.jobs.has(id) { continue }
+      var board = copy state
+      misnamed = noise(edit board, place.name, now)
+      expect error_code(() => correct(edit board, misnamed, :leak)) is none
+      expect board.jobs.get(misnamed)?.kind == rightly_named.kind
+      expect board.jobs.get(misnamed)?.stage == rightly_named.stage
     }
   })
 }
