@@ -1,7 +1,7 @@
 # Notes
 
 ## Open questions
-- Is a refusal right when a job is corrected to a symptom that's under guarantee, or already has a job? The ticket doesn't mention either, and a 200 would break rule 1 or 2. So it gets 409, and the treasurer still has to cancel the job and enter its complaints again. The service could instead merge the jobs or send the contractor back, but the job would then lose its id or its claim.
+None.
 
 ## Rules that must always hold
 1. A complaint that matches a guaranteed repair goes first to that contractor, and they aren't paid for it.
@@ -18,14 +18,14 @@
 12. A trial passes early only if every apartment that complained of that job has confirmed, by its resident or a treasurer, and never by whoever reported it.
 13. A guarantee lasts at least as long as its repair's trial, and is lengthened only by its own return visit's report.
 14. Only a treasurer changes a job's symptom, and never once it's reported or canceled.
-15. A correction loses no complaint, and changes no fee or amount.
+15. An accepted correction loses no complaint, takes back no money, and leaves no paid job for a guaranteed fault.
 
 ## Other rules
 - The contractor quotes the fee with their claim, and the treasurer approves it before the work counts.
 - 20% of a fee is held for 180 days, with no trials, until the treasurer sets other terms.
 - A return visit doesn't restart the guarantee, though its trial may lengthen it. If its report names a fixture that the repair lacks, the guarantee covers that too, for the same symptom and until the same end, and no amount changes. It's then one of the repair's fixtures for every rule. Visits that were reported before this rule added nothing.
 - Such a report gets 409 `other_job` if the fixture has its own unfinished job for that symptom. Otherwise it gets 409 `guaranteed` if another repair of that fixture and symptom awaits a return, or was under guarantee at any time since the visit opened. The visit can still be reported without that fixture, or with one that the repair already has.
-- If a contractor neither comes back nor refuses, the treasurer may record a refusal for them after 7 days. She needn't wait while the repair's `failed_visits` is 2 or more, but the complaint still goes to them first.
+- If a contractor neither comes back nor refuses, the treasurer may record a refusal for them 7 days after they were sent back. She needn't wait while the repair's `failed_visits` is 2 or more, but the complaint still goes to them first.
 - The treasurer can't overrule a match. She can cancel a mistaken complaint's job, but can't make it a paid one, even if a different joint of the same pipe is leaking.
 - A complaint names the pipe or wall where the fault shows, and the report of a paid job or a replacement may name another. The guarantee then covers both. If the other one was already under guarantee or has its own job, the report is refused, and the treasurer should cancel the job and complain of the right fixture. The guarantee of the repair that's being replaced doesn't count against it, and nor does an older one on that fixture, unless it's the reporting contractor's own.
 - The treasurer doesn't confirm what a report says was fixed, and the service can't tell if a contractor hides it.
@@ -56,18 +56,20 @@
 - A repair has trials if its quote's `trial_days` isn't 0. Claims and repairs from before this rule have 0. A `PUT /terms` that leaves `trial_days` out, or sends null, keeps it, and gets 400 if the guarantee would then be shorter.
 - Each accepted report begins a trial of that many days. A return visit's is for the failed repair, in place of any earlier one, even if that repair has since been replaced.
 - If a trial would outlast the guarantee, the guarantee is lengthened to the trial's end, for every rule. It's never shortened, even if the trial passes early.
-- A return visit's report gets 409 `other_job` if it would lengthen the guarantee over an unfinished job for one of the repair's faults, and that job is paid or has the same contractor's quote. That keeps rules 1 and 9. It takes a clock that was set back, or an earlier release's data, and the report is accepted once that job is canceled.
+- A return visit's report gets 409 `other_job` if it would lengthen the guarantee over an unfinished job for one of the repair's faults, and that job is paid or has the same contractor's quote. That keeps rules 1 and 9. It takes a correction after the guarantee's end, a clock that was set back, or an earlier release's data, and the report is accepted once that job is canceled.
 - The whole fee is held until the repair passes a trial. Then whatever is held beyond its usual percentage of the fee is released, and the rest waits for the guarantee's end.
 - A trial passes at the very moment that its time is up, or sooner once every apartment that complained of the reported job has confirmed. What it releases can't be taken from then on. Until then, it goes toward a replacement like other held money.
-- A trial fails if a return visit opens for its repair before it passes. Canceling that job, even after a refusal, leaves the trial as if the job had never opened, with its confirmations. Money that was forfeited meanwhile stays forfeited.
+- A trial fails if a return visit opens for its repair before it passes, by a complaint or a correction. Canceling that job, even after a refusal, leaves the trial as if the job had never opened, with its confirmations. Money that was forfeited meanwhile stays forfeited.
 - A failed trial is over once the replacement is reported, and what's still held waits for the guarantee's end.
 - `failed_visits` counts the trials that return visits began and that have failed, since the repair last passed one. A replacement doesn't reset it.
 - A confirmation is refused with 403 for a contractor or whoever reported the job, whatever their role is now, then 404 if the caller can't see the job, 422 `no_complaint` if the apartment didn't complain of it, and 409 `not_on_trial` if it began no trial or that has passed or failed. As with a complaint, a resident who names another apartment gets 403, and a treasurer who names none gets 400, both before the 404.
 - Confirming again during the trial changes nothing. Its 200 may tell a resident that some neighbour has yet to confirm, though not which, and that's allowed.
 
 ### Corrections
-- The treasurer can correct the symptom of a paid job that's open, claimed or approved, as often as she likes. It keeps its id, fixture, `opened_at` and complaints, and any claim or approval with its fee and terms. The contractor isn't asked again.
+- The treasurer can correct the symptom of a paid job that's open, claimed or approved, as often as she likes. It keeps its id, fixture, `opened_at` and complaints. If it stays a paid job, it also keeps any claim or approval with its fee and terms, and the contractor isn't asked again.
 - From then on the job and its complaints are for the new symptom, for every rule, and its repair guarantees that alone. A complaint of the old symptom no longer joins it.
 - A job has `first_symptom`, the one that it opened with, while that differs from its `symptom`.
 - A correction is refused with 400 for a missing or unknown symptom, then 403 for anyone but a treasurer, 404 for an unknown job, and 409 `not_correctable` for a return visit, a replacement, or a job that's fixed or canceled. After those, sending the symptom that the job already has gets 200 and changes nothing.
-- Any other correction, even back to the first symptom, gets 409 `other_job` if the fixture has its own unfinished job for the new symptom. Otherwise it gets 409 `guaranteed` if a repair of that fixture and symptom awaits a return, or was under guarantee at any time since the job opened. That keeps rules 1, 2 and 9.
+- Any other correction, even back to the first symptom, gets 409 `other_job` if the fixture has its own unfinished job for the new symptom. Otherwise it gets 409 `guaranteed` if a repair of that fault awaits a return. It also does if the fault has been under guarantee since the job opened, and any repair of it, or a return visit for one, was reported after that moment. Both messages say to cancel the job.
+- Otherwise, if the fault was guaranteed when the job opened, the job becomes a return visit for that repair, or for the later of two, even if the guarantee has since ended. It loses any claim or approval.
+- Such a visit holds up the repair's money, fails its trial and starts the contractor's 7 days from the correction, and not from `opened_at`. So a trial that has passed by then stays passed, and money that's due by then is released.

@@ -104,17 +104,17 @@ pub fn approve(edit state: State, id: Str, contractor: Str, fee: Fee) {
   edit_job(edit state, id, job => job.approve(contractor, fee))
 }
 
-// Makes it a job for another symptom, unless the society would then pay for that fault twice.
-pub fn correct(edit state: State, id: Str, symptom: Symptom) {
+// Makes it a job for another symptom, and a return visit if that was guaranteed when it opened.
+pub fn correct(edit state: State, id: Str, symptom: Symptom, now: Moment) {
   spec job_before = (old state).jobs.row(id)
 
-  // Any unfinished paid job can be corrected, to its own symptom or a free one.
+  // Any unfinished paid job can be corrected, unless another job has taken up that fault.
   claim succeeds
     == (job_before is some(job)
       and job.kind is :paid
       and job.stage is :open | :claimed(_) | :approved(_)
       and (symptom == job.fault.symptom
-        or is_free_since(old state, Fault { ..job.fault, symptom }, job.opened_at)))
+        or may_correct_to(old state, Fault { ..job.fault, symptom }, job.opened_at)))
 
   claim if succeeds { state.jobs.row(id)?.fault.symptom == symptom }
   claim if fails or job_before?.fault.symptom == symptom { identical(state, old state) }
@@ -134,22 +134,44 @@ pub fn correct(edit state: State, id: Str, symptom: Symptom) {
   if job.fault == earlier { return }
 
   if state.job_under_way(job.fault) is not none {
-    fail error.conflict("that symptom has its own job in this fixture", code: "other_job")
+    fail error.conflict(
+      "that symptom has its own job in this fixture, so cancel this job",
+      code: "other_job",
+    )
   }
 
-  if state.repair_to_blame(job.fault, job.opened_at) is not none {
-    fail error.conflict("that symptom is under guarantee in this fixture", code: "guaranteed")
+  if state.repair_to_blame(job.fault, job.opened_at) is some((failed_id, failed)) {
+    if state.is_taken_up_since(job.fault, job.opened_at) {
+      fail error.conflict(
+        "that fault awaits a return, or was mended after this job opened, so cancel this job",
+        code: "guaranteed",
+      )
+    }
+
+    job.send_back(failed_id, failed.contractor, now)
+
+    // The return mustn't hold up money that was due before it.
+    release_if_due(edit state, failed_id, now)
+    state.repairs.put(failed_id, Repair { ..state.repair(failed_id), open_return: id })
   }
 
   state.jobs.put(id, job)
 }
 
-spec fn is_free_since(state: State, fault: Fault, since: Moment) -> Bool {
-  every id: Text {
-    not (state.jobs.row(id) is some(job) and job.fault == fault and not job.is_finished())
-      and not (state.repairs.row(id) is some(repair)
-        and (repair.covers(fault, since) or repair.awaits_return(fault)))
+spec fn may_correct_to(state: State, fault: Fault, opened_at: Moment) -> Bool {
+  has_own_job = any id: Text {
+    state.jobs.row(id) is some(job) and job.fault == fault and not job.is_finished()
   }
+
+  awaits_return = any id: Text {
+    state.repairs.row(id) is some(repair) and repair.awaits_return(fault)
+  }
+
+  is_guaranteed = any id: Text {
+    state.repairs.row(id) is some(repair) and repair.covers(fault, opened_at)
+  }
+
+  not (has_own_job or awaits_return or (is_guaranteed and state.was_mended_after(fault, opened_at)))
 }
 
 pub fn finish(edit state: State, id: Str, take report: Report) {
@@ -224,7 +246,8 @@ fn add_to_guarantee(edit state: State, failed_id: Str, visit: Job, report: Repor
 }
 
 // A lengthened guarantee covers the days since it ended. Complaints in those days join the return
-// visit, so it takes a clock that's set back, or an earlier release, for one to have another job.
+// visit, so one has another job only if it came before a correction made the visit, or the clock
+// was set back, or an earlier release took it.
 fn require_room_for_trial(state: State, failed: Repair, now: Moment) {
   claim if fails { failed.trial_days > 0 and has_later_job(state, failed) }
   claim if succeeds and failed.trial_days > 0 {
@@ -459,7 +482,7 @@ pub fn refuse(edit state: State, id: Str, recorded_by: Str, reason: Remark, now:
       and job.kind is :return_visit(repair_id)
       and job.stage is :sent_back(whose)
       and (whose == recorded_by
-        or now >= job.opened_at + 168h
+        or now >= job.called_back_at() + 168h
         or ((old state).repairs.row(repair_id) is some(failed) and failed.failed_visits() >= 2)))
 
   failed_id = error.found(state.jobs.get(id)).failed_repair()

@@ -1,7 +1,7 @@
 // Compares the board with a slow model, which is written from SPEC.md and NOTES.md. The model has
 // no indexes, and works out held money from a list of what was paid and forfeited.
 import random
-import ./job { Complaint, Terms }
+import ./job { Complaint, Kind, Terms }
 
 type Place = stack | wall | roof
 type Contractor = ravi | salim | tara
@@ -299,7 +299,7 @@ fn Model.send_back(edit self, id: Int, failed: Int) {
 
 fn try_correcting(edit model: Model, edit state: State, id: Int, symptom: Symptom) {
   job = model.jobs[id]
-  code = error_code(() => correct(edit state, key(id), symptom))
+  code = error_code(() => correct(edit state, key(id), symptom, model.now()))
   if job.is_over or job.failed is not none {
     expect code == "not_correctable"
   } else if symptom == job.symptom {
@@ -483,6 +483,7 @@ test "a complaint that would join a job still would, until that's finished or co
 
 test "a misnamed complaint that's corrected goes where the right name would have sent it" (
   seed: u64,
+  days_later: u8,
 ) {
   for_each_step(seed, (_, state, now) => {
     for place in Place.all {
@@ -491,7 +492,7 @@ test "a misnamed complaint that's corrected goes where the right name would have
       if state.jobs.has(id) { continue }
       var board = copy state
       misnamed = noise(edit board, place.name, now)
-      expect error_code(() => correct(edit board, misnamed, :leak)) is none
+      expect try_leak(edit board, misnamed, now + 24h * Int(days_later)) is none
       expect board.jobs.get(misnamed)?.kind == rightly_named.kind
       expect board.jobs.get(misnamed)?.stage == rightly_named.stage
     }
@@ -833,19 +834,61 @@ fn noise(edit state: State, pipe: Str, now: Moment) -> Text {
   job_for(edit state, Fault { fixture: pipe, symptom: :noise }, key(state.jobs.size()), now)
 }
 
-test "a job can be corrected to a symptom whose guarantee ended at the very moment that it opened" {
-  (opened, code) = each<(Moment, Text?)>((on_day(180) - 1ms, "guaranteed"), (on_day(180), none))
+// Corrects the job to a leak, and returns the code of any refusal.
+fn try_leak(edit state: State, id: Str, now: Moment) -> Text? {
+  error_code(() => correct(edit state, id, :leak, now))
+}
+
+test "a corrected job stays paid if the guarantee ended at the very moment that it opened" {
+  (opened, is_covered) = each((on_day(180) - 1ms, true), (on_day(180), false))
   var state = board_with_trials()
-  _ = repair_wall_and_stack(edit state)
+  repair = repair_wall_and_stack(edit state)
   id = noise(edit state, each("wall", "stack"), opened)
-  expect error_code(() => correct(edit state, id, :leak)) == code
+  expect try_leak(edit state, id, on_day(181)) is none
+  expect state.jobs.get(id)?.kind
+    == some(if is_covered { Kind.return_visit(repair) } else { :paid })
+}
+
+test "a correction holds up no money from the very moment that it's due, though the timer is late" {
+  (now, parts) = each(
+    (on_day(14) - 1ms, (0, 5000, 0)),
+    (on_day(14), (4000, 1000, 0)),
+    (on_day(180) - 1ms, (4000, 1000, 0)),
+    (on_day(180), (5000, 0, 0)),
+  )
+  var state = board_with_trials()
+  repair = repair_wall_and_stack(edit state)
+  id = noise(edit state, "stack", on_day(13))
+  expect try_leak(edit state, id, now) is none
+  expect fee_parts(state, repair) == parts
+  release_if_due(edit state, repair, on_day(200))
+  expect fee_parts(state, repair) == parts
+}
+
+test "of two guarantees, a correction sends back the later repair's contractor" {
+  var state = board_with_30_days()
+  _ = store_repair(edit state, :ravi, on_day(0))
+  salims = store_repair(edit state, :salim, on_day(1))
+  id = noise(edit state, "stack", on_day(2))
+  expect try_leak(edit state, id, on_day(40)) is none
+  expect state.jobs.get(id)?.failed_repair() == salims
 }
 
 test "a job isn't corrected to a symptom that was repaired after it opened" {
   var state = board_with_30_days()
   id = noise(edit state, "stack", on_day(0))
   _ = fix_leak(edit state, "stack", :ravi, 5000, on_day(5))
-  expect error_code(() => correct(edit state, id, :leak)) == "guaranteed"
+  expect try_leak(edit state, id, on_day(5)) == "guaranteed"
+}
+
+test "a job isn't corrected to a symptom whose repair had a visit since, for any fixture" {
+  (reported, code) = each<(Moment, Text?)>((on_day(10), none), (on_day(10) + 1ms, "guaranteed"))
+  var state = board_with_30_days()
+  _ = repair_wall_and_stack(edit state)
+  visit = leak(edit state, "wall", on_day(9))
+  id = noise(edit state, "stack", on_day(10))
+  finish(edit state, visit, fixing("wall", reported))
+  expect try_leak(edit state, id, on_day(11)) == code
 }
 
 test "a job isn't corrected to a symptom whose repair awaits a return past its guarantee" {
@@ -854,8 +897,8 @@ test "a job isn't corrected to a symptom whose repair awaits a return past its g
   visit = leak(edit state, "wall", on_day(179))
   (in_wall, in_stack) =
     (noise(edit state, "wall", on_day(185)), noise(edit state, "stack", on_day(185)))
-  expect error_code(() => correct(edit state, in_wall, :leak)) == "other_job"
-  expect error_code(() => correct(edit state, in_stack, :leak)) == "guaranteed"
+  expect try_leak(edit state, in_wall, on_day(185)) == "other_job"
+  expect try_leak(edit state, in_stack, on_day(185)) == "guaranteed"
   cancel(edit state, visit, "It's dry", on_day(185))
-  expect error_code(() => correct(edit state, in_stack, :leak)) is none
+  expect try_leak(edit state, in_stack, on_day(185)) is none
 }

@@ -45,6 +45,9 @@ pub data Job {
 
   // The symptom that the job opened with, while a correction has left it with another.
   first_symptom: Symptom? = none,
+
+  // When a correction made it a return visit.
+  sent_back_at: Moment? = none,
 }
 
 // `confirmed_at` is when the apartment said, during the job's trial, that the fault was gone.
@@ -58,6 +61,9 @@ pub fn Job.failed_repair(self) -> Text? {
     :return_visit(id) | :replacement(id, _) => id
   }
 }
+
+// When its failed repair's contractor was asked to come back.
+pub fn Job.called_back_at(self) -> Moment { @sent_back_at else @opened_at }
 
 pub fn Job.quote(self) -> Quote? {
   match @stage {
@@ -115,20 +121,20 @@ const enough_tries = 2
 // unless they've had enough tries.
 pub fn Job.refuse(edit self, recorded_by: Str, reason: Remark, now: Moment, failed_visits: Int) {
   claim if succeeds {
-    (old self).contractor() == recorded_by or now >= @opened_at + 168h or failed_visits >= 2
+    (old self).contractor() == recorded_by or now >= @called_back_at() + 168h or failed_visits >= 2
   }
 
   // A contractor can't hold a job up by keeping silent, or by coming back again and again.
   claim if old @kind is :return_visit(_)
       and old @stage is :sent_back(whose)
-      and (whose == recorded_by or now >= @opened_at + 168h or failed_visits >= 2) {
+      and (whose == recorded_by or now >= @called_back_at() + 168h or failed_visits >= 2) {
     succeeds and @kind is :replacement(_, _) and @stage is :open
   }
 
   (:return_visit(failed_repair), :sent_back(contractor)) =
     (@kind, @stage) else fail error.conflict("no return visit is waiting", code: "not_sent_back")
   if recorded_by != contractor
-      and now < @opened_at + time_to_return
+      and now < @called_back_at() + time_to_return
       and failed_visits < enough_tries {
     fail error.conflict("the contractor still has time to come back", code: "too_soon")
   }
@@ -145,6 +151,13 @@ pub fn Job.correct(edit self, symptom: Symptom) {
   first = @first_symptom else @fault.symptom
   @fault.symptom = symptom
   @first_symptom = if symptom == first { none } else { first }
+}
+
+// Makes a corrected job a return visit, which ends any claim or approval.
+pub fn Job.send_back(edit self, failed_repair: Str, contractor: Str, now: Moment) {
+  @kind = :return_visit(failed_repair)
+  @stage = :sent_back(contractor)
+  @sent_back_at = now
 }
 
 pub fn Job.cancel(edit self, reason: Remark) {

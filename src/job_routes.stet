@@ -91,7 +91,7 @@ data Correction is Json { symptom: Symptom }
 fn correct(caller: SignedIn<Text>, request: Request, id: Str, given: Correction) -> Response {
   database.write(request, caller, (state, tx) => {
     access.require_treasurer(state, tx.user_id)
-    board.correct(edit state, id, given.symptom)
+    board.correct(edit state, id, given.symptom, tx.now)
     reply(state, tx.user_id, id)
   })
 }

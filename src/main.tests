@@ -1204,6 +1204,21 @@ test "when a correction and a complaint name one symptom at once, it gets one jo
   })
 }
 
+test "when a guaranteed leak's job is corrected and reported at once, it's paid or free, not both" {
+  with_repair(people => {
+    Society { meera, asha, ravi, .. } = people
+    id = job_from(asha, "stack", "seepage")
+    people.hire(id, ravi, 3000)
+    statuses = simulate(only: [], () => tasks.map_index(2, i => {
+      if i == 0 { correct(meera, id, "leak").status() } else { report(ravi, id).status() }
+    }))
+
+    kind = meera.get("/jobs/{id}").text_at("kind")
+    outcome = (statuses, kind, meera.get("/totals").int_at("money.fee"))
+    expect outcome == ([200, 200], "return_visit", 5000) or outcome == ([409, 200], "paid", 8000)
+  })
+}
+
 test "when a job is corrected and reported at once, its repair has the job's symptom" {
   with_noise((people, id) => {
     Society { meera, ravi, .. } = people

@@ -14,12 +14,13 @@ pub data Home { apartment: Apartment }
 pub Home is Json
 pub Role is Json { tag = :member("role") }
 
-pub data JobIndexes { unfinished: store.Index<(Text, Text)> }
+pub data JobIndexes { unfinished: store.Index<(Text, Text)>, reported_for: store.Index<Text> }
 
 pub JobIndexes is store.Indexes<Text, Job> {
   fn add_keys(edit self, _id: Text, job: Job) {
     // The store refuses a second unfinished job for one fault.
     if not job.is_finished() { @unfinished.add_unique(job.fault.key()) }
+    if job.stage is :fixed(_) and job.failed_repair() is some(id) { @reported_for.add(id) }
   }
 }
 
@@ -139,6 +140,55 @@ pub fn State.awaiting_return(self, fault: Fault) -> (Text, Repair)? {
   }
 
   earlier.last_where(((_, repair)) => repair.open_return is not none)
+}
+
+// The return visits and replacements that have been reported for a repair, with their ids.
+fn State.reported_returns(self, repair_id: Str) -> List<(Text, Job)> {
+  claim every (id, job) in result {
+    @jobs.row(id) == job and job.stage is :fixed(_) and job.failed_repair() == repair_id
+  }
+
+  claim every id: Text {
+    if @jobs.row(id) is some(job) and job.stage is :fixed(_) and job.failed_repair() == repair_id {
+      result.has((id, job))
+    }
+  }
+
+  @jobs.all_with_key(it => it.reported_for, repair_id).to_list()
+}
+
+// Whether a complaint from that time is already being dealt with, or may have been since.
+pub fn State.is_taken_up_since(self, fault: Fault, at: Moment) -> Bool {
+  claim result
+    == (@was_mended_after(fault, at) or any id: Text {
+      @repairs.row(id) is some(repair) and repair.awaits_return(fault)
+    })
+
+  @repairs.all_with_key(it => it.fault, fault.key()).to_list().any(((id, repair)) => {
+    repair.open_return is not none or repair.fixed_at > at or @was_visited_after(id, at)
+  })
+}
+
+// Whether a repair of the fault, or a return visit for one, was reported after that time.
+pub spec fn State.was_mended_after(self, fault: Fault, at: Moment) -> Bool {
+  any id: Text {
+    @repairs.row(id) is some(repair)
+      and repair.is_for(fault)
+      and (repair.fixed_at > at or @was_visited_after(id, at))
+  }
+}
+
+fn State.was_visited_after(self, repair_id: Str, at: Moment) -> Bool {
+  claim result == any id: Text {
+    @jobs.row(id) is some(job)
+      and job.kind == :return_visit(repair_id)
+      and job.stage is :fixed(report)
+      and report.made_at > at
+  }
+
+  @reported_returns(repair_id).any(((_, job)) => {
+    job.kind is :return_visit(_) and job.stage is :fixed(report) and report.made_at > at
+  })
 }
 
 // The unfinished job for a fault. The table's index allows only one.
@@ -342,8 +392,10 @@ pub State is saved_state.Stored {
     )
     proved require kept_sent_back
 
-    kept_sent_once =
-      tx.keeps_rule("only a new job is sent back", only_new_jobs_are_sent_back(before, after))
+    kept_sent_once = tx.keeps_rule(
+      "only a new or corrected job is sent back",
+      only_new_or_corrected_jobs_are_sent_back(before, after),
+    )
     proved require kept_sent_once
 
     kept_one_job =
@@ -355,22 +407,22 @@ pub State is saved_state.Stored {
     proved require kept_unpaid
 
     kept_same_case = tx.keeps_rule(
-      "a job keeps its fixture, date and failed repair, and its symptom unless it's paid",
+      "a job keeps its fixture, dates and failed repair, and its symptom unless it's paid",
       jobs_keep_their_cases(before, after),
     )
     proved require kept_same_case
 
     kept_the_rest = tx.keeps_rule(
-      "a correction changes no complaint, claim, approval or amount",
+      "a correction changes no complaint, and no claim or repair unless it sends the job back",
       corrections_change_nothing_else(before, after),
     )
     proved require kept_the_rest
 
-    kept_corrected_free = tx.keeps_rule(
-      "a job isn't corrected to a fault that's guaranteed or has its own job",
-      corrections_are_to_free_faults(before, after),
+    kept_corrected_rightly = tx.keeps_rule(
+      "a corrected job goes back to whoever guaranteed its fault, and shares that with no other",
+      corrections_honor_guarantees(before, after, tx.now),
     )
-    proved require kept_corrected_free
+    proved require kept_corrected_rightly
 
     kept_first_symptom = tx.keeps_rule(
       "a job has its first symptom while that differs from its symptom",
@@ -470,6 +522,12 @@ pub State is saved_state.Stored {
       returns_hold_money(before, after),
     )
     proved require kept_held_up
+
+    kept_paid_up = tx.keeps_rule(
+      "a new return visit holds up no money that was due for release",
+      returns_leave_due_money(before, after, tx.now),
+    )
+    proved require kept_paid_up
 
     kept_let_go = tx.keeps_rule(
       "only its own unfinished return holds up a repair's money",

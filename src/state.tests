@@ -221,11 +221,13 @@ test "no job starts out as a replacement" {
 test "a new job has the date that it was opened" {
   expect broken_by("asha", 24h * 7, state => state.jobs.put("new", leak_job("sink", :open)))
     == "a new job has the date that it was opened"
+  expect broken_by_opening("asha", Job { ..leak_job("sink", :open), sent_back_at: Moment.epoch() })
+    == "a new job has the date that it was opened"
 }
 
-test "only a new job is sent back" {
+test "only a new or corrected job is sent back" {
   expect broken_by_step("meera", each("open", "visit"), :sent_back("ravi"))
-    == "only a new job is sent back"
+    == "only a new or corrected job is sent back"
 }
 
 test "a return visit has no fee" {
@@ -337,12 +339,16 @@ test "a repair's return stays open until that job is finished" {
     == "a repair's return stays open until that job is finished"
 }
 
-test "a job keeps its fixture, date and failed repair, and its symptom unless it's paid" {
-  rule = "a job keeps its fixture, date and failed repair, and its symptom unless it's paid"
+test "a job keeps its fixture, dates and failed repair, and its symptom unless it's paid" {
+  rule = "a job keeps its fixture, dates and failed repair, and its symptom unless it's paid"
   expect broken_by("meera", state => state.jobs.put("open", leak_job("sink", :open))) == rule
   expect broken_by("meera", state => state.jobs.remove("open")) == rule
   expect broken_by("meera", state => { _ = state.jobs.update("open", it => it.opened_at -= 1h) })
     == rule
+  expect broken_by("meera", state => {
+    _ = state.jobs.update("open", it => it.sent_back_at = Moment.epoch())
+  }) == rule
+
   expect broken_by_refusal("tara", refusal_by("tara", "tara"), failed_id: "repaired") == rule
   expect broken_by("meera", state => correct_to_noise(edit state, "replacement")) == rule
 }
@@ -366,7 +372,7 @@ test "only a treasurer changes a job's symptom, and never once it's finished" {
     == "a finished job never changes"
 }
 
-test "a correction changes no complaint, claim, approval or amount" {
+test "a correction changes no complaint, and no claim or repair unless it sends the job back" {
   complaint = Complaint { description: "Knocks", made_at: Moment.epoch() }
   broken = broken_by("meera", 24h * 180, state => {
     correct_to_noise(edit state, "claimed")
@@ -378,10 +384,14 @@ test "a correction changes no complaint, claim, approval or amount" {
     }
   })
 
-  expect broken == "a correction changes no complaint, claim, approval or amount"
+  expect broken
+    == "a correction changes no complaint, and no claim or repair unless it sends the job back"
 }
 
-test "a job isn't corrected to a fault that's guaranteed or has its own job" {
+const correction_rule =
+  "a corrected job goes back to whoever guaranteed its fault, and shares that with no other"
+
+test "a job doesn't stay paid for a fault that's guaranteed or has its own job" {
   var before = society()
   fault = Fault { fixture: "pump", symptom: :noise }
   repair = Repair { ..repair_for(ravis_quote), fault }
@@ -396,7 +406,65 @@ test "a job isn't corrected to a fault that's guaranteed or has its own job" {
   }
 
   expect broken_from(before, "meera", 24h * 365, state => correct_to_noise(edit state, "open"))
-    == "a job isn't corrected to a fault that's guaranteed or has its own job"
+    == correction_rule
+}
+
+// Ravi has guaranteed the pump against noise, as the repair "noise".
+fn society_with_quiet_pump() -> State {
+  var state = society()
+  fault = Fault { fixture: "pump", symptom: :noise }
+  state.repairs.put("noise", Repair { ..repair_for(ravis_quote), fault })
+  state
+}
+
+fn send_back(edit state: State, later_by: Duration, id: Str = "noise", contractor: Str = "ravi") {
+  correct_to_noise(edit state, "open")
+  expect state.jobs.update("open", job => job.send_back(id, contractor, Moment.epoch() + later_by))
+  set_open_return(edit state, id, "open")
+}
+
+test "a correction sends back the right contractor from now, unless the fault was mended since" {
+  var before = society_with_quiet_pump()
+  expect broken_from(before, "meera", 1h, state => send_back(edit state, 1h)) is none
+  expect broken_from(before, "meera", 1h, state => send_back(edit state, 0s)) == correction_rule
+  for (id, contractor) in [("noise", "salim"), ("repaired", "ravi")] {
+    expect broken_from(before, "meera", state => send_back(edit state, 0s, id, contractor))
+      == correction_rule
+  }
+
+  expect broken_by("meera", state => send_back(edit state, 0s, "repaired")) == correction_rule
+  expect before.repairs.update("noise", repair => repair.fixed_at += 1ms)
+  expect broken_from(before, "meera", 1h, state => send_back(edit state, 1h)) == correction_rule
+}
+
+test "a correction's return visit holds up its repair's money, unless that was due for release" {
+  (before, ended) = (society_with_quiet_pump(), 24h * 180)
+  expect broken_from(before, "meera", state => {
+    send_back(edit state, 0s)
+    set_open_return(edit state, "noise", none)
+  }) == "a new return visit holds up its repair's money"
+
+  expect broken_from(before, "meera", ended, state => send_back(edit state, ended))
+    == "a new return visit holds up no money that was due for release"
+  expect broken_from(before, "meera", ended, state => {
+    send_back(edit state, ended)
+    expect state.repairs.update("noise", repair => repair.payment.release())
+  }) is none
+}
+
+test "a corrected job's 7 days for a refusal count from the correction" {
+  (day, broken) = each<(Int, Text?)>(
+    (7, "a refusal is the contractor's own, or a treasurer's after 7 days or 2 failed visits"),
+    (8, none),
+  )
+  var before = society_with_quiet_pump()
+  send_back(edit before, 24h)
+  expect broken_from(before, "meera", 24h * day, state => {
+    expect state.jobs.update("open", job => {
+      job.kind = :replacement("noise", refusal_by("meera", "ravi", 24h * day))
+      job.stage = :open
+    })
+  }) == broken
 }
 
 fn broken_by_symptoms(before: State, symptom: Symptom, first: Symptom?) -> Text? {

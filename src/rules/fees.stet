@@ -148,9 +148,17 @@ fn returns_stay_open(before: State, after: State) -> Bool {
 
 // Without this, the money could be released while its contractor still owes a visit.
 fn returns_hold_money(before: State, after: State) -> Bool {
-  all_new_jobs(before, after, (id, job) => {
-    failed_id = job.failed_repair() else return true
-    after.repairs.get(failed_id) is some(failed) and failed.open_return == id
+  after.jobs.all_changes(before.jobs, (id, earlier, later) => {
+    failed_id = later?.failed_repair() else return true
+    earlier?.failed_repair() == failed_id or after.repairs.get(failed_id)?.open_return == id
+  })
+}
+
+// A correction can send a contractor back after the guarantee's end, and the release may be late.
+fn returns_leave_due_money(before: State, after: State, now: Moment) -> Bool {
+  all_edits(before, after, (_, earlier, later) => {
+    if earlier.open_return is not none or later.open_return is none { return true }
+    now < earlier.guarantee_ends or later.payment.held == 0
   })
 }
 

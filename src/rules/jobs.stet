@@ -5,9 +5,10 @@ fn finished_jobs_are_final(before: State, after: State) -> Bool {
   after.jobs.all_old_rows(before.jobs, job => not job.is_finished())
 }
 
-// A contractor's time to come back, and which guarantees count, are both reckoned from this date.
+// Which guarantees count is reckoned from this date. So is a contractor's time to come back, unless
+// a correction sends them.
 fn jobs_open_now(before: State, after: State, now: Moment) -> Bool {
-  all_new_jobs(before, after, (_, job) => job.opened_at == now)
+  all_new_jobs(before, after, (_, job) => job.opened_at == now and job.sent_back_at is none)
 }
 
 fn guarantees_are_honored(before: State, after: State, now: Moment) -> Bool {
@@ -30,8 +31,16 @@ fn leaks_get_one_job(before: State, after: State) -> Bool {
   })
 }
 
-fn only_new_jobs_are_sent_back(before: State, after: State) -> Bool {
-  all_steps(before, after, (_, _, later) => later.stage is not :sent_back(_))
+fn only_new_or_corrected_jobs_are_sent_back(before: State, after: State) -> Bool {
+  all_steps(before, after, (_, earlier, later) => {
+    later.stage is not :sent_back(_) or is_corrected_to_return(earlier, later)
+  })
+}
+
+fn is_corrected_to_return(earlier: Job, later: Job) -> Bool {
+  earlier.kind is :paid
+    and later.kind is :return_visit(_)
+    and later.fault.symptom != earlier.fault.symptom
 }
 
 fn return_visits_are_unpaid(before: State, after: State) -> Bool {
@@ -49,23 +58,29 @@ fn jobs_keep_their_cases(before: State, after: State) -> Bool {
       and later.fault.fixture == earlier.fault.fixture
       and (later.fault.symptom == earlier.fault.symptom or earlier.kind is :paid)
       and later.opened_at == earlier.opened_at
-      and later.failed_repair() == earlier.failed_repair()
+      and (is_corrected_to_return(earlier, later)
+        or (later.failed_repair() == earlier.failed_repair()
+          and later.sent_back_at == earlier.sent_back_at))
   })
 }
 
 fn corrections_change_nothing_else(before: State, after: State) -> Bool {
   all_corrections(before, after, (earlier, later) => {
-    later.stage == earlier.stage
+    (later.stage == earlier.stage or is_corrected_to_return(earlier, later))
       and after.complaints.all_changes(before.complaints, (_, _, _) => false)
-      and after.repairs.all_changes(before.repairs, (_, _, _) => false)
+      and after.repairs.all_changes(before.repairs, (id, _, _) => later.failed_repair() == id)
   })
 }
 
 // The rules on new jobs only saw the symptom that was complained of.
-fn corrections_are_to_free_faults(before: State, after: State) -> Bool {
+fn corrections_honor_guarantees(before: State, after: State, now: Moment) -> Bool {
   all_corrections(before, after, (_, job) => {
-    before.job_under_way(job.fault) is none
-      and before.repair_to_blame(job.fault, job.opened_at) is none
+    if before.job_under_way(job.fault) is not none { return false }
+    (id, repair) = before.repair_to_blame(job.fault, job.opened_at) else return job.kind is :paid
+    not before.is_taken_up_since(job.fault, job.opened_at)
+      and job.kind == :return_visit(id)
+      and job.stage == :sent_back(repair.contractor)
+      and job.sent_back_at == now
   })
 }
 

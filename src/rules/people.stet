@@ -56,16 +56,16 @@ fn reports_are_their_own(before: State, after: State, user_id: Str) -> Bool {
   })
 }
 
-// A refusal puts all of a contractor's held money at stake. It's the only way that a job's kind
-// changes, and its record stays as it was made.
+// A refusal puts all of a contractor's held money at stake. Apart from a correction, it's the only
+// way that a job's kind changes, and its record stays as it was made.
 fn refusals_are_real(before: State, after: State, user_id: Str, now: Moment) -> Bool {
   all_steps(before, after, (_, earlier, later) => {
-    if later.kind == earlier.kind { return true }
+    if later.kind == earlier.kind or is_corrected_to_return(earlier, later) { return true }
     (:return_visit(failed_id), :sent_back(contractor), :replacement(_, refusal)) =
       (earlier.kind, earlier.stage, later.kind) else return false
     is_own = user_id == contractor and before.roles.has(user_id)
     is_overdue = before.is_treasurer(user_id)
-      and (now >= earlier.opened_at + 168h or before.repair(failed_id).failed_visits() >= 2)
+      and (now >= earlier.called_back_at() + 168h or before.repair(failed_id).failed_visits() >= 2)
     (is_own or is_overdue)
       and later.stage is :open
       and (refusal.contractor, refusal.recorded_by) == (contractor, user_id)
