@@ -300,6 +300,32 @@ test "a return visit keeps the money held past the guarantee, until it's made or
   })
 }
 
+test "without trials, a return visit has to hold for 14 days before the money is released" {
+  with_repair(first => {
+    repair = first.meera.get("/repairs").text_at("items.0.id")
+    var people = society_after(day * 100)
+    expect report(people.ravi, job_from(people.asha)).status() == 200
+    expect people.guarantee_ends(repair) == 180
+
+    late = job_from(society_after(day * 79).asha)
+    people = society_after(day * 2)
+    expect report(people.ravi, late).status() == 200
+    people = society_after(0s)
+    expect people.fee_parts(repair) == (4000, 1000, 0)
+    expect people.guarantee_ends(repair) == 195 and people.trial_ends(repair) is none
+    expect confirm(people.asha, late).text_at("error") == "not_on_trial"
+
+    people = society_after(day * 13)
+    last = job_from(people.asha)
+    expect people.failed_visits(repair) == 0
+    expect report(people.ravi, last).text_at("kind") == "return_visit"
+    expect society_after(day * 14 - 1m).fee_parts(repair) == (4000, 1000, 0)
+    people = society_after(1m)
+    expect people.fee_parts(repair) == (5000, 0, 0)
+    expect complain(people.asha).text_at("job.kind") == "paid"
+  })
+}
+
 test "a replacement is paid from the refuser's held money, and then the society's" {
   with_repair(people => {
     Society { bina, ravi, salim, .. } = people
