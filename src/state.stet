@@ -548,6 +548,12 @@ pub State is saved_state.Stored {
     )
     proved require kept_tried
 
+    kept_outlasting = tx.keeps_rule(
+      "a guarantee runs for 14 days after its return visit's report, or to that trial's end",
+      guarantees_outlast_visits(before, after, tx.now),
+    )
+    proved require kept_outlasting
+
     kept_end = tx.keeps_rule(
       "a guarantee is lengthened only to the end of its own return visit's trial",
       only_trials_lengthen_guarantees(before, after, tx.now),

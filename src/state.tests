@@ -866,6 +866,11 @@ test "a return visit begins a trial of the repair's days, if it has any" {
   expect broken_by_late_visit(society(), 179, 180) == rule
 }
 
+test "a guarantee runs for 14 days after its return visit's report" {
+  expect broken_by_late_visit(society(), none, each(180, 192))
+    == "a guarantee runs for 14 days after its return visit's report, or to that trial's end"
+}
+
 test "a guarantee is lengthened only to the end of its own return visit's trial" {
   rule = "a guarantee is lengthened only to the end of its own return visit's trial"
   expect broken_by_late_visit(society_on_trial(), 193, 194) == rule

@@ -27,6 +27,18 @@ fn trials_stand(before: State, after: State, now: Moment) -> Bool {
   })
 }
 
+// Otherwise a last report would free the money, and make the next complaint a paid job.
+fn guarantees_outlast_visits(before: State, after: State, now: Moment) -> Bool {
+  all_visit_reports(before, after, (failed_id, _, _) => {
+    failed = after.repair(failed_id)
+    failed.guarantee_ends >= now + time_to_hold(failed)
+  })
+}
+
+fn time_to_hold(repair: Repair) -> Duration {
+  24h * if repair.trial_days > 0 { repair.trial_days } else { 14 }
+}
+
 // A repair's type says that its guarantee outlasts its trial, and this is the most that it may.
 fn only_trials_lengthen_guarantees(before: State, after: State, now: Moment) -> Bool {
   all_edits(before, after, (_, earlier, later) => {
