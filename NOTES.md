@@ -16,14 +16,17 @@ None.
 10. A guarantee never loses a fixture, and gains one only by its own contractor's report of its own return visit.
 11. Where a repair has trials, none of its fee is released until it has passed one, or its guarantee has ended with no return unfinished.
 12. A trial passes early only if every apartment that complained of that job has confirmed, by its resident or a treasurer, and never by whoever reported it.
-13. A guarantee lasts at least as long as its repair's trial, and is lengthened only by its own return visit's report.
+13. A guarantee runs for at least 14 days after its return visit's report, or with trials, to that trial's end. It lasts at least as long as its repair's trial, and is lengthened only by its own return visit's report.
 14. Only a treasurer changes a job's symptom, and never once it's reported or canceled.
 15. An accepted correction loses no complaint, takes back no money, and leaves no paid job for a guaranteed fault.
 
 ## Other rules
 - The contractor quotes the fee with their claim, and the treasurer approves it before the work counts.
 - 20% of a fee is held for 180 days, with no trials, until the treasurer sets other terms.
-- A return visit doesn't restart the guarantee, though its trial may lengthen it. If its report names a fixture that the repair lacks, the guarantee covers that too, for the same symptom and until the same end, and no amount changes. It's then one of the repair's fixtures for every rule. Visits that were reported before this rule added nothing.
+- A return visit doesn't restart the guarantee, but its report lengthens one that would end too soon. Without trials, that's to 14 days after the report, and no trial begins. That goes for repairs from before this rule too, but not for visits that were reported before it.
+- A lengthened guarantee counts for every rule, and held money waits for its new end. It's never shortened, even if a trial passes early.
+- A return visit's report gets 409 `other_job` if it would lengthen the guarantee over an unfinished job for one of the repair's faults, and that job is paid or has the same contractor's quote. That keeps rules 1 and 9. It takes a correction after the guarantee's end, a clock that was set back, or an earlier release's data, and the report is accepted once that job is canceled.
+- If a return visit's report names a fixture that the repair lacks, the guarantee covers that too, for the same symptom and until the same end, and no amount changes. It's then one of the repair's fixtures for every rule. Visits that were reported before this rule added nothing.
 - Such a report gets 409 `other_job` if the fixture has its own unfinished job for that symptom. Otherwise it gets 409 `guaranteed` if another repair of that fixture and symptom awaits a return, or was under guarantee at any time since the visit opened. The visit can still be reported without that fixture, or with one that the repair already has.
 - If a contractor neither comes back nor refuses, the treasurer may record a refusal for them 7 days after they were sent back. She needn't wait while the repair's `failed_visits` is 2 or more, but the complaint still goes to them first.
 - The treasurer can't overrule a match. She can cancel a mistaken complaint's job, but can't make it a paid one, even if a different joint of the same pipe is leaking.
@@ -55,8 +58,7 @@ None.
 ### Trials
 - A repair has trials if its quote's `trial_days` isn't 0. Claims and repairs from before this rule have 0. A `PUT /terms` that leaves `trial_days` out, or sends null, keeps it, and gets 400 if the guarantee would then be shorter.
 - Each accepted report begins a trial of that many days. A return visit's is for the failed repair, in place of any earlier one, even if that repair has since been replaced.
-- If a trial would outlast the guarantee, the guarantee is lengthened to the trial's end, for every rule. It's never shortened, even if the trial passes early.
-- A return visit's report gets 409 `other_job` if it would lengthen the guarantee over an unfinished job for one of the repair's faults, and that job is paid or has the same contractor's quote. That keeps rules 1 and 9. It takes a correction after the guarantee's end, a clock that was set back, or an earlier release's data, and the report is accepted once that job is canceled.
+- If a trial would outlast the guarantee, the guarantee is lengthened to the trial's end, even if that's less than 14 days away.
 - The whole fee is held until the repair passes a trial. Then whatever is held beyond its usual percentage of the fee is released, and the rest waits for the guarantee's end.
 - A trial passes at the very moment that its time is up, or sooner once every apartment that complained of the reported job has confirmed. What it releases can't be taken from then on. Until then, it goes toward a replacement like other held money.
 - A trial fails if a return visit opens for its repair before it passes, by a complaint or a correction. Canceling that job, even after a refusal, leaves the trial as if the job had never opened, with its confirmations. Money that was forfeited meanwhile stays forfeited.

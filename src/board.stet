@@ -190,7 +190,7 @@ pub fn finish(edit state: State, id: Str, take report: Report) {
       pay(edit state, id, job, quote, report)
     }
     :sent_back(_) => if job.kind is :return_visit(failed_id) {
-      require_room_for_trial(state, state.repair(failed_id), report.made_at)
+      require_room_to_lengthen(state, state.repair(failed_id), report.made_at)
       add_to_guarantee(edit state, failed_id, job, report)
     }
     :open | :claimed(_) | :fixed(_) | :canceled(_) =>
@@ -222,7 +222,6 @@ spec fn may_name(state: State, job: Job, report: Report) -> Bool {
 spec fn is_overtaken(state: State, visit: Job) -> Bool {
   visit.kind is :return_visit(failed_id)
     and state.repairs.row(failed_id) is some(failed)
-    and failed.trial_days > 0
     and has_later_job(state, failed)
 }
 
@@ -248,14 +247,14 @@ fn add_to_guarantee(edit state: State, failed_id: Str, visit: Job, report: Repor
 // A lengthened guarantee covers the days since it ended. Complaints in those days join the return
 // visit, so one has another job only if it came before a correction made the visit, or the clock
 // was set back, or an earlier release took it.
-fn require_room_for_trial(state: State, failed: Repair, now: Moment) {
-  claim if fails { failed.trial_days > 0 and has_later_job(state, failed) }
-  claim if succeeds and failed.trial_days > 0 {
+fn require_room_to_lengthen(state: State, failed: Repair, now: Moment) {
+  claim if fails { has_later_job(state, failed) }
+  claim if succeeds {
     every id: Text {
       every fault: Fault {
         if state.jobs.row(id) is some(job)
             and not job.is_finished()
-            and failed.guarantee_ends <= job.opened_at < now + 24h * failed.trial_days
+            and failed.guarantee_ends <= job.opened_at < failed.visit_holds_until(now)
             and failed.is_for(fault) {
           if job.failed_repair() is some(other_id) {
             job.quote()?.contractor != failed.contractor
@@ -268,8 +267,8 @@ fn require_room_for_trial(state: State, failed: Repair, now: Moment) {
     }
   }
 
-  ends = now + 24h * failed.trial_days
-  if failed.trial_days == 0 or ends <= failed.guarantee_ends { return }
+  ends = failed.visit_holds_until(now)
+  if ends <= failed.guarantee_ends { return }
   for (_, job) in state.jobs.all_by(it => it.unfinished).to_list() {
     if failed.guarantee_ends <= job.opened_at < ends and would_pay_twice(state, job, failed) {
       fail error.conflict("the guarantee would come to cover another job", code: "other_job")
@@ -497,13 +496,13 @@ pub fn cancel(edit state: State, id: Str, reason: Remark, now: Moment) {
 }
 
 // Saves a finished job, which no longer holds up the money of the repair that it came back for. A
-// return visit's report puts that repair on trial again, and a replacement's ends its trial.
+// return visit's report has that repair hold for a while again, and a replacement's ends its trial.
 fn close(edit state: State, id: Str, take job: Job, now: Moment) {
   if job.failed_repair() is some(repair_id) {
     var failed = repair_waiting_for(state, repair_id, id)
     if job.stage is :fixed(_) {
       failed.end_failed_trial()
-      if job.kind is :return_visit(_) { failed.begin_trial(id, now) }
+      if job.kind is :return_visit(_) { failed.record_visit(id, now) }
     }
 
     failed.open_return = none

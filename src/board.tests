@@ -259,9 +259,23 @@ fn try_report(edit state: State, id: Str, report: Report) -> Text? {
   error_code(() => finish(edit state, id, report))
 }
 
+// Whether the guarantee would come to cover an unfinished paid job, if it ran until `ends`.
+fn Model.has_paid_job_opened(self, repair: ModelRepair, ends: Int) -> Bool {
+  @jobs.any(job => {
+    not job.is_over
+      and job.failed is none
+      and job.symptom == repair.symptom
+      and repair.places.has(job.place)
+      and repair.ends <= job.opened < ends
+  })
+}
+
 fn come_back(edit model: Model, edit state: State, id: Int, failed: Int, fixed: Place) {
-  ModelRepair { by, places, .. } = model.repair(failed)
-  objection = if places.has(fixed) { none } else { model.objection(model.jobs[id], fixed) }
+  earlier = model.repair(failed)
+  ModelRepair { by, places, trial_days, .. } = earlier
+  ends = max(earlier.ends, model.today + if trial_days > 0 { trial_days } else { 14 })
+  var objection = if places.has(fixed) { none } else { model.objection(model.jobs[id], fixed) }
+  if model.has_paid_job_opened(earlier, ends) { objection = "other_job" }
   expect try_report(edit state, key(id), report_of(model, by, fixed)) == objection
   if objection is not none { return }
 
@@ -270,9 +284,7 @@ fn come_back(edit model: Model, edit state: State, id: Int, failed: Int, fixed: 
     if repair.id != failed { continue }
     repair.places.push_unique(fixed)
     repair.last_report = model.today
-    if repair.trial_days > 0 {
-      repair.ends = max(repair.ends, model.today + repair.trial_days)
-    }
+    repair.ends = ends
   }
 
   model.begin_trial(failed, id)
@@ -694,14 +706,29 @@ test "a return visit can't add a fixture of a repair that awaits a return past i
   expect try_report(edit state, visit, fixing("roof", on_day(35))) == "other_job"
 }
 
-test "a return visit that's reported after the guarantee has ended doesn't prolong it" {
+test "a late return visit is guaranteed for 14 days to the very moment, with the fixture it added" {
   var state = board_with_30_days()
   repair = fix_leak(edit state, "wall", :ravi, 5000, on_day(0))
   visit = leak(edit state, "wall", on_day(29))
   finish(edit state, visit, fixing("stack", on_day(35)))
   expect state.repair(repair).added_fixtures == ["stack"]
-  id = leak(edit state, "stack", on_day(35))
-  expect state.jobs.get(id)?.kind is some(:paid)
+  fault = Fault { fixture: each("wall", "stack"), symptom: :leak }
+  (now, kind, parts) = each(
+    (on_day(49) - 1ms, Kind.return_visit(repair), (4000, 1000, 0)),
+    (on_day(49), Kind.paid, (5000, 0, 0)),
+  )
+  expect job_if_complained(state, fault, now).1.kind == kind
+  release_if_due(edit state, repair, now)
+  expect fee_parts(state, repair) == parts
+}
+
+test "with trials, a late return visit is guaranteed only to its trial's end, however short" {
+  var state = board_with_30_days()
+  state.terms.trial_days = 3
+  repair = fix_leak(edit state, "wall", :ravi, 5000, on_day(0))
+  visit = leak(edit state, "wall", on_day(29))
+  finish(edit state, visit, fixing("wall", on_day(35)))
+  expect state.repair(repair).guarantee_ends == on_day(38)
 }
 
 // Stores a repair of a wall of the contractor's own and of the stack, and returns its id.
@@ -784,7 +811,7 @@ test "a trial can't be confirmed from the very moment that its time is up" {
   expect error_code(() => confirm(edit state, repair, "101", now)) == code
 }
 
-// Ravi's repair of the wall and the stack is guaranteed until day 180.
+// Ravi repairs the wall and the stack on day 0.
 fn repair_wall_and_stack(edit state: State) -> Text {
   repair = leak(edit state, "wall", on_day(0))
   expect try_paid_work(edit state, repair, 5000, fixing("stack", on_day(0)))
@@ -793,6 +820,7 @@ fn repair_wall_and_stack(edit state: State) -> Text {
 
 test "a guarantee isn't lengthened over a paid job for one of its fixtures" {
   var state = board_with_trials()
+  state.terms.trial_days = each(14, 0)
   repair = repair_wall_and_stack(edit state)
 
   // It takes a clock that's set back to have both jobs at once.
@@ -808,6 +836,7 @@ test "a guarantee isn't lengthened over a paid job for one of its fixtures" {
 test "a guarantee isn't lengthened over a job that its own contractor has claimed" {
   (claimant, code) = each<(Str, Text?)>(("ravi", "other_job"), ("tara", none))
   var state = board_with_trials()
+  state.terms.trial_days = each(14, 0)
   _ = store_repair(edit state, :ravi, on_day(0))
   _ = store_repair(edit state, :salim, on_day(10))
   visit = leak(edit state, "ravi-wall", on_day(179))
@@ -901,4 +930,17 @@ test "a job isn't corrected to a symptom whose repair awaits a return past its g
   expect try_leak(edit state, in_stack, on_day(185)) == "guaranteed"
   cancel(edit state, visit, "It's dry", on_day(185))
   expect try_leak(edit state, in_stack, on_day(185)) is none
+}
+
+test "a late correction's visit waits for a paid job in the repair's other fixture to be canceled" {
+  var state = board_with_30_days()
+  repair = repair_wall_and_stack(edit state)
+  visit = noise(edit state, "stack", on_day(29))
+  paid = leak(edit state, "wall", on_day(30))
+  expect try_leak(edit state, visit, on_day(31)) is none
+  expect try_report(edit state, visit, fixing("stack", on_day(32))) == "other_job"
+  cancel(edit state, paid, "It's Ravi's to fix", on_day(32))
+  expect leak(edit state, "wall", on_day(32)) == visit
+  expect try_report(edit state, visit, fixing("stack", on_day(32))) is none
+  expect state.repair(repair).guarantee_ends == on_day(46)
 }

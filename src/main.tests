@@ -296,6 +296,11 @@ test "a return visit keeps the money held past the guarantee, until it's made or
     }
 
     expect ended.status() == 200
+    if is_made {
+      expect latest_fee(society_after(day * 14 - 1m).ravi) == (4000, 1000, 0)
+      move_clock(1m)
+    }
+
     expect latest_fee(society_after(1s).ravi) == (5000, 0, 0)
   })
 }
@@ -884,14 +889,14 @@ test "a job that was claimed before trials were set has none" {
     var people = society()
     repair = job_from(people.asha, "wall")
     people.hire(repair, people.ravi, 5000)
-    expect set_terms(people.meera, 180, 14).status() == 200
+    expect set_terms(people.meera, 180, 30).status() == 200
     expect report(people.ravi, repair).status() == 200
     expect people.fee_parts(repair) == (4000, 1000, 0) and people.trial_ends(repair) is none
     expect confirm(people.asha, repair).text_at("error") == "not_on_trial"
 
     people = society_after(day * 179)
     _ = people.revisit_wall()
-    expect people.guarantee_ends(repair) == 180 and people.trial_ends(repair) is none
+    expect people.guarantee_ends(repair) == 193 and people.trial_ends(repair) is none
   })
 }
 

@@ -147,12 +147,18 @@ pub fn Repair.end_failed_trial(edit self) {
   @trial = none
 }
 
-// Begins a return visit's trial, and lengthens the guarantee if it has to.
-pub fn Repair.begin_trial(edit self, visit: Str, now: Moment) {
-  if @trial_days == 0 { return }
-  ends = now + 24h * @trial_days
+const days_without_trial = 14
+
+// When a return visit that's reported now will have held for long enough.
+pub fn Repair.visit_holds_until(self, now: Moment) -> Moment {
+  now + 24h * if @trial_days > 0 { @trial_days } else { days_without_trial }
+}
+
+// Lengthens the guarantee if a return visit's report needs that, and begins any trial.
+pub fn Repair.record_visit(edit self, visit: Str, now: Moment) {
+  ends = @visit_holds_until(now)
   @guarantee_ends = max(@guarantee_ends, ends)
-  @trial = Trial { ends, visit }
+  if @trial_days > 0 { @trial = Trial { ends, visit } }
 }
 
 // The id of the job whose report began a trial that has neither passed nor failed. `id` is the

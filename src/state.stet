@@ -555,8 +555,8 @@ pub State is saved_state.Stored {
     proved require kept_outlasting
 
     kept_end = tx.keeps_rule(
-      "a guarantee is lengthened only to the end of its own return visit's trial",
-      only_trials_lengthen_guarantees(before, after, tx.now),
+      "a guarantee is lengthened only for as long as its own return visit has to hold",
+      only_visits_lengthen_guarantees(before, after, tx.now),
     )
     proved require kept_end
 

@@ -871,10 +871,11 @@ test "a guarantee runs for 14 days after its return visit's report" {
     == "a guarantee runs for 14 days after its return visit's report, or to that trial's end"
 }
 
-test "a guarantee is lengthened only to the end of its own return visit's trial" {
-  rule = "a guarantee is lengthened only to the end of its own return visit's trial"
+test "a guarantee is lengthened only for as long as its own return visit has to hold" {
+  rule = "a guarantee is lengthened only for as long as its own return visit has to hold"
   expect broken_by_late_visit(society_on_trial(), 193, 194) == rule
-  expect broken_by_late_visit(society(), none, 193) == rule
+  expect broken_by_late_visit(society(), none, 193) is none
+  expect broken_by_late_visit(society(), none, 194) == rule
   expect broken_by("meera", state => edit_repair(edit state, it => it.guarantee_ends += 1h)) == rule
 }
 
@@ -985,7 +986,7 @@ test "failed visits are counted until the repair passes a trial" {
   for count in 0..3 {
     broken = broken_from(before, "tara", state => {
       report_visit(edit state, "drain")
-      expect state.repairs.update("tara's", repair => repair.begin_trial("visit", Moment.epoch()))
+      expect state.repairs.update("tara's", repair => repair.record_visit("visit", Moment.epoch()))
       set_failed_visits(edit state, count)
     })
 

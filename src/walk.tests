@@ -100,17 +100,18 @@ fn Walk.pay(edit self, pipe: Str, job: Job) {
 }
 
 // A job has been reported, and has made the last entry unless it's a return visit.
-fn Walk.begin_trial(edit self, job: Job) {
-  if not @has_trials { return }
+fn Walk.record_report(edit self, job: Job) {
+  if not @has_trials and job.stage is not :sent_back { return }
   var at = @entries.size - 1
   if job.failed is some(failed) {
     @entries[failed].trial = none
     if job.stage is :sent_back { at = failed }
   }
 
-  @entries[at].trial = Trial { job: job.id, ends: @today + 2 }
-  if @today + 2 >= @entries[at].ends {
-    @entries[at].ends = @today + 2
+  ends = @today + if @has_trials { 2 } else { 14 }
+  if @has_trials { @entries[at].trial = Trial { job: job.id, ends } }
+  if ends >= @entries[at].ends {
+    @entries[at].ends = ends
     @entries[at].ends_set_in_step = @steps
   }
 }
@@ -157,7 +158,7 @@ fn Walk.advance(edit self, pipe: Str, job: Job) -> Job? {
     :sent_back | :approved => {
       @send(job.by, it => report(it, job.id))
       if job.stage is :approved { @pay(pipe, job) }
-      @begin_trial(job)
+      @record_report(job)
       none
     }
   }

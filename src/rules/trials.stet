@@ -1,4 +1,4 @@
-// How a trial begins, passes and fails.
+// How a trial begins, passes and fails, and how long a return visit has to hold.
 part of state
 
 fn trials_are_as_agreed(before: State, after: State, now: Moment) -> Bool {
@@ -17,7 +17,7 @@ fn trials_are_as_agreed(before: State, after: State, now: Moment) -> Bool {
 
 fn trials_stand(before: State, after: State, now: Moment) -> Bool {
   all_edits(before, after, (id, earlier, later) => {
-    if is_tried_again(after, earlier, later) {
+    if earlier.trial_days > 0 and is_visited(after, earlier, later) {
       return later.trial
         == Trial { ends: now + 24h * earlier.trial_days, visit: earlier.open_return }
     }
@@ -39,12 +39,12 @@ fn time_to_hold(repair: Repair) -> Duration {
   24h * if repair.trial_days > 0 { repair.trial_days } else { 14 }
 }
 
-// A repair's type says that its guarantee outlasts its trial, and this is the most that it may.
-fn only_trials_lengthen_guarantees(before: State, after: State, now: Moment) -> Bool {
+// `guarantees_outlast_visits` says how long a guarantee has to run, and this is the most that it
+// may.
+fn only_visits_lengthen_guarantees(before: State, after: State, now: Moment) -> Bool {
   all_edits(before, after, (_, earlier, later) => {
     later.guarantee_ends == earlier.guarantee_ends
-      or (is_tried_again(after, earlier, later)
-        and later.guarantee_ends == now + 24h * earlier.trial_days)
+      or (is_visited(after, earlier, later) and later.guarantee_ends == now + time_to_hold(earlier))
   })
 }
 
@@ -88,10 +88,9 @@ fn closed_return(after: State, earlier: Repair, later: Repair) -> Job? {
   after.jobs.get(try earlier.open_return)
 }
 
-// Whether the repair has trials, and the change reports the return visit that it was waiting for.
-fn is_tried_again(after: State, earlier: Repair, later: Repair) -> Bool {
-  earlier.trial_days > 0
-    and closed_return(after, earlier, later) is some(job)
+// Whether the change reports the return visit that the repair was waiting for.
+fn is_visited(after: State, earlier: Repair, later: Repair) -> Bool {
+  closed_return(after, earlier, later) is some(job)
     and job.kind is :return_visit(_)
     and job.stage is :fixed(_)
 }
