@@ -925,6 +925,32 @@ test "a trial passes at once when every apartment that complained has confirmed"
   })
 }
 
+test "one neighbour can't pass the trial that follows a failed one" {
+  with_trial((first, repair) => {
+    wider = `{"kind":"wall","apartments":["101","102","201"]}`
+    expect first.meera.put("/fixtures/wall", wider).status() == 200
+    var people = society_after(day)
+    visit = job_from(people.bina, "wall")
+    expect report(people.ravi, visit).status() == 200
+    for _ in 0..2 {
+      expect confirm(people.bina, visit).status() == 200
+      expect people.bina.get("/jobs/{visit}/complaints").contains("confirmed_at")
+      expect people.fee_parts(repair) == (0, 5000, 0) and people.trial_ends(repair) == 15
+      kill()
+      start([])
+    }
+
+    expect society_after(day * 14 - 1m).fee_parts(repair) == (0, 5000, 0)
+    expect society_after(1m).fee_parts(repair) == (4000, 1000, 0)
+
+    // This one follows a trial that passed.
+    people = society_after(day * 15)
+    later = job_from(people.bina, "wall")
+    expect report(people.ravi, later).status() == 200 and people.trial_ends(repair) == 44
+    expect confirm(people.bina, later).status() == 200 and people.trial_ends(repair) is none
+  })
+}
+
 test "a confirmation's refusals come in order" {
   with_trial((Society { meera, asha, bina, ravi, salim, .. }, repair) => {
     for id in [repair, "nothing"] {
