@@ -41,6 +41,7 @@ data ModelTrial {
   job: Int,
   ends: Int,
   failed_by: List<Int> = [],
+  follows_failure: Bool,
   has_passed: Bool = false,
 }
 
@@ -113,7 +114,8 @@ fn Model.failed_visits(self, id: Int) -> Int {
 fn Model.begin_trial(edit self, id: Int, job: Int) {
   days = @repair(id).trial_days
   if days > 0 {
-    @trials.push(ModelTrial { repair: id, job, ends: @today + days })
+    follows_failure = @trials.last_where(it => it.repair == id) is some(last) and @has_failed(last)
+    @trials.push(ModelTrial { repair: id, job, ends: @today + days, follows_failure })
   }
 }
 
@@ -123,7 +125,7 @@ fn Model.pass_trials(edit self) {
     trial_at = @trial_of(id) else continue
     trial = @trials[trial_at]
     ModelJob { complained, confirmed, .. } = @jobs[trial.job]
-    is_confirmed = complained.all(flat => confirmed.has(flat))
+    is_confirmed = not trial.follows_failure and complained.all(flat => confirmed.has(flat))
     if @has_failed(trial) or (@today < trial.ends and not is_confirmed) { continue }
     @trials[trial_at].has_passed = true
     @repairs[at].released = max(@repairs[at].released, fee - @forfeited(id) - usual_hold)
@@ -332,12 +334,16 @@ fn try_correcting(edit model: Model, edit state: State, id: Int, symptom: Sympto
     == if current == job.opened_with { none } else { some(job.opened_with) }
 }
 
+fn call_off(edit model: Model, edit state: State, id: Int) {
+  cancel(edit state, key(id), "It's dry", model.now())
+  model.jobs[id].is_over = true
+  model.jobs[id].is_canceled = true
+}
+
 fn advance_job(edit model: Model, edit state: State, edit dice: random.Rng, id: Int) {
   job = model.jobs[id]
   if dice.below(8) == 0 {
-    cancel(edit state, key(id), "It's dry", model.now())
-    model.jobs[id].is_over = true
-    model.jobs[id].is_canceled = true
+    call_off(edit model, edit state, id)
   } else if job.failed is some(failed) and not job.is_refused {
     by = model.repair(failed).by
     expect state.jobs.get(key(id))?.stage == some(:sent_back(by.name))
@@ -439,6 +445,45 @@ test "a repair that keeps coming back agrees with the model" (seed: u64) {
 
     model.pass_trials()
     expect_same_money(model, with_due_money_released(state, model.now()))
+  }
+}
+
+// What happens to a leak that has come back, and how many days later.
+type Outcome = visited | replaced | canceled
+type Gap = Int where 0 <= it <= 5
+
+// A replacement's guarantee lasts a day, so the leak keeps going back to the first repair.
+test "a trial passes early only if the one before it didn't fail" (
+  history: List<(Gap, Outcome, Bool)>,
+) {
+  var model = Model {}, state = State {}
+  state.terms = Terms { hold_percent: 20, guarantee_days: 36_500, trial_days: 4 }
+  for contractor in Contractor.all { state.roles.put(contractor.name, :contractor) }
+  complain(edit model, edit state, :stack, :leak, :upper)
+  do_paid_work(edit model, edit state, 0, Offer { by: :ravi, fee: 50, fixed: :stack })
+  state.terms = Terms { hold_percent: 20, guarantee_days: 1 }
+  for (gap, outcome, is_confirmed) in history.first_items(12) {
+    if is_confirmed {
+      try_confirming(edit model, edit state, model.jobs.size - 1, :upper)
+    }
+
+    model.today += gap
+    model.pass_trials()
+    expect_same_money(model, with_due_money_released(state, model.now()))
+
+    id = model.jobs.size
+    complain(edit model, edit state, :stack, :leak, :upper)
+    match outcome {
+      :visited => come_back(edit model, edit state, id, 0, :stack)
+      :replaced => {
+        refuse(edit state, key(id), "ravi", "No", model.now())
+        do_paid_work(edit model, edit state, id, Offer { by: :salim, fee: 15, fixed: :stack })
+        model.today += 1
+      }
+      :canceled => call_off(edit model, edit state, id)
+    }
+
+    model.pass_trials()
   }
 }
 
