@@ -15,7 +15,7 @@ None.
 9. A fixture that a contractor reports fixing on a return visit is under that repair's guarantee until it ends, and they earn no further fee for that fault in that time.
 10. A guarantee never loses a fixture, and gains one only by its own contractor's report of its own return visit.
 11. Where a repair has trials, none of its fee is released until it has passed one, or its guarantee has ended with no return unfinished.
-12. A trial passes early only if every apartment that complained of that job has confirmed, by its resident or a treasurer, and never by whoever reported it.
+12. A trial passes early only if every apartment that complained of that job has confirmed, by its resident or a treasurer, and never by whoever reported it. A return visit's trial that follows a failed one never passes early.
 13. A guarantee runs for at least 14 days after its return visit's report, or with trials, to that trial's end. It lasts at least as long as its repair's trial, and is lengthened only by its own return visit's report.
 14. Only a treasurer changes a job's symptom, and never once it's reported or canceled.
 15. An accepted correction loses no complaint, takes back no money, and leaves no paid job for a guaranteed fault.
@@ -61,6 +61,7 @@ None.
 - If a trial would outlast the guarantee, the guarantee is lengthened to the trial's end, even if that's less than 14 days away.
 - The whole fee is held until the repair passes a trial. Then whatever is held beyond its usual percentage of the fee is released, and the rest waits for the guarantee's end.
 - A trial passes at the very moment that its time is up, or sooner once every apartment that complained of the reported job has confirmed. What it releases can't be taken from then on. Until then, it goes toward a replacement like other held money.
+- A return visit's trial passes only when its time is up if that repair's last trial failed, even if a replacement came between them. Confirmations are still accepted and shown. Trials that began before this rule can pass early, and so can a replacement's first.
 - A trial fails if a return visit opens for its repair before it passes, by a complaint or a correction. Canceling that job, even after a refusal, leaves the trial as if the job had never opened, with its confirmations. Money that was forfeited meanwhile stays forfeited.
 - A failed trial is over once the replacement is reported, and what's still held waits for the guarantee's end.
 - `failed_visits` counts the trials that return visits began and that have failed, since the repair last passed one. A replacement doesn't reset it.

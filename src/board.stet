@@ -502,7 +502,9 @@ fn close(edit state: State, id: Str, take job: Job, now: Moment) {
     var failed = repair_waiting_for(state, repair_id, id)
     if job.stage is :fixed(_) {
       failed.end_failed_trial()
-      if job.kind is :return_visit(_) { failed.record_visit(id, now) }
+      if job.kind is :return_visit(_) {
+        failed.record_visit(id, now, follows_failure: state.has_failed_last_trial(repair_id))
+      }
     }
 
     failed.open_return = none
@@ -513,7 +515,8 @@ fn close(edit state: State, id: Str, take job: Job, now: Moment) {
   state.jobs.put(id, job)
 }
 
-// Records an apartment's word that a job's fault is gone. The last one to give it passes the trial.
+// Records an apartment's word that a job's fault is gone. The last one to give it passes the trial,
+// unless that follows a failed one.
 pub fn confirm(edit state: State, id: Str, apartment: Str, now: Moment) {
   spec repair_id = repair_tried_by(old state, id)
   spec complaint_before = (old state).complaints.row((id, apartment))
@@ -531,7 +534,9 @@ pub fn confirm(edit state: State, id: Str, apartment: Str, now: Moment) {
   // The contractor doesn't wait once the last of them has, and a repeat changes nothing.
   claim if succeeds and complaint_before?.confirmed_at is none {
     state.complaints.row((id, apartment))?.confirmed_at == now
-      and (state.repairs.row(repair_id)?.trial is none) == state.is_confirmed_by_all(id)
+      and (state.repairs.row(repair_id)?.trial is none)
+        == (state.is_confirmed_by_all(id)
+          and (old state).repairs.row(repair_id)?.trial?.follows_failure == false)
   } else {
     identical(state, old state)
   }
@@ -544,7 +549,7 @@ pub fn confirm(edit state: State, id: Str, apartment: Str, now: Moment) {
 
   complaint.confirmed_at = now
   state.complaints.put((id, apartment), complaint)
-  if state.is_confirmed_by_all(id) {
+  if repair.trial?.follows_failure == false and state.is_confirmed_by_all(id) {
     var passed = repair
     passed.pass_trial()
     state.repairs.put(tried_id, passed)

@@ -864,9 +864,20 @@ test "a late return visit's trial lengthens the guarantee" {
 
     expect people.failed_visits(repair) == 1
     expect confirm(people.asha, second).status() == 200
-    expect people.failed_visits(repair) == 0
-    expect people.trial_ends(repair) is none and people.guarantee_ends(repair) == 204
+    expect people.failed_visits(repair) == 1 and people.trial_ends(repair) == 204
     expect society_after(day * 13 - 1m).fee_parts(repair) == (4000, 1000, 0)
+    people = society_after(1m)
+    expect people.fee_parts(repair) == (5000, 0, 0) and people.failed_visits(repair) == 0
+    expect people.trial_ends(repair) is none and people.guarantee_ends(repair) == 204
+  })
+}
+
+test "a lengthened guarantee stays so when its trial passes early" {
+  with_trial((_, repair) => {
+    people = society_after(day * 179)
+    expect confirm(people.asha, people.revisit_wall()).status() == 200
+    expect people.trial_ends(repair) is none and people.guarantee_ends(repair) == 193
+    expect society_after(day * 14 - 1m).fee_parts(repair) == (4000, 1000, 0)
     expect society_after(1m).fee_parts(repair) == (5000, 0, 0)
   })
 }

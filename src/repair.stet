@@ -9,6 +9,9 @@ pub data Trial {
 
   // The return visit whose report began it, or none if the repair's own job did.
   visit: Text? = none,
+
+  // If the repair failed the trial before this one, confirmations don't pass this one early.
+  follows_failure: Bool = false,
 }
 
 pub data Repair {
@@ -155,10 +158,10 @@ pub fn Repair.visit_holds_until(self, now: Moment) -> Moment {
 }
 
 // Lengthens the guarantee if a return visit's report needs that, and begins any trial.
-pub fn Repair.record_visit(edit self, visit: Str, now: Moment) {
+pub fn Repair.record_visit(edit self, visit: Str, now: Moment, follows_failure: Bool) {
   ends = @visit_holds_until(now)
   @guarantee_ends = max(@guarantee_ends, ends)
-  if @trial_days > 0 { @trial = Trial { ends, visit } }
+  if @trial_days > 0 { @trial = Trial { ends, visit, follows_failure } }
 }
 
 // The id of the job whose report began a trial that has neither passed nor failed. `id` is the

@@ -287,6 +287,38 @@ pub fn State.is_confirmed_by_all(self, job_id: Str) -> Bool {
   true
 }
 
+// Whether the repair's latest trial has failed, even if a replacement's report has since ended it.
+pub fn State.has_failed_last_trial(self, id: Str) -> Bool {
+  repair = @repair(id)
+  if repair.trial is not none { return repair.open_return is not none }
+  repair.trial_days > 0
+    and (repair.earlier_failed_visits > 0
+      or @was_replaced_on_first_trial(id, ends: repair.fixed_at + 24h * repair.trial_days))
+}
+
+// Whether a replacement ended the repair's first trial, and no visit has begun another. The repair
+// keeps no record of that, so this goes by its jobs.
+fn State.was_replaced_on_first_trial(self, id: Str, ends: Moment) -> Bool {
+  claim result
+    == (not @is_confirmed_by_all(id)
+      and (every job_id: Text {
+        not (@jobs.row(job_id) is some(job)
+          and job.kind == :return_visit(id)
+          and job.stage is :fixed(_))
+      })
+      and any job_id: Text {
+        @jobs.row(job_id) is some(job)
+          and job.failed_repair() == id
+          and job.stage is :fixed(_)
+          and job.called_back_at() < ends
+      })
+
+  returns = @reported_returns(id)
+  returns.all(((_, job)) => job.kind is :replacement(_, _))
+    and returns.any(((_, job)) => job.called_back_at() < ends)
+    and not @is_confirmed_by_all(id)
+}
+
 // The account library's role for a treasurer who is named in the server's settings. It only lets
 // her appoint herself as her account is made. From then on, `State.roles` decides.
 pub const founder = 1

@@ -852,8 +852,11 @@ fn broken_by_late_visit(before: State, trial_day: Int?, guarantee_day: Int) -> T
     report_visit(edit state, "drain")
     expect state.repairs.update("tara's", repair => {
       repair.guarantee_ends = Moment.epoch() + 24h * guarantee_day
-      repair.trial =
-        trial_day.map(day => Trial { ends: Moment.epoch() + 24h * day, visit: "visit" })
+      repair.trial = trial_day.map(day => Trial {
+        ends: Moment.epoch() + 24h * day,
+        visit: "visit",
+        follows_failure: true,
+      })
     })
   })
 }
@@ -898,6 +901,31 @@ test "a trial passes early only when every apartment has confirmed its job" {
   before.complaints.put(("later", "101"), drips)
   edit_repair(edit before, it => it.trial = Trial { ends: it.guarantee_ends, visit: "later" })
   expect broken_from(before, "asha", state => pass(edit state, "repaired")) == rule
+}
+
+test "a visit's trial says whether it follows a failed one" {
+  (has_failed, follows_failure) = (each(true, false), each(true, false))
+  var before = society_on_trial()
+  if not has_failed { pass(edit before, "tara's") }
+  broken = broken_from(before, "tara", state => {
+    report_visit(edit state, "drain")
+    expect state.repairs.update(
+      "tara's",
+      it => it.record_visit("visit", Moment.epoch(), follows_failure),
+    )
+  })
+
+  rule = "a trial stands until it passes or its return is reported"
+  expect broken == if follows_failure == has_failed { none } else { some(rule) }
+}
+
+test "a trial that follows a failed one passes only when its time is up" {
+  var before = society_on_trial()
+  confirm(edit before, "201")
+  trial = Trial { ends: Moment.epoch() + 24h * 14, follows_failure: true }
+  edit_repair(edit before, it => it.trial = trial)
+  expect broken_from(before, "asha", confirm_and_pass) == "held money isn't released early"
+  expect broken_from(before, "", 24h * 14, state => pass(edit state, "repaired")) is none
 }
 
 fn confirm_and_pass(edit state: State) {
@@ -986,7 +1014,10 @@ test "failed visits are counted until the repair passes a trial" {
   for count in 0..3 {
     broken = broken_from(before, "tara", state => {
       report_visit(edit state, "drain")
-      expect state.repairs.update("tara's", repair => repair.record_visit("visit", Moment.epoch()))
+      expect state.repairs.update(
+        "tara's",
+        repair => repair.record_visit("visit", Moment.epoch(), true),
+      )
       set_failed_visits(edit state, count)
     })
 

@@ -14,7 +14,7 @@ type Stage = open | claimed | approved | sent_back
 // `failed` is a position in `Walk.entries`.
 data Job { id: Text, opened: Int, failed: Int?, stage: Stage, by: Text = "", fee: Int = 0 }
 data Money { released: Int, held: Int, forfeited: Int, recovered: Int }
-data Trial { job: Text, ends: Int }
+data Trial { job: Text, ends: Int, may_pass_early: Bool }
 
 // `usual_hold` is what a passed trial leaves held. Each step takes a few seconds, so of two
 // guarantees that end on one day, the one whose end was set first ends first.
@@ -27,6 +27,7 @@ data Entry {
   money: Money,
   usual_hold: Int,
   trial: Trial? = none,
+  has_passed_last_trial: Bool = false,
 }
 
 data Listed is Json { id: Text, money: Money }
@@ -109,7 +110,12 @@ fn Walk.record_report(edit self, job: Job) {
   }
 
   ends = @today + if @has_trials { 2 } else { 14 }
-  if @has_trials { @entries[at].trial = Trial { job: job.id, ends } }
+  may_pass_early = job.stage is :approved or @entries[at].has_passed_last_trial
+  if @has_trials {
+    @entries[at].trial = Trial { job: job.id, ends, may_pass_early }
+  }
+
+  @entries[at].has_passed_last_trial = false
   if ends >= @entries[at].ends {
     @entries[at].ends = ends
     @entries[at].ends_set_in_step = @steps
@@ -118,18 +124,19 @@ fn Walk.record_report(edit self, job: Job) {
 
 fn Entry.pass_trial(edit self) {
   @trial = none
+  @has_passed_last_trial = true
   freed = max(@money.held - @usual_hold, 0)
   @money.released += freed
   @money.held -= freed
 }
 
-// Asha is the only one who complains, so her word passes a trial.
+// Asha is the only one who complains, so her word passes a trial that may pass early.
 fn Walk.try_confirming(edit self, pipe: Str) {
   at = @entries.find_last_where(entry => entry.pipe == pipe) else return
   trial = @entries[at].trial else return
   has_failed = @jobs.any((_, job) => job.failed == at)
   expect confirm(@person("asha").client, trial.job).status() == if has_failed { 409 } else { 200 }
-  if not has_failed { @entries[at].pass_trial() }
+  if trial.may_pass_early and not has_failed { @entries[at].pass_trial() }
 }
 
 // Returns the job after its next step, or none if that finished it.

@@ -18,8 +18,11 @@ fn trials_are_as_agreed(before: State, after: State, now: Moment) -> Bool {
 fn trials_stand(before: State, after: State, now: Moment) -> Bool {
   all_edits(before, after, (id, earlier, later) => {
     if earlier.trial_days > 0 and is_visited(after, earlier, later) {
-      return later.trial
-        == Trial { ends: now + 24h * earlier.trial_days, visit: earlier.open_return }
+      return later.trial == Trial {
+        ends: now + 24h * earlier.trial_days,
+        visit: earlier.open_return,
+        follows_failure: before.has_failed_last_trial(id),
+      }
     }
 
     if closed_return(after, earlier, later)?.stage is some(:fixed(_)) { return later.trial is none }
@@ -104,7 +107,8 @@ fn has_failed(after: State, earlier: Repair, later: Repair) -> Bool {
 fn is_passed(after: State, id: Str, earlier: Repair, later: Repair, now: Moment) -> Bool {
   earlier.trial is some(trial)
     and not has_failed(after, earlier, later)
-    and (now >= trial.ends or after.is_confirmed_by_all(trial.visit else id))
+    and (now >= trial.ends
+      or (not trial.follows_failure and after.is_confirmed_by_all(trial.visit else id)))
     and later.trial is none
     and later.payment.released >= released_by_passing(earlier)
 }
