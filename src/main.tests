@@ -532,6 +532,36 @@ test "a guarantee covers the pipe that was fixed as well as the wall that was we
   })
 }
 
+test "a complaint that joins another fixture's return visit keeps the fixture that it named" {
+  with_server(() => {
+    first = society()
+    repair = job_from(first.asha, "wall")
+    first.hire(repair, first.ravi, 5000)
+    expect report_fixing(first.ravi, repair, "stack").status() == 200
+
+    Society { meera, asha, bina, ravi, salim, .. } = society_after(day * 10)
+    visit = job_from(asha, "wall")
+    expect job_from(bina, "stack") == visit
+    for party in [meera, ravi.client] {
+      complaints = party.get("/jobs/{visit}/complaints")
+      expect complaints.text_at("items.0.fixture") == "wall"
+      expect complaints.text_at("items.1.fixture") == "stack"
+    }
+
+    for party in [meera, ravi.client, bina] {
+      jobs = party.get("/jobs?fixture=stack")
+      expect jobs.int_at("items.size") == 1 and jobs.text_at("items.0.id") == visit
+    }
+
+    for other in [asha, salim.client] {
+      expect other.get("/jobs?fixture=stack").int_at("items.size") == 0
+    }
+
+    expect meera.get("/jobs?fixture=stack&status=open").int_at("items.size") == 0
+    expect conflict_in(complain(asha, "stack")) == "already_reported"
+  })
+}
+
 test "a leak that a replacement was paid for earns no second fee in its other fixture" {
   time_left = each(1h, day * 100)
   with_server(() => {
