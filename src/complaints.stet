@@ -78,7 +78,7 @@ fn list(caller: SignedIn<Text>, request: Request, id: Str, wanted: Wanted) -> Pa
     rows = state.complaints.all().under(id)
     pages.of(rows.page<ComplaintView>(wanted.from, wanted.limit, ((_, apartment), complaint) => {
       if not viewer.sees_complaint(job, apartment) { return none }
-      Complaint { description, made_at, confirmed_at } = complaint
+      Complaint { description, made_at, confirmed_at, fixture: _ } = complaint
       ComplaintView { apartment, description, made_at, confirmed_at }
     }))
   })

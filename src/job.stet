@@ -50,8 +50,16 @@ pub data Job {
   sent_back_at: Moment? = none,
 }
 
-// `confirmed_at` is when the apartment said, during the job's trial, that the fault was gone.
-pub data Complaint { description: Remark, made_at: Moment, confirmed_at: Moment? = none }
+pub data Complaint {
+  description: Remark,
+  made_at: Moment,
+
+  // When the apartment said, during the job's trial, that the fault was gone.
+  confirmed_at: Moment? = none,
+
+  // The fixture that it named, which needn't be its job's. Earlier releases didn't keep it.
+  fixture: Text? = none,
+}
 
 pub fn Job.is_finished(self) -> Bool { @stage is :fixed(_) | :canceled(_) }
 

@@ -424,6 +424,12 @@ pub State is saved_state.Stored {
     )
     proved require kept_sent_back
 
+    kept_named = tx.keeps_rule(
+      "a new complaint names a fixture that its apartment shares",
+      complaints_name_their_fixtures(before, after),
+    )
+    proved require kept_named
+
     kept_sent_once = tx.keeps_rule(
       "only a new or corrected job is sent back",
       only_new_or_corrected_jobs_are_sent_back(before, after),

@@ -40,6 +40,7 @@ fn society() -> State {
     state.fixtures.put(pipe, Fixture { kind: :pipe, apartments: ["101"] })
   }
 
+  state.fixtures.put("pump", Fixture { kind: :pipe, apartments: ["101", "201"] })
   state.complaints.put(("open", "101"), Complaint { description: "Drips", made_at: Moment.epoch() })
   state.jobs.put("canceled", leak_job("stack", :canceled("A mistake")))
   state.jobs.put("open", leak_job("pump", :open))
@@ -373,7 +374,7 @@ test "only a treasurer changes a job's symptom, and never once it's finished" {
 }
 
 test "a correction changes no complaint, and no claim or repair unless it sends the job back" {
-  complaint = Complaint { description: "Knocks", made_at: Moment.epoch() }
+  complaint = Complaint { description: "Knocks", made_at: Moment.epoch(), fixture: "stack" }
   broken = broken_by("meera", 24h * 180, state => {
     correct_to_noise(edit state, "claimed")
     match each(0..4) {
@@ -572,7 +573,7 @@ test "a job is opened by or for an apartment that shares its fixture" {
 
 test "a complaint is its resident's or a treasurer's, and is only ever confirmed" {
   rule = "a complaint is its resident's or a treasurer's, and is only ever confirmed"
-  complaint = Complaint { description: "Pours", made_at: Moment.epoch() }
+  complaint = Complaint { description: "Pours", made_at: Moment.epoch(), fixture: "pump" }
   for user_id in ["bina", "meera"] {
     expect broken_by(user_id, state => state.complaints.put(("open", "201"), complaint)) is none
   }
@@ -580,6 +581,12 @@ test "a complaint is its resident's or a treasurer's, and is only ever confirmed
   expect broken_by("asha", state => state.complaints.put(("open", "201"), complaint)) == rule
   expect broken_by("asha", state => state.complaints.put(("open", "101"), complaint)) == rule
   expect broken_by("meera", state => state.complaints.remove(("open", "101"))) == rule
+}
+
+test "a new complaint names a fixture that its apartment shares" {
+  complaint = Complaint { ..drips, fixture: each<Text?>(none, "stack", "no such pipe") }
+  expect broken_by("bina", state => state.complaints.put(("open", "201"), complaint))
+    == "a new complaint names a fixture that its apartment shares"
 }
 
 test "an approved job's report and its repair come together" {

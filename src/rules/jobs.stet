@@ -31,6 +31,16 @@ fn leaks_get_one_job(before: State, after: State) -> Bool {
   })
 }
 
+// A return takes complaints of all its repair's fixtures, so the job doesn't say which was named.
+fn complaints_name_their_fixtures(before: State, after: State) -> Bool {
+  after.complaints.all_changes(before.complaints, ((_, apartment), old_row, new_row) => {
+    (none, some(complaint)) = (old_row, new_row) else return true
+    complaint.fixture is some(id)
+      and before.fixtures.get(id) is some(fixture)
+      and fixture.apartments.any(it => it == apartment)
+  })
+}
+
 fn only_new_or_corrected_jobs_are_sent_back(before: State, after: State) -> Bool {
   all_steps(before, after, (_, earlier, later) => {
     later.stage is not :sent_back(_) or is_corrected_to_return(earlier, later)
