@@ -44,7 +44,8 @@ None.
 - Where two guarantees cover a fault, the later repair's contractor is sent back.
 - A contractor can't claim a job for a fault that any guarantee of theirs covered when the job opened. A replacement is for every fixture of the failed repair.
 - While a return visit or replacement is unfinished, a complaint of that symptom in any of the failed repair's fixtures joins it, even if another guarantee covers the fixture. If it could join the returns of two repairs, it joins the later repair's, which is the one whose job opened later.
-- An apartment complains once for each job. A second complaint gets 409.
+- An apartment complains once for each job. A second complaint gets 409, even of another fixture.
+- A complaint keeps the `fixture` that it named, though those from before this rule have none. `GET /jobs?fixture=` lists a job whose own fixture that is, or with a complaint that named it and that the caller may see.
 - Residents see their own apartment's complaints, and the jobs that they complained of or whose fixture they share. Contractors see every job, but its complaints only while it's open or theirs.
 - Nobody is notified. A contractor finds return visits by listing their `sent_back` jobs.
 - Names may be in any script, even if two look alike.

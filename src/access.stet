@@ -63,6 +63,18 @@ pub fn Viewer.sees_complaint(self, job: Job, apartment: Str) -> Bool {
   }
 }
 
+pub fn Viewer.sees_complaint_of(self, state: State, id: Str, job: Job, fixture: Str) -> Bool {
+  claim result == any apartment: Text {
+    state.complaints.row((id, apartment))?.fixture == fixture and @sees_complaint(job, apartment)
+  }
+
+  for row in state.complaints.all().under(id) {
+    if row.value().fixture == fixture and @sees_complaint(job, row.key().1) { return true }
+  }
+
+  false
+}
+
 // A resident complains for their own apartment, and the treasurer for any that she names.
 pub fn Viewer.complains_for(self, named: Apartment?) -> Apartment {
   match @role {

@@ -47,6 +47,7 @@ fn complain(caller: SignedIn<Text>, request: Request, new: NewComplaint) -> Resp
     state.complaints.insert((id, apartment), Complaint {
       description: new.description,
       made_at: tx.now,
+      fixture: fault.fixture,
     })
 
     Created(Filed { joined: id != new_id, job: job_view.of(viewer, id, viewer.job(state, id)) })
@@ -66,6 +67,7 @@ fn confirm(caller: SignedIn<Text>, request: Request, id: Str, given: Confirmatio
 
 data ComplaintView is Json {
   apartment: Text,
+  fixture: Text?,
   description: Text,
   made_at: Moment,
   confirmed_at: Moment?,
@@ -78,8 +80,8 @@ fn list(caller: SignedIn<Text>, request: Request, id: Str, wanted: Wanted) -> Pa
     rows = state.complaints.all().under(id)
     pages.of(rows.page<ComplaintView>(wanted.from, wanted.limit, ((_, apartment), complaint) => {
       if not viewer.sees_complaint(job, apartment) { return none }
-      Complaint { description, made_at, confirmed_at, fixture: _ } = complaint
-      ComplaintView { apartment, description, made_at, confirmed_at }
+      Complaint { description, made_at, confirmed_at, fixture } = complaint
+      ComplaintView { apartment, fixture, description, made_at, confirmed_at }
     }))
   })
 }

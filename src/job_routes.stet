@@ -32,9 +32,14 @@ pub fn add_routes(edit router: http.Router<Text>) {
 pub data Filter is http.Query { fixture: Text?, status: Status?, contractor: Text? }
 
 fn Filter.keeps(self, job: JobView) -> Bool {
-  (@fixture is none or @fixture == job.fixture)
-    and (@status is none or @status == job.status)
+  (@status is none or @status == job.status)
     and (@contractor is none or @contractor == job.contractor)
+}
+
+// Only a return takes complaints of a fixture that isn't its own.
+fn is_about(state: State, viewer: Viewer, id: Str, job: Job, fixture: Str) -> Bool {
+  job.fault.fixture == fixture
+    or (job.kind is not :paid and viewer.sees_complaint_of(state, id, job, fixture))
 }
 
 fn list(caller: SignedIn<Text>, request: Request, filter: Filter, wanted: Wanted) -> Page<JobView> {
@@ -48,6 +53,10 @@ fn list(caller: SignedIn<Text>, request: Request, filter: Filter, wanted: Wanted
 
 pub fn listed(state: State, viewer: Viewer, filter: Filter, id: Str, job: Job) -> JobView? {
   shown = job_view.of(viewer, id, job)
+  if filter.fixture is some(fixture) and not is_about(state, viewer, id, job, fixture) {
+    return none
+  }
+
   if filter.keeps(shown) and viewer.sees_job(state, id, job) { shown } else { none }
 }
 

@@ -559,6 +559,10 @@ test "a complaint that joins another fixture's return visit keeps the fixture th
 
     expect meera.get("/jobs?fixture=stack&status=open").int_at("items.size") == 0
     expect conflict_in(complain(asha, "stack")) == "already_reported"
+
+    // Any contractor sees an open job's complaints.
+    expect refuse(ravi.client, visit).status() == 200
+    expect salim.client.get("/jobs?fixture=stack").text_at("items.0.id") == visit
   })
 }
 
@@ -1486,6 +1490,27 @@ test "a resident can't tell that a neighbour has complained" {
     _ = worlds.secretly(owner: bina, outsiders: [asha, cyrus], () => complain(bina))
     for outsider in [asha, cyrus] { _ = confirm(outsider, id) }
     worlds.also_get(["/jobs/{id}/complaints?limit=1"])
+  })
+}
+
+test "a resident and a rival can't tell which fixture a neighbour complained of" {
+  set_time_limit(5m)
+  in_two_worlds(worlds => {
+    people = society()
+    repair = job_from(people.cyrus, "wall")
+    people.hire(repair, people.ravi, 5000)
+    expect report_fixing(people.ravi, repair, "stack").status() == 200
+    visit = job_from(people.cyrus, "wall")
+    outsiders = [people.bina, people.cyrus, people.salim.client]
+    _ = worlds.secretly_either(
+      owner: people.asha,
+      outsiders,
+      () => complain(people.asha, "wall"),
+      () => complain(people.asha, "stack"),
+    )
+
+    for outsider in outsiders { try_every_step(outsider, visit) }
+    worlds.also_get(["/jobs?fixture=stack", "/jobs?fixture=stack&limit=1", "/jobs?fixture=wall"])
   })
 }
 
