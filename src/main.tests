@@ -1357,6 +1357,47 @@ test "totals show what each fixture has cost, and what each contractor is owed" 
   })
 }
 
+fn expect_bad_parameter(reply: Reply, name: Str) {
+  expect reply.status() == 400 and reply.text_at("field") == name
+}
+
+test "a mistyped filter gets 400, and not a believable answer" {
+  with_repair((Society { meera, asha, ravi, salim, .. }) => {
+    for (path, name) in [
+      ("/totals?fixtur=pipe", "fixtur"),
+      ("/totals?limit=5", "limit"),
+      ("/jobs?symptom=leak", "symptom"),
+      ("/totals?contractor=ravi", "contractor"),
+      ("/repairs?fixture=stac", "fixture"),
+    ] {
+      reply = meera.get(path)
+      expect_bad_parameter(reply, name)
+      expect reply.text_at("message").contains(name)
+    }
+
+    expect meera.get("/repairs?fixture=stack&limit=5").int_at("items.size") == 1
+    for filter in ["fixture=wall", "contractor={salim.id}"] {
+      expect meera.get("/totals?{filter}").json_at("money")
+        == `{"fee":0,"released":0,"held":0,"forfeited":0,"recovered":0,"paid_by_society":0}`
+    }
+
+    expect meera.delete("/people/{ravi.id}/role").status() == 204
+    expect meera.get("/totals?contractor={ravi.id}").json_at("money")
+      == `{"fee":5000,"released":4000,"held":1000,"forfeited":0,"recovered":0,"paid_by_society":5000}`
+    expect asha.get("/jobs?fixture=stac").int_at("items.size") == 0
+    expect_bad_parameter(asha.get("/jobs?fixtur=stack"), "fixtur")
+  })
+}
+
+test "a fixture's id that won't do gets 400, which says what one may be" {
+  (id, body) = (each("X", "a_b", "a".repeat(65)), each(`{"kind":"pipe","apartments":[]}`, "\{}"))
+  with_server(() => {
+    reply = log_in("meera").client.put("/fixtures/{id}", body)
+    expect_bad_parameter(reply, "id")
+    expect reply.text_at("message").contains("1 to 64 small letters, digits and hyphens")
+  })
+}
+
 // Plays a scene twice, and compares all that outsiders are sent, by every route that reads the
 // board.
 fn in_two_worlds(steps: concurrent fn(edit two_worlds.Worlds)) {
