@@ -1389,6 +1389,48 @@ test "a mistyped filter gets 400, and not a believable answer" {
   })
 }
 
+table Listing | takes: List<Text> {
+  jobs        | ["fixture", "contractor", "status", "from", "limit"]
+  repairs     | ["fixture", "contractor", "from", "limit"]
+  totals      | ["fixture", "contractor"]
+}
+
+// Every slip of one letter: left out, doubled or made a capital.
+fn typos_of(word: Str) -> List<Text> {
+  List.filled_by(word.size, at => at).flat_map(at => {
+    (head, letter, tail) = (word[..at], word[at..at + 1], word[at + 1..])
+    ["{head}{tail}", "{head}{letter}{letter}{tail}", "{head}{letter.upper_ascii()}{tail}"]
+  })
+}
+
+test "a list or a total answers only to the parameters that it takes" (drawn: List<Text>) {
+  listing = each(Listing.all)
+  with_server(() => {
+    meera = log_in("meera").client
+    for name in drawn + Listing.jobs.takes + listing.takes.flat_map(it => typos_of(it)) {
+      if listing.takes.has(name) { continue }
+      expect_bad_parameter(meera.get("/{listing}?fixture=&{name.percent_encode()}="), name)
+    }
+
+    every_one = listing.takes.map(name => if name == "limit" { "limit=1" } else { "{name}=" })
+    expect meera.get("/{listing}?{every_one.join("&")}").status() == 200
+  })
+}
+
+test "a treasurer's filter has to name something, and nobody else learns whether it does" {
+  listing = each(Listing.all)
+  with_repair((Society { meera, bina, ravi, salim, .. }) => {
+    for (name, right) in [("fixture", "stack"[..]), ("contractor", ravi.id[..])] {
+      expect meera.get("/{listing}?{name}={right}").status() == 200
+      for wrong in typos_of(right).filter(it => it != right) + ["ravi", "{right}%20"] {
+        path = "/{listing}?{name}={wrong}"
+        expect_bad_parameter(meera.get(path), name)
+        for other in [bina, salim.client] { expect other.get(path).status() == 200 }
+      }
+    }
+  })
+}
+
 test "a fixture's id that won't do gets 400, which says what one may be" {
   (id, body) = (each("X", "a_b", "a".repeat(65)), each(`{"kind":"pipe","apartments":[]}`, "\{}"))
   with_server(() => {
