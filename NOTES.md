@@ -54,7 +54,8 @@ None.
 - A contractor who becomes a resident still sees their own money, and can refuse or drop a job of theirs that they can see.
 - A removed contractor loses access at once, but keeps their guarantees and held money. Their return visits wait as long as anyone's.
 - A fee is 1 to 1,000,000,000 rupees, the held share 1% to 100%, a guarantee 1 to 36,500 days, a trial 0 to 90 days and no longer than the guarantee, a text up to 4,000 bytes and a request's body up to 64 KiB.
-- An apartment is up to 16 capitals, digits and hyphens, and a fixture's id up to 64 small letters, digits and hyphens.
+- An apartment is up to 16 capitals, digits and hyphens, and a fixture's id up to 64 small letters, digits and hyphens. `PUT /fixtures/:id` gets 400 for any other id, before its body or the caller's role is looked at.
+- `GET /jobs`, `/repairs` and `/totals` get 400 for a parameter that they don't take, before any 403. A treasurer also gets 400 for a `fixture` that isn't recorded, or a `contractor` that is no account's id, whatever that account's role. Anyone else gets an empty answer. A filter that's left blank, as in `?fixture=`, filters nothing.
 
 ### Trials
 - A repair has trials if its quote's `trial_days` isn't 0. Claims and repairs from before this rule have 0. A `PUT /terms` that leaves `trial_days` out, or sends null, keeps it, and gets 400 if the guarantee would then be shorter.

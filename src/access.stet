@@ -43,6 +43,9 @@ pub fn Viewer.sees_fixture(self, fixture: Fixture) -> Bool {
   }
 }
 
+// A filter mustn't tell anyone else which fixtures and accounts exist.
+pub fn Viewer.is_told_of_unknown_ids(self) -> Bool { @role is :treasurer }
+
 pub fn Viewer.sees_job(self, state: State, id: Str, job: Job) -> Bool {
   if @role is :resident(home) and state.complaints.has((id, home.apartment)) { return true }
   @sees_fixture(state.fixtures.get(job.fault.fixture) else panic("fixtures are never removed"))

@@ -1,6 +1,7 @@
 // The routes that record which apartments share each pipe and wall.
+import error
 import json { Json }
-import server/http { Request, Response, SignedIn }
+import server/http { Later, Request, Response, SignedIn }
 import server/verbs { Verbs }
 import ./access
 import ./building { Apartment, Fixture, FixtureId, FixtureKind }
@@ -19,7 +20,10 @@ fn fixture_view(id: Str, fixture: Fixture) -> FixtureView {
   FixtureView { id, kind: fixture.kind, apartments: fixture.apartments }
 }
 
-fn record(caller: SignedIn<Text>, request: Request, id: FixtureId, new: NewFixture) -> Response {
+// If `id` were a FixtureId, the library would answer 404 for one that won't do.
+fn record(caller: SignedIn<Text>, request: Request, id: Str, body: Later<NewFixture>) -> Response {
+  _ = error.check_field("id", FixtureId.of(id), "must be 1 to 64 small letters, digits and hyphens")
+  new = body.read()
   var apartments = new.apartments.sorted()
   apartments.dedup()
   fixture = Fixture { kind: new.kind, apartments }

@@ -6,6 +6,7 @@ import server/verbs { Verbs }
 import ./access { Viewer }
 import ./board
 import ./building { FixtureId, Symptom }
+import ./filters
 import ./job { Job, Remark, Report }
 import ./job_view { JobView, Status }
 import ./money { Fee }
@@ -43,6 +44,8 @@ fn is_about(state: State, viewer: Viewer, id: Str, job: Job, fixture: Str) -> Bo
 }
 
 fn list(caller: SignedIn<Text>, request: Request, filter: Filter, wanted: Wanted) -> Page<JobView> {
+  filters.require_only(request, ["fixture", "status", "contractor", "from", "limit"])
+  filters.require_recorded(caller.id, filter.fixture, filter.contractor)
   database.read(request, state => {
     viewer = access.viewer(state, caller.id)
     pages.of(state.jobs.all().reversed().page<JobView>(wanted.from, wanted.limit, (id, job) => {

@@ -7,6 +7,7 @@ import server/verbs { Verbs }
 import ./access { Viewer }
 import ./board
 import ./building { Symptom }
+import ./filters
 import ./money { Payment }
 import ./pages { Page, Wanted }
 import ./repair { Repair }
@@ -89,6 +90,8 @@ fn list(
   filter: Filter,
   wanted: Wanted,
 ) -> Page<RepairView> {
+  filters.require_only(request, ["fixture", "contractor", "from", "limit"])
+  filters.require_recorded(caller.id, filter.fixture, filter.contractor)
   database.read(request, state => page_for(state, caller.id, filter, wanted))
 }
 
@@ -132,6 +135,8 @@ fn total(payments: [Payment]) -> Amounts {
 }
 
 fn show_totals(caller: SignedIn<Text>, request: Request, filter: Filter) -> Totals {
+  filters.require_only(request, ["fixture", "contractor"])
+  filters.require_recorded(caller.id, filter.fixture, filter.contractor)
   database.read(request, state => {
     payments = payments_for(state, caller.id, filter)
     Totals { repairs: payments.size, money: total(payments) }

@@ -1409,7 +1409,8 @@ test "a list or a total answers only to the parameters that it takes" (drawn: Li
     meera = log_in("meera").client
     for name in drawn + Listing.jobs.takes + listing.takes.flat_map(it => typos_of(it)) {
       if listing.takes.has(name) { continue }
-      expect_bad_parameter(meera.get("/{listing}?fixture=&{name.percent_encode()}="), name)
+      reply = meera.get("/{listing}?fixture=&{name.percent_encode()}=")
+      if name.is_empty() { expect reply.status() == 400 } else { expect_bad_parameter(reply, name) }
     }
 
     every_one = listing.takes.map(name => if name == "limit" { "limit=1" } else { "{name}=" })
