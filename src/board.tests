@@ -1,7 +1,10 @@
 // Compares the board with a slow model, which is written from SPEC.md and NOTES.md. The model has
 // no indexes, and works out held money from a list of what was paid and forfeited.
 import random
+import ./access
+import ./building { Fixture }
 import ./job { Complaint, Kind, Terms }
+import ./job_routes
 
 type Place = stack | wall | roof
 type Contractor = ravi | salim | tara
@@ -1004,4 +1007,26 @@ test "a late correction's visit waits for a paid job in the repair's other fixtu
   expect leak(edit state, "wall", on_day(32)) == visit
   expect try_report(edit state, visit, fixing("stack", on_day(32))) is none
   expect state.repair(repair).guarantee_ends == on_day(46)
+}
+
+// An earlier release's rows are read with none of the fields that it didn't have.
+test "an earlier release's return visit is listed by its fixture, and lengthens the guarantee" {
+  var state = State {}
+  state.roles.put("meera", :treasurer)
+  state.roles.put("ravi", :contractor)
+  state.fixtures.put("stack", Fixture { kind: :pipe, apartments: ["101"] })
+  repair = fix_leak(edit state, "stack", :ravi, 5000, on_day(0))
+  visit = leak(edit state, "stack", on_day(179))
+  state.complaints.put((visit, "101"), Complaint { description: "Drips", made_at: on_day(179) })
+
+  meera = access.viewer(state, "meera")
+  for (fixture, count) in [("stack", 2), ("wall", 0)] {
+    filter = job_routes.Filter { fixture, status: none, contractor: none }
+    jobs = state.jobs.all().to_list()
+    expect jobs.count(((id, job)) => job_routes.listed(state, meera, filter, id, job) is not none)
+      == count
+  }
+
+  finish(edit state, visit, fixing("stack", on_day(181)))
+  expect state.repair(repair).guarantee_ends == on_day(195)
 }
