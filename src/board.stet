@@ -117,6 +117,18 @@ pub fn correct(edit state: State, id: Str, symptom: Symptom, now: Moment) {
         or may_correct_to(old state, Fault { ..job.fault, symptom }, job.opened_at)))
 
   claim if succeeds { state.jobs.row(id)?.fault.symptom == symptom }
+
+  // The society isn't left to pay for a fault that any repair covered when the job opened.
+  claim every repair_id: Text {
+    if succeeds
+        and job_before is some(job)
+        and symptom != job.fault.symptom
+        and state.repairs.row(repair_id) is some(repair)
+        and repair.covers(Fault { ..job.fault, symptom }, job.opened_at) {
+      state.jobs.row(id)?.kind is some(:return_visit(failed_id)) and failed_id >= repair_id
+    }
+  }
+
   claim if fails or job_before?.fault.symptom == symptom { identical(state, old state) }
 
   // No other job loses a complaint to it, which would have neighbours' one fault worked on twice.

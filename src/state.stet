@@ -669,6 +669,7 @@ pub State is saved_state.Stored {
       proved require if before.is_sound() { claimants_guaranteed_no_complaint(before, after) }
       proved require if before.is_sound() { added_fixtures_earn_no_fee(before, after) }
       proved require if before.is_sound() { unmended_repairs_release_nothing(before, after) }
+      proved require retrials_run_their_time(before, after, tx.now)
     }
   }
 }

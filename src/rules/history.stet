@@ -172,3 +172,18 @@ spec fn unmended_repairs_release_nothing(before: State, after: State) -> Bool {
     }
   }
 }
+
+// Whoever confirms, a trial that takes a failed one's place frees nothing until its time is up.
+// This doesn't ask `State.has_failed_last_trial`, which the code and the other rules share.
+spec fn retrials_run_their_time(before: State, after: State, now: Moment) -> Bool {
+  every id: Text {
+    if before.repairs.row(id) is some(earlier)
+        and earlier.trial is some(trial)
+        and after.repairs.row(id) is some(later) {
+      (later.trial is not some(next) or next == trial or next.follows_failure)
+        and (not trial.follows_failure
+          or now >= trial.ends
+          or later.payment.released == earlier.payment.released)
+    }
+  }
+}
