@@ -9,6 +9,7 @@ data Job is Json { id: Text, kind: Text }
 data Filed is Json { job: Job }
 data Money is Json { fee: Int, released: Int, held: Int, forfeited: Int, paid_by_society: Int }
 data Totals is Json { money: Money }
+data Jobs is Json { items: List<Job> }
 data Complaint is Json { description: Text }
 data Complaints is Json { items: List<Complaint> }
 data Repair is Json { inherited_fixtures: List<Text>, added_fixtures: List<Text> }
@@ -55,8 +56,13 @@ fn add_contractor(treasurer: Person, name: Str) -> Person {
   person
 }
 
-fn complain(treasurer: Person, apartment: Str, fixture: Str = "stack") -> Job {
-  body = json.object().put("fixture", fixture).put("symptom", "leak").put("apartment", apartment)
+fn complain(
+  treasurer: Person,
+  apartment: Str,
+  fixture: Str = "stack",
+  symptom: Str = "leak",
+) -> Job {
+  body = json.object().put("fixture", fixture).put("symptom", symptom).put("apartment", apartment)
   treasurer.api.post_json<Filed>(
     "/complaints",
     body.put("description", longest_remark).finish(),
@@ -92,20 +98,27 @@ fn recover_from_many_repairs(treasurer: Person) {
   }
 }
 
-// A thousand return visits each add a fixture with the longest id, and a replacement takes them
-// over.
+// A thousand return visits each add a fixture with the longest id. A correction makes the next one,
+// and a replacement takes them over.
 fn add_many_fixtures(treasurer: Person, first: Person, second: Person) {
   pipes = List.filled_by(1_000, number => number.zero_pad(64))
   treasurer.put("/fixtures/wall", `{"kind":"wall","apartments":["101"]}`)
   have_fixed(treasurer, first, complain(treasurer, "101", "wall"))
   for pipe in pipes {
-    treasurer.put("/fixtures/{pipe}", `{"kind":"pipe","apartments":["101"]}`)
+    treasurer.put("/fixtures/{pipe}", `{"kind":"pipe","apartments":["102"]}`)
     visit = complain(treasurer, "101", "wall")
     report = json.object().put("work", longest_remark).put("fixture", pipe).finish()
     _ = first.api.post_json<Job>("/jobs/{visit.id}/report", report)
   }
 
-  refused = complain(treasurer, "101", "wall")
+  refused = complain(treasurer, "101", "wall", "seepage")
+  _ = treasurer.api.post_json<Job>("/jobs/{refused.id}/correct", `{"symptom":"leak"}`)
+  _ = complain(treasurer, "102", pipes[999])
+  if treasurer.api.get_json<Jobs>("/jobs?fixture={pipes[999]}").items
+      != [Job { ..refused, kind: "return_visit" }] {
+    panic("the corrected job isn't listed by its complaint's fixture")
+  }
+
   _ = first.api.post_json<Job>("/jobs/{refused.id}/refuse", `{"reason":"Not coming"}`)
   have_fixed(treasurer, second, refused)
   expected: List<Repair> = [
