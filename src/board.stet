@@ -114,7 +114,7 @@ pub fn correct(edit state: State, id: Str, symptom: Symptom, now: Moment) {
       and job.kind is :paid
       and job.stage is :open | :claimed(_) | :approved(_)
       and (symptom == job.fault.symptom
-        or may_correct_to(old state, Fault { ..job.fault, symptom }, job.opened_at)))
+        or may_correct_to(old state, Fault { ..job.fault, symptom }, id, job.opened_at)))
 
   claim if succeeds { state.jobs.row(id)?.fault.symptom == symptom }
 
@@ -153,7 +153,7 @@ pub fn correct(edit state: State, id: Str, symptom: Symptom, now: Moment) {
   }
 
   if state.repair_to_blame(job.fault, job.opened_at) is some((failed_id, failed)) {
-    if state.is_taken_up_since(job.fault, job.opened_at) {
+    if state.is_taken_up_since(job.fault, id, job.opened_at) {
       fail error.conflict(
         "that fault awaits a return, or was mended after this job opened, so cancel this job",
         code: "guaranteed",
@@ -170,7 +170,7 @@ pub fn correct(edit state: State, id: Str, symptom: Symptom, now: Moment) {
   state.jobs.put(id, job)
 }
 
-spec fn may_correct_to(state: State, fault: Fault, opened_at: Moment) -> Bool {
+spec fn may_correct_to(state: State, fault: Fault, job_id: Text, opened_at: Moment) -> Bool {
   has_own_job = any id: Text {
     state.jobs.row(id) is some(job) and job.fault == fault and not job.is_finished()
   }
@@ -183,7 +183,9 @@ spec fn may_correct_to(state: State, fault: Fault, opened_at: Moment) -> Bool {
     state.repairs.row(id) is some(repair) and repair.covers(fault, opened_at)
   }
 
-  not (has_own_job or awaits_return or (is_guaranteed and state.was_mended_after(fault, opened_at)))
+  not (has_own_job
+    or awaits_return
+    or (is_guaranteed and state.was_mended_after(fault, job_id, opened_at)))
 }
 
 pub fn finish(edit state: State, id: Str, take report: Report) {

@@ -31,7 +31,8 @@ data ModelRepair {
   places: List<Place>,
   symptom: Symptom,
   ends: Int,
-  last_report: Int,  // Its own, or a return visit's.
+  last_report: Int,  // The day of its own, or of a return visit's.
+  last_job: Int,     // The job of that report.
   fee: Int,
   usual_hold: Int,
   trial_days: Int,
@@ -243,6 +244,7 @@ fn do_paid_work(edit model: Model, edit state: State, id: Int, offer: Offer) {
     symptom: job.symptom,
     ends: model.today + guarantee_days,
     last_report: model.today,
+    last_job: id,
     fee,
     usual_hold: fee - usual_release,
     trial_days,
@@ -289,16 +291,17 @@ fn come_back(edit model: Model, edit state: State, id: Int, failed: Int, fixed: 
     if repair.id != failed { continue }
     repair.places.push_unique(fixed)
     repair.last_report = model.today
+    repair.last_job = max(repair.last_job, id)
     repair.ends = ends
   }
 
   model.begin_trial(failed, id)
 }
 
-fn Model.objection_to_correcting(self, job: ModelJob) -> Text? {
+fn Model.objection_to_correcting(self, id: Int, job: ModelJob) -> Text? {
   objection = @objection(job, job.place)
   is_taken_up = @repairs_at(job.place, job.symptom)
-    .any(repair => @return_for(repair.id) is not none or job.opened < repair.last_report)
+    .any(it => @return_for(it.id) is not none or job.opened < it.last_report or id < it.last_job)
   if objection == "guaranteed" and not is_taken_up { none } else { objection }
 }
 
@@ -322,7 +325,7 @@ fn try_correcting(edit model: Model, edit state: State, id: Int, symptom: Sympto
   } else if symptom == job.symptom {
     expect code is none
   } else {
-    expect code == model.objection_to_correcting(ModelJob { ..job, symptom })
+    expect code == model.objection_to_correcting(id, ModelJob { ..job, symptom })
     if code is none and model.blame(job.place, symptom, job.opened) is some(failed) {
       model.send_back(id, failed)
     }
@@ -969,9 +972,11 @@ test "of two guarantees, a correction sends back the later repair's contractor" 
 
 test "a job isn't corrected to a symptom that was repaired after it opened" {
   var state = board_with_30_days()
-  id = noise(edit state, "stack", on_day(0))
-  _ = fix_leak(edit state, "stack", :ravi, 5000, on_day(5))
-  expect try_leak(edit state, id, on_day(5)) == "guaranteed"
+  id = noise(edit state, "stack", on_day(5))
+
+  // The clock may have moved on, stood still or been set back.
+  _ = fix_leak(edit state, "stack", :ravi, 5000, on_day(each(6, 5, 4)))
+  expect try_leak(edit state, id, on_day(6)) == "guaranteed"
 }
 
 test "a job isn't corrected to a symptom whose repair had a visit since, for any fixture" {

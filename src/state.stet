@@ -157,37 +157,43 @@ fn State.reported_returns(self, repair_id: Str) -> List<(Text, Job)> {
   @jobs.all_with_key(it => it.reported_for, repair_id).to_list()
 }
 
-// Whether a complaint from that time is already being dealt with, or may have been since.
-pub fn State.is_taken_up_since(self, fault: Fault, at: Moment) -> Bool {
+// Whether a job's fault is already being dealt with, or may have been since the job opened.
+pub fn State.is_taken_up_since(self, fault: Fault, job_id: Str, opened_at: Moment) -> Bool {
   claim result
-    == (@was_mended_after(fault, at) or any id: Text {
+    == (@was_mended_after(fault, job_id, opened_at) or any id: Text {
       @repairs.row(id) is some(repair) and repair.awaits_return(fault)
     })
 
   @repairs.all_with_key(it => it.fault, fault.key()).to_list().any(((id, repair)) => {
-    repair.open_return is not none or repair.fixed_at > at or @was_visited_after(id, at)
+    repair.open_return is not none
+      or repair.fixed_at > opened_at
+      or id > job_id
+      or @was_visited_after(id, job_id, opened_at)
   })
 }
 
-// Whether a repair of the fault, or a return visit for one, was reported after that time.
-pub spec fn State.was_mended_after(self, fault: Fault, at: Moment) -> Bool {
+// Whether a repair of the fault, or a return visit for one, was reported after a job opened. Ids
+// sort as their jobs' ages do, so a younger job's report counts even if the clock had stood still.
+pub spec fn State.was_mended_after(self, fault: Fault, job_id: Text, opened_at: Moment) -> Bool {
   any id: Text {
     @repairs.row(id) is some(repair)
       and repair.is_for(fault)
-      and (repair.fixed_at > at or @was_visited_after(id, at))
+      and (repair.fixed_at > opened_at or id > job_id or @was_visited_after(id, job_id, opened_at))
   }
 }
 
-fn State.was_visited_after(self, repair_id: Str, at: Moment) -> Bool {
+fn State.was_visited_after(self, repair_id: Str, job_id: Str, opened_at: Moment) -> Bool {
   claim result == any id: Text {
     @jobs.row(id) is some(job)
       and job.kind == :return_visit(repair_id)
       and job.stage is :fixed(report)
-      and report.made_at > at
+      and (report.made_at > opened_at or id > job_id)
   }
 
-  @reported_returns(repair_id).any(((_, job)) => {
-    job.kind is :return_visit(_) and job.stage is :fixed(report) and report.made_at > at
+  @reported_returns(repair_id).any(((id, job)) => {
+    job.kind is :return_visit(_)
+      and job.stage is :fixed(report)
+      and (report.made_at > opened_at or id > job_id)
   })
 }
 

@@ -75,7 +75,7 @@ fn jobs_keep_their_cases(before: State, after: State) -> Bool {
 }
 
 fn corrections_change_nothing_else(before: State, after: State) -> Bool {
-  all_corrections(before, after, (earlier, later) => {
+  all_corrections(before, after, (_, earlier, later) => {
     (later.stage == earlier.stage or is_corrected_to_return(earlier, later))
       and after.complaints.all_changes(before.complaints, (_, _, _) => false)
       and after.repairs.all_changes(before.repairs, (id, _, _) => later.failed_repair() == id)
@@ -84,10 +84,10 @@ fn corrections_change_nothing_else(before: State, after: State) -> Bool {
 
 // The rules on new jobs only saw the symptom that was complained of.
 fn corrections_honor_guarantees(before: State, after: State, now: Moment) -> Bool {
-  all_corrections(before, after, (_, job) => {
+  all_corrections(before, after, (job_id, _, job) => {
     if before.job_under_way(job.fault) is not none { return false }
     (id, repair) = before.repair_to_blame(job.fault, job.opened_at) else return job.kind is :paid
-    not before.is_taken_up_since(job.fault, job.opened_at)
+    not before.is_taken_up_since(job.fault, job_id, job.opened_at)
       and job.kind == :return_visit(id)
       and job.stage == :sent_back(repair.contractor)
       and job.sent_back_at == now
@@ -127,9 +127,9 @@ inline fn all_steps(before: State, after: State, rule: fn(Str, Job, Job) -> Bool
   })
 }
 
-// Whether each job whose symptom was changed passes `rule`.
-inline fn all_corrections(before: State, after: State, rule: fn(Job, Job) -> Bool) -> Bool {
-  all_steps(before, after, (_, earlier, later) => {
-    later.fault.symptom == earlier.fault.symptom or rule(earlier, later)
+// Whether each job whose symptom was changed passes `rule`, which also gets its id.
+inline fn all_corrections(before: State, after: State, rule: fn(Str, Job, Job) -> Bool) -> Bool {
+  all_steps(before, after, (id, earlier, later) => {
+    later.fault.symptom == earlier.fault.symptom or rule(id, earlier, later)
   })
 }

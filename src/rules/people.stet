@@ -34,7 +34,7 @@ fn treasurer_cancels(before: State, after: State, user_id: Str) -> Bool {
 }
 
 fn treasurer_corrects(before: State, after: State, user_id: Str) -> Bool {
-  all_corrections(before, after, (_, _) => before.is_treasurer(user_id))
+  all_corrections(before, after, (_, _, _) => before.is_treasurer(user_id))
 }
 
 fn claims_are_their_own(before: State, after: State, user_id: Str) -> Bool {
