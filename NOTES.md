@@ -25,7 +25,7 @@ None.
 - 20% of a fee is held for 180 days, with no trials, until the treasurer sets other terms.
 - A return visit doesn't restart the guarantee, but its report lengthens one that would end too soon. Without trials, that's to 14 days after the report, and no trial begins. That goes for repairs from before this rule too, but not for visits that were reported before it.
 - A lengthened guarantee counts for every rule, and held money waits for its new end. It's never shortened, even if a trial passes early.
-- A return visit's report gets 409 `other_job` if it would lengthen the guarantee over an unfinished job for one of the repair's faults, and that job is paid or has the same contractor's quote. That keeps rules 1 and 9. It takes a correction after the guarantee's end, a clock that was set back, or an earlier release's data, and the report is accepted once that job is canceled.
+- A return visit's report gets 409 `other_job` if it would lengthen the guarantee over an unfinished job for one of the repair's faults, and that job is paid or has the same contractor's quote. That keeps rules 1 and 9. It takes a correction after the guarantee's end, a clock that was set back, or an earlier release's data, and the report is accepted once that job is canceled or finished.
 - If a return visit's report names a fixture that the repair lacks, the guarantee covers that too, for the same symptom and until the same end, and no amount changes. It's then one of the repair's fixtures for every rule. Visits that were reported before this rule added nothing.
 - Such a report gets 409 `other_job` if the fixture has its own unfinished job for that symptom. Otherwise it gets 409 `guaranteed` if another repair of that fixture and symptom awaits a return, or was under guarantee at any time since the visit opened. The visit can still be reported without that fixture, or with one that the repair already has.
 - If a contractor neither comes back nor refuses, the treasurer may record a refusal for them 7 days after they were sent back. She needn't wait while the repair's `failed_visits` is 2 or more, but the complaint still goes to them first.
@@ -41,9 +41,9 @@ None.
 - A repair that loses held money keeps its whole guarantee.
 - A replacement has its own held money and guarantee. That also covers every fixture of the failed repair, even one that nobody complained of this time, except one that has its own unfinished job at the report. Replacements that were recorded before this rule stay as they are.
 - When a replacement fails too, only the latest refuser pays, since it's their work that failed. The society pays the rest, even while it holds an earlier refuser's money.
-- Where two guarantees cover a fault, the later repair's contractor is sent back.
+- Where two guarantees cover a fault, the later repair's contractor is sent back. That's the repair whose job opened later.
 - A contractor can't claim a job for a fault that any guarantee of theirs covered when the job opened. A replacement is for every fixture of the failed repair.
-- While a return visit or replacement is unfinished, a complaint of that symptom in any of the failed repair's fixtures joins it, even if another guarantee covers the fixture. If it could join the returns of two repairs, it joins the later repair's, which is the one whose job opened later.
+- While a return visit or replacement is unfinished, a complaint of that symptom in any of the failed repair's fixtures joins it, even if another guarantee covers the fixture. If it could join the returns of two repairs, it joins the later repair's.
 - An apartment complains once for each job. A second complaint gets 409, even of another fixture.
 - A complaint keeps the `fixture` that it named, though those from before this rule have none. `GET /jobs?fixture=` lists a job whose own fixture that is, or with a complaint that named it and that the caller may see.
 - Residents see their own apartment's complaints, and the jobs that they complained of or whose fixture they share. Contractors see every job, but its complaints only while it's open or theirs.
@@ -75,6 +75,7 @@ None.
 - From then on the job and its complaints are for the new symptom, for every rule, and its repair guarantees that alone. A complaint of the old symptom no longer joins it.
 - A job has `first_symptom`, the one that it opened with, while that differs from its `symptom`.
 - A correction is refused with 400 for a missing or unknown symptom, then 403 for anyone but a treasurer, 404 for an unknown job, and 409 `not_correctable` for a return visit, a replacement, or a job that's fixed or canceled. After those, sending the symptom that the job already has gets 200 and changes nothing.
-- Any other correction, even back to the first symptom, gets 409 `other_job` if the fixture has its own unfinished job for the new symptom. Otherwise it gets 409 `guaranteed` if a repair of that fault awaits a return. It also does if the fault has been under guarantee since the job opened, and any repair of it, or a return visit for one, was reported after that moment. Both messages say to cancel the job.
+- Any other correction, even back to the first symptom, gets 409 `other_job` if the fixture has its own unfinished job for the new symptom. Otherwise it gets 409 `guaranteed` if a repair of that fault awaits a return. It also does if the fault has been under guarantee since the job opened, and any repair of it, or a return visit for one, was reported after that moment, as a younger job's always was. Both messages say to cancel the job.
 - Otherwise, if the fault was guaranteed when the job opened, the job becomes a return visit for that repair, or for the later of two, even if the guarantee has since ended. It loses any claim or approval.
 - Such a visit holds up the repair's money, fails its trial and starts the contractor's 7 days from the correction, and not from `opened_at`. So a trial that has passed by then stays passed, and money that's due by then is released.
+- Such a visit leaves alone a paid job that opened for another of the repair's fixtures after the guarantee ended. Its report has to wait until that job is finished or canceled.

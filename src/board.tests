@@ -72,8 +72,9 @@ fn Model.return_for(self, id: Int) -> Int? {
   try @jobs.find_where(job => not job.is_over and job.failed == id)
 }
 
+// The later of two repairs is the one whose job opened later.
 fn Model.repairs_at(self, place: Place, symptom: Symptom) -> List<ModelRepair> {
-  @repairs.filter(repair => repair.places.has(place) and repair.symptom == symptom)
+  @repairs.filter(it => it.places.has(place) and it.symptom == symptom).sorted_by(it => it.id)
 }
 
 fn Model.blame(self, place: Place, symptom: Symptom, day: Int) -> Int? {
@@ -579,8 +580,22 @@ fn for_each_fault_paid_for(seed: u64, check: fn(State, Str, Fault) fails error.E
 test "a complaint that a paid job was taking goes back to whoever was paid" (seed: u64) {
   for_each_fault_paid_for(seed, (state, id, fault) => {
     repair = state.repair(id)
-    (_, job) = job_if_complained(state, fault, repair.fixed_at)
-    expect job.stage == :sent_back(repair.contractor)
+    (job_id, job) = job_if_complained(state, fault, repair.fixed_at)
+    if job.stage == :sent_back(repair.contractor) { return }
+
+    // Or else it's another repair's too, which awaits a return or is the later one.
+    expect has_split_a_leak(state, fault.symptom) and repair.covers(fault, repair.fixed_at)
+    expect job.failed_repair() is some(other_id) and (state.jobs.has(job_id) or other_id > id)
+  })
+}
+
+// Whether a correction made a return visit after a younger job for that symptom had opened. Only
+// then can a repair's fixtures have a return and a paid job at once.
+fn has_split_a_leak(state: State, symptom: Symptom) -> Bool {
+  jobs = state.jobs.all().to_list().filter(((_, job)) => job.fault.symptom == symptom)
+  jobs.any(((_, visit)) => {
+    visit.sent_back_at is some(sent)
+      and jobs.any(((_, other)) => visit.opened_at < other.opened_at <= sent)
   })
 }
 
@@ -1034,4 +1049,19 @@ test "an earlier release's return visit is listed by its fixture, and lengthens 
 
   finish(edit state, visit, fixing("stack", on_day(181)))
   expect state.repair(repair).guarantee_ends == on_day(195)
+}
+
+test "a paid job that a late correction leaves beside its visit buys a guarantee of its own" {
+  var state = board_with_30_days()
+  _ = repair_wall_and_stack(edit state)
+  visit = noise(edit state, "stack", on_day(29))
+  paid = leak(edit state, "wall", on_day(30))
+  expect try_leak(edit state, visit, on_day(31)) is none
+  expect fix_leak(edit state, "wall", :salim, 3000, on_day(31)) == paid
+
+  // The wall's complaints join Ravi's visit until that's over.
+  expect leak(edit state, "wall", on_day(32)) == visit
+  finish(edit state, visit, fixing("stack", on_day(32)))
+  wall = Fault { fixture: "wall", symptom: :leak }
+  expect job_if_complained(state, wall, on_day(33)).1.stage == :sent_back("salim")
 }
