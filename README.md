@@ -11,11 +11,27 @@ The treasurer records which apartments share each *fixture*, which is a pipe or 
 
 A contractor claims a paid job or a replacement for a fee, the treasurer approves it, and the contractor reports what they fixed. That releases most of the fee. The rest is held, and is released by itself when the guarantee ends.
 
-If the residents picked the wrong symptom, the treasurer can *correct* a paid job until it's reported or canceled. It keeps its complaints and any claim or approval, and is for the new symptom from then on. A correction is refused if that fault has its own job, awaits a return, or has been under guarantee since the job opened, because the society would pay for it twice. She should then cancel the job and enter its complaints again with the right symptom. She shouldn't wait, since an approved job can still be reported and paid for. The new complaints count from when they're entered, so they can open a paid job if the guarantee has ended by then.
+A return visit has to hold. Without trials, its report lengthens the guarantee to 14 days from then if that would end sooner, and the held money waits for it.
 
-If the treasurer sets `trial_days`, each report puts the repair on *trial*, and nothing is released until it passes one. A trial passes when its time is up, or sooner once every apartment that complained of the job has confirmed. It fails if a return visit opens first, and then the whole fee can go toward a replacement. A return visit's report begins a new trial, and lengthens the guarantee if that would end first. Once two such trials have failed, the treasurer can record a refusal at once.
+If the residents picked the wrong symptom, the treasurer can *correct* a paid job until it's reported or canceled. It keeps its complaints, and is for the new symptom from then on. If that fault was guaranteed when the job opened, the job becomes a return visit and loses any claim or approval, even if the guarantee has since ended. Otherwise it keeps them. A correction is refused if the fault has its own job or awaits a return, or if it was mended after this job opened. She should then cancel the job without waiting, since an approved job can still be reported and paid for.
+
+**Canceling a job ends all its complaints,** including those that named another fixture, so read them first. One that's entered again counts from then, and opens a paid job if the guarantee has ended.
+
+If the treasurer sets `trial_days`, each report puts the repair on *trial*, and nothing is released until it passes one. A trial passes when its time is up, or sooner once every apartment that complained of the job has confirmed. It fails if a return visit opens first, and then the whole fee can go toward a replacement. A return visit's report begins a new trial, and lengthens the guarantee if that would end first. If the trial before it failed, it passes only when its time is up. Once two such trials have failed, the treasurer can record a refusal at once.
 
 **Canceling a replacement revives the failed trial, and can pay the refuser at once.** The trial goes on as if that job had never opened. If its time is already up, it passes there and then, and releases all that's held beyond the usual percentage, which can't be taken back. So the treasurer shouldn't cancel a replacement just because nobody has claimed it.
+
+## Where it can still cost money
+REVIEWS.md has an example of each, under these numbers.
+- **Reports aren't checked.** A contractor who leaves a guaranteed pipe out of a wall's report is paid again (3). If the report names it and is refused, entering the complaint again loses its date (1).
+- **A correction can come too late.** It doesn't take back what a trial or a guarantee's end has released (1), and a refused one leaves the job payable (2).
+- **The society may pay for a replacement though it held the refuser's money,** if that's released before the replacement is reported (4), or a token replacement came between (5).
+- **A fast clock releases money for good** (9), and an approval from the first release can pay twice (10).
+- **A contractor's second account has none of the first one's guarantees,** so it can be paid to replace its own work (14).
+- **Shorter terms can send a refuser back for the replacement's work,** which is then paid for again (15).
+- **A contractor can hold a job up,** by reporting each visit at once (6) or by claiming too much again and again (19). A replacement may also have nobody who can claim it (16).
+- **A contractor can work unpaid.** A match can't be overruled (8), a correction changes what they guarantee (7), and canceling an approved job erases its fee (18).
+- **A repair counts in full under each of its fixtures,** so their totals don't add up to the society's (17).
 
 ## Running it
 
@@ -82,9 +98,12 @@ A `?` marks an optional field.
 - The symptoms are `leak`, `seepage`, `blockage`, `low_pressure`, `smell`, `noise`, `crack` and `loose_plaster`.
 - A job's status is `open`, `claimed`, `approved`, `sent_back`, `fixed` or `canceled`. A repair has the id of the job that made it.
 - A corrected job has `first_symptom`, the one that it opened with, while that differs from its `symptom`.
+- A complaint has the `fixture` that it named, unless an earlier release took it. The `fixture` filter on jobs matches a job's own, and that of any of its complaints that the caller may see.
 - A repair's guarantee covers its `fixture`, its `fixed_fixture`, the `inherited_fixtures` that a replacement took over from the failed repair, and the `added_fixtures` that its return visits' reports named, oldest first. The `fixture` filter on repairs and totals matches any of them.
 - A repair's `fee` is `released` + `held` + `forfeited`. It's also `paid_by_society` + `recovered`, which is what came from the contractor who refused. That shows as `forfeited` on the repairs that it came from.
 - A repair has `trial_ends` until its trial has passed or is over. Its `failed_visits` is how many trials that return visits began have failed since it last passed one. Confirm the job whose report began the trial, and that complaint then has a `confirmed_at`.
+- `GET /jobs`, `/repairs` and `/totals` answer 400 for a parameter that they don't take, and name it in `field`. A treasurer gets that too for a `fixture` that isn't recorded, or a `contractor` that is no account's id.
+- A fixture's id is 1 to 64 small letters, digits and hyphens.
 - A list is `{"items": […], "next": …}`. Pass `next` as `from` for the next page, and a `limit` of up to 200.
 - A refusal is `{"error": code, "message": …}`. Send an `Idempotency-Key` header to retry a write safely.
 
@@ -102,17 +121,21 @@ The proofs trust the store's library, and share these limits:
 - A complaint opens no paid job while a guarantee covers its fault. If it opens a job, that goes to the guaranteeing contractor, with no fee, and they can't claim a fee for it later.
 - A complaint joins the unfinished job for its fault. Failing that, it joins the return of any repair of that fault, even if the return began in another fixture, or the guarantee has since ended. Only otherwise does it open a job.
 - If two repairs cover the fault, or two have a return, the one whose job opened later is chosen.
+- A new complaint stores a fixture that its apartment shares, and that never changes. That it's the one in the request is only tested.
 
 *What a guarantee covers*
 - A guarantee starts out covering only the job's fixture, the one in the report and, for a replacement, those of the failed repair. It never loses a fixture, and gains only those in the reports of its own return visits.
 - The fixture in a return visit's report is under the failed repair's guarantee, for the same symptom and until the same end. The report makes no repair, and changes no amount.
+- A guarantee runs for at least 14 days after its return visit's report or, with trials, to that trial's end. It's lengthened no further and in no other way, and is never shortened. Visits that an earlier release recorded lengthened nothing without trials.
 - A return visit can't add a fixture if the fault there has its own job, awaits another repair's return, or has been under guarantee since the visit opened.
 - A report that earns a fee can't name another fixture if the fault there has its own job. Nor can it name one that has been under guarantee since this job opened, unless the latest guarantee there is the one being replaced, and none is the reporter's own.
 
 *Corrections*
 - Only a treasurer changes a job's symptom, only on a paid job, and never once it's reported or canceled.
-- A correction changes no complaint, no repair's amounts, and nothing of the job's fixture, `opened_at`, claim or approval. A repair is for the symptom that its job had at the report.
-- A job isn't corrected to a fault that has its own job, awaits a return, or has been under guarantee since the job opened. Any other correction of an open, claimed or approved paid job is accepted. Sending the symptom that it already has changes nothing.
+- A correction changes no complaint, and not the job's fixture or `opened_at`. A repair is for the symptom that its job had at the report.
+- A job that's corrected to a fault that was guaranteed when it opened becomes a return visit for the latest such repair, and is sent back to its contractor. That repair's money is held up, apart from what's due by then, which is released. None is taken back.
+- Any other corrected job stays paid, keeps its claim or approval, and changes no repair.
+- A job isn't corrected to a fault that has its own job or awaits a return. Nor is it corrected to one that has been under guarantee since it opened, if a repair or a return visit for that was reported after it opened. Any other correction of an open, claimed or approved paid job is accepted. Sending the symptom that it already has changes nothing.
 - A job stores the symptom that it opened with, for just as long as that differs from its own.
 
 *Money*
@@ -128,13 +151,13 @@ The proofs trust the store's library, and share these limits:
 - A repair with `trial_days` begins a trial of that length with its report, and another with each of its return visits' reports. One with 0 has none. A replacement's report ends the failed repair's trial.
 - None of such a repair's fee is released until it passes a trial, or its guarantee has ended and it has no return. Passing releases just what's held beyond the usual percentage.
 - A trial passes only when its time is up, or every apartment that complained of its job has confirmed. It can't pass while the repair has a return.
-- A trial passes at once with the last confirmation, or if its return is canceled after its time is up. Otherwise the timer passes it. If the timer is late, a new return visit still can't fail the trial, and a replacement can't take what it releases.
+- A return visit's trial that takes the place of a failed one passes only when its time is up, and nothing is released until then. That the same goes when a replacement came between them, and for no other trial, is only tested.
+- Any other trial passes at once with the last confirmation. A trial also passes at once if its return is canceled after its time is up. Otherwise the timer passes it. If the timer is late, a new return visit still can't fail the trial, and a replacement can't take what it releases.
 - A complaint is confirmed once, during its job's trial, by its apartment's resident or a treasurer, and never by whoever reported the job.
-- A guarantee is never shortened. It's lengthened only by its own return visit's report, and only to the end of that trial.
 - `failed_visits` starts at 0, and goes up by one when a return opens during a visit's trial. It goes down by one if that job is canceled, and back to 0 when a trial passes.
 
 *Who may do what*
-- A return visit becomes a replacement only by its contractor's own refusal, or by a treasurer's once 7 days have passed since it opened or the repair has 2 failed visits.
+- A return visit becomes a replacement only by its contractor's own refusal, or by a treasurer's once 7 days have passed since it was sent back, by a complaint or a correction, or the repair has 2 failed visits.
 - A contractor claims only for themselves, and only they or a treasurer drop the claim. Only a job's contractor reports it.
 - A resident complains only for their own apartment, and opens a job only on a fixture that it shares. Nobody else but a treasurer does either.
 - Only a treasurer approves, cancels, or changes fixtures, terms and other people's roles. Nobody changes their own role, except a treasurer who is named in the settings. That she can do so only as her account is made is only tested.
@@ -142,7 +165,7 @@ The proofs trust the store's library, and share these limits:
 *What's accepted,* unless the server panics or reaches a limit
 - A valid claim, approval, refusal or confirmation is accepted.
 - The report of an approved job or a return visit is accepted if it names the job's own fixture or, on a return visit, any of the failed repair's. So is one that names a fixture where the fault has no job, no return, and no guarantee since this job opened.
-- That leaves out one rare case, in which a return visit's trial would lengthen the guarantee over another job. NOTES.md describes it under Trials.
+- That leaves out one rare case, in which a return visit's report would lengthen the guarantee over another job. NOTES.md describes it.
 
 *Privacy*
 - A quote's fee and terms make no difference to how a resident or a rival is shown a job, to whether a filter lists it, or to the refusal to show it. What's released, held or forfeited makes no such difference for anyone.
@@ -161,11 +184,11 @@ The proofs trust the store's library, and share these limits:
 
 **Only tested:**
 - That no other reply to a resident or a rival depends on a contractor's money. Scenes are played twice with different fees, and every reply to them is compared.
-- Which fixtures, jobs and complaints each person sees, and that a complaint which joins a job is from an apartment that shares the fixture.
+- Which fixtures, jobs and complaints each person sees, and that a filter tells nobody of a complaint that they may not see.
 - That each route lets the right people in and passes on what they sent, and that a valid complaint is accepted and filed under the job that was chosen for it.
 - Which error a refused request gets, and how `PUT /terms` reads `trial_days`.
 - That replies show what's stored, such as `first_symptom` and a guarantee's end, and that totals count each of the right repairs once.
-- Lists and filters, and what survives a crash or a race.
+- Lists and filters, the 400s for mistyped ones, and what survives a crash or a race.
 
 The tests compare the board with a plain model and the running server with plain books, search for requests that break a rule, and run the server with simultaneous callers and a failing disk.
 

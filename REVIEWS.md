@@ -1,4 +1,5 @@
 # Reviews
+Each review describes the board at its commit. Since then, gaps 11 and 12 have been closed, and 1, 2, 13 and 17 in part. README.md lists what can still cost money.
 
 ## 2027-01-08, at c42cf81
 **No bug found.** The gaps below can cost someone money, and are for the owner to decide.
