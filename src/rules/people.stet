@@ -64,8 +64,9 @@ fn refusals_are_real(before: State, after: State, user_id: Str, now: Moment) -> 
     (:return_visit(failed_id), :sent_back(contractor), :replacement(_, refusal)) =
       (earlier.kind, earlier.stage, later.kind) else return false
     is_own = user_id == contractor and before.roles.has(user_id)
+    sent_back_at = earlier.sent_back_at else earlier.opened_at
     is_overdue = before.is_treasurer(user_id)
-      and (now >= earlier.called_back_at() + 168h or before.repair(failed_id).failed_visits() >= 2)
+      and (now >= sent_back_at + 168h or before.repair(failed_id).failed_visits() >= 2)
     (is_own or is_overdue)
       and later.stage is :open
       and (refusal.contractor, refusal.recorded_by) == (contractor, user_id)
