@@ -275,6 +275,23 @@ test "a neighbour's complaint of the same leak goes back to its contractor, unpa
   })
 }
 
+test "a fixture that's recorded again keeps its guarantee, for those who share it now" {
+  with_repair((Society { meera, asha, bina, ravi, .. }) => {
+    repair = meera.get("/repairs").text_at("items.0.id")
+    expect meera.put("/fixtures/stack", `{"kind":"pipe","apartments":["201","102"]}`).status()
+      == 200
+    unshared = complain(asha)
+    expect unshared.status() == 422 and unshared.text_at("error") == "not_shared"
+    filed = complain(bina)
+    expect filed.text_at("job.kind") == "return_visit"
+      and filed.text_at("job.contractor") == ravi.id
+
+    jobs = asha.get("/jobs")
+    expect jobs.int_at("items.size") == 1 and jobs.text_at("items.0.id") == repair
+    expect asha.get("/jobs/{filed.text_at("job.id")}").status() == 404
+  })
+}
+
 test "another symptom, another fixture or an ended guarantee makes a paid job" {
   with_repair(people => {
     expect complain(people.asha, "stack", "blockage").text_at("job.kind") == "paid"
@@ -396,6 +413,25 @@ test "a cheap replacement leaves the refuser's other repairs alone" {
   })
 }
 
+test "when a replacement fails too, only the latest refuser pays" {
+  with_repair(people => {
+    Society { meera, asha, ravi, salim, .. } = people
+    pipe = meera.get("/repairs").text_at("items.0.id")
+    wall = job_from(asha, "wall")
+    people.have_fixed(wall, ravi, 50_000)
+    first = people.refused_leak("stack", ravi)
+    people.have_fixed(first, salim, 3000)
+    expect people.fee_parts(pipe) == (4000, 0, 1000)
+    expect people.fee_parts(wall) == (40_000, 8000, 2000)
+
+    second = people.refused_leak("stack", salim)
+    people.have_fixed(second, people.add_contractor("imran"), 2000)
+    expect people.fee_sources(second) == (600, 1400)
+    expect people.fee_parts(first) == (2400, 0, 600)
+    expect people.fee_parts(wall) == (40_000, 8000, 2000)
+  })
+}
+
 test "after the failed repair, money comes from the guarantee that ends first" {
   with_server(() => {
     var people = society()
@@ -463,6 +499,43 @@ test "the treasurer records a refusal only after a week of silence" {
     expect refuse(society_after(day * 7 - 1m).meera, id).text_at("error") == "too_soon"
     expect refuse(society_after(1m).meera, id).text_at("refusal.contractor") == people.ravi.id
     expect report(people.ravi, id).status() == 403
+  })
+}
+
+test "a removed contractor is still sent back, and is replaced after a week" {
+  with_repair(first => {
+    repair = first.meera.get("/repairs").text_at("items.0.id")
+    expect first.meera.delete("/people/{first.ravi.id}/role").status() == 204
+    var people = society_after(day * 10)
+    filed = complain(people.asha)
+    id = filed.text_at("job.id")
+    expect filed.text_at("job.status") == "sent_back"
+    expect filed.text_at("job.contractor") == people.ravi.id
+    own = refuse(people.ravi.client, id)
+    expect own.status() == 403 and own.text_at("error") == "not_admitted"
+
+    expect conflict_in(refuse(society_after(day * 6).meera, id)) == "too_soon"
+    people = society_after(day)
+    expect refuse(people.meera, id).status() == 200
+    people.have_fixed(id, people.salim, 600)
+    expect people.fee_parts(repair) == (4000, 400, 600)
+    expect society_after(day * 163).fee_parts(repair) == (4400, 0, 600)
+  })
+}
+
+test "a contractor who becomes a resident sees their money and can refuse, but can't report" {
+  with_repair((Society { meera, asha, ravi, .. }) => {
+    id = job_from(asha)
+    resident = `{"role":"resident","apartment":"201"}`
+    expect meera.put("/people/{ravi.id}/role", resident).status() == 204
+    expect ravi.client.get("/totals").json_at("money")
+      == `{"fee":5000,"released":4000,"held":1000,"forfeited":0,"recovered":0,"paid_by_society":5000}`
+    reported = report(ravi, id)
+    expect reported.status() == 403 and reported.text_at("error") == "not_contractor"
+
+    job = refuse(ravi.client, id)
+    expect job.status() == 200
+    expect job.text_at("kind") == "replacement" and job.text_at("status") == "open"
   })
 }
 
@@ -1276,6 +1349,24 @@ test "a correction that sends a contractor back fails their trial" {
   })
 }
 
+test "canceling a corrected job revives the trial that it failed, which then passes at once" {
+  with_server(() => {
+    var people = society()
+    expect set_terms(people.meera, 180, 14).status() == 200
+    repair = job_from(people.asha)
+    people.have_fixed(repair, people.ravi, 1001)
+    id = job_from(society_after(day * 5).asha, "stack", "seepage")
+    expect correct(society_after(day).meera, id, "leak").status() == 200
+    people = society_after(day * 14)
+    expect people.fee_parts(repair) == (0, 1001, 0)
+
+    job = cancel(people.meera, id)
+    expect job.text_at("kind") == "return_visit" and job.text_at("status") == "canceled"
+    expect job.text_at("first_symptom") == "seepage"
+    expect people.fee_parts(repair) == (800, 201, 0) and people.trial_ends(repair) is none
+  })
+}
+
 test "the treasurer is told to cancel a job whose fault has been taken up since it opened" {
   with_repair(_ => {
     id = job_from(society_after(day * 10).asha, "stack", "seepage")
@@ -1438,6 +1529,26 @@ test "a fixture's id that won't do gets 400, which says what one may be" {
     reply = log_in("meera").client.put("/fixtures/{id}", body)
     expect_bad_parameter(reply, "id")
     expect reply.text_at("message").contains("1 to 64 small letters, digits and hyphens")
+  })
+}
+
+test "a bad id or parameter is refused before the caller's role is, and an unknown fixture after" {
+  with_server(() => {
+    Society { meera, asha, .. } = society()
+    pipe = `{"kind":"pipe","apartments":["101"]}`
+    expect asha.put("/fixtures/X", pipe).status() == 400
+    expect asha.put("/fixtures/x", pipe).status() == 403
+
+    stranger = sign_up("dev").client
+    expect_bad_parameter(stranger.get("/totals?fixtur=stack"), "fixtur")
+    unknown = stranger.get("/totals?fixture=stac")
+    expect unknown.status() == 403 and unknown.text_at("error") == "not_admitted"
+
+    for path in ["/totals?fixture=wall&fixture=stack", "/jobs?limit=0", "/jobs?limit=201"] {
+      expect meera.get(path).status() == 400
+    }
+
+    expect meera.get("/fixtures?colour=red").status() == 200
   })
 }
 
