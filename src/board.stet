@@ -122,27 +122,15 @@ pub fn refuse(edit state: State, id: Str, recorded_by: Str, reason: Remark, now:
   edit_job(edit state, id, job => job.refuse(recorded_by, reason, now, failed_visits))
 }
 
+// Canceling a return leaves the failed repair's trial as if that job had never opened.
 pub fn cancel(edit state: State, id: Str, reason: Remark, now: Moment) {
   var job = error.found(state.jobs.get(id))
   job.cancel(reason)
-  close(edit state, id, job, now)
-}
-
-// Saves a finished job, which no longer holds up the money of the repair that it came back for. A
-// return visit's report has that repair hold for a while again, and a replacement's ends its trial.
-fn close(edit state: State, id: Str, take job: Job, now: Moment) {
-  if job.failed_repair() is some(repair_id) {
-    var failed = repair_waiting_for(state, repair_id, id)
-    if job.stage is :fixed(_) {
-      failed.end_failed_trial()
-      if job.kind is :return_visit(_) {
-        failed.record_visit(id, now, follows_failure: state.has_failed_last_trial(repair_id))
-      }
-    }
-
-    failed.open_return = none
-    if job.stage is :canceled(_) { failed.pass_trial_if_due(now) }
-    state.repairs.put(repair_id, failed)
+  if job.failed_repair() is some(failed_id) {
+    var failed = state.repair(failed_id)
+    failed.stop_waiting_for(id)
+    failed.pass_trial_if_due(now)
+    state.repairs.put(failed_id, failed)
   }
 
   state.jobs.put(id, job)
@@ -172,13 +160,4 @@ pub fn release_if_due(edit state: State, id: Str, now: Moment) {
 
 spec fn is_due_to_pass(repair: Repair, now: Moment) -> Bool {
   repair.open_return is none and repair.trial is some(trial) and trial.ends <= now
-}
-
-fn repair_waiting_for(state: State, repair_id: Str, job_id: Str) -> Repair {
-  repair = state.repair(repair_id)
-  if repair.open_return != job_id {
-    panic("an unfinished job is its failed repair's open return")
-  }
-
-  repair
 }

@@ -111,6 +111,15 @@ pub spec fn Repair.awaits_return(self, fault: Fault) -> Bool {
   @is_for(fault) and @open_return is not none
 }
 
+// The repair's return is finished, and no longer holds up its money.
+pub fn Repair.stop_waiting_for(edit self, job_id: Str) {
+  if @open_return != job_id {
+    panic("an unfinished job is its failed repair's open return")
+  }
+
+  @open_return = none
+}
+
 // A contractor answers for what their job was for and what they fixed, for as many days as they
 // agreed to, and for nothing else.
 pub proof fn guarantee_is_as_agreed(

@@ -32,15 +32,6 @@ fn require_not_paid_twice(state: State, job: Job, report: Report) {
   }
 }
 
-// A return visit makes no repair, so the one that failed answers for what was fixed.
-fn add_to_guarantee(edit state: State, failed_id: Str, visit: Job, report: Report) {
-  var failed = state.repair(failed_id)
-  if failed.has_fixture(report.fixture) { return }
-  require_not_paid_twice(state, visit, report)
-  failed.added_fixtures.push(report.fixture)
-  state.repairs.put(failed_id, failed)
-}
-
 // A complaint of any of a failed repair's fixtures joins its return, unless it has a job of its
 // own.
 fn fixtures_sharing_return(state: State, failed: Repair) -> List<Text> {

@@ -11,37 +11,70 @@ pub fn finish(edit state: State, id: Str, take report: Report) {
   }
 
   var job = error.found(state.jobs.get(id))
-  match job.stage {
-    :approved(quote) => {
-      if report.fixture != job.fault.fixture { require_not_paid_twice(state, job, report) }
-      pay(edit state, id, job, quote, report)
-    }
-    :sent_back(_) => if job.kind is :return_visit(failed_id) {
-      require_room_to_lengthen(state, state.repair(failed_id), report.made_at)
-      add_to_guarantee(edit state, failed_id, job, report)
-    }
-    :open | :claimed(_) | :fixed(_) | :canceled(_) =>
+  match (job.kind, job.stage) {
+    (:paid, :approved(quote)) => finish_paid_job(edit state, id, job, quote, report)
+    (:replacement(failed_id, _), :approved(quote)) =>
+      finish_replacement(edit state, id, job, failed_id, quote, report)
+    (:return_visit(failed_id), :sent_back(_)) =>
+      finish_visit(edit state, id, job, failed_id, report)
+    (_, :approved(_) | :sent_back(_)) =>
+      panic("only a return visit is sent back, and it has no quote")
+    (_, :open | :claimed(_) | :fixed(_) | :canceled(_)) =>
       fail error.conflict("this job isn't under way", code: "not_under_way")
   }
 
-  now = report.made_at
   job.stage = :fixed(report)
-  close(edit state, id, job, now)
+  state.jobs.put(id, job)
 }
 
-fn pay(edit state: State, id: Str, job: Job, quote: Quote, report: Report) {
-  claim if job.kind is :replacement(failed_id, _) {
+fn finish_paid_job(edit state: State, id: Str, job: Job, quote: Quote, report: Report) {
+  if report.fixture != job.fault.fixture { require_not_paid_twice(state, job, report) }
+  state.repairs.insert(id, Repair(quote, job.fault, report.fixture, report.made_at))
+}
+
+// A replacement is paid from the refuser's held money first, and ends the failed repair's trial.
+fn finish_replacement(
+  edit state: State,
+  id: Str,
+  job: Job,
+  failed_id: Str,
+  quote: Quote,
+  report: Report,
+) {
+  claim if succeeds {
     nobody_is_skipped(old state, state, failed_id, report.made_at)
   }
 
-  var recovered: Rupees = 0, shared_fixtures = List<Text>()
-  if job.kind is :replacement(failed_id, _) {
-    failed = repair_waiting_for(state, failed_id, id)
-    shared_fixtures = fixtures_sharing_return(state, failed)
-    sources = forfeit_order(state, failed.contractor, failed_id, report.made_at)
-    recovered = recover(edit state, sources, quote.fee, report.made_at)
+  if report.fixture != job.fault.fixture { require_not_paid_twice(state, job, report) }
+  now = report.made_at
+  failed = state.repair(failed_id)
+  shared_fixtures = fixtures_sharing_return(state, failed)
+  sources = forfeit_order(state, failed.contractor, failed_id, now)
+  recovered = recover(edit state, sources, quote.fee, now)
+  state.repairs.insert(
+    id,
+    Repair(quote, job.fault, report.fixture, now, recovered, shared_fixtures),
+  )
+
+  var replaced = state.repair(failed_id)
+  replaced.end_failed_trial()
+  replaced.stop_waiting_for(id)
+  state.repairs.put(failed_id, replaced)
+}
+
+// A return visit makes no repair, so the one that failed answers for what was fixed, and has to
+// hold for a while again.
+fn finish_visit(edit state: State, id: Str, visit: Job, failed_id: Str, report: Report) {
+  var failed = state.repair(failed_id)
+  require_room_to_lengthen(state, failed, report.made_at)
+  if not failed.has_fixture(report.fixture) {
+    require_not_paid_twice(state, visit, report)
+    failed.added_fixtures.push(report.fixture)
   }
 
-  repair = Repair(quote, job.fault, report.fixture, report.made_at, recovered, shared_fixtures)
-  state.repairs.insert(id, repair)
+  follows_failure = state.has_failed_last_trial(failed_id)
+  failed.end_failed_trial()
+  failed.record_visit(id, report.made_at, follows_failure)
+  failed.stop_waiting_for(id)
+  state.repairs.put(failed_id, failed)
 }

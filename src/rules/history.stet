@@ -7,6 +7,7 @@ spec fn State.is_sound(self) -> Bool {
   @has_one_job_per_fault()
     and @has_no_paid_job_under_guarantee()
     and @blames_the_guarantor()
+    and @sends_back_only_visits()
     and @waits_only_for_own_returns()
     and @has_no_quote_for_own_addition()
 }
@@ -52,6 +53,15 @@ spec fn State.blames_the_guarantor(self) -> Bool {
         } else {
           job.stage == :sent_back(failed.contractor) or job.is_finished()
         }
+    }
+  }
+}
+
+// `board.finish` panics on any other job that's sent back, or on a return visit with a quote.
+spec fn State.sends_back_only_visits(self) -> Bool {
+  every id: Text {
+    if @jobs.row(id) is some(job) and not job.is_finished() {
+      (job.stage is :sent_back(_)) == (job.kind is :return_visit(_))
     }
   }
 }
