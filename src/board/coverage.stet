@@ -18,8 +18,9 @@ spec fn may_name(state: State, job: Job, report: Report) -> Bool {
   is_free or fault == job.fault
 }
 
-// A complaint about a wall mustn't become a second fee for the pipe behind it.
-fn require_not_paid_twice(state: State, job: Job, report: Report) {
+// A report may bring in another fixture only if no other job or guarantee answers for the fault
+// there. Otherwise a complaint about a wall could become a second fee for the pipe behind it.
+fn require_free_fixture(state: State, job: Job, report: Report) {
   fault = Fault { ..job.fault, fixture: report.fixture }
   if state.job_under_way(fault) is not none {
     fail error.conflict("that fixture has its own job for this symptom", code: "other_job")

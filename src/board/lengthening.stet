@@ -5,7 +5,7 @@ part of board
 // visit, so one has another job only if it came before a correction made the visit, or the clock
 // was set back, or an earlier release took it.
 fn require_room_to_lengthen(state: State, failed: Repair, now: Moment) {
-  claim if fails { has_later_job(state, failed) }
+  claim if fails { has_job_after_guarantee(state, failed) }
   claim if succeeds {
     every id: Text {
       every fault: Fault {
@@ -27,7 +27,8 @@ fn require_room_to_lengthen(state: State, failed: Repair, now: Moment) {
   ends = failed.visit_holds_until(now)
   if ends <= failed.guarantee_ends { return }
   for (_, job) in state.jobs.all_by(it => it.unfinished).to_list() {
-    if failed.guarantee_ends <= job.opened_at < ends and would_pay_twice(state, job, failed) {
+    if failed.guarantee_ends <= job.opened_at < ends
+        and conflicts_with_guarantee(state, job, failed) {
       fail error.conflict("the guarantee would come to cover another job", code: "other_job")
     }
   }
@@ -35,7 +36,7 @@ fn require_room_to_lengthen(state: State, failed: Repair, now: Moment) {
 
 // Whether the job is a paid one for a fault of the repair's, or could earn its contractor a fee for
 // one.
-fn would_pay_twice(state: State, job: Job, repair: Repair) -> Bool {
+fn conflicts_with_guarantee(state: State, job: Job, repair: Repair) -> Bool {
   claim result
     == if job.failed_repair() is some(failed_id) {
       job.quote()?.contractor == repair.contractor and any fault: Fault {
@@ -53,18 +54,21 @@ fn would_pay_twice(state: State, job: Job, repair: Repair) -> Bool {
     and repair.fixtures().any(fixture => other.is_for(Fault { ..repair.fault, fixture }))
 }
 
-spec fn is_overtaken(state: State, visit: Job) -> Bool {
-  visit.kind is :return_visit(failed_id)
-    and state.repairs.row(failed_id) is some(failed)
-    and has_later_job(state, failed)
-}
-
-// Whether an unfinished job for one of the repair's faults opened after its guarantee had ended.
-spec fn has_later_job(state: State, repair: Repair) -> Bool {
+// Whether an unfinished job opened after the repair's guarantee had ended, and is a paid one for
+// one of its faults, or could earn its contractor a fee for one.
+spec fn has_job_after_guarantee(state: State, repair: Repair) -> Bool {
   any id: Text {
     state.jobs.row(id) is some(job)
       and not job.is_finished()
       and job.opened_at >= repair.guarantee_ends
-      and would_pay_twice(state, job, repair)
+      and if job.failed_repair() is some(failed_id) {
+        job.quote()?.contractor == repair.contractor and any fault: Fault {
+          repair.is_for(fault)
+            and state.repairs.row(failed_id) is some(failed)
+            and failed.is_for(fault)
+        }
+      } else {
+        repair.is_for(job.fault)
+      }
   }
 }

@@ -6,7 +6,9 @@ pub fn finish(edit state: State, id: Str, take report: Report) {
   claim if (old state).jobs.row(id) is some(job)
       and job.stage is :sent_back(_) | :approved(_)
       and may_name(old state, job, old report)
-      and not is_overtaken(old state, job) {
+      and not (job.kind is :return_visit(failed_id)
+        and (old state).repairs.row(failed_id) is some(failed)
+        and has_job_after_guarantee(old state, failed)) {
     succeeds and state.jobs.row(id)?.stage == some(:fixed(old report))
   }
 
@@ -28,7 +30,7 @@ pub fn finish(edit state: State, id: Str, take report: Report) {
 }
 
 fn finish_paid_job(edit state: State, id: Str, job: Job, quote: Quote, report: Report) {
-  if report.fixture != job.fault.fixture { require_not_paid_twice(state, job, report) }
+  if report.fixture != job.fault.fixture { require_free_fixture(state, job, report) }
   state.repairs.insert(id, Repair(quote, job.fault, report.fixture, report.made_at))
 }
 
@@ -45,7 +47,7 @@ fn finish_replacement(
     nobody_is_skipped(old state, state, failed_id, report.made_at)
   }
 
-  if report.fixture != job.fault.fixture { require_not_paid_twice(state, job, report) }
+  if report.fixture != job.fault.fixture { require_free_fixture(state, job, report) }
   now = report.made_at
   failed = state.repair(failed_id)
   shared_fixtures = fixtures_sharing_return(state, failed)
@@ -68,7 +70,7 @@ fn finish_visit(edit state: State, id: Str, visit: Job, failed_id: Str, report: 
   var failed = state.repair(failed_id)
   require_room_to_lengthen(state, failed, report.made_at)
   if not failed.has_fixture(report.fixture) {
-    require_not_paid_twice(state, visit, report)
+    require_free_fixture(state, visit, report)
     failed.added_fixtures.push(report.fixture)
   }
 
