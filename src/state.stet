@@ -1,5 +1,5 @@
-// The stored data, and the rules that every change to it has to pass. Each rule is a function in
-// rules/.
+// The stored data, and the rules that every change to it has to pass. Each file in rules/ begins by
+// listing its rules, and then has a function for each.
 part rules/fees, rules/forfeits, rules/history, rules/jobs, rules/people, rules/trials
 
 import json { Json }
@@ -325,12 +325,6 @@ fn State.was_replaced_on_first_trial(self, id: Str, ends: Moment) -> Bool {
     and not @is_confirmed_by_all(id)
 }
 
-// The account library's role for a treasurer who is named in the server's settings. It only lets
-// her appoint herself as her account is made. From then on, `State.roles` decides.
-pub const founder = 1
-
-pub fn is_founding(tx: Tx) -> Bool { tx.role == founder and tx.caller_id == "" }
-
 pub State is saved_state.Stored {
   keeps_members = true
 
@@ -338,344 +332,11 @@ pub State is saved_state.Stored {
     // A new table has to be listed here, as a reminder to give it rules.
     State { terms: _, roles: _, fixtures: _, jobs: _, complaints: _, repairs: _ } = after
 
-    // rules/people.stet
-    kept_appointed = tx.keeps_rule(
-      "only a treasurer changes someone else's role",
-      treasurer_gives_roles(before, after, tx.user_id),
-    )
-    proved require kept_appointed
-
-    kept_own_role =
-      tx.keeps_rule("nobody changes their own role", own_role_is_unchanged(before, after, tx))
-    proved require kept_own_role
-
-    kept_recorded = tx.keeps_rule(
-      "only a treasurer records fixtures",
-      treasurer_records_fixtures(before, after, tx.user_id),
-    )
-    proved require kept_recorded
-
-    kept_terms_set = tx.keeps_rule(
-      "only a treasurer sets the terms",
-      treasurer_sets_terms(before, after, tx.user_id),
-    )
-    proved require kept_terms_set
-
-    kept_approved = tx.keeps_rule(
-      "only a treasurer approves a fee",
-      treasurer_approves(before, after, tx.user_id),
-    )
-    proved require kept_approved
-
-    kept_canceled =
-      tx.keeps_rule("only a treasurer cancels a job", treasurer_cancels(before, after, tx.user_id))
-    proved require kept_canceled
-
-    kept_corrected = tx.keeps_rule(
-      "only a treasurer changes a job's symptom",
-      treasurer_corrects(before, after, tx.user_id),
-    )
-    proved require kept_corrected
-
-    kept_own_claim = tx.keeps_rule(
-      "a claim is made by its contractor, and dropped by them or a treasurer",
-      claims_are_their_own(before, after, tx.user_id),
-    )
-    proved require kept_own_claim
-
-    kept_own_report = tx.keeps_rule(
-      "only a job's contractor reports it",
-      reports_are_their_own(before, after, tx.user_id),
-    )
-    proved require kept_own_report
-
-    kept_own_refusal = tx.keeps_rule(
-      "a refusal is the contractor's own, or a treasurer's after 7 days or 2 failed visits",
-      refusals_are_real(before, after, tx.user_id, tx.now),
-    )
-    proved require kept_own_refusal
-
-    kept_opened = tx.keeps_rule(
-      "a job is opened by or for an apartment that shares its fixture",
-      residents_open_jobs(before, after, tx.user_id),
-    )
-    proved require kept_opened
-
-    kept_own_complaint = tx.keeps_rule(
-      "a complaint is its resident's or a treasurer's, and is only ever confirmed",
-      complaints_are_their_own(before, after, tx.user_id),
-    )
-    proved require kept_own_complaint
-
-    kept_not_reporter = tx.keeps_rule(
-      "nobody confirms a job that they reported",
-      reporters_do_not_confirm(before, after, tx.user_id),
-    )
-    proved require kept_not_reporter
-
-    // rules/jobs.stet
-    kept_final =
-      tx.keeps_rule("a finished job never changes", finished_jobs_are_final(before, after))
-    proved require kept_final
-
-    kept_dated = tx.keeps_rule(
-      "a new job has the date that it was opened",
-      jobs_open_now(before, after, tx.now),
-    )
-    proved require kept_dated
-
-    kept_sent_back = tx.keeps_rule(
-      "a guaranteed fault goes first to its contractor",
-      guarantees_are_honored(before, after, tx.now),
-    )
-    proved require kept_sent_back
-
-    kept_named = tx.keeps_rule(
-      "a new complaint names a fixture that its apartment shares",
-      complaints_name_their_fixtures(before, after),
-    )
-    proved require kept_named
-
-    kept_sent_once = tx.keeps_rule(
-      "only a new or corrected job is sent back",
-      only_new_or_corrected_jobs_are_sent_back(before, after),
-    )
-    proved require kept_sent_once
-
-    kept_one_job =
-      tx.keeps_rule("a leak that has a job gets no second one", leaks_get_one_job(before, after))
-    proved require kept_one_job
-
-    kept_unpaid =
-      tx.keeps_rule("a return visit has no fee", return_visits_are_unpaid(before, after))
-    proved require kept_unpaid
-
-    kept_same_case = tx.keeps_rule(
-      "a job keeps its fixture, dates and failed repair, and its symptom unless it's paid",
-      jobs_keep_their_cases(before, after),
-    )
-    proved require kept_same_case
-
-    kept_the_rest = tx.keeps_rule(
-      "a correction changes no complaint, and no claim or repair unless it sends the job back",
-      corrections_change_nothing_else(before, after),
-    )
-    proved require kept_the_rest
-
-    kept_corrected_rightly = tx.keeps_rule(
-      "a corrected job goes back to whoever guaranteed its fault, and shares that with no other",
-      corrections_honor_guarantees(before, after, tx.now),
-    )
-    proved require kept_corrected_rightly
-
-    kept_first_symptom = tx.keeps_rule(
-      "a job has its first symptom while that differs from its symptom",
-      first_symptoms_are_kept(before, after),
-    )
-    proved require kept_first_symptom
-
-    kept_by_another = tx.keeps_rule(
-      "nobody claims a fee for a fault that they guaranteed",
-      guarantors_do_not_claim(before, after),
-    )
-    proved require kept_by_another
-
-    // rules/fees.stet
-    kept_on_terms = tx.keeps_rule(
-      "a claim is for an open job, on the society's terms",
-      claims_take_the_terms(before, after),
-    )
-    proved require kept_on_terms
-
-    kept_as_claimed = tx.keeps_rule(
-      "an approval is of the claim that was waiting",
-      approvals_match_claims(before, after),
-    )
-    proved require kept_as_claimed
-
-    kept_earned =
-      tx.keeps_rule("a fee is paid only as it was approved", fees_are_as_approved(before, after))
-    proved require kept_earned
-
-    kept_guaranteed = tx.keeps_rule(
-      "a new repair has its agreed guarantee, and money held for it",
-      guarantees_are_as_agreed(before, after, tx.now),
-    )
-    proved require kept_guaranteed
-
-    kept_share_held = tx.keeps_rule(
-      "a new repair holds the agreed share of its fee",
-      holds_are_as_agreed(before, after),
-    )
-    proved require kept_share_held
-
-    kept_reported = tx.keeps_rule(
-      "an approved job's report and its repair come together",
-      reports_make_repairs(before, after),
-    )
-    proved require kept_reported
-
-    kept_visit_covered = tx.keeps_rule(
-      "what's fixed on a return visit is under the failed repair's guarantee",
-      visits_are_guaranteed(before, after),
-    )
-    proved require kept_visit_covered
-
-    kept_inherited = tx.keeps_rule(
-      "a guarantee takes over only fixtures of the repair that it replaces",
-      only_replacements_inherit(before, after),
-    )
-    proved require kept_inherited
-
-    kept_paid_once = tx.keeps_rule(
-      "a report names no other fixture that's guaranteed or has its own job",
-      other_fixtures_are_not_paid_twice(before, after),
-    )
-    proved require kept_paid_once
-
-    kept_added_free = tx.keeps_rule(
-      "a return visit adds no fixture that's guaranteed or has its own job",
-      visits_add_free_fixtures(before, after),
-    )
-    proved require kept_added_free
-
-    kept_standing = tx.keeps_rule(
-      "a fee and its guarantee stand, and released money isn't taken back",
-      repairs_stand(before, after),
-    )
-    proved require kept_standing
-
-    kept_added = tx.keeps_rule(
-      "a guarantee loses no fixture, and gains only the one in its own return visit's report",
-      only_visits_add_fixtures(before, after),
-    )
-    proved require kept_added
-
-    kept_in_time =
-      tx.keeps_rule("held money isn't released early", releases_are_due(before, after, tx.now))
-    proved require kept_in_time
-
-    kept_seen_through = tx.keeps_rule(
-      "a repair's return stays open until that job is finished",
-      returns_stay_open(before, after),
-    )
-    proved require kept_seen_through
-
-    kept_held_up = tx.keeps_rule(
-      "a new return visit holds up its repair's money",
-      returns_hold_money(before, after),
-    )
-    proved require kept_held_up
-
-    kept_paid_up = tx.keeps_rule(
-      "a new return visit holds up no money that was due for release",
-      returns_leave_due_money(before, after, tx.now),
-    )
-    proved require kept_paid_up
-
-    kept_let_go = tx.keeps_rule(
-      "only its own unfinished return holds up a repair's money",
-      only_returns_hold_money(before, after),
-    )
-    proved require kept_let_go
-
-    // rules/trials.stet
-    kept_on_trial = tx.keeps_rule(
-      "a new repair is on trial for the agreed days",
-      trials_are_as_agreed(before, after, tx.now),
-    )
-    proved require kept_on_trial
-
-    kept_tried = tx.keeps_rule(
-      "a trial stands until it passes or its return is reported",
-      trials_stand(before, after, tx.now),
-    )
-    proved require kept_tried
-
-    kept_outlasting = tx.keeps_rule(
-      "a guarantee runs for 14 days after its return visit's report, or to that trial's end",
-      guarantees_outlast_visits(before, after, tx.now),
-    )
-    proved require kept_outlasting
-
-    kept_end = tx.keeps_rule(
-      "a guarantee is lengthened only for as long as its own return visit has to hold",
-      only_visits_lengthen_guarantees(before, after, tx.now),
-    )
-    proved require kept_end
-
-    kept_passed = tx.keeps_rule(
-      "a trial whose time is up passes before anything else happens to its repair",
-      due_trials_pass(before, after, tx.now),
-    )
-    proved require kept_passed
-
-    kept_counted = tx.keeps_rule(
-      "failed visits are counted until the repair passes a trial",
-      failed_visits_are_counted(before, after, tx.now),
-    )
-    proved require kept_counted
-
-    kept_confirmed = tx.keeps_rule(
-      "a complaint is confirmed only during its job's trial",
-      confirmations_are_in_time(before, after, tx.now),
-    )
-    proved require kept_confirmed
-
-    // rules/forfeits.stet
-    kept_held_first = tx.keeps_rule(
-      "a replacement is paid from held money before the society's",
-      held_money_goes_first(before, after, tx.now),
-    )
-    proved require kept_held_first
-
-    kept_failed_first = tx.keeps_rule(
-      "the failed repair's money is taken first",
-      failed_repair_goes_first(before, after),
-    )
-    proved require kept_failed_first
-
-    kept_from_refuser = tx.keeps_rule(
-      "only the refuser loses money, and none that's due for release",
-      only_refuser_forfeits(before, after, tx.now),
-    )
-    proved require kept_from_refuser
-
-    kept_in_order = tx.keeps_rule(
-      "other money is taken by the guarantee's end, and then the job's age",
-      forfeits_are_in_order(before, after, tx.now),
-    )
-    proved require kept_in_order
-
-    kept_refused = tx.keeps_rule(
-      "only a replacement recovers money, and a forfeit is final",
-      only_replacements_recover(before, after),
-    )
-    proved require kept_refused
-
-    kept_balanced = tx.keeps_rule(
-      "every forfeited rupee goes toward a replacement's fee",
-      forfeits_are_recovered(before, after),
-    )
-    proved require kept_balanced
-
-    // rules/history.stet
-    refuser_pays = refuser_pays_and_is_not_paid(before, after)
-    tx.guard_rule("whoever refused pays for the replacement, and isn't paid for it", refuser_pays)
-
-    is_own_addition = only_its_contractor_adds(before, after, tx.user_id)
-    tx.guard_rule("only its own contractor adds to a guarantee", is_own_addition)
-
-    // Only the tests that break a rule on purpose skip these, as package.stet makes sure.
-    if not tx.skips_proof {
-      proved require if before.is_sound() { after.is_sound() }
-      proved require if before.is_sound() { refuser_pays }
-      proved require if before.is_sound() { is_own_addition }
-      proved require if before.is_sound() { fees_cover_every_complaint(before, after) }
-      proved require if before.is_sound() { claimants_guaranteed_no_complaint(before, after) }
-      proved require if before.is_sound() { added_fixtures_earn_no_fee(before, after) }
-      proved require if before.is_sound() { unmended_repairs_release_nothing(before, after) }
-      proved require retrials_run_their_time(before, after, tx.now)
-    }
+    check_people(before, after, edit tx)
+    check_jobs(before, after, edit tx)
+    check_fees(before, after, edit tx)
+    check_trials(before, after, edit tx)
+    check_forfeits(before, after, edit tx)
+    check_history(before, after, edit tx)
   }
 }

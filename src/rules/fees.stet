@@ -1,6 +1,106 @@
 // How a fee is earned, held and released.
 part of state
 
+fn check_fees(before: State, after: State, edit tx: Tx) {
+  kept_on_terms = tx.keeps_rule(
+    "a claim is for an open job, on the society's terms",
+    claims_take_the_terms(before, after),
+  )
+  proved require kept_on_terms
+
+  kept_as_claimed = tx.keeps_rule(
+    "an approval is of the claim that was waiting",
+    approvals_match_claims(before, after),
+  )
+  proved require kept_as_claimed
+
+  kept_earned =
+    tx.keeps_rule("a fee is paid only as it was approved", fees_are_as_approved(before, after))
+  proved require kept_earned
+
+  kept_guaranteed = tx.keeps_rule(
+    "a new repair has its agreed guarantee, and money held for it",
+    guarantees_are_as_agreed(before, after, tx.now),
+  )
+  proved require kept_guaranteed
+
+  kept_share_held = tx.keeps_rule(
+    "a new repair holds the agreed share of its fee",
+    holds_are_as_agreed(before, after),
+  )
+  proved require kept_share_held
+
+  kept_reported = tx.keeps_rule(
+    "an approved job's report and its repair come together",
+    reports_make_repairs(before, after),
+  )
+  proved require kept_reported
+
+  kept_visit_covered = tx.keeps_rule(
+    "what's fixed on a return visit is under the failed repair's guarantee",
+    visits_are_guaranteed(before, after),
+  )
+  proved require kept_visit_covered
+
+  kept_inherited = tx.keeps_rule(
+    "a guarantee takes over only fixtures of the repair that it replaces",
+    only_replacements_inherit(before, after),
+  )
+  proved require kept_inherited
+
+  kept_paid_once = tx.keeps_rule(
+    "a report names no other fixture that's guaranteed or has its own job",
+    other_fixtures_are_not_paid_twice(before, after),
+  )
+  proved require kept_paid_once
+
+  kept_added_free = tx.keeps_rule(
+    "a return visit adds no fixture that's guaranteed or has its own job",
+    visits_add_free_fixtures(before, after),
+  )
+  proved require kept_added_free
+
+  kept_standing = tx.keeps_rule(
+    "a fee and its guarantee stand, and released money isn't taken back",
+    repairs_stand(before, after),
+  )
+  proved require kept_standing
+
+  kept_added = tx.keeps_rule(
+    "a guarantee loses no fixture, and gains only the one in its own return visit's report",
+    only_visits_add_fixtures(before, after),
+  )
+  proved require kept_added
+
+  kept_in_time =
+    tx.keeps_rule("held money isn't released early", releases_are_due(before, after, tx.now))
+  proved require kept_in_time
+
+  kept_seen_through = tx.keeps_rule(
+    "a repair's return stays open until that job is finished",
+    returns_stay_open(before, after),
+  )
+  proved require kept_seen_through
+
+  kept_held_up = tx.keeps_rule(
+    "a new return visit holds up its repair's money",
+    returns_hold_money(before, after),
+  )
+  proved require kept_held_up
+
+  kept_paid_up = tx.keeps_rule(
+    "a new return visit holds up no money that was due for release",
+    returns_leave_due_money(before, after, tx.now),
+  )
+  proved require kept_paid_up
+
+  kept_let_go = tx.keeps_rule(
+    "only its own unfinished return holds up a repair's money",
+    only_returns_hold_money(before, after),
+  )
+  proved require kept_let_go
+}
+
 // With the next two, this follows a quote from its claim, through its approval, to its repair.
 fn claims_take_the_terms(before: State, after: State) -> Bool {
   after.jobs.all_changes(before.jobs, (_, earlier, later) => {

@@ -1,6 +1,44 @@
 // How held money is forfeited.
 part of state
 
+fn check_forfeits(before: State, after: State, edit tx: Tx) {
+  kept_held_first = tx.keeps_rule(
+    "a replacement is paid from held money before the society's",
+    held_money_goes_first(before, after, tx.now),
+  )
+  proved require kept_held_first
+
+  kept_failed_first = tx.keeps_rule(
+    "the failed repair's money is taken first",
+    failed_repair_goes_first(before, after),
+  )
+  proved require kept_failed_first
+
+  kept_from_refuser = tx.keeps_rule(
+    "only the refuser loses money, and none that's due for release",
+    only_refuser_forfeits(before, after, tx.now),
+  )
+  proved require kept_from_refuser
+
+  kept_in_order = tx.keeps_rule(
+    "other money is taken by the guarantee's end, and then the job's age",
+    forfeits_are_in_order(before, after, tx.now),
+  )
+  proved require kept_in_order
+
+  kept_refused = tx.keeps_rule(
+    "only a replacement recovers money, and a forfeit is final",
+    only_replacements_recover(before, after),
+  )
+  proved require kept_refused
+
+  kept_balanced = tx.keeps_rule(
+    "every forfeited rupee goes toward a replacement's fee",
+    forfeits_are_recovered(before, after),
+  )
+  proved require kept_balanced
+}
+
 fn held_money_goes_first(before: State, after: State, now: Moment) -> Bool {
   all_replacements(before, after, (replacement, failed_id) => {
     replacement.payment.paid_by_society() == 0

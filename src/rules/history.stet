@@ -2,6 +2,26 @@
 // and these are the harms that no sequence of such steps may add up to.
 part of state
 
+fn check_history(before: State, after: State, edit tx: Tx) {
+  refuser_pays = refuser_pays_and_is_not_paid(before, after)
+  tx.guard_rule("whoever refused pays for the replacement, and isn't paid for it", refuser_pays)
+
+  is_own_addition = only_its_contractor_adds(before, after, tx.user_id)
+  tx.guard_rule("only its own contractor adds to a guarantee", is_own_addition)
+
+  // Only the tests that break a rule on purpose skip these, as package.stet makes sure.
+  if not tx.skips_proof {
+    proved require if before.is_sound() { after.is_sound() }
+    proved require if before.is_sound() { refuser_pays }
+    proved require if before.is_sound() { is_own_addition }
+    proved require if before.is_sound() { fees_cover_every_complaint(before, after) }
+    proved require if before.is_sound() { claimants_guaranteed_no_complaint(before, after) }
+    proved require if before.is_sound() { added_fixtures_earn_no_fee(before, after) }
+    proved require if before.is_sound() { unmended_repairs_release_nothing(before, after) }
+    proved require retrials_run_their_time(before, after, tx.now)
+  }
+}
+
 // This never runs. It's proved of a new board, and `State.rules` proves that each change keeps it.
 spec fn State.is_sound(self) -> Bool {
   @has_one_job_per_fault()

@@ -1,6 +1,70 @@
 // Where a complaint goes, and what may become of its job.
 part of state
 
+fn check_jobs(before: State, after: State, edit tx: Tx) {
+  kept_final = tx.keeps_rule("a finished job never changes", finished_jobs_are_final(before, after))
+  proved require kept_final
+
+  kept_dated =
+    tx.keeps_rule("a new job has the date that it was opened", jobs_open_now(before, after, tx.now))
+  proved require kept_dated
+
+  kept_sent_back = tx.keeps_rule(
+    "a guaranteed fault goes first to its contractor",
+    guarantees_are_honored(before, after, tx.now),
+  )
+  proved require kept_sent_back
+
+  kept_named = tx.keeps_rule(
+    "a new complaint names a fixture that its apartment shares",
+    complaints_name_their_fixtures(before, after),
+  )
+  proved require kept_named
+
+  kept_sent_once = tx.keeps_rule(
+    "only a new or corrected job is sent back",
+    only_new_or_corrected_jobs_are_sent_back(before, after),
+  )
+  proved require kept_sent_once
+
+  kept_one_job =
+    tx.keeps_rule("a leak that has a job gets no second one", leaks_get_one_job(before, after))
+  proved require kept_one_job
+
+  kept_unpaid = tx.keeps_rule("a return visit has no fee", return_visits_are_unpaid(before, after))
+  proved require kept_unpaid
+
+  kept_same_case = tx.keeps_rule(
+    "a job keeps its fixture, dates and failed repair, and its symptom unless it's paid",
+    jobs_keep_their_cases(before, after),
+  )
+  proved require kept_same_case
+
+  kept_the_rest = tx.keeps_rule(
+    "a correction changes no complaint, and no claim or repair unless it sends the job back",
+    corrections_change_nothing_else(before, after),
+  )
+  proved require kept_the_rest
+
+  kept_corrected_rightly = tx.keeps_rule(
+    "a corrected job goes back to whoever guaranteed its fault, and shares that with no other",
+    corrections_honor_guarantees(before, after, tx.now),
+  )
+  proved require kept_corrected_rightly
+
+  kept_first_symptom = tx.keeps_rule(
+    "a job has its first symptom while that differs from its symptom",
+    first_symptoms_are_kept(before, after),
+  )
+  proved require kept_first_symptom
+
+  kept_by_another = tx.keeps_rule(
+    "nobody claims a fee for a fault that they guaranteed",
+    guarantors_do_not_claim(before, after),
+  )
+  proved require kept_by_another
+}
+
 fn finished_jobs_are_final(before: State, after: State) -> Bool {
   after.jobs.all_old_rows(before.jobs, job => not job.is_finished())
 }
@@ -17,17 +81,6 @@ fn guarantees_are_honored(before: State, after: State, now: Moment) -> Bool {
       before.guarantees(job.fault, now).last() else return job.kind is :paid and job.stage is :open
 
     job.kind == :return_visit(id) and job.stage == :sent_back(repair.contractor)
-  })
-}
-
-// A leak may already have a job for this fixture, or for another that any repair of it covered.
-fn leaks_get_one_job(before: State, after: State) -> Bool {
-  all_new_jobs(before, after, (_, job) => {
-    before.job_under_way(job.fault) is none
-      and before.repairs
-        .all_with_key(it => it.fault, job.fault.key())
-        .to_list()
-        .all(((_, repair)) => repair.open_return is none)
   })
 }
 
@@ -51,6 +104,17 @@ fn is_corrected_to_return(earlier: Job, later: Job) -> Bool {
   earlier.kind is :paid
     and later.kind is :return_visit(_)
     and later.fault.symptom != earlier.fault.symptom
+}
+
+// A leak may already have a job for this fixture, or for another that any repair of it covered.
+fn leaks_get_one_job(before: State, after: State) -> Bool {
+  all_new_jobs(before, after, (_, job) => {
+    before.job_under_way(job.fault) is none
+      and before.repairs
+        .all_with_key(it => it.fault, job.fault.key())
+        .to_list()
+        .all(((_, repair)) => repair.open_return is none)
+  })
 }
 
 fn return_visits_are_unpaid(before: State, after: State) -> Bool {

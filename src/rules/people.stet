@@ -1,6 +1,80 @@
 // Who may change what.
 part of state
 
+fn check_people(before: State, after: State, edit tx: Tx) {
+  kept_appointed = tx.keeps_rule(
+    "only a treasurer changes someone else's role",
+    treasurer_gives_roles(before, after, tx.user_id),
+  )
+  proved require kept_appointed
+
+  kept_own_role =
+    tx.keeps_rule("nobody changes their own role", own_role_is_unchanged(before, after, tx))
+  proved require kept_own_role
+
+  kept_recorded = tx.keeps_rule(
+    "only a treasurer records fixtures",
+    treasurer_records_fixtures(before, after, tx.user_id),
+  )
+  proved require kept_recorded
+
+  kept_terms_set = tx.keeps_rule(
+    "only a treasurer sets the terms",
+    treasurer_sets_terms(before, after, tx.user_id),
+  )
+  proved require kept_terms_set
+
+  kept_approved =
+    tx.keeps_rule("only a treasurer approves a fee", treasurer_approves(before, after, tx.user_id))
+  proved require kept_approved
+
+  kept_canceled =
+    tx.keeps_rule("only a treasurer cancels a job", treasurer_cancels(before, after, tx.user_id))
+  proved require kept_canceled
+
+  kept_corrected = tx.keeps_rule(
+    "only a treasurer changes a job's symptom",
+    treasurer_corrects(before, after, tx.user_id),
+  )
+  proved require kept_corrected
+
+  kept_own_claim = tx.keeps_rule(
+    "a claim is made by its contractor, and dropped by them or a treasurer",
+    claims_are_their_own(before, after, tx.user_id),
+  )
+  proved require kept_own_claim
+
+  kept_own_report = tx.keeps_rule(
+    "only a job's contractor reports it",
+    reports_are_their_own(before, after, tx.user_id),
+  )
+  proved require kept_own_report
+
+  kept_own_refusal = tx.keeps_rule(
+    "a refusal is the contractor's own, or a treasurer's after 7 days or 2 failed visits",
+    refusals_are_real(before, after, tx.user_id, tx.now),
+  )
+  proved require kept_own_refusal
+
+  kept_opened = tx.keeps_rule(
+    "a job is opened by or for an apartment that shares its fixture",
+    residents_open_jobs(before, after, tx.user_id),
+  )
+  proved require kept_opened
+
+  kept_own_complaint = tx.keeps_rule(
+    "a complaint is its resident's or a treasurer's, and is only ever confirmed",
+    complaints_are_their_own(before, after, tx.user_id),
+  )
+  proved require kept_own_complaint
+
+  kept_not_reporter = tx.keeps_rule(
+    "nobody confirms a job that they reported",
+    reporters_do_not_confirm(before, after, tx.user_id),
+  )
+  proved require kept_not_reporter
+}
+
 fn State.is_treasurer(self, id: Str) -> Bool { @roles.get(id) is some(:treasurer) }
 
 fn State.is_contractor(self, id: Str) -> Bool { @roles.get(id) is some(:contractor) }
@@ -8,6 +82,12 @@ fn State.is_contractor(self, id: Str) -> Bool { @roles.get(id) is some(:contract
 fn treasurer_gives_roles(before: State, after: State, user_id: Str) -> Bool {
   after.roles.all_changes(before.roles, (id, _, _) => id == user_id or before.is_treasurer(user_id))
 }
+
+// The account library's role for a treasurer who is named in the server's settings. It only lets
+// her appoint herself as her account is made. From then on, `State.roles` decides.
+pub const founder = 1
+
+pub fn is_founding(tx: Tx) -> Bool { tx.role == founder and tx.caller_id == "" }
 
 fn own_role_is_unchanged(before: State, after: State, tx: Tx) -> Bool {
   is_founding(tx) or after.roles.get(tx.user_id) == before.roles.get(tx.user_id)

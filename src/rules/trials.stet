@@ -1,6 +1,50 @@
 // How a trial begins, passes and fails, and how long a return visit has to hold.
 part of state
 
+fn check_trials(before: State, after: State, edit tx: Tx) {
+  kept_on_trial = tx.keeps_rule(
+    "a new repair is on trial for the agreed days",
+    trials_are_as_agreed(before, after, tx.now),
+  )
+  proved require kept_on_trial
+
+  kept_tried = tx.keeps_rule(
+    "a trial stands until it passes or its return is reported",
+    trials_stand(before, after, tx.now),
+  )
+  proved require kept_tried
+
+  kept_outlasting = tx.keeps_rule(
+    "a guarantee runs for 14 days after its return visit's report, or to that trial's end",
+    guarantees_outlast_visits(before, after, tx.now),
+  )
+  proved require kept_outlasting
+
+  kept_end = tx.keeps_rule(
+    "a guarantee is lengthened only for as long as its own return visit has to hold",
+    only_visits_lengthen_guarantees(before, after, tx.now),
+  )
+  proved require kept_end
+
+  kept_passed = tx.keeps_rule(
+    "a trial whose time is up passes before anything else happens to its repair",
+    due_trials_pass(before, after, tx.now),
+  )
+  proved require kept_passed
+
+  kept_counted = tx.keeps_rule(
+    "failed visits are counted until the repair passes a trial",
+    failed_visits_are_counted(before, after, tx.now),
+  )
+  proved require kept_counted
+
+  kept_confirmed = tx.keeps_rule(
+    "a complaint is confirmed only during its job's trial",
+    confirmations_are_in_time(before, after, tx.now),
+  )
+  proved require kept_confirmed
+}
+
 fn trials_are_as_agreed(before: State, after: State, now: Moment) -> Bool {
   all_new_repairs(before, after, (id, repair) => {
     some(:approved(quote)) = before.jobs.get(id)?.stage else return false
