@@ -160,43 +160,28 @@ fn State.reported_returns(self, repair_id: Str) -> List<(Text, Job)> {
   @jobs.all_with_key(it => it.reported_for, repair_id).to_list()
 }
 
-// Whether a job's fault is already being dealt with, or may have been since the job opened.
-pub fn State.is_taken_up_since(self, fault: Fault, job_id: Str, opened_at: Moment) -> Bool {
-  claim result
-    == (@was_mended_after(fault, job_id, opened_at) or any id: Text {
-      @repairs.row(id) is some(repair) and repair.awaits_return(fault)
-    })
-
-  @repairs.all_with_key(it => it.fault, fault.key()).to_list().any(((id, repair)) => {
-    repair.open_return is not none
-      or repair.fixed_at > opened_at
-      or id > job_id
-      or @was_visited_after(id, job_id, opened_at)
-  })
-}
-
 // Whether a repair of the fault, or a return visit for one, was reported after a job opened. Ids
-// sort as their jobs' ages do, so a younger job's report counts even if the clock had stood still.
-pub spec fn State.was_mended_after(self, fault: Fault, job_id: Text, opened_at: Moment) -> Bool {
-  any id: Text {
-    @repairs.row(id) is some(repair)
+// sort as their jobs' ages do, so a greater id means a younger job. Its report must have come
+// after, even if a clock that stood still or was set back says otherwise.
+pub fn State.was_mended_since(self, fault: Fault, job_id: Str, opened_at: Moment) -> Bool {
+  claim result == any repair_id: Text {
+    @repairs.row(repair_id) is some(repair)
       and repair.is_for(fault)
-      and (repair.fixed_at > opened_at or id > job_id or @was_visited_after(id, job_id, opened_at))
-  }
-}
-
-fn State.was_visited_after(self, repair_id: Str, job_id: Str, opened_at: Moment) -> Bool {
-  claim result == any id: Text {
-    @jobs.row(id) is some(job)
-      and job.kind == :return_visit(repair_id)
-      and job.stage is :fixed(report)
-      and (report.made_at > opened_at or id > job_id)
+      and (repair.fixed_at > opened_at or repair_id > job_id or any visit_id: Text {
+        @jobs.row(visit_id) is some(visit)
+          and visit.kind == :return_visit(repair_id)
+          and visit.stage is :fixed(report)
+          and (report.made_at > opened_at or visit_id > job_id)
+      })
   }
 
-  @reported_returns(repair_id).any(((id, job)) => {
-    job.kind is :return_visit(_)
-      and job.stage is :fixed(report)
-      and (report.made_at > opened_at or id > job_id)
+  @repairs.all_with_key(it => it.fault, fault.key()).to_list().any(((repair_id, repair)) => {
+    if repair.fixed_at > opened_at or repair_id > job_id { return true }
+    @reported_returns(repair_id).any(((visit_id, visit)) => {
+      visit.kind is :return_visit(_)
+        and visit.stage is :fixed(report)
+        and (report.made_at > opened_at or visit_id > job_id)
+    })
   })
 }
 

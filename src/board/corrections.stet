@@ -49,14 +49,16 @@ pub fn correct(edit state: State, id: Str, symptom: Symptom, now: Moment) {
     )
   }
 
-  if state.repair_to_blame(job.fault, job.opened_at) is some((failed_id, failed)) {
-    if state.is_taken_up_since(job.fault, id, job.opened_at) {
-      fail error.conflict(
-        "that fault awaits a return, or was mended after this job opened, so cancel this job",
-        code: "guaranteed",
-      )
-    }
+  guarantees = state.guarantees(job.fault, job.opened_at)
+  if state.awaiting_return(job.fault) is not none
+      or (guarantees.size > 0 and state.was_mended_since(job.fault, id, job.opened_at)) {
+    fail error.conflict(
+      "that fault awaits a return, or was mended after this job opened, so cancel this job",
+      code: "guaranteed",
+    )
+  }
 
+  if guarantees.last() is some((failed_id, failed)) {
     job.send_back(failed_id, failed.contractor, now)
 
     // The return mustn't hold up money that was due before it.
@@ -80,7 +82,17 @@ spec fn may_correct_to(state: State, fault: Fault, job_id: Text, opened_at: Mome
     state.repairs.row(id) is some(repair) and repair.covers(fault, opened_at)
   }
 
-  not (has_own_job
-    or awaits_return
-    or (is_guaranteed and state.was_mended_after(fault, job_id, opened_at)))
+  // A job with a greater id is younger, so its report came later whatever the clock said.
+  was_mended = any id: Text {
+    state.repairs.row(id) is some(repair)
+      and repair.is_for(fault)
+      and (repair.fixed_at > opened_at or id > job_id or any visit_id: Text {
+        state.jobs.row(visit_id) is some(visit)
+          and visit.kind == :return_visit(id)
+          and visit.stage is :fixed(report)
+          and (report.made_at > opened_at or visit_id > job_id)
+      })
+  }
+
+  not (has_own_job or awaits_return or (is_guaranteed and was_mended))
 }

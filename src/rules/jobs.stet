@@ -150,8 +150,9 @@ fn corrections_change_nothing_else(before: State, after: State) -> Bool {
 fn corrections_honor_guarantees(before: State, after: State, now: Moment) -> Bool {
   all_corrections(before, after, (job_id, _, job) => {
     if before.job_under_way(job.fault) is not none { return false }
-    (id, repair) = before.repair_to_blame(job.fault, job.opened_at) else return job.kind is :paid
-    not before.is_taken_up_since(job.fault, job_id, job.opened_at)
+    if before.awaiting_return(job.fault) is not none { return false }
+    (id, repair) = before.guarantees(job.fault, job.opened_at).last() else return job.kind is :paid
+    not before.was_mended_since(job.fault, job_id, job.opened_at)
       and job.kind == :return_visit(id)
       and job.stage == :sent_back(repair.contractor)
       and job.sent_back_at == now
