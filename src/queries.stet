@@ -146,7 +146,7 @@ pub fn State.forfeitable(self, contractor: Str, now: Moment) -> List<(Text, Repa
 }
 
 // The return visits and replacements that have been reported for a repair, with their ids.
-fn State.reported_returns(self, repair_id: Str) -> List<(Text, Job)> {
+pub fn State.reported_returns(self, repair_id: Str) -> List<(Text, Job)> {
   claim every (id, job) in result {
     @jobs.row(id) == job and job.stage is :fixed(_) and job.failed_repair() == repair_id
   }
@@ -199,36 +199,4 @@ pub fn State.is_confirmed_by_all(self, job_id: Str) -> Bool {
   }
 
   true
-}
-
-// Whether the repair's latest trial has failed, even if a replacement's report has since ended it.
-pub fn State.has_failed_last_trial(self, id: Str) -> Bool {
-  repair = @repair(id)
-  if repair.trial is not none { return repair.open_return is not none }
-  repair.trial_days > 0
-    and (repair.earlier_failed_visits > 0
-      or @was_replaced_on_first_trial(id, ends: repair.fixed_at + 24h * repair.trial_days))
-}
-
-// Whether a replacement ended the repair's first trial, and no visit has begun another. The repair
-// keeps no record of that, so this goes by its jobs.
-fn State.was_replaced_on_first_trial(self, id: Str, ends: Moment) -> Bool {
-  claim result
-    == (not @is_confirmed_by_all(id)
-      and (every job_id: Text {
-        not (@jobs.row(job_id) is some(job)
-          and job.kind == :return_visit(id)
-          and job.stage is :fixed(_))
-      })
-      and any job_id: Text {
-        @jobs.row(job_id) is some(job)
-          and job.failed_repair() == id
-          and job.stage is :fixed(_)
-          and job.called_back_at() < ends
-      })
-
-  returns = @reported_returns(id)
-  returns.all(((_, job)) => job.kind is :replacement(_, _))
-    and returns.any(((_, job)) => job.called_back_at() < ends)
-    and not @is_confirmed_by_all(id)
 }

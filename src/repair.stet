@@ -2,6 +2,7 @@
 import ./building { Fault }
 import ./job { Quote, TrialDays }
 import ./money { Payment, Rupees }
+import ./state { State }
 
 // The time after a report in which a repair has to hold.
 pub data Trial {
@@ -157,6 +158,45 @@ pub fn Repair.failed_visits(self) -> Int {
 pub fn Repair.end_failed_trial(edit self) {
   @earlier_failed_visits = @failed_visits()
   @trial = none
+}
+
+// Whether the latest trial has failed, even if a replacement's report has since ended it. `id` is
+// the repair's.
+pub fn Repair.has_failed_last_trial(self, id: Str, state: State) -> Bool {
+  claim result
+    == if @trial is not none {
+      @open_return is not none
+    } else {
+      @trial_days > 0
+        and (@earlier_failed_visits > 0
+          or (not state.is_confirmed_by_all(id)
+            and (every job_id: Text {
+              not (state.jobs.row(job_id) is some(job)
+                and job.kind == :return_visit(id)
+                and job.stage is :fixed(_))
+            })
+            and any job_id: Text {
+              state.jobs.row(job_id) is some(job)
+                and job.failed_repair() == id
+                and job.stage is :fixed(_)
+                and job.called_back_at() < @fixed_at + 24h * @trial_days
+            }))
+    }
+
+  if @trial is not none { return @open_return is not none }
+  if @trial_days == 0 { return false }
+
+  // The latest trial has passed, or it failed and a replacement ended it. Passing sets the count to
+  // 0, so any other count means that it failed.
+  if @earlier_failed_visits > 0 { return true }
+
+  // The count leaves out the first trial, so only the jobs can tell whether a replacement ended
+  // that. It did if no visit has begun another, and a return came before it could pass.
+  first_trial_ends = @fixed_at + 24h * @trial_days
+  returns = state.reported_returns(id)
+  returns.all(((_, job)) => job.kind is :replacement(_, _))
+    and returns.any(((_, job)) => job.called_back_at() < first_trial_ends)
+    and not state.is_confirmed_by_all(id)
 }
 
 const days_without_trial = 14

@@ -74,7 +74,7 @@ fn finish_visit(edit state: State, id: Str, visit: Job, failed_id: Str, report: 
     failed.added_fixtures.push(report.fixture)
   }
 
-  follows_failure = state.has_failed_last_trial(failed_id)
+  follows_failure = failed.has_failed_last_trial(failed_id, state)
   failed.end_failed_trial()
   failed.record_visit(id, report.made_at, follows_failure)
   failed.stop_waiting_for(id)

@@ -204,7 +204,7 @@ spec fn unmended_repairs_release_nothing(before: State, after: State) -> Bool {
 }
 
 // Whoever confirms, a trial that takes a failed one's place frees nothing until its time is up.
-// This doesn't ask `State.has_failed_last_trial`, which the code and the other rules share.
+// This doesn't ask `Repair.has_failed_last_trial`, which the code and the other rules share.
 spec fn retrials_run_their_time(before: State, after: State, now: Moment) -> Bool {
   every id: Text {
     if before.repairs.row(id) is some(earlier)

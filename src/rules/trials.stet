@@ -65,7 +65,7 @@ fn trials_stand(before: State, after: State, now: Moment) -> Bool {
       return later.trial == Trial {
         ends: now + 24h * earlier.trial_days,
         visit: earlier.open_return,
-        follows_failure: before.has_failed_last_trial(id),
+        follows_failure: earlier.has_failed_last_trial(id, before),
       }
     }
 
