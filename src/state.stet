@@ -1,6 +1,6 @@
-// The stored data, and the rules that every change to it has to pass. Each file in rules/ begins by
-// listing its rules, and then has a function for each.
-part queries
+// The stored data, and the rules that every change to it has to pass. Each file of rules begins by
+// listing them, and then has a function for each.
+part queries, rules/changes
 part rules/fees, rules/forfeits, rules/history, rules/jobs, rules/people, rules/trials
 
 import json { Json }

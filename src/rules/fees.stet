@@ -149,7 +149,7 @@ fn holds_are_as_agreed(before: State, after: State) -> Bool {
 
 // Work is never closed unpaid, and the guarantee covers the fixture that the report names.
 fn reports_make_repairs(before: State, after: State) -> Bool {
-  is_paid = all_steps(before, after, (id, earlier, later) => {
+  is_paid = all_edited_jobs(before, after, (id, earlier, later) => {
     (:approved(_), :fixed(_)) = (earlier.stage, later.stage) else return true
     after.repairs.has(id) and not before.repairs.has(id)
   })
@@ -200,7 +200,7 @@ fn visits_add_free_fixtures(before: State, after: State) -> Bool {
 }
 
 fn repairs_stand(before: State, after: State) -> Bool {
-  all_edits(before, after, (_, earlier, later) => {
+  all_edited_repairs(before, after, (_, earlier, later) => {
     later.contractor == earlier.contractor
       and later.fault == earlier.fault
       and later.fixed_fixture == earlier.fixed_fixture
@@ -231,7 +231,7 @@ fn only_visits_add_fixtures(before: State, after: State) -> Bool {
 }
 
 fn releases_are_due(before: State, after: State, now: Moment) -> Bool {
-  all_edits(before, after, (id, earlier, later) => {
+  all_edited_repairs(before, after, (id, earlier, later) => {
     later.payment.released == earlier.payment.released
       or (now >= earlier.guarantee_ends and earlier.open_return is none)
       or (is_passed(after, id, earlier, later, now)
@@ -240,7 +240,7 @@ fn releases_are_due(before: State, after: State, now: Moment) -> Bool {
 }
 
 fn returns_stay_open(before: State, after: State) -> Bool {
-  all_edits(before, after, (_, earlier, later) => {
+  all_edited_repairs(before, after, (_, earlier, later) => {
     id = earlier.open_return else return true
     later.open_return == id or (after.jobs.get(id) is some(job) and job.is_finished())
   })
@@ -256,7 +256,7 @@ fn returns_hold_money(before: State, after: State) -> Bool {
 
 // A correction can send a contractor back after the guarantee's end, and the release may be late.
 fn returns_leave_due_money(before: State, after: State, now: Moment) -> Bool {
-  all_edits(before, after, (_, earlier, later) => {
+  all_edited_repairs(before, after, (_, earlier, later) => {
     if earlier.open_return is not none or later.open_return is none { return true }
     now < earlier.guarantee_ends or later.payment.held == 0
   })
@@ -264,7 +264,7 @@ fn returns_leave_due_money(before: State, after: State, now: Moment) -> Bool {
 
 // Without this, the society could keep the money for ever, waiting for a job that's over.
 fn only_returns_hold_money(before: State, after: State) -> Bool {
-  is_let_go = all_steps(before, after, (id, _, job) => {
+  is_let_go = all_edited_jobs(before, after, (id, _, job) => {
     failed_id = job.failed_repair() else return true
     not job.is_finished() or after.repair(failed_id).open_return != id
   })
@@ -275,36 +275,5 @@ fn only_returns_hold_money(before: State, after: State) -> Bool {
       or (after.jobs.get(id) is some(job)
         and job.failed_repair() == failed_id
         and not job.is_finished())
-  })
-}
-
-// Whether each new repair passes `rule`, which also gets its id.
-inline fn all_new_repairs(before: State, after: State, rule: fn(Str, Repair) -> Bool) -> Bool {
-  after.repairs.all_changes(before.repairs, (id, old_row, new_row) => {
-    (none, some(repair)) = (old_row, new_row) else return true
-    rule(id, repair)
-  })
-}
-
-// Whether no repair was removed, and each one that was edited passes `rule`, which also gets its
-// id.
-inline fn all_edits(before: State, after: State, rule: fn(Str, Repair, Repair) -> Bool) -> Bool {
-  after.repairs.all_changes(before.repairs, (id, old_row, new_row) => {
-    earlier = old_row else return true
-    new_row is some(later) and rule(id, earlier, later)
-  })
-}
-
-// Whether each new report of a return visit passes `rule`, which also gets the failed repair's id
-// and the visit.
-inline fn all_visit_reports(
-  before: State,
-  after: State,
-  rule: fn(Str, Job, Report) -> Bool,
-) -> Bool {
-  all_steps(before, after, (_, earlier, later) => {
-    (:return_visit(failed_id), :sent_back(_), :fixed(report)) =
-      (earlier.kind, earlier.stage, later.stage) else return true
-    rule(failed_id, earlier, report)
   })
 }

@@ -60,7 +60,7 @@ fn forfeits_are_in_order(before: State, after: State, now: Moment) -> Bool {
   all_replacements(before, after, (_, failed_id) => {
     refuser = before.repair(failed_id).contractor
     (next_id, next) = next_in_line(before, after, refuser, now) else return true
-    all_edits(before, after, (id, earlier, later) => {
+    all_edited_repairs(before, after, (id, earlier, later) => {
       later.payment.forfeited == earlier.payment.forfeited
         or id == failed_id
         or (earlier.guarantee_ends, id) <= (next.guarantee_ends, next_id[..])
@@ -94,7 +94,7 @@ fn next_in_line(before: State, after: State, refuser: Str, now: Moment) -> (Text
 fn only_refuser_forfeits(before: State, after: State, now: Moment) -> Bool {
   all_replacements(before, after, (_, failed_id) => {
     refuser = before.repair(failed_id).contractor
-    all_edits(before, after, (_, earlier, later) => {
+    all_edited_repairs(before, after, (_, earlier, later) => {
       later.payment.forfeited == earlier.payment.forfeited
         or (earlier.contractor == refuser and earlier.is_forfeitable(now))
     })
@@ -112,12 +112,4 @@ fn only_replacements_recover(before: State, after: State) -> Bool {
 
 fn forfeits_are_recovered(before: State, after: State) -> Bool {
   after.repairs.total_change(before.repairs, net_forfeit) == 0
-}
-
-// Whether each new repair that replaces a failed one passes `rule`, which also gets that one's id.
-inline fn all_replacements(before: State, after: State, rule: fn(Repair, Str) -> Bool) -> Bool {
-  all_new_repairs(before, after, (id, replacement) => {
-    some(:replacement(failed_id, _)) = before.jobs.get(id)?.kind else return true
-    rule(replacement, failed_id)
-  })
 }

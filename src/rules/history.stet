@@ -129,7 +129,7 @@ fn refuser_pays_and_is_not_paid(before: State, after: State) -> Bool {
   all_new_repairs(before, after, (id, replacement) => {
     some(:replacement(_, refusal)) = before.jobs.get(id)?.kind else return true
     replacement.contractor != refusal.contractor
-      and all_edits(before, after, (_, earlier, later) => {
+      and all_edited_repairs(before, after, (_, earlier, later) => {
         later.payment.forfeited == earlier.payment.forfeited
           or earlier.contractor == refusal.contractor
       })
@@ -138,7 +138,7 @@ fn refuser_pays_and_is_not_paid(before: State, after: State) -> Bool {
 
 // The code lets whoever was sent back report. This goes by whose guarantee it is.
 fn only_its_contractor_adds(before: State, after: State, user_id: Str) -> Bool {
-  all_edits(before, after, (_, earlier, later) => {
+  all_edited_repairs(before, after, (_, earlier, later) => {
     later.added_fixtures == earlier.added_fixtures or earlier.contractor == user_id
   })
 }

@@ -95,7 +95,7 @@ fn complaints_name_their_fixtures(before: State, after: State) -> Bool {
 }
 
 fn only_new_or_corrected_jobs_are_sent_back(before: State, after: State) -> Bool {
-  all_steps(before, after, (_, earlier, later) => {
+  all_edited_jobs(before, after, (_, earlier, later) => {
     later.stage is not :sent_back(_) or is_corrected_to_return(earlier, later)
   })
 }
@@ -161,7 +161,7 @@ fn corrections_honor_guarantees(before: State, after: State, now: Moment) -> Boo
 
 fn first_symptoms_are_kept(before: State, after: State) -> Bool {
   all_new_jobs(before, after, (_, job) => job.first_symptom is none)
-    and all_steps(before, after, (_, earlier, later) => {
+    and all_edited_jobs(before, after, (_, earlier, later) => {
       if later.fault == earlier.fault { return later.first_symptom == earlier.first_symptom }
       later.first_symptom != later.fault.symptom
         and (later.first_symptom else later.fault.symptom)
@@ -173,28 +173,5 @@ fn guarantors_do_not_claim(before: State, after: State) -> Bool {
   after.jobs.all_changes(before.jobs, (_, _, later) => {
     job = later else return true
     not (job.stage is :claimed(quote) and before.is_guarantor(quote.contractor, job))
-  })
-}
-
-// Whether each new job passes `rule`, which also gets its id.
-inline fn all_new_jobs(before: State, after: State, rule: fn(Str, Job) -> Bool) -> Bool {
-  after.jobs.all_changes(before.jobs, (id, old_row, new_row) => {
-    (none, some(job)) = (old_row, new_row) else return true
-    rule(id, job)
-  })
-}
-
-// Whether each job that was edited passes `rule`, which also gets its id.
-inline fn all_steps(before: State, after: State, rule: fn(Str, Job, Job) -> Bool) -> Bool {
-  after.jobs.all_changes(before.jobs, (id, old_row, new_row) => {
-    (some(earlier), some(later)) = (old_row, new_row) else return true
-    rule(id, earlier, later)
-  })
-}
-
-// Whether each job whose symptom was changed passes `rule`, which also gets its id.
-inline fn all_corrections(before: State, after: State, rule: fn(Str, Job, Job) -> Bool) -> Bool {
-  all_steps(before, after, (id, earlier, later) => {
-    later.fault.symptom == earlier.fault.symptom or rule(id, earlier, later)
   })
 }

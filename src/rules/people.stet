@@ -108,7 +108,7 @@ fn treasurer_approves(before: State, after: State, user_id: Str) -> Bool {
 }
 
 fn treasurer_cancels(before: State, after: State, user_id: Str) -> Bool {
-  all_steps(before, after, (_, _, later) => {
+  all_edited_jobs(before, after, (_, _, later) => {
     later.stage is not :canceled(_) or before.is_treasurer(user_id)
   })
 }
@@ -118,7 +118,7 @@ fn treasurer_corrects(before: State, after: State, user_id: Str) -> Bool {
 }
 
 fn claims_are_their_own(before: State, after: State, user_id: Str) -> Bool {
-  all_steps(before, after, (_, earlier, later) => match (earlier.stage, later.stage) {
+  all_edited_jobs(before, after, (_, earlier, later) => match (earlier.stage, later.stage) {
     (_, :claimed(quote)) => later.stage == earlier.stage
       or (quote.contractor == user_id and before.is_contractor(user_id))
     (:claimed(quote) | :approved(quote), :open) =>
@@ -128,7 +128,7 @@ fn claims_are_their_own(before: State, after: State, user_id: Str) -> Bool {
 }
 
 fn reports_are_their_own(before: State, after: State, user_id: Str) -> Bool {
-  all_steps(before, after, (_, earlier, later) => {
+  all_edited_jobs(before, after, (_, earlier, later) => {
     :fixed(report) = later.stage else return true
     is_theirs = earlier.stage == :sent_back(user_id)
       or (earlier.stage is :approved(quote) and quote.contractor == user_id)
@@ -139,7 +139,7 @@ fn reports_are_their_own(before: State, after: State, user_id: Str) -> Bool {
 // A refusal puts all of a contractor's held money at stake. Apart from a correction, it's the only
 // way that a job's kind changes, and its record stays as it was made.
 fn refusals_are_real(before: State, after: State, user_id: Str, now: Moment) -> Bool {
-  all_steps(before, after, (_, earlier, later) => {
+  all_edited_jobs(before, after, (_, earlier, later) => {
     if later.kind == earlier.kind or is_corrected_to_return(earlier, later) { return true }
     (:return_visit(failed_id), :sent_back(contractor), :replacement(_, refusal)) =
       (earlier.kind, earlier.stage, later.kind) else return false

@@ -60,7 +60,7 @@ fn trials_are_as_agreed(before: State, after: State, now: Moment) -> Bool {
 }
 
 fn trials_stand(before: State, after: State, now: Moment) -> Bool {
-  all_edits(before, after, (id, earlier, later) => {
+  all_edited_repairs(before, after, (id, earlier, later) => {
     if earlier.trial_days > 0 and is_visited(after, earlier, later) {
       return later.trial == Trial {
         ends: now + 24h * earlier.trial_days,
@@ -89,7 +89,7 @@ fn time_to_hold(repair: Repair) -> Duration {
 // `guarantees_outlast_visits` says how long a guarantee has to run, and this is the most that it
 // may.
 fn only_visits_lengthen_guarantees(before: State, after: State, now: Moment) -> Bool {
-  all_edits(before, after, (_, earlier, later) => {
+  all_edited_repairs(before, after, (_, earlier, later) => {
     later.guarantee_ends == earlier.guarantee_ends
       or (is_visited(after, earlier, later) and later.guarantee_ends == now + time_to_hold(earlier))
   })
@@ -97,7 +97,7 @@ fn only_visits_lengthen_guarantees(before: State, after: State, now: Moment) -> 
 
 // Otherwise a late release could let a return visit fail it, or a replacement take its money.
 fn due_trials_pass(before: State, after: State, now: Moment) -> Bool {
-  all_edits(before, after, (id, earlier, later) => {
+  all_edited_repairs(before, after, (id, earlier, later) => {
     trial = earlier.trial else return true
     now < trial.ends
       or has_failed(after, earlier, later)
@@ -107,7 +107,7 @@ fn due_trials_pass(before: State, after: State, now: Moment) -> Bool {
 
 // The code works the count out from the trial. This goes by what has just happened.
 fn failed_visits_are_counted(before: State, after: State, now: Moment) -> Bool {
-  all_edits(before, after, (id, earlier, later) => {
+  all_edited_repairs(before, after, (id, earlier, later) => {
     if is_passed(after, id, earlier, later, now) { return later.failed_visits() == 0 }
     change = later.failed_visits() - earlier.failed_visits()
     if earlier.trial?.visit is none { return change == 0 }
@@ -159,11 +159,4 @@ fn is_passed(after: State, id: Str, earlier: Repair, later: Repair, now: Moment)
 
 fn released_by_passing(repair: Repair) -> Int {
   repair.payment.released + max(repair.payment.held - repair.held_after_trial, 0)
-}
-
-// Whether each new confirmation passes `rule`, which gets its job's id and its time.
-inline fn all_confirmations(before: State, after: State, rule: fn(Str, Moment) -> Bool) -> Bool {
-  after.complaints.all_changes(before.complaints, ((job_id, _), _, later) => {
-    rule(job_id, later?.confirmed_at else return true)
-  })
 }
