@@ -1,7 +1,8 @@
 // The stored data, and the rules that every change to it has to pass. Each file of rules begins by
 // listing them, and then has a function for each.
 part queries, rules/changes
-part rules/fees, rules/forfeits, rules/history, rules/jobs, rules/people, rules/trials
+part rules/people, rules/jobs, rules/fees, rules/coverage, rules/returns
+part rules/trials, rules/forfeits, rules/history
 
 import json { Json }
 import server/saved_state { Tx }
@@ -90,6 +91,8 @@ pub State is saved_state.Stored {
     check_people(before, after, edit tx)
     check_jobs(before, after, edit tx)
     check_fees(before, after, edit tx)
+    check_coverage(before, after, edit tx)
+    check_returns(before, after, edit tx)
     check_trials(before, after, edit tx)
     check_forfeits(before, after, edit tx)
     check_history(before, after, edit tx)
