@@ -114,7 +114,7 @@ pub fn refuse(edit state: State, id: Str, recorded_by: Str, reason: Remark, now:
       and job.kind is :return_visit(repair_id)
       and job.stage is :sent_back(whose)
       and (whose == recorded_by
-        or now >= job.called_back_at() + 168h
+        or now >= job.when_sent_back() + 168h
         or ((old state).repairs.row(repair_id) is some(failed) and failed.failed_visits() >= 2)))
 
   failed_id = error.found(state.jobs.get(id)).failed_repair()

@@ -496,9 +496,9 @@ test "a trial passes early only if the one before it didn't fail" (
 
 // Where a complaint would go, if it were made now.
 fn job_if_complained(state: State, fault: Fault, now: Moment) -> (Text, Job) {
-  var trial = copy state
-  id = job_for(edit trial, fault, "trial", now)
-  (id, trial.jobs.get(id) else panic("a complaint has a job"))
+  var scratch = copy state
+  id = job_for(edit scratch, fault, "new", now)
+  (id, scratch.jobs.get(id) else panic("a complaint has a job"))
 }
 
 // `take_step` seldom has one leak's replacement fail while its first repair is still guaranteed.
@@ -556,7 +556,7 @@ test "a misnamed complaint that's corrected goes where the right name would have
       if state.jobs.has(id) { continue }
       var board = copy state
       misnamed = noise(edit board, place.name, now)
-      expect try_leak(edit board, misnamed, now + 24h * Int(days_later)) is none
+      expect try_correcting_to_leak(edit board, misnamed, now + 24h * Int(days_later)) is none
       expect board.jobs.get(misnamed)?.kind == rightly_named.kind
       expect board.jobs.get(misnamed)?.stage == rightly_named.stage
     }
@@ -722,7 +722,7 @@ test "a replacement doesn't take over a fixture that has its own job" {
   report = Report { contractor: "ravi", fixture: "stack", work: "Sealed", made_at: on_day(0) }
   expect try_paid_work(edit state, first, 5000, report)
 
-  // It takes a clock that's set back, or an earlier release, to have both jobs at once.
+  // Setting the clock back gives both jobs at once. So can a late correction or an earlier release.
   own_job = leak(edit state, "stack", on_day(30))
   refuse_leak(edit state, "wall", on_day(29))
   replacement = fix_leak(edit state, "wall", :salim, 3000, on_day(29))
@@ -905,7 +905,7 @@ test "a guarantee isn't lengthened over a paid job for one of its fixtures" {
   state.terms.trial_days = each(14, 0)
   repair = repair_wall_and_stack(edit state)
 
-  // It takes a clock that's set back to have both jobs at once.
+  // Setting the clock back gives both jobs at once. So can a late correction or an earlier release.
   paid = leak(edit state, "stack", on_day(180))
   visit = leak(edit state, "wall", on_day(179))
   _ = leak(edit state, "roof", on_day(180))
@@ -945,8 +945,8 @@ fn noise(edit state: State, pipe: Str, now: Moment) -> Text {
   job_for(edit state, Fault { fixture: pipe, symptom: :noise }, key(state.jobs.size()), now)
 }
 
-// Corrects the job to a leak, and returns the code of any refusal.
-fn try_leak(edit state: State, id: Str, now: Moment) -> Text? {
+// Returns the code of any refusal.
+fn try_correcting_to_leak(edit state: State, id: Str, now: Moment) -> Text? {
   error_code(() => correct(edit state, id, :leak, now))
 }
 
@@ -955,7 +955,7 @@ test "a corrected job stays paid if the guarantee ended at the very moment that 
   var state = board_with_trials()
   repair = repair_wall_and_stack(edit state)
   id = noise(edit state, each("wall", "stack"), opened)
-  expect try_leak(edit state, id, on_day(181)) is none
+  expect try_correcting_to_leak(edit state, id, on_day(181)) is none
   expect state.jobs.get(id)?.kind
     == some(if is_covered { Kind.return_visit(repair) } else { :paid })
 }
@@ -970,7 +970,7 @@ test "a correction holds up no money from the very moment that it's due, though 
   var state = board_with_trials()
   repair = repair_wall_and_stack(edit state)
   id = noise(edit state, "stack", on_day(13))
-  expect try_leak(edit state, id, now) is none
+  expect try_correcting_to_leak(edit state, id, now) is none
   expect fee_parts(state, repair) == parts
   release_if_due(edit state, repair, on_day(200))
   expect fee_parts(state, repair) == parts
@@ -981,7 +981,7 @@ test "of two guarantees, a correction sends back the later repair's contractor" 
   _ = store_repair(edit state, :ravi, on_day(0))
   salims = store_repair(edit state, :salim, on_day(1))
   id = noise(edit state, "stack", on_day(2))
-  expect try_leak(edit state, id, on_day(40)) is none
+  expect try_correcting_to_leak(edit state, id, on_day(40)) is none
   expect state.jobs.get(id)?.failed_repair() == salims
 }
 
@@ -991,7 +991,7 @@ test "a job isn't corrected to a symptom that was repaired after it opened" {
 
   // The clock may have moved on, stood still or been set back.
   _ = fix_leak(edit state, "stack", :ravi, 5000, on_day(each(6, 5, 4)))
-  expect try_leak(edit state, id, on_day(6)) == "guaranteed"
+  expect try_correcting_to_leak(edit state, id, on_day(6)) == "guaranteed"
 }
 
 test "a job isn't corrected to a symptom whose repair had a visit since, for any fixture" {
@@ -1001,7 +1001,7 @@ test "a job isn't corrected to a symptom whose repair had a visit since, for any
   visit = leak(edit state, "wall", on_day(9))
   id = noise(edit state, "stack", on_day(10))
   finish(edit state, visit, fixing("wall", reported))
-  expect try_leak(edit state, id, on_day(11)) == code
+  expect try_correcting_to_leak(edit state, id, on_day(11)) == code
 }
 
 test "a job isn't corrected to a symptom whose repair awaits a return past its guarantee" {
@@ -1010,10 +1010,10 @@ test "a job isn't corrected to a symptom whose repair awaits a return past its g
   visit = leak(edit state, "wall", on_day(179))
   (in_wall, in_stack) =
     (noise(edit state, "wall", on_day(185)), noise(edit state, "stack", on_day(185)))
-  expect try_leak(edit state, in_wall, on_day(185)) == "other_job"
-  expect try_leak(edit state, in_stack, on_day(185)) == "guaranteed"
+  expect try_correcting_to_leak(edit state, in_wall, on_day(185)) == "other_job"
+  expect try_correcting_to_leak(edit state, in_stack, on_day(185)) == "guaranteed"
   cancel(edit state, visit, "It's dry", on_day(185))
-  expect try_leak(edit state, in_stack, on_day(185)) is none
+  expect try_correcting_to_leak(edit state, in_stack, on_day(185)) is none
 }
 
 test "a late correction's visit waits for a paid job in the repair's other fixture to be canceled" {
@@ -1021,7 +1021,7 @@ test "a late correction's visit waits for a paid job in the repair's other fixtu
   repair = repair_wall_and_stack(edit state)
   visit = noise(edit state, "stack", on_day(29))
   paid = leak(edit state, "wall", on_day(30))
-  expect try_leak(edit state, visit, on_day(31)) is none
+  expect try_correcting_to_leak(edit state, visit, on_day(31)) is none
   expect try_report(edit state, visit, fixing("stack", on_day(32))) == "other_job"
   cancel(edit state, paid, "It's Ravi's to fix", on_day(32))
   expect leak(edit state, "wall", on_day(32)) == visit
@@ -1056,7 +1056,7 @@ test "a paid job that a late correction leaves beside its visit buys a guarantee
   _ = repair_wall_and_stack(edit state)
   visit = noise(edit state, "stack", on_day(29))
   paid = leak(edit state, "wall", on_day(30))
-  expect try_leak(edit state, visit, on_day(31)) is none
+  expect try_correcting_to_leak(edit state, visit, on_day(31)) is none
   expect fix_leak(edit state, "wall", :salim, 3000, on_day(31)) == paid
 
   // The wall's complaints join Ravi's visit until that's over.

@@ -46,7 +46,7 @@ pub data Job {
   // The symptom that the job opened with, while a correction has left it with another.
   first_symptom: Symptom? = none,
 
-  // When a correction made it a return visit.
+  // Only a correction sets this. `when_sent_back` answers for any return.
   sent_back_at: Moment? = none,
 }
 
@@ -70,8 +70,8 @@ pub fn Job.failed_repair(self) -> Text? {
   }
 }
 
-// When its failed repair's contractor was asked to come back.
-pub fn Job.called_back_at(self) -> Moment { @sent_back_at else @opened_at }
+// A return is sent back to its contractor as it opens, unless a correction does that later.
+pub fn Job.when_sent_back(self) -> Moment { @sent_back_at else @opened_at }
 
 pub fn Job.quote(self) -> Quote? {
   match @stage {
@@ -129,20 +129,20 @@ const enough_tries = 2
 // unless they've had enough tries.
 pub fn Job.refuse(edit self, recorded_by: Str, reason: Remark, now: Moment, failed_visits: Int) {
   claim if succeeds {
-    (old self).contractor() == recorded_by or now >= @called_back_at() + 168h or failed_visits >= 2
+    (old self).contractor() == recorded_by or now >= @when_sent_back() + 168h or failed_visits >= 2
   }
 
   // A contractor can't hold a job up by keeping silent, or by coming back again and again.
   claim if old @kind is :return_visit(_)
       and old @stage is :sent_back(whose)
-      and (whose == recorded_by or now >= @called_back_at() + 168h or failed_visits >= 2) {
+      and (whose == recorded_by or now >= @when_sent_back() + 168h or failed_visits >= 2) {
     succeeds and @kind is :replacement(_, _) and @stage is :open
   }
 
   (:return_visit(failed_repair), :sent_back(contractor)) =
     (@kind, @stage) else fail error.conflict("no return visit is waiting", code: "not_sent_back")
   if recorded_by != contractor
-      and now < @called_back_at() + time_to_return
+      and now < @when_sent_back() + time_to_return
       and failed_visits < enough_tries {
     fail error.conflict("the contractor still has time to come back", code: "too_soon")
   }

@@ -14,7 +14,7 @@ import ./fixtures
 import ./job_routes
 import ./ledger
 import ./people
-import ./privacy
+import ./privacy  // It's never called. This has it proved even if main is released by itself.
 import ./state { database }
 import ./terms
 

@@ -179,7 +179,7 @@ pub fn Repair.has_failed_last_trial(self, id: Str, state: State) -> Bool {
               state.jobs.row(job_id) is some(job)
                 and job.failed_repair() == id
                 and job.stage is :fixed(_)
-                and job.called_back_at() < @fixed_at + 24h * @trial_days
+                and job.when_sent_back() < @fixed_at + 24h * @trial_days
             }))
     }
 
@@ -195,15 +195,16 @@ pub fn Repair.has_failed_last_trial(self, id: Str, state: State) -> Bool {
   first_trial_ends = @fixed_at + 24h * @trial_days
   returns = state.reported_returns(id)
   returns.all(((_, job)) => job.kind is :replacement(_, _))
-    and returns.any(((_, job)) => job.called_back_at() < first_trial_ends)
+    and returns.any(((_, job)) => job.when_sent_back() < first_trial_ends)
     and not state.is_confirmed_by_all(id)
 }
 
-const days_without_trial = 14
+// With trials, a return visit has to hold for the repair's `trial_days` instead.
+const days_visit_must_hold = 14
 
 // When a return visit that's reported now will have held for long enough.
 pub fn Repair.visit_holds_until(self, now: Moment) -> Moment {
-  now + 24h * if @trial_days > 0 { @trial_days } else { days_without_trial }
+  now + 24h * if @trial_days > 0 { @trial_days } else { days_visit_must_hold }
 }
 
 // Lengthens the guarantee if a return visit's report needs that, and begins any trial.

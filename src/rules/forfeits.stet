@@ -26,11 +26,11 @@ fn check_forfeits(before: State, after: State, edit tx: Tx) {
   )
   proved require kept_in_order
 
-  kept_refused = tx.keeps_rule(
+  kept_recovery = tx.keeps_rule(
     "only a replacement recovers money, and a forfeit is final",
     only_replacements_recover(before, after),
   )
-  proved require kept_refused
+  proved require kept_recovery
 
   kept_balanced = tx.keeps_rule(
     "every forfeited rupee goes toward a replacement's fee",
