@@ -1041,7 +1041,7 @@ test "an earlier release's return visit is listed by its fixture, and lengthens 
 
   meera = access.viewer(state, "meera")
   for (fixture, count) in [("stack", 2), ("wall", 0)] {
-    filter = job_routes.Filter { fixture, status: none, contractor: none }
+    filter = job_routes.JobFilter { fixture, status: none, contractor: none }
     jobs = state.jobs.all().to_list()
     expect jobs.count(((id, job)) => job_routes.listed(state, meera, filter, id, job) is not none)
       == count

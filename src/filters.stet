@@ -1,9 +1,12 @@
 // Refuses a mistyped filter, whose answer would look like a true one.
 import error
+import format
 import url
 import server/http { Request }
 import ./access
 import ./state { database }
+
+pub const parameters_of<T: http.Query>: List<Str> = format.names_of<T, http.InQuery>()
 
 // The library ignores a parameter that none of a route's inputs has.
 pub fn require_only(request: Request, names: [Str]) {

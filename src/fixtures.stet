@@ -20,9 +20,16 @@ fn fixture_view(id: Str, fixture: Fixture) -> FixtureView {
   FixtureView { id, kind: fixture.kind, apartments: fixture.apartments }
 }
 
-// If `id` were a FixtureId, the library would answer 404 for one that won't do.
+// If the route took a FixtureId, the library would answer 404 for one that won't do. Decoding it
+// gets the type's own message, which `FixtureId.of` doesn't give.
+fn require_fixture_id(id: Str) {
+  _ = json.decode<FixtureId>(json.quote(id)) catch e {
+    fail error.with_field(error.bad_request(e.reason_as_sentence()), "id")
+  }
+}
+
 fn record(caller: SignedIn<Text>, request: Request, id: Str, body: Later<NewFixture>) -> Response {
-  _ = error.check_field("id", FixtureId.of(id), "must be 1 to 64 small letters, digits and hyphens")
+  require_fixture_id(id)
   new = body.read()
   var apartments = new.apartments.sorted()
   apartments.dedup()

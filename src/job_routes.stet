@@ -30,21 +30,17 @@ pub fn add_routes(edit router: http.Router<Text>) {
   })
 }
 
-pub data Filter is http.Query { fixture: Text?, status: Status?, contractor: Text? }
+pub data JobFilter is http.Query { fixture: Text?, status: Status?, contractor: Text? }
 
-fn Filter.keeps(self, job: JobView) -> Bool {
-  (@status is none or @status == job.status)
-    and (@contractor is none or @contractor == job.contractor)
-}
+const list_parameters = filters.parameters_of<JobFilter> + filters.parameters_of<Wanted>
 
-// Only a return takes complaints of a fixture that isn't its own.
-fn is_about(state: State, viewer: Viewer, id: Str, job: Job, fixture: Str) -> Bool {
-  job.fault.fixture == fixture
-    or (job.kind is not :paid and viewer.sees_complaint_of(state, id, job, fixture))
-}
-
-fn list(caller: SignedIn<Text>, request: Request, filter: Filter, wanted: Wanted) -> Page<JobView> {
-  filters.require_only(request, ["fixture", "status", "contractor", "from", "limit"])
+fn list(
+  caller: SignedIn<Text>,
+  request: Request,
+  filter: JobFilter,
+  wanted: Wanted,
+) -> Page<JobView> {
+  filters.require_only(request, list_parameters)
   filters.require_recorded(caller.id, filter.fixture, filter.contractor)
   database.read(request, state => {
     viewer = access.viewer(state, caller.id)
@@ -54,13 +50,17 @@ fn list(caller: SignedIn<Text>, request: Request, filter: Filter, wanted: Wanted
   })
 }
 
-pub fn listed(state: State, viewer: Viewer, filter: Filter, id: Str, job: Job) -> JobView? {
+// The job as the viewer is shown it, or none if their list leaves it out.
+pub fn listed(state: State, viewer: Viewer, filter: JobFilter, id: Str, job: Job) -> JobView? {
   shown = job_view.of(viewer, id, job)
-  if filter.fixture is some(fixture) and not is_about(state, viewer, id, job, fixture) {
-    return none
+  if filter.status is not none and filter.status != shown.status { return none }
+  if filter.contractor is not none and filter.contractor != shown.contractor { return none }
+  if filter.fixture is some(fixture) and fixture != job.fault.fixture {
+    // Only a return takes complaints of a fixture that isn't its own.
+    if job.kind is :paid or not viewer.sees_complaint_of(state, id, job, fixture) { return none }
   }
 
-  if filter.keeps(shown) and viewer.sees_job(state, id, job) { shown } else { none }
+  if viewer.sees_job(state, id, job) { shown } else { none }
 }
 
 pub fn reply(state: State, user_id: Str, id: Str) -> Response {

@@ -76,9 +76,11 @@ fn repair_view(id: Str, repair: Repair) -> RepairView {
   }
 }
 
-data Filter is http.Query { fixture: Text?, contractor: Text? }
+data RepairFilter is http.Query { fixture: Text?, contractor: Text? }
 
-fn is_shown(repair: Repair, viewer: Viewer, filter: Filter) -> Bool {
+const list_parameters = filters.parameters_of<RepairFilter> + filters.parameters_of<Wanted>
+
+fn is_shown(repair: Repair, viewer: Viewer, filter: RepairFilter) -> Bool {
   viewer.speaks_for(repair.contractor)
     and (filter.contractor is none or filter.contractor == repair.contractor)
     and (filter.fixture is not some(fixture) or repair.has_fixture(fixture))
@@ -87,15 +89,15 @@ fn is_shown(repair: Repair, viewer: Viewer, filter: Filter) -> Bool {
 fn list(
   caller: SignedIn<Text>,
   request: Request,
-  filter: Filter,
+  filter: RepairFilter,
   wanted: Wanted,
 ) -> Page<RepairView> {
-  filters.require_only(request, ["fixture", "contractor", "from", "limit"])
+  filters.require_only(request, list_parameters)
   filters.require_recorded(caller.id, filter.fixture, filter.contractor)
   database.read(request, state => page_for(state, caller.id, filter, wanted))
 }
 
-fn page_for(state: State, user_id: Str, filter: Filter, wanted: Wanted) -> Page<RepairView> {
+fn page_for(state: State, user_id: Str, filter: RepairFilter, wanted: Wanted) -> Page<RepairView> {
   // Anyone but a treasurer is shown only their own repairs.
   claim if succeeds and state.roles.row(user_id) is not some(:treasurer) {
     every item in result.items {
@@ -134,8 +136,8 @@ fn total(payments: [Payment]) -> Amounts {
   }
 }
 
-fn show_totals(caller: SignedIn<Text>, request: Request, filter: Filter) -> Totals {
-  filters.require_only(request, ["fixture", "contractor"])
+fn show_totals(caller: SignedIn<Text>, request: Request, filter: RepairFilter) -> Totals {
+  filters.require_only(request, filters.parameters_of<RepairFilter>)
   filters.require_recorded(caller.id, filter.fixture, filter.contractor)
   database.read(request, state => {
     payments = payments_for(state, caller.id, filter)
@@ -143,7 +145,7 @@ fn show_totals(caller: SignedIn<Text>, request: Request, filter: Filter) -> Tota
   })
 }
 
-fn payments_for(state: State, user_id: Str, filter: Filter) -> List<Payment> {
+fn payments_for(state: State, user_id: Str, filter: RepairFilter) -> List<Payment> {
   // Anyone but a treasurer has only their own money added up.
   claim if succeeds and state.roles.row(user_id) is not some(:treasurer) {
     every payment in result { is_payment_to(state, user_id, payment) }

@@ -55,7 +55,7 @@ pub fn quote_changes_no_job(
 pub fn quote_changes_no_listing(
   state: State,
   user_id: Str,
-  filter: job_routes.Filter,
+  filter: job_routes.JobFilter,
   id: Str,
   job: Job,
   other: Quote,
@@ -88,7 +88,7 @@ pub fn payment_changes_no_job(
 pub fn payment_changes_no_listing(
   edit state: State,
   user_id: Str,
-  filter: job_routes.Filter,
+  filter: job_routes.JobFilter,
   job_id: Str,
   job: Job,
   id: Str,
