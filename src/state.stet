@@ -96,5 +96,11 @@ pub State is saved_state.Stored {
     check_trials(before, after, edit tx)
     check_forfeits(before, after, edit tx)
     check_history(before, after, edit tx)
+
+    // This has to stay here. Only a function with a `proved require` of its own passes those of the
+    // lists above on to each route, where they can be proved.
+    if not tx.skips_proof {
+      proved require if before.is_sound() { after.is_sound() }
+    }
   }
 }

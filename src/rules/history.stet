@@ -11,7 +11,6 @@ fn check_history(before: State, after: State, edit tx: Tx) {
 
   // Only the tests that break a rule on purpose skip these, as package.stet makes sure.
   if not tx.skips_proof {
-    proved require if before.is_sound() { after.is_sound() }
     proved require if before.is_sound() { refuser_pays }
     proved require if before.is_sound() { is_own_addition }
     proved require if before.is_sound() { fees_cover_every_complaint(before, after) }
