@@ -6,8 +6,9 @@ import server/scenarios { Reply, TestClient, anonymous, day, kill, move_clock, s
 import server/two_worlds
 import ./building { Symptom }
 import ./scene {
-  Person, Society, approve, cancel, complain, confirm, confirm_for, correct, job_from, latest_fee,
-  log_in, quote, refuse, report, report_fixing, sign_up, society, society_after,
+  Person, Society, approve, cancel, complain, confirm, confirm_for, conflict_in, correct,
+  expect_bad_parameter, set_terms, job_from, latest_fee, log_in, quote, refuse, report,
+  report_fixing, sign_up, society, society_after,
 }
 import ./walk
 
@@ -22,7 +23,7 @@ test "a treasurer hands over to another, and nobody else gives out roles" {
     resident = `{"role":"resident","apartment":"A-101"}`
     expect dev.client.put("/people/{dev.id}/role", treasurer).status() == 403
     expect meera.client.put("/people/nobody/role", treasurer).status() == 404
-    expect meera.client.put("/people/{meera.id}/role", resident).status() == 409
+    expect conflict_in(meera.client.put("/people/{meera.id}/role", resident)) == "own_role"
 
     expect meera.client.put("/people/{dev.id}/role", treasurer).status() == 204
     expect dev.client.put("/people/{meera.id}/role", resident).status() == 204
@@ -57,7 +58,7 @@ test "the treasurer sees who is waiting, lets them in and removes them" {
     expect ravi.client.get("/me").text_at("admitted_as.role") == "contractor"
     expect ravi.client.get("/people").text_at("error") == "not_treasurer"
 
-    expect meera.client.delete("/people/{meera.id}/role").status() == 409
+    expect conflict_in(meera.client.delete("/people/{meera.id}/role")) == "own_role"
     expect meera.client.delete("/people/{ravi.id}/role").status() == 204
     expect ravi.client.get("/people").text_at("error") == "not_admitted"
   })
@@ -111,7 +112,7 @@ test "a complaint comes once from an apartment that shares the fixture" {
     for_101 = `{"fixture":"stack","symptom":"leak","description":"By phone","apartment":"101"}`
     expect cyrus.post("/complaints", for_101).status() == 403
     expect meera.post("/complaints", for_101).status() == 201
-    expect complain(asha).text_at("error") == "already_reported"
+    expect conflict_in(complain(asha)) == "already_reported"
   })
 }
 
@@ -135,10 +136,9 @@ test "the treasurer cancels a job, and the next complaint opens another" {
   with_server(() => {
     Society { meera, asha, .. } = society()
     id = job_from(asha)
-    reason = `{"reason":"A tap was left on"}`
-    expect asha.post("/jobs/{id}/cancel", reason).status() == 403
-    expect meera.post("/jobs/{id}/cancel", reason).text_at("status") == "canceled"
-    expect meera.post("/jobs/{id}/cancel", reason).status() == 409
+    expect cancel(asha, id).status() == 403
+    expect cancel(meera, id).text_at("status") == "canceled"
+    expect conflict_in(cancel(meera, id)) == "finished"
     expect meera.get("/jobs?status=open").int_at("items.size") == 0
     expect job_from(asha) != id
   })
@@ -163,12 +163,12 @@ test "the treasurer approves only the claim that she saw" {
     expect salim.client.delete("/jobs/{id}/claim").status() == 403
     expect ravi.client.delete("/jobs/{id}/claim").text_at("status") == "open"
     expect quote(ravi, id, 9000).status() == 200
-    expect approve(meera, id, ravi, 500).text_at("error") == "claim_differs"
-    expect approve(meera, id, salim, 9000).text_at("error") == "claim_differs"
+    expect conflict_in(approve(meera, id, ravi, 500)) == "claim_differs"
+    expect conflict_in(approve(meera, id, salim, 9000)) == "claim_differs"
     expect approve(ravi.client, id, ravi, 9000).status() == 403
 
     expect meera.delete("/people/{ravi.id}/role").status() == 204
-    expect approve(meera, id, ravi, 9000).text_at("error") == "unknown_contractor"
+    expect conflict_in(approve(meera, id, ravi, 9000)) == "unknown_contractor"
     expect meera.delete("/jobs/{id}/claim").status() == 200
     expect quote(salim, id, 700).status() == 200
     expect approve(meera, id, salim, 700).text_at("status") == "approved"
@@ -192,12 +192,6 @@ test "a quote keeps its terms, and is hidden from residents and rivals" {
     for other in [asha, salim.client] { expect not other.get("/jobs").contains("quote") }
     expect salim.client.get("/jobs/{id}/complaints").int_at("items.size") == 0
   })
-}
-
-fn set_terms(treasurer: TestClient, guarantee_days: Int, trial_days: Int?) -> Reply {
-  var body = json.object().put("hold_percent", 20).put("guarantee_days", guarantee_days)
-  if trial_days is some(days) { body = body.put("trial_days", days) }
-  treasurer.put("/terms", body.finish())
 }
 
 test "a trial is 0 to 90 days, fits in the guarantee, and stays as it is if it's left out" {
@@ -224,12 +218,12 @@ test "a report earns the approved fee, once, and only for its contractor" {
     Society { meera, asha, ravi, salim, .. } = society()
     id = job_from(asha)
     _ = quote(ravi, id, 5000)
-    expect report(ravi, id).text_at("error") == "not_under_way"
+    expect conflict_in(report(ravi, id)) == "not_under_way"
     _ = approve(meera, id, ravi, 5000)
     expect report(salim, id).status() == 403
     expect report(ravi, id).text_at("report.work") == "Resealed the joint"
-    expect report(ravi, id).status() == 409
-    expect meera.post("/jobs/{id}/cancel", `{"reason":"Too costly"}`).status() == 409
+    expect conflict_in(report(ravi, id)) == "not_under_way"
+    expect conflict_in(cancel(meera, id)) == "finished"
 
     expect meera.get("/repairs").int_at("items.size") == 1
     for other in [asha, salim.client] { expect other.get("/repairs").int_at("items.size") == 0 }
@@ -267,7 +261,8 @@ test "a neighbour's complaint of the same leak goes back to its contractor, unpa
     expect ravi.client.get("/jobs?status=sent_back&contractor={ravi.id}").text_at("items.0.id")
       == id
     expect meera.get("/jobs?contractor={salim.id}").int_at("items.size") == 0
-    for contractor in [ravi, salim] { expect quote(contractor, id, 100).status() == 409 }
+    expect conflict_in(quote(ravi, id, 100)) == "own_guarantee"
+    expect conflict_in(quote(salim, id, 100)) == "not_open"
     expect report(salim, id).status() == 403
     expect report(ravi, id).text_at("status") == "fixed"
     expect meera.get("/repairs").body == books.body
@@ -306,12 +301,7 @@ test "a return visit keeps the money held past the guarantee, until it's made or
     id = job_from(society_after(day * 179).bina)
     Society { meera, ravi, .. } = society_after(day * 30)
     expect latest_fee(ravi) == (4000, 1000, 0)
-    ended = if is_made {
-      report(ravi, id)
-    } else {
-      meera.post("/jobs/{id}/cancel", `{"reason":"It's dry"}`)
-    }
-
+    ended = if is_made { report(ravi, id) } else { cancel(meera, id) }
     expect ended.status() == 200
     if is_made {
       expect latest_fee(society_after(day * 14 - 1m).ravi) == (4000, 1000, 0)
@@ -335,7 +325,7 @@ test "without trials, a return visit has to hold for 14 days before the money is
     people = society_after(0s)
     expect people.fee_parts(repair) == (4000, 1000, 0)
     expect people.guarantee_ends(repair) == 195 and people.trial_ends(repair) is none
-    expect confirm(people.asha, late).text_at("error") == "not_on_trial"
+    expect conflict_in(confirm(people.asha, late)) == "not_on_trial"
 
     people = society_after(day * 13)
     last = job_from(people.asha)
@@ -487,7 +477,7 @@ test "refusing after the guarantee has ended saves neither the held money nor th
     id = job_from(society_after(day * 179).bina)
     expect refuse(society_after(day * 2).ravi.client, id).status() == 200
     people = society_after(day * 30)
-    expect quote(people.ravi, id, 300).text_at("error") == "own_guarantee"
+    expect conflict_in(quote(people.ravi, id, 300)) == "own_guarantee"
     people.have_fixed(id, people.salim, 300)
     expect latest_fee(society_after(1s).ravi) == (4700, 0, 300)
   })
@@ -496,7 +486,7 @@ test "refusing after the guarantee has ended saves neither the held money nor th
 test "the treasurer records a refusal only after a week of silence" {
   with_repair(people => {
     id = job_from(people.bina)
-    expect refuse(society_after(day * 7 - 1m).meera, id).text_at("error") == "too_soon"
+    expect conflict_in(refuse(society_after(day * 7 - 1m).meera, id)) == "too_soon"
     expect refuse(society_after(1m).meera, id).text_at("refusal.contractor") == people.ravi.id
     expect report(people.ravi, id).status() == 403
   })
@@ -548,7 +538,7 @@ test "two contractors can't take turns being paid for one leak" {
     second = job_from(bina)
     _ = refuse(salim.client, second)
     for contractor in [ravi, salim] {
-      expect quote(contractor, second, 3000).text_at("error") == "own_guarantee"
+      expect conflict_in(quote(contractor, second, 3000)) == "own_guarantee"
     }
   })
 }
@@ -561,7 +551,7 @@ test "when a replacement is reported and canceled at the same time, the money fo
     people.hire(id, salim, 300)
     statuses = simulate(only: [], () => tasks.map_index(2, i => {
       if i == 0 { return report(salim, id).status() }
-      meera.post("/jobs/{id}/cancel", `{"reason":"It's dry"}`).status()
+      cancel(meera, id).status()
     }))
 
     expect statuses == [200, 409] or statuses == [403, 200]
@@ -584,14 +574,20 @@ test "whatever fails, an acknowledged report is kept, and a retry doesn't forfei
   })
 }
 
+test "a report can't name a fixture that isn't recorded" {
+  with_server(() => {
+    people = society()
+    id = job_from(people.cyrus, "wall")
+    people.hire(id, people.ravi, 5000)
+    expect report_fixing(people.ravi, id, "roof").text_at("error") == "unknown_fixture"
+    expect report_fixing(people.ravi, id, "stack").status() == 200
+  })
+}
+
 test "a guarantee covers the pipe that was fixed as well as the wall that was wet" {
   with_server(() => {
     people = society()
-    first = job_from(people.cyrus, "wall")
-    people.hire(first, people.ravi, 5000)
-    expect report_fixing(people.ravi, first, "roof").text_at("error") == "unknown_fixture"
-    expect report_fixing(people.ravi, first, "stack").text_at("report.fixture") == "stack"
-
+    first = people.repair_wall_and_stack(people.cyrus)
     again = complain(people.bina, "stack")
     id = again.text_at("job.id")
     expect again.text_at("job.failed_repair") == first
@@ -608,9 +604,7 @@ test "a guarantee covers the pipe that was fixed as well as the wall that was we
 test "a complaint that joins another fixture's return visit keeps the fixture that it named" {
   with_server(() => {
     first = society()
-    repair = job_from(first.asha, "wall")
-    first.hire(repair, first.ravi, 5000)
-    expect report_fixing(first.ravi, repair, "stack").status() == 200
+    _ = first.repair_wall_and_stack(first.asha)
 
     Society { meera, asha, bina, ravi, salim, .. } = society_after(day * 10)
     visit = job_from(asha, "wall")
@@ -643,9 +637,7 @@ test "a leak that a replacement was paid for earns no second fee in its other fi
   time_left = each(1h, day * 100)
   with_server(() => {
     var people = society()
-    first = job_from(people.cyrus, "wall")
-    people.hire(first, people.ravi, 5000)
-    expect report_fixing(people.ravi, first, "stack").status() == 200
+    _ = people.repair_wall_and_stack(people.cyrus)
 
     people = society_after(day * 180 - time_left)
     replacement = job_from(people.cyrus, "wall")
@@ -682,11 +674,11 @@ test "a complaint about the wall doesn't earn a second fee for the pipe" {
   with_repair(people => {
     id = job_from(people.cyrus, "wall")
     people.hire(id, people.salim, 5000)
-    expect report_fixing(people.salim, id, "stack").text_at("error") == "guaranteed"
+    expect conflict_in(report_fixing(people.salim, id, "stack")) == "guaranteed"
     Society { bina, salim, .. } = society_after(day * 200)
-    expect report_fixing(salim, id, "stack").text_at("error") == "guaranteed"
+    expect conflict_in(report_fixing(salim, id, "stack")) == "guaranteed"
     _ = complain(bina, "stack")
-    expect report_fixing(salim, id, "stack").text_at("error") == "other_job"
+    expect conflict_in(report_fixing(salim, id, "stack")) == "other_job"
   })
 }
 
@@ -699,7 +691,7 @@ test "a contractor can't get back to their own guaranteed pipe by way of the wal
     expect report_fixing(salim, first, "wall").status() == 200
     second = job_from(asha, "wall")
     _ = refuse(salim.client, second)
-    expect quote(ravi, second, 3000).text_at("error") == "own_guarantee"
+    expect conflict_in(quote(ravi, second, 3000)) == "own_guarantee"
 
     // Anyone else may name the pipe, since Salim's repair has taken over from Ravi's there.
     imran = people.add_contractor("imran")
@@ -783,7 +775,7 @@ test "a replacement takes over a guarantee that a return visit added to" {
     expect report_fixing(earlier.ravi, visit, "stack").status() == 200
     people = society_after(day)
     replacement = people.refused_leak("stack", people.ravi)
-    expect quote(people.ravi, replacement, 3000).text_at("error") == "own_guarantee"
+    expect conflict_in(quote(people.ravi, replacement, 3000)) == "own_guarantee"
     people.have_fixed(replacement, people.salim, 3000)
     expect people.fee_sources(replacement) == (1000, 2000)
     expect people.salim.client.get("/repairs").json_at("items.0.inherited_fixtures") == `["wall"]`
@@ -808,7 +800,7 @@ test "a return visit can't add a fixture that has its own job, and can be report
     Society { meera, cyrus, ravi, .. } = society_after(day * 5)
     visit = job_from(cyrus, "wall")
     refused = report_fixing(ravi, visit, "stack")
-    expect refused.status() == 409 and refused.text_at("error") == "other_job"
+    expect conflict_in(refused) == "other_job"
     expect meera.get("/jobs/{visit}").text_at("status") == "sent_back"
     expect report(ravi, visit).status() == 200
     expect added_fixtures(ravi) == "[]"
@@ -823,7 +815,7 @@ test "a return visit can't add a fixture that's under another guarantee" {
     people.have_fixed(job_from(people.bina, "stack"), people.salim, 5000)
     people = society_after(day * 9)
     refused = report_fixing(people.ravi, job_from(people.cyrus, "wall"), "stack")
-    expect refused.status() == 409 and refused.text_at("error") == "guaranteed"
+    expect conflict_in(refused) == "guaranteed"
     again = complain(society_after(day).bina, "stack")
     expect again.text_at("job.kind") == "return_visit"
     expect again.text_at("job.contractor") == people.salim.id
@@ -912,7 +904,7 @@ test "a failed trial's money pays for the replacement, and the rest waits for th
   with_trial((_, repair) => {
     var people = society_after(day)
     replacement = job_from(people.asha, "wall")
-    expect confirm(people.asha, repair).text_at("error") == "not_on_trial"
+    expect conflict_in(confirm(people.asha, repair)) == "not_on_trial"
     expect refuse(people.ravi.client, replacement).status() == 200
     people = society_after(day * 19)
     expect people.fee_parts(repair) == (0, 5000, 0) and people.trial_ends(repair) == 14
@@ -966,7 +958,7 @@ test "a late return visit's trial lengthens the guarantee" {
     expect people.trial_ends(repair) == 204 and people.guarantee_ends(repair) == 204
     people = society_after(day)
     for earlier in [repair, visit] {
-      expect confirm(people.asha, earlier).text_at("error") == "not_on_trial"
+      expect conflict_in(confirm(people.asha, earlier)) == "not_on_trial"
     }
 
     expect people.failed_visits(repair) == 1
@@ -1010,7 +1002,7 @@ test "a job that was claimed before trials were set has none" {
     expect set_terms(people.meera, 180, 30).status() == 200
     expect report(people.ravi, repair).status() == 200
     expect people.fee_parts(repair) == (4000, 1000, 0) and people.trial_ends(repair) is none
-    expect confirm(people.asha, repair).text_at("error") == "not_on_trial"
+    expect conflict_in(confirm(people.asha, repair)) == "not_on_trial"
 
     people = society_after(day * 179)
     _ = people.revisit_wall()
@@ -1039,7 +1031,7 @@ test "a trial passes at once when every apartment that complained has confirmed"
     expect confirm_for(meera, repair, "102").status() == 200
     expect people.fee_parts(repair) == (4000, 1000, 0) and people.trial_ends(repair) is none
     late = confirm(asha, repair)
-    expect late.status() == 409 and late.text_at("error") == "not_on_trial"
+    expect conflict_in(late) == "not_on_trial"
   })
 }
 
@@ -1080,7 +1072,7 @@ test "a confirmation's refusals come in order" {
     expect confirm_for(asha, repair, "102").status() == 403
     unreported = job_from(asha, "stack")
     expect confirm(bina, unreported).text_at("error") == "no_complaint"
-    expect confirm(asha, unreported).text_at("error") == "not_on_trial"
+    expect conflict_in(confirm(asha, unreported)) == "not_on_trial"
 
     // The second of these homes doesn't share the wall.
     for role in [
@@ -1134,7 +1126,7 @@ test "after two failed visits, the treasurer records a refusal without waiting" 
       people = society_after(day * 3)
       visit = job_from(people.asha, "wall")
       expect people.failed_visits(repair) == failed_visits
-      expect refuse(people.meera, visit).text_at("error") == "too_soon"
+      expect conflict_in(refuse(people.meera, visit)) == "too_soon"
       expect report(people.ravi, visit).status() == 200
     }
 
@@ -1156,11 +1148,6 @@ fn with_noise(steps: fn(Society, Str)) {
     people = society()
     steps(people, job_from(people.asha, "stack", "noise"))
   })
-}
-
-fn conflict_in(reply: Reply) -> Text {
-  expect reply.status() == 409
-  reply.text_at("error")
 }
 
 test "a corrected job keeps its id, its date and its complaints, even across a restart" {
@@ -1448,10 +1435,6 @@ test "totals show what each fixture has cost, and what each contractor is owed" 
   })
 }
 
-fn expect_bad_parameter(reply: Reply, name: Str) {
-  expect reply.status() == 400 and reply.text_at("field") == name
-}
-
 test "a mistyped filter gets 400, and not a believable answer" {
   with_repair((Society { meera, asha, ravi, salim, .. }) => {
     for (path, name) in [
@@ -1692,9 +1675,7 @@ test "a resident and a rival can't tell which fixture a neighbour complained of"
   set_time_limit(5m)
   in_two_worlds(worlds => {
     people = society()
-    repair = job_from(people.cyrus, "wall")
-    people.hire(repair, people.ravi, 5000)
-    expect report_fixing(people.ravi, repair, "stack").status() == 200
+    _ = people.repair_wall_and_stack(people.cyrus)
     visit = job_from(people.cyrus, "wall")
     outsiders = [people.bina, people.cyrus, people.salim.client]
     _ = worlds.secretly_either(
@@ -1748,7 +1729,7 @@ fn set_up_wing(name: Str) -> Customer {
     expect refuse(contractor.client, id).status() == 200
   }
 
-  _ = treasurer.post("/jobs/{id}/cancel", `{"reason":"It's dry"}`)
+  _ = cancel(treasurer, id)
   id = job_from(resident, name, "noise")
   expect correct(treasurer, id, "smell").status() == 200
   _ = cancel(treasurer, id)

@@ -82,6 +82,38 @@ pub fn refuse(client: TestClient, id: Str) -> Reply {
   client.post("/jobs/{id}/refuse", `{"reason":"Not coming"}`)
 }
 
+pub fn confirm(resident: TestClient, id: Str) -> Reply {
+  resident.post("/jobs/{id}/confirm", "\{}")
+}
+
+pub fn confirm_for(client: TestClient, id: Str, apartment: Str) -> Reply {
+  client.post("/jobs/{id}/confirm", json.object().put("apartment", apartment).finish())
+}
+
+pub fn cancel(treasurer: TestClient, id: Str) -> Reply {
+  treasurer.post("/jobs/{id}/cancel", `{"reason":"It's dry"}`)
+}
+
+pub fn correct(client: TestClient, id: Str, symptom: Str) -> Reply {
+  client.post("/jobs/{id}/correct", json.object().put("symptom", symptom).finish())
+}
+
+pub fn set_terms(treasurer: TestClient, guarantee_days: Int, trial_days: Int?) -> Reply {
+  var body = json.object().put("hold_percent", 20).put("guarantee_days", guarantee_days)
+  if trial_days is some(days) { body = body.put("trial_days", days) }
+  treasurer.put("/terms", body.finish())
+}
+
+// Expects a 409, and returns its code.
+pub fn conflict_in(reply: Reply) -> Text {
+  expect reply.status() == 409
+  reply.text_at("error")
+}
+
+pub fn expect_bad_parameter(reply: Reply, name: Str) {
+  expect reply.status() == 400 and reply.text_at("field") == name
+}
+
 pub fn Society.hire(self, id: Str, contractor: Person, fee: Int) {
   expect quote(contractor, id, fee).status() == 200
   expect approve(@meera, id, contractor, fee).status() == 200
@@ -106,16 +138,6 @@ pub fn society_after(time: Duration) -> Society {
   }
 }
 
-// The released, held and forfeited parts of the contractor's latest fee.
-pub fn latest_fee(contractor: Person) -> (Int, Int, Int) {
-  reply = contractor.client.get("/repairs")
-  (
-    reply.int_at("items.0.money.released"),
-    reply.int_at("items.0.money.held"),
-    reply.int_at("items.0.money.forfeited"),
-  )
-}
-
 // Records a pipe, has the contractor fix a leak in it, and returns the repair's id.
 pub fn Society.repair_pipe(self, pipe: Str, contractor: Person, fee: Int) -> Text {
   expect @meera.put("/fixtures/{pipe}", `{"kind":"pipe","apartments":["101"]}`).status() == 200
@@ -124,10 +146,27 @@ pub fn Society.repair_pipe(self, pipe: Str, contractor: Person, fee: Int) -> Tex
   id
 }
 
+// The resident complains of a leak in the wall, and Ravi traces it to the stack for 5,000. Returns
+// the repair's id.
+pub fn Society.repair_wall_and_stack(self, resident: TestClient) -> Text {
+  id = job_from(resident, "wall")
+  @hire(id, @ravi, 5000)
+  reported = report_fixing(@ravi, id, "stack")
+  expect reported.status() == 200 and reported.text_at("report.fixture") == "stack"
+  id
+}
+
 // The pipe leaks again, and its contractor won't come back. Returns the replacement job's id.
 pub fn Society.refused_leak(self, pipe: Str, contractor: Person) -> Text {
   id = job_from(@asha, pipe)
   expect refuse(contractor.client, id).text_at("kind") == "replacement"
+  id
+}
+
+// The wall leaks again, and Ravi reports the return visit at once. Returns its id.
+pub fn Society.revisit_wall(self) -> Text {
+  id = job_from(@asha, "wall")
+  expect report(@ravi, id).text_at("kind") == "return_visit"
   id
 }
 
@@ -142,18 +181,24 @@ data ListedRepair is Json {
   money: Money,
 }
 
-fn Society.listed(self, id: Str) -> ListedRepair {
-  repairs = json.decode<List<ListedRepair>>(@meera.get("/repairs").json_at("items")) catch e {
+fn repairs_shown_to(client: TestClient) -> List<ListedRepair> {
+  json.decode<List<ListedRepair>>(client.get("/repairs").json_at("items")) catch e {
     panic("the repairs can't be read: {e}")
   }
-
-  repairs.first_where(repair => repair.id == id) else panic("no such repair")
 }
 
-// The released, held and forfeited parts of a repair's fee.
-pub fn Society.fee_parts(self, id: Str) -> (Int, Int, Int) {
-  Money { released, held, forfeited, .. } = @listed(id).money
-  (released, held, forfeited)
+fn Society.listed(self, id: Str) -> ListedRepair {
+  repairs_shown_to(@meera).first_where(repair => repair.id == id) else panic("no such repair")
+}
+
+fn Money.parts(self) -> (Int, Int, Int) { (@released, @held, @forfeited) }
+
+// The released, held and forfeited parts of a repair's fee, as the treasurer is shown them.
+pub fn Society.fee_parts(self, id: Str) -> (Int, Int, Int) { @listed(id).money.parts() }
+
+// The same for a contractor's latest repair, as they are shown it.
+pub fn latest_fee(contractor: Person) -> (Int, Int, Int) {
+  repairs_shown_to(contractor.client)[0].money.parts()
 }
 
 // How much of a repair's fee was recovered, and how much the society paid.
@@ -175,27 +220,4 @@ pub fn Society.failed_visits(self, id: Str) -> Int { @listed(id).failed_visits }
 pub fn Society.guarantee_ends(self, id: Str) -> Int {
   repair = @listed(id)
   repair.day_of(repair.guarantee_ends)
-}
-
-// The wall leaks again, and Ravi reports the return visit at once. Returns its id.
-pub fn Society.revisit_wall(self) -> Text {
-  id = job_from(@asha, "wall")
-  expect report(@ravi, id).text_at("kind") == "return_visit"
-  id
-}
-
-pub fn confirm(resident: TestClient, id: Str) -> Reply {
-  resident.post("/jobs/{id}/confirm", "\{}")
-}
-
-pub fn confirm_for(client: TestClient, id: Str, apartment: Str) -> Reply {
-  client.post("/jobs/{id}/confirm", json.object().put("apartment", apartment).finish())
-}
-
-pub fn cancel(treasurer: TestClient, id: Str) -> Reply {
-  treasurer.post("/jobs/{id}/cancel", `{"reason":"It's dry"}`)
-}
-
-pub fn correct(client: TestClient, id: Str, symptom: Str) -> Reply {
-  client.post("/jobs/{id}/correct", json.object().put("symptom", symptom).finish())
 }

@@ -4,7 +4,7 @@
 import json { Json }
 import random
 import server/scenarios { Reply, day, kill, move_clock, start, wait }
-import ./scene { Person, approve, complain, confirm, log_in, quote, refuse, report }
+import ./scene { Person, approve, cancel, complain, confirm, log_in, quote, refuse, report }
 
 const pipes: List<Text> = ["a", "b", "c", "d"]
 const contractors: List<Text> = ["ravi", "salim", "tara"]
@@ -142,7 +142,7 @@ fn Walk.try_confirming(edit self, pipe: Str) {
 // Returns the job after its next step, or none if that finished it.
 fn Walk.advance(edit self, pipe: Str, job: Job) -> Job? {
   if @dice.below(15) == 0 {
-    @send("meera", it => it.client.post("/jobs/{job.id}/cancel", `{"reason":"It's dry"}`))
+    @send("meera", it => cancel(it.client, job.id))
     return none
   }
 
