@@ -5,573 +5,18 @@ import server/request_search
 import server/scenarios { Reply, TestClient, anonymous, day, kill, move_clock, start, wait }
 import server/two_worlds
 import ./building { Symptom }
-import ./scene {
+import ./scenes/scene {
   Person, Society, approve, cancel, complain, confirm, confirm_for, conflict_in, correct,
   expect_bad_parameter, set_terms, job_from, latest_fee, log_in, quote, refuse, report,
-  report_fixing, sign_up, society, society_after,
+  report_fixing, sign_up, society, society_after, with_repair, with_trial,
 }
-import ./walk
+import ./scenes/walk
 
 with scenarios
 
-fn with_server(steps: fn()) { scenarios.run(main, settings: scene.settings, steps) }
-
-test "a treasurer hands over to another, and nobody else gives out roles" {
-  with_server(() => {
-    (meera, dev) = (log_in("meera"), sign_up("dev"))
-    treasurer = `{"role":"treasurer"}`
-    resident = `{"role":"resident","apartment":"A-101"}`
-    expect dev.client.put("/people/{dev.id}/role", treasurer).status() == 403
-    expect meera.client.put("/people/nobody/role", treasurer).status() == 404
-    expect conflict_in(meera.client.put("/people/{meera.id}/role", resident)) == "own_role"
-
-    expect meera.client.put("/people/{dev.id}/role", treasurer).status() == 204
-    expect dev.client.put("/people/{meera.id}/role", resident).status() == 204
-    kill()
-    start([])
-    expect meera.client.put("/people/{dev.id}/role", resident).status() == 403
-  })
-}
-
-test "the first treasurer can't get her role back by logging in or restarting" {
-  with_server(() => {
-    meera = log_in("meera")
-    dev = scene.admit(meera.client, "dev", `{"role":"treasurer"}`)
-    expect dev.client.delete("/people/{meera.id}/role").status() == 204
-    kill()
-    start([])
-    again = log_in("meera").client
-    expect again.put("/people/{meera.id}/role", `{"role":"treasurer"}`).status() == 403
-    expect again.get("/me").json_at("admitted_as") == "null"
-  })
-}
-
-test "the treasurer sees who is waiting, lets them in and removes them" {
-  with_server(() => {
-    (meera, ravi) = (log_in("meera"), sign_up("ravi"))
-    first = meera.client.get("/people?limit=1")
-    second = meera.client.get("/people?limit=1&from={first.text_at("next")}")
-    expect second.text_at("items.0.name") == "ravi"
-    expect second.json_at("items.0.admitted_as") == "null"
-
-    expect meera.client.put("/people/{ravi.id}/role", `{"role":"contractor"}`).status() == 204
-    expect ravi.client.get("/me").text_at("admitted_as.role") == "contractor"
-    expect ravi.client.get("/people").text_at("error") == "not_treasurer"
-
-    expect conflict_in(meera.client.delete("/people/{meera.id}/role")) == "own_role"
-    expect meera.client.delete("/people/{ravi.id}/role").status() == 204
-    expect ravi.client.get("/people").text_at("error") == "not_admitted"
-  })
-}
-
-test "a restart doesn't bring back the password from the settings" {
-  with_server(() => {
-    change = `{"password":"meera password","new_password":"monsoon ledger"}`
-    expect log_in("meera").client.post("/me/password", change).status() == 200
-    kill()
-    start([])
-    expect anonymous().post("/login", "name=meera&password=meera+password", :form).status() == 401
-    expect anonymous().post("/login", "name=meera&password=monsoon+ledger", :form).status() == 200
-  })
-}
-
-test "residents see the fixtures that the treasurer says they share" {
-  with_server(() => {
-    Society { meera, asha, bina, .. } = society()
-    expect asha.get("/fixtures").int_at("items.size") == 2
-    expect bina.get("/fixtures").json_at("items")
-      == `[{"id":"stack","kind":"pipe","apartments":["101","201"]}]`
-
-    wider = `{"kind":"wall","apartments":["201","101","201"]}`
-    expect bina.put("/fixtures/wall", wider).status() == 403
-    expect meera.put("/fixtures/wall", `{"kind":"wall","apartments":["a 1"]}`).status() == 400
-    expect meera.put("/fixtures/wall", wider).json_at("apartments") == `["101","201"]`
-    expect bina.get("/fixtures").int_at("items.size") == 2
-  })
-}
-
-test "neighbours who complain of one leak at the same time share one job" {
-  with_server(() => {
-    Society { meera, asha, bina, .. } = society()
-    neighbours = [asha, bina]
-    replies = simulate(only: [], () => tasks.map_index(2, i => complain(neighbours[i])))
-    expect replies[0].text_at("job.id") == replies[1].text_at("job.id")
-    expect replies.count(reply => reply.json_at("joined") == "true") == 1
-    expect meera.get("/jobs").int_at("items.size") == 1
-  })
-}
-
-test "a complaint comes once from an apartment that shares the fixture" {
-  with_server(() => {
-    Society { meera, asha, cyrus, ravi, .. } = society()
-    expect complain(cyrus).text_at("error") == "not_shared"
-    expect complain(asha, "roof").text_at("error") == "not_shared"
-    expect complain(ravi.client).status() == 403
-    expect complain(meera).status() == 400
-
-    for_101 = `{"fixture":"stack","symptom":"leak","description":"By phone","apartment":"101"}`
-    expect cyrus.post("/complaints", for_101).status() == 403
-    expect meera.post("/complaints", for_101).status() == 201
-    expect conflict_in(complain(asha)) == "already_reported"
-  })
-}
-
-test "residents see their fixtures' jobs, and only their own complaints" {
-  with_server(() => {
-    Society { meera, asha, bina, cyrus, ravi, .. } = society()
-    id = job_from(asha)
-    _ = complain(bina)
-    expect cyrus.get("/jobs").int_at("items.size") == 0
-    expect cyrus.get("/jobs/{id}").status() == 404
-    expect cyrus.get("/jobs/{id}/complaints").status() == 404
-    seen = bina.get("/jobs/{id}/complaints")
-    expect seen.contains("Noticed by bina") and not seen.contains("asha")
-    expect ravi.client.get("/jobs/{id}/complaints").int_at("items.size") == 2
-    expect meera.get("/jobs?fixture=stack&status=open").int_at("items.size") == 1
-    expect meera.get("/jobs?fixture=wall").int_at("items.size") == 0
-  })
-}
-
-test "the treasurer cancels a job, and the next complaint opens another" {
-  with_server(() => {
-    Society { meera, asha, .. } = society()
-    id = job_from(asha)
-    expect cancel(asha, id).status() == 403
-    expect cancel(meera, id).text_at("status") == "canceled"
-    expect conflict_in(cancel(meera, id)) == "finished"
-    expect meera.get("/jobs?status=open").int_at("items.size") == 0
-    expect job_from(asha) != id
-  })
-}
-
-test "when two contractors claim a job at the same time, one gets it" {
-  with_server(() => {
-    Society { asha, ravi, salim, .. } = society()
-    id = job_from(asha)
-    rivals = [ravi, salim]
-    statuses = simulate(only: [], () => tasks.map_index(2, i => quote(rivals[i], id, 500).status()))
-    expect statuses.has(200) and statuses.has(409)
-  })
-}
-
-test "the treasurer approves only the claim that she saw" {
-  with_server(() => {
-    Society { meera, asha, ravi, salim, .. } = society()
-    id = job_from(asha)
-    for fee in [0, -1, 1_000_000_001] { expect quote(ravi, id, fee).status() == 400 }
-    expect quote(ravi, id, 500).text_at("status") == "claimed"
-    expect salim.client.delete("/jobs/{id}/claim").status() == 403
-    expect ravi.client.delete("/jobs/{id}/claim").text_at("status") == "open"
-    expect quote(ravi, id, 9000).status() == 200
-    expect conflict_in(approve(meera, id, ravi, 500)) == "claim_differs"
-    expect conflict_in(approve(meera, id, salim, 9000)) == "claim_differs"
-    expect approve(ravi.client, id, ravi, 9000).status() == 403
-
-    expect meera.delete("/people/{ravi.id}/role").status() == 204
-    expect conflict_in(approve(meera, id, ravi, 9000)) == "unknown_contractor"
-    expect meera.delete("/jobs/{id}/claim").status() == 200
-    expect quote(salim, id, 700).status() == 200
-    expect approve(meera, id, salim, 700).text_at("status") == "approved"
-  })
-}
-
-test "a quote keeps its terms, and is hidden from residents and rivals" {
-  with_server(() => {
-    Society { meera, asha, ravi, salim, .. } = society()
-    id = job_from(asha)
-    _ = quote(ravi, id, 500)
-    terms = `{"hold_percent":50,"guarantee_days":365,"trial_days":14}`
-    expect ravi.client.put("/terms", terms).status() == 403
-    expect meera.put("/terms", terms).status() == 200
-    expect ravi.client.get("/terms").body == terms
-    for party in [meera, ravi.client] {
-      expect party.get("/jobs/{id}").json_at("quote")
-        == `{"fee":500,"hold_percent":20,"guarantee_days":180,"trial_days":0}`
-    }
-
-    for other in [asha, salim.client] { expect not other.get("/jobs").contains("quote") }
-    expect salim.client.get("/jobs/{id}/complaints").int_at("items.size") == 0
-  })
-}
-
-test "a trial is 0 to 90 days, fits in the guarantee, and stays as it is if it's left out" {
-  with_server(() => {
-    Society { meera, asha, ravi, .. } = society()
-    expect meera.get("/terms").int_at("trial_days") == 0
-    for days in [90, 0, 14] {
-      expect set_terms(meera, 180, days).int_at("trial_days") == days
-    }
-
-    for days in [-1, 91] { expect set_terms(meera, 180, days).status() == 400 }
-    expect set_terms(meera, 20, 21).status() == 400
-    for days in [10, 13] { expect set_terms(meera, days, none).status() == 400 }
-    expect meera.get("/terms").int_at("guarantee_days") == 180
-
-    for days in [14, 90] { expect set_terms(meera, days, none).status() == 200 }
-    expect meera.get("/terms").body == `{"hold_percent":20,"guarantee_days":90,"trial_days":14}`
-    expect quote(ravi, job_from(asha), 500).int_at("quote.trial_days") == 14
-  })
-}
-
-test "a report earns the approved fee, once, and only for its contractor" {
-  with_server(() => {
-    Society { meera, asha, ravi, salim, .. } = society()
-    id = job_from(asha)
-    _ = quote(ravi, id, 5000)
-    expect conflict_in(report(ravi, id)) == "not_under_way"
-    _ = approve(meera, id, ravi, 5000)
-    expect report(salim, id).status() == 403
-    expect report(ravi, id).text_at("report.work") == "Resealed the joint"
-    expect conflict_in(report(ravi, id)) == "not_under_way"
-    expect conflict_in(cancel(meera, id)) == "finished"
-
-    expect meera.get("/repairs").int_at("items.size") == 1
-    for other in [asha, salim.client] { expect other.get("/repairs").int_at("items.size") == 0 }
-  })
-}
-
-test "part of a fee is held until the guarantee ends, even across a restart" {
-  with_server(() => {
-    people = society()
-    people.have_fixed(job_from(people.asha), people.ravi, 5000)
-    expect latest_fee(society_after(day * 180 - 1m).ravi) == (4000, 1000, 0)
-    kill()
-    move_clock(2m)
-    start([])
-    expect latest_fee(society_after(1s).ravi) == (5000, 0, 0)
-  })
-}
-
-// Ravi has fixed a leak in the stack for 5,000 rupees, of which 1,000 are held for 180 days.
-fn with_repair(steps: fn(Society)) {
-  with_server(() => {
-    people = society()
-    people.have_fixed(job_from(people.asha), people.ravi, 5000)
-    steps(people)
-  })
-}
-
-test "a neighbour's complaint of the same leak goes back to its contractor, unpaid" {
-  with_repair((Society { meera, bina, ravi, salim, .. }) => {
-    books = meera.get("/repairs")
-    filed = complain(bina)
-    id = filed.text_at("job.id")
-    expect filed.text_at("job.kind") == "return_visit"
-    expect filed.text_at("job.failed_repair") == books.text_at("items.0.id")
-    expect ravi.client.get("/jobs?status=sent_back&contractor={ravi.id}").text_at("items.0.id")
-      == id
-    expect meera.get("/jobs?contractor={salim.id}").int_at("items.size") == 0
-    expect conflict_in(quote(ravi, id, 100)) == "own_guarantee"
-    expect conflict_in(quote(salim, id, 100)) == "not_open"
-    expect report(salim, id).status() == 403
-    expect report(ravi, id).text_at("status") == "fixed"
-    expect meera.get("/repairs").body == books.body
-    expect complain(bina).text_at("job.kind") == "return_visit"
-  })
-}
-
-test "a fixture that's recorded again keeps its guarantee, for those who share it now" {
-  with_repair((Society { meera, asha, bina, ravi, .. }) => {
-    repair = meera.get("/repairs").text_at("items.0.id")
-    expect meera.put("/fixtures/stack", `{"kind":"pipe","apartments":["201","102"]}`).status()
-      == 200
-    unshared = complain(asha)
-    expect unshared.status() == 422 and unshared.text_at("error") == "not_shared"
-    filed = complain(bina)
-    expect filed.text_at("job.kind") == "return_visit"
-      and filed.text_at("job.contractor") == ravi.id
-
-    jobs = asha.get("/jobs")
-    expect jobs.int_at("items.size") == 1 and jobs.text_at("items.0.id") == repair
-    expect asha.get("/jobs/{filed.text_at("job.id")}").status() == 404
-  })
-}
-
-test "another symptom, another fixture or an ended guarantee makes a paid job" {
-  with_repair(people => {
-    expect complain(people.asha, "stack", "blockage").text_at("job.kind") == "paid"
-    expect complain(people.asha, "wall", "leak").text_at("job.kind") == "paid"
-    expect complain(society_after(day * 180).asha).text_at("job.kind") == "paid"
-  })
-}
-
-test "a return visit keeps the money held past the guarantee, until it's made or canceled" {
-  is_made = each(true, false)
-  with_repair(_ => {
-    id = job_from(society_after(day * 179).bina)
-    Society { meera, ravi, .. } = society_after(day * 30)
-    expect latest_fee(ravi) == (4000, 1000, 0)
-    ended = if is_made { report(ravi, id) } else { cancel(meera, id) }
-    expect ended.status() == 200
-    if is_made {
-      expect latest_fee(society_after(day * 14 - 1m).ravi) == (4000, 1000, 0)
-      move_clock(1m)
-    }
-
-    expect latest_fee(society_after(1s).ravi) == (5000, 0, 0)
-  })
-}
-
-test "without trials, a return visit has to hold for 14 days before the money is released" {
-  with_repair(first => {
-    repair = first.meera.get("/repairs").text_at("items.0.id")
-    var people = society_after(day * 100)
-    expect report(people.ravi, job_from(people.asha)).status() == 200
-    expect people.guarantee_ends(repair) == 180
-
-    late = job_from(society_after(day * 79).asha)
-    people = society_after(day * 2)
-    expect report(people.ravi, late).status() == 200
-    people = society_after(0s)
-    expect people.fee_parts(repair) == (4000, 1000, 0)
-    expect people.guarantee_ends(repair) == 195 and people.trial_ends(repair) is none
-    expect conflict_in(confirm(people.asha, late)) == "not_on_trial"
-
-    people = society_after(day * 13)
-    last = job_from(people.asha)
-    expect people.failed_visits(repair) == 0
-    expect report(people.ravi, last).text_at("kind") == "return_visit"
-    expect society_after(day * 14 - 1m).fee_parts(repair) == (4000, 1000, 0)
-    people = society_after(1m)
-    expect people.fee_parts(repair) == (5000, 0, 0)
-    expect complain(people.asha).text_at("job.kind") == "paid"
-  })
-}
-
-test "a replacement is paid from the refuser's held money, and then the society's" {
-  with_repair(people => {
-    Society { bina, ravi, salim, .. } = people
-    id = job_from(bina)
-    for other in [bina, salim.client] { expect refuse(other, id).status() == 403 }
-    expect refuse(ravi.client, id).text_at("kind") == "replacement"
-    expect not salim.client.get("/jobs/{id}").contains("Not coming")
-    expect latest_fee(ravi) == (4000, 1000, 0)
-
-    people.have_fixed(id, salim, 3000)
-    expect latest_fee(ravi) == (4000, 0, 1000)
-    expect salim.client.get("/repairs").json_at("items.0.money")
-      == `{"fee":3000,"released":2400,"held":600,"forfeited":0,"recovered":1000,"paid_by_society":2000}`
-    expect complain(bina).text_at("job.contractor") == salim.id
-  })
-}
-
-// Ravi has fixed pipe a for 5,000 and pipe b for 50,000. `steps` gets those repairs' ids.
-fn with_two_repairs(steps: fn(Society, Str, Str)) {
-  with_server(() => {
-    people = society()
-    a = people.repair_pipe("a", people.ravi, 5000)
-    b = people.repair_pipe("b", people.ravi, 50_000)
-    steps(people, a, b)
-  })
-}
-
-test "a replacement is paid from the refuser's other repairs before the society pays" {
-  with_two_repairs((people, a, b) => {
-    replacement = people.refused_leak("a", people.ravi)
-    people.have_fixed(replacement, people.salim, 6000)
-    expect people.fee_sources(replacement) == (6000, 0)
-    expect people.fee_parts(replacement) == (4800, 1200, 0)
-    expect people.fee_parts(a) == (4000, 0, 1000)
-    expect people.fee_parts(b) == (40_000, 5000, 5000)
-    expect society_after(day * 180).fee_parts(b) == (45_000, 0, 5000)
-  })
-}
-
-test "a costly replacement takes nobody else's money, no later earnings and no guarantee" {
-  with_two_repairs((people, _, b) => {
-    c = people.repair_pipe("c", people.add_contractor("imran"), 10_000)
-    replacement = people.refused_leak("a", people.ravi)
-    people.have_fixed(replacement, people.salim, 15_000)
-    expect people.fee_sources(replacement) == (11_000, 4000)
-    expect people.fee_parts(b) == (40_000, 0, 10_000)
-    expect people.fee_parts(c) == (8000, 2000, 0)
-
-    later = society_after(day)
-    again = complain(later.asha, "b")
-    expect again.text_at("job.kind") == "return_visit"
-    expect again.text_at("job.contractor") == later.ravi.id
-    expect later.fee_parts(later.repair_pipe("d", later.ravi, 5000)) == (4000, 1000, 0)
-    expect later.fee_sources(replacement) == (11_000, 4000)
-  })
-}
-
-test "a cheap replacement leaves the refuser's other repairs alone" {
-  with_two_repairs((people, a, b) => {
-    people.have_fixed(people.refused_leak("a", people.ravi), people.salim, 600)
-    expect people.fee_parts(a) == (4000, 400, 600)
-    expect people.fee_parts(b) == (40_000, 10_000, 0)
-  })
-}
-
-test "when a replacement fails too, only the latest refuser pays" {
-  with_repair(people => {
-    Society { meera, asha, ravi, salim, .. } = people
-    pipe = meera.get("/repairs").text_at("items.0.id")
-    wall = job_from(asha, "wall")
-    people.have_fixed(wall, ravi, 50_000)
-    first = people.refused_leak("stack", ravi)
-    people.have_fixed(first, salim, 3000)
-    expect people.fee_parts(pipe) == (4000, 0, 1000)
-    expect people.fee_parts(wall) == (40_000, 8000, 2000)
-
-    second = people.refused_leak("stack", salim)
-    people.have_fixed(second, people.add_contractor("imran"), 2000)
-    expect people.fee_sources(second) == (600, 1400)
-    expect people.fee_parts(first) == (2400, 0, 600)
-    expect people.fee_parts(wall) == (40_000, 8000, 2000)
-  })
-}
-
-test "after the failed repair, money comes from the guarantee that ends first" {
-  with_server(() => {
-    var people = society()
-    b = people.repair_pipe("b", people.ravi, 10_000)
-    expect people.meera.put("/terms", `{"hold_percent":20,"guarantee_days":30}`).status() == 200
-    people = society_after(day)
-    c = people.repair_pipe("c", people.ravi, 10_000)
-    a = people.repair_pipe("a", people.ravi, 5000)
-    people = society_after(day)
-    people.have_fixed(people.refused_leak("a", people.ravi), people.salim, 4000)
-    expect people.fee_parts(a) == (4000, 0, 1000)
-    expect people.fee_parts(c) == (8000, 0, 2000)
-    expect people.fee_parts(b) == (8000, 1000, 1000)
-  })
-}
-
-test "money is taken from a repair that awaits its own replacement, and stays taken" {
-  with_server(() => {
-    people = society()
-    a = people.repair_pipe("a", people.ravi, 5000)
-    b = people.repair_pipe("b", people.ravi, 5000)
-    first = people.refused_leak("a", people.ravi)
-    second = people.refused_leak("b", people.ravi)
-    people.have_fixed(first, people.salim, 1500)
-    expect people.fee_sources(first) == (1500, 0)
-    expect people.fee_parts(b) == (4000, 500, 500)
-
-    people.have_fixed(second, people.add_contractor("imran"), 3000)
-    expect people.fee_sources(second) == (500, 2500)
-    for id in [a, b] { expect people.fee_parts(id) == (4000, 0, 1000) }
-    kill()
-    start([])
-    for id in [a, b] { expect people.fee_parts(id) == (4000, 0, 1000) }
-  })
-}
-
-test "two replacements that are reported at the same time don't recover the same money" {
-  with_two_repairs((people, a, b) => {
-    contractors = [people.salim, people.add_contractor("imran")]
-    jobs = ["a", "b"].map(pipe => people.refused_leak(pipe, people.ravi))
-    for i in 0..2 { people.hire(jobs[i], contractors[i], 6000) }
-    statuses =
-      simulate(only: [], () => tasks.map_index(2, i => report(contractors[i], jobs[i]).status()))
-    expect statuses == [200, 200]
-    expect jobs.map(id => people.fee_sources(id)).sorted() == [(5000, 1000), (6000, 0)]
-    expect people.fee_parts(a) == (4000, 0, 1000)
-    expect people.fee_parts(b) == (40_000, 0, 10_000)
-  })
-}
-
-test "refusing after the guarantee has ended saves neither the held money nor the job" {
-  with_repair(_ => {
-    id = job_from(society_after(day * 179).bina)
-    expect refuse(society_after(day * 2).ravi.client, id).status() == 200
-    people = society_after(day * 30)
-    expect conflict_in(quote(people.ravi, id, 300)) == "own_guarantee"
-    people.have_fixed(id, people.salim, 300)
-    expect latest_fee(society_after(1s).ravi) == (4700, 0, 300)
-  })
-}
-
-test "the treasurer records a refusal only after a week of silence" {
-  with_repair(people => {
-    id = job_from(people.bina)
-    expect conflict_in(refuse(society_after(day * 7 - 1m).meera, id)) == "too_soon"
-    expect refuse(society_after(1m).meera, id).text_at("refusal.contractor") == people.ravi.id
-    expect report(people.ravi, id).status() == 403
-  })
-}
-
-test "a removed contractor is still sent back, and is replaced after a week" {
-  with_repair(first => {
-    repair = first.meera.get("/repairs").text_at("items.0.id")
-    expect first.meera.delete("/people/{first.ravi.id}/role").status() == 204
-    var people = society_after(day * 10)
-    filed = complain(people.asha)
-    id = filed.text_at("job.id")
-    expect filed.text_at("job.status") == "sent_back"
-    expect filed.text_at("job.contractor") == people.ravi.id
-    own = refuse(people.ravi.client, id)
-    expect own.status() == 403 and own.text_at("error") == "not_admitted"
-
-    expect conflict_in(refuse(society_after(day * 6).meera, id)) == "too_soon"
-    people = society_after(day)
-    expect refuse(people.meera, id).status() == 200
-    people.have_fixed(id, people.salim, 600)
-    expect people.fee_parts(repair) == (4000, 400, 600)
-    expect society_after(day * 163).fee_parts(repair) == (4400, 0, 600)
-  })
-}
-
-test "a contractor who becomes a resident sees their money and can refuse, but can't report" {
-  with_repair((Society { meera, asha, ravi, .. }) => {
-    id = job_from(asha)
-    resident = `{"role":"resident","apartment":"201"}`
-    expect meera.put("/people/{ravi.id}/role", resident).status() == 204
-    expect ravi.client.get("/totals").json_at("money")
-      == `{"fee":5000,"released":4000,"held":1000,"forfeited":0,"recovered":0,"paid_by_society":5000}`
-    reported = report(ravi, id)
-    expect reported.status() == 403 and reported.text_at("error") == "not_contractor"
-
-    job = refuse(ravi.client, id)
-    expect job.status() == 200
-    expect job.text_at("kind") == "replacement" and job.text_at("status") == "open"
-  })
-}
-
-test "two contractors can't take turns being paid for one leak" {
-  with_repair(people => {
-    Society { bina, ravi, salim, .. } = people
-    first = job_from(bina)
-    _ = refuse(ravi.client, first)
-    people.have_fixed(first, salim, 3000)
-    second = job_from(bina)
-    _ = refuse(salim.client, second)
-    for contractor in [ravi, salim] {
-      expect conflict_in(quote(contractor, second, 3000)) == "own_guarantee"
-    }
-  })
-}
-
-test "when a replacement is reported and canceled at the same time, the money follows the winner" {
-  with_repair(people => {
-    Society { meera, bina, ravi, salim, .. } = people
-    id = job_from(bina)
-    _ = refuse(ravi.client, id)
-    people.hire(id, salim, 300)
-    statuses = simulate(only: [], () => tasks.map_index(2, i => {
-      if i == 0 { return report(salim, id).status() }
-      cancel(meera, id).status()
-    }))
-
-    expect statuses == [200, 409] or statuses == [403, 200]
-    expect latest_fee(ravi) == if statuses[0] == 200 { (4000, 700, 300) } else { (4000, 1000, 0) }
-  })
-}
-
-test "whatever fails, an acknowledged report is kept, and a retry doesn't forfeit twice" {
-  with_repair(people => {
-    Society { bina, ravi, salim, .. } = people
-    id = job_from(bina)
-    _ = refuse(ravi.client, id)
-    people.hire(id, salim, 300)
-    retrying = Person { ..salim, client: salim.client.with_header("idempotency-key", "k") }
-    first = simulate(() => report(retrying, id))
-    if first.end is :status(200) { expect latest_fee(ravi) == (4000, 700, 300) }
-
-    expect report(retrying, id).status() == 200
-    expect latest_fee(ravi) == (4000, 700, 300) and latest_fee(salim) == (240, 60, 0)
-  })
+pub fn with_server(steps: fn()) {
+  settings: List<Text> = ["TREASURER_NAME=meera", "TREASURER_PASSWORD=meera password"]
+  scenarios.run(main, settings: settings, steps)
 }
 
 test "a report can't name a fixture that isn't recorded" {
@@ -863,19 +308,6 @@ test "when two return visits name one pipe at the same time, one guarantee gains
     for i in 0..2 {
       expect added_fixtures(contractors[i]) == if statuses[i] == 200 { `["stack"]` } else { "[]" }
     }
-  })
-}
-
-// Trials last 14 days. Asha and Cyrus complained of a leak in the wall, and Ravi has just fixed it
-// for 5,000. `steps` gets the repair's id.
-fn with_trial(steps: fn(Society, Str)) {
-  with_server(() => {
-    people = society()
-    expect set_terms(people.meera, 180, 14).status() == 200
-    repair = job_from(people.asha, "wall")
-    expect job_from(people.cyrus, "wall") == repair
-    people.have_fixed(repair, people.ravi, 5000)
-    steps(people, repair)
   })
 }
 

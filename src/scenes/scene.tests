@@ -1,8 +1,7 @@
 // What the scenario tests share. They run the real server on a simulated network, disk and clock.
 import json { Json }
 import server/scenarios { Reply, TestClient, anonymous, as_user, move_clock, wait }
-
-pub const settings: List<Text> = ["TREASURER_NAME=meera", "TREASURER_PASSWORD=meera password"]
+import ../main { with_server }
 
 pub data Person { id: Text, client: TestClient }
 
@@ -168,6 +167,28 @@ pub fn Society.revisit_wall(self) -> Text {
   id = job_from(@asha, "wall")
   expect report(@ravi, id).text_at("kind") == "return_visit"
   id
+}
+
+// Ravi has fixed a leak in the stack for 5,000 rupees, of which 1,000 are held for 180 days.
+pub fn with_repair(steps: fn(Society)) {
+  with_server(() => {
+    people = society()
+    people.have_fixed(job_from(people.asha), people.ravi, 5000)
+    steps(people)
+  })
+}
+
+// Trials last 14 days. Asha and Cyrus complained of a leak in the wall, and Ravi has just fixed it
+// for 5,000. `steps` gets the repair's id.
+pub fn with_trial(steps: fn(Society, Str)) {
+  with_server(() => {
+    people = society()
+    expect set_terms(people.meera, 180, 14).status() == 200
+    repair = job_from(people.asha, "wall")
+    expect job_from(people.cyrus, "wall") == repair
+    people.have_fixed(repair, people.ravi, 5000)
+    steps(people, repair)
+  })
 }
 
 data Money { released: Int, held: Int, forfeited: Int, recovered: Int, paid_by_society: Int }
