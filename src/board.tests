@@ -146,8 +146,6 @@ fn Model.recover(edit self, failed: Int, to: Int, fee: Int) {
   }
 }
 
-fn Model.now(self) -> Moment { Moment.epoch() + 24h * @today }
-
 fn key(id: Int) -> Text { id.zero_pad(4) }
 
 fn complain(edit model: Model, edit state: State, place: Place, symptom: Symptom, flat: Flat) {
@@ -158,7 +156,7 @@ fn complain(edit model: Model, edit state: State, place: Place, symptom: Symptom
   }
 
   fault = Fault { fixture: place.name, symptom }
-  expect job_for(edit state, fault, key(model.jobs.size), model.now())
+  expect job_for(edit state, fault, key(model.jobs.size), on_day(model.today))
     == key(joined else model.jobs.size)
   if joined is none {
     if failed is some(id) and model.trial_of(id) is some(at) {
@@ -172,7 +170,7 @@ fn complain(edit model: Model, edit state: State, place: Place, symptom: Symptom
   model.jobs[id].complained.push_unique(flat)
   state.complaints.put((key(id), flat.name), Complaint {
     description: "Drips",
-    made_at: model.now(),
+    made_at: on_day(model.today),
   })
 }
 
@@ -184,7 +182,7 @@ fn error_code(step: fn() fails error.Error) -> Text? {
 fn try_confirming(edit model: Model, edit state: State, id: Int, flat: Flat) {
   is_on_trial =
     model.trials.any(it => it.job == id and not it.has_passed and not model.has_failed(it))
-  code = error_code(() => confirm(edit state, key(id), flat.name, model.now()))
+  code = error_code(() => confirm(edit state, key(id), flat.name, on_day(model.today)))
   if not model.jobs[id].complained.has(flat) {
     expect code == "no_complaint"
   } else if not is_on_trial {
@@ -196,10 +194,6 @@ fn try_confirming(edit model: Model, edit state: State, id: Int, flat: Flat) {
 }
 
 data Offer { by: Contractor, fee: Int, fixed: Place }
-
-fn report_of(model: Model, by: Contractor, place: Place) -> Report {
-  Report { contractor: by.name, fixture: place.name, work: "Sealed", made_at: model.now() }
-}
 
 // Returns false if the board turns the contractor away.
 fn try_paid_work(edit state: State, id: Str, fee: Int, report: Report) -> Bool {
@@ -226,7 +220,8 @@ fn do_paid_work(edit model: Model, edit state: State, id: Int, offer: Offer) {
   var leaking: List<Place> = [job.place, fixed]
   if job.failed is some(failed) { leaking += model.repair(failed).places }
   is_allowed = not is_second_fee and not leaking.any(place => model.has_guaranteed(by, place, job))
-  expect try_paid_work(edit state, key(id), fee, report_of(model, by, fixed)) == is_allowed
+  expect try_paid_work(edit state, key(id), fee, report_of(fixed.name, on_day(model.today), by))
+    == is_allowed
   if not is_allowed { return }
 
   var places: List<Place> = [job.place, fixed]
@@ -284,7 +279,8 @@ fn come_back(edit model: Model, edit state: State, id: Int, failed: Int, fixed: 
   ends = max(earlier.ends, model.today + if trial_days > 0 { trial_days } else { 14 })
   var objection = if places.has(fixed) { none } else { model.objection(model.jobs[id], fixed) }
   if model.has_paid_job_opened(earlier, ends) { objection = "other_job" }
-  expect try_report(edit state, key(id), report_of(model, by, fixed)) == objection
+  expect try_report(edit state, key(id), report_of(fixed.name, on_day(model.today), by))
+    == objection
   if objection is not none { return }
 
   model.jobs[id].is_over = true
@@ -320,7 +316,7 @@ fn Model.send_back(edit self, id: Int, failed: Int) {
 
 fn try_correcting(edit model: Model, edit state: State, id: Int, symptom: Symptom) {
   job = model.jobs[id]
-  code = error_code(() => correct(edit state, key(id), symptom, model.now()))
+  code = error_code(() => correct(edit state, key(id), symptom, on_day(model.today)))
   if job.is_over or job.failed is not none {
     expect code == "not_correctable"
   } else if symptom == job.symptom {
@@ -342,7 +338,7 @@ fn try_correcting(edit model: Model, edit state: State, id: Int, symptom: Sympto
 }
 
 fn call_off(edit model: Model, edit state: State, id: Int) {
-  cancel(edit state, key(id), "It's dry", model.now())
+  cancel(edit state, key(id), "It's dry", on_day(model.today))
   model.jobs[id].is_over = true
   model.jobs[id].is_canceled = true
 }
@@ -359,9 +355,12 @@ fn advance_job(edit model: Model, edit state: State, edit dice: random.Rng, id: 
     } else {
       may_overrule =
         model.today >= (job.sent_back else job.opened) + 7 or model.failed_visits(failed) >= 2
-      code = error_code(() => refuse(edit state, key(id), "meera", "No", model.now()))
+      code = error_code(() => refuse(edit state, key(id), "meera", "No", on_day(model.today)))
       expect code == if may_overrule { none } else { some("too_soon") }
-      if not may_overrule { refuse(edit state, key(id), by.name, "No", model.now()) }
+      if not may_overrule {
+        refuse(edit state, key(id), by.name, "No", on_day(model.today))
+      }
+
       model.jobs[id].is_refused = true
     }
   } else {
@@ -417,12 +416,11 @@ fn with_due_money_released(state: State, now: Moment) -> State {
 }
 
 test "the board agrees with a plain model" (seed: u64, releases_on_time: Bool) {
-  var model = Model {}, state = State {}, dice = random.new(seed)
-  state.terms = Terms { hold_percent: 20, guarantee_days: 5, trial_days: dice.below(3) }
-  for contractor in Contractor.all { state.roles.put(contractor.name, :contractor) }
+  var model = Model {}, dice = random.new(seed)
+  var state = board_with(Terms { hold_percent: 20, guarantee_days: 5, trial_days: dice.below(3) })
   for _ in 0..120 {
     take_step(edit model, edit state, edit dice)
-    settled = with_due_money_released(state, model.now())
+    settled = with_due_money_released(state, on_day(model.today))
     expect_same_money(model, settled)
 
     // The money comes out the same if the release is late, and steps find due money still held.
@@ -432,9 +430,8 @@ test "the board agrees with a plain model" (seed: u64, releases_on_time: Bool) {
 
 // `take_step` seldom has one repair come back many times.
 test "a repair that keeps coming back agrees with the model" (seed: u64) {
-  var model = Model {}, state = State {}, dice = random.new(seed)
-  state.terms = Terms { hold_percent: 20, guarantee_days: 5, trial_days: 3 }
-  for contractor in Contractor.all { state.roles.put(contractor.name, :contractor) }
+  var model = Model {}, dice = random.new(seed)
+  var state = board_with(Terms { hold_percent: 20, guarantee_days: 5, trial_days: 3 })
   for _ in 0..120 {
     waiting = model.jobs.find_where(job => not job.is_over)
     if dice.below(4) == 0 {
@@ -451,7 +448,7 @@ test "a repair that keeps coming back agrees with the model" (seed: u64) {
     }
 
     model.pass_trials()
-    expect_same_money(model, with_due_money_released(state, model.now()))
+    expect_same_money(model, with_due_money_released(state, on_day(model.today)))
   }
 }
 
@@ -463,9 +460,8 @@ type Gap = Int where 0 <= it <= 5
 test "a trial passes early only if the one before it didn't fail" (
   history: List<(Gap, Outcome, Bool)>,
 ) {
-  var model = Model {}, state = State {}
-  state.terms = Terms { hold_percent: 20, guarantee_days: 36_500, trial_days: 4 }
-  for contractor in Contractor.all { state.roles.put(contractor.name, :contractor) }
+  var model = Model {}
+  var state = board_with(Terms { hold_percent: 20, guarantee_days: 36_500, trial_days: 4 })
   complain(edit model, edit state, :stack, :leak, :upper)
   do_paid_work(edit model, edit state, 0, Offer { by: :ravi, fee: 50, fixed: :stack })
   state.terms = Terms { hold_percent: 20, guarantee_days: 1 }
@@ -476,14 +472,14 @@ test "a trial passes early only if the one before it didn't fail" (
 
     model.today += gap
     model.pass_trials()
-    expect_same_money(model, with_due_money_released(state, model.now()))
+    expect_same_money(model, with_due_money_released(state, on_day(model.today)))
 
     id = model.jobs.size
     complain(edit model, edit state, :stack, :leak, :upper)
     match outcome {
       :visited => come_back(edit model, edit state, id, 0, :stack)
       :replaced => {
-        refuse(edit state, key(id), "ravi", "No", model.now())
+        refuse(edit state, key(id), "ravi", "No", on_day(model.today))
         do_paid_work(edit model, edit state, id, Offer { by: :salim, fee: 15, fixed: :stack })
         model.today += 1
       }
@@ -514,9 +510,8 @@ fn follow_one_leak(edit model: Model, edit state: State, edit dice: random.Rng) 
 // Plays a random history. `check` gets the board before and after each step, and the time. The
 // tests that use it ask the board itself, and not the model.
 fn for_each_step(seed: u64, check: fn(State, State, Moment) fails error.Error) {
-  var model = Model {}, state = State {}, dice = random.new(seed)
-  state.terms = Terms { hold_percent: 20, guarantee_days: 5, trial_days: dice.below(3) }
-  for contractor in Contractor.all { state.roles.put(contractor.name, :contractor) }
+  var model = Model {}, dice = random.new(seed)
+  var state = board_with(Terms { hold_percent: 20, guarantee_days: 5, trial_days: dice.below(3) })
   for step in 0..200 {
     before = copy state
     if step < 30 {
@@ -525,7 +520,7 @@ fn for_each_step(seed: u64, check: fn(State, State, Moment) fails error.Error) {
       take_step(edit model, edit state, edit dice)
     }
 
-    check(before, state, model.now())
+    check(before, state, on_day(model.today))
   }
 }
 
@@ -555,7 +550,7 @@ test "a misnamed complaint that's corrected goes where the right name would have
         job_if_complained(state, Fault { fixture: place.name, symptom: :leak }, now)
       if state.jobs.has(id) { continue }
       var board = copy state
-      misnamed = noise(edit board, place.name, now)
+      misnamed = complain_of(edit board, :noise, place.name, now)
       expect try_correcting_to_leak(edit board, misnamed, now + 24h * Int(days_later)) is none
       expect board.jobs.get(misnamed)?.kind == rightly_named.kind
       expect board.jobs.get(misnamed)?.stage == rightly_named.stage
@@ -633,25 +628,27 @@ test "what's fixed on a return visit is no paid job, and earns its fixer no fee"
 
 fn on_day(day: Int) -> Moment { Moment.epoch() + 24h * day }
 
-fn board_with_30_days() -> State {
-  var state = State { terms: Terms { hold_percent: 20, guarantee_days: 30 } }
+fn board_with(terms: Terms) -> State {
+  var state = State { terms }
   for contractor in Contractor.all { state.roles.put(contractor.name, :contractor) }
   state
 }
 
-fn leak(edit state: State, pipe: Str, now: Moment) -> Text {
-  job_for(edit state, Fault { fixture: pipe, symptom: :leak }, key(state.jobs.size()), now)
+fn board_with_30_days() -> State { board_with(Terms { hold_percent: 20, guarantee_days: 30 }) }
+
+// Returns the id of the job that a complaint opens or joins.
+fn complain_of(edit state: State, symptom: Symptom, fixture: Str, now: Moment) -> Text {
+  job_for(edit state, Fault { fixture, symptom }, key(state.jobs.size()), now)
 }
 
 fn refuse_leak(edit state: State, pipe: Str, now: Moment) {
-  id = leak(edit state, pipe, now)
+  id = complain_of(edit state, :leak, pipe, now)
   refuse(edit state, id, "ravi", "No", now)
 }
 
 fn fix_leak(edit state: State, pipe: Str, by: Contractor, fee: Int, now: Moment) -> Text {
-  id = leak(edit state, pipe, now)
-  report = Report { contractor: by.name, fixture: pipe, work: "Sealed", made_at: now }
-  expect try_paid_work(edit state, id, fee, report)
+  id = complain_of(edit state, :leak, pipe, now)
+  expect try_paid_work(edit state, id, fee, report_of(pipe, now, by))
   id
 }
 
@@ -678,7 +675,7 @@ test "money that an unfinished return holds past its guarantee is taken" {
   var state = board_with_30_days()
   b = fix_leak(edit state, "b", :ravi, 50_000, on_day(0))
   _ = fix_leak(edit state, "a", :ravi, 5000, on_day(20))
-  _ = leak(edit state, "b", on_day(29))
+  _ = complain_of(edit state, :leak, "b", on_day(29))
   refuse_leak(edit state, "a", on_day(35))
   _ = fix_leak(edit state, "a", :salim, 6000, on_day(35))
   expect fee_parts(state, b) == (40_000, 5000, 5000)
@@ -686,7 +683,7 @@ test "money that an unfinished return holds past its guarantee is taken" {
 
 test "when guarantees end together, the older job's money goes first" {
   var state = board_with_30_days()
-  older = leak(edit state, "c", on_day(0))
+  older = complain_of(edit state, :leak, "c", on_day(0))
   newer = fix_leak(edit state, "b", :ravi, 5000, on_day(1))
   for pipe in ["c", "a"] { _ = fix_leak(edit state, pipe, :ravi, 5000, on_day(1)) }
   refuse_leak(edit state, "a", on_day(2))
@@ -699,52 +696,43 @@ test "a guarantor whose claim an earlier release took still can't name their own
   var state = board_with_30_days()
   _ = fix_leak(edit state, "stack", :ravi, 5000, on_day(0))
   refuse_leak(edit state, "stack", on_day(1))
-  report = Report { contractor: "salim", fixture: "wall", work: "Sealed", made_at: on_day(1) }
-  replacement = leak(edit state, "stack", on_day(1))
-  expect try_paid_work(edit state, replacement, 3000, report)
-  id = leak(edit state, "wall", on_day(2))
+  replacement = complain_of(edit state, :leak, "stack", on_day(1))
+  expect try_paid_work(edit state, replacement, 3000, report_of("wall", on_day(1), :salim))
+  id = complain_of(edit state, :leak, "wall", on_day(2))
   quote = Quote { contractor: "ravi", fee: 3000, terms: state.terms }
   edit_job(edit state, id, job => {
     job.refuse("salim", "No", on_day(2), failed_visits: 0)
     job.stage = :approved(quote)
   })
 
-  expect finish(edit state, id, Report {
-    ..report,
-    contractor: "ravi",
-    fixture: "stack",
-  }) fails error.Error { status: 409, .. }
+  expect finish(edit state, id, report_of("stack", on_day(1))) fails error.Error { status: 409, .. }
 }
 
 test "a replacement doesn't take over a fixture that has its own job" {
   var state = board_with_30_days()
-  first = leak(edit state, "wall", on_day(0))
-  report = Report { contractor: "ravi", fixture: "stack", work: "Sealed", made_at: on_day(0) }
-  expect try_paid_work(edit state, first, 5000, report)
+  _ = repair_wall_and_stack(edit state)
 
   // Setting the clock back gives both jobs at once. So can a late correction or an earlier release.
-  own_job = leak(edit state, "stack", on_day(30))
+  own_job = complain_of(edit state, :leak, "stack", on_day(30))
   refuse_leak(edit state, "wall", on_day(29))
   replacement = fix_leak(edit state, "wall", :salim, 3000, on_day(29))
   expect state.repair(replacement).fixtures() == ["wall"]
-  expect leak(edit state, "stack", on_day(30)) == own_job
+  expect complain_of(edit state, :leak, "stack", on_day(30)) == own_job
 }
 
-// Ravi's report of a return visit.
-fn fixing(fixture: Str, now: Moment) -> Report {
-  Report { contractor: "ravi", fixture, work: "It was the pipe", made_at: now }
+fn report_of(fixture: Str, now: Moment, by: Contractor = :ravi) -> Report {
+  Report { contractor: by.name, fixture, work: "Sealed", made_at: now }
 }
 
 test "a fixture that a return visit added is covered until the very moment that the guarantee ends" {
-  var state = board_with_30_days()
-  state.terms.guarantee_days = 180
+  var state = board_with(Terms { hold_percent: 20, guarantee_days: 180 })
   repair = fix_leak(edit state, "wall", :ravi, 5000, on_day(0))
-  visit = leak(edit state, "wall", on_day(10))
-  finish(edit state, visit, fixing("stack", on_day(10)))
+  visit = complain_of(edit state, :leak, "wall", on_day(10))
+  finish(edit state, visit, report_of("stack", on_day(10)))
   fault = Fault { fixture: "stack", symptom: :leak }
   expect job_if_complained(state, fault, on_day(180) - 1ms).1.kind == :return_visit(repair)
 
-  id = leak(edit state, "stack", on_day(180))
+  id = complain_of(edit state, :leak, "stack", on_day(180))
   expect state.jobs.get(id)?.kind is some(:paid)
   release_if_due(edit state, repair, on_day(180))
   expect fee_parts(state, repair) == (5000, 0, 0)
@@ -756,27 +744,27 @@ test "a return visit can't add a fixture whose guarantee ended after the visit o
   var state = board_with_30_days()
   _ = fix_leak(edit state, "stack", by, 5000, on_day(0))
   _ = fix_leak(edit state, "wall", :ravi, 5000, on_day(20))
-  visit = leak(edit state, "wall", opened)
-  expect try_report(edit state, visit, fixing("stack", on_day(35))) == refusal
+  visit = complain_of(edit state, :leak, "wall", opened)
+  expect try_report(edit state, visit, report_of("stack", on_day(35))) == refusal
 }
 
 test "a return visit can't add a fixture of a repair that awaits a return past its guarantee" {
   var state = board_with_30_days()
   _ = fix_leak(edit state, "roof", :ravi, 5000, on_day(0))
-  earlier = leak(edit state, "roof", on_day(1))
-  finish(edit state, earlier, fixing("stack", on_day(1)))
+  earlier = complain_of(edit state, :leak, "roof", on_day(1))
+  finish(edit state, earlier, report_of("stack", on_day(1)))
   _ = fix_leak(edit state, "wall", :ravi, 5000, on_day(20))
-  _ = leak(edit state, "roof", on_day(29))
-  visit = leak(edit state, "wall", on_day(35))
-  expect try_report(edit state, visit, fixing("stack", on_day(35))) == "guaranteed"
-  expect try_report(edit state, visit, fixing("roof", on_day(35))) == "other_job"
+  _ = complain_of(edit state, :leak, "roof", on_day(29))
+  visit = complain_of(edit state, :leak, "wall", on_day(35))
+  expect try_report(edit state, visit, report_of("stack", on_day(35))) == "guaranteed"
+  expect try_report(edit state, visit, report_of("roof", on_day(35))) == "other_job"
 }
 
 test "a late return visit is guaranteed for 14 days to the very moment, with the fixture it added" {
   var state = board_with_30_days()
   repair = fix_leak(edit state, "wall", :ravi, 5000, on_day(0))
-  visit = leak(edit state, "wall", on_day(29))
-  finish(edit state, visit, fixing("stack", on_day(35)))
+  visit = complain_of(edit state, :leak, "wall", on_day(29))
+  finish(edit state, visit, report_of("stack", on_day(35)))
   expect state.repair(repair).added_fixtures == ["stack"]
   fault = Fault { fixture: each("wall", "stack"), symptom: :leak }
   (now, kind, parts) = each(
@@ -792,8 +780,8 @@ test "with trials, a late return visit is guaranteed only to its trial's end, ho
   var state = board_with_30_days()
   state.terms.trial_days = 3
   repair = fix_leak(edit state, "wall", :ravi, 5000, on_day(0))
-  visit = leak(edit state, "wall", on_day(29))
-  finish(edit state, visit, fixing("wall", on_day(35)))
+  visit = complain_of(edit state, :leak, "wall", on_day(29))
+  finish(edit state, visit, report_of("wall", on_day(35)))
   expect state.repair(repair).guarantee_ends == on_day(38)
 }
 
@@ -809,24 +797,22 @@ test "a complaint that could join the returns of two repairs joins the later rep
   var state = board_with_30_days()
   ravis = store_repair(edit state, :ravi, on_day(0))
   salims = store_repair(edit state, :salim, on_day(1))
-  for wall in walls { _ = leak(edit state, wall, on_day(2)) }
+  for wall in walls { _ = complain_of(edit state, :leak, wall, on_day(2)) }
   expect state.repair(ravis).open_return is not none and state.jobs.size() == 4
 
-  id = leak(edit state, "stack", on_day(day))
+  id = complain_of(edit state, :leak, "stack", on_day(day))
   expect id == state.repair(salims).open_return and state.jobs.size() == 4
 }
 
 fn board_with_trials() -> State {
-  var state = board_with_30_days()
-  state.terms = Terms { hold_percent: 20, guarantee_days: 180, trial_days: 14 }
-  state
+  board_with(Terms { hold_percent: 20, guarantee_days: 180, trial_days: 14 })
 }
 
 test "a complaint at the very moment that a trial ends doesn't fail it" {
   (now, parts) = each((on_day(14) - 1ms, (0, 5000, 0)), (on_day(14), (4000, 1000, 0)))
   var state = board_with_trials()
   repair = fix_leak(edit state, "wall", :ravi, 5000, on_day(0))
-  visit = leak(edit state, "wall", now)
+  visit = complain_of(edit state, :leak, "wall", now)
   expect state.jobs.get(visit)?.kind == some(:return_visit(repair))
   release_if_due(edit state, repair, on_day(200))
   expect fee_parts(state, repair) == parts
@@ -835,9 +821,9 @@ test "a complaint at the very moment that a trial ends doesn't fail it" {
 test "a return visit that's reported as a trial ends begins another, within the same guarantee" {
   var state = board_with_trials()
   repair = fix_leak(edit state, "wall", :ravi, 5000, on_day(0))
-  visit = leak(edit state, "wall", on_day(14))
+  visit = complain_of(edit state, :leak, "wall", on_day(14))
   expect fee_parts(state, repair) == (4000, 1000, 0) and state.repair(repair).trial is none
-  finish(edit state, visit, fixing("wall", on_day(14)))
+  finish(edit state, visit, report_of("wall", on_day(14)))
   expect state.repair(repair).trial?.ends == on_day(28)
   release_if_due(edit state, repair, on_day(180) - 1ms)
   expect fee_parts(state, repair) == (4000, 1000, 0)
@@ -848,15 +834,15 @@ test "a return visit that's reported as a trial ends begins another, within the 
 test "a lengthened guarantee covers a fixture that its visit added, and bars its contractor's claim" {
   var state = board_with_trials()
   repair = fix_leak(edit state, "wall", :ravi, 5000, on_day(0))
-  visit = leak(edit state, "wall", on_day(179))
-  finish(edit state, visit, fixing("stack", on_day(185)))
+  visit = complain_of(edit state, :leak, "wall", on_day(179))
+  finish(edit state, visit, report_of("stack", on_day(185)))
   fault = Fault { fixture: "stack", symptom: :leak }
   expect job_if_complained(state, fault, on_day(199) - 1ms).1.kind == :return_visit(repair)
   expect job_if_complained(state, fault, on_day(199)).1.kind is :paid
 
   refuse_leak(edit state, "stack", on_day(190))
-  replacement = leak(edit state, "stack", on_day(190))
-  expect not try_paid_work(edit state, replacement, 3000, fixing("stack", on_day(190)))
+  replacement = complain_of(edit state, :leak, "stack", on_day(190))
+  expect not try_paid_work(edit state, replacement, 3000, report_of("stack", on_day(190)))
 }
 
 test "what a passed trial releases isn't taken, from that very moment" {
@@ -878,9 +864,9 @@ test "a visit's trial follows a failed one even if a replacement came between th
   refuse_leak(edit state, "wall", leaked)
   state.terms = Terms { hold_percent: 20, guarantee_days: 1 }
   _ = fix_leak(edit state, "wall", :salim, 500, on_day(15))
-  visit = leak(edit state, "wall", on_day(20))
+  visit = complain_of(edit state, :leak, "wall", on_day(20))
   state.complaints.put((visit, "201"), drips)
-  finish(edit state, visit, fixing("wall", on_day(20)))
+  finish(edit state, visit, report_of("wall", on_day(20)))
   confirm(edit state, visit, "201", on_day(20))
   expect fee_parts(state, repair) == if has_failed { (0, 4500, 500) } else { (4000, 500, 500) }
 }
@@ -895,8 +881,8 @@ test "a trial can't be confirmed from the very moment that its time is up" {
 
 // Ravi repairs the wall and the stack on day 0.
 fn repair_wall_and_stack(edit state: State) -> Text {
-  repair = leak(edit state, "wall", on_day(0))
-  expect try_paid_work(edit state, repair, 5000, fixing("stack", on_day(0)))
+  repair = complain_of(edit state, :leak, "wall", on_day(0))
+  expect try_paid_work(edit state, repair, 5000, report_of("stack", on_day(0)))
   repair
 }
 
@@ -906,12 +892,12 @@ test "a guarantee isn't lengthened over a paid job for one of its fixtures" {
   repair = repair_wall_and_stack(edit state)
 
   // Setting the clock back gives both jobs at once. So can a late correction or an earlier release.
-  paid = leak(edit state, "stack", on_day(180))
-  visit = leak(edit state, "wall", on_day(179))
-  _ = leak(edit state, "roof", on_day(180))
-  expect try_report(edit state, visit, fixing("wall", on_day(181))) == "other_job"
+  paid = complain_of(edit state, :leak, "stack", on_day(180))
+  visit = complain_of(edit state, :leak, "wall", on_day(179))
+  _ = complain_of(edit state, :leak, "roof", on_day(180))
+  expect try_report(edit state, visit, report_of("wall", on_day(181))) == "other_job"
   cancel(edit state, paid, "It's Ravi's to fix", on_day(181))
-  expect try_report(edit state, visit, fixing("wall", on_day(181))) is none
+  expect try_report(edit state, visit, report_of("wall", on_day(181))) is none
   expect state.repair(repair).guarantee_ends == on_day(195)
 }
 
@@ -921,11 +907,11 @@ test "a guarantee isn't lengthened over a job that its own contractor has claime
   state.terms.trial_days = each(14, 0)
   _ = store_repair(edit state, :ravi, on_day(0))
   _ = store_repair(edit state, :salim, on_day(10))
-  visit = leak(edit state, "ravi-wall", on_day(179))
-  replacement = leak(edit state, "salim-wall", on_day(180))
+  visit = complain_of(edit state, :leak, "ravi-wall", on_day(179))
+  replacement = complain_of(edit state, :leak, "salim-wall", on_day(180))
   refuse(edit state, replacement, "salim", "No", on_day(180))
   add_claim(edit state, replacement, claimant, 3000)
-  expect try_report(edit state, visit, fixing("ravi-wall", on_day(181))) == code
+  expect try_report(edit state, visit, report_of("ravi-wall", on_day(181))) == code
 }
 
 test "a lengthened guarantee's money is taken by its new end" {
@@ -933,16 +919,12 @@ test "a lengthened guarantee's money is taken by its new end" {
   older = fix_leak(edit state, "a", :ravi, 5000, on_day(0))
   newer = fix_leak(edit state, "b", :ravi, 5000, on_day(1))
   _ = fix_leak(edit state, "c", :ravi, 5000, on_day(2))
-  visit = leak(edit state, "a", on_day(167))
-  finish(edit state, visit, fixing("a", on_day(167) + 1m))
+  visit = complain_of(edit state, :leak, "a", on_day(167))
+  finish(edit state, visit, report_of("a", on_day(167) + 1m))
   refuse_leak(edit state, "c", on_day(168))
   _ = fix_leak(edit state, "c", :salim, 2300, on_day(168))
   expect fee_parts(state, newer) == (4000, 0, 1000)
   expect fee_parts(state, older) == (4000, 700, 300)
-}
-
-fn noise(edit state: State, pipe: Str, now: Moment) -> Text {
-  job_for(edit state, Fault { fixture: pipe, symptom: :noise }, key(state.jobs.size()), now)
 }
 
 // Returns the code of any refusal.
@@ -954,7 +936,7 @@ test "a corrected job stays paid if the guarantee ended at the very moment that 
   (opened, is_covered) = each((on_day(180) - 1ms, true), (on_day(180), false))
   var state = board_with_trials()
   repair = repair_wall_and_stack(edit state)
-  id = noise(edit state, each("wall", "stack"), opened)
+  id = complain_of(edit state, :noise, each("wall", "stack"), opened)
   expect try_correcting_to_leak(edit state, id, on_day(181)) is none
   expect state.jobs.get(id)?.kind
     == some(if is_covered { Kind.return_visit(repair) } else { :paid })
@@ -969,7 +951,7 @@ test "a correction holds up no money from the very moment that it's due, though 
   )
   var state = board_with_trials()
   repair = repair_wall_and_stack(edit state)
-  id = noise(edit state, "stack", on_day(13))
+  id = complain_of(edit state, :noise, "stack", on_day(13))
   expect try_correcting_to_leak(edit state, id, now) is none
   expect fee_parts(state, repair) == parts
   release_if_due(edit state, repair, on_day(200))
@@ -980,14 +962,14 @@ test "of two guarantees, a correction sends back the later repair's contractor" 
   var state = board_with_30_days()
   _ = store_repair(edit state, :ravi, on_day(0))
   salims = store_repair(edit state, :salim, on_day(1))
-  id = noise(edit state, "stack", on_day(2))
+  id = complain_of(edit state, :noise, "stack", on_day(2))
   expect try_correcting_to_leak(edit state, id, on_day(40)) is none
   expect state.jobs.get(id)?.failed_repair() == salims
 }
 
 test "a job isn't corrected to a symptom that was repaired after it opened" {
   var state = board_with_30_days()
-  id = noise(edit state, "stack", on_day(5))
+  id = complain_of(edit state, :noise, "stack", on_day(5))
 
   // The clock may have moved on, stood still or been set back.
   _ = fix_leak(edit state, "stack", :ravi, 5000, on_day(each(6, 5, 4)))
@@ -998,18 +980,20 @@ test "a job isn't corrected to a symptom whose repair had a visit since, for any
   (reported, code) = each<(Moment, Text?)>((on_day(10), none), (on_day(10) + 1ms, "guaranteed"))
   var state = board_with_30_days()
   _ = repair_wall_and_stack(edit state)
-  visit = leak(edit state, "wall", on_day(9))
-  id = noise(edit state, "stack", on_day(10))
-  finish(edit state, visit, fixing("wall", reported))
+  visit = complain_of(edit state, :leak, "wall", on_day(9))
+  id = complain_of(edit state, :noise, "stack", on_day(10))
+  finish(edit state, visit, report_of("wall", reported))
   expect try_correcting_to_leak(edit state, id, on_day(11)) == code
 }
 
 test "a job isn't corrected to a symptom whose repair awaits a return past its guarantee" {
   var state = board_with_trials()
   _ = repair_wall_and_stack(edit state)
-  visit = leak(edit state, "wall", on_day(179))
-  (in_wall, in_stack) =
-    (noise(edit state, "wall", on_day(185)), noise(edit state, "stack", on_day(185)))
+  visit = complain_of(edit state, :leak, "wall", on_day(179))
+  (in_wall, in_stack) = (
+    complain_of(edit state, :noise, "wall", on_day(185)),
+    complain_of(edit state, :noise, "stack", on_day(185)),
+  )
   expect try_correcting_to_leak(edit state, in_wall, on_day(185)) == "other_job"
   expect try_correcting_to_leak(edit state, in_stack, on_day(185)) == "guaranteed"
   cancel(edit state, visit, "It's dry", on_day(185))
@@ -1019,24 +1003,23 @@ test "a job isn't corrected to a symptom whose repair awaits a return past its g
 test "a late correction's visit waits for a paid job in the repair's other fixture to be canceled" {
   var state = board_with_30_days()
   repair = repair_wall_and_stack(edit state)
-  visit = noise(edit state, "stack", on_day(29))
-  paid = leak(edit state, "wall", on_day(30))
+  visit = complain_of(edit state, :noise, "stack", on_day(29))
+  paid = complain_of(edit state, :leak, "wall", on_day(30))
   expect try_correcting_to_leak(edit state, visit, on_day(31)) is none
-  expect try_report(edit state, visit, fixing("stack", on_day(32))) == "other_job"
+  expect try_report(edit state, visit, report_of("stack", on_day(32))) == "other_job"
   cancel(edit state, paid, "It's Ravi's to fix", on_day(32))
-  expect leak(edit state, "wall", on_day(32)) == visit
-  expect try_report(edit state, visit, fixing("stack", on_day(32))) is none
+  expect complain_of(edit state, :leak, "wall", on_day(32)) == visit
+  expect try_report(edit state, visit, report_of("stack", on_day(32))) is none
   expect state.repair(repair).guarantee_ends == on_day(46)
 }
 
 // An earlier release's rows are read with none of the fields that it didn't have.
 test "an earlier release's return visit is listed by its fixture, and lengthens the guarantee" {
-  var state = State {}
+  var state = board_with(Terms { hold_percent: 20, guarantee_days: 180 })
   state.roles.put("meera", :treasurer)
-  state.roles.put("ravi", :contractor)
   state.fixtures.put("stack", Fixture { kind: :pipe, apartments: ["101"] })
   repair = fix_leak(edit state, "stack", :ravi, 5000, on_day(0))
-  visit = leak(edit state, "stack", on_day(179))
+  visit = complain_of(edit state, :leak, "stack", on_day(179))
   state.complaints.put((visit, "101"), Complaint { description: "Drips", made_at: on_day(179) })
 
   meera = access.viewer(state, "meera")
@@ -1047,21 +1030,21 @@ test "an earlier release's return visit is listed by its fixture, and lengthens 
       == count
   }
 
-  finish(edit state, visit, fixing("stack", on_day(181)))
+  finish(edit state, visit, report_of("stack", on_day(181)))
   expect state.repair(repair).guarantee_ends == on_day(195)
 }
 
 test "a paid job that a late correction leaves beside its visit buys a guarantee of its own" {
   var state = board_with_30_days()
   _ = repair_wall_and_stack(edit state)
-  visit = noise(edit state, "stack", on_day(29))
-  paid = leak(edit state, "wall", on_day(30))
+  visit = complain_of(edit state, :noise, "stack", on_day(29))
+  paid = complain_of(edit state, :leak, "wall", on_day(30))
   expect try_correcting_to_leak(edit state, visit, on_day(31)) is none
   expect fix_leak(edit state, "wall", :salim, 3000, on_day(31)) == paid
 
   // The wall's complaints join Ravi's visit until that's over.
-  expect leak(edit state, "wall", on_day(32)) == visit
-  finish(edit state, visit, fixing("stack", on_day(32)))
+  expect complain_of(edit state, :leak, "wall", on_day(32)) == visit
+  finish(edit state, visit, report_of("stack", on_day(32)))
   wall = Fault { fixture: "wall", symptom: :leak }
   expect job_if_complained(state, wall, on_day(33)).1.stage == :sent_back("salim")
 }
