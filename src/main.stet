@@ -1,5 +1,5 @@
 // A housing society's repair board. NOTES.md lists the rules that must always hold, and README.md
-// says what checks each one.
+// says what's proved and what's only tested.
 import cores
 import settings
 import system
