@@ -43,9 +43,7 @@ fn finish_replacement(
   quote: Quote,
   report: Report,
 ) {
-  claim if succeeds {
-    nobody_is_skipped(old state, state, failed_id, report.made_at)
-  }
+  claim nobody_is_skipped(old state, state, failed_id, report.made_at)
 
   if report.fixture != job.fault.fixture { require_free_fixture(state, job, report) }
   now = report.made_at
@@ -53,10 +51,8 @@ fn finish_replacement(
   shared_fixtures = fixtures_sharing_return(state, failed)
   sources = forfeit_order(state, failed.contractor, failed_id, now)
   recovered = recover(edit state, sources, quote.fee, now)
-  state.repairs.insert(
-    id,
-    Repair(quote, job.fault, report.fixture, now, recovered, shared_fixtures),
-  )
+  repair = Repair(quote, job.fault, report.fixture, now, recovered, shared_fixtures)
+  state.repairs.insert(id, repair)
 
   var replaced = state.repair(failed_id)
   replaced.end_failed_trial()
